@@ -1,4 +1,4 @@
-// topup --listen HOST:PORT [--data DIR]
+// topup --listen HOST:PORT --tokens FILE [--data DIR]
 //
 // A queue for phone credit orders that are unsafe to repeat. README.md describes the protocol.
 import cli
@@ -7,21 +7,23 @@ import system
 import tasks
 import server/listener
 import server/saved_state
+import ./callers { Callers }
 import ./state { database }
 import ./talk
 
 data Options is cli.Cli {
   listen: net.Address,  // where clients connect
+  tokens: cli.File,     // the file that has each client's name, role and token
   data: cli.File?,      // the folder that holds the queue (data by default)
 }
 
-fn run_listener(address: net.Address) {
+fn run_listener(address: net.Address, callers: Callers) {
   has_listened = listener.serve(
     address.host,
     address.port,
     talk.options,
     port => Console.line("listening on {address.line_with_port(port)}"),
-    connection => talk.handle_connection(edit connection),
+    connection => talk.handle_connection(edit connection, callers),
     talk.send_goodbye,
   )
   if not has_listened { tasks.quit(1) }
@@ -32,8 +34,9 @@ fn run_listener(address: net.Address) {
 fn main() {
   system.private_file_modes()  // so that this machine's other users can't read what it saves
   options = cli.read<Options>("topup")
+  callers = Callers.load(options.tokens.path())
   data: Path = options.data?.path() else "data"
   with saved_state.Store = database.open_in(data) {
-    database.upkeep().run(() => run_listener(options.listen))
+    database.upkeep().run(() => run_listener(options.listen, callers))
   }
 }

@@ -1,8 +1,35 @@
 // Tests of the connection, whatever the command.
-import server/scenarios { checkpoint, send_sigterm, write_bytes }
-import ./scenes { send, with_server }
+import server/scenarios { checkpoint, send_sigterm, start_command, write_bytes }
+import ./scenes { send, token_of, with_server }
 
 with scenarios
+
+test "a client has to begin with a valid token" {
+  with_server(() => {
+    for line in ["AUTH wrong", "AUTH", "CARRIER plain", "AUTH {token_of("ann")} extra"] {
+      reply = write_bytes(line, "{line}\nCARRIER plain\n", 1s)
+      expect reply.bytes() == "ERR denied\n"
+      expect reply.is_closed()
+    }
+  })
+}
+
+test "a command is only for its own role" {
+  with_server(() => {
+    for name in ["shop", "mtn/a"] { expect send(name, "CARRIER plain") == "ERR forbidden" }
+  })
+}
+
+test "the server doesn't start if it can't tell a client's role" {
+  tokens = each(
+    "ann 4 {token_of("a")}\n",
+    "ann 1 {token_of("a")}\nann 3 {token_of("b")}\n",
+    "no-carrier 2 {token_of("a")}\n",
+  )
+  scenarios.run(main, autostart: false, files: [("tokens", tokens.bytes)], () => {
+    expect start_command("--listen 127.0.0.1:8090 --tokens tokens").wait_for_exit(5s) == 2
+  })
+}
 
 test "a carrier is declared with its abilities" {
   with_server(() => {

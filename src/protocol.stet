@@ -7,6 +7,13 @@ pub type Request = staff(StaffRequest)
 
 pub type StaffRequest = declare_carrier(name: CarrierName, carrier: Carrier)
 
+// Returns the token in a connection's first line.
+pub fn parse_sign_in(line: [u8]) -> Text {
+  text = line.utf8() else fail Rejection.denied
+  ["AUTH", token] = text.words().list() else fail Rejection.denied
+  token
+}
+
 pub fn parse(line: [u8]) -> Request {
   text = line.utf8() else fail Rejection.unknown
   words = text.words().list()

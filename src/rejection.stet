@@ -1,4 +1,7 @@
 // Why a request was rejected. The client gets "ERR" and the case's name, and nothing has changed.
 pub type Rejection =
-  | unknown  // There's no such command.
-  | bad      // An argument is missing, extra, malformed or out of range.
+  | unknown    // There's no such command.
+  | bad        // An argument is missing, extra, malformed or out of range.
+  | denied     // The first line wasn't AUTH with a valid token.
+  | throttled  // This address has tried too many wrong tokens.
+  | forbidden  // The command is for another role.

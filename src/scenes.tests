@@ -2,12 +2,39 @@
 import server/scenarios { write_bytes }
 import ./main
 
+// Each client has one connection, which has its name.
+const clients: List<(Text, Int)> = [
+  ("shop", 1),
+  ("shop-2", 1),
+  ("mtn/a", 2),
+  ("mtn/b", 2),
+  ("mtn/c", 2),
+  ("glo/a", 2),
+  ("ann", 3),
+  ("bo", 3),
+]
+
+pub fn token_of(name: Str) -> Text { "the-secret-token-of-{name}" }
+
+// Runs a scene in which every client has signed in.
 pub fn with_server(scene: fn()) {
-  scenarios.run(main.main, settings: ["--listen", "127.0.0.1:8090"], scene)
+  tokens = clients.map(((name, role)) => "{name} {role} {token_of(name)}\n").join("")
+  scenarios.run(
+    main.main,
+    settings: ["--listen", "127.0.0.1:8090", "--tokens", "tokens"],
+    files: [("tokens", tokens.bytes)],
+    () => {
+      sign_in_all()
+      scene()
+    },
+  )
 }
 
-// Sends a request on the named connection, which stays open. Returns the reply, which is empty if
-// there wasn't one.
-pub fn send(connection: Str, request: Str) -> Text {
-  write_bytes(connection, "{request}\n", 10s).bytes().utf8_lossy().trim_end()
+fn sign_in_all() {
+  for (name, _) in clients { expect send(name, "AUTH {token_of(name)}") == "OK {name}" }
+}
+
+// Returns the reply, which is empty if there wasn't one.
+pub fn send(client: Str, request: Str) -> Text {
+  write_bytes(client, "{request}\n", 10s).bytes().utf8_lossy().trim_end()
 }

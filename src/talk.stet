@@ -4,6 +4,7 @@ import error
 import net
 import server/listener
 import server/rules
+import ./callers { Caller, Callers }
 import ./protocol { StaffRequest }
 import ./rejection { Rejection }
 import ./state { database }
@@ -17,11 +18,18 @@ pub const options: listener.Options = listener.Options {
   files_per_connection: 0,
 }
 
-pub fn handle_connection(edit connection: listener.Connection) {
+pub fn handle_connection(edit connection: listener.Connection, callers: Callers) {
+  connection.mark_idle()
+  first_line = connection.read_line(max_line_size)
+  caller = callers.sign_in(connection.socket, protocol.parse_sign_in(first_line)) catch reason {
+    return connection.send("ERR {reason.name}\n")
+  }
+
+  connection.send("OK {caller.name}\n")
   loop {
     connection.mark_idle()  // A shutdown doesn't wait for a connection that is between requests.
     line = connection.read_line(max_line_size)
-    reply = respond(line) catch e {
+    reply = respond(caller, line) catch e {
       match e {
         // The client may be speaking another protocol, so its later lines mustn't run as commands.
         Rejection(:unknown) => return connection.send("ERR unknown\n")
@@ -45,9 +53,11 @@ pub fn send_goodbye(socket: net.Conn, reason: listener.EndReason) {
   }
 }
 
-fn respond(line: [u8]) -> Text {
-  match protocol.parse(line) {
-    :staff(request) => serve_staff(request)
+// This is the one place that decides who may do what.
+fn respond(caller: Caller, line: [u8]) -> Text {
+  match (caller.role, protocol.parse(line)) {
+    (:staff, :staff(request)) => serve_staff(request)
+    else => fail Rejection.forbidden
   }
 }
 
