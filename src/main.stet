@@ -7,6 +7,7 @@ import system
 import tasks
 import server/listener
 import server/saved_state
+import server/saved_state_disk
 import ./callers { Callers }
 import ./state { database }
 import ./talk
@@ -36,7 +37,7 @@ fn main() {
   options = cli.read<Options>("topup")
   callers = Callers.load(options.tokens.path())
   data: Path = options.data?.path() else "data"
-  with saved_state.Store = database.open_in(data) {
+  with saved_state.Store = saved_state_disk.open_in(database, data) {
     database.upkeep().run(() => run_listener(options.listen, callers))
   }
 }

@@ -2,7 +2,18 @@
 // once, where it's read.
 
 pub type CarrierName = Text where is_identifier(it)
+pub type OrderId = Text where is_identifier(it)
+
+// An international number with no plus sign. Each phone has one spelling, so numbers can be
+// compared as text.
+pub type Phone = Text where is_phone(it)
+
+pub type Amount = Int where it >= 1  // In the smallest unit of the carrier's currency.
 
 fn is_identifier(text: Str) -> Bool {
   1 <= text.size <= 64 and text.bytes.all(c => c is 'a'..='z' | 'A'..='Z' | '0'..='9' | '-' | '_')
+}
+
+fn is_phone(text: Str) -> Bool {
+  6 <= text.size <= 15 and not text.starts_with("0") and text.bytes.all(c => c.is_digit())
 }

@@ -1,9 +1,12 @@
 // Parses a line into a request. README.md lists the commands.
 import ./carriers { Carrier, Seconds }
-import ./names { CarrierName }
+import ./names { Amount, CarrierName, OrderId, Phone }
+import ./orders { Purchase }
 import ./rejection { Rejection }
 
-pub type Request = staff(StaffRequest)
+pub type Request = shop(ShopRequest) | staff(StaffRequest)
+
+pub type ShopRequest = place_order(id: OrderId, purchase: Purchase) | status(id: OrderId)
 
 pub type StaffRequest = declare_carrier(name: CarrierName, carrier: Carrier)
 
@@ -18,6 +21,9 @@ pub fn parse(line: [u8]) -> Request {
   text = line.utf8() else fail Rejection.unknown
   words = text.words().list()
   match words[..] {
+    ["ORDER", id, carrier, phone, amount] =>
+      :shop(:place_order(parse_order_id(id), parse_purchase(carrier, phone, amount)))
+    ["STATUS", id] => :shop(:status(parse_order_id(id)))
     ["CARRIER", name, ..] =>
       :staff(:declare_carrier(parse_carrier_name(name), parse_carrier(words[2..])))
     [word, ..] if is_command(word) => fail Rejection.bad
@@ -25,7 +31,7 @@ pub fn parse(line: [u8]) -> Request {
   }
 }
 
-fn is_command(word: Str) -> Bool { word is "CARRIER" }
+fn is_command(word: Str) -> Bool { word is "ORDER" | "STATUS" | "CARRIER" }
 
 fn parse_carrier(settings: [Str]) -> Carrier {
   var carrier = Carrier {}
@@ -43,8 +49,18 @@ fn parse_carrier(settings: [Str]) -> Carrier {
   carrier
 }
 
+fn parse_purchase(carrier: Str, phone: Str, amount: Str) -> Purchase {
+  Purchase {
+    carrier: parse_carrier_name(carrier),
+    phone: Phone.of(phone) else fail Rejection.bad,
+    amount: Amount.of(parse_number(amount)) else fail Rejection.bad,
+  }
+}
+
 fn parse_number(word: Str) -> Int { word.parse_digits(10) else fail Rejection.bad }
 
 fn parse_seconds(word: Str) -> Seconds { Seconds.of(parse_number(word)) else fail Rejection.bad }
 
 fn parse_carrier_name(word: Str) -> CarrierName { CarrierName.of(word) else fail Rejection.bad }
+
+fn parse_order_id(word: Str) -> OrderId { OrderId.of(word) else fail Rejection.bad }

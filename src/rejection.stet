@@ -5,3 +5,5 @@ pub type Rejection =
   | denied     // The first line wasn't AUTH with a valid token.
   | throttled  // This address has tried too many wrong tokens.
   | forbidden  // The command is for another role.
+  | missing    // It names something that doesn't exist.
+  | exists     // A different order already has that id.

@@ -1,5 +1,5 @@
 // Helpers for tests that run the real main on a simulated network, disk and clock.
-import server/scenarios { write_bytes }
+import server/scenarios { close, power_loss, start, write_bytes }
 import ./main
 
 // Each client has one connection, which has its name.
@@ -28,6 +28,26 @@ pub fn with_server(scene: fn()) {
       scene()
     },
   )
+}
+
+// The same, with the carrier mtn declared with these settings, and glo with none.
+pub fn with_carrier(settings: Str, scene: fn()) {
+  with_server(() => {
+    expect send("ann", "CARRIER mtn {settings}").starts_with("OK")
+    expect send("ann", "CARRIER glo").starts_with("OK")
+    scene()
+  })
+}
+
+pub fn restart_after_power_loss() {
+  power_loss()
+  start([])
+  reconnect_all()
+}
+
+pub fn reconnect_all() {
+  for (name, _) in clients { close(name) }
+  sign_in_all()
 }
 
 fn sign_in_all() {

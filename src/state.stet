@@ -2,9 +2,15 @@
 import server/saved_state
 import server/store
 import ./carriers { Carrier }
-import ./names { CarrierName }
+import ./names { CarrierName, OrderId }
+import ./orders { Order, Purchase }
+import ./rejection { Rejection }
 
-pub type State { carriers: store.Table<CarrierName, Carrier> = store.Table() }
+// Orders are kept forever, since evidence can come at any time, so they're on disk.
+pub type State {
+  carriers: store.Table<CarrierName, Carrier> = store.Table(),
+  pub readonly orders: store.Table<OrderId, Order, store.OnDisk> = store.Table(),
+}
 
 pub State is store.Tables
 
@@ -14,6 +20,21 @@ pub State is saved_state.Stored {
   fn rules(_before: State, _after: State, edit _tx: saved_state.Tx) {}
 }
 
+// ## Carriers
+
 pub fn State.declare_carrier(edit self, name: CarrierName, carrier: Carrier) {
   @carriers.put(name, carrier)
+}
+
+pub fn State.carrier(self, name: CarrierName) -> Carrier {
+  @carriers.get(name) else fail Rejection.missing
+}
+
+// ## Orders
+
+pub fn State.order(self, id: OrderId) -> Order { @orders.get(id) else fail Rejection.missing }
+
+pub fn State.add_order(edit self, id: OrderId, purchase: Purchase, now: Moment) {
+  _ = @carrier(purchase.carrier)
+  @orders.insert(id, Order(purchase, now))
 }

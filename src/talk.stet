@@ -4,9 +4,11 @@ import error
 import net
 import server/listener
 import server/rules
+import server/store
 import ./callers { Caller, Callers }
-import ./protocol { StaffRequest }
+import ./protocol { ShopRequest, StaffRequest }
 import ./rejection { Rejection }
+import ./shop
 import ./state { database }
 
 const max_line_size = 1_024
@@ -56,8 +58,19 @@ pub fn send_goodbye(socket: net.Conn, reason: listener.EndReason) {
 // This is the one place that decides who may do what.
 fn respond(caller: Caller, line: [u8]) -> Text {
   match (caller.role, protocol.parse(line)) {
+    (:shop, :shop(request)) => serve_shop(request)
     (:staff, :staff(request)) => serve_staff(request)
     else => fail Rejection.forbidden
+  }
+}
+
+fn serve_shop(request: ShopRequest) -> Text {
+  match request {
+    :place_order(id, purchase) => database.change(
+      rules.no_caller(),
+      (state, tx) => shop.place_order(edit state, id, purchase, tx.now),
+    )
+    :status(id) => store.read_state(database.state(), state => shop.status(state, id))
   }
 }
 

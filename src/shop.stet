@@ -1,0 +1,18 @@
+// The shop's commands. Each returns its reply.
+import ./names { OrderId }
+import ./orders { Purchase }
+import ./rejection { Rejection }
+import ./state { State }
+
+// The shop chooses the id, so it can safely repeat a request whose reply was lost.
+pub fn place_order(edit state: State, id: OrderId, purchase: Purchase, now: Moment) -> Text {
+  if state.orders.get(id) is some(order) {
+    if order.purchase != purchase { fail Rejection.exists }
+  } else {
+    state.add_order(id, purchase, now)
+  }
+
+  status(state, id)
+}
+
+pub fn status(state: State, id: OrderId) -> Text { "OK {state.order(id).status()}" }
