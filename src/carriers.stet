@@ -13,6 +13,10 @@ pub data Carrier {
   pause_seconds: Seconds = 30,    // The time between two jobs for one order.
 }
 
+pub fn Carrier.timeout(self) -> Duration { Duration.from_seconds(@timeout_seconds) }
+
+pub fn Carrier.pause(self) -> Duration { Duration.from_seconds(@pause_seconds) }
+
 // The settings, as the CARRIER command takes them.
 pub fn Carrier.describe(self) -> Text {
   var words = List<Text>()

@@ -11,6 +11,7 @@ import server/saved_state_disk
 import ./callers { Callers }
 import ./state { database }
 import ./talk
+import ./timers
 
 data Options is cli.Cli {
   listen: net.Address,  // where clients connect
@@ -26,6 +27,7 @@ fn run_listener(address: net.Address, callers: Callers) {
     port => Console.line("listening on {address.line_with_port(port)}"),
     connection => talk.handle_connection(edit connection, callers),
     talk.send_goodbye,
+    background: timers.run,
   )
   if not has_listened { tasks.quit(1) }
 }

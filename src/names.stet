@@ -10,6 +10,18 @@ pub type Phone = Text where is_phone(it)
 
 pub type Amount = Int where it >= 1  // In the smallest unit of the carrier's currency.
 
+// What a carrier knows one attempt at an order by, as in "A17.2".
+pub data Reference { order: OrderId, attempt: Int }
+
+pub Reference is Shown {
+  fn text(self) -> Text { "{@order}.{@attempt}" }
+}
+
+pub fn Reference.read(word: Str) -> Reference? {
+  (order, attempt) = word.cut('.')
+  Reference { order: try OrderId.of(order), attempt: try (try attempt).parse_digits(10) }
+}
+
 fn is_identifier(text: Str) -> Bool {
   1 <= text.size <= 64 and text.bytes.all(c => c is 'a'..='z' | 'A'..='Z' | '0'..='9' | '-' | '_')
 }

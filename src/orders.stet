@@ -1,12 +1,33 @@
 // One order, and the rules for changing it. Other modules can't write its fields.
 import server/store
+import ./attempts { Answer, Attempt, Job, JobKind }
+import ./carriers { Carrier }
 import ./names { Amount, CarrierName, Phone }
+import ./rejection { Rejection }
+
+const max_attempts = 3
 
 pub data Purchase { carrier: CarrierName, phone: Phone, amount: Amount }
 
-pub type Stage = ready(since: Moment)  // It's in the queue, for a connector to take.
+pub type Stage =
+  | ready(since: Moment)       // It's in the queue, for a connector to take its next job.
+  | working(deadline: Moment)  // A connector has its latest job.
+  | pausing(until: Moment)     // It's between two jobs.
+  | unresolved(since: Moment)  // It's doubtful, and there's nothing left to ask the carrier.
+  | conflict(since: Moment)    // Its evidence conflicts.
+  | settled(since: Moment)
 
-pub type Order { pub readonly purchase: Purchase, pub readonly stage: Stage }
+pub type Outcome = credited | failed
+
+// A job that a connector has taken. Attempts count from 1, and so do each attempt's jobs.
+pub data Assignment { kind: JobKind, attempt: Int, job: Int, deadline: Moment }
+
+pub type Order {
+  pub readonly purchase: Purchase,
+  pub readonly stage: Stage,
+  pub readonly attempts: List<Attempt> = [],
+  pub readonly outcome: Outcome? = none,
+}
 
 pub Order is store.Row
 
@@ -17,6 +38,90 @@ pub fn Order.new(purchase: Purchase, now: Moment) -> Order {
 // One word for where the order stands.
 pub fn Order.status(self) -> Text {
   match @stage {
-    :ready(_) => "queued"
+    :ready(_) | :pausing(_) => "queued"
+    :working(_) => "sent"
+    :unresolved(_) => "unresolved"
+    :conflict(_) => "conflict"
+    :settled(_) => (@outcome else panic("a settled order has an outcome")).name
   }
+}
+
+// ## Jobs
+
+// Starts the order's next job, if it's ready for one.
+pub fn Order.start_job(edit self, carrier: Carrier, now: Moment) -> Assignment? {
+  if @stage is not :ready(_) { return none }
+
+  @attempts.push(Attempt { sent_at: now, jobs: [Job { kind: :topup }] })
+  deadline = now + carrier.timeout()
+  @stage = :working(deadline)
+  Assignment { kind: :topup, attempt: @attempts.size, job: 1, deadline }
+}
+
+// When `wake` is due.
+pub fn Order.wakes_at(self) -> Moment? {
+  match @stage {
+    :working(time) | :pausing(time) => time
+    :ready(_) | :unresolved(_) | :conflict(_) | :settled(_) => none
+  }
+}
+
+// Ends a pause, or stops waiting for a connector.
+pub fn Order.wake(edit self, now: Moment) {
+  match @stage {
+    :working(_) => @end_job(now)
+    :pausing(_) => @stage = :ready(now)
+    :ready(_) | :unresolved(_) | :conflict(_) | :settled(_) => {}
+  }
+}
+
+// The latest job is over, and has left the order doubtful.
+fn Order.end_job(edit self, now: Moment) { @stage = :unresolved(now) }
+
+// ## Evidence
+
+// Records the answer to any job that the order has had, however late it is. Returns false if it's a
+// repeat, which changes nothing.
+pub fn Order.record_answer(
+  edit self,
+  attempt_number: Int,
+  job_number: Int,
+  answer: Answer,
+  carrier: Carrier,
+  now: Moment,
+) -> Bool {
+  if not (1 <= attempt_number <= @attempts.size) { fail Rejection.missing }
+  jobs = @attempts[attempt_number - 1].jobs
+  if not (1 <= job_number <= jobs.size) { fail Rejection.missing }
+  if jobs[job_number - 1].answers.has(answer) { return false }
+
+  is_latest_job = attempt_number == @attempts.size and job_number == jobs.size
+  @attempts[attempt_number - 1].jobs[job_number - 1].answers.push(answer)
+  if answer is not :unknown { @weigh_evidence(carrier, now) }
+  if is_latest_job and @stage is :working(_) { @end_job(now) }
+  true
+}
+
+// Moves the order to wherever its evidence now points.
+fn Order.weigh_evidence(edit self, carrier: Carrier, now: Moment) {
+  if @stage is :conflict(_) { return }
+  if @attempts.any(attempt => attempt.verdict() is :conflicting) {
+    @stage = :conflict(now)
+    return
+  }
+
+  if @outcome is not none { return }
+  latest = @attempts.last() else return
+  match latest.verdict() {
+    :credited => @settle(:credited, now)
+    :failed if latest.has_answer(:declined) or @attempts.size >= max_attempts =>
+      @settle(:failed, now)
+    :failed => if @stage is not :ready(_) | :pausing(_) { @stage = :pausing(now + carrier.pause()) }
+    :doubtful | :conflicting => {}
+  }
+}
+
+fn Order.settle(edit self, outcome: Outcome, now: Moment) {
+  @stage = :settled(now)
+  @outcome = outcome
 }

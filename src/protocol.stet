@@ -1,12 +1,18 @@
 // Parses a line into a request. README.md lists the commands.
+import ./attempts { Answer }
 import ./carriers { Carrier, Seconds }
-import ./names { Amount, CarrierName, OrderId, Phone }
+import ./names { Amount, CarrierName, OrderId, Phone, Reference }
 import ./orders { Purchase }
 import ./rejection { Rejection }
 
-pub type Request = shop(ShopRequest) | staff(StaffRequest)
+pub type Request = shop(ShopRequest) | connector(ConnectorRequest) | staff(StaffRequest)
 
 pub type ShopRequest = place_order(id: OrderId, purchase: Purchase) | status(id: OrderId)
+
+pub type ConnectorRequest = take_job | answer(Report)
+
+// A connector's answer to one job.
+pub data Report { reference: Reference, job: Int, answer: Answer }
 
 pub type StaffRequest = declare_carrier(name: CarrierName, carrier: Carrier)
 
@@ -24,6 +30,12 @@ pub fn parse(line: [u8]) -> Request {
     ["ORDER", id, carrier, phone, amount] =>
       :shop(:place_order(parse_order_id(id), parse_purchase(carrier, phone, amount)))
     ["STATUS", id] => :shop(:status(parse_order_id(id)))
+    ["TAKE"] => :connector(:take_job)
+    ["ANSWER", reference, job, answer] => :connector(:answer(Report {
+      reference: parse_reference(reference),
+      job: parse_number(job),
+      answer: Answer.from_name(answer) else fail Rejection.bad,
+    }))
     ["CARRIER", name, ..] =>
       :staff(:declare_carrier(parse_carrier_name(name), parse_carrier(words[2..])))
     [word, ..] if is_command(word) => fail Rejection.bad
@@ -31,7 +43,7 @@ pub fn parse(line: [u8]) -> Request {
   }
 }
 
-fn is_command(word: Str) -> Bool { word is "ORDER" | "STATUS" | "CARRIER" }
+fn is_command(word: Str) -> Bool { word is "ORDER" | "STATUS" | "TAKE" | "ANSWER" | "CARRIER" }
 
 fn parse_carrier(settings: [Str]) -> Carrier {
   var carrier = Carrier {}
@@ -64,3 +76,5 @@ fn parse_seconds(word: Str) -> Seconds { Seconds.of(parse_number(word)) else fai
 fn parse_carrier_name(word: Str) -> CarrierName { CarrierName.of(word) else fail Rejection.bad }
 
 fn parse_order_id(word: Str) -> OrderId { OrderId.of(word) else fail Rejection.bad }
+
+fn parse_reference(word: Str) -> Reference { Reference.read(word) else fail Rejection.bad }

@@ -58,3 +58,14 @@ fn sign_in_all() {
 pub fn send(client: Str, request: Str) -> Text {
   write_bytes(client, "{request}\n", 10s).bytes().utf8_lossy().trim_end()
 }
+
+pub fn place(id: Str, phone: Str = "254700000001") {
+  expect send("shop", "ORDER {id} mtn {phone} 500") == "OK queued"
+}
+
+pub fn status(id: Str) -> Text { send("shop", "STATUS {id}").trim_prefix("OK ") }
+
+// Takes a job, and returns its kind, reference and number, or "none".
+pub fn next_job(connector: Str = "mtn/a") -> Text {
+  send(connector, "TAKE").trim_prefix("OK ").words().list().first_items(3).join(" ")
+}

@@ -6,10 +6,19 @@ import ./names { CarrierName, OrderId }
 import ./orders { Order, Purchase }
 import ./rejection { Rejection }
 
+pub data OrderIndexes { queue: store.Index<(CarrierName, Moment)>, wakes: store.Due }
+
+pub OrderIndexes is store.Indexes<OrderId, Order> {
+  fn add_keys(edit self, _id: OrderId, order: Order) {
+    if order.stage is :ready(since) { @queue.add((order.purchase.carrier, since)) }
+    @wakes.add(order.wakes_at())
+  }
+}
+
 // Orders are kept forever, since evidence can come at any time, so they're on disk.
 pub type State {
   carriers: store.Table<CarrierName, Carrier> = store.Table(),
-  pub readonly orders: store.Table<OrderId, Order, store.OnDisk> = store.Table(),
+  pub readonly orders: store.Table<OrderId, Order, store.OnDisk, OrderIndexes> = store.Table(),
 }
 
 pub State is store.Tables
@@ -37,4 +46,10 @@ pub fn State.order(self, id: OrderId) -> Order { @orders.get(id) else fail Rejec
 pub fn State.add_order(edit self, id: OrderId, purchase: Purchase, now: Moment) {
   _ = @carrier(purchase.carrier)
   @orders.insert(id, Order(purchase, now))
+}
+
+pub fn State.save_order(edit self, id: OrderId, order: Order) { @orders.put(id, order) }
+
+pub fn State.first_in_queue(self, carrier: CarrierName) -> OrderId? {
+  @orders.all_by(it => it.queue).under(carrier).limit(1).keys().first()
 }

@@ -3,13 +3,16 @@
 import error
 import net
 import server/listener
+import server/marks
 import server/rules
 import server/store
 import ./callers { Caller, Callers }
-import ./protocol { ShopRequest, StaffRequest }
+import ./connectors
+import ./names { CarrierName }
+import ./protocol { ConnectorRequest, ShopRequest, StaffRequest }
 import ./rejection { Rejection }
 import ./shop
-import ./state { database }
+import ./state { database, State }
 
 const max_line_size = 1_024
 
@@ -59,6 +62,7 @@ pub fn send_goodbye(socket: net.Conn, reason: listener.EndReason) {
 fn respond(caller: Caller, line: [u8]) -> Text {
   match (caller.role, protocol.parse(line)) {
     (:shop, :shop(request)) => serve_shop(request)
+    (:connector(carrier), :connector(request)) => serve_connector(carrier, request)
     (:staff, :staff(request)) => serve_staff(request)
     else => fail Rejection.forbidden
   }
@@ -66,19 +70,33 @@ fn respond(caller: Caller, line: [u8]) -> Text {
 
 fn serve_shop(request: ShopRequest) -> Text {
   match request {
-    :place_order(id, purchase) => database.change(
-      rules.no_caller(),
-      (state, tx) => shop.place_order(edit state, id, purchase, tx.now),
-    )
+    :place_order(id, purchase) =>
+      change((state, now) => shop.place_order(edit state, id, purchase, now))
     :status(id) => store.read_state(database.state(), state => shop.status(state, id))
+  }
+}
+
+fn serve_connector(carrier: CarrierName, request: ConnectorRequest) -> Text {
+  match request {
+    :take_job =>
+      change((state, now) => connectors.take_job(edit state, carrier, now)) else "OK none"
+    :answer(report) => change((state, now) => connectors.answer(edit state, carrier, report, now))
   }
 }
 
 fn serve_staff(request: StaffRequest) -> Text {
   match request {
     :declare_carrier(name, carrier) => {
-      database.change(rules.no_caller(), (state, _) => state.declare_carrier(name, carrier))
+      change((state, _) => state.declare_carrier(name, carrier))
       "OK {carrier.describe()}"
     }
   }
+}
+
+// Runs `apply` on a draft of the State, and waits until its edits are on disk. If it fails, they're
+// discarded.
+fn change<T: Copy + Owned>(
+  apply: pure fn(edit State, Moment) -> T fails Rejection allowing marks.InTx,
+) -> T {
+  database.change(rules.no_caller(), (state, tx) => apply(edit state, tx.now))
 }

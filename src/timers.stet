@@ -1,0 +1,15 @@
+// Ends each job's time limit and each pause. The times are saved, so they outlast a restart.
+import server/jobs
+import server/saved_state { Tx }
+import ./names { OrderId }
+import ./state { database, State }
+
+pub fn run() {
+  jobs.when_due(database, state => state.orders.times(it => it.wakes), wake)
+}
+
+fn wake(edit state: State, edit tx: Tx, id: OrderId) {
+  var order = state.orders.get(id) else panic("an order that's due exists")
+  order.wake(tx.now)
+  state.save_order(id, order)
+}
