@@ -27,6 +27,8 @@ pub type Order {
   pub readonly stage: Stage,
   pub readonly attempts: List<Attempt> = [],
   pub readonly outcome: Outcome? = none,
+  pub readonly revision: Size = 0,  // How many outcomes it has had.
+  acknowledged: Size = 0,           // The latest revision that the shop has confirmed.
 }
 
 pub Order is store.Row
@@ -121,7 +123,23 @@ fn Order.weigh_evidence(edit self, carrier: Carrier, now: Moment) {
   }
 }
 
+// ## Outcomes
+
 fn Order.settle(edit self, outcome: Outcome, now: Moment) {
   @stage = :settled(now)
+  if @outcome != outcome { @revision += 1 }
   @outcome = outcome
+}
+
+// Since when the shop has been owed the outcome. One that's in conflict is held back.
+pub fn Order.undelivered_since(self) -> Moment? {
+  if @stage is :settled(since) and @acknowledged < @revision { since } else { none }
+}
+
+// Returns false if it's a repeat, which changes nothing.
+pub fn Order.acknowledge(edit self, revision: Int) -> Bool {
+  if not (1 <= revision <= @revision) { fail Rejection.missing }
+  if revision <= @acknowledged { return false }
+  @acknowledged = revision
+  true
 }

@@ -1,13 +1,19 @@
-// Parses a line into a request. README.md lists the commands.
+// Parses a line into a request, and lays out a listing. README.md lists the commands.
 import ./attempts { Answer }
 import ./carriers { Carrier, Seconds }
 import ./names { Amount, CarrierName, OrderId, Phone, Reference }
 import ./orders { Purchase }
 import ./rejection { Rejection }
 
+pub const page_size = 100  // The most rows in one listing.
+
 pub type Request = shop(ShopRequest) | connector(ConnectorRequest) | staff(StaffRequest)
 
-pub type ShopRequest = place_order(id: OrderId, purchase: Purchase) | status(id: OrderId)
+pub type ShopRequest =
+  | place_order(id: OrderId, purchase: Purchase)
+  | status(id: OrderId)
+  | outcomes
+  | acknowledge(id: OrderId, revision: Int)
 
 pub type ConnectorRequest = take_job | answer(Report)
 
@@ -15,6 +21,12 @@ pub type ConnectorRequest = take_job | answer(Report)
 pub data Report { reference: Reference, job: Int, answer: Answer }
 
 pub type StaffRequest = declare_carrier(name: CarrierName, carrier: Carrier)
+
+pub fn listing(rows: [Text]) -> Text {
+  var reply = "OK {rows.size}"
+  for row in rows { reply.add("\n{row}") }
+  reply
+}
 
 // Returns the token in a connection's first line.
 pub fn parse_sign_in(line: [u8]) -> Text {
@@ -30,6 +42,8 @@ pub fn parse(line: [u8]) -> Request {
     ["ORDER", id, carrier, phone, amount] =>
       :shop(:place_order(parse_order_id(id), parse_purchase(carrier, phone, amount)))
     ["STATUS", id] => :shop(:status(parse_order_id(id)))
+    ["OUTCOMES"] => :shop(:outcomes)
+    ["ACK", id, revision] => :shop(:acknowledge(parse_order_id(id), parse_number(revision)))
     ["TAKE"] => :connector(:take_job)
     ["ANSWER", reference, job, answer] => :connector(:answer(Report {
       reference: parse_reference(reference),
@@ -43,7 +57,9 @@ pub fn parse(line: [u8]) -> Request {
   }
 }
 
-fn is_command(word: Str) -> Bool { word is "ORDER" | "STATUS" | "TAKE" | "ANSWER" | "CARRIER" }
+fn is_command(word: Str) -> Bool {
+  word is "ORDER" | "STATUS" | "OUTCOMES" | "ACK" | "TAKE" | "ANSWER" | "CARRIER"
+}
 
 fn parse_carrier(settings: [Str]) -> Carrier {
   var carrier = Carrier {}

@@ -69,3 +69,5 @@ pub fn status(id: Str) -> Text { send("shop", "STATUS {id}").trim_prefix("OK ") 
 pub fn next_job(connector: Str = "mtn/a") -> Text {
   send(connector, "TAKE").trim_prefix("OK ").words().list().first_items(3).join(" ")
 }
+
+pub fn answer(report: Str) { expect send("mtn/a", "ANSWER {report}") == "OK" }

@@ -1,6 +1,7 @@
 // The shop's commands. Each returns its reply.
 import ./names { OrderId }
 import ./orders { Purchase }
+import ./protocol { listing, page_size }
 import ./rejection { Rejection }
 import ./state { State }
 
@@ -16,3 +17,16 @@ pub fn place_order(edit state: State, id: OrderId, purchase: Purchase, now: Mome
 }
 
 pub fn status(state: State, id: OrderId) -> Text { "OK {state.order(id).status()}" }
+
+// Each outcome is listed until the shop acknowledges it.
+pub fn outcomes(state: State) -> Text {
+  listing(
+    state.undelivered(page_size).map(((id, order)) => "{id} {order.revision} {order.status()}")
+  )
+}
+
+pub fn acknowledge(edit state: State, id: OrderId, revision: Int) -> Text {
+  var order = state.order(id)
+  if order.acknowledge(revision) { state.save_order(id, order) }
+  "OK"
+}

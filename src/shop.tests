@@ -1,6 +1,6 @@
 import tasks
 import server/scenarios
-import ./scenes { restart_after_power_loss, send, with_carrier }
+import ./scenes { answer, next_job, place, restart_after_power_loss, send, with_carrier }
 
 with scenarios
 
@@ -46,5 +46,35 @@ test "when two different orders ask for one id at once, only one gets it" {
     })
 
     expect replies.sorted() == ["ERR exists", "OK queued"]
+  })
+}
+
+test "an outcome is listed until it's acknowledged, even across a power loss" {
+  with_carrier("", () => {
+    for id in ["a", "b", "c"] {
+      place(id)
+      expect next_job() == "topup {id}.1 1"
+    }
+
+    expect send("shop", "OUTCOMES") == "OK 0"
+    expect send("shop", "ACK a 1") == "ERR missing"
+    answer("b.1 1 declined")
+    answer("a.1 1 credited")
+    expect send("shop", "OUTCOMES") == "OK 2\nb 1 failed\na 1 credited"
+    expect send("shop", "ACK b 2") == "ERR missing"
+    for _ in 0..2 { expect send("shop", "ACK b 1") == "OK" }
+
+    restart_after_power_loss()
+    expect send("shop", "OUTCOMES") == "OK 1\na 1 credited"
+  })
+}
+
+test "an outcome is held back while its evidence conflicts" {
+  with_carrier("", () => {
+    place("a")
+    expect next_job() == "topup a.1 1"
+    answer("a.1 1 declined")
+    answer("a.1 1 credited")
+    expect send("shop", "OUTCOMES") == "OK 0"
   })
 }

@@ -6,12 +6,17 @@ import ./names { CarrierName, OrderId }
 import ./orders { Order, Purchase }
 import ./rejection { Rejection }
 
-pub data OrderIndexes { queue: store.Index<(CarrierName, Moment)>, wakes: store.Due }
+pub data OrderIndexes {
+  queue: store.Index<(CarrierName, Moment)>,
+  wakes: store.Due,
+  undelivered: store.Index<Moment>,
+}
 
 pub OrderIndexes is store.Indexes<OrderId, Order> {
   fn add_keys(edit self, _id: OrderId, order: Order) {
     if order.stage is :ready(since) { @queue.add((order.purchase.carrier, since)) }
     @wakes.add(order.wakes_at())
+    if order.undelivered_since() is some(since) { @undelivered.add(since) }
   }
 }
 
@@ -52,4 +57,8 @@ pub fn State.save_order(edit self, id: OrderId, order: Order) { @orders.put(id, 
 
 pub fn State.first_in_queue(self, carrier: CarrierName) -> OrderId? {
   @orders.all_by(it => it.queue).under(carrier).limit(1).keys().first()
+}
+
+pub fn State.undelivered(self, limit: Int) -> List<(OrderId, Order)> {
+  @orders.all_by(it => it.undelivered).limit(limit).to_list()
 }

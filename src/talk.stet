@@ -73,6 +73,8 @@ fn serve_shop(request: ShopRequest) -> Text {
     :place_order(id, purchase) =>
       change((state, now) => shop.place_order(edit state, id, purchase, now))
     :status(id) => store.read_state(database.state(), state => shop.status(state, id))
+    :outcomes => store.read_state(database.state(), shop.outcomes)
+    :acknowledge(id, revision) => change((state, _) => shop.acknowledge(edit state, id, revision))
   }
 }
 
