@@ -1,6 +1,6 @@
 import tasks
-import server/scenarios { wait }
-import ./scenes { next_job, place, restart_after_power_loss, send, status, with_carrier }
+import server/scenarios { checkpoint, close, send_sigterm, wait, write_bytes }
+import ./scenes { listen, next_job, place, restart_after_power_loss, send, status, with_carrier }
 
 with scenarios
 
@@ -71,5 +71,40 @@ test "when three connectors ask at once, each order goes to only one" {
     for id in ["a", "b"] { place(id) }
     jobs = simulate(only: [], () => tasks.map(["mtn/a", "mtn/b", "mtn/c"], name => next_job(name)))
     expect jobs.sorted() == ["none", "topup a.1 1", "topup b.1 1"]
+  })
+}
+
+test "one waiting connector gets an order as soon as it's placed, and the other waits on" {
+  with_carrier("", () => {
+    simulate(only: [], () => {
+      for name in ["mtn/a", "mtn/b"] { expect write_bytes(name, "TAKE 5\n", 10ms).bytes() == "" }
+      place("a")
+      replies = ["mtn/a", "mtn/b"].map(name => (listen(name, 100ms), name)).sorted()
+      expect replies[1].0.starts_with("OK topup a.1 1 ")
+
+      (silence, other) = replies[0]
+      expect silence == "" and listen(other, 3s) == ""
+      expect listen(other, 3s) == "OK none"
+    })
+  })
+}
+
+test "a connector that hung up while it waited isn't given an order" {
+  with_carrier("", () => {
+    expect write_bytes("mtn/b", "TAKE 60\n", 10ms).bytes() == ""
+    close("mtn/b")
+    place("a")
+    expect next_job() == "topup a.1 1"
+  })
+}
+
+test "a shutdown ends a wait" {
+  with_carrier("", () => {
+    expect send("mtn/a", "TAKE 61") == "ERR bad"
+    expect write_bytes("mtn/a", "TAKE 60\n", 10ms).bytes() == ""
+    since = checkpoint()
+    send_sigterm()
+    expect since.exit_codes() == [0]
+    expect listen("mtn/a", 1s) == "OK none"
   })
 }

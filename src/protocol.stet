@@ -7,15 +7,17 @@ import ./rejection { Rejection }
 
 pub const page_size = 100  // The most rows in one listing.
 
+type WaitSeconds = Int where 0 <= it <= 60
+
 pub type Request = shop(ShopRequest) | connector(ConnectorRequest) | staff(StaffRequest)
 
 pub type ShopRequest =
   | place_order(id: OrderId, purchase: Purchase)
   | status(id: OrderId)
-  | outcomes
+  | outcomes(wait: Duration)
   | acknowledge(id: OrderId, revision: Int)
 
-pub type ConnectorRequest = take_job | answer(Report)
+pub type ConnectorRequest = take_job(wait: Duration) | answer(Report)
 
 // A connector's answer to one job.
 pub data Report { reference: Reference, job: Int, answer: Answer }
@@ -42,9 +44,11 @@ pub fn parse(line: [u8]) -> Request {
     ["ORDER", id, carrier, phone, amount] =>
       :shop(:place_order(parse_order_id(id), parse_purchase(carrier, phone, amount)))
     ["STATUS", id] => :shop(:status(parse_order_id(id)))
-    ["OUTCOMES"] => :shop(:outcomes)
+    ["OUTCOMES"] => :shop(:outcomes(0s))
+    ["OUTCOMES", wait] => :shop(:outcomes(parse_wait(wait)))
     ["ACK", id, revision] => :shop(:acknowledge(parse_order_id(id), parse_number(revision)))
-    ["TAKE"] => :connector(:take_job)
+    ["TAKE"] => :connector(:take_job(0s))
+    ["TAKE", wait] => :connector(:take_job(parse_wait(wait)))
     ["ANSWER", reference, job, answer] => :connector(:answer(Report {
       reference: parse_reference(reference),
       job: parse_number(job),
@@ -88,6 +92,10 @@ fn parse_purchase(carrier: Str, phone: Str, amount: Str) -> Purchase {
 fn parse_number(word: Str) -> Int { word.parse_digits(10) else fail Rejection.bad }
 
 fn parse_seconds(word: Str) -> Seconds { Seconds.of(parse_number(word)) else fail Rejection.bad }
+
+fn parse_wait(word: Str) -> Duration {
+  Duration.from_seconds(WaitSeconds.of(parse_number(word)) else fail Rejection.bad)
+}
 
 fn parse_carrier_name(word: Str) -> CarrierName { CarrierName.of(word) else fail Rejection.bad }
 

@@ -59,6 +59,11 @@ pub fn send(client: Str, request: Str) -> Text {
   write_bytes(client, "{request}\n", 10s).bytes().utf8_lossy().trim_end()
 }
 
+// Returns what arrives in this time, without sending anything.
+pub fn listen(client: Str, time: Duration) -> Text {
+  write_bytes(client, "", time).bytes().utf8_lossy().trim_end()
+}
+
 pub fn place(id: Str, phone: Str = "254700000001") {
   expect send("shop", "ORDER {id} mtn {phone} 500") == "OK queued"
 }

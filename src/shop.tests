@@ -1,6 +1,6 @@
 import tasks
-import server/scenarios
-import ./scenes { answer, next_job, place, restart_after_power_loss, send, with_carrier }
+import server/scenarios { write_bytes }
+import ./scenes { answer, listen, next_job, place, restart_after_power_loss, send, with_carrier }
 
 with scenarios
 
@@ -76,5 +76,16 @@ test "an outcome is held back while its evidence conflicts" {
     answer("a.1 1 declined")
     answer("a.1 1 credited")
     expect send("shop", "OUTCOMES") == "OK 0"
+  })
+}
+
+test "a waiting shop hears of an outcome at once" {
+  with_carrier("", () => {
+    place("a")
+    expect next_job() == "topup a.1 1"
+    expect send("shop", "OUTCOMES 2") == "OK 0"
+    expect write_bytes("shop", "OUTCOMES 60\n", 10ms).bytes() == ""
+    answer("a.1 1 credited")
+    expect listen("shop", 10ms) == "OK 1\na 1 credited"
   })
 }

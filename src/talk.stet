@@ -34,11 +34,12 @@ pub fn handle_connection(edit connection: listener.Connection, callers: Callers)
   loop {
     connection.mark_idle()  // A shutdown doesn't wait for a connection that is between requests.
     line = connection.read_line(max_line_size)
-    reply = respond(caller, line) catch e {
+    reply = respond(edit connection, caller, line) catch e {
       match e {
         // The client may be speaking another protocol, so its later lines mustn't run as commands.
         Rejection(:unknown) => return connection.send("ERR unknown\n")
         Rejection(reason) => "ERR {reason.name}"
+        listener.EndReason(reason) => fail reason
         error.Error(failure) => {
           Log.line("the store failed: {failure}")
           return connection.send("ERR down\n")
@@ -59,29 +60,51 @@ pub fn send_goodbye(socket: net.Conn, reason: listener.EndReason) {
 }
 
 // This is the one place that decides who may do what.
-fn respond(caller: Caller, line: [u8]) -> Text {
+fn respond(edit connection: listener.Connection, caller: Caller, line: [u8]) -> Text {
   match (caller.role, protocol.parse(line)) {
-    (:shop, :shop(request)) => serve_shop(request)
-    (:connector(carrier), :connector(request)) => serve_connector(carrier, request)
+    (:shop, :shop(request)) => serve_shop(edit connection, request)
+    (:connector(carrier), :connector(request)) => serve_connector(edit connection, carrier, request)
     (:staff, :staff(request)) => serve_staff(request)
     else => fail Rejection.forbidden
   }
 }
 
-fn serve_shop(request: ShopRequest) -> Text {
+fn serve_shop(edit connection: listener.Connection, request: ShopRequest) -> Text {
   match request {
     :place_order(id, purchase) =>
       change((state, now) => shop.place_order(edit state, id, purchase, now))
     :status(id) => store.read_state(database.state(), state => shop.status(state, id))
-    :outcomes => store.read_state(database.state(), shop.outcomes)
+    :outcomes(wait) => {
+      deadline = Clock.monotonic() + wait
+      _ = wait_until(edit connection, deadline, state => not state.undelivered(1).is_empty())
+      store.read_state(database.state(), shop.outcomes)
+    }
     :acknowledge(id, revision) => change((state, _) => shop.acknowledge(edit state, id, revision))
   }
 }
 
-fn serve_connector(carrier: CarrierName, request: ConnectorRequest) -> Text {
+fn serve_connector(
+  edit connection: listener.Connection,
+  carrier: CarrierName,
+  request: ConnectorRequest,
+) -> Text {
   match request {
-    :take_job =>
-      change((state, now) => connectors.take_job(edit state, carrier, now)) else "OK none"
+    :take_job(wait) => {
+      _ = database.state().carrier(carrier)
+
+      // Another connector may get to a job first, and then this one goes on waiting.
+      deadline = Clock.monotonic() + wait
+      while wait_until(
+        edit connection,
+        deadline,
+        state => state.first_in_queue(carrier) is not none,
+      ) {
+        job = change((state, now) => connectors.take_job(edit state, carrier, now))
+        if job is some(reply) { return reply }
+      }
+
+      "OK none"
+    }
     :answer(report) => change((state, now) => connectors.answer(edit state, carrier, report, now))
   }
 }
@@ -93,6 +116,28 @@ fn serve_staff(request: StaffRequest) -> Text {
       "OK {carrier.describe()}"
     }
   }
+}
+
+// Returns true as soon as `test` does. Returns false at the deadline, at a shutdown, or when the
+// client hangs up, so that a connector that has gone isn't given a job.
+fn wait_until(
+  edit connection: listener.Connection,
+  deadline: MonotonicTime,
+  test: pure fn(State) -> Bool allowing marks.Rows,
+) -> Bool {
+  while not store.read_state(database.state(), test) {
+    time_left = deadline - Clock.monotonic()
+    if time_left <= 0s or listener.is_draining() { return false }
+
+    connection.flush()
+    news = database.watch(test)
+
+    // A shutdown doesn't end this wait, so it's kept short.
+    ending = connection.wait_for(news.key, min(time_left, 1s), () => news.is_due())
+    if ending is :peer_closed { return false }
+  }
+
+  true
 }
 
 // Runs `apply` on a draft of the State, and waits until its edits are on disk. If it fails, they're
