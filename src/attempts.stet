@@ -1,26 +1,47 @@
 // An attempt is one try at crediting a phone, which the carrier knows by one reference. This module
-// says what the evidence about an attempt shows. Evidence is only ever added.
+// says what the evidence about an attempt shows, and what to ask when it's doubtful. Evidence is
+// only ever added.
+import ./carriers { Carrier }
 
-pub type JobKind = topup
+const max_inquiries = 3
+const max_reversals = 3
+
+pub type JobKind = topup | inquiry | reversal
 
 // What the carrier said about a reference, as a connector reports it.
 pub type Answer =
-  | credited  // The phone got its credit.
-  | failed    // It didn't, and this reference never will credit it.
-  | declined  // The same, and trying again won't help.
-  | unknown   // The connector got no clear answer.
+  | credited   // The phone got its credit.
+  | failed     // It didn't, and this reference never will credit it.
+  | declined   // The same, and trying again won't help.
+  | reversed   // Any credit has been taken back, and this reference never will credit the phone.
+  | refused    // The carrier did nothing about this request for a reversal.
+  | not_found  // The carrier hasn't seen the reference, which may still be on its way.
+  | unknown    // The connector got no clear answer.
+
+pub fn Answer.is_definite(self) -> Bool { self is not :not_found | :unknown }
+
+pub table can_answer(kind: JobKind, answer: Answer) -> Bool {
+  _                     | :unknown                          => true
+  :topup or :inquiry    | :credited or :failed or :declined => true
+  :inquiry or :reversal | :reversed                         => true
+  :inquiry              | :not_found                        => true
+  :reversal             | :refused                          => true
+  _                     | _                                 => false
+}
 
 // A connector may answer a job more than once, as when it learns more after it gave up.
 pub data Job { kind: JobKind, answers: List<Answer> = [] }
 
 pub data Attempt { sent_at: Moment, jobs: List<Job> }
 
+// ## What the evidence shows
+
 pub type Verdict = credited | failed | doubtful | conflicting
 
 pub fn Attempt.verdict(self) -> Verdict {
   if @has_conflict() { return :conflicting }
-  if @shows_failure() { return :failed }
-  if @shows_credit() { :credited } else { :doubtful }
+  if @shows_failure() or @shows_reversal() { return :failed }
+  if @shows_credit() and not @may_be_reversed() { :credited } else { :doubtful }
 }
 
 pub fn Attempt.has_answer(self, answer: Answer) -> Bool {
@@ -31,4 +52,32 @@ fn Attempt.shows_credit(self) -> Bool { @has_answer(:credited) }
 
 fn Attempt.shows_failure(self) -> Bool { @has_answer(:failed) or @has_answer(:declined) }
 
-fn Attempt.has_conflict(self) -> Bool { @shows_credit() and @shows_failure() }
+fn Attempt.shows_reversal(self) -> Bool { @has_answer(:reversed) }
+
+// A reversal that was handed out may take effect at any time, unless the carrier refused it.
+fn Attempt.may_be_reversed(self) -> Bool {
+  @jobs.any(job => job.kind is :reversal and not job.answers.has(:refused))
+}
+
+fn Attempt.has_conflict(self) -> Bool {
+  if @shows_credit() and @shows_failure() { return true }
+  if @jobs.any(job => job.answers.has(:refused) and job.answers.has(:reversed)) { return true }
+
+  // A credit and its reversal only agree if one of our requests could have caused that.
+  @shows_reversal() and (@shows_credit() or @has_answer(:refused)) and not @may_be_reversed()
+}
+
+// ## What to ask
+
+// The next job for a doubtful attempt, if the carrier can do any more. Inquiries come first,
+// because they change nothing.
+pub fn Attempt.follow_up(self, carrier: Carrier) -> JobKind? {
+  if carrier.takes_inquiries and @count(:inquiry) < max_inquiries { return :inquiry }
+  if carrier.takes_reversals and @count(:reversal) < max_reversals and not @has_answer(:refused) {
+    return :reversal
+  }
+
+  none
+}
+
+fn Attempt.count(self, kind: JobKind) -> Int { @jobs.count(job => job.kind == kind) }

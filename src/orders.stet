@@ -40,24 +40,39 @@ pub fn Order.new(purchase: Purchase, now: Moment) -> Order {
 // One word for where the order stands.
 pub fn Order.status(self) -> Text {
   match @stage {
-    :ready(_) | :pausing(_) => "queued"
-    :working(_) => "sent"
+    :ready(_) | :pausing(_) => if @is_doubtful() { "doubtful" } else { "queued" }
+    :working(_) => if @attempts.last()?.jobs.size == 1 { "sent" } else { "doubtful" }
     :unresolved(_) => "unresolved"
     :conflict(_) => "conflict"
     :settled(_) => (@outcome else panic("a settled order has an outcome")).name
   }
 }
 
+fn Order.is_doubtful(self) -> Bool { @attempts.any(attempt => attempt.verdict() is :doubtful) }
+
 // ## Jobs
 
-// Starts the order's next job, if it's ready for one.
+// The job is chosen only when it's taken, so that it follows the carrier's latest declaration.
+fn Order.next_job(self, carrier: Carrier) -> JobKind? {
+  if @attempts.all(attempt => attempt.verdict() is :failed) { return :topup }
+  (try @attempts.last()).follow_up(carrier)
+}
+
+// Takes a ready order out of the queue, and starts its next job if it has one.
 pub fn Order.start_job(edit self, carrier: Carrier, now: Moment) -> Assignment? {
   if @stage is not :ready(_) { return none }
+  kind = @next_job(carrier) else {
+    @stage = :unresolved(now)
+    return none
+  }
 
-  @attempts.push(Attempt { sent_at: now, jobs: [Job { kind: :topup }] })
+  if kind is :topup { @attempts.push(Attempt { sent_at: now, jobs: [] }) }
+  attempt = @attempts.size
+  @attempts[attempt - 1].jobs.push(Job { kind })
+
   deadline = now + carrier.timeout()
   @stage = :working(deadline)
-  Assignment { kind: :topup, attempt: @attempts.size, job: 1, deadline }
+  Assignment { kind, attempt, job: @attempts[attempt - 1].jobs.size, deadline }
 }
 
 // When `wake` is due.
@@ -69,16 +84,19 @@ pub fn Order.wakes_at(self) -> Moment? {
 }
 
 // Ends a pause, or stops waiting for a connector.
-pub fn Order.wake(edit self, now: Moment) {
+pub fn Order.wake(edit self, carrier: Carrier, now: Moment) {
   match @stage {
-    :working(_) => @end_job(now)
+    :working(_) => @end_job(carrier, now)
     :pausing(_) => @stage = :ready(now)
     :ready(_) | :unresolved(_) | :conflict(_) | :settled(_) => {}
   }
 }
 
 // The latest job is over, and has left the order doubtful.
-fn Order.end_job(edit self, now: Moment) { @stage = :unresolved(now) }
+fn Order.end_job(edit self, carrier: Carrier, now: Moment) {
+  has_more_to_ask = @next_job(carrier) is not none
+  @stage = if has_more_to_ask { :pausing(now + carrier.pause()) } else { :unresolved(now) }
+}
 
 // ## Evidence
 
@@ -95,12 +113,13 @@ pub fn Order.record_answer(
   if not (1 <= attempt_number <= @attempts.size) { fail Rejection.missing }
   jobs = @attempts[attempt_number - 1].jobs
   if not (1 <= job_number <= jobs.size) { fail Rejection.missing }
+  if not attempts.can_answer(jobs[job_number - 1].kind, answer) { fail Rejection.bad }
   if jobs[job_number - 1].answers.has(answer) { return false }
 
   is_latest_job = attempt_number == @attempts.size and job_number == jobs.size
   @attempts[attempt_number - 1].jobs[job_number - 1].answers.push(answer)
-  if answer is not :unknown { @weigh_evidence(carrier, now) }
-  if is_latest_job and @stage is :working(_) { @end_job(now) }
+  if answer.is_definite() { @weigh_evidence(carrier, now) }
+  if is_latest_job and @stage is :working(_) { @end_job(carrier, now) }
   true
 }
 

@@ -10,6 +10,7 @@ pub fn run() {
 
 fn wake(edit state: State, edit tx: Tx, id: OrderId) {
   var order = state.orders.get(id) else panic("an order that's due exists")
-  order.wake(tx.now)
+  carrier = state.carrier(order.purchase.carrier) catch _ { panic("a carrier is never removed") }
+  order.wake(carrier, tx.now)
   state.save_order(id, order)
 }

@@ -1,0 +1,106 @@
+// Tests of what follows a lost acknowledgment.
+import server/scenarios { wait }
+import ./scenes { answer, next_job, place, send, status, with_carrier }
+
+with scenarios
+
+// Runs a scene in which a connector has taken the order "a", and then vanished.
+fn with_doubtful_order(abilities: Str, scene: fn()) {
+  with_carrier("{abilities} timeout=5 pause=1", () => {
+    place("a")
+    expect next_job("mtn/b") == "topup a.1 1"
+    scene()
+  })
+}
+
+// Returns the next job, once any that's out has timed out.
+fn later_job() -> Text {
+  wait(7s)
+  next_job()
+}
+
+test "an inquiry that finds the credit settles the order" {
+  with_doubtful_order("inquiry reversal", () => {
+    expect later_job() == "inquiry a.1 2"
+    expect status("a") == "doubtful"
+    expect send("mtn/a", "ANSWER a.1 2 refused") == "ERR bad"
+    answer("a.1 2 credited")
+    expect status("a") == "credited"
+    expect later_job() == "none"
+  })
+}
+
+test "an inquiry that finds a failure allows a retry" {
+  with_doubtful_order("inquiry", () => {
+    expect later_job() == "inquiry a.1 2"
+    answer("a.1 2 failed")
+    expect status("a") == "queued"
+    expect later_job() == "topup a.2 1"
+  })
+}
+
+test "not being found isn't proof of failure" {
+  with_doubtful_order("inquiry", () => {
+    for job in 2..=4 {
+      expect later_job() == "inquiry a.1 {job}"
+      answer("a.1 {job} not_found")
+    }
+
+    expect status("a") == "unresolved"
+    expect later_job() == "none"
+  })
+}
+
+test "reversals follow inquiries, and a confirmed one allows a retry" {
+  with_doubtful_order("inquiry reversal", () => {
+    for job in 2..=4 { expect later_job() == "inquiry a.1 {job}" }
+    expect later_job() == "reversal a.1 5"
+    answer("a.1 5 reversed")
+    expect later_job() == "topup a.2 1"
+
+    // The reversal explains this late answer.
+    answer("a.1 1 credited")
+    expect status("a") == "sent"
+    answer("a.2 1 credited")
+    expect status("a") == "credited"
+  })
+}
+
+test "a credit isn't final until every reversal that was handed out has been refused" {
+  with_doubtful_order("reversal", () => {
+    for job in 2..=3 { expect later_job() == "reversal a.1 {job}" }
+    answer("a.1 1 credited")
+    answer("a.1 3 refused")
+    expect status("a") == "unresolved"
+    answer("a.1 2 refused")
+    expect status("a") == "credited"
+  })
+}
+
+test "a reversal that nobody asked for conflicts with a credit" {
+  with_doubtful_order("inquiry", () => {
+    expect later_job() == "inquiry a.1 2"
+    answer("a.1 1 credited")
+    answer("a.1 2 reversed")
+    expect status("a") == "conflict"
+  })
+}
+
+test "a late answer to an earlier job doesn't end the one that's out" {
+  with_doubtful_order("inquiry", () => {
+    expect later_job() == "inquiry a.1 2"
+    answer("a.1 1 unknown")
+    wait(2s)
+    expect next_job() == "none"
+  })
+}
+
+test "a carrier isn't asked for what it has stopped doing" {
+  with_doubtful_order("inquiry", () => {
+    wait(7s)
+    place("b")
+    expect send("ann", "CARRIER mtn").starts_with("OK")
+    expect next_job() == "topup b.1 1"
+    expect status("a") == "unresolved"
+  })
+}
