@@ -1,12 +1,14 @@
 // An attempt is one try at crediting a phone, which the carrier knows by one reference. This module
 // says what the evidence about an attempt shows, and what to ask when it's doubtful. Evidence is
 // only ever added.
-import ./carriers { Carrier }
+import ./carriers { Carrier, Seconds }
 
 const max_inquiries = 3
 const max_reversals = 3
+const max_resends = 2
 
-pub type JobKind = topup | inquiry | reversal
+// A topup begins an attempt, and a resend repeats it under the same reference.
+pub type JobKind = topup | inquiry | reversal | resend
 
 // What the carrier said about a reference, as a connector reports it.
 pub type Answer =
@@ -21,18 +23,22 @@ pub type Answer =
 pub fn Answer.is_definite(self) -> Bool { self is not :not_found | :unknown }
 
 pub table can_answer(kind: JobKind, answer: Answer) -> Bool {
-  _                     | :unknown                          => true
-  :topup or :inquiry    | :credited or :failed or :declined => true
-  :inquiry or :reversal | :reversed                         => true
-  :inquiry              | :not_found                        => true
-  :reversal             | :refused                          => true
-  _                     | _                                 => false
+  _                             | :unknown                          => true
+  :topup or :resend or :inquiry | :credited or :failed or :declined => true
+  :inquiry or :reversal         | :reversed                         => true
+  :inquiry                      | :not_found                        => true
+  :reversal                     | :refused                          => true
+  _                             | _                                 => false
 }
 
 // A connector may answer a job more than once, as when it learns more after it gave up.
 pub data Job { kind: JobKind, answers: List<Answer> = [] }
 
-pub data Attempt { sent_at: Moment, jobs: List<Job> }
+pub data Attempt {
+  sent_at: Moment,
+  dedup_seconds: Seconds?,  // The carrier's guarantee against duplicates at that time.
+  jobs: List<Job> = [],
+}
 
 // ## What the evidence shows
 
@@ -70,14 +76,27 @@ fn Attempt.has_conflict(self) -> Bool {
 // ## What to ask
 
 // The next job for a doubtful attempt, if the carrier can do any more. Inquiries come first,
-// because they change nothing.
-pub fn Attempt.follow_up(self, carrier: Carrier) -> JobKind? {
+// because they change nothing, and sending it again comes last.
+pub fn Attempt.follow_up(self, carrier: Carrier, now: Moment) -> JobKind? {
   if carrier.takes_inquiries and @count(:inquiry) < max_inquiries { return :inquiry }
   if carrier.takes_reversals and @count(:reversal) < max_reversals and not @has_answer(:refused) {
     return :reversal
   }
 
+  if @count(:resend) < max_resends and not @shows_credit() and @is_guaranteed(carrier, now) {
+    return :resend
+  }
+
   none
+}
+
+// Whether the carrier would recognize a duplicate at any time that a job starting now could send
+// it. A guarantee doesn't cover what was sent before it was declared, or outlast its withdrawal.
+fn Attempt.is_guaranteed(self, carrier: Carrier, now: Moment) -> Bool {
+  seconds = min(@dedup_seconds else return false, carrier.dedup_seconds else return false)
+
+  // If the clock has been set back to before the attempt, its age is unknown.
+  @sent_at <= now and now - @sent_at + carrier.timeout() <= Duration.from_seconds(seconds)
 }
 
 fn Attempt.count(self, kind: JobKind) -> Int { @jobs.count(job => job.kind == kind) }

@@ -1,5 +1,5 @@
 // Tests of what follows a lost acknowledgment.
-import server/scenarios { wait }
+import server/scenarios { move_clock, wait }
 import ./scenes { answer, next_job, place, send, status, with_carrier }
 
 with scenarios
@@ -102,5 +102,45 @@ test "a carrier isn't asked for what it has stopped doing" {
     expect send("ann", "CARRIER mtn").starts_with("OK")
     expect next_job() == "topup b.1 1"
     expect status("a") == "unresolved"
+  })
+}
+
+test "with a guarantee against duplicates, the same reference is sent again, last of all" {
+  with_doubtful_order("inquiry reversal dedup=3600", () => {
+    for job in 2..=4 { expect later_job() == "inquiry a.1 {job}" }
+    for job in 5..=7 { expect later_job() == "reversal a.1 {job}" }
+    for job in 8..=9 { expect later_job() == "resend a.1 {job}" }
+    expect later_job() == "none"
+    expect status("a") == "unresolved"
+  })
+}
+
+test "the answer to a resend settles the order" {
+  with_doubtful_order("dedup=3600", () => {
+    expect later_job() == "resend a.1 2"
+    answer("a.1 2 credited")
+    expect status("a") == "credited"
+  })
+}
+
+test "nothing is sent again if the guarantee could run out before the job's deadline" {
+  (seconds, job) = each((11, "none"), (13, "resend a.1 2"))
+  with_doubtful_order("dedup={seconds}", () => { expect later_job() == job })
+}
+
+test "a guarantee has to hold both when the order is first sent and when it's sent again" {
+  (first, later) = each(("", "dedup=3600"), ("dedup=3600", ""), ("dedup=8", "dedup=3600"))
+  with_doubtful_order(first, () => {
+    expect send("ann", "CARRIER mtn {later} timeout=5 pause=1").starts_with("OK")
+    expect later_job() == "none"
+    expect status("a") == "unresolved"
+  })
+}
+
+test "nothing is sent again once the clock has gone back past the first send" {
+  with_doubtful_order("dedup=3600", () => {
+    wait(7s)
+    move_clock(-2h)
+    expect next_job() == "none"
   })
 }

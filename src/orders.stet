@@ -53,20 +53,23 @@ fn Order.is_doubtful(self) -> Bool { @attempts.any(attempt => attempt.verdict() 
 // ## Jobs
 
 // The job is chosen only when it's taken, so that it follows the carrier's latest declaration.
-fn Order.next_job(self, carrier: Carrier) -> JobKind? {
+fn Order.next_job(self, carrier: Carrier, now: Moment) -> JobKind? {
   if @attempts.all(attempt => attempt.verdict() is :failed) { return :topup }
-  (try @attempts.last()).follow_up(carrier)
+  (try @attempts.last()).follow_up(carrier, now)
 }
 
 // Takes a ready order out of the queue, and starts its next job if it has one.
 pub fn Order.start_job(edit self, carrier: Carrier, now: Moment) -> Assignment? {
   if @stage is not :ready(_) { return none }
-  kind = @next_job(carrier) else {
+  kind = @next_job(carrier, now) else {
     @stage = :unresolved(now)
     return none
   }
 
-  if kind is :topup { @attempts.push(Attempt { sent_at: now, jobs: [] }) }
+  if kind is :topup {
+    @attempts.push(Attempt { sent_at: now, dedup_seconds: carrier.dedup_seconds })
+  }
+
   attempt = @attempts.size
   @attempts[attempt - 1].jobs.push(Job { kind })
 
@@ -94,7 +97,7 @@ pub fn Order.wake(edit self, carrier: Carrier, now: Moment) {
 
 // The latest job is over, and has left the order doubtful.
 fn Order.end_job(edit self, carrier: Carrier, now: Moment) {
-  has_more_to_ask = @next_job(carrier) is not none
+  has_more_to_ask = @next_job(carrier, now) is not none
   @stage = if has_more_to_ask { :pausing(now + carrier.pause()) } else { :unresolved(now) }
 }
 
