@@ -10,6 +10,9 @@ pub type Phone = Text where is_phone(it)
 
 pub type Amount = Int where it >= 1  // In the smallest unit of the carrier's currency.
 
+// Free text for staff to read, such as a receipt or an error message.
+pub type Note = Text where is_printable(it)
+
 // What a carrier knows one attempt at an order by, as in "A17.2".
 pub data Reference { order: OrderId, attempt: Int }
 
@@ -29,3 +32,5 @@ fn is_identifier(text: Str) -> Bool {
 fn is_phone(text: Str) -> Bool {
   6 <= text.size <= 15 and not text.starts_with("0") and text.bytes.all(c => c.is_digit())
 }
+
+fn is_printable(text: Str) -> Bool { not text.char_list().any(c => c.is_unsafe_to_print()) }

@@ -9,6 +9,8 @@ const max_attempts = 3
 
 pub data Purchase { carrier: CarrierName, phone: Phone, amount: Amount }
 
+pub fn Purchase.describe(self) -> Text { "{@carrier} {@phone} {@amount}" }
+
 pub type Stage =
   | ready(since: Moment)       // It's in the queue, for a connector to take its next job.
   | working(deadline: Moment)  // A connector has its latest job.

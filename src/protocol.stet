@@ -1,7 +1,7 @@
 // Parses a line into a request, and lays out a listing. README.md lists the commands.
 import ./attempts { Answer }
 import ./carriers { Carrier, Seconds }
-import ./names { Amount, CarrierName, OrderId, Phone, Reference }
+import ./names { Amount, CarrierName, Note, OrderId, Phone, Reference }
 import ./orders { Purchase }
 import ./rejection { Rejection }
 
@@ -20,9 +20,11 @@ pub type ShopRequest =
 pub type ConnectorRequest = take_job(wait: Duration) | answer(Report)
 
 // A connector's answer to one job.
-pub data Report { reference: Reference, job: Int, answer: Answer }
+pub data Report { reference: Reference, job: Int, answer: Answer, note: Note }
 
-pub type StaffRequest = declare_carrier(name: CarrierName, carrier: Carrier)
+pub type StaffRequest =
+  | declare_carrier(name: CarrierName, carrier: Carrier)
+  | show(id: OrderId, after: Int)
 
 pub fn listing(rows: [Text]) -> Text {
   var reply = "OK {rows.size}"
@@ -49,20 +51,23 @@ pub fn parse(line: [u8]) -> Request {
     ["ACK", id, revision] => :shop(:acknowledge(parse_order_id(id), parse_number(revision)))
     ["TAKE"] => :connector(:take_job(0s))
     ["TAKE", wait] => :connector(:take_job(parse_wait(wait)))
-    ["ANSWER", reference, job, answer] => :connector(:answer(Report {
+    ["ANSWER", reference, job, answer, ..] => :connector(:answer(Report {
       reference: parse_reference(reference),
       job: parse_number(job),
       answer: Answer.from_name(answer) else fail Rejection.bad,
+      note: parse_note(words[4..]),
     }))
     ["CARRIER", name, ..] =>
       :staff(:declare_carrier(parse_carrier_name(name), parse_carrier(words[2..])))
+    ["SHOW", id] => :staff(:show(parse_order_id(id), 0))
+    ["SHOW", id, after] => :staff(:show(parse_order_id(id), parse_number(after)))
     [word, ..] if is_command(word) => fail Rejection.bad
     else => fail Rejection.unknown
   }
 }
 
 fn is_command(word: Str) -> Bool {
-  word is "ORDER" | "STATUS" | "OUTCOMES" | "ACK" | "TAKE" | "ANSWER" | "CARRIER"
+  word is "ORDER" | "STATUS" | "OUTCOMES" | "ACK" | "TAKE" | "ANSWER" | "CARRIER" | "SHOW"
 }
 
 fn parse_carrier(settings: [Str]) -> Carrier {
@@ -102,3 +107,5 @@ fn parse_carrier_name(word: Str) -> CarrierName { CarrierName.of(word) else fail
 fn parse_order_id(word: Str) -> OrderId { OrderId.of(word) else fail Rejection.bad }
 
 fn parse_reference(word: Str) -> Reference { Reference.read(word) else fail Rejection.bad }
+
+fn parse_note(words: [Str]) -> Note { Note.of(words.join(" ")) else fail Rejection.bad }

@@ -1,4 +1,5 @@
 // Helpers for tests that run the real main on a simulated network, disk and clock.
+import time
 import server/scenarios { close, power_loss, start, write_bytes }
 import ./main
 
@@ -76,3 +77,9 @@ pub fn next_job(connector: Str = "mtn/a") -> Text {
 }
 
 pub fn answer(report: Str) { expect send("mtn/a", "ANSWER {report}") == "OK" }
+
+pub fn without_times(reply: Str) -> Text {
+  reply.lines()
+    .map(row => row.words().filter(word => time.parse(word) is none).join(" "))
+    .join("\n")
+}

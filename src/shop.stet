@@ -3,14 +3,14 @@ import ./names { OrderId }
 import ./orders { Purchase }
 import ./protocol { listing, page_size }
 import ./rejection { Rejection }
-import ./state { State }
+import ./state { Actor, State }
 
 // The shop chooses the id, so it can safely repeat a request whose reply was lost.
-pub fn place_order(edit state: State, id: OrderId, purchase: Purchase, now: Moment) -> Text {
+pub fn place_order(edit state: State, id: OrderId, purchase: Purchase, actor: Actor) -> Text {
   if state.orders.get(id) is some(order) {
     if order.purchase != purchase { fail Rejection.exists }
   } else {
-    state.add_order(id, purchase, now)
+    state.add_order(id, purchase, actor)
   }
 
   status(state, id)
@@ -25,8 +25,11 @@ pub fn outcomes(state: State) -> Text {
   )
 }
 
-pub fn acknowledge(edit state: State, id: OrderId, revision: Int) -> Text {
+pub fn acknowledge(edit state: State, id: OrderId, revision: Int, actor: Actor) -> Text {
   var order = state.order(id)
-  if order.acknowledge(revision) { state.save_order(id, order) }
+  if order.acknowledge(revision) {
+    state.save_order(id, order, actor, "acknowledged {revision}")
+  }
+
   "OK"
 }

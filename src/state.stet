@@ -6,6 +6,12 @@ import ./names { CarrierName, OrderId }
 import ./orders { Order, Purchase }
 import ./rejection { Rejection }
 
+// Who is making a change, and when.
+pub data Actor { name: Text, now: Moment }
+
+// One row of an order's history. `status` is where it left the order.
+pub data Event { at: Moment, by: Text, text: Text, status: Text }
+
 pub data OrderIndexes {
   queue: store.Index<(CarrierName, Moment)>,
   wakes: store.Due,
@@ -24,6 +30,7 @@ pub OrderIndexes is store.Indexes<OrderId, Order> {
 pub type State {
   carriers: store.Table<CarrierName, Carrier> = store.Table(),
   pub readonly orders: store.Table<OrderId, Order, store.OnDisk, OrderIndexes> = store.Table(),
+  pub readonly history: store.Table<(OrderId, Int), Event, store.OnDisk> = store.Table(),
 }
 
 pub State is store.Tables
@@ -48,12 +55,18 @@ pub fn State.carrier(self, name: CarrierName) -> Carrier {
 
 pub fn State.order(self, id: OrderId) -> Order { @orders.get(id) else fail Rejection.missing }
 
-pub fn State.add_order(edit self, id: OrderId, purchase: Purchase, now: Moment) {
+pub fn State.add_order(edit self, id: OrderId, purchase: Purchase, actor: Actor) {
   _ = @carrier(purchase.carrier)
-  @orders.insert(id, Order(purchase, now))
+  order = Order(purchase, actor.now)
+  @orders.insert(id, order)
+  @add_event(id, order, actor, "placed")
 }
 
-pub fn State.save_order(edit self, id: OrderId, order: Order) { @orders.put(id, order) }
+// `event` says what happened, for the order's history.
+pub fn State.save_order(edit self, id: OrderId, order: Order, actor: Actor, event: Text?) {
+  @orders.put(id, order)
+  if event is some(text) { @add_event(id, order, actor, text) }
+}
 
 pub fn State.first_in_queue(self, carrier: CarrierName) -> OrderId? {
   @orders.all_by(it => it.queue).under(carrier).limit(1).keys().first()
@@ -61,4 +74,13 @@ pub fn State.first_in_queue(self, carrier: CarrierName) -> OrderId? {
 
 pub fn State.undelivered(self, limit: Int) -> List<(OrderId, Order)> {
   @orders.all_by(it => it.undelivered).limit(limit).to_list()
+}
+
+// ## History
+
+pub fn State.event_count(self, id: OrderId) -> Int { @history.count_under(id) }
+
+fn State.add_event(edit self, id: OrderId, order: Order, actor: Actor, text: Str) {
+  event = Event { at: actor.now, by: actor.name, text, status: order.status() }
+  @history.insert((id, @event_count(id) + 1), event)
 }

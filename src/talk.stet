@@ -12,7 +12,8 @@ import ./names { CarrierName }
 import ./protocol { ConnectorRequest, ShopRequest, StaffRequest }
 import ./rejection { Rejection }
 import ./shop
-import ./state { database, State }
+import ./staff
+import ./state { Actor, database, State }
 
 const max_line_size = 1_024
 
@@ -62,29 +63,32 @@ pub fn send_goodbye(socket: net.Conn, reason: listener.EndReason) {
 // This is the one place that decides who may do what.
 fn respond(edit connection: listener.Connection, caller: Caller, line: [u8]) -> Text {
   match (caller.role, protocol.parse(line)) {
-    (:shop, :shop(request)) => serve_shop(edit connection, request)
-    (:connector(carrier), :connector(request)) => serve_connector(edit connection, carrier, request)
-    (:staff, :staff(request)) => serve_staff(request)
+    (:shop, :shop(request)) => serve_shop(edit connection, caller, request)
+    (:connector(carrier), :connector(request)) =>
+      serve_connector(edit connection, caller, carrier, request)
+    (:staff, :staff(request)) => serve_staff(caller, request)
     else => fail Rejection.forbidden
   }
 }
 
-fn serve_shop(edit connection: listener.Connection, request: ShopRequest) -> Text {
+fn serve_shop(edit connection: listener.Connection, caller: Caller, request: ShopRequest) -> Text {
   match request {
     :place_order(id, purchase) =>
-      change((state, now) => shop.place_order(edit state, id, purchase, now))
+      change(caller, (state, actor) => shop.place_order(edit state, id, purchase, actor))
     :status(id) => store.read_state(database.state(), state => shop.status(state, id))
     :outcomes(wait) => {
       deadline = Clock.monotonic() + wait
       _ = wait_until(edit connection, deadline, state => not state.undelivered(1).is_empty())
       store.read_state(database.state(), shop.outcomes)
     }
-    :acknowledge(id, revision) => change((state, _) => shop.acknowledge(edit state, id, revision))
+    :acknowledge(id, revision) =>
+      change(caller, (state, actor) => shop.acknowledge(edit state, id, revision, actor))
   }
 }
 
 fn serve_connector(
   edit connection: listener.Connection,
+  caller: Caller,
   carrier: CarrierName,
   request: ConnectorRequest,
 ) -> Text {
@@ -99,22 +103,24 @@ fn serve_connector(
         deadline,
         state => state.first_in_queue(carrier) is not none,
       ) {
-        job = change((state, now) => connectors.take_job(edit state, carrier, now))
+        job = change(caller, (state, actor) => connectors.take_job(edit state, carrier, actor))
         if job is some(reply) { return reply }
       }
 
       "OK none"
     }
-    :answer(report) => change((state, now) => connectors.answer(edit state, carrier, report, now))
+    :answer(report) =>
+      change(caller, (state, actor) => connectors.answer(edit state, carrier, report, actor))
   }
 }
 
-fn serve_staff(request: StaffRequest) -> Text {
+fn serve_staff(caller: Caller, request: StaffRequest) -> Text {
   match request {
     :declare_carrier(name, carrier) => {
-      change((state, _) => state.declare_carrier(name, carrier))
+      change(caller, (state, _) => state.declare_carrier(name, carrier))
       "OK {carrier.describe()}"
     }
+    :show(id, after) => store.read_state(database.state(), state => staff.show(state, id, after))
   }
 }
 
@@ -143,7 +149,11 @@ fn wait_until(
 // Runs `apply` on a draft of the State, and waits until its edits are on disk. If it fails, they're
 // discarded.
 fn change<T: Copy + Owned>(
-  apply: pure fn(edit State, Moment) -> T fails Rejection allowing marks.InTx,
+  caller: Caller,
+  apply: pure fn(edit State, Actor) -> T fails Rejection allowing marks.InTx,
 ) -> T {
-  database.change(rules.no_caller(), (state, tx) => apply(edit state, tx.now))
+  database.change(rules.no_caller(), (state, tx) => apply(edit state, Actor {
+    name: caller.name,
+    now: tx.now,
+  }))
 }
