@@ -54,7 +54,7 @@ pub fn Attempt.has_answer(self, answer: Answer) -> Bool {
   @jobs.any(job => job.answers.has(answer))
 }
 
-fn Attempt.shows_credit(self) -> Bool { @has_answer(:credited) }
+pub fn Attempt.shows_credit(self) -> Bool { @has_answer(:credited) }
 
 fn Attempt.shows_failure(self) -> Bool { @has_answer(:failed) or @has_answer(:declined) }
 

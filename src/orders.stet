@@ -6,6 +6,7 @@ import ./names { Amount, CarrierName, Phone }
 import ./rejection { Rejection }
 
 const max_attempts = 3
+const max_doubtful_wait = 1h  // After this long in the queue, a doubtful order is shown to staff.
 
 pub data Purchase { carrier: CarrierName, phone: Phone, amount: Amount }
 
@@ -13,6 +14,7 @@ pub fn Purchase.describe(self) -> Text { "{@carrier} {@phone} {@amount}" }
 
 pub type Stage =
   | ready(since: Moment)       // It's in the queue, for a connector to take its next job.
+  | overdue(since: Moment)     // The same, but it's doubtful and no connector has come for it.
   | working(deadline: Moment)  // A connector has its latest job.
   | pausing(until: Moment)     // It's between two jobs.
   | unresolved(since: Moment)  // It's doubtful, and there's nothing left to ask the carrier.
@@ -44,6 +46,7 @@ pub fn Order.status(self) -> Text {
   match @stage {
     :ready(_) | :pausing(_) => if @is_doubtful() { "doubtful" } else { "queued" }
     :working(_) => if @attempts.last()?.jobs.size == 1 { "sent" } else { "doubtful" }
+    :overdue(_) => "overdue"
     :unresolved(_) => "unresolved"
     :conflict(_) => "conflict"
     :settled(_) => (@outcome else panic("a settled order has an outcome")).name
@@ -54,15 +57,19 @@ fn Order.is_doubtful(self) -> Bool { @attempts.any(attempt => attempt.verdict() 
 
 // ## Jobs
 
+pub fn Order.queued_since(self) -> Moment? {
+  if @stage is :ready(since) | :overdue(since) { since } else { none }
+}
+
 // The job is chosen only when it's taken, so that it follows the carrier's latest declaration.
 fn Order.next_job(self, carrier: Carrier, now: Moment) -> JobKind? {
   if @attempts.all(attempt => attempt.verdict() is :failed) { return :topup }
   (try @attempts.last()).follow_up(carrier, now)
 }
 
-// Takes a ready order out of the queue, and starts its next job if it has one.
+// Takes the order out of the queue, and starts its next job if it has one.
 pub fn Order.start_job(edit self, carrier: Carrier, now: Moment) -> Assignment? {
-  if @stage is not :ready(_) { return none }
+  if @queued_since() is none { return none }
   kind = @next_job(carrier, now) else {
     @stage = :unresolved(now)
     return none
@@ -84,7 +91,8 @@ pub fn Order.start_job(edit self, carrier: Carrier, now: Moment) -> Assignment? 
 pub fn Order.wakes_at(self) -> Moment? {
   match @stage {
     :working(time) | :pausing(time) => time
-    :ready(_) | :unresolved(_) | :conflict(_) | :settled(_) => none
+    :ready(since) => if @is_doubtful() { since + max_doubtful_wait } else { none }
+    :overdue(_) | :unresolved(_) | :conflict(_) | :settled(_) => none
   }
 }
 
@@ -93,7 +101,8 @@ pub fn Order.wake(edit self, carrier: Carrier, now: Moment) {
   match @stage {
     :working(_) => @end_job(carrier, now)
     :pausing(_) => @stage = :ready(now)
-    :ready(_) | :unresolved(_) | :conflict(_) | :settled(_) => {}
+    :ready(since) => if @is_doubtful() { @stage = :overdue(since) }
+    :overdue(_) | :unresolved(_) | :conflict(_) | :settled(_) => {}
   }
 }
 
@@ -131,7 +140,7 @@ pub fn Order.record_answer(
 // Moves the order to wherever its evidence now points.
 fn Order.weigh_evidence(edit self, carrier: Carrier, now: Moment) {
   if @stage is :conflict(_) { return }
-  if @attempts.any(attempt => attempt.verdict() is :conflicting) {
+  if @attempts.any(attempt => attempt.verdict() is :conflicting) or @contradicts_outcome() {
     @stage = :conflict(now)
     return
   }
@@ -145,6 +154,27 @@ fn Order.weigh_evidence(edit self, carrier: Carrier, now: Moment) {
     :failed => if @stage is not :ready(_) | :pausing(_) { @stage = :pausing(now + carrier.pause()) }
     :doubtful | :conflicting => {}
   }
+}
+
+// Evidence can come after staff have decided a case without it.
+fn Order.contradicts_outcome(self) -> Bool {
+  latest = @attempts.last() else return false
+  match @outcome {
+    some(:credited) => latest.verdict() is :failed
+    some(:failed) => latest.shows_credit() and latest.verdict() is not :failed
+    none => false
+  }
+}
+
+// ## Cases
+
+// Whether the order is waiting for a person.
+pub fn Order.is_case(self) -> Bool { @stage is :overdue(_) | :unresolved(_) | :conflict(_) }
+
+// Settles a case as a person has decided.
+pub fn Order.resolve(edit self, outcome: Outcome, now: Moment) {
+  if not @is_case() { fail Rejection.not_open }
+  @settle(outcome, now)
 }
 
 // ## Outcomes

@@ -2,7 +2,7 @@
 import ./attempts { Answer }
 import ./carriers { Carrier, Seconds }
 import ./names { Amount, CarrierName, Note, OrderId, Phone, Reference }
-import ./orders { Purchase }
+import ./orders { Outcome, Purchase }
 import ./rejection { Rejection }
 
 pub const page_size = 100  // The most rows in one listing.
@@ -25,6 +25,11 @@ pub data Report { reference: Reference, job: Int, answer: Answer, note: Note }
 pub type StaffRequest =
   | declare_carrier(name: CarrierName, carrier: Carrier)
   | show(id: OrderId, after: Int)
+  | cases(after: OrderId?)
+  | resolve(Ruling)
+
+// A person's decision on a case.
+pub data Ruling { id: OrderId, events_seen: Int, outcome: Outcome, note: Note }
 
 pub fn listing(rows: [Text]) -> Text {
   var reply = "OK {rows.size}"
@@ -61,13 +66,22 @@ pub fn parse(line: [u8]) -> Request {
       :staff(:declare_carrier(parse_carrier_name(name), parse_carrier(words[2..])))
     ["SHOW", id] => :staff(:show(parse_order_id(id), 0))
     ["SHOW", id, after] => :staff(:show(parse_order_id(id), parse_number(after)))
+    ["CASES"] => :staff(:cases(none))
+    ["CASES", after] => :staff(:cases(parse_order_id(after)))
+    ["RESOLVE", id, events_seen, outcome, _, ..] => :staff(:resolve(Ruling {
+      id: parse_order_id(id),
+      events_seen: parse_number(events_seen),
+      outcome: Outcome.from_name(outcome) else fail Rejection.bad,
+      note: parse_note(words[4..]),
+    }))
     [word, ..] if is_command(word) => fail Rejection.bad
     else => fail Rejection.unknown
   }
 }
 
 fn is_command(word: Str) -> Bool {
-  word is "ORDER" | "STATUS" | "OUTCOMES" | "ACK" | "TAKE" | "ANSWER" | "CARRIER" | "SHOW"
+  word is "ORDER" | "STATUS" | "OUTCOMES" | "ACK" | "TAKE" | "ANSWER" | "CARRIER" | "SHOW" | "CASES"
+    | "RESOLVE"
 }
 
 fn parse_carrier(settings: [Str]) -> Carrier {

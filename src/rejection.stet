@@ -7,3 +7,5 @@ pub type Rejection =
   | forbidden  // The command is for another role.
   | missing    // It names something that doesn't exist.
   | exists     // A different order already has that id.
+  | not_open   // It isn't waiting for a person.
+  | stale      // The order has had more events than the caller has seen.

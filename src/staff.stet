@@ -1,9 +1,14 @@
-// The commands with which staff look into orders. Each returns its reply.
+// The commands with which staff look into orders and decide cases. Each returns its reply.
 import time
 import ./names { OrderId }
 import ./orders { Order }
-import ./protocol { listing, page_size }
-import ./state { State }
+import ./protocol { listing, page_size, Ruling }
+import ./rejection { Rejection }
+import ./state { Actor, State }
+
+pub fn cases(state: State, after: OrderId?) -> Text {
+  listing(state.cases(after, page_size).map(((id, order)) => summary(state, id, order)))
+}
 
 // An order, and then its history after the event with this number.
 pub fn show(state: State, id: OrderId, after: Int) -> Text {
@@ -18,4 +23,16 @@ pub fn show(state: State, id: OrderId, after: Int) -> Text {
 fn summary(state: State, id: OrderId, order: Order) -> Text {
   outcome: Str = order.outcome?.name else "-"
   "{id} {order.purchase.describe()} {order.status()} {outcome} {state.event_count(id)}"
+}
+
+// A ruling says how many events it's based on, so that it can't overrule evidence that came while
+// the person was deciding.
+pub fn resolve(edit state: State, ruling: Ruling, actor: Actor) -> Text {
+  Ruling { id, events_seen, outcome, note } = ruling
+  var order = state.order(id)
+  if events_seen != state.event_count(id) { fail Rejection.stale }
+
+  order.resolve(outcome, actor.now)
+  state.save_order(id, order, actor, "resolved {outcome.name} {note}")
+  "OK"
 }

@@ -1,5 +1,8 @@
+import tasks
 import server/scenarios { wait }
-import ./scenes { answer, next_job, place, send, with_carrier, without_times }
+import ./scenes {
+  answer, next_job, place, reconnect_all, send, status, with_carrier, without_times,
+}
 
 with scenarios
 
@@ -33,5 +36,79 @@ test "a note can't hold characters that would disguise it on a terminal" {
     place("a")
     expect next_job() == "topup a.1 1"
     expect send("mtn/a", "ANSWER a.1 1 failed \u{1b}[2K") == "ERR bad"
+  })
+}
+
+// Runs a scene in which the order "a" is unresolved, after three events.
+fn with_case(scene: fn()) {
+  with_carrier("pause=1", () => {
+    place("a")
+    expect next_job() == "topup a.1 1"
+    expect send("ann", "RESOLVE a 2 failed too early") == "ERR not_open"
+    answer("a.1 1 unknown")
+    scene()
+  })
+}
+
+test "a person's ruling ends a case, and reaches the shop" {
+  with_case(() => {
+    expect send("ann", "CASES") == "OK 1\na mtn 254700000001 500 unresolved - 3"
+    expect send("ann", "CASES a") == "OK 0"
+    expect send("ann", "RESOLVE a 3 failed") == "ERR bad"
+    expect send("ann", "RESOLVE a 2 failed the carrier has no record") == "ERR stale"
+    expect send("ann", "RESOLVE a 3 failed the carrier has no record") == "OK"
+    expect send("ann", "CASES") == "OK 0"
+    expect send("shop", "OUTCOMES") == "OK 1\na 1 failed"
+
+    // Evidence that agrees with it neither reopens the case nor causes a retry.
+    answer("a.1 1 failed")
+    wait(2s)
+    expect (status("a"), next_job()) == ("failed", "none")
+  })
+}
+
+test "evidence against a ruling reopens the case, and the shop gets any correction" {
+  (ruled, shown) = each(("failed", "credited"), ("credited", "failed"))
+  is_corrected = each(true, false)
+  with_case(() => {
+    expect send("ann", "RESOLVE a 3 {ruled} by phone") == "OK"
+    expect send("shop", "ACK a 1") == "OK"
+    answer("a.1 1 {shown}")
+    expect send("ann", "CASES") == "OK 1\na mtn 254700000001 500 conflict {ruled} 6"
+
+    expect send("bo", "RESOLVE a 6 {if is_corrected { shown } else { ruled }} checked") == "OK"
+    expect send("shop", "ACK a 1") == "OK"
+    expect send("shop", "OUTCOMES") == if is_corrected { "OK 1\na 2 {shown}" } else { "OK 0" }
+  })
+}
+
+test "when two people rule at once, only one ruling counts" {
+  with_case(() => {
+    (first, second) = simulate(
+      only: [],
+      () => tasks.all(
+        () => send("ann", "RESOLVE a 3 failed by phone"),
+        () => send("bo", "RESOLVE a 3 credited by mail"),
+      ),
+    )
+    expect [first, second].sorted() == ["ERR stale", "OK"]
+    expect status("a") == if first == "OK" { "failed" } else { "credited" }
+  })
+}
+
+test "a doubtful order that no connector comes for is shown to staff, and stays in the queue" {
+  with_carrier("inquiry", () => {
+    place("a")
+    expect next_job() == "topup a.1 1"
+    place("b")
+    wait(55m)
+    reconnect_all()
+    expect send("ann", "CASES") == "OK 0"
+    wait(11m)
+    reconnect_all()
+    expect send("ann", "CASES") == "OK 1\na mtn 254700000001 500 overdue - 3"
+
+    expect [next_job(), next_job()] == ["topup b.1 1", "inquiry a.1 2"]
+    expect send("ann", "CASES") == "OK 0"
   })
 }

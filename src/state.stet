@@ -16,13 +16,15 @@ pub data OrderIndexes {
   queue: store.Index<(CarrierName, Moment)>,
   wakes: store.Due,
   undelivered: store.Index<Moment>,
+  cases: store.Index<OrderId>,
 }
 
 pub OrderIndexes is store.Indexes<OrderId, Order> {
-  fn add_keys(edit self, _id: OrderId, order: Order) {
-    if order.stage is :ready(since) { @queue.add((order.purchase.carrier, since)) }
+  fn add_keys(edit self, id: OrderId, order: Order) {
+    if order.queued_since() is some(since) { @queue.add((order.purchase.carrier, since)) }
     @wakes.add(order.wakes_at())
     if order.undelivered_since() is some(since) { @undelivered.add(since) }
+    if order.is_case() { @cases.add(id) }
   }
 }
 
@@ -74,6 +76,10 @@ pub fn State.first_in_queue(self, carrier: CarrierName) -> OrderId? {
 
 pub fn State.undelivered(self, limit: Int) -> List<(OrderId, Order)> {
   @orders.all_by(it => it.undelivered).limit(limit).to_list()
+}
+
+pub fn State.cases(self, after: OrderId?, limit: Int) -> List<(OrderId, Order)> {
+  @orders.all_by(it => it.cases).after(after).limit(limit).to_list()
 }
 
 // ## History

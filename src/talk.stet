@@ -121,6 +121,8 @@ fn serve_staff(caller: Caller, request: StaffRequest) -> Text {
       "OK {carrier.describe()}"
     }
     :show(id, after) => store.read_state(database.state(), state => staff.show(state, id, after))
+    :cases(after) => store.read_state(database.state(), state => staff.cases(state, after))
+    :resolve(ruling) => change(caller, (state, actor) => staff.resolve(edit state, ruling, actor))
   }
 }
 
