@@ -2,6 +2,7 @@
 // says what the evidence about an attempt shows, and what to ask when it's doubtful. Evidence is
 // only ever added.
 import ./carriers { Carrier, Seconds }
+import ./names { LineId }
 
 const max_inquiries = 3
 const max_reversals = 3
@@ -34,10 +35,16 @@ pub table can_answer(kind: JobKind, answer: Answer) -> Bool {
 // A connector may answer a job more than once, as when it learns more after it gave up.
 pub data Job { kind: JobKind, answers: List<Answer> = [] }
 
+pub type LineStatus = credited | failed | reversed
+
+// The statement line that has been matched with an attempt.
+pub data Listing { line: LineId, status: LineStatus }
+
 pub data Attempt {
   sent_at: Moment,
   dedup_seconds: Seconds?,  // The carrier's guarantee against duplicates at that time.
   jobs: List<Job> = [],
+  listing: Listing? = none,
 }
 
 // ## What the evidence shows
@@ -54,11 +61,15 @@ pub fn Attempt.has_answer(self, answer: Answer) -> Bool {
   @jobs.any(job => job.answers.has(answer))
 }
 
-pub fn Attempt.shows_credit(self) -> Bool { @has_answer(:credited) }
+fn Attempt.is_listed_as(self, status: LineStatus) -> Bool { @listing?.status == status }
 
-fn Attempt.shows_failure(self) -> Bool { @has_answer(:failed) or @has_answer(:declined) }
+pub fn Attempt.shows_credit(self) -> Bool { @has_answer(:credited) or @is_listed_as(:credited) }
 
-fn Attempt.shows_reversal(self) -> Bool { @has_answer(:reversed) }
+fn Attempt.shows_failure(self) -> Bool {
+  @has_answer(:failed) or @has_answer(:declined) or @is_listed_as(:failed)
+}
+
+fn Attempt.shows_reversal(self) -> Bool { @has_answer(:reversed) or @is_listed_as(:reversed) }
 
 // A reversal that was handed out may take effect at any time, unless the carrier refused it.
 fn Attempt.may_be_reversed(self) -> Bool {
@@ -68,6 +79,9 @@ fn Attempt.may_be_reversed(self) -> Bool {
 fn Attempt.has_conflict(self) -> Bool {
   if @shows_credit() and @shows_failure() { return true }
   if @jobs.any(job => job.answers.has(:refused) and job.answers.has(:reversed)) { return true }
+
+  // A statement shows how a transaction ended, so its credit may have outlasted the reversal.
+  if @is_listed_as(:credited) and @shows_reversal() { return true }
 
   // A credit and its reversal only agree if one of our requests could have caused that.
   @shows_reversal() and (@shows_credit() or @has_answer(:refused)) and not @may_be_reversed()

@@ -10,6 +10,10 @@ pub type Phone = Text where is_phone(it)
 
 pub type Amount = Int where it >= 1  // In the smallest unit of the carrier's currency.
 
+// An id or a reference in a statement, where the carrier chooses the spelling.
+pub type CarrierWord = Text where is_carrier_word(it)
+pub type LineId = CarrierWord
+
 // Free text for staff to read, such as a receipt or an error message.
 pub type Note = Text where is_printable(it)
 
@@ -20,13 +24,19 @@ pub Reference is Shown {
   fn text(self) -> Text { "{@order}.{@attempt}" }
 }
 
-pub fn Reference.read(word: Str) -> Reference? {
-  (order, attempt) = word.cut('.')
-  Reference { order: try OrderId.of(order), attempt: try (try attempt).parse_digits(10) }
+pub Reference is FromText {
+  fn read(word: Str) -> Reference? {
+    (order, attempt) = word.cut('.')
+    Reference { order: try OrderId.of(order), attempt: try (try attempt).parse_digits(10) }
+  }
 }
 
 fn is_identifier(text: Str) -> Bool {
   1 <= text.size <= 64 and text.bytes.all(c => c is 'a'..='z' | 'A'..='Z' | '0'..='9' | '-' | '_')
+}
+
+fn is_carrier_word(text: Str) -> Bool {
+  1 <= text.size <= 128 and text.bytes.all(c => c is '!'..='~')
 }
 
 fn is_phone(text: Str) -> Bool {

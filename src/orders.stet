@@ -1,6 +1,6 @@
 // One order, and the rules for changing it. Other modules can't write its fields.
 import server/store
-import ./attempts { Answer, Attempt, Job, JobKind }
+import ./attempts { Answer, Attempt, Job, JobKind, Listing }
 import ./carriers { Carrier }
 import ./names { Amount, CarrierName, Phone }
 import ./rejection { Rejection }
@@ -30,6 +30,7 @@ pub type Order {
   pub readonly purchase: Purchase,
   pub readonly stage: Stage,
   pub readonly attempts: List<Attempt> = [],
+  pub readonly is_disputed: Bool = false,  // Whether a statement line about it made no sense.
   pub readonly outcome: Outcome? = none,
   pub readonly revision: Size = 0,  // How many outcomes it has had.
   acknowledged: Size = 0,           // The latest revision that the shop has confirmed.
@@ -137,10 +138,35 @@ pub fn Order.record_answer(
   true
 }
 
+// Records the statement line for an attempt that has none yet.
+pub fn Order.record_listing(
+  edit self,
+  attempt_number: Int,
+  listing: Listing,
+  carrier: Carrier,
+  now: Moment,
+) {
+  require 1 <= attempt_number <= @attempts.size
+  require @attempts[attempt_number - 1].listing is none
+
+  @attempts[attempt_number - 1].listing = listing
+  @weigh_evidence(carrier, now)
+}
+
+// Records a statement line that concerns the order, but can't be matched with it.
+pub fn Order.dispute(edit self, now: Moment) {
+  @is_disputed = true
+  if @stage is not :conflict(_) { @stage = :conflict(now) }
+}
+
+fn Order.has_conflict(self) -> Bool {
+  @is_disputed or @attempts.any(attempt => attempt.verdict() is :conflicting)
+}
+
 // Moves the order to wherever its evidence now points.
 fn Order.weigh_evidence(edit self, carrier: Carrier, now: Moment) {
   if @stage is :conflict(_) { return }
-  if @attempts.any(attempt => attempt.verdict() is :conflicting) or @contradicts_outcome() {
+  if @has_conflict() or @contradicts_outcome() {
     @stage = :conflict(now)
     return
   }

@@ -1,13 +1,18 @@
 // Parses a line into a request, and lays out a listing. README.md lists the commands.
-import ./attempts { Answer }
+import time
+import ./attempts { Answer, LineStatus }
 import ./carriers { Carrier, Seconds }
-import ./names { Amount, CarrierName, Note, OrderId, Phone, Reference }
+import ./names { Amount, CarrierName, CarrierWord, LineId, Note, OrderId, Phone, Reference }
 import ./orders { Outcome, Purchase }
 import ./rejection { Rejection }
+import ./statements { Entry }
 
 pub const page_size = 100  // The most rows in one listing.
 
 type WaitSeconds = Int where 0 <= it <= 60
+
+// Other writers wait for an upload, so a longer statement is sent in parts.
+type LineCount = Int where 0 <= it <= 10_000
 
 pub type Request = shop(ShopRequest) | connector(ConnectorRequest) | staff(StaffRequest)
 
@@ -27,6 +32,7 @@ pub type StaffRequest =
   | show(id: OrderId, after: Int)
   | cases(after: OrderId?)
   | resolve(Ruling)
+  | upload(carrier: CarrierName, day: time.Date, line_count: LineCount)
 
 // A person's decision on a case.
 pub data Ruling { id: OrderId, events_seen: Int, outcome: Outcome, note: Note }
@@ -74,6 +80,13 @@ pub fn parse(line: [u8]) -> Request {
       outcome: Outcome.from_name(outcome) else fail Rejection.bad,
       note: parse_note(words[4..]),
     }))
+    ["STATEMENT", carrier, day, line_count] => :staff(
+      :upload(
+        parse_carrier_name(carrier),
+        time.Date.read(day) else fail Rejection.bad,
+        LineCount.of(parse_number(line_count)) else fail Rejection.bad,
+      )
+    )
     [word, ..] if is_command(word) => fail Rejection.bad
     else => fail Rejection.unknown
   }
@@ -81,7 +94,24 @@ pub fn parse(line: [u8]) -> Request {
 
 fn is_command(word: Str) -> Bool {
   word is "ORDER" | "STATUS" | "OUTCOMES" | "ACK" | "TAKE" | "ANSWER" | "CARRIER" | "SHOW" | "CASES"
-    | "RESOLVE"
+    | "RESOLVE" | "STATEMENT"
+}
+
+// Whether more lines follow this one, as part of its request.
+pub fn has_body(line: [u8]) -> Bool { line.words().first() is some(word) and word == "STATEMENT" }
+
+// Parses one line of a statement.
+pub fn parse_entry(line: [u8]) -> (LineId, Entry)? {
+  [id, at, reference, phone, amount, status] = (try line.utf8()).words().list() else return none
+  entry = Entry {
+    at: try time.parse(at),
+    reference: try CarrierWord.of(reference),
+    phone: try Phone.of(phone),
+    amount: try Amount.of(try amount.parse_digits(10)),
+    status: try LineStatus.from_name(status),
+  }
+
+  (try LineId.of(id), entry)
 }
 
 fn parse_carrier(settings: [Str]) -> Carrier {

@@ -9,3 +9,4 @@ pub type Rejection =
   | exists     // A different order already has that id.
   | not_open   // It isn't waiting for a person.
   | stale      // The order has had more events than the caller has seen.
+  | full       // A statement line already has as many versions as it may.

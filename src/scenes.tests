@@ -40,6 +40,19 @@ pub fn with_carrier(settings: Str, scene: fn()) {
   })
 }
 
+// The same, with these orders unresolved after their first job. They have one phone and amount.
+pub fn with_doubtful_orders(ids: [Str], scene: fn()) {
+  with_carrier("pause=1", () => {
+    for id in ids {
+      place(id)
+      expect next_job() == "topup {id}.1 1"
+      answer("{id}.1 1 unknown")
+    }
+
+    scene()
+  })
+}
+
 pub fn restart_after_power_loss() {
   power_loss()
   start([])
@@ -77,6 +90,20 @@ pub fn next_job(connector: Str = "mtn/a") -> Text {
 }
 
 pub fn answer(report: Str) { expect send("mtn/a", "ANSWER {report}") == "OK" }
+
+// A statement line with the phone and amount that `place` uses, soon after a scene begins.
+pub fn line(id: Str, reference: Str, line_status: Str = "credited") -> Text {
+  "{id} 2027-03-01T12:01:00+03:00 {reference} 254700000001 500 {line_status}"
+}
+
+pub fn upload(
+  lines: [Text],
+  carrier: Str = "mtn",
+  day: Str = "2027-03-01",
+  by: Str = "ann",
+) -> Text {
+  send(by, "STATEMENT {carrier} {day} {lines.size}\n{lines.join("\n")}")
+}
 
 pub fn without_times(reply: Str) -> Text {
   reply.lines()

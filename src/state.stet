@@ -2,9 +2,10 @@
 import server/saved_state
 import server/store
 import ./carriers { Carrier }
-import ./names { CarrierName, OrderId }
+import ./names { CarrierName, LineId, OrderId }
 import ./orders { Order, Purchase }
 import ./rejection { Rejection }
+import ./statements { Line }
 
 // Who is making a change, and when.
 pub data Actor { name: Text, now: Moment }
@@ -28,11 +29,14 @@ pub OrderIndexes is store.Indexes<OrderId, Order> {
   }
 }
 
+pub type LineKey = (CarrierName, LineId)
+
 // Orders are kept forever, since evidence can come at any time, so they're on disk.
 pub type State {
   carriers: store.Table<CarrierName, Carrier> = store.Table(),
   pub readonly orders: store.Table<OrderId, Order, store.OnDisk, OrderIndexes> = store.Table(),
   pub readonly history: store.Table<(OrderId, Int), Event, store.OnDisk> = store.Table(),
+  pub readonly lines: store.Table<LineKey, Line, store.OnDisk> = store.Table(),
 }
 
 pub State is store.Tables
@@ -89,4 +93,10 @@ pub fn State.event_count(self, id: OrderId) -> Int { @history.count_under(id) }
 fn State.add_event(edit self, id: OrderId, order: Order, actor: Actor, text: Str) {
   event = Event { at: actor.now, by: actor.name, text, status: order.status() }
   @history.insert((id, @event_count(id) + 1), event)
+}
+
+// ## Statement lines
+
+pub fn State.save_line(edit self, carrier: CarrierName, id: LineId, line: Line) {
+  @lines.put((carrier, id), line)
 }

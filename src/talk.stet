@@ -8,12 +8,14 @@ import server/rules
 import server/store
 import ./callers { Caller, Callers }
 import ./connectors
-import ./names { CarrierName }
+import ./matching
+import ./names { CarrierName, LineId }
 import ./protocol { ConnectorRequest, ShopRequest, StaffRequest }
 import ./rejection { Rejection }
 import ./shop
 import ./staff
 import ./state { Actor, database, State }
+import ./statements { Entry, Statement }
 
 const max_line_size = 1_024
 
@@ -39,6 +41,10 @@ pub fn handle_connection(edit connection: listener.Connection, callers: Callers)
       match e {
         // The client may be speaking another protocol, so its later lines mustn't run as commands.
         Rejection(:unknown) => return connection.send("ERR unknown\n")
+        // Nor must the rest of a statement.
+        Rejection(reason) if protocol.has_body(line) =>
+          return connection.send("ERR {reason.name}\n")
+        BadEntry(bad) => return connection.send("ERR bad {bad.number}\n")
         Rejection(reason) => "ERR {reason.name}"
         listener.EndReason(reason) => fail reason
         error.Error(failure) => {
@@ -66,7 +72,7 @@ fn respond(edit connection: listener.Connection, caller: Caller, line: [u8]) -> 
     (:shop, :shop(request)) => serve_shop(edit connection, caller, request)
     (:connector(carrier), :connector(request)) =>
       serve_connector(edit connection, caller, carrier, request)
-    (:staff, :staff(request)) => serve_staff(caller, request)
+    (:staff, :staff(request)) => serve_staff(edit connection, caller, request)
     else => fail Rejection.forbidden
   }
 }
@@ -114,7 +120,11 @@ fn serve_connector(
   }
 }
 
-fn serve_staff(caller: Caller, request: StaffRequest) -> Text {
+fn serve_staff(
+  edit connection: listener.Connection,
+  caller: Caller,
+  request: StaffRequest,
+) -> Text {
   match request {
     :declare_carrier(name, carrier) => {
       change(caller, (state, _) => state.declare_carrier(name, carrier))
@@ -123,7 +133,23 @@ fn serve_staff(caller: Caller, request: StaffRequest) -> Text {
     :show(id, after) => store.read_state(database.state(), state => staff.show(state, id, after))
     :cases(after) => store.read_state(database.state(), state => staff.cases(state, after))
     :resolve(ruling) => change(caller, (state, actor) => staff.resolve(edit state, ruling, actor))
+    :upload(carrier, day, line_count) => {
+      statement = Statement { carrier, day, entries: read_entries(edit connection, line_count) }
+      change(caller, (state, actor) => matching.take_statement(edit state, statement, actor))
+    }
   }
+}
+
+data BadEntry { number: Int }
+
+fn read_entries(edit connection: listener.Connection, count: Int) -> List<(LineId, Entry)> {
+  var entries = List<(LineId, Entry)>()
+  for number in 1..=count {
+    line = connection.read_line(max_line_size)
+    entries.push(protocol.parse_entry(line) else fail BadEntry { number })
+  }
+
+  entries
 }
 
 // Returns true as soon as `test` does. Returns false at the deadline, at a shutdown, or when the

@@ -1,0 +1,126 @@
+// Matches a statement's lines with orders. A line that can't be matched for certain is left for a
+// person.
+import ./attempts { Listing }
+import ./names { CarrierName, LineId, OrderId, Reference }
+import ./rejection { Rejection }
+import ./state { Actor, State }
+import ./statements { Entry, Line, Problem, Statement, Version }
+
+const max_corrections = 9
+
+type Effect = matched | repeated | stray
+
+// Returns the reply. Repeating an upload changes nothing.
+pub fn take_statement(edit state: State, statement: Statement, actor: Actor) -> Text {
+  Statement { carrier, day, entries } = statement
+  _ = state.carrier(carrier)
+
+  var effects = List<Effect>()
+  for (id, entry) in entries {
+    effects.push(take_line(edit state, carrier, id, Version { day, entry }, actor))
+  }
+
+  counts = Effect.all.map(effect => "{effect.name}={effects.count(each => each == effect)}")
+  "OK {counts.join(" ")}"
+}
+
+// A line is known by its carrier and id, whichever day's statement it's in.
+fn take_line(
+  edit state: State,
+  carrier: CarrierName,
+  id: LineId,
+  version: Version,
+  actor: Actor,
+) -> Effect {
+  if state.lines.get((carrier, id)) is some(line) {
+    if line.versions().any(earlier => earlier.entry == version.entry) { return :repeated }
+    correct_line(edit state, carrier, id, line, version, actor)
+    return :stray
+  }
+
+  var line = Line { first: version }
+  reference = find_attempt(state, carrier, version.entry) catch Problem(problem) {
+    line.problem = problem
+    state.save_line(carrier, id, line)
+    if named_order(state, carrier, version.entry) is some(order_id) {
+      dispute(edit state, order_id, id, version, problem, actor)
+    }
+
+    return :stray
+  }
+
+  settle(edit state, carrier, id, line, reference, actor)
+  :matched
+}
+
+fn find_attempt(state: State, carrier: CarrierName, entry: Entry) -> Reference {
+  if named_order(state, carrier, entry) is none { fail Problem.unmatched }
+  reference = Reference.read(entry.reference) else panic("it names an order")
+  if misfit(state, carrier, entry, reference) is some(problem) { fail problem }
+  reference
+}
+
+// The order in the entry's reference, if that's one of this carrier's.
+fn named_order(state: State, carrier: CarrierName, entry: Entry) -> OrderId? {
+  id = (try Reference.read(entry.reference)).order
+  if (try state.orders.get(id)).purchase.carrier == carrier { id } else { none }
+}
+
+// Why the entry can't be the line for this attempt.
+fn misfit(state: State, carrier: CarrierName, entry: Entry, reference: Reference) -> Problem? {
+  order = state.orders.get(reference.order) else return :unmatched
+  attempt = order.attempts.get(reference.attempt - 1) else return :mismatch
+  if order.purchase != entry.purchase(carrier) { return :mismatch }
+  if attempt.listing is not none { :duplicate } else { none }
+}
+
+fn settle(
+  edit state: State,
+  carrier: CarrierName,
+  id: LineId,
+  line: Line,
+  reference: Reference,
+  actor: Actor,
+) {
+  var order = state.order(reference.order)
+  listing = Listing { line: id, status: line.first.entry.status }
+  order.record_listing(reference.attempt, listing, state.carrier(carrier), actor.now)
+  state.save_order(reference.order, order, actor, "matched {reference} {cite(id, line.first)}")
+  state.save_line(carrier, id, Line { ..line, settles: reference, problem: none })
+}
+
+// Two versions of a line conflict, which casts doubt on each order that they concern.
+fn correct_line(
+  edit state: State,
+  carrier: CarrierName,
+  id: LineId,
+  line: Line,
+  version: Version,
+  actor: Actor,
+) {
+  if line.corrections.size >= max_corrections { fail Rejection.full }
+  corrections = line.corrections + [version]
+  state.save_line(carrier, id, Line { ..line, corrections, problem: :changed })
+
+  var order_ids = List<OrderId>()
+  if line.settles is some(reference) { order_ids.push(reference.order) }
+  if named_order(state, carrier, version.entry) is some(named) { order_ids.push_unique(named) }
+  for order_id in order_ids { dispute(edit state, order_id, id, version, :changed, actor) }
+}
+
+fn dispute(
+  edit state: State,
+  order_id: OrderId,
+  line_id: LineId,
+  version: Version,
+  problem: Problem,
+  actor: Actor,
+) {
+  var order = state.order(order_id)
+  order.dispute(actor.now)
+  state.save_order(order_id, order, actor, "disputed {problem.name} {cite(line_id, version)}")
+}
+
+fn cite(id: LineId, version: Version) -> Text {
+  "statement {version.day} line {id} {version.entry.describe()}"
+}

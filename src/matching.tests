@@ -1,0 +1,123 @@
+import tasks
+import server/scenarios { wait, write_bytes }
+import ./scenes { answer, line, next_job, place, send, status, upload, with_doubtful_orders }
+
+with scenarios
+
+const one_matched = "OK matched=1 repeated=0 stray=0"
+const one_stray = "OK matched=0 repeated=0 stray=1"
+
+test "a statement settles the doubtful orders that it names, and says nothing of the rest" {
+  with_doubtful_orders(["a", "b", "c", "d"], () => {
+    lines = [line("T1", "a.1"), line("T2", "b.1", "failed"), line("T3", "c.1", "reversed")]
+    expect upload(lines) == "OK matched=3 repeated=0 stray=0"
+    expect ["a", "b", "c", "d"].map(id => status(id))
+      == ["credited", "queued", "queued", "unresolved"]
+
+    wait(2s)
+    expect [next_job(), next_job(), next_job()] == ["topup b.2 1", "topup c.2 1", "none"]
+    expect upload(lines, day: "2027-03-02") == "OK matched=0 repeated=3 stray=0"
+    expect status("b") == "sent"
+  })
+}
+
+test "a line that contradicts a connector goes to a person, whichever comes first" {
+  (answered, listed) =
+    each(("credited", "failed"), ("credited", "reversed"), ("failed", "credited"))
+  is_line_first = each(true, false)
+  with_doubtful_orders(["a"], () => {
+    if not is_line_first { answer("a.1 1 {answered}") }
+    expect upload([line("T1", "a.1", listed)]) == one_matched
+    if is_line_first { answer("a.1 1 {answered}") }
+    wait(2s)
+    expect (status("a"), next_job()) == ("conflict", "none")
+  })
+}
+
+test "a line that shows a credit conflicts with a confirmed reversal" {
+  with_doubtful_orders([], () => {
+    expect send("ann", "CARRIER mtn reversal pause=1").starts_with("OK")
+    place("a")
+    expect next_job() == "topup a.1 1"
+    answer("a.1 1 unknown")
+    wait(2s)
+    expect next_job() == "reversal a.1 2"
+    answer("a.1 2 reversed")
+    expect upload([line("T1", "a.1")]) == one_matched
+    expect status("a") == "conflict"
+  })
+}
+
+test "a line that names an order but doesn't fit it puts the order in conflict" {
+  misfit = each(
+    line("T1", "a.1").replace(" 500 ", " 50 "),
+    line("T1", "a.1").replace("254700000001", "254700000002"),
+    line("T1", "a.2"),
+    line("T1", "a.0"),
+  )
+  with_doubtful_orders(["a"], () => {
+    expect upload([misfit]) == one_stray
+    expect status("a") == "conflict"
+  })
+}
+
+test "an order that's listed before it was sent isn't sent" {
+  with_doubtful_orders([], () => {
+    place("a")
+    expect upload([line("T1", "a.1")]) == one_stray
+    expect (status("a"), next_job()) == ("conflict", "none")
+  })
+}
+
+test "a second line for one attempt puts the order in conflict" {
+  with_doubtful_orders(["a"], () => {
+    expect upload([line("T1", "a.1"), line("T2", "a.1")]) == "OK matched=1 repeated=0 stray=1"
+    expect status("a") == "conflict"
+  })
+}
+
+test "a line that comes again with another reference doesn't settle a second order" {
+  with_doubtful_orders(["a", "b"], () => {
+    expect upload([line("T1", "a.1")]) == one_matched
+    expect upload([line("T1", "b.1")]) == one_stray
+    expect (status("a"), status("b")) == ("conflict", "conflict")
+    expect upload([line("T1", "a.1"), line("T1", "b.1")]) == "OK matched=0 repeated=2 stray=0"
+  })
+}
+
+test "another carrier's line, or an unknown reference, leaves an order alone" {
+  with_doubtful_orders(["a"], () => {
+    expect upload([line("T1", "a.1")], carrier: "glo") == one_stray
+    expect upload([line("T1", "b.1"), line("T2", "a")]) == "OK matched=0 repeated=0 stray=2"
+    expect status("a") == "unresolved"
+  })
+}
+
+test "a rejected statement changes nothing, and closes the connection" {
+  good = line("T1", "a.1")
+  versions = List.filled_by(10, i => line("T1", "x.{i}")).join("\n")
+  (client, request, rejection) = each<(Text, Text, Text)>(
+    ("bo", "STATEMENT mtn 2027-03-01 2\n{good}\nT2 today", "bad 2"),
+    ("bo", "STATEMENT mtn 2027-02-30 1\n{good}", "bad"),
+    ("bo", "STATEMENT mtn 2027-03-01 10001\n{good}", "bad"),
+    ("bo", "STATEMENT other 2027-03-01 1\n{good}", "missing"),
+    ("bo", "STATEMENT mtn 2027-03-01 11\n{good}\n{versions}", "full"),
+    ("mtn/a", "STATEMENT mtn 2027-03-01 1\n{good}", "forbidden"),
+  )
+  with_doubtful_orders(["a"], () => {
+    reply = write_bytes(client, "{request}\n", 5s)
+    expect reply.bytes() == "ERR {rejection}\n" and reply.is_closed()
+    expect status("a") == "unresolved"
+  })
+}
+
+test "when two people upload one statement at once, it's matched once" {
+  with_doubtful_orders(["a"], () => {
+    replies = simulate(only: [], () => {
+      tasks.map(["ann", "bo"], name => upload([line("T1", "a.1")], by: name))
+    })
+
+    expect replies.sorted() == ["OK matched=0 repeated=1 stray=0", one_matched]
+    expect status("a") == "credited"
+  })
+}
