@@ -8,6 +8,10 @@ import ./statements { Entry, Line, Problem, Statement, Version }
 
 const max_corrections = 9
 
+// A line with no reference may be for any attempt that was sent within this time of it, either way.
+const match_window = 24h
+const max_clock_error = 5m  // How far a carrier's clock may be behind ours.
+
 type Effect = matched | repeated | stray
 
 // Returns the reply. Repeating an upload changes nothing.
@@ -15,8 +19,9 @@ pub fn take_statement(edit state: State, statement: Statement, actor: Actor) -> 
   Statement { carrier, day, entries } = statement
   _ = state.carrier(carrier)
 
+  // Lines with references go first, which leaves fewer candidates for the others.
   var effects = List<Effect>()
-  for (id, entry) in entries {
+  for (id, entry) in entries.sorted_by(((_, each)) => each.reference is none) {
     effects.push(take_line(edit state, carrier, id, Version { day, entry }, actor))
   }
 
@@ -54,15 +59,37 @@ fn take_line(
 }
 
 fn find_attempt(state: State, carrier: CarrierName, entry: Entry) -> Reference {
+  word = entry.reference else return find_by_details(state, carrier, entry)
   if named_order(state, carrier, entry) is none { fail Problem.unmatched }
-  reference = Reference.read(entry.reference) else panic("it names an order")
+  reference = Reference.read(word) else panic("it names an order")
   if misfit(state, carrier, entry, reference) is some(problem) { fail problem }
   reference
 }
 
+fn find_by_details(state: State, carrier: CarrierName, entry: Entry) -> Reference {
+  found = candidates(state, carrier, entry, 2)
+  if found.size > 1 { fail Problem.ambiguous }
+  reference = found.first() else fail Problem.unmatched
+
+  order = state.orders.get(reference.order) else panic("a candidate exists")
+  attempt = order.attempts[reference.attempt - 1]
+  if attempt.sent_at > entry.at + max_clock_error { fail Problem.unmatched }
+
+  // This match is only an inference, so it mustn't be what lets an order be sent again.
+  if entry.status is not :credited and attempt.verdict() is :doubtful { fail Problem.unproven }
+  reference
+}
+
+// The attempts that an entry might be for, going by its phone, amount and time. Settled ones count,
+// or a line for one of those would settle its doubtful twin.
+fn candidates(state: State, carrier: CarrierName, entry: Entry, limit: Size) -> List<Reference> {
+  (first, last) = (entry.at - match_window, entry.at + match_window)
+  state.unlisted_attempts(entry.purchase(carrier), first, last, limit)
+}
+
 // The order in the entry's reference, if that's one of this carrier's.
 fn named_order(state: State, carrier: CarrierName, entry: Entry) -> OrderId? {
-  id = (try Reference.read(entry.reference)).order
+  id = (try Reference.read(try entry.reference)).order
   if (try state.orders.get(id)).purchase.carrier == carrier { id } else { none }
 }
 

@@ -121,3 +121,57 @@ test "when two people upload one statement at once, it's matched once" {
     expect status("a") == "credited"
   })
 }
+
+test "a line with no reference settles the one order that it fits, and never a second" {
+  with_doubtful_orders(["a"], () => {
+    expect upload([line("T1", "-")]) == one_matched
+    expect status("a") == "credited"
+
+    place("b")
+    expect next_job() == "topup b.1 1"
+    expect upload([line("T1", "-")], day: "2027-03-02") == "OK matched=0 repeated=1 stray=0"
+    expect status("b") == "sent"
+  })
+}
+
+test "a line with no reference that fits two orders settles neither, even if one is settled" {
+  is_twin_settled = each(true, false)
+  with_doubtful_orders(["a", "b"], () => {
+    if is_twin_settled { answer("a.1 1 credited") }
+    expect upload([line("T1", "-")]) == one_stray
+    expect status("b") == "unresolved"
+  })
+}
+
+test "an order that has its own line isn't a candidate for another" {
+  with_doubtful_orders(["a", "b"], () => {
+    expect upload([line("T1", "-"), line("T2", "a.1")]) == "OK matched=2 repeated=0 stray=0"
+    expect status("b") == "credited"
+  })
+}
+
+test "a line with no reference doesn't prove a failure, but can contradict a credit" {
+  listed = each("failed", "reversed")
+  with_doubtful_orders(["a"], () => {
+    expect upload([line("T1", "-", listed)]) == one_stray
+    expect status("a") == "unresolved"
+
+    answer("a.1 1 credited")
+    expect upload([line("T2", "-", listed)]) == one_matched
+    expect status("a") == "conflict"
+  })
+}
+
+test "a line with no reference has to be from the day after the order was sent" {
+  (at, reply) = each(
+    ("0000-01-01T00:00:00Z", one_stray),
+    ("2027-03-01T08:54:00Z", one_stray),
+    ("2027-03-01T08:56:00Z", one_matched),
+    ("2027-03-02T08:59:00Z", one_matched),
+    ("2027-03-02T09:02:00Z", one_stray),
+    ("9999-12-31T23:59:59Z", one_stray),
+  )
+  with_doubtful_orders(["a"], () => {
+    expect upload(["T1 {at} - 254700000001 500 credited"]) == reply
+  })
+}

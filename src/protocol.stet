@@ -105,7 +105,7 @@ pub fn parse_entry(line: [u8]) -> (LineId, Entry)? {
   [id, at, reference, phone, amount, status] = (try line.utf8()).words().list() else return none
   entry = Entry {
     at: try time.parse(at),
-    reference: try CarrierWord.of(reference),
+    reference: if reference == "-" { none } else { try CarrierWord.of(reference) },
     phone: try Phone.of(phone),
     amount: try Amount.of(try amount.parse_digits(10)),
     status: try LineStatus.from_name(status),

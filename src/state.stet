@@ -2,7 +2,7 @@
 import server/saved_state
 import server/store
 import ./carriers { Carrier }
-import ./names { CarrierName, LineId, OrderId }
+import ./names { Amount, CarrierName, LineId, OrderId, Phone, Reference }
 import ./orders { Order, Purchase }
 import ./rejection { Rejection }
 import ./statements { Line }
@@ -18,6 +18,7 @@ pub data OrderIndexes {
   wakes: store.Due,
   undelivered: store.Index<Moment>,
   cases: store.Index<OrderId>,
+  unlisted: store.Index<(CarrierName, Phone, Amount, Moment)>,  // Attempts with no statement line.
 }
 
 pub OrderIndexes is store.Indexes<OrderId, Order> {
@@ -26,6 +27,11 @@ pub OrderIndexes is store.Indexes<OrderId, Order> {
     @wakes.add(order.wakes_at())
     if order.undelivered_since() is some(since) { @undelivered.add(since) }
     if order.is_case() { @cases.add(id) }
+
+    Purchase { carrier, phone, amount } = order.purchase
+    for attempt in order.attempts {
+      if attempt.listing is none { @unlisted.add((carrier, phone, amount, attempt.sent_at)) }
+    }
   }
 }
 
@@ -84,6 +90,35 @@ pub fn State.undelivered(self, limit: Int) -> List<(OrderId, Order)> {
 
 pub fn State.cases(self, after: OrderId?, limit: Int) -> List<(OrderId, Order)> {
   @orders.all_by(it => it.cases).after(after).limit(limit).to_list()
+}
+
+// Up to `limit` attempts at such a purchase that were sent in this period, and have no line yet.
+pub fn State.unlisted_attempts(
+  self,
+  purchase: Purchase,
+  first: Moment,
+  last: Moment,
+  limit: Size,
+) -> List<Reference> {
+  Purchase { carrier, phone, amount } = purchase
+  rows = @orders
+    .all_by(it => it.unlisted)
+    .from((carrier, phone, amount, first))
+    .through((carrier, phone, amount, last))
+    .limit(limit)
+    .to_list()
+
+  var found = List<Reference>()
+  for (id, order) in rows {
+    for index, attempt in order.attempts {
+      if attempt.listing is none and first <= attempt.sent_at <= last {
+        found.push_unique(Reference { order: id, attempt: index + 1 })
+      }
+    }
+  }
+
+  found.truncate(limit)
+  found
 }
 
 // ## History

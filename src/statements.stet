@@ -7,7 +7,7 @@ import ./orders { Purchase }
 // What a statement says about one transaction.
 pub data Entry {
   at: Moment,
-  reference: CarrierWord,
+  reference: CarrierWord?,  // Some carriers don't print it.
   phone: Phone,
   amount: Amount,
   status: LineStatus,
@@ -18,7 +18,7 @@ pub fn Entry.purchase(self, carrier: CarrierName) -> Purchase {
 }
 
 pub fn Entry.describe(self) -> Text {
-  "{time.format_ms(@at)} {@reference} {@phone} {@amount} {@status.name}"
+  "{time.format_ms(@at)} {@reference else "-"} {@phone} {@amount} {@status.name}"
 }
 
 // An upload.
@@ -29,6 +29,9 @@ pub type Problem =
   | unmatched  // It fits no order.
   | mismatch  // It names an order, but has another phone or amount, or an attempt that wasn't made.
   | duplicate  // Another line has the attempt that it names.
+  | ambiguous  // It has no reference, and fits several attempts.
+  // It has no reference, so it can't prove that the doubtful attempt it fits has failed.
+  | unproven
   | changed  // It has been uploaded again with different contents.
 
 pub data Version { day: time.Date, entry: Entry }
