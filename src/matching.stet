@@ -82,7 +82,12 @@ fn find_by_details(state: State, carrier: CarrierName, entry: Entry) -> Referenc
 
 // The attempts that an entry might be for, going by its phone, amount and time. Settled ones count,
 // or a line for one of those would settle its doubtful twin.
-fn candidates(state: State, carrier: CarrierName, entry: Entry, limit: Size) -> List<Reference> {
+pub fn candidates(
+  state: State,
+  carrier: CarrierName,
+  entry: Entry,
+  limit: Size,
+) -> List<Reference> {
   (first, last) = (entry.at - match_window, entry.at + match_window)
   state.unlisted_attempts(entry.purchase(carrier), first, last, limit)
 }
@@ -94,14 +99,14 @@ fn named_order(state: State, carrier: CarrierName, entry: Entry) -> OrderId? {
 }
 
 // Why the entry can't be the line for this attempt.
-fn misfit(state: State, carrier: CarrierName, entry: Entry, reference: Reference) -> Problem? {
+pub fn misfit(state: State, carrier: CarrierName, entry: Entry, reference: Reference) -> Problem? {
   order = state.orders.get(reference.order) else return :unmatched
   attempt = order.attempts.get(reference.attempt - 1) else return :mismatch
   if order.purchase != entry.purchase(carrier) { return :mismatch }
   if attempt.listing is not none { :duplicate } else { none }
 }
 
-fn settle(
+pub fn settle(
   edit state: State,
   carrier: CarrierName,
   id: LineId,

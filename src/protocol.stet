@@ -5,6 +5,7 @@ import ./carriers { Carrier, Seconds }
 import ./names { Amount, CarrierName, CarrierWord, LineId, Note, OrderId, Phone, Reference }
 import ./orders { Outcome, Purchase }
 import ./rejection { Rejection }
+import ./state { LineKey }
 import ./statements { Entry }
 
 pub const page_size = 100  // The most rows in one listing.
@@ -33,6 +34,10 @@ pub type StaffRequest =
   | cases(after: OrderId?)
   | resolve(Ruling)
   | upload(carrier: CarrierName, day: time.Date, line_count: LineCount)
+  | strays(after: LineKey?)
+  | show_line(key: LineKey)
+  | assign(key: LineKey, reference: Reference)
+  | dismiss(key: LineKey, note: Note)
 
 // A person's decision on a case.
 pub data Ruling { id: OrderId, events_seen: Int, outcome: Outcome, note: Note }
@@ -87,6 +92,13 @@ pub fn parse(line: [u8]) -> Request {
         LineCount.of(parse_number(line_count)) else fail Rejection.bad,
       )
     )
+    ["STRAYS"] => :staff(:strays(none))
+    ["STRAYS", carrier, id] => :staff(:strays(parse_line_key(carrier, id)))
+    ["LINE", carrier, id] => :staff(:show_line(parse_line_key(carrier, id)))
+    ["ASSIGN", carrier, id, reference] =>
+      :staff(:assign(parse_line_key(carrier, id), parse_reference(reference)))
+    ["DISMISS", carrier, id, _, ..] =>
+      :staff(:dismiss(parse_line_key(carrier, id), parse_note(words[3..])))
     [word, ..] if is_command(word) => fail Rejection.bad
     else => fail Rejection.unknown
   }
@@ -94,7 +106,7 @@ pub fn parse(line: [u8]) -> Request {
 
 fn is_command(word: Str) -> Bool {
   word is "ORDER" | "STATUS" | "OUTCOMES" | "ACK" | "TAKE" | "ANSWER" | "CARRIER" | "SHOW" | "CASES"
-    | "RESOLVE" | "STATEMENT"
+    | "RESOLVE" | "STATEMENT" | "STRAYS" | "LINE" | "ASSIGN" | "DISMISS"
 }
 
 // Whether more lines follow this one, as part of its request.
@@ -136,6 +148,10 @@ fn parse_purchase(carrier: Str, phone: Str, amount: Str) -> Purchase {
     phone: Phone.of(phone) else fail Rejection.bad,
     amount: Amount.of(parse_number(amount)) else fail Rejection.bad,
   }
+}
+
+fn parse_line_key(carrier: Str, id: Str) -> LineKey {
+  (parse_carrier_name(carrier), LineId.of(id) else fail Rejection.bad)
 }
 
 fn parse_number(word: Str) -> Int { word.parse_digits(10) else fail Rejection.bad }

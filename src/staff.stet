@@ -5,16 +5,22 @@ import ./orders { Order }
 import ./protocol { listing, page_size, Ruling }
 import ./rejection { Rejection }
 import ./state { Actor, State }
+import ./strays
 
 pub fn cases(state: State, after: OrderId?) -> Text {
   listing(state.cases(after, page_size).map(((id, order)) => summary(state, id, order)))
 }
 
-// An order, and then its history after the event with this number.
+// An order, its history after the event with this number, and any strays that may be for it.
 pub fn show(state: State, id: OrderId, after: Int) -> Text {
-  var rows: List<Text> = ["order {summary(state, id, state.order(id))}"]
+  order = state.order(id)
+  var rows: List<Text> = ["order {summary(state, id, order)}"]
   for (key, event) in state.history.all().under(id).after((id, after)).limit(page_size).to_list() {
     rows.push("event {key.1} {time.format_ms(event.at)} {event.by} {event.status} {event.text}")
+  }
+
+  for (key, line) in state.strays_like(order.purchase, page_size) {
+    rows.push("stray {strays.summary(key, line)}")
   }
 
   listing(rows)

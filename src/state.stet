@@ -37,12 +37,25 @@ pub OrderIndexes is store.Indexes<OrderId, Order> {
 
 pub type LineKey = (CarrierName, LineId)
 
+pub data LineIndexes {
+  strays: store.Index<LineKey>,
+  strays_by_purchase: store.Index<(CarrierName, Phone, Amount)>,
+}
+
+pub LineIndexes is store.Indexes<LineKey, Line> {
+  fn add_keys(edit self, key: LineKey, line: Line) {
+    if line.problem is none { return }
+    @strays.add(key)
+    @strays_by_purchase.add((key.0, line.first.entry.phone, line.first.entry.amount))
+  }
+}
+
 // Orders are kept forever, since evidence can come at any time, so they're on disk.
 pub type State {
   carriers: store.Table<CarrierName, Carrier> = store.Table(),
   pub readonly orders: store.Table<OrderId, Order, store.OnDisk, OrderIndexes> = store.Table(),
   pub readonly history: store.Table<(OrderId, Int), Event, store.OnDisk> = store.Table(),
-  pub readonly lines: store.Table<LineKey, Line, store.OnDisk> = store.Table(),
+  pub readonly lines: store.Table<LineKey, Line, store.OnDisk, LineIndexes> = store.Table(),
 }
 
 pub State is store.Tables
@@ -132,6 +145,17 @@ fn State.add_event(edit self, id: OrderId, order: Order, actor: Actor, text: Str
 
 // ## Statement lines
 
+pub fn State.line(self, key: LineKey) -> Line { @lines.get(key) else fail Rejection.missing }
+
 pub fn State.save_line(edit self, carrier: CarrierName, id: LineId, line: Line) {
   @lines.put((carrier, id), line)
+}
+
+pub fn State.strays(self, after: LineKey?, limit: Int) -> List<(LineKey, Line)> {
+  @lines.all_by(it => it.strays).after(after).limit(limit).to_list()
+}
+
+pub fn State.strays_like(self, purchase: Purchase, limit: Int) -> List<(LineKey, Line)> {
+  key = (purchase.carrier, purchase.phone, purchase.amount)
+  @lines.all_with_key(it => it.strays_by_purchase, key).limit(limit).to_list()
 }

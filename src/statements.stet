@@ -1,7 +1,7 @@
 // The lines of a carrier's daily statement.
 import time
 import ./attempts { LineStatus }
-import ./names { Amount, CarrierName, CarrierWord, LineId, Phone, Reference }
+import ./names { Amount, CarrierName, CarrierWord, LineId, Note, Phone, Reference }
 import ./orders { Purchase }
 
 // What a statement says about one transaction.
@@ -36,12 +36,17 @@ pub type Problem =
 
 pub data Version { day: time.Date, entry: Entry }
 
+pub fn Version.describe(self) -> Text { "{@day} {@entry.describe()}" }
+
+pub data Dismissal { at: Moment, by: Text, note: Note }
+
 // A line as it's stored. Only its first version can settle an order.
 pub data Line {
   first: Version,
   corrections: List<Version> = [],
   settles: Reference? = none,
   problem: Problem? = none,
+  dismissals: List<Dismissal> = [],
 }
 
 pub fn Line.versions(self) -> List<Version> { [@first] + @corrections }

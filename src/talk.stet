@@ -16,6 +16,7 @@ import ./shop
 import ./staff
 import ./state { Actor, database, State }
 import ./statements { Entry, Statement }
+import ./strays
 
 const max_line_size = 1_024
 
@@ -137,6 +138,12 @@ fn serve_staff(
       statement = Statement { carrier, day, entries: read_entries(edit connection, line_count) }
       change(caller, (state, actor) => matching.take_statement(edit state, statement, actor))
     }
+    :strays(after) => store.read_state(database.state(), state => strays.list(state, after))
+    :show_line(key) => store.read_state(database.state(), state => strays.show(state, key))
+    :assign(key, reference) =>
+      change(caller, (state, actor) => strays.assign(edit state, key, reference, actor))
+    :dismiss(key, note) =>
+      change(caller, (state, actor) => strays.dismiss(edit state, key, note, actor))
   }
 }
 

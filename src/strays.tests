@@ -1,0 +1,72 @@
+import tasks
+import server/scenarios
+import ./scenes { line, send, status, upload, with_doubtful_orders, without_times }
+
+with scenarios
+
+test "staff see a stray with its candidates, and can give it to just one" {
+  with_doubtful_orders(["a", "b"], () => {
+    _ = upload([line("T1", "-")])
+    stray = "mtn T1 ambiguous 2027-03-01 2027-03-01T09:01:00.000Z - 254700000001 500 credited"
+    expect send("ann", "STRAYS") == "OK 1\n{stray}"
+    expect send("ann", "STRAYS mtn T1") == "OK 0"
+    expect send("ann", "SHOW b").ends_with("\nstray {stray}")
+    expect send("ann", "LINE mtn T1")
+      == "OK 3\nline {stray}\ncandidate a.1 unresolved\ncandidate b.1 unresolved"
+
+    expect send("ann", "ASSIGN mtn T1 b.1") == "OK credited"
+    expect send("ann", "ASSIGN mtn T1 a.1") == "ERR not_open"
+    expect send("ann", "LINE mtn T1").ends_with("\nsettles b.1")
+    expect send("ann", "STRAYS") == "OK 0"
+    expect status("a") == "unresolved"
+  })
+}
+
+test "a stray can only be given to an attempt that it fits" {
+  with_doubtful_orders(["a"], () => {
+    _ = upload([line("T1", "x"), line("T2", "x"), line("T3", "x").replace(" 500 ", " 5 ")])
+    _ = upload([line("T4", "x"), line("T4", "y")])
+    _ = upload([line("T1", "x")], carrier: "glo")
+    for arguments in ["mtn T1 a.2", "mtn T1 b.1", "mtn T3 a.1", "mtn T4 a.1", "glo T1 a.1"] {
+      expect send("ann", "ASSIGN {arguments}") == "ERR mismatch"
+    }
+
+    expect send("ann", "ASSIGN mtn T9 a.1") == "ERR missing"
+    expect send("ann", "ASSIGN mtn T1 a.1") == "OK credited"
+    expect send("ann", "ASSIGN mtn T2 a.1") == "ERR mismatch"
+  })
+}
+
+test "a dismissed line stays off the list until its contents change" {
+  with_doubtful_orders([], () => {
+    _ = upload([line("T1", "x")])
+    expect send("bo", "DISMISS mtn T1 a test by the carrier") == "OK"
+    expect send("bo", "DISMISS mtn T1 again") == "ERR not_open"
+    _ = upload([line("T1", "x")])
+    expect send("ann", "STRAYS") == "OK 0"
+
+    _ = upload([line("T1", "x", "reversed")], day: "2027-03-02")
+    expect without_times(send("ann", "LINE mtn T1")) == """
+      OK 3
+      line mtn T1 changed 2027-03-01 x 254700000001 500 credited
+      correction 2027-03-02 x 254700000001 500 reversed
+      dismissed bo a test by the carrier
+      """
+    expect send("ann", "STRAYS").starts_with("OK 1\n")
+  })
+}
+
+test "when two people give one line to different orders at once, it settles only one" {
+  with_doubtful_orders(["a", "b"], () => {
+    _ = upload([line("T1", "-")])
+    (first, second) = simulate(
+      only: [],
+      () => tasks.all(
+        () => send("ann", "ASSIGN mtn T1 a.1"),
+        () => send("bo", "ASSIGN mtn T1 b.1"),
+      ),
+    )
+    expect [first, second].sorted() == ["ERR not_open", "OK credited"]
+    expect [status("a"), status("b")].sorted() == ["credited", "unresolved"]
+  })
+}
