@@ -3,6 +3,7 @@
 // only ever added.
 import ./carriers { Carrier, Seconds }
 import ./names { LineId }
+import ./terms
 
 const max_inquiries = 3
 const max_reversals = 3
@@ -52,6 +53,12 @@ pub data Attempt {
 pub type Verdict = credited | failed | doubtful | conflicting
 
 pub fn Attempt.verdict(self) -> Verdict {
+  claim (result is :conflicting) == terms.is_contradictory(self)
+  claim if result is not :conflicting {
+    (result is :failed) == terms.has_proof_of_failure(self)
+      and (result is :credited) == terms.has_proof_of_credit(self)
+  }
+
   if @has_conflict() { return :conflicting }
   if @shows_failure() or @shows_reversal() { return :failed }
   if @shows_credit() and not @may_be_reversed() { :credited } else { :doubtful }

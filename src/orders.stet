@@ -4,6 +4,7 @@ import ./attempts { Answer, Attempt, Job, JobKind, Listing }
 import ./carriers { Carrier }
 import ./names { Amount, CarrierName, Phone }
 import ./rejection { Rejection }
+import ./terms
 
 const max_attempts = 3
 const max_doubtful_wait = 1h  // After this long in the queue, a doubtful order is shown to staff.
@@ -35,6 +36,38 @@ pub type Order {
   pub readonly revision: Size = 0,  // How many outcomes it has had.
   acknowledged: Size = 0,           // The latest revision that the shop has confirmed.
 }
+  claim if @stage is :settled(_) { @outcome is not none }
+
+  // Only the latest attempt can be in doubt, or have left a credit.
+  claim every i in 0..@attempts.size - 1 { terms.has_proof_of_failure(@attempts[i]) }
+
+  // **Sending.** Only start_job adds a job.
+  claim every pub method except [start_job] { terms.have_same_jobs(old self, self) }
+
+  // **Conflicts.** As soon as evidence conflicts, with other evidence or with the outcome, the
+  // order is in conflict. Only a person's ruling takes it out, and it never goes back to the queue.
+  claim every pub method except [resolve] {
+    if (old @stage) is :conflict(_)
+        or (terms.has_conflicting_evidence(self) and not terms.has_conflicting_evidence(old self))
+        or (terms.belies_outcome(self) and not terms.belies_outcome(old self)) {
+      @stage is :conflict(_)
+    }
+  }
+  claim every pub method {
+    if (old @stage) is :conflict(_) | :settled(_) { @stage is :conflict(_) | :settled(_) }
+  }
+
+  // **Outcomes.** Without a person, an order gets one outcome, and only one that's proved.
+  claim every pub method except [resolve] {
+    if @outcome != old @outcome {
+      (old @outcome) is none and @outcome is some(outcome) and terms.proves(self, outcome)
+    }
+  }
+
+  // An outcome that changes is owed to the shop again.
+  claim every pub method {
+    if @outcome != old @outcome { @revision > old @revision and @stage is :settled(_) }
+  }
 
 pub Order is store.Row
 
@@ -70,6 +103,32 @@ fn Order.next_job(self, carrier: Carrier, now: Moment) -> JobKind? {
 
 // Takes the order out of the queue, and starts its next job if it has one.
 pub fn Order.start_job(edit self, carrier: Carrier, now: Moment) -> Assignment? {
+  // **No second credit.** A new reference needs proof that every earlier one failed. An old one is
+  // only sent again if the guarantee of then, and that of now, both last until the job's deadline.
+  claim if result is some(job) and job.kind is :topup {
+    job.attempt == (old @attempts).size + 1 and every attempt in old @attempts {
+      terms.has_proof_of_failure(attempt) and not terms.is_contradictory(attempt)
+    }
+  }
+
+  claim if result is some(job) and job.kind is :resend {
+    (old @attempts).last() is some(latest)
+      and terms.is_covered(latest, latest.dedup_seconds, job.deadline)
+      and terms.is_covered(latest, carrier.dedup_seconds, job.deadline)
+  }
+
+  claim if result is some(job) {
+    job.attempt == @attempts.size
+      and (job.kind is :topup or @attempts.size == (old @attempts).size)
+      and (job.kind is not :inquiry or carrier.takes_inquiries)
+      and (job.kind is not :reversal or carrier.takes_reversals)
+  }
+
+  claim if (old @stage) is :working(_) | :conflict(_) | :settled(_) { result is none }
+
+  // A new order does get sent.
+  claim if (old @stage) is :ready(_) and (old @attempts).is_empty() { result?.kind == :topup }
+
   if @queued_since() is none { return none }
   kind = @next_job(carrier, now) else {
     @stage = :unresolved(now)

@@ -1,0 +1,93 @@
+// The terms in which the claims about orders are stated. They're written apart from the code's own
+// tests on purpose, and call none of them, so that one slip can't change both.
+import ./attempts { Answer, Attempt, LineStatus }
+import ./carriers { Seconds }
+import ./orders { Order, Outcome }
+
+// ## One attempt
+
+spec fn was_answered(attempt: Attempt, answer: Answer) -> Bool {
+  any job in attempt.jobs { job.answers.has(answer) }
+}
+
+spec fn was_listed(attempt: Attempt, status: LineStatus) -> Bool {
+  attempt.listing is some(listing) and listing.status == status
+}
+
+spec fn is_said_credited(attempt: Attempt) -> Bool {
+  was_answered(attempt, :credited) or was_listed(attempt, :credited)
+}
+
+spec fn is_said_failed(attempt: Attempt) -> Bool {
+  was_answered(attempt, :failed) or was_answered(attempt, :declined) or was_listed(attempt, :failed)
+}
+
+spec fn is_said_reversed(attempt: Attempt) -> Bool {
+  was_answered(attempt, :reversed) or was_listed(attempt, :reversed)
+}
+
+spec fn has_unrefused_reversal(attempt: Attempt) -> Bool {
+  any job in attempt.jobs { job.kind is :reversal and not job.answers.has(:refused) }
+}
+
+pub spec fn has_proof_of_failure(attempt: Attempt) -> Bool {
+  is_said_failed(attempt) or is_said_reversed(attempt)
+}
+
+pub spec fn has_proof_of_credit(attempt: Attempt) -> Bool {
+  is_said_credited(attempt)
+    and not has_proof_of_failure(attempt)
+    and not has_unrefused_reversal(attempt)
+}
+
+pub spec fn is_contradictory(attempt: Attempt) -> Bool {
+  is_unexplained = is_said_reversed(attempt) and not has_unrefused_reversal(attempt)
+  has_two_faced_job = any job in attempt.jobs {
+    job.answers.has(:refused) and job.answers.has(:reversed)
+  }
+
+  (is_said_credited(attempt) and is_said_failed(attempt))
+    or (was_listed(attempt, :credited) and is_said_reversed(attempt))
+    or (is_unexplained and (is_said_credited(attempt) or was_answered(attempt, :refused)))
+    or has_two_faced_job
+}
+
+// Whether a guarantee against duplicates covers the attempt until this time.
+pub spec fn is_covered(attempt: Attempt, guarantee: Seconds?, until: Moment) -> Bool {
+  guarantee is some(seconds) and until <= attempt.sent_at + Duration.from_seconds(seconds)
+}
+
+// ## One order
+
+pub spec fn has_conflicting_evidence(order: Order) -> Bool {
+  order.is_disputed or any attempt in order.attempts { is_contradictory(attempt) }
+}
+
+// Whether the evidence proves this outcome: one credit and no more, or none at all.
+pub spec fn proves(order: Order, outcome: Outcome) -> Bool {
+  latest = order.attempts.last() else return false
+  earlier_ones_failed = every i in 0..order.attempts.size - 1 {
+    has_proof_of_failure(order.attempts[i])
+  }
+
+  earlier_ones_failed and not has_conflicting_evidence(order) and match outcome {
+    :credited => has_proof_of_credit(latest)
+    :failed => has_proof_of_failure(latest)
+  }
+}
+
+// Whether the latest attempt's evidence says the opposite of the order's outcome.
+pub spec fn belies_outcome(order: Order) -> Bool {
+  latest = order.attempts.last() else return false
+  match order.outcome {
+    some(:credited) => has_proof_of_failure(latest)
+    some(:failed) => is_said_credited(latest) and not has_proof_of_failure(latest)
+    none => false
+  }
+}
+
+pub spec fn have_same_jobs(before: Order, after: Order) -> Bool {
+  after.attempts.size == before.attempts.size and every i in 0..after.attempts.size {
+    after.attempts[i].jobs.size == before.attempts[i].jobs.size
+  }
+}
