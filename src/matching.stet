@@ -16,12 +16,18 @@ type Effect = matched | repeated | stray
 
 // Returns the reply. Repeating an upload changes nothing.
 pub fn take_statement(edit state: State, statement: Statement, actor: Actor) -> Text {
+  claim if succeeds { state.builds_on(old state) }
+  claim if succeeds and (old state).has_sound_matches() { state.has_sound_matches() }
+
   Statement { carrier, day, entries } = statement
   _ = state.carrier(carrier)
 
   // Lines with references go first, which leaves fewer candidates for the others.
   var effects = List<Effect>()
   for (id, entry) in entries.sorted_by(((_, each)) => each.reference is none) {
+    invariant state.builds_on(old state)
+    invariant if (old state).has_sound_matches() { state.has_sound_matches() }
+
     effects.push(take_line(edit state, carrier, id, Version { day, entry }, actor))
   }
 
@@ -37,6 +43,9 @@ fn take_line(
   version: Version,
   actor: Actor,
 ) -> Effect {
+  claim if succeeds { state.builds_on(old state) }
+  claim if succeeds and (old state).has_sound_matches() { state.has_sound_matches() }
+
   if state.lines.get((carrier, id)) is some(line) {
     if line.versions().any(earlier => earlier.entry == version.entry) { return :repeated }
     correct_line(edit state, carrier, id, line, version, actor)
@@ -47,8 +56,8 @@ fn take_line(
   reference = find_attempt(state, carrier, version.entry) catch Problem(problem) {
     line.problem = problem
     state.save_line(carrier, id, line)
-    if named_order(state, carrier, version.entry) is some(order_id) {
-      dispute(edit state, order_id, id, version, problem, actor)
+    if named_attempt(state, carrier, version.entry) is some(named) {
+      dispute(edit state, named.order, id, version, problem, actor)
     }
 
     return :stray
@@ -59,9 +68,12 @@ fn take_line(
 }
 
 fn find_attempt(state: State, carrier: CarrierName, entry: Entry) -> Reference {
-  word = entry.reference else return find_by_details(state, carrier, entry)
-  if named_order(state, carrier, entry) is none { fail Problem.unmatched }
-  reference = Reference.read(word) else panic("it names an order")
+  reference = if entry.reference is none {
+    find_by_details(state, carrier, entry)
+  } else {
+    named_attempt(state, carrier, entry) else fail Problem.unmatched
+  }
+
   if misfit(state, carrier, entry, reference) is some(problem) { fail problem }
   reference
 }
@@ -92,10 +104,11 @@ pub fn candidates(
   state.unlisted_attempts(entry.purchase(carrier), first, last, limit)
 }
 
-// The order in the entry's reference, if that's one of this carrier's.
-fn named_order(state: State, carrier: CarrierName, entry: Entry) -> OrderId? {
-  id = (try Reference.read(try entry.reference)).order
-  if (try state.orders.get(id)).purchase.carrier == carrier { id } else { none }
+// The entry's reference, if that's for one of this carrier's orders.
+fn named_attempt(state: State, carrier: CarrierName, entry: Entry) -> Reference? {
+  reference = try Reference.read(try entry.reference)
+  order = try state.orders.get(reference.order)
+  if order.purchase.carrier == carrier { reference } else { none }
 }
 
 // Why the entry can't be the line for this attempt.
@@ -114,6 +127,10 @@ pub fn settle(
   reference: Reference,
   actor: Actor,
 ) {
+  proved require state.lines.row((carrier, id))?.settles is none
+  proved require state.orders.row(reference.order)?.purchase.carrier == carrier
+  claim if succeeds and (old state).has_sound_matches() { state.has_sound_matches() }
+
   var order = state.order(reference.order)
   listing = Listing { line: id, status: line.first.entry.status }
   order.record_listing(reference.attempt, listing, state.carrier(carrier), actor.now)
@@ -136,7 +153,10 @@ fn correct_line(
 
   var order_ids = List<OrderId>()
   if line.settles is some(reference) { order_ids.push(reference.order) }
-  if named_order(state, carrier, version.entry) is some(named) { order_ids.push_unique(named) }
+  if named_attempt(state, carrier, version.entry) is some(named) {
+    order_ids.push_unique(named.order)
+  }
+
   for order_id in order_ids { dispute(edit state, order_id, id, version, :changed, actor) }
 }
 
@@ -148,6 +168,8 @@ fn dispute(
   problem: Problem,
   actor: Actor,
 ) {
+  claim if succeeds and (old state).has_sound_matches() { state.has_sound_matches() }
+
   var order = state.order(order_id)
   order.dispute(actor.now)
   state.save_order(order_id, order, actor, "disputed {problem.name} {cite(line_id, version)}")

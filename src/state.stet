@@ -63,7 +63,101 @@ pub State is store.Tables
 pub const database = saved_state.Database<State>.new()
 
 pub State is saved_state.Stored {
-  fn rules(_before: State, _after: State, edit _tx: saved_state.Tx) {}
+  // This runs after every change, and nothing is saved if a rule is broken.
+  fn rules(before: State, after: State, edit tx: saved_state.Tx) {
+    // Together, these two rules mean that a line settles at most one order.
+    lines_stay = after.lines.all_changes(before.lines, (_, old_line, new_line) => {
+      earlier = old_line else return true
+      new_line is some(line) and (earlier.settles is none or line.settles == earlier.settles)
+    })
+
+    kept_lines_stay =
+      tx.keeps_rule("a line is never removed, or moved to another attempt", lines_stay)
+    proved require kept_lines_stay
+
+    lines_agree = after.orders.all_changes(before.orders, (id, _, new_order) => {
+      new_order is some(order) and after.owns_its_lines(id, order)
+    })
+
+    tx.guard_rule("an attempt only has a line that settles it", lines_agree)
+
+    orders_stay = after.orders.all_changes(before.orders, (_, old_order, new_order) => {
+      earlier = old_order else return true
+      new_order?.purchase == earlier.purchase
+    })
+
+    kept_orders_stay =
+      tx.keeps_rule("an order is never removed, and buys the same thing", orders_stay)
+    proved require kept_orders_stay
+
+    history_stays = after.history.all_old_rows(before.history, _ => false)
+    kept_history_stays = tx.keeps_rule("an event is never changed or removed", history_stays)
+    proved require kept_history_stays
+
+    if not tx.skips_proof {
+      proved require if before.has_sound_matches() { after.has_sound_matches() }
+    }
+  }
+}
+
+// Whether each line that an attempt has as evidence is stored as settling that very attempt.
+pub spec fn State.has_sound_matches(self) -> Bool {
+  every id: OrderId {
+    if @orders.row(id) is some(order) {
+      every i in 0..order.attempts.size {
+        if order.attempts[i].listing is some(listing) {
+          @lines.row((order.purchase.carrier, listing.line)) is some(line)
+            and line.settles is some(reference)
+            and reference.order == id
+            and reference.attempt == i + 1
+        }
+      }
+    }
+  }
+}
+
+pub proof fn a_new_state_has_sound_matches() { claim State {}.has_sound_matches() }
+
+// **Statement lines.** Two orders never have the same line as evidence.
+pub proof fn a_line_settles_one_order(state: State, a: OrderId, b: OrderId, i: Int, j: Int) {
+  require state.has_sound_matches()
+  claim if state.orders.row(a) is some(first)
+      and state.orders.row(b) is some(second)
+      and first.purchase.carrier == second.purchase.carrier
+      and first.attempts.get(i)?.listing is some(one)
+      and second.attempts.get(j)?.listing is some(other)
+      and one.line == other.line {
+    a == b and i == j
+  }
+}
+
+// What the proved rules say, in a form that carries through a loop.
+pub spec fn State.builds_on(self, earlier: State) -> Bool {
+  lines_stay = every key: LineKey {
+    if earlier.lines.row(key) is some(was) {
+      @lines.row(key) is some(line) and (was.settles is none or line.settles == was.settles)
+    }
+  }
+
+  orders_stay = every id: OrderId {
+    if earlier.orders.row(id) is some(was) { @orders.row(id)?.purchase == was.purchase }
+  }
+
+  history_stays = every key: (OrderId, Int) {
+    if earlier.history.row(key) is some(was) { @history.row(key) == was }
+  }
+
+  lines_stay and orders_stay and history_stays
+}
+
+fn State.owns_its_lines(self, id: OrderId, order: Order) -> Bool {
+  for index, attempt in order.attempts {
+    listing = attempt.listing else continue
+    line = @lines.get((order.purchase.carrier, listing.line)) else return false
+    if line.settles != (Reference { order: id, attempt: index + 1 }) { return false }
+  }
+
+  true
 }
 
 // ## Carriers
