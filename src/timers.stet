@@ -8,7 +8,7 @@ pub fn run() {
   jobs.when_due(database, state => state.orders.times(it => it.wakes), wake)
 }
 
-fn wake(edit state: State, edit tx: Tx, id: OrderId) {
+pub fn wake(edit state: State, edit tx: Tx, id: OrderId) {
   var order = state.orders.get(id) else panic("an order that's due exists")
   carrier = state.carrier(order.purchase.carrier) catch _ { panic("a carrier is never removed") }
   event: Text? = if order.stage is :working(_) { "timed out" } else { none }
