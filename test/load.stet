@@ -1,0 +1,115 @@
+// Runs the built server on real sockets: 20 clients at once, a kill while orders are out, and the
+// largest statement that's allowed.
+import exec
+import io
+import net
+import settings
+import tasks
+import time
+import server/listener
+
+const order_count = 10_000
+const client_count = 20
+
+fn sign_in(
+  port: net.Port,
+  name: Str,
+  talk: concurrent fn(edit listener.Connection) fails listener.EndReason,
+) {
+  socket = net.connect("127.0.0.1", port)
+  var connection = listener.wrap_outgoing(socket.id(), 1m)
+  check(ask(edit connection, "AUTH the-secret-token-of-{name}"), "OK {name}")
+  talk(edit connection)
+}
+
+fn ask(edit connection: listener.Connection, request: Str) -> Text {
+  connection.send("{request}\n")
+  next_line(edit connection)
+}
+
+fn next_line(edit connection: listener.Connection) -> Text {
+  connection.read_line(2_000).utf8_lossy()
+}
+
+fn check(got: Str, wanted: Str) {
+  if got != wanted { panic("wanted {wanted}, but got {got}") }
+}
+
+fn phone_of(order: Int) -> Int { 254_700_000_000 + order }
+
+fn place_orders(edit shop: listener.Connection, first: Int) {
+  for order in first..order_count by client_count {
+    check(ask(edit shop, "ORDER o{order} mtn {phone_of(order)} 500"), "OK queued")
+  }
+}
+
+// Takes jobs and never answers them.
+fn take_jobs(edit connector: listener.Connection) {
+  for _ in 0..order_count / client_count {
+    check(ask(edit connector, "TAKE").first_bytes(8), "OK topup")
+  }
+}
+
+// Every other line has no reference.
+fn upload_statement(edit staff: listener.Connection) {
+  now = Clock.now()
+  var request = "STATEMENT mtn {time.date(now)} {order_count}"
+  for order in 0..order_count {
+    reference: Text = if order % 2 == 0 { "o{order}.1" } else { "-" }
+    id = order.zero_pad(128)
+    request.add("\n{id} {now} {reference} {phone_of(order)} 500 credited")
+  }
+
+  check(ask(edit staff, request), "OK matched={order_count} repeated=0 stray=0")
+  check(ask(edit staff, request), "OK matched=0 repeated={order_count} stray=0")
+  check(ask(edit staff, "CASES"), "OK 0")
+}
+
+fn collect_outcomes(edit shop: listener.Connection) {
+  var ids = Set<Text>()
+  while ask(edit shop, "OUTCOMES").trim_prefix("OK ").to_int() is some(count) and count > 0 {
+    var rows = List<Text>()
+    for _ in 0..count { rows.push(next_line(edit shop)) }
+    for row in rows {
+      id = row.strip_suffix(" 1 credited") else panic("a wrong outcome: {row}")
+      if not ids.add(id) { panic("{id} came again after it was acknowledged") }
+      check(ask(edit shop, "ACK {id} 1"), "OK")
+    }
+  }
+
+  check("{ids.size}", "{order_count}")
+}
+
+fn start_server(port: net.Port) -> exec.Child {
+  program = Env.get("PROGRAM") else panic("PROGRAM isn't set")
+  command = exec.any_program(program, ["--listen", "127.0.0.1:{port}", "--tokens", "tokens"])
+  :started(server) = exec.start(command, exec.Start { output: :pipe, error: :inherit })
+    else panic("the server didn't start")
+  if Exec.stream(server, :output)?.next() is none { panic("the server didn't start") }
+  server
+}
+
+fn main() {
+  port = settings.port("PORT") else panic("PORT isn't set")
+  clients = [("shop", 1), ("mtn/a", 2), ("ann", 3)]
+  io.save(
+    "tokens",
+    clients.map(((name, role)) => "{name} {role} the-secret-token-of-{name}\n").join(""),
+  )
+
+  first_run = start_server(port)
+  sign_in(
+    port,
+    "ann",
+    staff => check(ask(edit staff, "CARRIER mtn timeout=1"), "OK timeout=1 pause=30"),
+  )
+  _ = tasks.map_index(client_count, i => sign_in(port, "shop", shop => place_orders(edit shop, i)))
+  _ = tasks.map_index(client_count, _ => sign_in(port, "mtn/a", take_jobs))
+  _ = exec.stop(first_run, :kill, 10s)
+
+  second_run = start_server(port)
+  sign_in(port, "mtn/a", connector => check(ask(edit connector, "TAKE 2"), "OK none"))
+  sign_in(port, "ann", upload_statement)
+  sign_in(port, "shop", collect_outcomes)
+  if exec.stop(second_run, :term, 10s) is not :exited(0) { panic("the server didn't stop cleanly") }
+}
