@@ -1,6 +1,8 @@
 import tasks
 import server/scenarios { checkpoint, close, send_sigterm, wait, write_bytes }
-import ./scenes { listen, next_job, place, restart_after_power_loss, send, status, with_carrier }
+import ./scenes {
+  listen, next_job, place, restart_after_power_loss, send, status, with_carrier, with_server,
+}
 
 with scenarios
 
@@ -107,4 +109,8 @@ test "a shutdown ends a wait" {
     expect since.exit_codes() == [0]
     expect listen("mtn/a", 1s) == "OK none"
   })
+}
+
+test "a connector is told if its carrier hasn't been declared" {
+  with_server(() => { expect send("mtn/a", "TAKE 5") == "ERR missing" })
 }

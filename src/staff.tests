@@ -112,3 +112,16 @@ test "a doubtful order that no connector comes for is shown to staff, and stays 
     expect send("ann", "CASES") == "OK 0"
   })
 }
+
+test "a ruling on a conflict stands until there's new evidence, and sends nothing" {
+  with_case(() => {
+    for report in ["a.1 1 failed", "a.1 1 credited"] { answer(report) }
+    expect send("ann", "RESOLVE a 5 failed the carrier confirmed it") == "OK"
+    answer("a.1 1 credited")
+    wait(2s)
+    expect (status("a"), next_job()) == ("failed", "none")
+
+    answer("a.1 1 declined")
+    expect status("a") == "conflict"
+  })
+}

@@ -154,26 +154,30 @@ fn World.check(self) {
   }
 }
 
+fn play_one_world() {
+  carrier = Carrier {
+    takes_inquiries: Sim.below(2) == 0,
+    takes_reversals: Sim.below(2) == 0,
+    dedup_seconds: [none, some(100), some(900)][Sim.below(3)],
+    timeout_seconds: 30,
+    pause_seconds: 1,
+  }
+
+  var world = World { carrier }
+  world.state.declare_carrier("mtn", carrier)
+  for id in order_ids {
+    purchase = Purchase { carrier: "mtn", phone, amount: 5 }
+    _ = shop.place_order(edit world.state, id, purchase, world.actor())
+  }
+
+  for _ in 0..150 {
+    world.step()
+    world.check()
+  }
+}
+
 test "whatever is lost or late, no phone is credited twice, and each outcome is the truth" {
   simulate(() => {
-    carrier = Carrier {
-      takes_inquiries: Sim.below(2) == 0,
-      takes_reversals: Sim.below(2) == 0,
-      dedup_seconds: [none, some(100), some(900)][Sim.below(3)],
-      timeout_seconds: 30,
-      pause_seconds: 1,
-    }
-
-    var world = World { carrier }
-    world.state.declare_carrier("mtn", carrier)
-    for id in order_ids {
-      purchase = Purchase { carrier: "mtn", phone, amount: 5 }
-      _ = shop.place_order(edit world.state, id, purchase, world.actor())
-    }
-
-    for _ in 0..150 {
-      world.step()
-      world.check()
-    }
+    for _ in 0..10 { play_one_world() }
   })
 }
