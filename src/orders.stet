@@ -37,6 +37,7 @@ pub type Order {
   acknowledged: Size = 0,           // The latest revision that the shop has confirmed.
 }
   claim if @stage is :settled(_) { @outcome is not none }
+  claim @acknowledged <= @revision
 
   // Only the latest attempt can be in doubt, or have left a credit.
   claim every i in 0..@attempts.size - 1 { terms.has_proof_of_failure(@attempts[i]) }
@@ -66,7 +67,9 @@ pub type Order {
 
   // An outcome that changes is owed to the shop again.
   claim every pub method {
-    if @outcome != old @outcome { @revision > old @revision and @stage is :settled(_) }
+    if @outcome != old @outcome {
+      @acknowledged < @revision and @revision > old @revision and @stage is :settled(_)
+    }
   }
 
 pub Order is store.Row
