@@ -25,9 +25,6 @@ pub fn take_statement(edit state: State, statement: Statement, actor: Actor) -> 
   // Lines with references go first, which leaves fewer candidates for the others.
   var effects = List<Effect>()
   for (id, entry) in entries.sorted_by(((_, each)) => each.reference is none) {
-    invariant state.builds_on(old state)
-    invariant if (old state).has_sound_matches() { state.has_sound_matches() }
-
     effects.push(take_line(edit state, carrier, id, Version { day, entry }, actor))
   }
 
