@@ -5,12 +5,29 @@
 - **Is a carrier's "not found" proof that an order failed?** We say no, since the top-up may still be on its way.
 - **What does a guarantee against duplicates promise?** We take it to mean that, for a declared time, the carrier acts on a reference once and gives each repeat the first answer. A carrier that promises less mustn't be declared with one.
 - **May staff send a doubtful order again?** We say no. They can only rule that it was credited or that it failed, and the shop can then place a new order.
+- **Is a line with no reference enough to settle an order?** We say that it can show a credit, if just one attempt fits it, but can't prove a failure unless a person assigns it.
 - **Should an order that no connector takes ever expire?** The spec has no expiry or cancellation, so it waits.
 
 ## Rules that must always hold
 1. Nobody is topped up twice: a doubtful order is never sent again without proof that it failed, or the carrier's guarantee against duplicates.
 2. Each statement line settles at most one order.
-3. Conflicting evidence always goes to a person, and nothing more is sent for that order.
+3. Conflicting evidence always goes to a person, and an order in conflict is never sent again.
 4. The shop is only told an outcome that the evidence shows or a person decided, and only a person can change it.
 5. Nothing that the server has confirmed is lost in a crash: no order, job, answer or undelivered outcome.
 6. A carrier is only asked for what it has declared that it can do, and only its own connectors speak for it.
+
+## Other rules
+- There's one shop. All its tokens share the same order ids and outcomes.
+- Each carrier's jobs are handed out in the order that they became ready.
+- A job lasts until it's answered or its deadline passes, even if its connector hangs up. Any of the carrier's connectors may answer it, and may add a different answer later. A repeated answer is ignored, along with its note.
+- Notes are only for staff to read, and count for nothing as evidence. They can't have control characters.
+- Once a reversal has been handed out, a credit isn't final until the carrier has refused that reversal. After a refusal, no more reversals are asked for.
+- A guarantee against duplicates doesn't cover an attempt that was sent before it was declared, and ends when it's withdrawn.
+- A doubtful order that has been in the queue for an hour is an `overdue` case, until a connector takes it.
+- An `unresolved` order still moves on by itself if a late answer or a statement line clears up the doubt. That may be a retry, however much later it comes.
+- These conflict: a credit and a failure; a credit in a statement and a reversal; a reversal that none of our requests explains, with a credit or a refusal; and one reversal that's both refused and confirmed.
+- A line that names an order puts it in conflict if it has another phone or amount, names an attempt that wasn't made, or is that attempt's second line. The line is a stray too.
+- A line is known by its carrier and id, on any day. If it comes again with other contents, it's a stray that can only be dismissed, and the orders that it settled or names are in conflict. An upload that would give it an eleventh version is rejected.
+- A line with no reference fits each attempt that has its carrier, phone and amount, has no line yet, and was sent within 24 hours of it. It isn't matched with one that was sent over five minutes after it. While it's a stray, it holds up no order.
+- A ruled case is reopened by new evidence against the ruling. If its evidence was already in conflict, any new evidence but `unknown` or `not_found` reopens it.
+- An outcome that the shop hasn't acknowledged is held back while the order is in conflict. A ruling that confirms an outcome makes no new revision.

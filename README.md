@@ -1,2 +1,108 @@
 # Uncertain Top Up Queue
-A TCP queue for phone credit orders that are unsafe to repeat. SPEC.md says what it's for.
+A TCP queue for phone credit orders that are unsafe to repeat. The shop places orders, and connectors take them to the carriers. An order that gets no clear answer is *doubtful*. The server then queues the inquiries and reversals that its carrier takes, and matches it against the carrier's daily statements. The shop gets each final outcome, and staff get the cases that are left, with their evidence.
+
+## Running it
+Build it with `stet build`. Each line of the tokens file has a name, a role and a token. Role 1 is the shop, 2 is a connector, and 3 is staff. A connector is named `CARRIER/NAME`. Use random tokens in place of these, and restart the server to change them.
+
+```sh
+cat > tmp/tokens <<END
+shop  1 change-this-shop-token
+mtn/a 2 change-this-connector-token
+ann   3 change-this-staff-token
+END
+tmp/main --listen 127.0.0.1:7000 --tokens tmp/tokens --data tmp/data
+```
+
+In bash, in another terminal, this follows an order whose acknowledgment is lost:
+
+```bash
+exec 3<>/dev/tcp/127.0.0.1/7000 4<>/dev/tcp/127.0.0.1/7000 5<>/dev/tcp/127.0.0.1/7000
+shop=3 connector=4 staff=5
+hear() { read -r reply <&"$1"; echo "$reply"; }
+say() { echo "$2" >&"$1"; hear "$1"; }
+
+say $shop "AUTH change-this-shop-token"             # OK shop
+say $connector "AUTH change-this-connector-token"   # OK mtn/a
+say $staff "AUTH change-this-staff-token"           # OK ann
+say $staff "CARRIER mtn inquiry timeout=2 pause=1"  # OK inquiry timeout=2 pause=1
+say $shop "ORDER A17 mtn 254700000001 500"          # OK queued
+say $connector "TAKE"                               # OK topup A17.1 1 254700000001 500 …
+say $connector "TAKE 10"                            # OK inquiry A17.1 2 254700000001 500 …
+say $connector "ANSWER A17.1 2 credited receipt 81" # OK
+say $shop "OUTCOMES"; hear $shop                    # OK 1, and then A17 1 credited
+say $shop "ACK A17 1"                               # OK
+```
+
+The protocol isn't encrypted, so keep it on a private network or in a TLS tunnel. Orders, their histories and statement lines are kept forever in the data folder.
+
+## The protocol
+A request is a line of words, of up to 1,024 bytes, and the first one is `AUTH token`. The reply is `OK …` or `ERR word`, and src/rejection.stet explains the words. A listing is `OK n` followed by n rows. Lists come 100 at a time, and `after` is where the last page ended. `wait` is up to 60 seconds.
+
+A rejected request changes nothing. After `ERR down` or no reply, it may or may not have been saved, and it's safe to send it again. The server closes the connection after `ERR down`, a failed sign-in, an unknown command, a line that's too long, a rejected statement, or five idle minutes.
+
+An order's id and a carrier's name have 1 to 64 letters, digits, `-` or `_`. A phone is an international number with no `+`, an amount is a whole number of the currency's smallest unit, and a time is RFC 3339.
+
+### The shop
+| Request | Reply |
+|-|-|
+| `ORDER id carrier phone amount` | The order's status. Repeating it doesn't make a second order |
+| `STATUS id` | `queued`, `sent`, `doubtful`, `credited` or `failed`, or for a case, `overdue`, `unresolved` or `conflict` |
+| `OUTCOMES [wait]` | Rows of `id revision credited\|failed`, each listed until it's acknowledged |
+| `ACK id revision` | `OK` |
+
+A revision above 1 is a correction by staff, and replaces the earlier outcome.
+
+### Connectors
+| Request | Reply |
+|-|-|
+| `TAKE [wait]` | `kind reference job phone amount deadline`, or `none` |
+| `ANSWER reference job answer [note]` | `OK`, however late it is |
+
+Give the carrier the reference, such as `A17.2` for the second attempt at A17. **Do each job at most once, and don't send it to the carrier after its deadline.** Report only what the carrier said:
+
+| Answer | To | Means |
+|-|-|-|
+| `credited` | `topup`, `resend`, `inquiry` | The phone got its credit |
+| `failed` | The same | It didn't, and this reference never will credit it |
+| `declined` | The same | The same, and trying again won't help |
+| `reversed` | `reversal`, `inquiry` | Any credit has been taken back, and this reference never will credit the phone |
+| `refused` | `reversal` | The carrier did nothing about this request |
+| `not_found` | `inquiry` | The carrier hasn't seen the reference |
+| `unknown` | Any | Anything else, including a timeout or a bare "duplicate" |
+
+A doubtful attempt gets up to three inquiries, then three reversals, and then two resends, as far as its carrier has declared them. If it's still doubtful, it's `unresolved`. An attempt that failed or was reversed is followed by one with a new reference, up to three in all.
+
+### Staff
+| Request | Reply |
+|-|-|
+| `CARRIER name [inquiry] [reversal] [dedup=S] [timeout=S] [pause=S]` | Declares a carrier, or replaces its declaration. In seconds, `dedup` is how long it guarantees against duplicates, `timeout` (60) is the time for a job, and `pause` (30) is the time between an order's jobs |
+| `CASES [after]` | Rows of `id carrier phone amount status outcome events` |
+| `SHOW id [after]` | An `order` row like that, `event number time who status text` rows, and a `stray` row for each stray with its phone and amount |
+| `RESOLVE id events credited\|failed note` | Rules on a case. It's `ERR stale` unless the order has had just that many events |
+| `STATEMENT carrier day n`, and then n lines | `matched=… repeated=… stray=…`, or `ERR bad number` for a malformed line |
+| `STRAYS [carrier after]` | Rows of `carrier line problem day time reference phone amount status` |
+| `LINE carrier line` | A `line` row like that, and its `correction`, `dismissed`, and `settles` or `candidate` rows |
+| `ASSIGN carrier line reference` | Matches a stray with an attempt, and gives the order's status |
+| `DISMISS carrier line note` | Takes a stray off the list |
+
+A statement has a line for each transaction, which says how it ended: `line time reference phone amount credited|failed|reversed`. `line` is the carrier's id for the transaction, and `reference` is `-` if the carrier doesn't give it. Send a statement of over 10,000 lines in parts. A line that can't be matched for certain is a *stray*, and src/statements.stet explains each problem. **Staff have two lists to watch, `CASES` and `STRAYS`.**
+
+## What's proved
+These are about the evidence that an order has recorded, and the carrier's declaration that it's given. They can't show that carriers and connectors tell the truth.
+- An order gets a new reference only with proof that each earlier one failed or was reversed. A reference is only sent again if the carrier's guarantee, both as it was first and as it is now, lasts until the job's deadline.
+- A carrier is only asked for an inquiry or a reversal if it takes those.
+- When an order's evidence comes into conflict, with itself or with the outcome, the order is put in conflict. Only a ruling takes it out, and it never gets another job.
+- Without a ruling, an order gets at most one outcome. `failed` needs proof that every attempt failed. `credited` needs a credit that no reversal could still undo, and proof that every other attempt failed.
+
+These hold for every change to the stored data, and are checked on each one too:
+- No statement line is matched with two orders, and a line that's been matched is never moved.
+- An order's carrier, phone and amount never change, no order or line is removed, and history is only added to.
+
+## What's only tested
+The rest is only tested. That includes sign-in and roles, that the commands record what they're told and report what's recorded, which attempt a line is matched with and which lines dispute an order, that cases and strays are listed, the order and timing of jobs, the delivery of outcomes, and that what's confirmed survives a crash or a power loss. src/world.tests plays the commands against a model carrier, through connectors that lose and delay things, and checks that no phone is credited twice. test/load.stet takes 10,000 orders through a kill and one statement.
+
+## How it's built
+- **attempts.stet** says what evidence shows, and **orders.stet** what happens to an order. **terms.stet** defines the words in their claims.
+- **shop.stet**, **connectors.stet**, **staff.stet**, **matching.stet** and **strays.stet** carry out the commands, and **timers.stet** ends jobs and pauses.
+- **state.stet** has the stored tables and their rules.
+- **talk.stet** handles a connection, with **protocol.stet** and **callers.stet**.
