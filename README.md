@@ -92,7 +92,7 @@ These are about the evidence that an order has recorded, and the carrier's decla
 - An order gets a new reference only with proof that each earlier one failed or was reversed. A reference is only sent again if the carrier's guarantee, both as it was first and as it is now, lasts until the job's deadline.
 - A carrier is only asked for an inquiry or a reversal if it takes those.
 - When an order's evidence comes into conflict, with itself or with the outcome, the order is put in conflict. Only a ruling takes it out, and it never gets another job.
-- Without a ruling, an order gets at most one outcome. `failed` needs proof that every attempt failed. `credited` needs a credit that no reversal could still undo, and proof that every other attempt failed.
+- Without a ruling, an order gets at most one outcome. `failed` needs proof that every attempt failed. `credited` needs a credit that no reversal of ours could still undo, and proof that every other attempt failed.
 
 These hold for every change to the stored data, and are checked on each one too:
 - No statement line is matched with two orders, and a line that's been matched is never moved.

@@ -127,6 +127,14 @@ pub fn Order.start_job(edit self, carrier: Carrier, now: Moment) -> Assignment? 
       and (job.kind is not :reversal or carrier.takes_reversals)
   }
 
+  // Later decisions rest on this record of what was handed out, and under what guarantee.
+  claim if result is some(job) {
+    @attempts.last() is some(latest)
+      and latest.jobs.last()?.kind == job.kind
+      and (job.kind is not :topup
+        or (latest.sent_at == now and latest.dedup_seconds == carrier.dedup_seconds))
+  }
+
   claim if (old @stage) is :working(_) | :conflict(_) | :settled(_) { result is none }
 
   // A new order does get sent.
