@@ -94,6 +94,17 @@ fn Attempt.has_conflict(self) -> Bool {
   @shows_reversal() and (@shows_credit() or @has_answer(:refused)) and not @may_be_reversed()
 }
 
+// Whether a statement line with this status would conflict with the evidence, if it were for this
+// attempt.
+pub fn Attempt.contradicts(self, status: LineStatus) -> Bool {
+  if @has_conflict() or (@listing is not none and not @is_listed_as(status)) { return true }
+  match status {
+    :credited => @shows_failure() or @shows_reversal()
+    :failed => @shows_credit()
+    :reversed => (@shows_credit() or @has_answer(:refused)) and not @may_be_reversed()
+  }
+}
+
 // ## What to ask
 
 // The next job for a doubtful attempt, if the carrier can do any more. Inquiries come first,

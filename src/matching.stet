@@ -4,13 +4,9 @@ import ./attempts { Listing }
 import ./names { CarrierName, LineId, OrderId, Reference }
 import ./rejection { Rejection }
 import ./state { Actor, State }
-import ./statements { Entry, Line, Problem, Statement, Version }
+import ./statements { Entry, Line, match_window, Problem, Statement, Version }
 
 const max_corrections = 9
-
-// A line with no reference may be for any attempt that was sent within this time of it, either way.
-const match_window = 24h
-const max_clock_error = 5m  // How far a carrier's clock may be behind ours.
 
 type Effect = matched | repeated | stray
 
@@ -82,7 +78,7 @@ fn find_by_details(state: State, carrier: CarrierName, entry: Entry) -> Referenc
 
   order = state.orders.get(reference.order) else panic("a candidate exists")
   attempt = order.attempts[reference.attempt - 1]
-  if attempt.sent_at > entry.at + max_clock_error { fail Problem.unmatched }
+  if not entry.sending_period().has(attempt.sent_at) { fail Problem.unmatched }
 
   // This match is only an inference, so it mustn't be what lets an order be sent again.
   if entry.status is not :credited and attempt.verdict() is :doubtful { fail Problem.unproven }

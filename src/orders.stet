@@ -1,6 +1,6 @@
 // One order, and the rules for changing it. Other modules can't write its fields.
 import server/store
-import ./attempts { Answer, Attempt, Job, JobKind, Listing }
+import ./attempts { Answer, Attempt, Job, JobKind, LineStatus, Listing }
 import ./carriers { Carrier }
 import ./names { Amount, CarrierName, Phone }
 import ./rejection { Rejection }
@@ -260,6 +260,16 @@ fn Order.contradicts_outcome(self) -> Bool {
     some(:failed) => latest.shows_credit() and latest.verdict() is not :failed
     none => false
   }
+}
+
+// Whether a statement line with this status would conflict with the evidence or the outcome, if it
+// were for the attempt at this index.
+pub fn Order.contradicts(self, index: Int, status: LineStatus) -> Bool {
+  require 0 <= index < @attempts.size
+
+  shown: Outcome = if status is :credited { :credited } else { :failed }
+  @attempts[index].contradicts(status)
+    or (index == @attempts.size - 1 and @outcome is not none and @outcome != shown)
 }
 
 // ## Cases

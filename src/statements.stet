@@ -4,6 +4,14 @@ import ./attempts { LineStatus }
 import ./names { Amount, CarrierName, CarrierWord, LineId, Note, Phone, Reference }
 import ./orders { Purchase }
 
+pub const match_window = 24h  // How long after an attempt is sent the carrier may act on it.
+const max_clock_error = 5m    // How far a carrier's clock may be behind ours.
+
+// Both ends are included.
+pub data Period { first: Moment, last: Moment }
+
+pub fn Period.has(self, moment: Moment) -> Bool { @first <= moment <= @last }
+
 // What a statement says about one transaction.
 pub data Entry {
   at: Moment,
@@ -15,6 +23,11 @@ pub data Entry {
 
 pub fn Entry.purchase(self, carrier: CarrierName) -> Purchase {
   Purchase { carrier, phone: @phone, amount: @amount }
+}
+
+// When the attempt that it's for can have been sent.
+pub fn Entry.sending_period(self) -> Period {
+  Period { first: @at - match_window, last: @at + max_clock_error }
 }
 
 pub fn Entry.describe(self) -> Text {
