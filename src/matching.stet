@@ -1,10 +1,12 @@
 // Matches a statement's lines with orders. A line that can't be matched for certain is left for a
 // person.
 import ./attempts { Listing }
+import ./disputes { dispute }
 import ./names { CarrierName, LineId, OrderId, Reference }
+import ./orders { Purchase }
 import ./rejection { Rejection }
 import ./state { Actor, State }
-import ./statements { Entry, Line, match_window, Problem, Statement, Version }
+import ./statements { Entry, Line, match_window, Problem, Statement, Stray, Version }
 
 const max_corrections = 9
 
@@ -19,10 +21,18 @@ pub fn take_statement(edit state: State, statement: Statement, actor: Actor) -> 
   _ = state.carrier(carrier)
 
   // Lines with references go first, which leaves fewer candidates for the others.
-  var effects = List<Effect>()
+  var effects = List<Effect>(), new_strays = Map<Purchase, List<Entry>>()
   for (id, entry) in entries.sorted_by(((_, each)) => each.reference is none) {
-    effects.push(take_line(edit state, carrier, id, Version { day, entry }, actor))
+    effect = take_line(edit state, carrier, id, Version { day, entry }, actor)
+    effects.push(effect)
+    if effect is :repeated { continue }
+
+    // A match calls for a review too, since it may take the attempt that explained a stray.
+    edit unnamed = new_strays.get_or_insert(entry.purchase(carrier), [])
+    if effect is :stray and entry.reference is none { unnamed.push(entry) }
   }
+
+  for purchase, added in new_strays { disputes.review_upload(edit state, purchase, added, actor) }
 
   counts = Effect.all.map(effect => "{effect.name}={effects.count(each => each == effect)}")
   "OK {counts.join(" ")}"
@@ -50,7 +60,7 @@ fn take_line(
     line.problem = problem
     state.save_line(carrier, id, line)
     if named_attempt(state, carrier, version.entry) is some(named) {
-      dispute(edit state, named.order, id, version, problem, actor)
+      dispute(edit state, named.order, Stray { line: id, version, problem }, actor)
     }
 
     return :stray
@@ -127,7 +137,7 @@ pub fn settle(
   var order = state.order(reference.order)
   listing = Listing { line: id, status: line.first.entry.status }
   order.record_listing(reference.attempt, listing, state.carrier(carrier), actor.now)
-  state.save_order(reference.order, order, actor, "matched {reference} {cite(id, line.first)}")
+  state.save_order(reference.order, order, actor, "matched {reference} {line.first.cite(id)}")
   state.save_line(carrier, id, Line { ..line, settles: reference, problem: none })
 }
 
@@ -150,24 +160,6 @@ fn correct_line(
     order_ids.push_unique(named.order)
   }
 
-  for order_id in order_ids { dispute(edit state, order_id, id, version, :changed, actor) }
-}
-
-fn dispute(
-  edit state: State,
-  order_id: OrderId,
-  line_id: LineId,
-  version: Version,
-  problem: Problem,
-  actor: Actor,
-) {
-  claim if succeeds and (old state).has_sound_matches() { state.has_sound_matches() }
-
-  var order = state.order(order_id)
-  order.dispute(actor.now)
-  state.save_order(order_id, order, actor, "disputed {problem.name} {cite(line_id, version)}")
-}
-
-fn cite(id: LineId, version: Version) -> Text {
-  "statement {version.day} line {id} {version.entry.describe()}"
+  stray = Stray { line: id, version, problem: :changed }
+  for order_id in order_ids { dispute(edit state, order_id, stray, actor) }
 }

@@ -1,5 +1,6 @@
 // The commands with which staff look into orders and decide cases. Each returns its reply.
 import time
+import ./disputes
 import ./names { OrderId }
 import ./orders { Order }
 import ./protocol { listing, page_size, Ruling }
@@ -40,5 +41,6 @@ pub fn resolve(edit state: State, ruling: Ruling, actor: Actor) -> Text {
 
   order.resolve(outcome, actor.now)
   state.save_order(id, order, actor, "resolved {outcome.name} {note}")
+  disputes.review_order(edit state, id, actor)
   "OK"
 }

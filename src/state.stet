@@ -1,11 +1,12 @@
 // The stored data, and the rules that every change to it has to follow.
 import server/saved_state
 import server/store
+import ./attempts { LineStatus }
 import ./carriers { Carrier }
 import ./names { Amount, CarrierName, LineId, OrderId, Phone, Reference }
 import ./orders { Order, Purchase }
 import ./rejection { Rejection }
-import ./statements { Line }
+import ./statements { Entry, Line, Stray }
 
 // Who is making a change, and when.
 pub data Actor { name: Text, now: Moment }
@@ -18,6 +19,7 @@ pub data OrderIndexes {
   wakes: store.Due,
   undelivered: store.Index<Moment>,
   cases: store.Index<OrderId>,
+  sent: store.Index<(CarrierName, Phone, Amount, Moment)>,      // Every attempt.
   unlisted: store.Index<(CarrierName, Phone, Amount, Moment)>,  // Attempts with no statement line.
 }
 
@@ -30,6 +32,7 @@ pub OrderIndexes is store.Indexes<OrderId, Order> {
 
     Purchase { carrier, phone, amount } = order.purchase
     for attempt in order.attempts {
+      @sent.add((carrier, phone, amount, attempt.sent_at))
       if attempt.listing is none { @unlisted.add((carrier, phone, amount, attempt.sent_at)) }
     }
   }
@@ -40,6 +43,9 @@ pub type LineKey = (CarrierName, LineId)
 pub data LineIndexes {
   strays: store.Index<LineKey>,
   strays_by_purchase: store.Index<(CarrierName, Phone, Amount)>,
+
+  // The strays' versions that have no reference, by purchase, status and time.
+  unnamed: store.Index<(CarrierName, Phone, Amount, Text, Moment)>,
 }
 
 pub LineIndexes is store.Indexes<LineKey, Line> {
@@ -47,6 +53,10 @@ pub LineIndexes is store.Indexes<LineKey, Line> {
     if line.problem is none { return }
     @strays.add(key)
     @strays_by_purchase.add((key.0, line.first.entry.phone, line.first.entry.amount))
+    for version in line.versions() {
+      Entry { at, reference, phone, amount, status } = version.entry
+      if reference is none { @unnamed.add((key.0, phone, amount, status.name, at)) }
+    }
   }
 }
 
@@ -230,6 +240,24 @@ pub fn State.unlisted_attempts(
   found
 }
 
+// The orders for such a purchase that were sent in the period that the entries span. There's an id
+// for each attempt.
+pub fn State.orders_sent_for(
+  self,
+  purchase: Purchase,
+  entries: [Entry],
+  limit: Size?,
+) -> List<OrderId> {
+  Purchase { carrier, phone, amount } = purchase
+  earliest = entries.min_by(entry => entry.at) else return []
+  latest = entries.max_by(entry => entry.at) else return []
+  walk = @orders
+    .all_by(it => it.sent)
+    .from((carrier, phone, amount, earliest.sending_period().first))
+    .through((carrier, phone, amount, latest.sending_period().last))
+  if limit is some(count) { walk.limit(count).keys() } else { walk.keys() }
+}
+
 // ## History
 
 pub fn State.event_count(self, id: OrderId) -> Int { @history.count_under(id) }
@@ -254,4 +282,38 @@ pub fn State.strays(self, after: LineKey?, limit: Int) -> List<(LineKey, Line)> 
 pub fn State.strays_like(self, purchase: Purchase, limit: Int) -> List<(LineKey, Line)> {
   key = (purchase.carrier, purchase.phone, purchase.amount)
   @lines.all_with_key(it => it.strays_by_purchase, key).limit(limit).to_list()
+}
+
+// The strays for such a purchase that have no reference. If some are left out, there are at least
+// `limit`.
+pub fn State.unnamed_strays(self, purchase: Purchase, limit: Size) -> List<Stray> {
+  prefix = (purchase.carrier, purchase.phone, purchase.amount)
+
+  // The index finds a line once for each of its versions.
+  var found = List<Stray>(), seen = Set<LineId>()
+  for (key, line) in @lines.all_by(it => it.unnamed).under(prefix).limit(limit).to_list() {
+    if seen.add(key.1) { found.append(line.unnamed_strays(key.1, purchase)) }
+  }
+
+  found
+}
+
+// One of those that has this status, and may be for an attempt that was sent at this time.
+pub fn State.unnamed_stray_for(
+  self,
+  purchase: Purchase,
+  status: LineStatus,
+  sent_at: Moment,
+) -> Stray? {
+  Purchase { carrier, phone, amount } = purchase
+  period = statements.listing_period(sent_at)
+  rows = @lines
+    .all_by(it => it.unnamed)
+    .from((carrier, phone, amount, status.name, period.first))
+    .through((carrier, phone, amount, status.name, period.last))
+    .limit(1)
+    .to_list()
+  (key, line) = try rows.first()
+  line.unnamed_strays(key.1, purchase)
+    .first_where(it => it.version.entry.status == status and period.has(it.version.entry.at))
 }

@@ -2,7 +2,7 @@
 import time
 import ./attempts { LineStatus }
 import ./names { Amount, CarrierName, CarrierWord, LineId, Note, Phone, Reference }
-import ./orders { Purchase }
+import ./orders { Order, Purchase }
 
 pub const match_window = 24h  // How long after an attempt is sent the carrier may act on it.
 const max_clock_error = 5m    // How far a carrier's clock may be behind ours.
@@ -30,6 +30,16 @@ pub fn Entry.sending_period(self) -> Period {
   Period { first: @at - match_window, last: @at + max_clock_error }
 }
 
+// When the line for an attempt that was sent at this time can be dated.
+pub fn listing_period(sent_at: Moment) -> Period {
+  Period { first: sent_at - max_clock_error, last: sent_at + match_window }
+}
+
+// Whether its time suits one of the order's attempts.
+pub fn Entry.fits(self, order: Order) -> Bool {
+  order.attempts.any(attempt => @sending_period().has(attempt.sent_at))
+}
+
 pub fn Entry.describe(self) -> Text {
   "{time.format_ms(@at)} {@reference else "-"} {@phone} {@amount} {@status.name}"
 }
@@ -51,6 +61,11 @@ pub data Version { day: time.Date, entry: Entry }
 
 pub fn Version.describe(self) -> Text { "{@day} {@entry.describe()}" }
 
+pub fn Version.cite(self, id: LineId) -> Text { "statement {@day} line {id} {@entry.describe()}" }
+
+// One version of a line that's a stray.
+pub data Stray { line: LineId, version: Version, problem: Problem }
+
 pub data Dismissal { at: Moment, by: Text, note: Note }
 
 // A line as it's stored. Only its first version can settle an order.
@@ -63,3 +78,17 @@ pub data Line {
 }
 
 pub fn Line.versions(self) -> List<Version> { [@first] + @corrections }
+
+// Each of its versions, if it's a stray.
+pub fn Line.strays(self, id: LineId) -> List<Stray> {
+  problem = @problem else return []
+  @versions().map(version => Stray { line: id, version, problem })
+}
+
+// Those that are for this phone and amount, and have no reference.
+pub fn Line.unnamed_strays(self, id: LineId, purchase: Purchase) -> List<Stray> {
+  @strays(id).filter(stray => {
+    entry = stray.version.entry
+    entry.reference is none and entry.purchase(purchase.carrier) == purchase
+  })
+}

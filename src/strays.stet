@@ -1,6 +1,7 @@
 // The commands with which staff deal with the statement lines that matching left for them. Each
 // returns its reply.
 import time
+import ./disputes
 import ./matching
 import ./names { Note, Reference }
 import ./protocol { listing, page_size }
@@ -50,6 +51,7 @@ pub fn assign(edit state: State, key: LineKey, reference: Reference, actor: Acto
   }
 
   matching.settle(edit state, carrier, id, line, reference, actor)
+  disputes.review_order(edit state, reference.order, actor)
   "OK {state.order(reference.order).status()}"
 }
 

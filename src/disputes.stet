@@ -1,0 +1,90 @@
+// Puts an order in conflict when a stray casts doubt on it.
+import ./attempts { LineStatus }
+import ./names { OrderId }
+import ./orders { Order, Purchase }
+import ./state { Actor, State }
+import ./statements { Entry, Stray }
+import ./tally
+
+// Each answer may have its order's strays added up, and other writers wait for that. So it isn't
+// tried for more than this many strays, or attempts.
+const max_tally_size = 200
+
+pub fn dispute(edit state: State, id: OrderId, stray: Stray, actor: Actor) {
+  claim if succeeds and (old state).has_sound_matches() { state.has_sound_matches() }
+
+  var order = state.order(id)
+  order.dispute(actor.now)
+  event = "disputed {stray.problem.name} {stray.version.cite(stray.line)}"
+  state.save_order(id, order, actor, event)
+}
+
+// Weighs an order and its twins against their strays. A ruling on a dispute stands.
+pub fn review_order(edit state: State, id: OrderId, actor: Actor) {
+  order = state.order(id)
+  concerned: List<OrderId> = if order.is_disputed { [] } else { [id] }
+  review(edit state, order.purchase, concerned, actor)
+}
+
+// Weighs a purchase's orders against its strays, after an upload that added these ones.
+pub fn review_upload(edit state: State, purchase: Purchase, added: [Entry], actor: Actor) {
+  review(edit state, purchase, state.orders_sent_for(purchase, added, none), actor)
+}
+
+// If the strays don't add up, this disputes the orders that they contradict. The `concerned` orders
+// have new evidence, so they're disputed even if a person has ruled on an earlier dispute.
+fn review(edit state: State, purchase: Purchase, concerned: [OrderId], actor: Actor) {
+  strays = state.unnamed_strays(purchase, max_tally_size + 1)
+  if strays.is_empty() { return }
+  is_concerned = Set.of(concerned)
+  for (id, stray) in objections(state, purchase, strays, concerned) {
+    order = state.order(id)
+    if not order.is_disputed or (is_concerned.has(id) and order.stage is not :conflict(_)) {
+      dispute(edit state, id, stray, actor)
+    }
+  }
+}
+
+// Each order that the strays cast doubt on, with a stray to cite.
+fn objections(
+  state: State,
+  purchase: Purchase,
+  strays: [Stray],
+  concerned: [OrderId],
+) -> List<(OrderId, Stray)> {
+  sent = state.orders_sent_for(purchase, strays.map(it => it.version.entry), max_tally_size + 1)
+  ids = Set.of(sent).keys()
+  twins = ids.map(id => state.order(id))
+
+  // A stray that fits no attempt says nothing about any order.
+  entries = strays.map(it => it.version.entry).filter(entry => twins.any(twin => entry.fits(twin)))
+  can_tally = strays.size <= max_tally_size and sent.size <= max_tally_size
+  if can_tally and tally.explain(entries, twins) is not none { return [] }
+
+  var found = List<(OrderId, Stray)>()
+  for id in Set.of(ids + concerned) {
+    if stray_against(state, state.order(id)) is some(stray) { found.push((id, stray)) }
+  }
+
+  // Otherwise there are more lines than attempts, and any of the orders may have been done twice.
+  if can_tally and found.is_empty() {
+    for index, twin in twins {
+      stray = strays.first_where(it => it.version.entry.fits(twin)) else continue
+      found.push((ids[index], stray))
+    }
+  }
+
+  found
+}
+
+// A stray with no reference that may be for one of the order's attempts, and contradicts it.
+fn stray_against(state: State, order: Order) -> Stray? {
+  for index, attempt in order.attempts {
+    for status in LineStatus.all {
+      if not order.contradicts(index, status) { continue }
+      return state.unnamed_stray_for(order.purchase, status, attempt.sent_at) else continue
+    }
+  }
+
+  none
+}

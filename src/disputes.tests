@@ -1,0 +1,191 @@
+import tasks
+import time
+import server/saved_state
+import server/scenarios { wait }
+import ./carriers { Carrier }
+import ./connectors
+import ./protocol { Report }
+import ./names { Reference }
+import ./statements { Line, Version }
+import ./scenes {
+  answer, line, next_job, place, send, status, upload, with_doubtful_orders, without_times,
+}
+import ./timers
+
+with scenarios
+
+fn two_credits() -> List<Text> { [line("T1", "-"), line("T2", "-")] }
+
+// Rules on a case, having seen all of its events.
+fn rule(id: Str, outcome: Str) {
+  events = send("ann", "SHOW {id}").lines().count(row => row.starts_with("event"))
+  expect send("ann", "RESOLVE {id} {events} {outcome} by phone") == "OK"
+}
+
+test "two credits for two attempts conflict with a failure of either, whichever comes first" {
+  failure = each("failed", "declined")
+  is_upload_first = each(true, false)
+  with_doubtful_orders(["a", "b"], () => {
+    answer("a.1 1 credited")
+    if not is_upload_first { answer("b.1 1 {failure}") }
+    expect upload(two_credits()) == "OK matched=0 repeated=0 stray=2"
+    if is_upload_first {
+      expect status("b") == "unresolved"
+      answer("b.1 1 {failure}")
+    }
+
+    expect (status("a"), status("b")) == ("credited", "conflict")
+    wait(2s)
+    expect next_job() == "none"
+    expect send("shop", "OUTCOMES") == "OK 1\na 1 credited"
+    expect without_times(send("ann", "SHOW b"))
+      .contains(" conflict disputed ambiguous statement 2027-03-01 line T1 - ")
+  })
+}
+
+test "a failure and the statement that contradicts it may come at once" {
+  with_doubtful_orders(["a", "b"], () => {
+    simulate(only: [], () => {
+      _ = tasks.all(() => upload(two_credits()), () => answer("b.1 1 failed"))
+    })
+
+    wait(2s)
+    expect (status("b"), next_job()) == ("conflict", "none")
+  })
+}
+
+test "a credit that a twin explains doesn't hold up a retry" {
+  twin_answer = each("credited", "unknown")
+  with_doubtful_orders(["a", "b"], () => {
+    answer("a.1 1 {twin_answer}")
+    _ = upload([line("T1", "-"), "T0 2026-01-01T00:00:00Z - 254700000001 500 credited"])
+    answer("b.1 1 failed")
+    wait(2s)
+    expect next_job() == "topup b.2 1"
+  })
+}
+
+test "a retry is stopped once its twin no longer explains the credit" {
+  (client, request) = each(
+    ("mtn/a", "ANSWER a.1 1 declined"),
+    ("ann", "RESOLVE a 3 failed by phone"),
+    ("ann", "ASSIGN mtn T2 a.1"),
+    ("ann", "STATEMENT mtn 2027-03-01 1\nT3 2027-03-01T09:01:00Z a.1 254700000001 500 credited"),
+  )
+  with_doubtful_orders(["a", "b"], () => {
+    _ = upload([line("T1", "-"), line("T2", "x")])
+    answer("b.1 1 failed")
+    expect status("b") == "queued"
+    expect send(client, request).starts_with("OK")
+    expect status("b") == "conflict"
+  })
+}
+
+test "a line with no reference conflicts with an answer, whichever comes first" {
+  (answered, listed) =
+    each(("credited", "failed"), ("credited", "reversed"), ("failed", "credited"))
+  is_line_first = each(true, false)
+  with_doubtful_orders(["a"], () => {
+    if not is_line_first { answer("a.1 1 {answered}") }
+    _ = upload([line("T1", "-", listed)])
+    if is_line_first { answer("a.1 1 {answered}") }
+    expect (status("a"), send("shop", "OUTCOMES")) == ("conflict", "OK 0")
+  })
+}
+
+test "a line with no reference conflicts with a ruling, and a second ruling stands" {
+  is_line_first = each(true, false)
+  with_doubtful_orders(["a"], () => {
+    if not is_line_first { rule("a", "credited") }
+    _ = upload([line("T1", "-", "failed")])
+    if is_line_first { rule("a", "credited") }
+    expect (status("a"), send("shop", "OUTCOMES")) == ("conflict", "OK 0")
+    rule("a", "credited")
+    expect send("shop", "OUTCOMES") == "OK 1\na 1 credited"
+  })
+}
+
+test "a ruling on strays is reopened by a new stray, and not by news of a twin" {
+  with_doubtful_orders(["a", "b"], () => {
+    answer("b.1 1 failed")
+    _ = upload(two_credits())
+    rule("b", "failed")
+    answer("a.1 1 credited")
+    _ = upload(two_credits() + [line("T3", "a.1")])
+    expect status("b") == "failed"
+    _ = upload([line("T4", "-")])
+    expect status("b") == "conflict"
+  })
+}
+
+test "a credit stops a retry, even if the attempt has another line or the credit is a correction" {
+  id = each("T1", "T2")
+  is_answer_first = each(true, false)
+  with_doubtful_orders(["a"], () => {
+    if is_answer_first { answer("a.1 1 failed") }
+    _ = upload([line("T1", "-", "failed"), line(id, "-")])
+    if not is_answer_first { answer("a.1 1 failed") }
+    wait(2s)
+    expect (status("a"), next_job()) == ("conflict", "none")
+  })
+}
+
+test "more lines than attempts put the orders in conflict, even if they all agree" {
+  with_doubtful_orders(["a", "b"], () => {
+    _ = upload(two_credits() + [line("T3", "-")])
+    expect (status("a"), status("b")) == ("conflict", "conflict")
+  })
+}
+
+test "a stray that's dismissed, or is for another purchase or day, holds up no order" {
+  with_doubtful_orders([], () => {
+    _ = upload([
+      line("T1", "-"),
+      line("T2", "-").replace(" 500 ", " 50 "),
+      line("T3", "-").replace("254700000001", "254700000002"),
+      line("T4", "-").replace("03-01", "03-03"),
+    ])
+    _ = upload([line("T1", "-")], carrier: "glo")
+    expect send("ann", "DISMISS mtn T1 not ours") == "OK"
+    place("a")
+    expect next_job() == "topup a.1 1"
+    answer("a.1 1 failed")
+    wait(2s)
+    expect next_job() == "topup a.2 1"
+  })
+}
+
+test "with too many strays to add up, an order is in conflict just if one contradicts it" {
+  with_doubtful_orders(["a", "b"], () => {
+    _ = upload(List.filled_by(max_tally_size + 1, i => line("T{i}", "-")))
+    answer("a.1 1 credited")
+    answer("b.1 1 failed")
+    expect (status("a"), status("b")) == ("credited", "conflict")
+  })
+}
+
+test "a retry is stopped by a stray that no review has seen yet" {
+  actor = Actor { name: "test", now: Moment.epoch() }
+  entry = Entry {
+    at: actor.now,
+    reference: none,
+    phone: "254700000001",
+    amount: 5,
+    status: :credited,
+  }
+
+  var state = State.new(), tx = saved_state.fake_tx("", actor.now)
+  state.declare_carrier("mtn", Carrier {})
+  state.add_order("a", entry.purchase("mtn"), actor)
+  _ = connectors.take_job(edit state, "mtn", actor)
+  reference = Reference { order: "a", attempt: 1 }
+  report = Report { reference, job: 1, answer: :failed, note: "" }
+  _ = connectors.answer(edit state, "mtn", report, actor)
+  timers.wake(edit state, edit tx, "a")
+
+  first = Version { day: time.date(actor.now), entry }
+  state.save_line("mtn", "T1", Line { first, problem: :ambiguous })
+  expect state.first_in_queue("mtn") == "a"
+  expect connectors.take_job(edit state, "mtn", actor) is none
+  expect state.order("a").status() == "conflict"
+}
