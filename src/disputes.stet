@@ -1,6 +1,6 @@
 // Puts an order in conflict when a stray casts doubt on it.
 import ./attempts { LineStatus }
-import ./names { OrderId }
+import ./names { CarrierName, OrderId }
 import ./orders { Order, Purchase }
 import ./state { Actor, State }
 import ./statements { Entry, Stray }
@@ -17,6 +17,11 @@ pub fn dispute(edit state: State, id: OrderId, stray: Stray, actor: Actor) {
   order.dispute(actor.now)
   event = "disputed {stray.problem.name} {stray.version.cite(stray.line)}"
   state.save_order(id, order, actor, event)
+}
+
+// A statement may name an order before it's placed, as after an older backup has been restored.
+pub fn review_new_order(edit state: State, carrier: CarrierName, id: OrderId, actor: Actor) {
+  if state.stray_naming(carrier, id) is some(stray) { dispute(edit state, id, stray, actor) }
 }
 
 // Weighs an order and its twins against their strays. A ruling on a dispute stands.

@@ -189,3 +189,17 @@ test "a retry is stopped by a stray that no review has seen yet" {
   expect connectors.take_job(edit state, "mtn", actor) is none
   expect state.order("a").status() == "conflict"
 }
+
+test "an order that was listed before it was placed isn't sent" {
+  with_doubtful_orders([], () => {
+    _ = upload([line("T1", "a.1"), line("T2", "x"), line("T2", "b.2"), line("T3", "c.1")])
+    _ = upload([line("T1", "c.1")], carrier: "glo")
+    expect send("ann", "DISMISS mtn T3 not ours") == "OK"
+    for id in ["a", "b"] {
+      expect send("shop", "ORDER {id} mtn 254700000001 500") == "OK conflict"
+    }
+
+    place("c")
+    expect [next_job(), next_job()] == ["topup c.1 1", "none"]
+  })
+}

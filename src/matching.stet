@@ -109,7 +109,7 @@ pub fn candidates(
 
 // The entry's reference, if that's for one of this carrier's orders.
 fn named_attempt(state: State, carrier: CarrierName, entry: Entry) -> Reference? {
-  reference = try Reference.read(try entry.reference)
+  reference = try entry.named()
   order = try state.orders.get(reference.order)
   if order.purchase.carrier == carrier { reference } else { none }
 }

@@ -1,4 +1,5 @@
 // The shop's commands. Each returns its reply.
+import ./disputes
 import ./names { OrderId }
 import ./orders { Purchase }
 import ./protocol { listing, page_size }
@@ -11,6 +12,7 @@ pub fn place_order(edit state: State, id: OrderId, purchase: Purchase, actor: Ac
     if order.purchase != purchase { fail Rejection.exists }
   } else {
     state.add_order(id, purchase, actor)
+    disputes.review_new_order(edit state, purchase.carrier, id, actor)
   }
 
   status(state, id)

@@ -43,6 +43,7 @@ pub type LineKey = (CarrierName, LineId)
 pub data LineIndexes {
   strays: store.Index<LineKey>,
   strays_by_purchase: store.Index<(CarrierName, Phone, Amount)>,
+  strays_by_order: store.Index<(CarrierName, OrderId)>,  // The order may not have been placed.
 
   // The strays' versions that have no reference, by purchase, status and time.
   unnamed: store.Index<(CarrierName, Phone, Amount, Text, Moment)>,
@@ -56,6 +57,7 @@ pub LineIndexes is store.Indexes<LineKey, Line> {
     for version in line.versions() {
       Entry { at, reference, phone, amount, status } = version.entry
       if reference is none { @unnamed.add((key.0, phone, amount, status.name, at)) }
+      if version.entry.named() is some(named) { @strays_by_order.add((key.0, named.order)) }
     }
   }
 }
@@ -282,6 +284,12 @@ pub fn State.strays(self, after: LineKey?, limit: Int) -> List<(LineKey, Line)> 
 pub fn State.strays_like(self, purchase: Purchase, limit: Int) -> List<(LineKey, Line)> {
   key = (purchase.carrier, purchase.phone, purchase.amount)
   @lines.all_with_key(it => it.strays_by_purchase, key).limit(limit).to_list()
+}
+
+pub fn State.stray_naming(self, carrier: CarrierName, id: OrderId) -> Stray? {
+  rows = @lines.all_with_key(it => it.strays_by_order, (carrier, id)).limit(1).to_list()
+  (key, line) = try rows.first()
+  line.strays(key.1).first_where(stray => stray.version.entry.named()?.order == id)
 }
 
 // The strays for such a purchase that have no reference. If some are left out, there are at least

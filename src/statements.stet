@@ -25,6 +25,9 @@ pub fn Entry.purchase(self, carrier: CarrierName) -> Purchase {
   Purchase { carrier, phone: @phone, amount: @amount }
 }
 
+// Its reference, if that has the form of ours.
+pub fn Entry.named(self) -> Reference? { Reference.read(try @reference) }
+
 // When the attempt that it's for can have been sent.
 pub fn Entry.sending_period(self) -> Period {
   Period { first: @at - match_window, last: @at + max_clock_error }
