@@ -1,0 +1,91 @@
+// Tries every short sequence of answers and statement lines, against a model of conflict that takes
+// no notice of their order.
+import time
+import ./attempts { Answer, LineStatus }
+import ./carriers { Carrier }
+import ./connectors
+import ./matching
+import ./names { CarrierWord, OrderId, Reference }
+import ./orders { Purchase }
+import ./protocol { Report }
+import ./shop
+import ./state { Actor, State }
+import ./statements { Entry, Statement }
+
+const max_pieces = 4
+const actor = Actor { name: "test", now: Moment.epoch() }
+const purchase = Purchase { carrier: "mtn", phone: "254700000001", amount: 5 }
+
+// A piece of evidence about an order's first attempt.
+type Piece = answer(OrderId, Answer) | line(OrderId?, LineStatus)
+
+fn pieces_about(ids: [OrderId]) -> List<Piece> {
+  var pieces = LineStatus.all.map(status => Piece.line(none, status))
+  for id in ids {
+    pieces.append([:answer(id, :credited), :answer(id, :failed)])
+    for status in LineStatus.all { pieces.push(:line(id, status)) }
+  }
+
+  pieces
+}
+
+// Whether the lines with no reference can be given to orders so that no two pieces clash.
+fn could_all_be_true(pieces: [Piece], ids: [OrderId]) -> Bool {
+  for index, piece in pieces {
+    :line(none, status) = piece else continue
+    return ids.any(id => {
+      could_all_be_true(pieces[..index] + [Piece.line(id, status)] + pieces[index + 1..], ids)
+    })
+  }
+
+  every i in 0..pieces.size { not pieces[..i].any(earlier => clash(earlier, pieces[i])) }
+}
+
+fn clash(one: Piece, other: Piece) -> Bool {
+  match (one, other) {
+    (:line(a, _), :line(b, _)) => a == b
+    (:answer(a, first), :answer(b, second)) => a == b and first != second
+    (:answer(a, answer), :line(b, status)) | (:line(b, status), :answer(a, answer)) =>
+      b == a and (answer is :credited) != (status is :credited)
+  }
+}
+
+fn deliver(edit state: State, piece: Piece, number: Int) {
+  match piece {
+    :answer(order, answer) => {
+      report = Report { reference: Reference { order, attempt: 1 }, job: 1, answer, note: "" }
+      _ = connectors.answer(edit state, "mtn", report, actor)
+    }
+    :line(order, status) => {
+      reference: CarrierWord? = if order is some(id) { "{id}.1" } else { none }
+      entry = Entry { at: actor.now, reference, phone: purchase.phone, amount: 5, status }
+      day = time.date(actor.now)
+      statement = Statement { carrier: "mtn", day, entries: [("T{number}", entry)] }
+      _ = matching.take_statement(edit state, statement, actor)
+    }
+  }
+}
+
+fn explore(state: State, ids: [OrderId], delivered: [Piece]) {
+  has_conflict = ids.any(id => state.order(id).status() == "conflict")
+  expect (delivered, has_conflict) == (delivered, not could_all_be_true(delivered, ids))
+  if has_conflict or delivered.size == max_pieces { return }
+  for piece in pieces_about(ids) {
+    var next = copy state
+    deliver(edit next, piece, delivered.size)
+    explore(next, ids, delivered + [piece])
+  }
+}
+
+test "in whatever order evidence comes, there's a conflict just if it can't all be true" {
+  set_time_limit(120s)
+  ids = each<List<OrderId>>(["a"], ["a", "b"])
+  var state = State.new()
+  state.declare_carrier("mtn", Carrier {})
+  for id in ids {
+    _ = shop.place_order(edit state, id, purchase, actor)
+    _ = connectors.take_job(edit state, "mtn", actor)
+  }
+
+  explore(state, ids, [])
+}
