@@ -1,21 +1,23 @@
-// Plays the commands against a model of an honest carrier, through connectors that lose, delay and
-// reorder both jobs and answers, while staff assign strays and change the carrier's declaration.
-// The model knows what each phone really got.
-import sim
+// Plays the commands against a model of a carrier, through connectors that lose, delay and reorder
+// both jobs and answers, while staff rule on cases, assign strays and change the carrier's
+// declaration. The model knows what each phone really got.
+import clock { FakeRandom }
 import time
 import server/saved_state
-import ./attempts { Answer, LineStatus }
+import ./attempts { Answer, JobKind, LineStatus }
 import ./carriers { Carrier, Seconds }
 import ./connectors
 import ./matching
 import ./names { CarrierWord, Phone, Reference }
-import ./orders { Purchase }
-import ./protocol { Report }
+import ./orders { Outcome, Purchase }
+import ./protocol { Report, Ruling }
 import ./shop
+import ./staff
 import ./state { Actor, State }
 import ./statements { Entry, Statement }
 import ./strays
 import ./timers
+import ./witness { Witness }
 
 const order_ids: List<Text> = ["a", "b"]
 const phone: Phone = "254700000001"
@@ -34,6 +36,8 @@ data Transaction { status: LineStatus, first_answer: Answer, at: Moment, credits
 type World {
   carrier: Carrier,
   percent_named: Int,  // How many of its lines have a reference.
+  is_honest: Bool,     // If not, the carrier contradicts itself, and staff mishandle strays.
+  witness: Witness = Witness.new(),
   state: State = State.new(),
   now: Moment = Moment.epoch(),
   held_jobs: List<HeldJob> = [],
@@ -41,10 +45,18 @@ type World {
   first_guarantees: Map<Reference, Seconds> = Map(),
   books: Map<Reference, Transaction> = Map(),
   listed: Set<Reference> = Set(),
-  has_reversed_a_listing: Bool = false,  // The one way that an honest carrier causes a conflict.
+
+  // The ways that a conflict comes about when everyone is honest.
+  has_reversed_a_listing: Bool = false,
+  ruled_too_soon: Set<Text> = Set(),
+  has_outdated_ruling: Bool = false,  // A line with no reference then casts doubt on its twin too.
 }
 
+fn one_of<T: Copy>(items: [T]) -> T { items[Random.below(items.size)] }
+
 fn World.actor(self) -> Actor { Actor { name: "test", now: @now } }
+
+fn World.slips(self) -> Bool { not @is_honest and Random.below(4) == 0 }
 
 fn World.take_job(edit self) {
   reply = connectors.take_job(edit @state, "mtn", @actor()) else return
@@ -63,6 +75,7 @@ fn World.take_job(edit self) {
     @first_guarantees[job.reference] = seconds
   }
 
+  @witness.see_job(kind, job.reference)
   @held_jobs.push(job)
 }
 
@@ -76,8 +89,12 @@ fn World.perform(edit self, job: HeldJob) {
     else => @top_up(job.reference, job.guarantee)
   }
 
-  if Sim.below(2) == 0 {
-    @held_reports.push(Report { reference: job.reference, job: job.number, answer, note: "" })
+  report = Report { reference: job.reference, job: job.number, answer, note: "" }
+  if Random.below(2) == 0 { @held_reports.push(report) }
+  if @slips() {
+    kind = JobKind.from_name(job.kind) else panic("not a kind of job")
+    lie = one_of(Answer.all.filter(it => attempts.can_answer(kind, it)))
+    @held_reports.push(Report { ..report, answer: lie })
   }
 }
 
@@ -92,7 +109,7 @@ fn World.top_up(edit self, reference: Reference, guarantee: Seconds?) -> Answer 
     return :credited
   }
 
-  @books[reference] = if Sim.below(2) == 0 {
+  @books[reference] = if Random.below(2) == 0 {
     Transaction { status: :credited, first_answer: :credited, at: @now, credits: 1 }
   } else {
     Transaction { status: :failed, first_answer: :failed, at: @now, credits: 0 }
@@ -108,7 +125,7 @@ fn World.inquire(self, reference: Reference) -> Answer {
 
 fn World.reverse(edit self, reference: Reference) -> Answer {
   if @inquire(reference) is :reversed { return :reversed }
-  if @inquire(reference) is :failed or Sim.below(3) == 0 { return :refused }
+  if @inquire(reference) is :failed or Random.below(3) == 0 { return :refused }
 
   if @listed.has(reference) { @has_reversed_a_listing = true }
   first_answer: Answer = @books.get(reference)?.first_answer else :failed
@@ -119,30 +136,63 @@ fn World.reverse(edit self, reference: Reference) -> Answer {
 fn World.upload_statement(edit self) {
   var statement = Statement { carrier: "mtn", day: time.date(@now), entries: [] }
   for reference, known in @books {
-    if not @listed.add(reference) { continue }
-    shown: CarrierWord? = if Sim.below(100) < @percent_named { "{reference}" } else { none }
-    entry = Entry { at: known.at, reference: shown, phone, amount: 5, status: known.status }
-    statement.entries.push(("T-{reference}", entry))
+    if not @listed.add(reference) and not @slips() { continue }
+    id: Text = if @slips() { "X-{reference}" } else { "T-{reference}" }
+    status = if @slips() { one_of(LineStatus.all) } else { known.status }
+    named: Reference? = if Random.below(100) < @percent_named { reference } else { none }
+    shown: CarrierWord? = if named is none { none } else { "{reference}" }
+    statement.entries.push((id, Entry { at: known.at, reference: shown, phone, amount: 5, status }))
+    if not @state.lines.has(("mtn", id)) { @witness.see_line(id, named, status) }
   }
 
   reply = matching.take_statement(edit @state, statement, @actor())
-  expect reply.ends_with("stray=0") or statement.entries.any(((_, it)) => it.reference is none)
+  if @is_honest and statement.entries.all(((_, it)) => it.reference is not none) {
+    expect reply.ends_with("stray=0")
+  }
 }
 
 // Staff find out which attempt a stray is for, which its id gives away.
-fn World.assign_stray(edit self) {
+fn World.handle_stray(edit self) {
   open = @state.strays(none, 99)
   if open.is_empty() { return }
-  (key, _) = sim.one_of(open)
-  reference = Reference.read(key.1.trim_prefix("T-")) else panic("not a line of ours")
-  expect strays.assign(edit @state, key, reference, @actor()).starts_with("OK")
+  (key, line) = one_of(open)
+  if @slips() {
+    expect strays.dismiss(edit @state, key, "", @actor()) == "OK"
+    return @witness.see_dismissal(key.1)
+  }
+
+  truth = Reference.read(key.1[2..]) else panic("not a line of ours")
+  reference = if @slips() { one_of(@books.keys()) } else { truth }
+  _ = strays.assign(edit @state, key, reference, @actor()) catch rejection {
+    expect not @is_honest and rejection is :mismatch | :not_open
+    return
+  }
+
+  @witness.see_line(key.1, reference, line.first.entry.status)
+}
+
+fn World.credits(self, id: Str) -> Int {
+  @books.map((reference, known) => if reference.order == id { known.credits } else { 0 }).sum()
+}
+
+// Staff rule as the carrier's books stand, though a job or an answer may still be on its way.
+fn World.rule_on_case(edit self) {
+  cases = @state.cases(none, 9)
+  if cases.is_empty() { return }
+  (id, _) = one_of(cases)
+  outcome: Outcome = if (@credits(id) > 0) != @slips() { :credited } else { :failed }
+  ruling = Ruling { id, events_seen: @state.event_count(id), outcome, note: "" }
+  expect staff.resolve(edit @state, ruling, @actor()) == "OK"
+  @witness.see_ruling(id, outcome)
+  pending = @held_jobs.map(it => it.reference) + @held_reports.map(it => it.reference)
+  if pending.any(reference => reference.order == id) { @ruled_too_soon.add(id) }
 }
 
 fn draw_carrier() -> Carrier {
   Carrier {
-    takes_inquiries: Sim.below(2) == 0,
-    takes_reversals: Sim.below(2) == 0,
-    dedup_seconds: [none, some(100), some(900)][Sim.below(3)],
+    takes_inquiries: Random.below(2) == 0,
+    takes_reversals: Random.below(2) == 0,
+    dedup_seconds: [none, some(100), some(900)][Random.below(3)],
     timeout_seconds: 30,
     pause_seconds: 1,
   }
@@ -164,40 +214,49 @@ fn World.pass_time(edit self) {
 }
 
 fn World.step(edit self) {
-  match Sim.below(42) {
+  match Random.below(43) {
     0..=9 => @take_job()
     10..=25 => @pass_time()
     26..=31 => if not @held_jobs.is_empty() {
-      @perform(@held_jobs.remove(Sim.below(@held_jobs.size)))
+      @perform(@held_jobs.remove(Random.below(@held_jobs.size)))
     }
     32..=38 => if not @held_reports.is_empty() {
-      report = @held_reports.remove(Sim.below(@held_reports.size))
+      report = @held_reports.remove(Random.below(@held_reports.size))
       expect connectors.answer(edit @state, "mtn", report, @actor()) == "OK"
+      @witness.see_answer(report.reference, report.answer)
     }
     39 => @upload_statement()
-    40 => @assign_stray()
-    else => if Sim.below(3) == 0 { @change_declaration() }
+    40 => @handle_stray()
+    41 => if Random.below(2) == 0 { @rule_on_case() }
+    else => if Random.below(3) == 0 { @change_declaration() }
   }
 }
 
-fn World.check(self) {
+fn World.check_truth(edit self, id: Str) {
+  credits = @credits(id)
+  expect credits <= 1
+
+  order = @state.order(id)
+  for index, attempt in order.attempts {
+    if attempt.listing is some(listing) { expect listing.line == "T-{id}.{index + 1}" }
+  }
+
+  is_true = order.outcome is none or (order.outcome == :credited) == (credits == 1)
+  if @ruled_too_soon.has(id) {
+    if not is_true { @has_outdated_ruling = true }
+  } else {
+    expect is_true
+    expect order.status() != "conflict" or @has_reversed_a_listing or @has_outdated_ruling
+  }
+}
+
+fn World.check(edit self) {
+  @witness.check(@state, order_ids)
   for id in order_ids {
-    credits =
-      @books.map((reference, known) => if reference.order == id { known.credits } else { 0 }).sum()
-    expect credits <= 1
-
-    order = @state.order(id)
-    if order.outcome is some(outcome) {
-      expect credits == if outcome is :credited { 1 } else { 0 }
-    }
-
-    expect order.status() != "conflict" or @has_reversed_a_listing
-
-    for index, attempt in order.attempts {
-      if attempt.listing is some(listing) { expect listing.line == "T-{id}.{index + 1}" }
-    }
+    if @is_honest { @check_truth(id) }
 
     // No order is forgotten: something is always due to happen to it, or a person can see it.
+    order = @state.order(id)
     expect order.outcome is not none
       or order.queued_since() is not none
       or order.wakes_at() is not none
@@ -205,8 +264,8 @@ fn World.check(self) {
   }
 }
 
-fn play_one_world() {
-  var world = World { carrier: draw_carrier(), percent_named: sim.one_of([0, 50, 100]) }
+fn play_one_world(is_honest: Bool) {
+  var world = World { carrier: draw_carrier(), percent_named: one_of([0, 50, 100, 100]), is_honest }
   world.state.declare_carrier("mtn", world.carrier)
   for id in order_ids {
     purchase = Purchase { carrier: "mtn", phone, amount: 5 }
@@ -219,9 +278,23 @@ fn play_one_world() {
   }
 }
 
+fn play_worlds(is_honest: Bool, seed: u64) {
+  with Random = FakeRandom { seed } {
+    for _ in 0..100 { play_one_world(is_honest) }
+  }
+}
+
 test "whatever is lost or late, no phone is credited twice, and each outcome is the truth" {
   set_time_limit(120s)
-  simulate(() => {
-    for _ in 0..10 { play_one_world() }
-  })
+  play_worlds(is_honest: true, seed: u64(each(1..=30)))
+}
+
+test "whatever is untrue, a retry follows a failure, and a conflict waits for a person" {
+  set_time_limit(120s)
+  play_worlds(is_honest: false, seed: u64(each(1..=30)))
+}
+
+// Its seeds change under `stet test --for`.
+test "the same holds in other worlds" (is_honest: Bool, seed: u64) {
+  with Random = FakeRandom { seed } { play_one_world(is_honest) }
 }
