@@ -35,6 +35,7 @@ pub type Order {
   pub readonly outcome: Outcome? = none,
   pub readonly revision: Size = 0,  // How many outcomes it has had.
   acknowledged: Size = 0,           // The latest revision that the shop has confirmed.
+  pub readonly rulings: Size = 0,   // How many times a person has ruled on it.
 }
   claim if @stage is :settled(_) { @outcome is not none }
   claim @acknowledged <= @revision
@@ -44,6 +45,27 @@ pub type Order {
 
   // **Sending.** Only start_job adds a job.
   claim every pub method except [start_job] { terms.have_same_jobs(old self, self) }
+
+  // **Evidence.** Nothing that's recorded is lost or changed, and each kind has one way in.
+  claim every pub method { terms.keeps_record(old self, self) }
+  claim every pub method except [record_answer] {
+    every attempt: Int, job: Int, answer: Answer {
+      terms.has_answer(self, attempt, job, answer)
+        == terms.has_answer(old self, attempt, job, answer)
+    }
+  }
+  claim every pub method except [record_listing] {
+    every attempt: Int {
+      terms.listing_of(self, attempt) == terms.listing_of(old self, attempt)
+    }
+  }
+  claim every pub method except [dispute] { @is_disputed == old @is_disputed }
+  claim every pub method except [resolve] { @rulings == old @rulings }
+
+  // Clear evidence settles an order, or queues its retry, and only a real conflict holds it up.
+  claim every pub method {
+    if terms.follows_evidence(old self) { terms.follows_evidence(self) }
+  }
 
   // **Conflicts.** As soon as evidence conflicts, with other evidence or with the outcome, the
   // order is in conflict. Only a person's ruling takes it out, and it never goes back to the queue.
@@ -75,6 +97,8 @@ pub type Order {
 pub Order is store.Row
 
 pub fn Order.new(purchase: Purchase, now: Moment) -> Order {
+  claim terms.follows_evidence(result)
+
   Order { purchase, stage: :ready(now) }
 }
 
@@ -195,6 +219,21 @@ pub fn Order.record_answer(
   carrier: Carrier,
   now: Moment,
 ) -> Bool {
+  // Any answer that suits its job is accepted and recorded, and no other is added.
+  claim succeeds
+    == ((old @attempts).get(attempt_number - 1) is some(attempt)
+      and attempt.jobs.get(job_number - 1) is some(job)
+      and attempts.can_answer(job.kind, answer))
+  claim if succeeds {
+    every attempt: Int, job: Int, said: Answer {
+      terms.has_answer(self, attempt, job, said)
+        == (terms.has_answer(old self, attempt, job, said)
+          or (attempt == attempt_number and job == job_number and said == answer))
+    }
+  }
+
+  claim if fails or not result { self == old self }
+
   if not (1 <= attempt_number <= @attempts.size) { fail Rejection.missing }
   jobs = @attempts[attempt_number - 1].jobs
   if not (1 <= job_number <= jobs.size) { fail Rejection.missing }
@@ -218,6 +257,10 @@ pub fn Order.record_listing(
 ) {
   require 1 <= attempt_number <= @attempts.size
   require @attempts[attempt_number - 1].listing is none
+  claim every attempt: Int {
+    terms.listing_of(self, attempt)
+      == if attempt == attempt_number { some(listing) } else { terms.listing_of(old self, attempt) }
+  }
 
   @attempts[attempt_number - 1].listing = listing
   @weigh_evidence(carrier, now)
@@ -225,6 +268,8 @@ pub fn Order.record_listing(
 
 // Records a statement line that concerns the order, but can't be matched with it.
 pub fn Order.dispute(edit self, now: Moment) {
+  claim @is_disputed and @stage is :conflict(_)
+
   @is_disputed = true
   if @stage is not :conflict(_) { @stage = :conflict(now) }
 }
@@ -279,7 +324,13 @@ pub fn Order.is_case(self) -> Bool { @stage is :overdue(_) | :unresolved(_) | :c
 
 // Settles a case as a person has decided.
 pub fn Order.resolve(edit self, outcome: Outcome, now: Moment) {
+  claim succeeds == ((old @stage) is :overdue(_) | :unresolved(_) | :conflict(_))
+  claim if succeeds {
+    @outcome == outcome and @stage is :settled(_) and @rulings == old @rulings + 1
+  }
+
   if not @is_case() { fail Rejection.not_open }
+  @rulings += 1
   @settle(outcome, now)
 }
 

@@ -1,6 +1,6 @@
 // The terms in which the claims about orders are stated. They're written apart from the code's own
 // tests on purpose, and call none of them, so that one slip can't change both.
-import ./attempts { Answer, Attempt, LineStatus }
+import ./attempts { Answer, Attempt, LineStatus, Listing }
 import ./carriers { Seconds }
 import ./orders { Order, Outcome }
 
@@ -86,8 +86,60 @@ pub spec fn belies_outcome(order: Order) -> Bool {
   }
 }
 
+// Whether an order that nobody has ruled on stands just where its evidence puts it.
+pub spec fn follows_evidence(order: Order) -> Bool {
+  if order.rulings > 0 { return order.outcome is not none and is_closed(order) }
+  if has_conflicting_evidence(order) { return order.stage is :conflict(_) }
+  if proves(order, :credited) {
+    return order.stage is :settled(_) and order.outcome == :credited
+  }
+
+  if not proves(order, :failed) { return order.outcome is none and not is_closed(order) }
+
+  was_declined = order.attempts.last() is some(latest) and was_answered(latest, :declined)
+  if was_declined or order.attempts.size >= 3 {
+    order.stage is :settled(_) and order.outcome == :failed
+  } else {
+    order.stage is :pausing(_) | :ready(_) and order.outcome is none
+  }
+}
+
+pub spec fn is_closed(order: Order) -> Bool { order.stage is :conflict(_) | :settled(_) }
+
+// ## An order before and after a change
+
 pub spec fn have_same_jobs(before: Order, after: Order) -> Bool {
   after.attempts.size == before.attempts.size and every i in 0..after.attempts.size {
     after.attempts[i].jobs.size == before.attempts[i].jobs.size
   }
+}
+
+// Whether every attempt, job, answer, line and dispute is still recorded, as it was.
+pub spec fn keeps_record(before: Order, after: Order) -> Bool {
+  after.purchase == before.purchase
+    and (after.is_disputed or not before.is_disputed)
+    and before.attempts.size <= after.attempts.size
+    and every i in 0..before.attempts.size { keeps_attempt(before.attempts[i], after.attempts[i]) }
+}
+
+pub spec fn keeps_attempt(before: Attempt, after: Attempt) -> Bool {
+  after.sent_at == before.sent_at
+    and after.dedup_seconds == before.dedup_seconds
+    and (before.listing is none or after.listing == before.listing)
+    and before.jobs.size <= after.jobs.size
+    and every j in 0..before.jobs.size {
+      after.jobs[j].kind == before.jobs[j].kind
+        and every answer in before.jobs[j].answers { after.jobs[j].answers.has(answer) }
+    }
+}
+
+// Whether this job has this answer. Here and below, attempts and jobs count from 1.
+pub spec fn has_answer(order: Order, attempt: Int, job: Int, answer: Answer) -> Bool {
+  order.attempts.get(attempt - 1) is some(made)
+    and made.jobs.get(job - 1) is some(asked)
+    and asked.answers.has(answer)
+}
+
+pub spec fn listing_of(order: Order, attempt: Int) -> Listing? {
+  order.attempts.get(attempt - 1)?.listing
 }
