@@ -97,6 +97,8 @@ fn Attempt.has_conflict(self) -> Bool {
 // Whether a statement line with this status would conflict with the evidence, if it were for this
 // attempt.
 pub fn Attempt.contradicts(self, status: LineStatus) -> Bool {
+  claim every line: LineId { result == terms.clashes_with(self, Listing { line, status }) }
+
   if @has_conflict() or (@listing is not none and not @is_listed_as(status)) { return true }
   match status {
     :credited => @shows_failure() or @shows_reversal()

@@ -4,12 +4,30 @@
 import graph
 import ./orders { Order }
 import ./statements { Entry }
+import ./terms
 
 // An attempt, by its order's position in a list and its own in that order.
 pub data Slot { order: Int, attempt: Int }
 
 // Returns an attempt for each entry, if they add up. They and the orders are for one purchase.
 pub fn explain(entries: [Entry], twins: [Order]) -> List<Slot>? {
+  claim if result is some(slots) {
+    slots.size == entries.size and every i in 0..slots.size {
+      terms.could_be_for(entries[i], twins, slots[i]) and every j in 0..i { slots[j] != slots[i] }
+    }
+  }
+
+  // A credit is never put down to an attempt that could be sent again.
+  claim if result is some(slots) {
+    every i in 0..slots.size {
+      if entries.get(i)?.status == :credited {
+        twins.get(slots[i].order) is some(order)
+          and order.attempts.get(slots[i].attempt) is some(attempt)
+          and not terms.has_proof_of_failure(attempt)
+      }
+    }
+  }
+
   slots = try propose(entries, twins)
   if not is_explanation(slots, entries, twins) { panic("the search gave a wrong pairing") }
   slots

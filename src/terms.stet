@@ -2,7 +2,10 @@
 // tests on purpose, and call none of them, so that one slip can't change both.
 import ./attempts { Answer, Attempt, LineStatus, Listing }
 import ./carriers { Seconds }
+import ./names { LineId }
 import ./orders { Order, Outcome }
+import ./statements { Entry }
+import ./tally { Slot }
 
 // ## One attempt
 
@@ -50,6 +53,12 @@ pub spec fn is_contradictory(attempt: Attempt) -> Bool {
     or (was_listed(attempt, :credited) and is_said_reversed(attempt))
     or (is_unexplained and (is_said_credited(attempt) or was_answered(attempt, :refused)))
     or has_two_faced_job
+}
+
+// Whether the attempt would be contradictory with this line, or has one that says otherwise.
+pub spec fn clashes_with(attempt: Attempt, listing: Listing) -> Bool {
+  is_contradictory(Attempt { ..attempt, listing })
+    or (attempt.listing is some(other) and other.status != listing.status)
 }
 
 // Whether a guarantee against duplicates covers the attempt until this time.
@@ -142,4 +151,22 @@ pub spec fn has_answer(order: Order, attempt: Int, job: Int, answer: Answer) -> 
 
 pub spec fn listing_of(order: Order, attempt: Int) -> Listing? {
   order.attempts.get(attempt - 1)?.listing
+}
+
+// ## Strays
+
+// Whether the entry could be the line of this attempt, without a conflict.
+pub spec fn could_be_for(entry: Entry, twins: [Order], slot: Slot) -> Bool {
+  order = twins.get(slot.order) else return false
+  attempt = order.attempts.get(slot.attempt) else return false
+  suits_outcome = slot.attempt < order.attempts.size - 1
+    or order.outcome is none
+    or (order.outcome == :credited) == (entry.status is :credited)
+
+  attempt.listing is none
+    and entry.at - 24h <= attempt.sent_at <= entry.at + 5m
+    and suits_outcome
+    and every line: LineId {
+      not clashes_with(attempt, Listing { line, status: entry.status })
+    }
 }
