@@ -10,8 +10,17 @@ import ./tally
 // tried for more than this many strays, or attempts.
 const max_tally_size = 200
 
+spec fn is_review(before: State, after: State, carrier: CarrierName?) -> Bool {
+  after.builds_on(before)
+    and (after.has_sound_matches() or not before.has_sound_matches())
+    and carrier is some(name)
+    and after.adds_only_disputes(before, name)
+}
+
 pub fn dispute(edit state: State, id: OrderId, stray: Stray, actor: Actor) {
-  claim if succeeds and (old state).has_sound_matches() { state.has_sound_matches() }
+  claim if succeeds {
+    is_review(old state, state, (old state).orders.row(id)?.purchase.carrier)
+  }
 
   var order = state.order(id)
   order.dispute(actor.now)
@@ -39,11 +48,14 @@ pub fn review_upload(edit state: State, purchase: Purchase, added: [Entry], acto
 // If the strays don't add up, this disputes the orders that they contradict. The `concerned` orders
 // have new evidence, so they're disputed even if a person has ruled on an earlier dispute.
 fn review(edit state: State, purchase: Purchase, concerned: [OrderId], actor: Actor) {
+  claim if succeeds { is_review(old state, state, purchase.carrier) }
+
   strays = state.unnamed_strays(purchase, max_tally_size + 1)
   if strays.is_empty() { return }
   is_concerned = Set.of(concerned)
   for (id, stray) in objections(state, purchase, strays, concerned) {
     order = state.order(id)
+    if order.purchase != purchase { panic("twins are found by their purchase") }
     if not order.is_disputed or (is_concerned.has(id) and order.stage is not :conflict(_)) {
       dispute(edit state, id, stray, actor)
     }

@@ -33,15 +33,18 @@ pub type Order {
   pub readonly attempts: List<Attempt> = [],
   pub readonly is_disputed: Bool = false,  // Whether a statement line about it made no sense.
   pub readonly outcome: Outcome? = none,
-  pub readonly revision: Size = 0,  // How many outcomes it has had.
-  acknowledged: Size = 0,           // The latest revision that the shop has confirmed.
-  pub readonly rulings: Size = 0,   // How many times a person has ruled on it.
+  pub readonly revision: Size = 0,      // How many outcomes it has had.
+  pub readonly acknowledged: Size = 0,  // The latest revision that the shop has confirmed.
+  pub readonly rulings: Size = 0,       // How many times a person has ruled on it.
 }
   claim if @stage is :settled(_) { @outcome is not none }
   claim @acknowledged <= @revision
 
   // Only the latest attempt can be in doubt, or have left a credit.
   claim every i in 0..@attempts.size - 1 { terms.has_proof_of_failure(@attempts[i]) }
+
+  // This is what the store asks of each change.
+  claim every pub method { terms.may_become(old self, self) }
 
   // **Sending.** Only start_job adds a job.
   claim every pub method except [start_job] { terms.have_same_jobs(old self, self) }

@@ -5,8 +5,10 @@ import ./attempts { LineStatus }
 import ./carriers { Carrier }
 import ./names { Amount, CarrierName, LineId, OrderId, Phone, Reference }
 import ./orders { Order, Purchase }
+import ./progress
 import ./rejection { Rejection }
 import ./statements { Entry, Line, Stray }
+import ./terms
 
 // Who is making a change, and when.
 pub data Actor { name: Text, now: Moment }
@@ -97,11 +99,11 @@ pub State is saved_state.Stored {
 
     orders_stay = after.orders.all_changes(before.orders, (_, old_order, new_order) => {
       earlier = old_order else return true
-      new_order?.purchase == earlier.purchase
+      new_order is some(order) and progress.may_become(earlier, order)
     })
 
     kept_orders_stay =
-      tx.keeps_rule("an order is never removed, and buys the same thing", orders_stay)
+      tx.keeps_rule("an order is never removed, and only moves forward", orders_stay)
     proved require kept_orders_stay
 
     history_stays = after.history.all_old_rows(before.history, _ => false)
@@ -154,7 +156,9 @@ pub spec fn State.builds_on(self, earlier: State) -> Bool {
   }
 
   orders_stay = every id: OrderId {
-    if earlier.orders.row(id) is some(was) { @orders.row(id)?.purchase == was.purchase }
+    if earlier.orders.row(id) is some(was) {
+      @orders.row(id) is some(order) and terms.may_become(was, order)
+    }
   }
 
   history_stays = every key: (OrderId, Int) {
@@ -162,6 +166,21 @@ pub spec fn State.builds_on(self, earlier: State) -> Bool {
   }
 
   lines_stay and orders_stay and history_stays
+}
+
+// Whether all that has happened is that some of this carrier's orders were put in conflict.
+pub spec fn State.adds_only_disputes(self, earlier: State, carrier: CarrierName) -> Bool {
+  identical(@lines, earlier.lines)
+    and identical(@carriers, earlier.carriers)
+    and every id: OrderId {
+      @orders.row(id) == earlier.orders.row(id)
+        or (earlier.orders.row(id) is some(was)
+          and @orders.row(id) is some(order)
+          and was.purchase.carrier == carrier
+          and order.purchase == was.purchase
+          and order.attempts == was.attempts
+          and order.stage is :conflict(_))
+    }
 }
 
 fn State.owns_its_lines(self, id: OrderId, order: Order) -> Bool {

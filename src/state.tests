@@ -58,3 +58,52 @@ test "an order can't be removed, or made to buy something else" {
 test "history can't be removed" {
   expect not is_allowed(state => state.history.remove(("a", 1)))
 }
+
+// One order, at each point in its life.
+fn life_of_order() -> List<Order> {
+  (carrier, now) = (Carrier { takes_inquiries: true }, actor.now)
+  var order = Order(purchase, now)
+  var life: List<Order> = [order]
+  for step in 0..12 {
+    match step {
+      0 | 2 | 4 => {
+        order.wake(carrier, now)
+        expect order.start_job(carrier, now) is not none
+      }
+      1 => _ = order.record_answer(1, 1, :unknown, carrier, now)
+      3 => _ = order.record_answer(1, 2, :failed, carrier, now)
+      5 => _ = order.record_answer(2, 1, :credited, carrier, now)
+      6 => _ = order.acknowledge(1)
+      7 | 9 => order.dispute(now)
+      8 => order.resolve(:credited, now)
+      10 => order.resolve(:failed, now)
+      else => _ = order.acknowledge(2)
+    }
+
+    life.push(order)
+  }
+
+  life
+}
+
+test "an order can be replaced by a later copy, and never by a fresh or older one" {
+  life = life_of_order()
+  for i, stored in life {
+    for j, replacement in life {
+      var before = State {}
+      before.orders.put("a", stored)
+      var after = copy before, tx = saved_state.fake_tx("", actor.now)
+      after.orders.put("a", replacement)
+      saved_state.run_rules(before, after, edit tx)
+      expect (i, j, tx.broken_rule is none) == (i, j, i <= j)
+    }
+  }
+}
+
+test "an order can't lose its statement line" {
+  expect not is_allowed(state => {
+    var order = state.order("b")
+    _ = order.record_answer(1, 1, :credited, Carrier {}, actor.now)
+    state.orders.put("a", order)
+  })
+}

@@ -142,6 +142,30 @@ pub spec fn keeps_attempt(before: Attempt, after: Attempt) -> Bool {
     }
 }
 
+// An order keeps its record. One that's settled or in conflict gets no more jobs, and it takes a
+// ruling to end a conflict or change an outcome.
+pub spec fn may_become(before: Order, after: Order) -> Bool {
+  opaque
+  keeps_standing = (before.outcome is none or after.outcome == before.outcome)
+    and (before.stage is not :conflict(_) or after.stage is :conflict(_))
+
+  keeps_record(before, after)
+    and (not is_closed(before) or (is_closed(after) and have_same_jobs(before, after)))
+    and (before.rulings < after.rulings or (before.rulings == after.rulings and keeps_standing))
+    and before.revision <= after.revision
+    and before.acknowledged <= after.acknowledged
+}
+
+pub proof fn an_order_may_stay(order: Order) {
+  about may_become
+  claim may_become(order, order)
+}
+
+pub proof fn steps_combine(first: Order, second: Order, third: Order) {
+  about may_become(first, second), may_become(second, third)
+  claim if may_become(first, second) and may_become(second, third) { may_become(first, third) }
+}
+
 // Whether this job has this answer. Here and below, attempts and jobs count from 1.
 pub spec fn has_answer(order: Order, attempt: Int, job: Int, answer: Answer) -> Bool {
   order.attempts.get(attempt - 1) is some(made)
