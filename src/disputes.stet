@@ -18,11 +18,9 @@ spec fn is_review(before: State, after: State, carrier: CarrierName?) -> Bool {
 }
 
 pub fn dispute(edit state: State, id: OrderId, stray: Stray, actor: Actor) {
-  claim if succeeds {
-    is_review(old state, state, (old state).orders.row(id)?.purchase.carrier)
-  }
+  claim is_review(old state, state, (old state).orders.row(id)?.purchase.carrier)
 
-  var order = state.order(id)
+  var order = state.known_order(id)
   order.dispute(actor.now)
   event = "disputed {stray.problem.name} {stray.version.cite(stray.line)}"
   state.save_order(id, order, actor, event)
@@ -35,7 +33,9 @@ pub fn review_new_order(edit state: State, carrier: CarrierName, id: OrderId, ac
 
 // Weighs an order and its twins against their strays. A ruling on a dispute stands.
 pub fn review_order(edit state: State, id: OrderId, actor: Actor) {
-  order = state.order(id)
+  claim is_review(old state, state, (old state).orders.row(id)?.purchase.carrier)
+
+  order = state.known_order(id)
   concerned: List<OrderId> = if order.is_disputed { [] } else { [id] }
   review(edit state, order.purchase, concerned, actor)
 }
@@ -48,13 +48,13 @@ pub fn review_upload(edit state: State, purchase: Purchase, added: [Entry], acto
 // If the strays don't add up, this disputes the orders that they contradict. The `concerned` orders
 // have new evidence, so they're disputed even if a person has ruled on an earlier dispute.
 fn review(edit state: State, purchase: Purchase, concerned: [OrderId], actor: Actor) {
-  claim if succeeds { is_review(old state, state, purchase.carrier) }
+  claim is_review(old state, state, purchase.carrier)
 
   strays = state.unnamed_strays(purchase, max_tally_size + 1)
   if strays.is_empty() { return }
   is_concerned = Set.of(concerned)
   for (id, stray) in objections(state, purchase, strays, concerned) {
-    order = state.order(id)
+    order = state.known_order(id)
     if order.purchase != purchase { panic("twins are found by their purchase") }
     if not order.is_disputed or (is_concerned.has(id) and order.stage is not :conflict(_)) {
       dispute(edit state, id, stray, actor)
@@ -71,7 +71,7 @@ fn objections(
 ) -> List<(OrderId, Stray)> {
   sent = state.orders_sent_for(purchase, strays.map(it => it.version.entry), max_tally_size + 1)
   ids = Set.of(sent).keys()
-  twins = ids.map(id => state.order(id))
+  twins = ids.map(id => state.known_order(id))
 
   // A stray that fits no attempt says nothing about any order.
   entries = strays.map(it => it.version.entry).filter(entry => twins.any(twin => entry.fits(twin)))
@@ -80,7 +80,7 @@ fn objections(
 
   var found = List<(OrderId, Stray)>()
   for id in Set.of(ids + concerned) {
-    if stray_against(state, state.order(id)) is some(stray) { found.push((id, stray)) }
+    if stray_against(state, state.known_order(id)) is some(stray) { found.push((id, stray)) }
   }
 
   // Otherwise there are more lines than attempts, and any of the orders may have been done twice.

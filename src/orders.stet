@@ -164,8 +164,19 @@ pub fn Order.start_job(edit self, carrier: Carrier, now: Moment) -> Assignment? 
 
   claim if (old @stage) is :working(_) | :conflict(_) | :settled(_) { result is none }
 
-  // A new order does get sent.
-  claim if (old @stage) is :ready(_) and (old @attempts).is_empty() { result?.kind == :topup }
+  claim if result is some(job) {
+    terms.adds_safe_job(old self, self, carrier, now)
+      and @attempts.last()?.jobs.size == job.job
+      and @stage == :working(job.deadline)
+  } else {
+    @attempts == old @attempts
+  }
+
+  // A new order does get sent, and so does a retry.
+  claim if (old @stage) is :ready(_)
+      and ((old @attempts).is_empty() or terms.proves(old self, :failed)) {
+    result?.kind == :topup
+  }
 
   if @queued_since() is none { return none }
   kind = @next_job(carrier, now) else {

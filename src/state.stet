@@ -66,7 +66,7 @@ pub LineIndexes is store.Indexes<LineKey, Line> {
 
 // Orders are kept forever, since evidence can come at any time, so they're on disk.
 pub type State {
-  carriers: store.Table<CarrierName, Carrier> = store.Table(),
+  pub readonly carriers: store.Table<CarrierName, Carrier> = store.Table(),
   pub readonly orders: store.Table<OrderId, Order, store.OnDisk, OrderIndexes> = store.Table(),
   pub readonly history: store.Table<(OrderId, Int), Event, store.OnDisk> = store.Table(),
   pub readonly lines: store.Table<LineKey, Line, store.OnDisk, LineIndexes> = store.Table(),
@@ -207,6 +207,11 @@ pub fn State.carrier(self, name: CarrierName) -> Carrier {
 
 pub fn State.order(self, id: OrderId) -> Order { @orders.get(id) else fail Rejection.missing }
 
+// For an id that came from the store itself.
+pub fn State.known_order(self, id: OrderId) -> Order {
+  @orders.get(id) else panic("an order is never removed")
+}
+
 pub fn State.add_order(edit self, id: OrderId, purchase: Purchase, actor: Actor) {
   _ = @carrier(purchase.carrier)
   order = Order(purchase, actor.now)
@@ -216,6 +221,14 @@ pub fn State.add_order(edit self, id: OrderId, purchase: Purchase, actor: Actor)
 
 // `event` says what happened, for the order's history.
 pub fn State.save_order(edit self, id: OrderId, order: Order, actor: Actor, event: Text?) {
+  // Whichever command saves an order, it follows its evidence, and any new job is safe under the
+  // declaration that's stored for its carrier.
+  proved require @orders.row(id) is some(was)
+    and (terms.follows_evidence(order) or not terms.follows_evidence(was))
+    and (terms.have_same_jobs(was, order)
+      or (@carriers.row(order.purchase.carrier) is some(carrier)
+        and terms.adds_safe_job(was, order, carrier, actor.now)))
+
   @orders.put(id, order)
   if event is some(text) { @add_event(id, order, actor, text) }
 }

@@ -1,7 +1,7 @@
 // The terms in which the claims about orders are stated. They're written apart from the code's own
 // tests on purpose, and call none of them, so that one slip can't change both.
 import ./attempts { Answer, Attempt, LineStatus, Listing }
-import ./carriers { Seconds }
+import ./carriers { Carrier, Seconds }
 import ./names { LineId }
 import ./orders { Order, Outcome }
 import ./statements { Entry }
@@ -121,6 +121,28 @@ pub spec fn have_same_jobs(before: Order, after: Order) -> Bool {
   after.attempts.size == before.attempts.size and every i in 0..after.attempts.size {
     after.attempts[i].jobs.size == before.attempts[i].jobs.size
   }
+}
+
+// Whether the order has gained just one job, which is safe under this declaration.
+pub spec fn adds_safe_job(before: Order, after: Order, carrier: Carrier, now: Moment) -> Bool {
+  :working(deadline) = after.stage else return false
+  latest = after.attempts.last() else return false
+  job = latest.jobs.last() else return false
+  index = after.attempts.size - 1
+  jobs_before = before.attempts.get(index)?.jobs.size else 0
+
+  latest.jobs.size == jobs_before + 1
+    and before.attempts.size == (if job.kind is :topup { index } else { index + 1 })
+    and (every i in 0..index { after.attempts[i] == before.attempts[i] })
+    and match job.kind {
+      :topup => latest.sent_at == now
+        and latest.dedup_seconds == carrier.dedup_seconds
+        and every it in before.attempts { has_proof_of_failure(it) and not is_contradictory(it) }
+      :resend => is_covered(latest, latest.dedup_seconds, deadline)
+        and is_covered(latest, carrier.dedup_seconds, deadline)
+      :inquiry => carrier.takes_inquiries
+      :reversal => carrier.takes_reversals
+    }
 }
 
 // Whether every attempt, job, answer, line and dispute is still recorded, as it was.
