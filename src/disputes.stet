@@ -19,6 +19,7 @@ spec fn is_review(before: State, after: State, carrier: CarrierName?) -> Bool {
 
 pub fn dispute(edit state: State, id: OrderId, stray: Stray, actor: Actor) {
   claim is_review(old state, state, (old state).orders.row(id)?.purchase.carrier)
+  claim state.orders.row(id) is some(order) and order.is_disputed and order.stage is :conflict(_)
 
   var order = state.known_order(id)
   order.dispute(actor.now)

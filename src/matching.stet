@@ -7,15 +7,37 @@ import ./orders { Purchase }
 import ./rejection { Rejection }
 import ./state { Actor, State }
 import ./statements { Entry, Line, match_window, Problem, Statement, Stray, Version }
+import ./terms
 
 const max_corrections = 9
 
 type Effect = matched | repeated | stray
 
+spec fn is_stored(state: State, carrier: CarrierName, id: LineId, entry: Entry) -> Bool {
+  state.lines.row((carrier, id)) is some(line)
+    and (line.first.entry == entry or any version in line.corrections { version.entry == entry })
+}
+
+// Whether the attempt is for the entry's purchase, and has the line as evidence.
+spec fn is_evidence(
+  state: State,
+  carrier: CarrierName,
+  id: LineId,
+  entry: Entry,
+  reference: Reference,
+) -> Bool {
+  state.orders.row(reference.order) is some(order)
+    and order.purchase == (Purchase { carrier, phone: entry.phone, amount: entry.amount })
+    and terms.listing_of(order, reference.attempt) == (Listing { line: id, status: entry.status })
+}
+
 // Returns the reply. Repeating an upload changes nothing.
 pub fn take_statement(edit state: State, statement: Statement, actor: Actor) -> Text {
   claim if succeeds { state.builds_on(old state) }
   claim if succeeds and (old state).has_sound_matches() { state.has_sound_matches() }
+  claim if succeeds {
+    every row in statement.entries { is_stored(state, statement.carrier, row.0, row.1) }
+  }
 
   Statement { carrier, day, entries } = statement
   _ = state.carrier(carrier)
@@ -48,6 +70,25 @@ fn take_line(
 ) -> Effect {
   claim if succeeds { state.builds_on(old state) }
   claim if succeeds and (old state).has_sound_matches() { state.has_sound_matches() }
+  claim if succeeds { is_stored(state, carrier, id, version.entry) }
+
+  // A new line becomes a stray or an attempt's evidence.
+  spec is_new = (old state).lines.row((carrier, id)) is none
+  claim if is_new and (old state).carriers.row(carrier) is not none {
+    succeeds and state.lines.row((carrier, id)) is some(line) and match line.settles {
+      some(reference) => is_evidence(state, carrier, id, version.entry, reference)
+      none => line.problem is not none
+    }
+  }
+
+  // If it names one of the carrier's orders, that has it as evidence, or is in conflict.
+  claim if succeeds
+      and is_new
+      and version.entry.named() is some(named)
+      and (old state).orders.row(named.order)?.purchase.carrier == carrier {
+    is_evidence(state, carrier, id, version.entry, named)
+      or state.orders.row(named.order)?.stage is some(:conflict(_))
+  }
 
   if state.lines.get((carrier, id)) is some(line) {
     if line.versions().any(earlier => earlier.entry == version.entry) { return :repeated }
@@ -133,6 +174,11 @@ pub fn settle(
   proved require state.lines.row((carrier, id))?.settles is none
   proved require state.orders.row(reference.order)?.purchase.carrier == carrier
   claim if succeeds and (old state).has_sound_matches() { state.has_sound_matches() }
+  claim if succeeds {
+    state.orders.row(reference.order) is some(order)
+      and terms.listing_of(order, reference.attempt)
+        == (Listing { line: id, status: line.first.entry.status })
+  }
 
   var order = state.order(reference.order)
   listing = Listing { line: id, status: line.first.entry.status }

@@ -84,11 +84,14 @@ pub State is saved_state.Stored {
     // Together, these two rules mean that a line settles at most one order.
     lines_stay = after.lines.all_changes(before.lines, (_, old_line, new_line) => {
       earlier = old_line else return true
-      new_line is some(line) and (earlier.settles is none or line.settles == earlier.settles)
+      new_line is some(line)
+        and (earlier.settles is none or line.settles == earlier.settles)
+        and line.first == earlier.first
+        and earlier.corrections.all(version => line.corrections.has(version))
     })
 
     kept_lines_stay =
-      tx.keeps_rule("a line is never removed, or moved to another attempt", lines_stay)
+      tx.keeps_rule("a line is never removed, rewritten or moved to another attempt", lines_stay)
     proved require kept_lines_stay
 
     lines_agree = after.orders.all_changes(before.orders, (id, _, new_order) => {
@@ -151,7 +154,10 @@ pub proof fn a_line_settles_one_order(state: State, a: OrderId, b: OrderId, i: I
 pub spec fn State.builds_on(self, earlier: State) -> Bool {
   lines_stay = every key: LineKey {
     if earlier.lines.row(key) is some(was) {
-      @lines.row(key) is some(line) and (was.settles is none or line.settles == was.settles)
+      @lines.row(key) is some(line)
+        and (was.settles is none or line.settles == was.settles)
+        and line.first == was.first
+        and every version in was.corrections { line.corrections.has(version) }
     }
   }
 

@@ -48,6 +48,14 @@ test "a line can't be given to a second order, moved or removed" {
   expect not is_allowed(state => state.lines.remove(("mtn", "T1")))
 }
 
+test "a line can't be rewritten" {
+  expect not is_allowed(state => {
+    var line = state.line(("mtn", "T1"))
+    line.first.entry.status = :failed
+    state.save_line("mtn", "T1", line)
+  })
+}
+
 test "an order can't be removed, or made to buy something else" {
   expect not is_allowed(state => state.orders.remove("b"))
   expect not is_allowed(state => {
