@@ -9,9 +9,26 @@ import server/listener
 import server/saved_state
 import server/saved_state_disk
 import ./callers { Callers }
-import ./state { database }
+import ./connectors
+import ./orders { Order }
+import ./state { database, State }
 import ./talk
 import ./timers
+
+// Each of these has one way in, so no other command or timer can do it.
+claim never uses Order.start_job except [connectors.take_job]
+claim never uses Order.record_answer except [connectors.answer]
+claim never uses Order.resolve except [talk.serve_staff]
+claim never uses State.declare_carrier except [talk.serve_staff]
+claim never uses State.save_line except [talk.serve_staff]
+claim never uses State.add_order except [talk.serve_shop]
+claim never uses Order.acknowledge except [talk.serve_shop]
+
+// Nor can a command be reached without the check of its caller's role.
+claim never uses connectors.take_job except [talk.respond]
+claim never uses connectors.answer except [talk.respond]
+claim never uses talk.serve_staff except [talk.respond]
+claim never uses talk.serve_shop except [talk.respond]
 
 data Options is cli.Cli {
   listen: net.Address,  // where clients connect

@@ -68,3 +68,37 @@ test "a shutdown doesn't wait for an idle client" {
     expect checkpoint().at - since.at < 1000
   })
 }
+
+test "every command is forbidden to the other two roles" {
+  commands: List<(Text, List<Text>)> = [
+    ("shop", ["ORDER a mtn 254700000001 5", "STATUS a", "OUTCOMES", "OUTCOMES 0", "ACK a 1"]),
+    ("mtn/a", ["TAKE", "TAKE 0", "ANSWER a.1 1 failed"]),
+    (
+      "ann",
+      [
+        "CARRIER mtn",
+        "CASES",
+        "CASES a",
+        "SHOW a",
+        "SHOW a 1",
+        "RESOLVE a 1 failed why",
+        "STRAYS",
+        "STRAYS mtn T1",
+        "LINE mtn T1",
+        "ASSIGN mtn T1 a.1",
+        "DISMISS mtn T1 why",
+        "STATEMENT mtn 2027-03-01 0",
+      ],
+    ),
+  ]
+
+  with_server(() => {
+    for (owner, requests) in commands {
+      for request in requests {
+        for (name, _) in commands {
+          expect (request, send(name, request) == "ERR forbidden") == (request, name != owner)
+        }
+      }
+    }
+  })
+}

@@ -90,6 +90,18 @@ fn take_line(
       or state.orders.row(named.order)?.stage is some(:conflict(_))
   }
 
+  // One that has no reference is never what allows a retry.
+  claim if succeeds
+      and is_new
+      and version.entry.reference is none
+      and state.lines.row((carrier, id))?.settles is some(reference) {
+    version.entry.status is :credited
+      or state.orders.row(reference.order)?.stage is some(:conflict(_))
+      or ((old state).orders.row(reference.order) is some(was)
+        and was.attempts.get(reference.attempt - 1) is some(attempt)
+        and terms.has_proof_of_failure(attempt))
+  }
+
   if state.lines.get((carrier, id)) is some(line) {
     if line.versions().any(earlier => earlier.entry == version.entry) { return :repeated }
     correct_line(edit state, carrier, id, line, version, actor)

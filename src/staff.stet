@@ -35,6 +35,11 @@ fn summary(state: State, id: OrderId, order: Order) -> Text {
 // A ruling says how many events it's based on, so that it can't overrule evidence that came while
 // the person was deciding.
 pub fn resolve(edit state: State, ruling: Ruling, actor: Actor) -> Text {
+  claim if succeeds {
+    state.orders.row(ruling.id)?.outcome == ruling.outcome
+      and (old state).history.count_in(:under(ruling.id)) == ruling.events_seen
+  }
+
   Ruling { id, events_seen, outcome, note } = ruling
   var order = state.order(id)
   if events_seen != state.event_count(id) { fail Rejection.stale }

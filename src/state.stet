@@ -27,6 +27,14 @@ pub data OrderIndexes {
 
 pub OrderIndexes is store.Indexes<OrderId, Order> {
   fn add_keys(edit self, id: OrderId, order: Order) {
+    // An order in conflict is a case, and is neither queued nor owed to the shop.
+    claim if order.stage is :conflict(_) | :unresolved(_) | :overdue(_) { @cases.has(id) }
+    claim if order.stage is not :settled(_) { identical(@undelivered, old @undelivered) }
+    claim if terms.is_closed(order) { identical(@queue, old @queue) }
+    claim if order.stage is :settled(since) and order.acknowledged < order.revision {
+      @undelivered.has(since)
+    }
+
     if order.queued_since() is some(since) { @queue.add((order.purchase.carrier, since)) }
     @wakes.add(order.wakes_at())
     if order.undelivered_since() is some(since) { @undelivered.add(since) }
@@ -53,6 +61,8 @@ pub data LineIndexes {
 
 pub LineIndexes is store.Indexes<LineKey, Line> {
   fn add_keys(edit self, key: LineKey, line: Line) {
+    claim if line.problem is not none { @strays.has(key) }
+
     if line.problem is none { return }
     @strays.add(key)
     @strays_by_purchase.add((key.0, line.first.entry.phone, line.first.entry.amount))
@@ -185,6 +195,7 @@ pub spec fn State.adds_only_disputes(self, earlier: State, carrier: CarrierName)
           and was.purchase.carrier == carrier
           and order.purchase == was.purchase
           and order.attempts == was.attempts
+          and order.outcome == was.outcome
           and order.stage is :conflict(_))
     }
 }

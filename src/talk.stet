@@ -69,6 +69,11 @@ pub fn send_goodbye(socket: net.Conn, reason: listener.EndReason) {
 
 // This is the one place that decides who may do what.
 fn respond(edit connection: listener.Connection, caller: Caller, line: [u8]) -> Text {
+  claim before serve_shop(_, _, _) { caller.role is :shop }
+  claim before serve_staff(_, _, _) { caller.role is :staff }
+  claim before connectors.take_job(_, carrier, _) { caller.role == :connector(carrier) }
+  claim before connectors.answer(_, carrier, _, _) { caller.role == :connector(carrier) }
+
   match (caller.role, protocol.parse(line)) {
     (:shop, :shop(request)) => serve_shop(edit connection, caller, request)
     (:connector(carrier), :connector(request)) =>
@@ -99,6 +104,9 @@ fn serve_connector(
   carrier: CarrierName,
   request: ConnectorRequest,
 ) -> Text {
+  // These two are proved to keep to their own carrier.
+  claim never uses State.save_order except [connectors.take_job, connectors.answer]
+
   match request {
     :take_job(wait) => {
       _ = database.state().carrier(carrier)
