@@ -13,7 +13,8 @@ fn is_allowed(make_edit: fn(edit State) fails Rejection) -> Bool {
   var before = State {}
   before.declare_carrier("mtn", Carrier {})
   for id in ["a", "b"] {
-    var order = Order(purchase, actor.now)
+    before.add_order(id, purchase, actor)
+    var order = before.order(id)
     _ = order.start_job(Carrier {}, actor.now)
     before.save_order(id, order, actor, "sent")
   }
@@ -59,7 +60,9 @@ test "a line can't be rewritten" {
 test "an order can't be removed, or made to buy something else" {
   expect not is_allowed(state => state.orders.remove("b"))
   expect not is_allowed(state => {
-    state.save_order("b", Order(Purchase { ..purchase, amount: 5 }, actor.now), actor, none)
+    var order = Order(Purchase { ..purchase, amount: 5 }, actor.now)
+    _ = order.start_job(Carrier {}, actor.now)
+    state.orders.put("b", order)
   })
 }
 
