@@ -47,7 +47,7 @@ pub fn review_upload(edit state: State, purchase: Purchase, added: [Entry], acto
 }
 
 // If the strays don't add up, this disputes the orders that they contradict. The `concerned` orders
-// have new evidence, so they're disputed even if a person has ruled on an earlier dispute.
+// have new evidence, so they're disputed even if they have been before.
 fn review(edit state: State, purchase: Purchase, concerned: [OrderId], actor: Actor) {
   claim is_review(old state, state, purchase.carrier)
 
@@ -57,9 +57,7 @@ fn review(edit state: State, purchase: Purchase, concerned: [OrderId], actor: Ac
   for (id, stray) in objections(state, purchase, strays, concerned) {
     order = state.known_order(id)
     if order.purchase != purchase { panic("twins are found by their purchase") }
-    if not order.is_disputed or (is_concerned.has(id) and order.stage is not :conflict(_)) {
-      dispute(edit state, id, stray, actor)
-    }
+    if not order.is_disputed or is_concerned.has(id) { dispute(edit state, id, stray, actor) }
   }
 }
 

@@ -203,3 +203,13 @@ test "an order that was listed before it was placed isn't sent" {
     expect [next_job(), next_job()] == ["topup c.1 1", "none"]
   })
 }
+
+test "a ruling is stale if another stray has contradicted the order meanwhile" {
+  with_doubtful_orders(["a", "b"], () => {
+    answer("b.1 1 failed")
+    _ = upload(two_credits())
+    expect send("ann", "CASES a") == "OK 1\nb mtn 254700000001 500 conflict - 5"
+    _ = upload([line("T3", "-")])
+    expect send("ann", "RESOLVE b 5 failed by phone") == "ERR stale"
+  })
+}
