@@ -1,5 +1,5 @@
 // Runs the built server on real sockets: 20 clients at once, a kill while orders are out, and the
-// largest statement that's allowed.
+// largest statement that's allowed, both when it matches and when it's all strays.
 import exec
 import io
 import net
@@ -65,6 +65,20 @@ fn upload_statement(edit staff: listener.Connection) {
   check(ask(edit staff, "CASES"), "OK 0")
 }
 
+// The first half of the lines are all for one phone. The rest contradict fifty orders, with few
+// enough lines for each that they're added up.
+fn upload_strays(edit staff: listener.Connection) {
+  now = Clock.now()
+  var request = "STATEMENT mtn {time.date(now)} {order_count}"
+  for line in 0..order_count {
+    order = if line < order_count / 2 { 50 } else { line % 50 }
+    request.add("\nS{line} {now} - {phone_of(order)} 500 failed")
+  }
+
+  check(ask(edit staff, request), "OK matched=0 repeated=0 stray={order_count}")
+  check(ask(edit staff, "CASES"), "OK 51")
+}
+
 fn collect_outcomes(edit shop: listener.Connection) {
   var ids = Set<Text>()
   while ask(edit shop, "OUTCOMES").trim_prefix("OK ").to_int() is some(count) and count > 0 {
@@ -111,5 +125,6 @@ fn main() {
   sign_in(port, "mtn/a", connector => check(ask(edit connector, "TAKE 2"), "OK none"))
   sign_in(port, "ann", upload_statement)
   sign_in(port, "shop", collect_outcomes)
+  sign_in(port, "ann", upload_strays)
   if exec.stop(second_run, :term, 10s) is not :exited(0) { panic("the server didn't stop cleanly") }
 }
