@@ -7,6 +7,7 @@
 - **May staff send a doubtful order again?** We say no. They can only rule that it was credited or that it failed, and the shop can then place a new order.
 - **Is a line with no reference enough to settle an order?** We say that it can show a credit, if just one attempt fits it, but can't prove a failure unless a person assigns it.
 - **Should a stray whose reference names none of our orders hold up one with its phone and amount?** We say no, since the carrier says that it's for something else. If carriers garble references, such an order could be retried on a false `failed` before staff assign the line.
+- **Should a credit with no reference stop the retry of every order that it may be for?** We say only if the strays don't add up (below). If another attempt may have made that credit, even a doubtful one, the reported failure is believed.
 - **Should an order that no connector takes ever expire?** The spec has no expiry or cancellation, so it waits.
 
 ## Rules that must always hold

@@ -85,24 +85,49 @@ A doubtful attempt gets up to three inquiries, then three reversals, and then tw
 | `ASSIGN carrier line reference` | Matches a stray with an attempt, and gives the order's status |
 | `DISMISS carrier line note` | Takes a stray off the list |
 
-A statement has a line for each transaction, which says how it ended: `line time reference phone amount credited|failed|reversed`. `line` is the carrier's id for the transaction, and `reference` is `-` if the carrier doesn't give it. Send a statement of over 10,000 lines in parts. A line that can't be matched for certain is a *stray*, and src/statements.stet explains each problem. **Staff have two lists to watch, `CASES` and `STRAYS`.**
+A statement has a line for each transaction, which says how it ended: `line time reference phone amount credited|failed|reversed`. `line` is the carrier's id for the transaction, and `reference` is `-` if the carrier doesn't give it. Send a statement of over 10,000 lines in parts. A line that can't be matched for certain is a *stray*, and src/statements.stet explains each problem. A stray with no reference that contradicts an order puts it in conflict, unless another attempt explains it. **Staff have two lists to watch, `CASES` and `STRAYS`.**
 
 ## What's proved
-These are about the evidence that an order has recorded, and the carrier's declaration that it's given. They can't show that carriers and connectors tell the truth.
-- An order gets a new reference only with proof that each earlier one failed or was reversed. A reference is only sent again if the carrier's guarantee, both as it was first and as it is now, lasts until the job's deadline.
-- A carrier is only asked for an inquiry or a reversal if it takes those.
-- When an order's evidence comes into conflict, with itself or with the outcome, the order is put in conflict. Only a ruling takes it out, and it never gets another job.
-- Without a ruling, an order gets at most one outcome. `failed` needs proof that every attempt failed. `credited` needs a credit that no reversal of ours could still undo, and proof that every other attempt failed.
+The proofs are about what the server has recorded, so they can't show that carriers and connectors tell the truth. They take the store's word for its tables, its indexes and its saving of a whole change.
 
-These hold for every change to the stored data, and are checked on each one too:
-- No statement line is matched with two orders, and a line that's been matched is never moved.
-- An order's carrier, phone and amount never change, no order or line is removed, and history is only added to.
+**Sending,** whichever command or timer saves the order:
+- An order gets a new reference only with proof that each earlier one failed or was reversed. A reference is only sent again if the carrier's guarantee, both as it was first and as it's stored now, lasts until the job's deadline.
+- A carrier is only asked for an inquiry or a reversal if its stored declaration has those.
+- An order that's settled or in conflict never gets another job.
+- Only `TAKE` starts a job. Its reply has a job just when one was saved, with the saved kind, reference, number, phone, amount and deadline.
+
+**An order's own evidence,** which is its answers, the lines matched with it, and its disputes:
+- An answer that suits one of its carrier's jobs is accepted and saved. So is an uploaded line, if its statement is accepted. A new line becomes a stray, or the evidence of an attempt with its carrier, phone and amount.
+- A new line that names one of its carrier's orders becomes that attempt's evidence, or puts the order in conflict. Matching one with no reference is never what allows a retry, unless staff assign it.
+- When the evidence comes into conflict, with itself or with the outcome, the order is put in conflict.
+- Until it's ruled on, an order is in conflict just if its evidence is. Otherwise it's `credited` just if it has a credit that no reversal of ours could still undo, and proof that every other attempt failed. With proof that every attempt failed, it's `failed` if the last was declined or was its third, and otherwise waits for a retry.
+- An accepted ruling sets the outcome, and was made with the order's current number of events.
+
+**Lists.** An order that's in conflict, unresolved or overdue is put in the index that `CASES` reads. Only a settled one is put in that of `OUTCOMES`, where it stays until it's acknowledged or comes into conflict. A stray is put in that of `STRAYS`.
+
+**Roles,** given who has signed in and what the request was parsed as. Only the shop places orders and acknowledges outcomes. Only staff rule, declare carriers and change statement lines. A connector's `TAKE` and `ANSWER` change only its own carrier's orders, and `ANSWER` rejects another carrier's order as it does one that doesn't exist.
+
+**Every change to the stored data.** These are checked on each one too:
+- No statement line is matched with two orders. A line that's been matched is never moved, and no line or version of one is rewritten or removed.
+- No order is removed, and none loses an attempt, job, answer, line, dispute, ruling or acknowledgment, so a fresh or older copy can't undo those. Its carrier, phone and amount never change.
+- Only a ruling ends a conflict or changes an outcome.
+- History is only added to.
+
+## What's checked at run time
+- When strays with no reference are found to add up (NOTES.md), the pairing is checked on every call: each has an attempt of its own, which suits its time, has no line and agrees with it. The check is proved, and the search for a pairing isn't.
+- An order that an index gives to `TAKE` or to a review of strays is checked to be for the right carrier. The proof about connectors relies on that.
 
 ## What's only tested
-The rest is only tested. That includes sign-in and roles, that the commands record what they're told and report what's recorded, which attempt a line is matched with and which lines dispute an order, that cases and strays are listed, the order and timing of jobs, the delivery of outcomes, and that what's confirmed survives a crash or a power loss. src/world.tests plays the commands against a model carrier, through connectors that lose and delay things, and checks that no phone is credited twice. test/load.stet takes 10,000 orders through a kill and one statement.
+- **That a stray holds up the orders that it contradicts.** The exception is a new line that names an existing order, as above. Otherwise, finding the strays and the orders and disputing those is only tested, and so is that strays which add up hold up nothing. The proofs take over once the dispute is recorded.
+- Which attempt a line with no reference is matched with, and which answers suit which job.
+- Sign-in, parsing, the sending of replies, and the reading and wording of the lists.
+- The order and timing of jobs, and that what's confirmed survives a crash or a power loss.
+
+src/arrivals.tests tries every sequence of up to four `credited` or `failed` answers and statement lines, for one order and for twins, until its first conflict. That has to come just when they can't all be true. src/world.tests plays the commands against a model carrier, through connectors that lose and delay things, with lines that have no reference, rulings, assignments and changing declarations. It checks that no phone is credited twice if the carrier is honest, and that conflicts wait for a person if it isn't. test/load.stet takes 10,000 orders through a kill and two statements.
 
 ## How it's built
 - **attempts.stet** says what evidence shows, and **orders.stet** what happens to an order. **terms.stet** defines the words in their claims.
 - **shop.stet**, **connectors.stet**, **staff.stet**, **matching.stet** and **strays.stet** carry out the commands, and **timers.stet** ends jobs and pauses.
-- **state.stet** has the stored tables and their rules.
+- **disputes.stet** puts an order in conflict when a stray casts doubt on it, and **tally.stet** says whether strays add up.
+- **state.stet** has the stored tables and their rules, with **progress.stet**.
 - **talk.stet** handles a connection, with **protocol.stet** and **callers.stet**.

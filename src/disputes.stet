@@ -1,4 +1,5 @@
-// Puts an order in conflict when a stray casts doubt on it.
+// Puts an order in conflict when a stray casts doubt on it. Orders with the same carrier, phone and
+// amount are called twins, and a stray with no reference may be for any of them.
 import ./attempts { LineStatus }
 import ./names { CarrierName, OrderId }
 import ./orders { Order, Purchase }
