@@ -137,6 +137,24 @@ test "a guarantee has to hold both when the order is first sent and when it's se
   })
 }
 
+test "a guarantee that has lapsed for an attempt isn't brought back by a new declaration" {
+  (meanwhile, job) = each(("", "none"), ("dedup=1", "none"), ("dedup=60", "resend a.1 2"))
+  with_doubtful_order("dedup=3600", () => {
+    expect send("ann", "CARRIER mtn {meanwhile}").starts_with("OK")
+    wait(2s)
+    expect send("ann", "CARRIER mtn dedup=3600 timeout=5 pause=1").starts_with("OK")
+    expect later_job() == job
+  })
+}
+
+test "a new guarantee covers what's sent after it's declared" {
+  with_carrier("", () => {
+    expect send("ann", "CARRIER mtn dedup=3600 timeout=5 pause=1").starts_with("OK")
+    place("a")
+    expect [next_job(), later_job()] == ["topup a.1 1", "resend a.1 2"]
+  })
+}
+
 test "nothing is sent again once the clock has gone back past the first send" {
   with_doubtful_order("dedup=3600", () => {
     wait(7s)
