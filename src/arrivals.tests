@@ -81,7 +81,7 @@ test "in whatever order evidence comes, there's a conflict just if it can't all 
   set_time_limit(120s)
   ids = each<List<OrderId>>(["a"], ["a", "b"])
   var state = State.new()
-  state.declare_carrier("mtn", Carrier {})
+  state.declare_carrier("mtn", Carrier {}, actor.now)
   for id in ids {
     _ = shop.place_order(edit state, id, purchase, actor)
     _ = connectors.take_job(edit state, "mtn", actor)

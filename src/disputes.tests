@@ -175,7 +175,7 @@ test "a retry is stopped by a stray that no review has seen yet" {
   }
 
   var state = State.new(), tx = saved_state.fake_tx("", actor.now)
-  state.declare_carrier("mtn", Carrier {})
+  state.declare_carrier("mtn", Carrier {}, actor.now)
   state.add_order("a", entry.purchase("mtn"), actor)
   _ = connectors.take_job(edit state, "mtn", actor)
   reference = Reference { order: "a", attempt: 1 }

@@ -142,9 +142,7 @@ pub fn Order.start_job(edit self, carrier: Carrier, now: Moment) -> Assignment? 
   }
 
   claim if result is some(job) and job.kind is :resend {
-    (old @attempts).last() is some(latest)
-      and terms.is_covered(latest, latest.dedup_seconds, job.deadline)
-      and terms.is_covered(latest, carrier.dedup_seconds, job.deadline)
+    (old @attempts).last() is some(latest) and terms.is_guaranteed(latest, carrier, job.deadline)
   }
 
   claim if result is some(job) {

@@ -1,7 +1,7 @@
 // The stored data, and the rules that every change to it has to follow.
 import server/saved_state
 import server/store
-import ./attempts { LineStatus }
+import ./attempts { Attempt, LineStatus }
 import ./carriers { Carrier }
 import ./names { Amount, CarrierName, LineId, OrderId, Phone, Reference }
 import ./orders { Order, Purchase }
@@ -212,7 +212,16 @@ fn State.owns_its_lines(self, id: OrderId, order: Order) -> Bool {
 
 // ## Carriers
 
-pub fn State.declare_carrier(edit self, name: CarrierName, carrier: Carrier) {
+pub fn State.declare_carrier(edit self, name: CarrierName, carrier: Carrier, now: Moment) {
+  // A carrier may forget an attempt as soon as it isn't covered, so nothing covers it again.
+  claim every attempt: Attempt, until: Moment {
+    if (old @carriers).row(name) is some(was)
+        and attempt.sent_at < now <= until
+        and not terms.is_guaranteed(attempt, was, now) {
+      @carriers.row(name) is some(stored) and not terms.is_guaranteed(attempt, stored, until)
+    }
+  }
+
   @carriers.put(name, carrier)
 }
 

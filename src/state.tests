@@ -11,7 +11,7 @@ const purchase = Purchase { carrier: "mtn", phone: "254700000001", amount: 500 }
 // have been sent, and the line T1 has settled "a".
 fn is_allowed(make_edit: fn(edit State) fails Rejection) -> Bool {
   var before = State {}
-  before.declare_carrier("mtn", Carrier {})
+  before.declare_carrier("mtn", Carrier {}, actor.now)
   for id in ["a", "b"] {
     before.add_order(id, purchase, actor)
     var order = before.order(id)

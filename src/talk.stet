@@ -136,7 +136,7 @@ fn serve_staff(
 ) -> Text {
   match request {
     :declare_carrier(name, carrier) => {
-      change(caller, (state, _) => state.declare_carrier(name, carrier))
+      change(caller, (state, actor) => state.declare_carrier(name, carrier, actor.now))
       "OK {carrier.describe()}"
     }
     :show(id, after) => store.read_state(database.state(), state => staff.show(state, id, after))

@@ -61,8 +61,13 @@ pub spec fn clashes_with(attempt: Attempt, listing: Listing) -> Bool {
     or (attempt.listing is some(other) and other.status != listing.status)
 }
 
-// Whether a guarantee against duplicates covers the attempt until this time.
-pub spec fn is_covered(attempt: Attempt, guarantee: Seconds?, until: Moment) -> Bool {
+// Whether the carrier's guarantee against duplicates covers the attempt until this time.
+pub spec fn is_guaranteed(attempt: Attempt, carrier: Carrier, until: Moment) -> Bool {
+  is_covered(attempt, attempt.dedup_seconds, until)
+    and is_covered(attempt, carrier.dedup_seconds, until)
+}
+
+spec fn is_covered(attempt: Attempt, guarantee: Seconds?, until: Moment) -> Bool {
   guarantee is some(seconds) and until <= attempt.sent_at + Duration.from_seconds(seconds)
 }
 
@@ -138,8 +143,7 @@ pub spec fn adds_safe_job(before: Order, after: Order, carrier: Carrier, now: Mo
       :topup => latest.sent_at == now
         and latest.dedup_seconds == carrier.dedup_seconds
         and every it in before.attempts { has_proof_of_failure(it) and not is_contradictory(it) }
-      :resend => is_covered(latest, latest.dedup_seconds, deadline)
-        and is_covered(latest, carrier.dedup_seconds, deadline)
+      :resend => is_guaranteed(latest, carrier, deadline)
       :inquiry => carrier.takes_inquiries
       :reversal => carrier.takes_reversals
     }

@@ -200,7 +200,7 @@ fn draw_carrier() -> Carrier {
 
 fn World.change_declaration(edit self) {
   @carrier = draw_carrier()
-  @state.declare_carrier("mtn", @carrier)
+  @state.declare_carrier("mtn", @carrier, @now)
 }
 
 fn World.pass_time(edit self) {
@@ -266,7 +266,7 @@ fn World.check(edit self) {
 
 fn play_one_world(is_honest: Bool) {
   var world = World { carrier: draw_carrier(), percent_named: one_of([0, 50, 100, 100]), is_honest }
-  world.state.declare_carrier("mtn", world.carrier)
+  world.state.declare_carrier("mtn", world.carrier, world.now)
   for id in order_ids {
     purchase = Purchase { carrier: "mtn", phone, amount: 5 }
     _ = shop.place_order(edit world.state, id, purchase, world.actor())
