@@ -24,7 +24,7 @@
 - A job lasts until it's answered or its deadline passes, even if its connector hangs up. Any of the carrier's connectors may answer it, and may add a different answer later. A repeated answer is ignored, along with its note.
 - Notes are only for staff to read, and count for nothing as evidence. They can't have control characters.
 - Once a reversal has been handed out, a credit isn't final until the carrier has refused that reversal. After a refusal, no more reversals are asked for.
-- A guarantee against duplicates doesn't cover an attempt that was sent before it was declared, and ends when it's withdrawn.
+- A guarantee against duplicates doesn't cover an attempt that was sent before it was declared, and ends when it's withdrawn. Once it has been withdrawn or has run out for an attempt, no later declaration covers that attempt.
 - A doubtful order that has been in the queue for an hour is an `overdue` case, until a connector takes it.
 - An `unresolved` order still moves on by itself if a late answer or a statement line clears up the doubt. That may be a retry, however much later it comes.
 - These conflict: a credit and a failure; a credit in a statement and a reversal; a reversal that none of our requests explains, with a credit or a refusal; and one reversal that's both refused and confirmed.

@@ -91,7 +91,7 @@ A statement has a line for each transaction, which says how it ended: `line time
 The proofs are about what the server has recorded, so they can't show that carriers and connectors tell the truth. They take the store's word for its tables, its indexes and its saving of a whole change.
 
 **Sending,** whichever command or timer saves the order:
-- An order gets a new reference only with proof that each earlier one failed or was reversed. A reference is only sent again if the carrier's guarantee, both as it was first and as it's stored now, lasts until the job's deadline.
+- An order gets a new reference only with proof that each earlier one failed or was reversed. A reference is only sent again if the carrier's guarantee, both as it was first and as it's stored now, lasts until the job's deadline. Once a guarantee has stopped covering an attempt, a new declaration doesn't cover it again.
 - A carrier is only asked for an inquiry or a reversal if its stored declaration has those.
 - An order that's settled or in conflict never gets another job.
 - Only `TAKE` starts a job. Its reply has a job just when one was saved, with the saved kind, reference, number, phone, amount and deadline.

@@ -128,6 +128,7 @@ pub fn Attempt.follow_up(self, carrier: Carrier, now: Moment) -> JobKind? {
 // it. A guarantee doesn't cover what was sent before it was declared, or outlast its withdrawal.
 fn Attempt.is_guaranteed(self, carrier: Carrier, now: Moment) -> Bool {
   seconds = min(@dedup_seconds else return false, carrier.dedup_seconds else return false)
+  if carrier.forgotten_before is some(limit) and @sent_at < limit { return false }
 
   // If the clock has been set back to before the attempt, its age is unknown.
   @sent_at <= now and now - @sent_at + carrier.timeout() <= Duration.from_seconds(seconds)

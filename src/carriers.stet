@@ -11,6 +11,16 @@ pub data Carrier {
 
   timeout_seconds: Seconds = 60,  // How long a connector has to answer a job.
   pause_seconds: Seconds = 30,    // The time between two jobs for one order.
+
+  // Its earlier declarations have let it forget any reference that was sent before this time.
+  forgotten_before: Moment? = none,
+}
+
+// This declaration, as it stands when it takes the place of an earlier one.
+pub fn Carrier.replacing(self, earlier: Carrier, now: Moment) -> Carrier {
+  oldest_covered = now - Duration.from_seconds(earlier.dedup_seconds else 0)
+  forgotten_before = max(oldest_covered, earlier.forgotten_before else oldest_covered)
+  Carrier { ..self, forgotten_before }
 }
 
 pub fn Carrier.timeout(self) -> Duration { Duration.from_seconds(@timeout_seconds) }

@@ -213,6 +213,9 @@ fn State.owns_its_lines(self, id: OrderId, order: Order) -> Bool {
 // ## Carriers
 
 pub fn State.declare_carrier(edit self, name: CarrierName, carrier: Carrier, now: Moment) {
+  claim @carriers.row(name) is some(stored)
+    and stored == (Carrier { ..carrier, forgotten_before: stored.forgotten_before })
+
   // A carrier may forget an attempt as soon as it isn't covered, so nothing covers it again.
   claim every attempt: Attempt, until: Moment {
     if (old @carriers).row(name) is some(was)
@@ -222,7 +225,8 @@ pub fn State.declare_carrier(edit self, name: CarrierName, carrier: Carrier, now
     }
   }
 
-  @carriers.put(name, carrier)
+  earlier = @carriers.get(name) else return @carriers.put(name, carrier)
+  @carriers.put(name, carrier.replacing(earlier, now))
 }
 
 pub fn State.carrier(self, name: CarrierName) -> Carrier {

@@ -65,6 +65,7 @@ pub spec fn clashes_with(attempt: Attempt, listing: Listing) -> Bool {
 pub spec fn is_guaranteed(attempt: Attempt, carrier: Carrier, until: Moment) -> Bool {
   is_covered(attempt, attempt.dedup_seconds, until)
     and is_covered(attempt, carrier.dedup_seconds, until)
+    and not (carrier.forgotten_before is some(limit) and attempt.sent_at < limit)
 }
 
 spec fn is_covered(attempt: Attempt, guarantee: Seconds?, until: Moment) -> Bool {
