@@ -1,6 +1,9 @@
 import tasks
 import server/scenarios { wait, write_bytes }
-import ./scenes { answer, line, next_job, place, send, status, upload, with_doubtful_orders }
+import ./scenes {
+  answer, line, next_job, place, reconnect_all, send, status, upload, with_carrier,
+  with_doubtful_orders,
+}
 
 with scenarios
 
@@ -173,5 +176,49 @@ test "a line with no reference has to be from the day after the order was sent" 
   )
   with_doubtful_orders(["a"], () => {
     expect upload(["T1 {at} - 254700000001 500 credited"]) == reply
+  })
+}
+
+// Runs a scene in which the order "a" has just been resent, two days after it was first sent.
+fn with_late_resend(scene: fn()) {
+  with_carrier("dedup=604800", () => {
+    place("a")
+    expect next_job() == "topup a.1 1"
+    wait(48h)
+    reconnect_all()
+    expect next_job() == "resend a.1 2"
+    scene()
+  })
+}
+
+test "a line with no reference that may be for a late resend doesn't settle a twin" {
+  with_late_resend(() => {
+    place("b")
+    expect next_job() == "topup b.1 1"
+    _ = upload([line("T1", "-").replace("03-01", "03-03")])
+    expect (status("a"), status("b")) == ("doubtful", "sent")
+  })
+}
+
+test "a line with no reference contradicts the answer to a late resend" {
+  with_late_resend(() => {
+    answer("a.1 2 failed")
+    _ = upload([line("T1", "-").replace("03-01", "03-03")])
+    expect status("a") == "conflict"
+  })
+}
+
+test "an attempt that has been sent three times is one candidate, and doesn't hide its twin" {
+  has_twin = each(true, false)
+  with_carrier("dedup=3600 timeout=1 pause=1", () => {
+    place("a")
+    for job in 1..=3 {
+      expect next_job().ends_with("a.1 {job}")
+      wait(3s)
+    }
+
+    place("b")
+    if has_twin { expect next_job() == "topup b.1 1" }
+    expect upload([line("T1", "-")]) == if has_twin { one_stray } else { one_matched }
   })
 }
