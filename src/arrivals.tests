@@ -1,6 +1,7 @@
 // Tries every short sequence of answers and statement lines, against a model of conflict that takes
 // no notice of their order.
 import time
+import server/saved_state
 import ./attempts { Answer, LineStatus }
 import ./carriers { Carrier }
 import ./connectors
@@ -11,6 +12,7 @@ import ./protocol { Report }
 import ./shop
 import ./state { Actor, State }
 import ./statements { Entry, Statement }
+import ./timers
 
 const max_pieces = 4
 const actor = Actor { name: "test", now: Moment.epoch() }
@@ -77,15 +79,33 @@ fn explore(state: State, ids: [OrderId], delivered: [Piece]) {
   }
 }
 
+// A State in which each order has been sent at each of these times, under one reference.
+fn sent_at(ids: [OrderId], times: [Moment]) -> State {
+  var state = State.new()
+  state.declare_carrier("mtn", Carrier { dedup_seconds: 7 * 86_400 }, times[0])
+  for id in ids {
+    _ = shop.place_order(edit state, id, purchase, Actor { ..actor, now: times[0] })
+  }
+
+  for now in times {
+    var tx = saved_state.fake_tx("", now)
+    for id in ids {
+      while state.order(id).queued_since() is none { timers.wake(edit state, edit tx, id) }
+    }
+
+    for _ in ids {
+      expect connectors.take_job(edit state, "mtn", Actor { ..actor, now }) is not none
+    }
+  }
+
+  state
+}
+
 test "in whatever order evidence comes, there's a conflict just if it can't all be true" {
   set_time_limit(120s)
   ids = each<List<OrderId>>(["a"], ["a", "b"])
-  var state = State.new()
-  state.declare_carrier("mtn", Carrier {}, actor.now)
-  for id in ids {
-    _ = shop.place_order(edit state, id, purchase, actor)
-    _ = connectors.take_job(edit state, "mtn", actor)
-  }
 
-  explore(state, ids, [])
+  // The lines are dated on day 0, which may be that of the first send or of either resend.
+  days = each<List<Int>>([0], [0, 2], [-2, 0, 2], [-4, -2, 0])
+  explore(sent_at(ids, days.map(day => actor.now + 24h * day)), ids, [])
 }
