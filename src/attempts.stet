@@ -8,6 +8,7 @@ import ./terms
 const max_inquiries = 3
 const max_reversals = 3
 const max_resends = 2
+pub const max_sendings = 1 + max_resends
 
 // A topup begins an attempt, and a resend repeats it under the same reference.
 pub type JobKind = topup | inquiry | reversal | resend
@@ -46,7 +47,11 @@ pub data Attempt {
   dedup_seconds: Seconds?,  // The carrier's guarantee against duplicates at that time.
   jobs: List<Job> = [],
   listing: Listing? = none,
+  resent_at: List<Moment> = [],
 }
+
+// The carrier may have acted on any one of these.
+pub fn Attempt.sendings(self) -> List<Moment> { [@sent_at] + @resent_at }
 
 // ## What the evidence shows
 

@@ -8,7 +8,7 @@ import ./statements { Entry, Stray }
 import ./tally
 
 // Each answer may have its order's strays added up, and other writers wait for that. So it isn't
-// tried for more than this many strays, or attempts.
+// tried for more than this many strays, or sendings.
 const max_tally_size = 200
 
 spec fn is_review(before: State, after: State, carrier: CarrierName?) -> Bool {
@@ -99,7 +99,9 @@ fn stray_against(state: State, order: Order) -> Stray? {
   for index, attempt in order.attempts {
     for status in LineStatus.all {
       if not order.contradicts(index, status) { continue }
-      return state.unnamed_stray_for(order.purchase, status, attempt.sent_at) else continue
+      for sent_at in attempt.sendings() {
+        return state.unnamed_stray_for(order.purchase, status, sent_at) else continue
+      }
     }
   }
 

@@ -6,7 +6,7 @@ import ./names { CarrierName, LineId, OrderId, Reference }
 import ./orders { Purchase }
 import ./rejection { Rejection }
 import ./state { Actor, State }
-import ./statements { Entry, Line, match_window, Problem, Statement, Stray, Version }
+import ./statements { Entry, Line, match_window, Period, Problem, Statement, Stray, Version }
 import ./terms
 
 const max_corrections = 9
@@ -141,7 +141,7 @@ fn find_by_details(state: State, carrier: CarrierName, entry: Entry) -> Referenc
 
   order = state.orders.get(reference.order) else panic("a candidate exists")
   attempt = order.attempts[reference.attempt - 1]
-  if not entry.sending_period().has(attempt.sent_at) { fail Problem.unmatched }
+  if not entry.sending_period().has_sending_of(attempt) { fail Problem.unmatched }
 
   // This match is only an inference, so it mustn't be what lets an order be sent again.
   if entry.status is not :credited and attempt.verdict() is :doubtful { fail Problem.unproven }
@@ -156,8 +156,8 @@ pub fn candidates(
   entry: Entry,
   limit: Size,
 ) -> List<Reference> {
-  (first, last) = (entry.at - match_window, entry.at + match_window)
-  state.unlisted_attempts(entry.purchase(carrier), first, last, limit)
+  period = Period { first: entry.at - match_window, last: entry.at + match_window }
+  state.unlisted_attempts(entry.purchase(carrier), period, limit)
 }
 
 // The entry's reference, if that's for one of this carrier's orders.

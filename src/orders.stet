@@ -188,6 +188,7 @@ pub fn Order.start_job(edit self, carrier: Carrier, now: Moment) -> Assignment? 
 
   attempt = @attempts.size
   @attempts[attempt - 1].jobs.push(Job { kind })
+  if kind is :resend { @attempts[attempt - 1].resent_at.push(now) }
 
   deadline = now + carrier.timeout()
   @stage = :working(deadline)

@@ -28,6 +28,7 @@ fn keeps_record(before: Order, after: Order) -> Bool {
 
 fn keeps_attempt(before: Attempt, after: Attempt) -> Bool {
   (after.sent_at, after.dedup_seconds) == (before.sent_at, before.dedup_seconds)
+    and before.resent_at.all(moment => after.resent_at.has(moment))
     and (before.listing is none or after.listing == before.listing)
     and before.jobs.size <= after.jobs.size
     and every j, job in before.jobs {

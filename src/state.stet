@@ -7,7 +7,7 @@ import ./names { Amount, CarrierName, LineId, OrderId, Phone, Reference }
 import ./orders { Order, Purchase }
 import ./progress
 import ./rejection { Rejection }
-import ./statements { Entry, Line, Stray }
+import ./statements { Entry, Line, Period, Stray }
 import ./terms
 
 // Who is making a change, and when.
@@ -21,8 +21,8 @@ pub data OrderIndexes {
   wakes: store.Due,
   undelivered: store.Index<Moment>,
   cases: store.Index<OrderId>,
-  sent: store.Index<(CarrierName, Phone, Amount, Moment)>,      // Every attempt.
-  unlisted: store.Index<(CarrierName, Phone, Amount, Moment)>,  // Attempts with no statement line.
+  sent: store.Index<(CarrierName, Phone, Amount, Moment)>,      // Every topup and resend.
+  unlisted: store.Index<(CarrierName, Phone, Amount, Moment)>,  // Those with no statement line.
 }
 
 pub OrderIndexes is store.Indexes<OrderId, Order> {
@@ -42,8 +42,10 @@ pub OrderIndexes is store.Indexes<OrderId, Order> {
 
     Purchase { carrier, phone, amount } = order.purchase
     for attempt in order.attempts {
-      @sent.add((carrier, phone, amount, attempt.sent_at))
-      if attempt.listing is none { @unlisted.add((carrier, phone, amount, attempt.sent_at)) }
+      for sent_at in attempt.sendings() {
+        @sent.add((carrier, phone, amount, sent_at))
+        if attempt.listing is none { @unlisted.add((carrier, phone, amount, sent_at)) }
+      }
     }
   }
 }
@@ -279,22 +281,21 @@ pub fn State.cases(self, after: OrderId?, limit: Int) -> List<(OrderId, Order)> 
 pub fn State.unlisted_attempts(
   self,
   purchase: Purchase,
-  first: Moment,
-  last: Moment,
+  period: Period,
   limit: Size,
 ) -> List<Reference> {
   Purchase { carrier, phone, amount } = purchase
   rows = @orders
     .all_by(it => it.unlisted)
-    .from((carrier, phone, amount, first))
-    .through((carrier, phone, amount, last))
-    .limit(limit)
+    .from((carrier, phone, amount, period.first))
+    .through((carrier, phone, amount, period.last))
+    .limit(limit * attempts.max_sendings)
     .to_list()
 
   var found = List<Reference>()
   for (id, order) in rows {
     for index, attempt in order.attempts {
-      if attempt.listing is none and first <= attempt.sent_at <= last {
+      if attempt.listing is none and period.has_sending_of(attempt) {
         found.push_unique(Reference { order: id, attempt: index + 1 })
       }
     }
@@ -305,7 +306,7 @@ pub fn State.unlisted_attempts(
 }
 
 // The orders for such a purchase that were sent in the period that the entries span. There's an id
-// for each attempt.
+// for each sending.
 pub fn State.orders_sent_for(
   self,
   purchase: Purchase,

@@ -1,6 +1,6 @@
 // The lines of a carrier's daily statement.
 import time
-import ./attempts { LineStatus }
+import ./attempts { Attempt, LineStatus }
 import ./names { Amount, CarrierName, CarrierWord, LineId, Note, Phone, Reference }
 import ./orders { Order, Purchase }
 
@@ -11,6 +11,10 @@ const max_clock_error = 5m    // How far a carrier's clock may be behind ours.
 pub data Period { first: Moment, last: Moment }
 
 pub fn Period.has(self, moment: Moment) -> Bool { @first <= moment <= @last }
+
+pub fn Period.has_sending_of(self, attempt: Attempt) -> Bool {
+  @has(attempt.sent_at) or attempt.resent_at.any(moment => @has(moment))
+}
 
 // What a statement says about one transaction.
 pub data Entry {
@@ -40,7 +44,7 @@ pub fn listing_period(sent_at: Moment) -> Period {
 
 // Whether its time suits one of the order's attempts.
 pub fn Entry.fits(self, order: Order) -> Bool {
-  order.attempts.any(attempt => @sending_period().has(attempt.sent_at))
+  order.attempts.any(attempt => @sending_period().has_sending_of(attempt))
 }
 
 pub fn Entry.describe(self) -> Text {

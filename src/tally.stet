@@ -65,6 +65,6 @@ fn can_take(twins: [Order], slot: Slot, entry: Entry) -> Bool {
   order = twins.get(slot.order) else return false
   attempt = order.attempts.get(slot.attempt) else return false
   attempt.listing is none
-    and entry.sending_period().has(attempt.sent_at)
+    and entry.sending_period().has_sending_of(attempt)
     and not order.contradicts(slot.attempt, entry.status)
 }

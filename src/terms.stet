@@ -144,7 +144,7 @@ pub spec fn adds_safe_job(before: Order, after: Order, carrier: Carrier, now: Mo
       :topup => latest.sent_at == now
         and latest.dedup_seconds == carrier.dedup_seconds
         and every it in before.attempts { has_proof_of_failure(it) and not is_contradictory(it) }
-      :resend => is_guaranteed(latest, carrier, deadline)
+      :resend => is_guaranteed(latest, carrier, deadline) and latest.resent_at.has(now)
       :inquiry => carrier.takes_inquiries
       :reversal => carrier.takes_reversals
     }
@@ -161,6 +161,7 @@ pub spec fn keeps_record(before: Order, after: Order) -> Bool {
 pub spec fn keeps_attempt(before: Attempt, after: Attempt) -> Bool {
   after.sent_at == before.sent_at
     and after.dedup_seconds == before.dedup_seconds
+    and (every moment in before.resent_at { after.resent_at.has(moment) })
     and (before.listing is none or after.listing == before.listing)
     and before.jobs.size <= after.jobs.size
     and every j in 0..before.jobs.size {
@@ -206,6 +207,10 @@ pub spec fn listing_of(order: Order, attempt: Int) -> Listing? {
 
 // ## Strays
 
+spec fn is_in_time(entry: Entry, sent_at: Moment) -> Bool {
+  entry.at - 24h <= sent_at <= entry.at + 5m
+}
+
 // Whether the entry could be the line of this attempt, without a conflict.
 pub spec fn could_be_for(entry: Entry, twins: [Order], slot: Slot) -> Bool {
   order = twins.get(slot.order) else return false
@@ -215,7 +220,8 @@ pub spec fn could_be_for(entry: Entry, twins: [Order], slot: Slot) -> Bool {
     or (order.outcome == :credited) == (entry.status is :credited)
 
   attempt.listing is none
-    and entry.at - 24h <= attempt.sent_at <= entry.at + 5m
+    and (is_in_time(entry, attempt.sent_at)
+      or any moment in attempt.resent_at { is_in_time(entry, moment) })
     and suits_outcome
     and every line: LineId {
       not clashes_with(attempt, Listing { line, status: entry.status })
