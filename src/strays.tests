@@ -1,6 +1,8 @@
 import tasks
-import server/scenarios
-import ./scenes { line, send, status, upload, with_doubtful_orders, without_times }
+import server/scenarios { wait }
+import ./scenes {
+  answer, line, next_job, reconnect_all, send, status, upload, with_doubtful_orders, without_times,
+}
 
 with scenarios
 
@@ -68,5 +70,30 @@ test "when two people give one line to different orders at once, it settles only
     )
     expect [first, second].sorted() == ["ERR not_open", "OK credited"]
     expect [status("a"), status("b")].sorted() == ["credited", "unresolved"]
+  })
+}
+
+test "a failure from before an attempt was sent doesn't allow its retry" {
+  (reference, expected) = each(("-", "unresolved"), ("x", "unresolved"), ("a.2", "conflict"))
+  listed = each("failed", "reversed")
+  with_doubtful_orders(["a"], () => {
+    answer("a.1 1 failed")
+    wait(7m)
+    reconnect_all()
+    expect next_job() == "topup a.2 1"
+    answer("a.2 1 unknown")
+
+    _ = upload([line("T1", reference, listed)])
+    expect send("ann", "ASSIGN mtn T1 a.2") == "ERR mismatch"
+    expect send("ann", "ASSIGN mtn T1 a.1") == "OK {expected}"
+  })
+}
+
+test "a line with too early a time is still matched if it allows no retry" {
+  with_doubtful_orders(["a", "b", "c"], () => {
+    answer("b.1 1 declined")
+    lines = [line("T1", "a.1"), line("T2", "b.1", "failed"), line("T3", "-")]
+    expect upload(lines.map(it => it.replace("T12:", "T00:"))) == "OK matched=2 repeated=0 stray=1"
+    expect send("ann", "ASSIGN mtn T3 c.1") == "OK credited"
   })
 }
