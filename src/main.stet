@@ -10,6 +10,7 @@ import server/saved_state
 import server/saved_state_disk
 import ./callers { Callers }
 import ./connectors
+import ./matching
 import ./orders { Order }
 import ./state { database, State }
 import ./talk
@@ -18,6 +19,7 @@ import ./timers
 // Each of these has one way in, so no other command or timer can do it.
 claim never uses Order.start_job except [connectors.take_job]
 claim never uses Order.record_answer except [connectors.answer]
+claim never uses Order.record_listing except [matching.settle]
 claim never uses Order.resolve except [talk.serve_staff]
 claim never uses State.declare_carrier except [talk.serve_staff]
 claim never uses State.save_line except [talk.serve_staff]

@@ -185,6 +185,15 @@ pub fn settle(
 ) {
   proved require state.lines.row((carrier, id))?.settles is none
   proved require state.orders.row(reference.order)?.purchase.carrier == carrier
+
+  // What ended before an attempt was sent is never the proof that lets it be retried.
+  proved require if line.first.entry.status is not :credited
+      and state.orders.row(reference.order) is some(was)
+      and was.attempts.get(reference.attempt - 1) is some(attempt)
+      and line.first.entry.at + 5m < attempt.sent_at {
+    terms.has_proof_of_failure(attempt) or terms.has_proof_of_credit(attempt)
+  }
+
   claim if succeeds and (old state).has_sound_matches() { state.has_sound_matches() }
   claim if succeeds {
     state.orders.row(reference.order) is some(order)
