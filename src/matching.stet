@@ -1,6 +1,6 @@
 // Matches a statement's lines with orders. A line that can't be matched for certain is left for a
 // person.
-import ./attempts { Listing }
+import ./attempts { Attempt, Listing }
 import ./disputes { dispute }
 import ./names { CarrierName, LineId, OrderId, Reference }
 import ./orders { Purchase }
@@ -144,7 +144,7 @@ fn find_by_details(state: State, carrier: CarrierName, entry: Entry) -> Referenc
   if not entry.sending_period().has_sending_of(attempt) { fail Problem.unmatched }
 
   // This match is only an inference, so it mustn't be what lets an order be sent again.
-  if entry.status is not :credited and attempt.verdict() is :doubtful { fail Problem.unproven }
+  if would_allow_retry(entry, attempt) { fail Problem.unproven }
   reference
 }
 
@@ -172,7 +172,14 @@ pub fn misfit(state: State, carrier: CarrierName, entry: Entry, reference: Refer
   order = state.orders.get(reference.order) else return :unmatched
   attempt = order.attempts.get(reference.attempt - 1) else return :mismatch
   if order.purchase != entry.purchase(carrier) { return :mismatch }
-  if attempt.listing is not none { :duplicate } else { none }
+  if attempt.listing is not none { return :duplicate }
+
+  is_too_early = entry.sending_period().last < attempt.sent_at
+  if is_too_early and would_allow_retry(entry, attempt) { :mismatch } else { none }
+}
+
+fn would_allow_retry(entry: Entry, attempt: Attempt) -> Bool {
+  entry.status is not :credited and attempt.verdict() is :doubtful
 }
 
 pub fn settle(

@@ -57,7 +57,9 @@ pub data Statement { carrier: CarrierName, day: time.Date, entries: List<(LineId
 // Why a line needs a person. Such a line is called a stray.
 pub type Problem =
   | unmatched  // It fits no order.
-  | mismatch  // It names an order, but has another phone or amount, or an attempt that wasn't made.
+  // It names an order, but has another phone or amount, or an attempt that wasn't made. Or it says
+  // that a doubtful attempt failed before it was sent.
+  | mismatch
   | duplicate  // Another line has the attempt that it names.
   | ambiguous  // It has no reference, and fits several attempts.
   // It has no reference, so it can't prove that the doubtful attempt it fits has failed.
