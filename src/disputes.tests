@@ -8,19 +8,13 @@ import ./protocol { Report }
 import ./names { Reference }
 import ./statements { Line, Version }
 import ./scenes {
-  answer, line, next_job, place, send, status, upload, with_doubtful_orders, without_times,
+  answer, line, next_job, place, rule, send, status, upload, with_doubtful_orders, without_times,
 }
 import ./timers
 
 with scenarios
 
 fn two_credits() -> List<Text> { [line("T1", "-"), line("T2", "-")] }
-
-// Rules on a case, having seen all of its events.
-fn rule(id: Str, outcome: Str) {
-  events = send("ann", "SHOW {id}").lines().count(row => row.starts_with("event"))
-  expect send("ann", "RESOLVE {id} {events} {outcome} by phone") == "OK"
-}
 
 test "two credits for two attempts conflict with a failure of either, whichever comes first" {
   failure = each("failed", "declined")

@@ -1,7 +1,7 @@
 import tasks
 import server/scenarios { wait, write_bytes }
 import ./scenes {
-  answer, line, next_job, place, reconnect_all, send, status, upload, with_carrier,
+  answer, line, next_job, place, reconnect_all, rule, send, status, upload, with_carrier,
   with_doubtful_orders,
 }
 
@@ -85,6 +85,16 @@ test "a line that comes again with another reference doesn't settle a second ord
     expect upload([line("T1", "b.1")]) == one_stray
     expect (status("a"), status("b")) == ("conflict", "conflict")
     expect upload([line("T1", "a.1"), line("T1", "b.1")]) == "OK matched=0 repeated=2 stray=0"
+  })
+}
+
+test "a line that changes reopens a ruling on an order that an earlier version named" {
+  with_doubtful_orders(["a", "b", "c"], () => {
+    _ = upload([line("T1", "a.1"), line("T1", "b.1")])
+    rule("a", "failed")
+    rule("b", "credited")
+    expect upload([line("T1", "c.1")]) == one_stray
+    expect ["a", "b", "c"].all(id => status(id) == "conflict")
   })
 }
 

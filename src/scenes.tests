@@ -91,6 +91,12 @@ pub fn next_job(connector: Str = "mtn/a") -> Text {
 
 pub fn answer(report: Str) { expect send("mtn/a", "ANSWER {report}") == "OK" }
 
+// Rules on a case, having seen all of its events.
+pub fn rule(id: Str, outcome: Str) {
+  events = send("ann", "SHOW {id}").lines().count(row => row.starts_with("event"))
+  expect send("ann", "RESOLVE {id} {events} {outcome} by phone") == "OK"
+}
+
 // A statement line with the phone and amount that `place` uses, soon after a scene begins.
 pub fn line(id: Str, reference: Str, line_status: Str = "credited") -> Text {
   "{id} 2027-03-01T12:01:00+03:00 {reference} 254700000001 500 {line_status}"
