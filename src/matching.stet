@@ -31,6 +31,10 @@ spec fn is_evidence(
     and terms.listing_of(order, reference.attempt) == (Listing { line: id, status: entry.status })
 }
 
+spec fn is_in_conflict(state: State, id: OrderId) -> Bool {
+  state.orders.row(id)?.stage is some(:conflict(_))
+}
+
 // Returns the reply. Repeating an upload changes nothing.
 pub fn take_statement(edit state: State, statement: Statement, actor: Actor) -> Text {
   claim if succeeds { state.builds_on(old state) }
@@ -86,8 +90,7 @@ fn take_line(
       and is_new
       and version.entry.named() is some(named)
       and (old state).orders.row(named.order)?.purchase.carrier == carrier {
-    is_evidence(state, carrier, id, version.entry, named)
-      or state.orders.row(named.order)?.stage is some(:conflict(_))
+    is_evidence(state, carrier, id, version.entry, named) or is_in_conflict(state, named.order)
   }
 
   // One that has no reference is never what allows a retry.
@@ -96,7 +99,7 @@ fn take_line(
       and version.entry.reference is none
       and state.lines.row((carrier, id))?.settles is some(reference) {
     version.entry.status is :credited
-      or state.orders.row(reference.order)?.stage is some(:conflict(_))
+      or is_in_conflict(state, reference.order)
       or ((old state).orders.row(reference.order) is some(was)
         and was.attempts.get(reference.attempt - 1) is some(attempt)
         and terms.has_proof_of_failure(attempt))
@@ -224,6 +227,16 @@ fn correct_line(
   version: Version,
   actor: Actor,
 ) {
+  claim if succeeds and line.settles is some(reference) { is_in_conflict(state, reference.order) }
+  claim if succeeds {
+    every each in [line.first] + line.corrections + [version] {
+      if each.entry.named() is some(named)
+          and (old state).orders.row(named.order)?.purchase.carrier == carrier {
+        is_in_conflict(state, named.order)
+      }
+    }
+  }
+
   if line.corrections.size >= max_corrections { fail Rejection.full }
   corrections = line.corrections + [version]
   state.save_line(carrier, id, Line { ..line, corrections, problem: :changed })
