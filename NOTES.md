@@ -30,7 +30,7 @@
 - These conflict: a credit and a failure; a credit in a statement and a reversal; a reversal that none of our requests explains, with a credit or a refusal; and one reversal that's both refused and confirmed.
 - A line that names an order puts it in conflict if it has another phone or amount, names an attempt that wasn't made, or is that attempt's second line. The line is a stray too. An order that's placed while a stray names it starts out in conflict.
 - A `failed` or `reversed` line isn't proof for a doubtful attempt that was first sent over five minutes after it. `ASSIGN` rejects that, and if the line names the attempt, it's a stray and the order is in conflict.
-- A line is known by its carrier and id, on any day. If it comes again with other contents, it's a stray that can only be dismissed, and the orders that it settled or names are in conflict. An upload that would give it an eleventh version is rejected.
+- A line is known by its carrier and id, on any day. If it comes again with other contents, it's a stray that can only be dismissed, and the order that it settled and those that any of its versions name are in conflict. An upload that would give it an eleventh version is rejected.
 - A line with no reference fits each attempt that has its carrier, phone and amount, has no line yet, and was sent or resent within 24 hours of it. It isn't matched on a sending that came over five minutes after it.
 - The strays with no reference for one carrier, phone and amount have to *add up*: each needs an attempt of its own that it could be matched with, and whose evidence and outcome it agrees with. Each version of a changed line counts. One that no attempt was sent in time for doesn't, and nor does one that's dismissed.
 - Strays that add up hold up no order. If they don't, each order that one of them contradicts is in conflict, even if its attempt has another line. If they contradict none, there are more lines than attempts, and each order that they may be for is in conflict.

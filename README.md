@@ -99,6 +99,7 @@ The proofs are about what the server has recorded, so they can't show that carri
 **An order's own evidence,** which is its answers, the lines matched with it, and its disputes:
 - An answer that suits one of its carrier's jobs is accepted and saved. So is an uploaded line, if its statement is accepted. A new line becomes a stray, or the evidence of an attempt with its carrier, phone and amount.
 - A new line that names one of its carrier's orders becomes that attempt's evidence, or puts the order in conflict. Matching one with no reference is never what allows a retry, unless staff assign it. Nor is a line that's dated over five minutes before the attempt was sent, whoever matches it.
+- When a line's new version is recorded, the order that it settled and each of its carrier's orders that a version names are put in conflict.
 - When the evidence comes into conflict, with itself or with the outcome, the order is put in conflict.
 - Until it's ruled on, an order is in conflict just if its evidence is. Otherwise it's `credited` just if it has a credit that no reversal of ours could still undo, and proof that every other attempt failed. With proof that every attempt failed, it's `failed` if the last was declined or was its third, and otherwise waits for a retry.
 - An accepted ruling sets the outcome, and was made with the order's current number of events.
@@ -118,7 +119,7 @@ The proofs are about what the server has recorded, so they can't show that carri
 - An order that an index gives to `TAKE` or to a review of strays is checked to be for the right carrier. The proof about connectors relies on that.
 
 ## What's only tested
-- **That a stray holds up the orders that it contradicts.** The exception is a new line that names an existing order, as above. Otherwise, finding the strays and the orders and disputing those is only tested, and so is that strays which add up hold up nothing. The proofs take over once the dispute is recorded.
+- **That a stray holds up the orders that it contradicts.** The exception is a new or changed line that names an existing order, as above. Otherwise, finding the strays and the orders and disputing those is only tested, and so is that strays which add up hold up nothing. The proofs take over once the dispute is recorded.
 - Which attempt a line with no reference is matched with, and which answers suit which job.
 - Sign-in, parsing, the sending of replies, and the reading and wording of the lists.
 - The order and timing of jobs, and that what's confirmed survives a crash or a power loss.

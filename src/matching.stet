@@ -238,15 +238,32 @@ fn correct_line(
   }
 
   if line.corrections.size >= max_corrections { fail Rejection.full }
-  corrections = line.corrections + [version]
-  state.save_line(carrier, id, Line { ..line, corrections, problem: :changed })
-
-  var order_ids = List<OrderId>()
-  if line.settles is some(reference) { order_ids.push(reference.order) }
-  if named_attempt(state, carrier, version.entry) is some(named) {
-    order_ids.push_unique(named.order)
-  }
+  changed = Line { ..line, corrections: line.corrections + [version], problem: :changed }
+  state.save_line(carrier, id, changed)
 
   stray = Stray { line: id, version, problem: :changed }
-  for order_id in order_ids { dispute(edit state, order_id, stray, actor) }
+  order_ids = concerned_orders(state, carrier, changed)
+  for at, order_id in order_ids {
+    invariant every done in order_ids[..at] { is_in_conflict(state, done) }
+
+    dispute(edit state, order_id, stray, actor)
+  }
+}
+
+fn concerned_orders(state: State, carrier: CarrierName, line: Line) -> List<OrderId> {
+  claim if line.settles is some(reference) { result.has(reference.order) }
+  claim every version in [line.first] + line.corrections {
+    if version.entry.named() is some(named)
+        and state.orders.row(named.order)?.purchase.carrier == carrier {
+      result.has(named.order)
+    }
+  }
+
+  var ids = List<OrderId>()
+  if line.settles is some(reference) { ids.push(reference.order) }
+  for version in line.versions() {
+    if named_attempt(state, carrier, version.entry) is some(named) { ids.push_unique(named.order) }
+  }
+
+  ids
 }
