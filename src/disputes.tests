@@ -112,6 +112,40 @@ test "a ruling on strays is reopened by a new stray, and not by news of a twin" 
   })
 }
 
+// Puts the order in conflict with a line that has nothing to do with its other strays.
+fn dispute_by_misfit(id: Str) {
+  _ = upload([line("X", "{id}.7")])
+  expect send("ann", "DISMISS mtn X a typo") == "OK"
+}
+
+test "a ruling on a dispute is reopened once a twin no longer explains a stray" {
+  is_line_first = each(true, false)
+  with_doubtful_orders(["a", "b"], () => {
+    dispute_by_misfit("a")
+    if not is_line_first { rule("a", "failed") }
+    _ = upload([line("T1", "-")])
+    if is_line_first { rule("a", "failed") }
+    expect status("a") == "failed"
+
+    _ = upload([line("T2", "b.1")])
+    expect (status("a"), status("b")) == ("conflict", "credited")
+    rule("a", "failed")
+    answer("b.1 1 credited")
+    expect status("a") == "failed"
+  })
+}
+
+test "a ruling on a dispute doesn't overrule a stray that came while the person was deciding" {
+  with_doubtful_orders(["a", "b"], () => {
+    answer("b.1 1 declined")
+    dispute_by_misfit("a")
+    expect send("ann", "CASES") == "OK 1\na mtn 254700000001 500 conflict - 4"
+    _ = upload([line("T1", "-")], by: "bo")
+    expect send("ann", "RESOLVE a 4 failed by phone") == "OK"
+    expect (status("a"), send("shop", "OUTCOMES")) == ("conflict", "OK 1\nb 1 failed")
+  })
+}
+
 test "a credit stops a retry, even if the attempt has another line or the credit is a correction" {
   id = each("T1", "T2")
   is_answer_first = each(true, false)
