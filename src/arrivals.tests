@@ -6,15 +6,18 @@ import ./attempts { Answer, LineStatus }
 import ./carriers { Carrier }
 import ./connectors
 import ./matching
-import ./names { CarrierWord, OrderId, Reference }
-import ./orders { Purchase }
-import ./protocol { Report }
+import ./names { CarrierWord, LineId, OrderId, Reference }
+import ./orders { Outcome, Purchase }
+import ./protocol { Report, Ruling }
 import ./shop
+import ./staff
 import ./state { Actor, State }
 import ./statements { Entry, Statement }
+import ./strays
 import ./timers
 
 const max_pieces = 4
+const max_pieces_with_rulings = 3
 const actor = Actor { name: "test", now: Moment.epoch() }
 const purchase = Purchase { carrier: "mtn", phone: "254700000001", amount: 5 }
 
@@ -52,6 +55,12 @@ fn clash(one: Piece, other: Piece) -> Bool {
   }
 }
 
+fn upload(edit state: State, id: LineId, reference: CarrierWord?, status: LineStatus) {
+  entry = Entry { at: actor.now, reference, phone: purchase.phone, amount: 5, status }
+  statement = Statement { carrier: "mtn", day: time.date(actor.now), entries: [(id, entry)] }
+  _ = matching.take_statement(edit state, statement, actor)
+}
+
 fn deliver(edit state: State, piece: Piece, number: Int) {
   match piece {
     :answer(order, answer) => {
@@ -60,10 +69,7 @@ fn deliver(edit state: State, piece: Piece, number: Int) {
     }
     :line(order, status) => {
       reference: CarrierWord? = if order is some(id) { "{id}.1" } else { none }
-      entry = Entry { at: actor.now, reference, phone: purchase.phone, amount: 5, status }
-      day = time.date(actor.now)
-      statement = Statement { carrier: "mtn", day, entries: [("T{number}", entry)] }
-      _ = matching.take_statement(edit state, statement, actor)
+      upload(edit state, "T{number}", reference, status)
     }
   }
 }
@@ -76,6 +82,34 @@ fn explore(state: State, ids: [OrderId], delivered: [Piece]) {
     var next = copy state
     deliver(edit next, piece, delivered.size)
     explore(next, ids, delivered + [piece])
+  }
+}
+
+// Puts the order in conflict by a line that's then dismissed, and rules on it.
+fn dispute_and_rule(edit state: State, id: OrderId, outcome: Outcome) {
+  upload(edit state, "X{id}", "{id}.7", :failed)
+  _ = strays.dismiss(edit state, ("mtn", "X{id}"), "", actor)
+  ruling = Ruling { id, events_seen: state.event_count(id), outcome, note: "" }
+  _ = staff.resolve(edit state, ruling, actor)
+}
+
+// Like `explore`, but staff may rule on an order that has no evidence, which counts as an answer.
+// An old case may be reopened by evidence that agrees with it, so this only looks for missed
+// conflicts.
+fn explore_with_rulings(state: State, ids: [OrderId], delivered: [Piece]) {
+  if ids.any(id => state.order(id).status() == "conflict") { return }
+  expect (delivered, could_all_be_true(delivered, ids)) == (delivered, true)
+  if delivered.size == max_pieces_with_rulings { return }
+  for piece in pieces_about(ids) {
+    var next = copy state
+    deliver(edit next, piece, delivered.size)
+    explore_with_rulings(next, ids, delivered + [piece])
+
+    if piece is :answer(id, answer) and state.order(id).status() == "sent" {
+      var ruled = copy state
+      dispute_and_rule(edit ruled, id, if answer is :credited { :credited } else { :failed })
+      explore_with_rulings(ruled, ids, delivered + [piece])
+    }
   }
 }
 
@@ -108,4 +142,9 @@ test "in whatever order evidence comes, there's a conflict just if it can't all 
   // The lines are dated on day 0, which may be that of the first send or of either resend.
   days = each<List<Int>>([0], [0, 2], [-2, 0, 2], [-4, -2, 0])
   explore(sent_at(ids, days.map(day => actor.now + 24h * day)), ids, [])
+}
+
+test "a ruling on another dispute never hides a conflict" {
+  ids = each<List<OrderId>>(["a"], ["a", "b"])
+  explore_with_rulings(sent_at(ids, [actor.now]), ids, [])
 }
