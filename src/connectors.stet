@@ -59,7 +59,7 @@ pub fn take_job(edit state: State, carrier_name: CarrierName, actor: Actor) -> T
 
   // A review of a twin may not have reached this order, and sending it again can't be undone.
   if not order.attempts.is_empty() {
-    disputes.review_order(edit state, id, actor)
+    disputes.review_order(edit state, copy state, id, actor)
     order = state.order(id)
     if order.stage is :conflict(_) { return none }
   }
@@ -102,9 +102,10 @@ pub fn answer(edit state: State, carrier_name: CarrierName, report: Report, acto
   if order.purchase.carrier != carrier_name { fail Rejection.missing }
 
   if order.record_answer(reference.attempt, job, answer, state.carrier(carrier_name), actor.now) {
+    before = copy state
     event = "answered {reference} {job} {answer.name} {note}"
     state.save_order(reference.order, order, actor, event.trim_end())
-    disputes.review_order(edit state, reference.order, actor)
+    disputes.review_order(edit state, before, reference.order, actor)
   }
 
   "OK"

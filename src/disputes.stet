@@ -33,42 +33,56 @@ pub fn review_new_order(edit state: State, carrier: CarrierName, id: OrderId, ac
   if state.stray_naming(carrier, id) is some(stray) { dispute(edit state, id, stray, actor) }
 }
 
-// Weighs an order and its twins against their strays. A ruling on a dispute stands.
-pub fn review_order(edit state: State, id: OrderId, actor: Actor) {
+// Weighs an order and its twins against their strays. Here and below, `before` is the State as the
+// command found it.
+pub fn review_order(edit state: State, before: State, id: OrderId, actor: Actor) {
   claim is_review(old state, state, (old state).orders.row(id)?.purchase.carrier)
 
-  order = state.known_order(id)
-  concerned: List<OrderId> = if order.is_disputed { [] } else { [id] }
-  review(edit state, order.purchase, concerned, actor)
+  purchase = state.known_order(id).purchase
+  review(edit state, before, purchase, [id], has_new_strays: false, actor: actor)
 }
 
 // Weighs a purchase's orders against its strays, after an upload that added these ones.
-pub fn review_upload(edit state: State, purchase: Purchase, added: [Entry], actor: Actor) {
-  review(edit state, purchase, state.orders_sent_for(purchase, added, none), actor)
+pub fn review_upload(
+  edit state: State,
+  before: State,
+  purchase: Purchase,
+  added: [Entry],
+  actor: Actor,
+) {
+  concerned = state.orders_sent_for(purchase, added, none)
+  review(edit state, before, purchase, concerned, has_new_strays: true, actor: actor)
 }
 
-// If the strays don't add up, this disputes the orders that they contradict. The `concerned` orders
-// have new evidence, so they're disputed even if they have been before.
-fn review(edit state: State, purchase: Purchase, concerned: [OrderId], actor: Actor) {
+// If the strays don't add up, this disputes the orders that they cast doubt on. The `concerned`
+// orders are weighed however many twins they have.
+fn review(
+  edit state: State,
+  before: State,
+  purchase: Purchase,
+  concerned: [OrderId],
+  has_new_strays: Bool,
+  actor: Actor,
+) {
   claim is_review(old state, state, purchase.carrier)
 
-  strays = state.unnamed_strays(purchase, max_tally_size + 1)
-  if strays.is_empty() { return }
-  is_concerned = Set.of(concerned)
-  for (id, stray) in objections(state, purchase, strays, concerned) {
+  found = objections(state, purchase, concerned)
+  if found.is_empty() { return }
+
+  // A doubt is only put to staff once, so that their ruling on it stands.
+  var old_doubts = Set.of(objections(before, purchase, concerned).map(((id, _)) => id))
+  if has_new_strays { old_doubts = old_doubts.difference(Set.of(concerned)) }
+  for (id, stray) in found {
     order = state.known_order(id)
     if order.purchase != purchase { panic("twins are found by their purchase") }
-    if not order.is_disputed or is_concerned.has(id) { dispute(edit state, id, stray, actor) }
+    if not (order.is_disputed and old_doubts.has(id)) { dispute(edit state, id, stray, actor) }
   }
 }
 
 // Each order that the strays cast doubt on, with a stray to cite.
-fn objections(
-  state: State,
-  purchase: Purchase,
-  strays: [Stray],
-  concerned: [OrderId],
-) -> List<(OrderId, Stray)> {
+fn objections(state: State, purchase: Purchase, concerned: [OrderId]) -> List<(OrderId, Stray)> {
+  strays = state.unnamed_strays(purchase, max_tally_size + 1)
+  if strays.is_empty() { return [] }
   sent = state.orders_sent_for(purchase, strays.map(it => it.version.entry), max_tally_size + 1)
   ids = Set.of(sent).keys()
   twins = ids.map(id => state.known_order(id))

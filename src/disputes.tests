@@ -142,7 +142,7 @@ test "a ruling on a dispute doesn't overrule a stray that came while the person 
     expect send("ann", "CASES") == "OK 1\na mtn 254700000001 500 conflict - 4"
     _ = upload([line("T1", "-")], by: "bo")
     expect send("ann", "RESOLVE a 4 failed by phone") == "OK"
-    expect (status("a"), send("shop", "OUTCOMES")) == ("conflict", "OK 1\nb 1 failed")
+    expect (status("a"), send("shop", "OUTCOMES")) == ("conflict", "OK 0")
   })
 }
 

@@ -45,6 +45,7 @@ pub fn take_statement(edit state: State, statement: Statement, actor: Actor) -> 
 
   Statement { carrier, day, entries } = statement
   _ = state.carrier(carrier)
+  before = copy state
 
   // Lines with references go first, which leaves fewer candidates for the others.
   var effects = List<Effect>(), new_strays = Map<Purchase, List<Entry>>()
@@ -58,7 +59,9 @@ pub fn take_statement(edit state: State, statement: Statement, actor: Actor) -> 
     if effect is :stray and entry.reference is none { unnamed.push(entry) }
   }
 
-  for purchase, added in new_strays { disputes.review_upload(edit state, purchase, added, actor) }
+  for purchase, added in new_strays {
+    disputes.review_upload(edit state, before, purchase, added, actor)
+  }
 
   counts = Effect.all.map(effect => "{effect.name}={effects.count(each => each == effect)}")
   "OK {counts.join(" ")}"

@@ -44,8 +44,9 @@ pub fn resolve(edit state: State, ruling: Ruling, actor: Actor) -> Text {
   var order = state.order(id)
   if events_seen != state.event_count(id) { fail Rejection.stale }
 
+  before = copy state
   order.resolve(outcome, actor.now)
   state.save_order(id, order, actor, "resolved {outcome.name} {note}")
-  disputes.review_order(edit state, id, actor)
+  disputes.review_order(edit state, before, id, actor)
   "OK"
 }

@@ -50,8 +50,9 @@ pub fn assign(edit state: State, key: LineKey, reference: Reference, actor: Acto
     fail Rejection.mismatch
   }
 
+  before = copy state
   matching.settle(edit state, carrier, id, line, reference, actor)
-  disputes.review_order(edit state, reference.order, actor)
+  disputes.review_order(edit state, before, reference.order, actor)
   "OK {state.order(reference.order).status()}"
 }
 
