@@ -8,7 +8,8 @@ import ./protocol { Report }
 import ./names { Reference }
 import ./statements { Line, Version }
 import ./scenes {
-  answer, line, next_job, place, rule, send, status, upload, with_doubtful_orders, without_times,
+  answer, line, next_job, place, reconnect_all, rule, send, status, upload, with_doubtful_orders,
+  without_times,
 }
 import ./timers
 
@@ -161,6 +162,30 @@ test "a credit stops a retry, even if the attempt has another line or the credit
 test "more lines than attempts put the orders in conflict, even if they all agree" {
   with_doubtful_orders(["a", "b"], () => {
     _ = upload(two_credits() + [line("T3", "-")])
+    expect (status("a"), status("b")) == ("conflict", "conflict")
+  })
+}
+
+test "an old contradiction doesn't hide that a later order was credited twice" {
+  with_doubtful_orders(["a"], () => {
+    _ = upload([line("T0", "-", "failed")])
+    answer("a.1 1 credited")
+    rule("a", "credited")
+    wait(48h)
+    reconnect_all()
+
+    place("b")
+    expect next_job() == "topup b.1 1"
+    _ = upload(two_credits().map(it => it.replace("03-01", "03-03")))
+    expect (status("a"), status("b")) == ("credited", "conflict")
+  })
+}
+
+test "more lines than can be added up are still too many for two attempts" {
+  with_doubtful_orders(["a", "b"], () => {
+    _ = upload(List.filled_by(max_tally_size + 1, i => line("T{i}", "-")))
+    answer("a.1 1 credited")
+    answer("b.1 1 failed")
     expect (status("a"), status("b")) == ("conflict", "conflict")
   })
 }
