@@ -55,8 +55,14 @@ fn clash(one: Piece, other: Piece) -> Bool {
   }
 }
 
-fn upload(edit state: State, id: LineId, reference: CarrierWord?, status: LineStatus) {
-  entry = Entry { at: actor.now, reference, phone: purchase.phone, amount: 5, status }
+fn upload(
+  edit state: State,
+  id: LineId,
+  reference: CarrierWord?,
+  status: LineStatus,
+  at: Moment = actor.now,
+) {
+  entry = Entry { at, reference, phone: purchase.phone, amount: 5, status }
   statement = Statement { carrier: "mtn", day: time.date(actor.now), entries: [(id, entry)] }
   _ = matching.take_statement(edit state, statement, actor)
 }
@@ -147,4 +153,19 @@ test "in whatever order evidence comes, there's a conflict just if it can't all 
 test "a ruling on another dispute never hides a conflict" {
   ids = each<List<OrderId>>(["a"], ["a", "b"])
   explore_with_rulings(sent_at(ids, [actor.now]), ids, [])
+}
+
+test "strays from another week never hide a conflict" {
+  set_time_limit(120s)
+  ids = each<List<OrderId>>(["a"], ["a", "b"])
+  var state = sent_at(ids, [actor.now])
+  earlier = Actor { ..actor, now: actor.now - 24h * 7 }
+  _ = shop.place_order(edit state, "old", purchase, earlier)
+  _ = connectors.take_job(edit state, "mtn", earlier)
+  for id in ["O1", "O2"] {
+    upload(edit state, id, none, each(LineStatus.all), earlier.now)
+  }
+
+  if each(true, false) { dispute_and_rule(edit state, "old", each(Outcome.all)) }
+  explore_with_rulings(state, ids, [])
 }
