@@ -33,8 +33,8 @@
 - A line is known by its carrier and id, on any day. If it comes again with other contents, it's a stray that can only be dismissed, and the order that it settled and those that any of its versions name are in conflict. An upload that would give it an eleventh version is rejected.
 - A line with no reference fits each attempt that has its carrier, phone and amount, has no line yet, and was sent or resent within 24 hours of it. It isn't matched on a sending that came over five minutes after it.
 - The strays with no reference for one carrier, phone and amount have to *add up*: each needs an attempt of its own that it could be matched with, and whose evidence and outcome it agrees with. Each version of a changed line counts. One that no attempt was sent in time for doesn't, and nor does one that's dismissed.
-- Strays that add up hold up no order. If they don't, each order that one of them contradicts is in conflict, even if its attempt has another line. If they contradict none, there are more lines than attempts, and each order that they may be for is in conflict.
+- Strays that add up hold up no order. If they don't, each order that one of them contradicts is in conflict, even if its attempt has another line. If the strays that can't be for those orders don't add up either, there are more lines than attempts, and each order that they may be for is in conflict.
 - That's checked at each upload, answer, assignment and ruling for the phone and amount, and before any job but an order's first. So a ruling against such a stray puts the order in conflict, and a second ruling stands. A ruling doesn't overrule strays that added up until it was made, or that stop adding up later.
-- Over 200 strays, or 200 topups and resends in their period, aren't added up. An order that any of them contradicts is then in conflict, at the latest when it next gets evidence or is due a job.
+- Over 200 strays, or 200 topups and resends in their period, aren't added up. An order that any of them contradicts is then in conflict, at the latest when it next gets evidence or is due a job. Extra lines that contradict nothing are only looked for among 201 of the strays, and not at all past 200 topups and resends.
 - A ruled case is reopened by new evidence against the ruling. If its evidence was already in conflict, any new evidence but `unknown` or `not_found` reopens it.
 - An outcome that the shop hasn't acknowledged is held back while the order is in conflict. A ruling that confirms an outcome makes no new revision.

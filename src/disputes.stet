@@ -87,25 +87,33 @@ fn objections(state: State, purchase: Purchase, concerned: [OrderId]) -> List<(O
   ids = Set.of(sent).keys()
   twins = ids.map(id => state.known_order(id))
 
-  // A stray that fits no attempt says nothing about any order.
-  entries = strays.map(it => it.version.entry).filter(entry => twins.any(twin => entry.fits(twin)))
-  can_tally = strays.size <= max_tally_size and sent.size <= max_tally_size
-  if can_tally and tally.explain(entries, twins) is not none { return [] }
+  has_all_twins = sent.size <= max_tally_size
+  if has_all_twins and strays.size <= max_tally_size and add_up(strays, twins) { return [] }
 
   var found = List<(OrderId, Stray)>()
   for id in Set.of(ids + concerned) {
     if stray_against(state, state.known_order(id)) is some(stray) { found.push((id, stray)) }
   }
 
-  // Otherwise there are more lines than attempts, and any of the orders may have been done twice.
-  if can_tally and found.is_empty() {
+  // If the strays that can't be for those orders don't add up either, there are more lines than
+  // attempts, and any of their orders may have been done twice. Some of them are enough to show it.
+  if not has_all_twins { return found }
+  contradicted = found.map(((id, _)) => state.known_order(id))
+  others = strays.filter(it => not contradicted.any(order => it.version.entry.fits(order)))
+  if not add_up(others.first_items(max_tally_size + 1), twins) {
     for index, twin in twins {
-      stray = strays.first_where(it => it.version.entry.fits(twin)) else continue
+      stray = others.first_where(it => it.version.entry.fits(twin)) else continue
       found.push((ids[index], stray))
     }
   }
 
   found
+}
+
+// A stray that fits no attempt says nothing about any order.
+fn add_up(strays: [Stray], twins: [Order]) -> Bool {
+  entries = strays.map(it => it.version.entry).filter(entry => twins.any(twin => entry.fits(twin)))
+  tally.explain(entries, twins) is not none
 }
 
 // A stray with no reference that may be for one of the order's attempts, and contradicts it.

@@ -208,9 +208,10 @@ test "a stray that's dismissed, or is for another purchase or day, holds up no o
   })
 }
 
-test "with too many strays to add up, an order is in conflict just if one contradicts it" {
+test "with too many strays to add up, one that a twin may explain still holds up an order" {
   with_doubtful_orders(["a", "b"], () => {
-    _ = upload(List.filled_by(max_tally_size + 1, i => line("T{i}", "-")))
+    old_lines = List.filled_by(max_tally_size, i => line("T{i}", "-").replace("2027", "2026"))
+    _ = upload(old_lines + [line("U", "-")])
     answer("a.1 1 credited")
     answer("b.1 1 failed")
     expect (status("a"), status("b")) == ("credited", "conflict")
