@@ -97,3 +97,10 @@ test "a line with too early a time is still matched if it allows no retry" {
     expect send("ann", "ASSIGN mtn T3 c.1") == "OK credited"
   })
 }
+
+test "an order is shown with a stray if any version has its phone and amount, and only once" {
+  with_doubtful_orders(["a"], () => {
+    _ = upload([line("T1", "x").replace(" 500 ", " 50 "), line("T1", "x"), line("T1", "-")])
+    expect send("ann", "SHOW a").count("\nstray mtn T1 changed ") == 1
+  })
+}
