@@ -64,6 +64,11 @@ pub data LineIndexes {
 pub LineIndexes is store.Indexes<LineKey, Line> {
   fn add_keys(edit self, key: LineKey, line: Line) {
     claim if line.problem is not none { @strays.has(key) }
+    claim if line.problem is not none {
+      every version in [line.first] + line.corrections {
+        @strays_by_purchase.has((key.0, version.entry.phone, version.entry.amount))
+      }
+    }
 
     if line.problem is none { return }
     @strays.add(key)
