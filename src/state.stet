@@ -72,9 +72,9 @@ pub LineIndexes is store.Indexes<LineKey, Line> {
 
     if line.problem is none { return }
     @strays.add(key)
-    @strays_by_purchase.add((key.0, line.first.entry.phone, line.first.entry.amount))
     for version in line.versions() {
       Entry { at, reference, phone, amount, status } = version.entry
+      @strays_by_purchase.add((key.0, phone, amount))
       if reference is none { @unnamed.add((key.0, phone, amount, status.name, at)) }
       if version.entry.named() is some(named) { @strays_by_order.add((key.0, named.order)) }
     }
