@@ -92,8 +92,9 @@ test "one waiting connector gets an order as soon as it's placed, and the other 
 }
 
 test "a connector that hung up while it waited isn't given an order" {
+  requests = "TAKE 60\n".repeat(each(1..=3))
   with_carrier("", () => {
-    expect write_bytes("mtn/b", "TAKE 60\n", 10ms).bytes() == ""
+    expect write_bytes("mtn/b", requests, 10ms).bytes() == ""
     close("mtn/b")
     place("a")
     expect next_job() == "topup a.1 1"
