@@ -38,7 +38,7 @@ The protocol isn't encrypted, so keep it on a private network or in a TLS tunnel
 ## The protocol
 A request is a line of words, of up to 1,024 bytes, and the first one is `AUTH token`. The reply is `OK …` or `ERR word`, and src/rejection.stet explains the words. A listing is `OK n` followed by n rows. Lists come 100 at a time, and `after` is where the last page ended. `wait` is up to 60 seconds.
 
-A rejected request changes nothing. After `ERR down` or no reply, it may or may not have been saved, and it's safe to send it again. The server closes the connection after `ERR down`, a failed sign-in, an unknown command, a line that's too long, a rejected statement, or five idle minutes.
+A rejected request changes nothing. After `ERR down` or no reply, it may or may not have been saved, and it's safe to send it again. The server closes the connection after `ERR down`, a failed sign-in, an unknown command, a line that's too long, a rejected statement, or five idle minutes, and if a client closes its sending side during a wait.
 
 An order's id and a carrier's name have 1 to 64 letters, digits, `-` or `_`. A phone is an international number with no `+`, an amount is a whole number of the currency's smallest unit, and a time is RFC 3339.
 

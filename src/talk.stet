@@ -167,8 +167,8 @@ fn read_entries(edit connection: listener.Connection, count: Int) -> List<(LineI
   entries
 }
 
-// Returns true as soon as `test` does. Returns false at the deadline, at a shutdown, or when the
-// client hangs up, so that a connector that has gone isn't given a job.
+// Returns true as soon as `test` does. Returns false at the deadline or at a shutdown. If the
+// client hangs up, this ends the connection, so that none of its later requests takes a job.
 fn wait_until(
   edit connection: listener.Connection,
   deadline: MonotonicTime,
@@ -183,7 +183,7 @@ fn wait_until(
 
     // A shutdown doesn't end this wait, so it's kept short.
     ending = connection.wait_for(news.key, min(time_left, 1s), () => news.is_due())
-    if ending is :peer_closed { return false }
+    if ending is :peer_closed { fail listener.EndReason.closed }
   }
 
   true
