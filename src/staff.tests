@@ -1,5 +1,5 @@
 import tasks
-import server/scenarios { wait }
+import server/scenarios { wait, write_bytes }
 import ./scenes {
   answer, next_job, place, reconnect_all, send, status, with_carrier, without_times,
 }
@@ -36,6 +36,16 @@ test "a note can't hold characters that would disguise it on a terminal" {
     place("a")
     expect next_job() == "topup a.1 1"
     expect send("mtn/a", "ANSWER a.1 1 failed \u{1b}[2K") == "ERR bad"
+  })
+}
+
+test "an answer is kept even if its note isn't UTF-8" {
+  with_carrier("", () => {
+    place("a")
+    expect next_job() == "topup a.1 1"
+    request = concat(["ANSWER a.1 1 credited re", [0xe7], "u\n"])
+    expect write_bytes("mtn/a", request, 10s).bytes() == "OK\n"
+    expect send("ann", "SHOW a").ends_with(" credited answered a.1 1 credited re\u{fffd}u")
   })
 }
 
