@@ -22,7 +22,7 @@
 - There's one shop. All its tokens share the same order ids and outcomes.
 - Each carrier's jobs are handed out in the order that they became ready.
 - A job lasts until it's answered or its deadline passes, even if its connector hangs up. Any of the carrier's connectors may answer it, and may add a different answer later. A repeated answer is ignored, along with its note.
-- Notes are only for staff to read, and count for nothing as evidence. They can't have control characters.
+- Notes are only for staff to read, and count for nothing as evidence. They can't have control characters, and bytes that aren't UTF-8 are replaced.
 - Once a reversal has been handed out, a credit isn't final until the carrier has refused that reversal. After a refusal, no more reversals are asked for.
 - A guarantee against duplicates doesn't cover an attempt that was sent before it was declared, and ends when it's withdrawn. Once it has been withdrawn or has run out for an attempt, no later declaration covers that attempt.
 - A doubtful order that has been in the queue for an hour is an `overdue` case, until a connector takes it.

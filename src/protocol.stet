@@ -56,7 +56,7 @@ pub fn parse_sign_in(line: [u8]) -> Text {
 }
 
 pub fn parse(line: [u8]) -> Request {
-  text = line.utf8() else fail Rejection.unknown
+  text = line.utf8_lossy()  // A note may quote a carrier. All the other words have to be ASCII.
   words = text.words().list()
   match words[..] {
     ["ORDER", id, carrier, phone, amount] =>
