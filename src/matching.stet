@@ -35,6 +35,23 @@ spec fn is_in_conflict(state: State, id: OrderId) -> Bool {
   state.orders.row(id)?.stage is some(:conflict(_))
 }
 
+// Whether the order that the line settled is in conflict, and so is each that a version names.
+spec fn disputes_change(
+  before: State,
+  after: State,
+  carrier: CarrierName,
+  line: Line,
+  version: Version,
+) -> Bool {
+  if line.settles is some(reference) and not is_in_conflict(after, reference.order) { return false }
+  every each in [line.first] + line.corrections + [version] {
+    if each.entry.named() is some(named)
+        and before.orders.row(named.order)?.purchase.carrier == carrier {
+      is_in_conflict(after, named.order)
+    }
+  }
+}
+
 // Returns the reply. Repeating an upload changes nothing.
 pub fn take_statement(edit state: State, statement: Statement, actor: Actor) -> Text {
   claim if succeeds { state.builds_on(old state) }
@@ -106,6 +123,12 @@ fn take_line(
       or ((old state).orders.row(reference.order) is some(was)
         and was.attempts.get(reference.attempt - 1) is some(attempt)
         and terms.has_proof_of_failure(attempt))
+  }
+
+  claim if succeeds
+      and (old state).lines.row((carrier, id)) is some(line)
+      and not is_stored(old state, carrier, id, version.entry) {
+    disputes_change(old state, state, carrier, line, version)
   }
 
   if state.lines.get((carrier, id)) is some(line) {
@@ -230,15 +253,7 @@ fn correct_line(
   version: Version,
   actor: Actor,
 ) {
-  claim if succeeds and line.settles is some(reference) { is_in_conflict(state, reference.order) }
-  claim if succeeds {
-    every each in [line.first] + line.corrections + [version] {
-      if each.entry.named() is some(named)
-          and (old state).orders.row(named.order)?.purchase.carrier == carrier {
-        is_in_conflict(state, named.order)
-      }
-    }
-  }
+  claim if succeeds { disputes_change(old state, state, carrier, line, version) }
 
   if line.corrections.size >= max_corrections { fail Rejection.full }
   changed = Line { ..line, corrections: line.corrections + [version], problem: :changed }
