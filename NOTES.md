@@ -1,6 +1,7 @@
 # Notes
 
 ## Open questions
+- **Can the server's clock be trusted never to be set back?** We say yes, and measure a guarantee against duplicates by it. If it's set back two hours while a job is out, that order can be resent two hours later under a one-hour guarantee, and credited twice. The server could instead stop resends when it sees a step, but then a clock that was once far ahead would stop them for as long. For now, withdraw each `dedup` before setting it back, until it has caught up.
 - **Is an order's absence from a statement proof that it failed?** We say no, since a statement may be partial or the carrier late. Absence changes nothing, even for an order that was reported as credited.
 - **Is a carrier's "not found" proof that an order failed?** We say no, since the top-up may still be on its way.
 - **What does a guarantee against duplicates promise?** We take it to mean that, for a declared time, the carrier acts on a reference once and gives each repeat the first answer. A carrier that promises less mustn't be declared with one.
@@ -8,6 +9,11 @@
 - **Is a line with no reference enough to settle an order?** We say that it can show a credit, if just one attempt fits it, but can't prove a failure unless a person assigns it.
 - **Should a stray whose reference names none of our orders hold up one with its phone and amount?** We say no, since the carrier says that it's for something else. If carriers garble references, such an order could be retried on a false `failed` before staff assign the line.
 - **Should a credit with no reference stop the retry of every order that it may be for?** We say only if the strays don't add up (below). If another attempt may have made that credit, even a doubtful one, the reported failure is believed.
+- **May staff assign a `failed` line to an attempt other than the one that it names?** We say yes, since carriers may garble references. That retries a doubtful order on their word. Otherwise they could only rule on it.
+- **Does a carrier date each line within 24 hours of a topup or resend being handed out?** We say yes, even if its `timeout` is longer, or it reverses the credit days later. A later line with no reference holds up nothing for that attempt, and may be matched with another order for the same phone and amount.
+- **If a changed line goes back to an earlier version, is that news?** We say no, even on a later day, since an old file may have been uploaded again. So it doesn't reopen a ruling that followed the correction.
+- **Is `STRAYS` enough for extra lines on a very busy phone?** We say yes. Past the limits of 200 (below), 202 credits for 201 orders are all strays, but make no case.
+- **Should an `unresolved` order be queued again when its carrier declares a new ability?** We say no, so it stays with staff.
 - **Should an order that no connector takes ever expire?** The spec has no expiry or cancellation, so it waits.
 
 ## Rules that must always hold

@@ -77,7 +77,7 @@ A doubtful attempt gets up to three inquiries, then three reversals, and then tw
 |-|-|
 | `CARRIER name [inquiry] [reversal] [dedup=S] [timeout=S] [pause=S]` | Declares a carrier, or replaces its declaration. In seconds, `dedup` is how long it guarantees against duplicates, `timeout` (60) is the time for a job, and `pause` (30) is the time between an order's jobs |
 | `CASES [after]` | Rows of `id carrier phone amount status outcome events` |
-| `SHOW id [after]` | An `order` row like that, `event number time who status text` rows, and a `stray` row for each stray with its phone and amount |
+| `SHOW id [after]` | An `order` row like that, `event number time who status text` rows, and `stray` rows for the first 100 strays that have its phone and amount in any version |
 | `RESOLVE id events credited\|failed note` | Rules on a case. It's `ERR stale` unless the order has had just that many events |
 | `STATEMENT carrier day n`, and then n lines | `matched=… repeated=… stray=…`, or `ERR bad number` for a malformed line |
 | `STRAYS [carrier after]` | Rows of `carrier line problem day time reference phone amount status` |
@@ -88,7 +88,7 @@ A doubtful attempt gets up to three inquiries, then three reversals, and then tw
 A statement has a line for each transaction, which says how it ended: `line time reference phone amount credited|failed|reversed`. `line` is the carrier's id for the transaction, and `reference` is `-` if the carrier doesn't give it. Send a statement of over 10,000 lines in parts. A line that can't be matched for certain is a *stray*, and src/statements.stet explains each problem. A stray with no reference that contradicts an order puts it in conflict, unless another attempt explains it. **Staff have two lists to watch, `CASES` and `STRAYS`.**
 
 ## What's proved
-The proofs are about what the server has recorded, so they can't show that carriers and connectors tell the truth. They take the store's word for its tables, its indexes and its saving of a whole change.
+The proofs are about what the server has recorded, so they can't show that carriers and connectors tell the truth, or that its clock is right (NOTES.md). They take the store's word for its tables, its indexes and its saving of a whole change.
 
 **Sending,** whichever command or timer saves the order:
 - An order gets a new reference only with proof that each earlier one failed or was reversed. A reference is only sent again if the carrier's guarantee, both as it was first and as it's stored now, lasts until the job's deadline. Once a guarantee has stopped covering an attempt, a new declaration doesn't cover it again.
@@ -98,13 +98,13 @@ The proofs are about what the server has recorded, so they can't show that carri
 
 **An order's own evidence,** which is its answers, the lines matched with it, and its disputes:
 - An answer that suits one of its carrier's jobs is accepted and saved. So is an uploaded line, if its statement is accepted. A new line becomes a stray, or the evidence of an attempt with its carrier, phone and amount.
-- A new line that names one of its carrier's orders becomes that attempt's evidence, or puts the order in conflict. Matching one with no reference is never what allows a retry, unless staff assign it. Nor is a line that's dated over five minutes before the attempt was sent, whoever matches it.
+- A new line that names one of its carrier's orders becomes that attempt's evidence, or puts the order in conflict. Matching one with no reference is never what allows a retry, unless staff assign it. Nor is a line that's dated over five minutes before the attempt was first sent, whoever matches it.
 - When a line's new version is recorded, the order that it settled and each of its carrier's orders that a version names are put in conflict.
 - When the evidence comes into conflict, with itself or with the outcome, the order is put in conflict.
 - Until it's ruled on, an order is in conflict just if its evidence is. Otherwise it's `credited` just if it has a credit that no reversal of ours could still undo, and proof that every other attempt failed. With proof that every attempt failed, it's `failed` if the last was declined or was its third, and otherwise waits for a retry.
 - An accepted ruling sets the outcome, and was made with the order's current number of events.
 
-**Lists.** An order that's in conflict, unresolved or overdue is put in the index that `CASES` reads. Only a settled one is put in that of `OUTCOMES`, where it stays until it's acknowledged or comes into conflict. A stray is put in that of `STRAYS`.
+**Lists.** An order that's in conflict, unresolved or overdue is put in the index that `CASES` reads. Only a settled one is put in that of `OUTCOMES`, where it stays until it's acknowledged or comes into conflict. A stray is put in that of `STRAYS`, and in that of `SHOW` for each version's phone and amount.
 
 **Roles,** given who has signed in and what the request was parsed as. Only the shop places orders and acknowledges outcomes. Only staff rule, declare carriers and change statement lines. A connector's `TAKE` and `ANSWER` change only its own carrier's orders, and `ANSWER` rejects another carrier's order as it does one that doesn't exist.
 
@@ -122,9 +122,10 @@ The proofs are about what the server has recorded, so they can't show that carri
 - **That a stray holds up the orders that it contradicts.** The exception is a new or changed line that names an existing order, as above. Otherwise, finding the strays and the orders and disputing those is only tested, and so is that strays which add up hold up nothing. The proofs take over once the dispute is recorded.
 - Which attempt a line with no reference is matched with, and which answers suit which job.
 - Sign-in, parsing, the sending of replies, and the reading and wording of the lists.
+- That a doubtful order does get its inquiries, reversals and resends.
 - The order and timing of jobs, and that what's confirmed survives a crash or a power loss.
 
-src/arrivals.tests tries every sequence of up to four `credited` or `failed` answers and statement lines, for one order and for twins, until its first conflict. That has to come just when they can't all be true. src/world.tests plays the commands against a model carrier, through connectors that lose and delay things, with lines that have no reference, rulings, assignments and changing declarations. It checks that no phone is credited twice if the carrier is honest, and that conflicts wait for a person if it isn't. test/load.stet takes 10,000 orders through a kill and two statements.
+src/arrivals.tests tries every sequence of up to four `credited` or `failed` answers and statement lines, for one order and for twins, until its first conflict. That has to come just when they can't all be true, whether the lines are from the day of the first send or of a resend. Sequences of three check that no ruling on another dispute, or stray from another week, hides one. src/world.tests plays the commands against a model carrier, through connectors that lose and delay things, with lines that have no reference, rulings, assignments and changing declarations. It checks that no phone is credited twice if the carrier is honest, and that conflicts wait for a person if it isn't. test/load.stet takes 10,000 orders through a kill and two statements.
 
 ## How it's built
 - **attempts.stet** says what evidence shows, and **orders.stet** what happens to an order. **terms.stet** defines the words in their claims.
