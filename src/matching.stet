@@ -153,6 +153,12 @@ fn take_line(
 }
 
 fn find_attempt(state: State, carrier: CarrierName, entry: Entry) -> Reference {
+  claim if succeeds and entry.reference is none and entry.status is not :credited {
+    state.orders.row(result.order) is some(order)
+      and order.attempts.get(result.attempt - 1) is some(attempt)
+      and (terms.has_proof_of_failure(attempt) or terms.has_proof_of_credit(attempt))
+  }
+
   reference = if entry.reference is none {
     find_by_details(state, carrier, entry)
   } else {
@@ -235,6 +241,14 @@ pub fn settle(
     state.orders.row(reference.order) is some(order)
       and terms.listing_of(order, reference.attempt)
         == (Listing { line: id, status: line.first.entry.status })
+  }
+
+  claim if succeeds
+      and line.first.entry.status is not :credited
+      and (old state).orders.row(reference.order) is some(was)
+      and was.attempts.get(reference.attempt - 1) is some(attempt)
+      and terms.has_proof_of_credit(attempt) {
+    is_in_conflict(state, reference.order)
   }
 
   var order = state.order(reference.order)
