@@ -2,19 +2,9 @@
 
 ## Open questions
 - **Can the server's clock be trusted never to be set back?** We say yes, and measure a guarantee against duplicates by it. If it's set back two hours while a job is out, that order can be resent two hours later under a one-hour guarantee, and credited twice. The server could instead stop resends when it sees a step, but then a clock that was once far ahead would stop them for as long. For now, withdraw each `dedup` before setting it back, until it has caught up.
-- **Is an order's absence from a statement proof that it failed?** We say no, since a statement may be partial or the carrier late. Absence changes nothing, even for an order that was reported as credited.
-- **Is a carrier's "not found" proof that an order failed?** We say no, since the top-up may still be on its way.
-- **What does a guarantee against duplicates promise?** We take it to mean that, for a declared time, the carrier acts on a reference once and gives each repeat the first answer. A carrier that promises less mustn't be declared with one.
-- **May staff send a doubtful order again?** We say no. They can only rule that it was credited or that it failed, and the shop can then place a new order.
-- **Is a line with no reference enough to settle an order?** We say that it can show a credit, if just one attempt fits it, but can't prove a failure unless a person assigns it.
 - **Should a stray whose reference names none of our orders hold up one with its phone and amount?** We say no, since the carrier says that it's for something else. If carriers garble references, such an order could be retried on a false `failed` before staff assign the line.
-- **Should a credit with no reference stop the retry of every order that it may be for?** We say only if the strays don't add up (below). If another attempt may have made that credit, even a doubtful one, the reported failure is believed.
 - **May staff assign a `failed` line to an attempt other than the one that it names?** We say yes, since carriers may garble references. That retries a doubtful order on their word. Otherwise they could only rule on it.
-- **Does a carrier date each line within 24 hours of a topup or resend being handed out?** We say yes, even if its `timeout` is longer, or it reverses the credit days later. A later line with no reference holds up nothing for that attempt, and may be matched with another order for the same phone and amount.
 - **If a changed line goes back to an earlier version, is that news?** We say no, even on a later day, since an old file may have been uploaded again. So it doesn't reopen a ruling that followed the correction.
-- **Is `STRAYS` enough for extra lines on a very busy phone?** We say yes. Past the limits of 200 (below), 202 credits for 201 orders are all strays, but make no case.
-- **Should an `unresolved` order be queued again when its carrier declares a new ability?** We say no, so it stays with staff.
-- **Should an order that no connector takes ever expire?** The spec has no expiry or cancellation, so it waits.
 
 ## Rules that must always hold
 1. Nobody is topped up twice: a doubtful order is never sent again without proof that it failed, or the carrier's guarantee against duplicates.
@@ -26,21 +16,26 @@
 
 ## Other rules
 - There's one shop. All its tokens share the same order ids and outcomes.
-- Each carrier's jobs are handed out in the order that they became ready.
+- Each carrier's jobs are handed out in the order that they became ready. An order never expires, and can't be canceled, so it waits until a connector takes it.
 - A job lasts until it's answered or its deadline passes, even if its connector hangs up. Any of the carrier's connectors may answer it, and may add a different answer later. A repeated answer is ignored, along with its note.
 - Notes are only for staff to read, and count for nothing as evidence. They can't have control characters, and bytes that aren't UTF-8 are replaced.
+- A carrier's "not found" isn't proof of failure, since the top-up may still be on its way.
+- An order's absence from a statement changes nothing, even if it was reported as credited, since a statement may be partial or the carrier late.
 - Once a reversal has been handed out, a credit isn't final until the carrier has refused that reversal. After a refusal, no more reversals are asked for.
-- A guarantee against duplicates doesn't cover an attempt that was sent before it was declared, and ends when it's withdrawn. Once it has been withdrawn or has run out for an attempt, no later declaration covers that attempt.
+- A guarantee against duplicates means that, for the declared time, the carrier acts on a reference once and gives each repeat the first answer. A carrier that promises less mustn't be declared with one.
+- A guarantee doesn't cover an attempt that was sent before it was declared, and ends when it's withdrawn. Once it has been withdrawn or has run out for an attempt, no later declaration covers that attempt.
 - A doubtful order that has been in the queue for an hour is an `overdue` case, until a connector takes it.
-- An `unresolved` order still moves on by itself if a late answer or a statement line clears up the doubt. That may be a retry, however much later it comes.
+- An `unresolved` order still moves on by itself if a late answer or a statement line clears up the doubt. That may be a retry, however much later it comes. It isn't queued again when its carrier declares a new ability.
+- Staff can't send a doubtful order again. They rule that it was credited or that it failed, and the shop can then place a new order.
 - These conflict: a credit and a failure; a credit in a statement and a reversal; a reversal that none of our requests explains, with a credit or a refusal; and one reversal that's both refused and confirmed.
 - A line that names an order puts it in conflict if it has another phone or amount, names an attempt that wasn't made, or is that attempt's second line. The line is a stray too. An order that's placed while a stray names it starts out in conflict.
 - A `failed` or `reversed` line isn't proof for a doubtful attempt that was first sent over five minutes after it. `ASSIGN` rejects that, and if the line names the attempt, it's a stray and the order is in conflict.
 - A line is known by its carrier and id, on any day. If it comes again with other contents, it's a stray that can only be dismissed, and the order that it settled and those that any of its versions name are in conflict. An upload that would give it an eleventh version is rejected.
-- A line with no reference fits each attempt that has its carrier, phone and amount, has no line yet, and was sent or resent within 24 hours of it. It isn't matched on a sending that came over five minutes after it.
+- A line with no reference fits each attempt that has its carrier, phone and amount, has no line yet, and was sent or resent within 24 hours of it. It isn't matched on a sending that came over five minutes after it. It can show a credit, if just one attempt fits it, but can't prove a failure unless staff assign it.
+- A carrier is taken to date each line within 24 hours of a topup or resend, even if its `timeout` is longer, or it reverses the credit days later. A later line with no reference holds up nothing for that attempt, and may be matched with another order for the same phone and amount.
 - The strays with no reference for one carrier, phone and amount have to *add up*: each needs an attempt of its own that it could be matched with, and whose evidence and outcome it agrees with. Each version of a changed line counts. One that no attempt was sent in time for doesn't, and nor does one that's dismissed.
-- Strays that add up hold up no order. If they don't, each order that one of them contradicts is in conflict, even if its attempt has another line. If the strays that can't be for those orders don't add up either, there are more lines than attempts, and each order that they may be for is in conflict.
+- Strays that add up hold up no order, so a reported failure is believed if another attempt, even a doubtful one, may have made the credit. If they don't add up, each order that one of them contradicts is in conflict, even if its attempt has another line. If the strays that can't be for those orders don't add up either, there are more lines than attempts, and each order that they may be for is in conflict.
 - That's checked at each upload, answer, assignment and ruling for the phone and amount, and before any job but an order's first. So a ruling against such a stray puts the order in conflict, and a second ruling stands. A ruling doesn't overrule strays that added up until it was made, or that stop adding up later.
-- Over 200 strays, or 200 topups and resends in their period, aren't added up. An order that any of them contradicts is then in conflict, at the latest when it next gets evidence or is due a job. Extra lines that contradict nothing are only looked for among 201 of the strays, and not at all past 200 topups and resends.
+- Over 200 strays, or 200 topups and resends in their period, aren't added up. An order that any of them contradicts is then in conflict, at the latest when it next gets evidence or is due a job. Extra lines that contradict nothing are only looked for among 201 of the strays, and not at all past 200 topups and resends. So 202 credits for 201 orders are in `STRAYS`, but make no case.
 - A ruled case is reopened by new evidence against the ruling. If its evidence was already in conflict, any new evidence but `unknown` or `not_found` reopens it.
 - An outcome that the shop hasn't acknowledged is held back while the order is in conflict. A ruling that confirms an outcome makes no new revision.
