@@ -267,3 +267,32 @@ test "a ruling is stale if another stray has contradicted the order meanwhile" {
     expect send("ann", "RESOLVE b 5 failed by phone") == "ERR stale"
   })
 }
+
+test "a credit with a garbled reference stops a retry" {
+  reference = each("A.1", "a")
+  with_doubtful_orders(["a"], () => {
+    answer("a.1 1 failed")
+    expect upload([line("T1", reference)]) == "OK matched=0 repeated=0 stray=1"
+    expect (status("a"), send("mtn/a", "TAKE 2")) == ("conflict", "OK none")
+    expect send("ann", "STRAYS").starts_with("OK 1\nmtn T1 unmatched ")
+  })
+}
+
+test "a credit with a garbled reference settles nothing, but contradicts a late failure" {
+  with_doubtful_orders(["a"], () => {
+    _ = upload([line("T1", "A.1")])
+    expect status("a") == "unresolved"
+    answer("a.1 1 failed")
+    expect (status("a"), send("mtn/a", "TAKE 2")) == ("conflict", "OK none")
+  })
+}
+
+test "a credited order explains one credit with a garbled reference, and not two" {
+  with_doubtful_orders(["a"], () => {
+    answer("a.1 1 credited")
+    _ = upload([line("T1", "A.1")])
+    expect status("a") == "credited"
+    _ = upload([line("T2", "A.1")])
+    expect status("a") == "conflict"
+  })
+}
