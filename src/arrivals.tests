@@ -34,7 +34,7 @@ fn pieces_about(ids: [OrderId]) -> List<Piece> {
   pieces
 }
 
-// Whether the lines with no reference can be given to orders so that no two pieces clash.
+// Whether the lines that name no order can be given to orders so that no two pieces clash.
 fn could_all_be_true(pieces: [Piece], ids: [OrderId]) -> Bool {
   for index, piece in pieces {
     :line(none, status) = piece else continue
@@ -67,27 +67,33 @@ fn upload(
   _ = matching.take_statement(edit state, statement, actor)
 }
 
-fn deliver(edit state: State, piece: Piece, number: Int) {
+// The lines that name no order take turns at the references in `unnamed`.
+fn deliver(edit state: State, piece: Piece, number: Int, unnamed: [CarrierWord?]) {
   match piece {
     :answer(order, answer) => {
       report = Report { reference: Reference { order, attempt: 1 }, job: 1, answer, note: "" }
       _ = connectors.answer(edit state, "mtn", report, actor)
     }
     :line(order, status) => {
-      reference: CarrierWord? = if order is some(id) { "{id}.1" } else { none }
+      reference: CarrierWord? = if order is some(id) {
+        "{id}.1"
+      } else {
+        unnamed[number % unnamed.size]
+      }
+
       upload(edit state, "T{number}", reference, status)
     }
   }
 }
 
-fn explore(state: State, ids: [OrderId], delivered: [Piece]) {
+fn explore(state: State, ids: [OrderId], delivered: [Piece], unnamed: [CarrierWord?]) {
   has_conflict = ids.any(id => state.order(id).status() == "conflict")
   expect (delivered, has_conflict) == (delivered, not could_all_be_true(delivered, ids))
   if has_conflict or delivered.size == max_pieces { return }
   for piece in pieces_about(ids) {
     var next = copy state
-    deliver(edit next, piece, delivered.size)
-    explore(next, ids, delivered + [piece])
+    deliver(edit next, piece, delivered.size, unnamed)
+    explore(next, ids, delivered + [piece], unnamed)
   }
 }
 
@@ -102,19 +108,19 @@ fn dispute_and_rule(edit state: State, id: OrderId, outcome: Outcome) {
 // Like `explore`, but staff may rule on an order that has no evidence, which counts as an answer.
 // An old case may be reopened by evidence that agrees with it, so this only looks for missed
 // conflicts.
-fn explore_with_rulings(state: State, ids: [OrderId], delivered: [Piece]) {
+fn explore_with_rulings(state: State, ids: [OrderId], delivered: [Piece], unnamed: [CarrierWord?]) {
   if ids.any(id => state.order(id).status() == "conflict") { return }
   expect (delivered, could_all_be_true(delivered, ids)) == (delivered, true)
   if delivered.size == max_pieces_with_rulings { return }
   for piece in pieces_about(ids) {
     var next = copy state
-    deliver(edit next, piece, delivered.size)
-    explore_with_rulings(next, ids, delivered + [piece])
+    deliver(edit next, piece, delivered.size, unnamed)
+    explore_with_rulings(next, ids, delivered + [piece], unnamed)
 
     if piece is :answer(id, answer) and state.order(id).status() == "sent" {
       var ruled = copy state
       dispute_and_rule(edit ruled, id, if answer is :credited { :credited } else { :failed })
-      explore_with_rulings(ruled, ids, delivered + [piece])
+      explore_with_rulings(ruled, ids, delivered + [piece], unnamed)
     }
   }
 }
@@ -147,12 +153,21 @@ test "in whatever order evidence comes, there's a conflict just if it can't all 
 
   // The lines are dated on day 0, which may be that of the first send or of either resend.
   days = each<List<Int>>([0], [0, 2], [-2, 0, 2], [-4, -2, 0])
-  explore(sent_at(ids, days.map(day => actor.now + 24h * day)), ids, [])
+  explore(sent_at(ids, days.map(day => actor.now + 24h * day)), ids, [], [none])
+}
+
+test "the same holds whatever references the lines that name no order have" {
+  set_time_limit(120s)
+  ids = each<List<OrderId>>(["a"], ["a", "b"])
+  var state = sent_at(ids, [actor.now])
+  state.declare_carrier("glo", Carrier {}, actor.now)
+  _ = shop.place_order(edit state, "g", Purchase { ..purchase, carrier: "glo" }, actor)
+  explore(state, ids, [], each<List<CarrierWord?>>(["A.1"], ["a", "g.1"], ["g.1", none, "a"]))
 }
 
 test "a ruling on another dispute never hides a conflict" {
   ids = each<List<OrderId>>(["a"], ["a", "b"])
-  explore_with_rulings(sent_at(ids, [actor.now]), ids, [])
+  explore_with_rulings(sent_at(ids, [actor.now]), ids, [], [each<CarrierWord?>(none, "A.1")])
 }
 
 test "strays from another week never hide a conflict" {
@@ -167,5 +182,5 @@ test "strays from another week never hide a conflict" {
   }
 
   if each(true, false) { dispute_and_rule(edit state, "old", each(Outcome.all)) }
-  explore_with_rulings(state, ids, [])
+  explore_with_rulings(state, ids, [], [none])
 }
