@@ -2,7 +2,6 @@
 
 ## Open questions
 - **Can the server's clock be trusted never to be set back?** We say yes, and measure a guarantee against duplicates by it. If it's set back two hours while a job is out, that order can be resent two hours later under a one-hour guarantee, and credited twice. The server could instead stop resends when it sees a step, but then a clock that was once far ahead would stop them for as long. For now, withdraw each `dedup` before setting it back, until it has caught up.
-- **Should a stray whose reference names none of our orders hold up one with its phone and amount?** We say no, since the carrier says that it's for something else. If carriers garble references, such an order could be retried on a false `failed` before staff assign the line.
 - **May staff assign a `failed` line to an attempt other than the one that it names?** We say yes, since carriers may garble references. That retries a doubtful order on their word. Otherwise they could only rule on it.
 - **If a changed line goes back to an earlier version, is that news?** We say no, even on a later day, since an old file may have been uploaded again. So it doesn't reopen a ruling that followed the correction.
 
@@ -13,6 +12,7 @@
 4. The shop is only told an outcome that the evidence shows or a person decided, and only a person can change it.
 5. Nothing that the server has confirmed is lost in a crash: no order, job, answer or undelivered outcome.
 6. A carrier is only asked for what it has declared that it can do, and only its own connectors speak for it.
+7. A line whose reference names no order holds up the same orders as a stray with no reference would, and never settles one by itself.
 
 ## Other rules
 - There's one shop. All its tokens share the same order ids and outcomes.
@@ -33,9 +33,10 @@
 - A line is known by its carrier and id, on any day. If it comes again with other contents, it's a stray that can only be dismissed, and the order that it settled and those that any of its versions name are in conflict. An upload that would give it an eleventh version is rejected.
 - A line with no reference fits each attempt that has its carrier, phone and amount, has no line yet, and was sent or resent within 24 hours of it. It isn't matched on a sending that came over five minutes after it. It can show a credit, if just one attempt fits it, but can't prove a failure unless staff assign it.
 - A carrier is taken to date each line within 24 hours of a topup or resend, even if its `timeout` is longer, or it reverses the credit days later. A later line with no reference holds up nothing for that attempt, and may be matched with another order for the same phone and amount.
-- The strays with no reference for one carrier, phone and amount have to *add up*: each needs an attempt of its own that it could be matched with, and whose evidence and outcome it agrees with. Each version of a changed line counts. One that no attempt was sent in time for doesn't, and nor does one that's dismissed.
+- A line is *unnamed* if it has no reference, or one that names none of its carrier's orders, such as `A.1` or a bare `a` for the order `a`. It stops being so when the order that it names is placed.
+- The unnamed strays for one carrier, phone and amount have to *add up*: each needs an attempt of its own that it could be matched with if it had no reference, and whose evidence and outcome it agrees with. Each version of a changed line counts. One that no attempt was sent in time for doesn't, and nor does one that's dismissed.
 - Strays that add up hold up no order, so a reported failure is believed if another attempt, even a doubtful one, may have made the credit. If they don't add up, each order that one of them contradicts is in conflict, even if its attempt has another line. If the strays that can't be for those orders don't add up either, there are more lines than attempts, and each order that they may be for is in conflict.
 - That's checked at each upload, answer, assignment and ruling for the phone and amount, and before any job but an order's first. So a ruling against such a stray puts the order in conflict, and a second ruling stands. A ruling doesn't overrule strays that added up until it was made, or that stop adding up later.
-- Over 200 strays, or 200 topups and resends in their period, aren't added up. An order that any of them contradicts is then in conflict, at the latest when it next gets evidence or is due a job. Extra lines that contradict nothing are only looked for among 201 of the strays, and not at all past 200 topups and resends. So 202 credits for 201 orders are in `STRAYS`, but make no case.
+- Over 200 unnamed strays, or 200 topups and resends in their period, aren't added up. An order that any of them contradicts is then in conflict, at the latest when it next gets evidence or is due a job. Extra lines that contradict nothing are only looked for among 201 of the strays, and not at all past 200 topups and resends. So 202 credits for 201 orders are in `STRAYS`, but make no case.
 - A ruled case is reopened by new evidence against the ruling. If its evidence was already in conflict, any new evidence but `unknown` or `not_found` reopens it.
 - An outcome that the shop hasn't acknowledged is held back while the order is in conflict. A ruling that confirms an outcome makes no new revision.

@@ -1,10 +1,10 @@
 // Puts an order in conflict when a stray casts doubt on it. Orders with the same carrier, phone and
-// amount are called twins, and a stray with no reference may be for any of them.
+// amount are called twins, and a stray that names no order may be for any of them.
 import ./attempts { LineStatus }
 import ./names { CarrierName, OrderId }
 import ./orders { Order, Purchase }
 import ./state { Actor, State }
-import ./statements { Entry, Stray }
+import ./statements { Entry, Search, Stray }
 import ./tally
 
 // Each answer may have its order's strays added up, and other writers wait for that. So it isn't
@@ -90,10 +90,7 @@ fn objections(state: State, purchase: Purchase, concerned: [OrderId]) -> List<(O
   has_all_twins = sent.size <= max_tally_size
   if has_all_twins and strays.size <= max_tally_size and add_up(strays, twins) { return [] }
 
-  var found = List<(OrderId, Stray)>()
-  for id in Set.of(ids + concerned) {
-    if stray_against(state, state.known_order(id)) is some(stray) { found.push((id, stray)) }
-  }
+  var found = contradictions(state, purchase, Set.of(ids + concerned).keys())
 
   // If the strays that can't be for those orders don't add up either, there are more lines than
   // attempts, and any of their orders may have been done twice. Some of them are enough to show it.
@@ -116,16 +113,29 @@ fn add_up(strays: [Stray], twins: [Order]) -> Bool {
   tally.explain(entries, twins) is not none
 }
 
-// A stray with no reference that may be for one of the order's attempts, and contradicts it.
-fn stray_against(state: State, order: Order) -> Stray? {
+// Each of these orders that an unnamed stray contradicts, with that stray.
+fn contradictions(state: State, purchase: Purchase, ids: [OrderId]) -> List<(OrderId, Stray)> {
+  searches = ids.map(id => searches_against(state.known_order(id)))
+  strays = state.find_unnamed_strays(purchase, searches.join([]))
+
+  var found = List<(OrderId, Stray)>()
+  for index, id in ids {
+    search = searches[index].first_where(it => strays.has(it)) else continue
+    found.push((id, strays[search]))
+  }
+
+  found
+}
+
+// The searches for a stray that may be for one of the order's attempts, and contradicts it.
+fn searches_against(order: Order) -> List<Search> {
+  var searches = List<Search>()
   for index, attempt in order.attempts {
     for status in LineStatus.all {
       if not order.contradicts(index, status) { continue }
-      for sent_at in attempt.sendings() {
-        return state.unnamed_stray_for(order.purchase, status, sent_at) else continue
-      }
+      for sent_at in attempt.sendings() { searches.push(Search { status, sent_at }) }
     }
   }
 
-  none
+  searches
 }

@@ -5,7 +5,7 @@ import server/scenarios { wait }
 import ./carriers { Carrier }
 import ./connectors
 import ./protocol { Report }
-import ./names { Reference }
+import ./names { CarrierWord, Reference }
 import ./statements { Line, Version }
 import ./scenes {
   answer, line, next_job, place, reconnect_all, rule, send, status, upload, with_doubtful_orders,
@@ -68,7 +68,8 @@ test "a retry is stopped once its twin no longer explains the credit" {
     ("ann", "STATEMENT mtn 2027-03-01 1\nT3 2027-03-01T09:01:00Z a.1 254700000001 500 credited"),
   )
   with_doubtful_orders(["a", "b"], () => {
-    _ = upload([line("T1", "-"), line("T2", "x")])
+    // T2 is too early to be added up, but staff can still assign it.
+    _ = upload([line("T1", "-"), line("T2", "x").replace("T12:", "T00:")])
     answer("b.1 1 failed")
     expect status("b") == "queued"
     expect send(client, request).starts_with("OK")
@@ -191,14 +192,15 @@ test "more lines than can be added up are still too many for two attempts" {
 }
 
 test "a stray that's dismissed, or is for another purchase or day, holds up no order" {
+  reference = each("-", "A.1")
   with_doubtful_orders([], () => {
     _ = upload([
-      line("T1", "-"),
-      line("T2", "-").replace(" 500 ", " 50 "),
-      line("T3", "-").replace("254700000001", "254700000002"),
-      line("T4", "-").replace("03-01", "03-03"),
+      line("T1", reference),
+      line("T2", reference).replace(" 500 ", " 50 "),
+      line("T3", reference).replace("254700000001", "254700000002"),
+      line("T4", reference).replace("03-01", "03-03"),
     ])
-    _ = upload([line("T1", "-")], carrier: "glo")
+    _ = upload([line("T1", reference)], carrier: "glo")
     expect send("ann", "DISMISS mtn T1 not ours") == "OK"
     place("a")
     expect next_job() == "topup a.1 1"
@@ -209,9 +211,10 @@ test "a stray that's dismissed, or is for another purchase or day, holds up no o
 }
 
 test "with too many strays to add up, one that a twin may explain still holds up an order" {
+  reference = each("-", "A.1")
   with_doubtful_orders(["a", "b"], () => {
-    old_lines = List.filled_by(max_tally_size, i => line("T{i}", "-").replace("2027", "2026"))
-    _ = upload(old_lines + [line("U", "-")])
+    old_lines = List.filled_by(max_tally_size, i => line("T{i}", reference).replace("2027", "2026"))
+    _ = upload(old_lines + [line("U", reference)])
     answer("a.1 1 credited")
     answer("b.1 1 failed")
     expect (status("a"), status("b")) == ("credited", "conflict")
@@ -222,7 +225,7 @@ test "a retry is stopped by a stray that no review has seen yet" {
   actor = Actor { name: "test", now: Moment.epoch() }
   entry = Entry {
     at: actor.now,
-    reference: none,
+    reference: each<CarrierWord?>(none, "A.1", "a"),
     phone: "254700000001",
     amount: 5,
     status: :credited,
@@ -238,7 +241,7 @@ test "a retry is stopped by a stray that no review has seen yet" {
   timers.wake(edit state, edit tx, "a")
 
   first = Version { day: time.date(actor.now), entry }
-  state.save_line("mtn", "T1", Line { first, problem: :ambiguous })
+  state.save_line("mtn", "T1", Line { first, problem: each(:ambiguous, :unmatched) })
   expect state.first_in_queue("mtn") == "a"
   expect connectors.take_job(edit state, "mtn", actor) is none
   expect state.order("a").status() == "conflict"
@@ -294,5 +297,22 @@ test "a credited order explains one credit with a garbled reference, and not two
     expect status("a") == "credited"
     _ = upload([line("T2", "A.1")])
     expect status("a") == "conflict"
+  })
+}
+
+test "strays that name an order aren't added up, and hide none that are, whenever it was placed" {
+  is_placed_first = each(true, false)
+  with_doubtful_orders(["a", "b"], () => {
+    answer("a.1 1 credited")
+    if is_placed_first { place("z") }
+    _ = upload(List.filled_by(max_tally_size + 1, i => line("S{i}", "z.1").replace("2027", "2026")))
+    _ = upload([line("S", "z.1")])
+    expect send("shop", "ORDER z mtn 254700000001 500") == "OK conflict"
+
+    _ = upload([line("T1", "x")])
+    answer("b.1 1 failed")
+    expect status("b") == "queued"
+    _ = upload([line("T2", "x")])
+    expect status("b") == "conflict"
   })
 }

@@ -73,7 +73,7 @@ pub fn take_statement(edit state: State, statement: Statement, actor: Actor) -> 
 
     // A match calls for a review too, since it may take the attempt that explained a stray.
     edit unnamed = new_strays.get_or_insert(entry.purchase(carrier), [])
-    if effect is :stray and entry.reference is none { unnamed.push(entry) }
+    if effect is :stray and state.named_attempt(carrier, entry) is none { unnamed.push(entry) }
   }
 
   for purchase, added in new_strays {
@@ -141,7 +141,7 @@ fn take_line(
   reference = find_attempt(state, carrier, version.entry) catch Problem(problem) {
     line.problem = problem
     state.save_line(carrier, id, line)
-    if named_attempt(state, carrier, version.entry) is some(named) {
+    if state.named_attempt(carrier, version.entry) is some(named) {
       dispute(edit state, named.order, Stray { line: id, version, problem }, actor)
     }
 
@@ -162,7 +162,7 @@ fn find_attempt(state: State, carrier: CarrierName, entry: Entry) -> Reference {
   reference = if entry.reference is none {
     find_by_details(state, carrier, entry)
   } else {
-    named_attempt(state, carrier, entry) else fail Problem.unmatched
+    state.named_attempt(carrier, entry) else fail Problem.unmatched
   }
 
   if misfit(state, carrier, entry, reference) is some(problem) { fail problem }
@@ -193,13 +193,6 @@ pub fn candidates(
 ) -> List<Reference> {
   period = Period { first: entry.at - match_window, last: entry.at + match_window }
   state.unlisted_attempts(entry.purchase(carrier), period, limit)
-}
-
-// The entry's reference, if that's for one of this carrier's orders.
-fn named_attempt(state: State, carrier: CarrierName, entry: Entry) -> Reference? {
-  reference = try entry.named()
-  order = try state.orders.get(reference.order)
-  if order.purchase.carrier == carrier { reference } else { none }
 }
 
 // Why the entry can't be the line for this attempt.
@@ -294,7 +287,7 @@ fn concerned_orders(state: State, carrier: CarrierName, line: Line) -> List<Orde
   var ids = List<OrderId>()
   if line.settles is some(reference) { ids.push(reference.order) }
   for version in line.versions() {
-    if named_attempt(state, carrier, version.entry) is some(named) { ids.push_unique(named.order) }
+    if state.named_attempt(carrier, version.entry) is some(named) { ids.push_unique(named.order) }
   }
 
   ids

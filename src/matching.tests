@@ -98,10 +98,11 @@ test "a line that changes reopens a ruling on an order that an earlier version n
   })
 }
 
-test "another carrier's line, or an unknown reference, leaves an order alone" {
+test "another carrier's line, or an unknown reference, doesn't settle an order" {
+  reference = each("b.1", "a")
   with_doubtful_orders(["a"], () => {
     expect upload([line("T1", "a.1")], carrier: "glo") == one_stray
-    expect upload([line("T1", "b.1"), line("T2", "a")]) == "OK matched=0 repeated=0 stray=2"
+    expect upload([line("T1", reference)]) == one_stray
     expect status("a") == "unresolved"
   })
 }

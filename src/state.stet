@@ -7,7 +7,7 @@ import ./names { Amount, CarrierName, LineId, OrderId, Phone, Reference }
 import ./orders { Order, Purchase }
 import ./progress
 import ./rejection { Rejection }
-import ./statements { Entry, Line, Period, Stray }
+import ./statements { Entry, Line, Period, Search, Stray }
 import ./terms
 
 // Who is making a change, and when.
@@ -57,7 +57,8 @@ pub data LineIndexes {
   strays_by_purchase: store.Index<(CarrierName, Phone, Amount)>,
   strays_by_order: store.Index<(CarrierName, OrderId)>,  // The order may not have been placed.
 
-  // The strays' versions that have no reference, by purchase, status and time.
+  // The strays' versions that may name none of their carrier's orders, by purchase, status and
+  // time.
   unnamed: store.Index<(CarrierName, Phone, Amount, Text, Moment)>,
 }
 
@@ -73,9 +74,12 @@ pub LineIndexes is store.Indexes<LineKey, Line> {
     if line.problem is none { return }
     @strays.add(key)
     for version in line.versions() {
-      Entry { at, reference, phone, amount, status } = version.entry
+      Entry { at, phone, amount, status, .. } = version.entry
       @strays_by_purchase.add((key.0, phone, amount))
-      if reference is none { @unnamed.add((key.0, phone, amount, status.name, at)) }
+      if not line.is_known_to_name_order(version) {
+        @unnamed.add((key.0, phone, amount, status.name, at))
+      }
+
       if version.entry.named() is some(named) { @strays_by_order.add((key.0, named.order)) }
     }
   }
@@ -360,36 +364,77 @@ pub fn State.stray_naming(self, carrier: CarrierName, id: OrderId) -> Stray? {
   line.strays(key.1).first_where(stray => stray.version.entry.named()?.order == id)
 }
 
-// The strays for such a purchase that have no reference. If some are left out, there are at least
-// `limit`.
+// The entry's reference, if that's for one of this carrier's orders. Otherwise it's called unnamed.
+pub fn State.named_attempt(self, carrier: CarrierName, entry: Entry) -> Reference? {
+  reference = try entry.named()
+  order = try @orders.get(reference.order)
+  if order.purchase.carrier == carrier { reference } else { none }
+}
+
+// The unnamed strays for such a purchase. If some are left out, there are at least `limit`.
 pub fn State.unnamed_strays(self, purchase: Purchase, limit: Size) -> List<Stray> {
   prefix = (purchase.carrier, purchase.phone, purchase.amount)
 
   // The index finds a line once for each of its versions.
   var found = List<Stray>(), seen = Set<LineId>()
-  for (key, line) in @lines.all_by(it => it.unnamed).under(prefix).limit(limit).to_list() {
-    if seen.add(key.1) { found.append(line.unnamed_strays(key.1, purchase)) }
+  for row in @lines.all_by(it => it.unnamed).under(prefix) {
+    (_, id) = row.key()
+    if seen.add(id) { found.append(@unnamed_versions(id, row.value(), purchase)) }
+    if found.size >= limit { break }
   }
 
   found
 }
 
-// One of those that has this status, and may be for an attempt that was sent at this time.
-pub fn State.unnamed_stray_for(
+// One of those for each search that any meets. Going in order of time means that the strays which
+// name an order are passed over once, however many searches there are.
+pub fn State.find_unnamed_strays(
+  self,
+  purchase: Purchase,
+  searches: [Search],
+) -> Map<Search, Stray> {
+  var found = Map<Search, Stray>()
+  for status in LineStatus.all {
+    var stray: Stray? = none, searched_to: Moment? = none
+    for search in searches.filter(it => it.status == status).sorted_by(it => it.sent_at) {
+      period = statements.listing_period(search.sent_at)
+      if not (stray is some(previous) and period.has(previous.version.entry.at)) {
+        first = max(period.first, searched_to else period.first)
+        stray = @first_unnamed_stray(purchase, status, Period { ..period, first })
+      }
+
+      if stray is some(one) { found[search] = one } else { searched_to = period.last }
+    }
+  }
+
+  found
+}
+
+fn State.first_unnamed_stray(
   self,
   purchase: Purchase,
   status: LineStatus,
-  sent_at: Moment,
+  period: Period,
 ) -> Stray? {
   Purchase { carrier, phone, amount } = purchase
-  period = statements.listing_period(sent_at)
   rows = @lines
     .all_by(it => it.unnamed)
     .from((carrier, phone, amount, status.name, period.first))
     .through((carrier, phone, amount, status.name, period.last))
-    .limit(1)
-    .to_list()
-  (key, line) = try rows.first()
-  line.unnamed_strays(key.1, purchase)
-    .first_where(it => it.version.entry.status == status and period.has(it.version.entry.at))
+  for row in rows {
+    for stray in @unnamed_versions(row.key().1, row.value(), purchase) {
+      entry = stray.version.entry
+      if entry.status == status and period.has(entry.at) { return stray }
+    }
+  }
+
+  none
+}
+
+// An index can't see which orders have been placed, so each line that it gives is sifted here.
+fn State.unnamed_versions(self, id: LineId, line: Line, purchase: Purchase) -> List<Stray> {
+  line.strays(id).filter(stray => {
+    entry = stray.version.entry
+    entry.purchase(purchase.carrier) == purchase and @named_attempt(purchase.carrier, entry) is none
+  })
 }

@@ -56,7 +56,7 @@ pub data Statement { carrier: CarrierName, day: time.Date, entries: List<(LineId
 
 // Why a line needs a person. Such a line is called a stray.
 pub type Problem =
-  | unmatched  // It fits no order.
+  | unmatched  // It fits no order, or has a reference that names none of its carrier's.
   // It names an order, but has another phone or amount, or an attempt that wasn't made. Or it says
   // that a doubtful attempt failed before it was sent.
   | mismatch
@@ -74,6 +74,9 @@ pub fn Version.cite(self, id: LineId) -> Text { "statement {@day} line {id} {@en
 
 // One version of a line that's a stray.
 pub data Stray { line: LineId, version: Version, problem: Problem }
+
+// Asks for a stray that has this status, and may be for an attempt that was sent at this time.
+pub data Search { status: LineStatus, sent_at: Moment }
 
 pub data Dismissal { at: Moment, by: Text, note: Note }
 
@@ -94,10 +97,8 @@ pub fn Line.strays(self, id: LineId) -> List<Stray> {
   @versions().map(version => Stray { line: id, version, problem })
 }
 
-// Those that are for this phone and amount, and have no reference.
-pub fn Line.unnamed_strays(self, id: LineId, purchase: Purchase) -> List<Stray> {
-  @strays(id).filter(stray => {
-    entry = stray.version.entry
-    entry.reference is none and entry.purchase(purchase.carrier) == purchase
-  })
+// Whether the line alone shows that this version names one of its carrier's orders.
+pub fn Line.is_known_to_name_order(self, version: Version) -> Bool {
+  named = version.entry.named() else return false
+  @problem is some(:mismatch | :duplicate) or @settles?.order == named.order
 }

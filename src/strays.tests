@@ -34,7 +34,8 @@ test "a stray can only be given to an attempt that it fits" {
     }
 
     expect send("ann", "ASSIGN mtn T9 a.1") == "ERR missing"
-    expect send("ann", "ASSIGN mtn T1 a.1") == "OK credited"
+    expect send("ann", "ASSIGN mtn T1 a.1") == "OK conflict"  // It has too many credits.
+    expect send("ann", "LINE mtn T1").ends_with("\nsettles a.1")
     expect send("ann", "ASSIGN mtn T2 a.1") == "ERR mismatch"
   })
 }
