@@ -75,8 +75,16 @@ fn review(
   for (id, stray) in found {
     order = state.known_order(id)
     if order.purchase != purchase { panic("twins are found by their purchase") }
-    if not (order.is_disputed and old_doubts.has(id)) { dispute(edit state, id, stray, actor) }
+    was_raised = order.is_disputed and old_doubts.has(id) and not has_uncounted_stray(state, order)
+    if not was_raised { dispute(edit state, id, stray, actor) }
   }
+}
+
+// Whether a stray that may be for the order didn't yet count when it was last disputed.
+fn has_uncounted_stray(state: State, order: Order) -> Bool {
+  if order.is_disputed_on_all_strays { return false }
+  state.unnamed_strays(order.purchase, max_tally_size + 1)
+    .any(it => it.version.entry.reference is not none and it.version.entry.fits(order))
 }
 
 // Each order that the strays cast doubt on, with a stray to cite.

@@ -36,6 +36,9 @@ pub type Order {
   pub readonly revision: Size = 0,      // How many outcomes it has had.
   pub readonly acknowledged: Size = 0,  // The latest revision that the shop has confirmed.
   pub readonly rulings: Size = 0,       // How many times a person has ruled on it.
+
+  // This is false if its only disputes are from when no stray with a reference was added up.
+  pub readonly is_disputed_on_all_strays: Bool = false,
 }
   claim if @stage is :settled(_) { @outcome is not none }
   claim @acknowledged <= @revision
@@ -284,6 +287,7 @@ pub fn Order.dispute(edit self, now: Moment) {
   claim @is_disputed and @stage is :conflict(_)
 
   @is_disputed = true
+  @is_disputed_on_all_strays = true
   if @stage is not :conflict(_) { @stage = :conflict(now) }
 }
 
