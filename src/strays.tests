@@ -105,3 +105,33 @@ test "an order is shown with a stray if any version has its phone and amount, an
     expect send("ann", "SHOW a").count("\nstray mtn T1 changed ") == 1
   })
 }
+
+test "one order's failure can't be assigned to its twin" {
+  listed = each("failed", "reversed")
+  with_doubtful_orders(["a", "b"], () => {
+    answer("a.1 1 declined")
+    lines = [line("T1", "a.1", "failed"), line("T2", "a.1", listed)]
+    expect upload(lines) == "OK matched=1 repeated=0 stray=1"
+    expect send("ann", "ASSIGN mtn T2 b.1") == "ERR mismatch"
+    expect (status("b"), send("mtn/a", "TAKE 2")) == ("unresolved", "OK none")
+  })
+}
+
+test "a failure that names none of its carrier's orders allows a retry once it's assigned" {
+  reference = each("B.1", "b", "g.1")
+  with_doubtful_orders(["b"], () => {
+    expect send("shop", "ORDER g glo 254700000001 500") == "OK queued"
+    expect upload([line("T1", reference, "failed")]) == "OK matched=0 repeated=0 stray=1"
+    expect send("mtn/a", "TAKE 2") == "OK none"
+    expect send("ann", "ASSIGN mtn T1 b.1") == "OK queued"
+    expect send("mtn/a", "TAKE 2").starts_with("OK topup b.2 1 ")
+  })
+}
+
+test "a credit can be assigned to a twin, and a failure to another attempt at its own order" {
+  (listed, reference, reply) = each(("credited", "b.1", "credited"), ("failed", "a.1", "conflict"))
+  with_doubtful_orders(["a", "b"], () => {
+    _ = upload([line("T1", "a.7", listed)])
+    expect send("ann", "ASSIGN mtn T1 {reference}") == "OK {reply}"
+  })
+}
