@@ -221,6 +221,13 @@ pub fn settle(
   proved require state.lines.row((carrier, id))?.settles is none
   proved require state.orders.row(reference.order)?.purchase.carrier == carrier
 
+  // One order's failure is never evidence about another.
+  proved require if line.first.entry.status is :failed | :reversed
+      and line.first.entry.named() is some(named)
+      and state.orders.row(named.order)?.purchase.carrier == carrier {
+    named.order == reference.order
+  }
+
   // What ended before an attempt was sent is never the proof that lets it be retried.
   proved require if line.first.entry.status is not :credited
       and state.orders.row(reference.order) is some(was)
