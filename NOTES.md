@@ -2,7 +2,6 @@
 
 ## Open questions
 - **Can the server's clock be trusted never to be set back?** We say yes, and measure a guarantee against duplicates by it. If it's set back two hours while a job is out, that order can be resent two hours later under a one-hour guarantee, and credited twice. The server could instead stop resends when it sees a step, but then a clock that was once far ahead would stop them for as long. For now, withdraw each `dedup` before setting it back, until it has caught up.
-- **May staff assign a `failed` line to an attempt other than the one that it names?** We say yes, since carriers may garble references. That retries a doubtful order on their word. Otherwise they could only rule on it.
 - **If a changed line goes back to an earlier version, is that news?** We say no, even on a later day, since an old file may have been uploaded again. So it doesn't reopen a ruling that followed the correction.
 
 ## Rules that must always hold
@@ -30,6 +29,7 @@
 - These conflict: a credit and a failure; a credit in a statement and a reversal; a reversal that none of our requests explains, with a credit or a refusal; and one reversal that's both refused and confirmed.
 - A line that names an order puts it in conflict if it has another phone or amount, names an attempt that wasn't made, or is that attempt's second line. The line is a stray too. An order that's placed while a stray names it starts out in conflict.
 - A `failed` or `reversed` line isn't proof for a doubtful attempt that was first sent over five minutes after it. `ASSIGN` rejects that, and if the line names the attempt, it's a stray and the order is in conflict.
+- `ASSIGN` rejects a `failed` or `reversed` line that names one of its carrier's orders, if it's given to a different order. Staff may give it to another attempt at the same order, or assign one that's unnamed, and a doubtful order is then retried on their word.
 - A line is known by its carrier and id, on any day. If it comes again with other contents, it's a stray that can only be dismissed, and the order that it settled and those that any of its versions name are in conflict. An upload that would give it an eleventh version is rejected.
 - A line with no reference fits each attempt that has its carrier, phone and amount, has no line yet, and was sent or resent within 24 hours of it. It isn't matched on a sending that came over five minutes after it. It can show a credit, if just one attempt fits it, but can't prove a failure unless staff assign it.
 - A carrier is taken to date each line within 24 hours of a topup or resend, even if its `timeout` is longer, or it reverses the credit days later. A later line with no reference holds up nothing for that attempt, and may be matched with another order for the same phone and amount.

@@ -50,6 +50,13 @@ pub fn assign(edit state: State, key: LineKey, reference: Reference, actor: Acto
     fail Rejection.mismatch
   }
 
+  // One order's failure is no proof about another.
+  if line.first.entry.status is not :credited
+      and state.named_attempt(carrier, line.first.entry) is some(named)
+      and named.order != reference.order {
+    fail Rejection.mismatch
+  }
+
   before = copy state
   matching.settle(edit state, carrier, id, line, reference, actor)
   disputes.review_order(edit state, before, reference.order, actor)
