@@ -1,7 +1,8 @@
 // Tests of what follows when the server's clock is set back.
 import server/scenarios { move_clock, wait }
 import ./scenes {
-  answer, next_job, place, reconnect_all, restart_after_power_loss, send, status, with_carrier,
+  answer, line, next_job, place, reconnect_all, restart_after_power_loss, send, status,
+  with_carrier,
 }
 
 with scenarios
@@ -26,5 +27,37 @@ test "an order that was out when the clock went back isn't resent, but a later o
     expect next_job() == "topup c.1 1"
     answer("c.1 1 unknown")
     expect send("mtn/a", "TAKE 2").starts_with("OK resend c.1 2 ")
+  })
+}
+
+test "whichever change sees a step, of whatever size, no carrier's earlier attempt is resent" {
+  set_time_limit(120s)
+  step = each(0s, 4s, 6s, 59s, 2h)
+  (client, request) = each<(Text, Text)>(
+    ("shop", "ORDER c other 254700000001 500"),
+    ("mtn/b", "TAKE"),
+    ("mtn/b", "ANSWER a.1 1 unknown"),
+    ("ann", "CARRIER new"),
+    ("ann", "STATEMENT other 2027-03-01 1\n{line("T1", "-")}"),
+  )
+  restart = each("never", "before", "after")
+  with_carrier("dedup=3600 pause=1", () => {
+    for settings in ["glo dedup=3600 pause=1", "other"] { _ = send("ann", "CARRIER {settings}") }
+    place("a")
+    expect send("shop", "ORDER g glo 254700000001 500") == "OK queued"
+    expect [next_job(), next_job("glo/a")] == ["topup a.1 1", "topup g.1 1"]
+    wait(10s)
+    place("b")
+
+    move_clock(-step)
+    if restart == "before" { restart_after_power_loss() }
+    expect send(client, request).starts_with("OK")
+    if restart == "after" { restart_after_power_loss() }
+    move_clock(step + 2m)
+    wait(5s)
+
+    _ = send("ann", "CARRIER mtn dedup=7200")
+    expect [next_job(), next_job()].has("resend a.1 2") == (step <= 5s)
+    expect (next_job("glo/a") == "resend g.1 2") == (step <= 5s)
   })
 }
