@@ -1,11 +1,10 @@
 # Notes
 
 ## Open questions
-- **Can the server's clock be trusted never to be set back?** We say yes, and measure a guarantee against duplicates by it. If it's set back two hours while a job is out, that order can be resent two hours later under a one-hour guarantee, and credited twice. The server could instead stop resends when it sees a step, but then a clock that was once far ahead would stop them for as long. For now, withdraw each `dedup` before setting it back, until it has caught up.
 - **If a changed line goes back to an earlier version, is that news?** We say no, even on a later day, since an old file may have been uploaded again. So it doesn't reopen a ruling that followed the correction.
 
 ## Rules that must always hold
-1. Nobody is topped up twice: a doubtful order is never sent again without proof that it failed, or the carrier's guarantee against duplicates.
+1. Nobody is topped up twice: a doubtful order is only sent again on proof of its own failure, or under a guarantee against duplicates that the server has no reason to think has run out.
 2. Each statement line settles at most one order.
 3. Conflicting evidence always goes to a person, and an order in conflict is never sent again.
 4. The shop is only told an outcome that the evidence shows or a person decided, and only a person can change it.
@@ -23,6 +22,8 @@
 - Once a reversal has been handed out, a credit isn't final until the carrier has refused that reversal. After a refusal, no more reversals are asked for.
 - A guarantee against duplicates means that, for the declared time, the carrier acts on a reference once and gives each repeat the first answer. A carrier that promises less mustn't be declared with one.
 - A guarantee doesn't cover an attempt that was sent before it was declared, and ends when it's withdrawn. Once it has been withdrawn or has run out for an attempt, no later declaration covers that attempt.
+- Only a request or a timer that changes something counts as a save, for the rule about the clock in README.md. The times in statement lines play no part. In an older build's data, the latest save is the latest event in any order's history.
+- Deadlines and pauses go by the server's clock, so one that's running when it's set back ends that much later.
 - A doubtful order that has been in the queue for an hour is an `overdue` case, until a connector takes it.
 - An `unresolved` order still moves on by itself if a late answer or a statement line clears up the doubt. That may be a retry, however much later it comes. It isn't queued again when its carrier declares a new ability.
 - Staff can't send a doubtful order again. They rule that it was credited or that it failed, and the shop can then place a new order.

@@ -35,6 +35,8 @@ say $shop "ACK A17 1"                               # OK
 
 The protocol isn't encrypted, so keep it on a private network or in a TLS tunnel. Orders, their histories and statement lines are kept forever in the data folder.
 
+Guarantees against duplicates are measured by the server's clock. If it goes to save a change and finds its clock more than five seconds behind the latest time at which it saved one, no attempt that was sent before then is ever resent, for any carrier. Attempts that are first sent before the clock has caught up may go without resends too, however long that takes. Inquiries, reversals, new orders and retries go on. **The server can't allow for a step that it never sees,** as when the clock goes back and catches up while it's stopped or has nothing to save. So declare a carrier again just after you set the clock back.
+
 ## The protocol
 A request is a line of words, of up to 1,024 bytes, and the first one is `AUTH token`. The reply is `OK …` or `ERR word`, and src/rejection.stet explains the words. A listing is `OK n` followed by n rows. Lists come 100 at a time, and `after` is where the last page ended. `wait` is up to 60 seconds.
 
@@ -92,6 +94,7 @@ The proofs are about what the server has recorded, so they can't show that carri
 
 **Sending,** whichever command or timer saves the order:
 - An order gets a new reference only with proof that each earlier one failed or was reversed. A reference is only sent again if the carrier's guarantee, both as it was first and as it's stored now, lasts until the job's deadline. Once a guarantee has stopped covering an attempt, a new declaration doesn't cover it again.
+- When a check finds the clock over five seconds behind the latest save, it leaves no carrier's guarantee covering an attempt that was sent by the time of that save. Otherwise it changes nothing.
 - A carrier is only asked for an inquiry or a reversal if its stored declaration has those.
 - An order that's settled or in conflict never gets another job.
 - Only `TAKE` starts a job. Its reply has a job just when one was saved, with the saved kind, reference, number, phone, amount and deadline.
@@ -122,11 +125,12 @@ The proofs are about what the server has recorded, so they can't show that carri
 ## What's only tested
 - **That a stray holds up the orders that it contradicts.** The exception is a new or changed line that names an existing order, as above. Otherwise, finding the strays and the orders and disputing those is only tested, and so is that strays which add up hold up nothing. The proofs take over once the dispute is recorded.
 - Which attempt a line with no reference is matched with, and which answers suit which job.
+- That each change checks the clock first, and keeps the time of the latest save.
 - Sign-in, parsing, the sending of replies, and the reading and wording of the lists.
 - That a doubtful order does get its inquiries, reversals and resends.
 - The order and timing of jobs, and that what's confirmed survives a crash or a power loss.
 
-src/arrivals.tests tries every sequence of up to four `credited` or `failed` answers and statement lines, for one order and for twins, until its first conflict. That has to come just when they can't all be true, whether the lines are from the day of the first send or of a resend, and whether their references are right, missing or garbled. Sequences of three check that no ruling on another dispute, or stray from another week, hides one. src/world.tests plays the commands against a model carrier, through connectors that lose and delay things, with lines that have no reference, rulings, assignments and changing declarations. It checks that no phone is credited twice if the carrier is honest, and that conflicts wait for a person if it isn't. test/load.stet takes 10,000 orders through a kill and two statements.
+src/arrivals.tests tries every sequence of up to four `credited` or `failed` answers and statement lines, for one order and for twins, until its first conflict. That has to come just when they can't all be true, whether the lines are from the day of the first send or of a resend, and whether their references are right, missing or garbled. Sequences of three check that no ruling on another dispute, or stray from another week, hides one. src/world.tests plays the commands against a model carrier, through connectors that lose and delay things, with lines that have no reference, rulings, assignments and changing declarations. It checks that no phone is credited twice if the carrier is honest, and that conflicts wait for a person if it isn't. src/clock_steps.tests tries steps of several sizes, seen by each of five commands, around restarts and a new declaration. test/load.stet takes 10,000 orders through a kill and two statements.
 
 ## How it's built
 - **attempts.stet** says what evidence shows, and **orders.stet** what happens to an order. **terms.stet** defines the words in their claims.

@@ -12,7 +12,8 @@ pub data Carrier {
   timeout_seconds: Seconds = 60,  // How long a connector has to answer a job.
   pause_seconds: Seconds = 30,    // The time between two jobs for one order.
 
-  // Its earlier declarations have let it forget any reference that was sent before this time.
+  // It may have forgotten any reference that was sent before this time, since an earlier
+  // declaration let it, or since our clock has gone back and the reference's age is unknown.
   forgotten_before: Moment? = none,
 }
 

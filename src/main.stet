@@ -6,6 +6,7 @@ import net
 import system
 import tasks
 import server/listener
+import server/rules
 import server/saved_state
 import server/saved_state_disk
 import ./callers { Callers }
@@ -59,6 +60,10 @@ fn main() {
   callers = Callers.load(options.tokens.path())
   data: Path = options.data?.path() else "data"
   with saved_state.Store = saved_state_disk.open_in(database, data) {
+    if database.state().latest_save is none {
+      database.change(rules.no_caller(), (state, _) => state.recall_latest_save())
+    }
+
     database.upkeep().run(() => run_listener(options.listen, callers))
   }
 }

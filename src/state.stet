@@ -10,6 +10,8 @@ import ./rejection { Rejection }
 import ./statements { Entry, Line, Period, Search, Stray }
 import ./terms
 
+const max_ignored_step = 5s  // How far the clock may go back without ending any guarantee.
+
 // Who is making a change, and when.
 pub data Actor { name: Text, now: Moment }
 
@@ -91,6 +93,7 @@ pub type State {
   pub readonly orders: store.Table<OrderId, Order, store.OnDisk, OrderIndexes> = store.Table(),
   pub readonly history: store.Table<(OrderId, Int), Event, store.OnDisk> = store.Table(),
   pub readonly lines: store.Table<LineKey, Line, store.OnDisk, LineIndexes> = store.Table(),
+  pub readonly latest_save: Moment? = none,  // The latest time at which a change was saved.
 }
 
 pub State is store.Tables
@@ -100,6 +103,17 @@ pub fn State.new() -> State { State {} }
 pub const database = saved_state.Database<State>.new()
 
 pub State is saved_state.Stored {
+  // A repeated request edits nothing, and so saves nothing.
+  fn add_to_change(before: State, edit after: State, edit tx: saved_state.Tx) {
+    is_unedited = after.history.all_changes(before.history, (_, _, _) => false)
+      and after.orders.all_changes(before.orders, (_, _, _) => false)
+      and after.lines.all_changes(before.lines, (_, _, _) => false)
+      and after.carriers.all_changes(before.carriers, (_, _, _) => false)
+    if not is_unedited {
+      after.latest_save = max(tx.now, after.latest_save else tx.now)
+    }
+  }
+
   // This runs after every change, and nothing is saved if a rule is broken.
   fn rules(before: State, after: State, edit tx: saved_state.Tx) {
     // Together, these two rules mean that a line settles at most one order.
@@ -219,6 +233,50 @@ fn State.owns_its_lines(self, id: OrderId, order: Order) -> Bool {
   }
 
   true
+}
+
+// ## The clock
+
+// An older build didn't keep `latest_save`, but its history has the time of every sending.
+pub fn State.recall_latest_save(edit self) {
+  for row in @history.all() {
+    at = row.read(event => event.at)
+    @latest_save = max(at, @latest_save else at)
+  }
+}
+
+// Each change begins with this. `clock` has to be the machine's own, since `tx.now` stands still
+// through a step back of up to a minute.
+pub fn State.check_clock(edit self, clock: Moment) {
+  // Once the clock has gone back, no attempt's age is known, so none so far is covered.
+  claim every name: CarrierName, attempt: Attempt, until: Moment {
+    if @latest_save is some(latest)
+        and clock < latest - 5s
+        and attempt.sent_at <= latest
+        and attempt.sent_at < until
+        and @carriers.row(name) is some(carrier) {
+      not terms.is_guaranteed(attempt, carrier, until)
+    }
+  }
+
+  claim if not (@latest_save is some(latest) and clock < latest - 5s) { identical(self, old self) }
+
+  latest = @latest_save else return
+  if clock >= latest - max_ignored_step { return }
+  first_covered = latest + 1ms
+  declared = @carriers.all().keys()
+  for done, name in declared {
+    invariant every other: CarrierName {
+      if @carriers.row(other) is some(stored) {
+        declared[done..].has(other)
+          or (stored.forgotten_before is some(limit) and limit >= first_covered)
+      }
+    }
+
+    carrier = @carriers.get(name) else panic("a carrier is never removed")
+    if carrier.forgotten_before is some(limit) and limit >= first_covered { continue }
+    @carriers.put(name, Carrier { ..carrier, forgotten_before: first_covered })
+  }
 }
 
 // ## Carriers

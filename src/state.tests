@@ -150,3 +150,14 @@ test "searching for many strays at once finds just what separate searches would"
     })
   }
 }
+
+test "an older build's latest save is taken from its history, in whatever order that is" {
+  var state = State {}
+  state.declare_carrier("mtn", Carrier {}, actor.now)
+  for (id, delay) in [("a", 1h), ("b", 3h), ("c", 2h)] {
+    state.add_order(id, purchase, Actor { ..actor, now: actor.now + delay })
+  }
+
+  state.recall_latest_save()
+  expect state.latest_save == actor.now + 3h
+}

@@ -195,8 +195,8 @@ fn change<T: Copy + Owned>(
   caller: Caller,
   apply: pure fn(edit State, Actor) -> T fails Rejection allowing marks.InTx,
 ) -> T {
-  database.change(rules.no_caller(), (state, tx) => apply(edit state, Actor {
-    name: caller.name,
-    now: tx.now,
-  }))
+  database.change(rules.no_caller(), (state, tx) => {
+    state.check_clock(Clock.now())
+    apply(edit state, Actor { name: caller.name, now: tx.now })
+  })
 }

@@ -9,6 +9,7 @@ pub fn run() {
 }
 
 pub fn wake(edit state: State, edit tx: Tx, id: OrderId) {
+  state.check_clock(Clock.now())
   var order = state.orders.get(id) else panic("an order that's due exists")
   carrier = state.carrier(order.purchase.carrier) catch _ { panic("a carrier is never removed") }
   event: Text? = if order.stage is :working(_) { "timed out" } else { none }
