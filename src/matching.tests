@@ -8,6 +8,7 @@ import ./scenes {
 with scenarios
 
 const one_matched = "OK matched=1 repeated=0 stray=0"
+const one_repeated = "OK matched=0 repeated=1 stray=0"
 const one_stray = "OK matched=0 repeated=0 stray=1"
 
 test "a statement settles the doubtful orders that it names, and says nothing of the rest" {
@@ -95,6 +96,46 @@ test "a line that changes reopens a ruling on an order that an earlier version n
     rule("b", "credited")
     expect upload([line("T1", "c.1")]) == one_stray
     expect ["a", "b", "c"].all(id => status(id) == "conflict")
+  })
+}
+
+// Runs a scene in which a credit was corrected to a failure the next day, and staff have agreed.
+fn with_accepted_correction(scene: fn()) {
+  with_doubtful_orders(["a"], () => {
+    answer("a.1 1 credited")
+    expect upload([line("T1", "a.1")], day: "2027-01-08") == one_matched
+    expect upload([line("T1", "a.1", "failed")], day: "2027-01-09") == one_stray
+    rule("a", "failed")
+    expect send("ann", "DISMISS mtn T1 refunded") == "OK"
+    scene()
+  })
+}
+
+test "a correction that's taken back on a later day goes to staff, once" {
+  with_accepted_correction(() => {
+    expect upload([line("T1", "a.1")], day: "2027-01-10") == one_stray
+    expect status("a") == "conflict"
+    expect send("ann", "STRAYS").starts_with("OK 1\nmtn T1 changed ")
+    expect upload([line("T1", "a.1")], day: "2027-01-10") == one_repeated
+  })
+}
+
+test "old contents under an old day, or the newest under any, are only repeats" {
+  with_accepted_correction(() => {
+    for (listed, day) in [("credited", "08"), ("credited", "09"), ("failed", "10")] {
+      expect upload([line("T1", "a.1", listed)], day: "2027-01-{day}") == one_repeated
+      expect (status("a"), send("ann", "STRAYS")) == ("failed", "OK 0")
+    }
+  })
+}
+
+test "a line that goes back and forth has ten versions at most" {
+  with_doubtful_orders([], () => {
+    for day in 11..=21 {
+      listed = if day % 2 == 0 { "failed" } else { "credited" }
+      expect upload([line("T1", "x", listed)], day: "2027-01-{day}")
+        == if day <= 20 { one_stray } else { "ERR full" }
+    }
   })
 }
 
