@@ -18,6 +18,15 @@ spec fn is_stored(state: State, carrier: CarrierName, id: LineId, entry: Entry) 
     and (line.first.entry == entry or any version in line.corrections { version.entry == entry })
 }
 
+// Whether the line has had these contents, and they're its newest or aren't from a later day.
+spec fn is_old_news(state: State, carrier: CarrierName, id: LineId, version: Version) -> Bool {
+  is_stored(state, carrier, id, version.entry)
+    and state.lines.row((carrier, id)) is some(line)
+    and ((line.corrections.last() else line.first).entry == version.entry
+      or version.day <= line.first.day
+      or any correction in line.corrections { version.day <= correction.day })
+}
+
 // Whether the attempt is for the entry's purchase, and has the line as evidence.
 spec fn is_evidence(
   state: State,
@@ -125,10 +134,18 @@ fn take_line(
         and terms.has_proof_of_failure(attempt))
   }
 
+  // Whatever is news about a known line is recorded and goes to staff, and nothing else does.
   claim if succeeds
       and (old state).lines.row((carrier, id)) is some(line)
-      and not is_stored(old state, carrier, id, version.entry) {
+      and not is_old_news(old state, carrier, id, version) {
     disputes_change(old state, state, carrier, line, version)
+      and state.lines.row((carrier, id)) is some(changed)
+      and changed.corrections == line.corrections + [version]
+      and changed.problem == :changed
+  }
+
+  claim if is_old_news(old state, carrier, id, version) {
+    succeeds and result is :repeated and identical(state, old state)
   }
 
   if state.lines.get((carrier, id)) is some(line) {
