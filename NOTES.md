@@ -1,7 +1,7 @@
 # Notes
 
 ## Open questions
-- **If a changed line goes back to an earlier version, is that news?** We say no, even on a later day, since an old file may have been uploaded again. So it doesn't reopen a ruling that followed the correction.
+- **Which is a line's newest version, if statements are uploaded out of order?** We say the one that was recorded last, whatever its day. So if Saturday's `failed` is uploaded before Friday's `credited`, that makes a case, but Sunday's `credited` is then only `repeated`.
 
 ## Rules that must always hold
 1. Nobody is topped up twice: a doubtful order is only sent again on proof of its own failure, or under a guarantee against duplicates that the server has no reason to think has run out.
@@ -11,6 +11,7 @@
 5. Nothing that the server has confirmed is lost in a crash: no order, job, answer or undelivered outcome.
 6. A carrier is only asked for what it has declared that it can do, and only its own connectors speak for it.
 7. A line whose reference names no order holds up the same orders as a stray with no reference would, and never settles one by itself.
+8. Repeating the upload that was just made changes nothing.
 
 ## Other rules
 - There's one shop. All its tokens share the same order ids and outcomes.
@@ -31,7 +32,8 @@
 - A line that names an order puts it in conflict if it has another phone or amount, names an attempt that wasn't made, or is that attempt's second line. The line is a stray too. An order that's placed while a stray names it starts out in conflict.
 - A `failed` or `reversed` line isn't proof for a doubtful attempt that was first sent over five minutes after it. `ASSIGN` rejects that, and if the line names the attempt, it's a stray and the order is in conflict.
 - `ASSIGN` rejects a `failed` or `reversed` line that names one of its carrier's orders, if it's given to a different order. Staff may give it to another attempt at the same order, or assign one that's unnamed, and a doubtful order is then retried on their word.
-- A line is known by its carrier and id, on any day. If it comes again with other contents, it's a stray that can only be dismissed, and the order that it settled and those that any of its versions name are in conflict. An upload that would give it an eleventh version is rejected.
+- A line is known by its carrier and id, on any day. It gets a new version from contents that it has never had, or that differ from its newest version and come under a day later than those of all its versions. Anything else is `repeated`, so an old file can be uploaded again under its own day.
+- A line that gets a new version is a stray that can only be dismissed, and the order that it settled and those that any of its versions name are in conflict. An upload that would give it an eleventh version is rejected.
 - A line with no reference fits each attempt that has its carrier, phone and amount, has no line yet, and was sent or resent within 24 hours of it. It isn't matched on a sending that came over five minutes after it. It can show a credit, if just one attempt fits it, but can't prove a failure unless staff assign it.
 - A carrier is taken to date each line within 24 hours of a topup or resend, even if its `timeout` is longer, or it reverses the credit days later. A later line with no reference holds up nothing for that attempt, and may be matched with another order for the same phone and amount.
 - A line is *unnamed* if it has no reference, or one that names none of its carrier's orders, such as `A.1` or a bare `a` for the order `a`. It stops being so when the order that it names is placed.

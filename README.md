@@ -103,7 +103,8 @@ The proofs are about what the server has recorded, so they can't show that carri
 - An answer that suits one of its carrier's jobs is accepted and saved. So is an uploaded line, if its statement is accepted. A new line becomes a stray, or the evidence of an attempt with its carrier, phone and amount.
 - A new line that names one of its carrier's orders becomes that attempt's evidence, or puts the order in conflict. Matching one with no reference is never what allows a retry, unless staff assign it. Nor is a line that's dated over five minutes before the attempt was first sent, whoever matches it.
 - A `failed` or `reversed` line that names one of its carrier's orders is never matched with a different order, even by staff.
-- When a line's new version is recorded, the order that it settled and each of its carrier's orders that a version names are put in conflict.
+- A known line gets a new version just if it has never had those contents, or they differ from its newest and come under a later day than all its versions. Otherwise that line of the upload changes nothing.
+- When a line's new version is recorded, it becomes a stray, and the order that it settled and each of its carrier's orders that a version names are put in conflict.
 - When the evidence comes into conflict, with itself or with the outcome, the order is put in conflict.
 - Until it's ruled on, an order is in conflict just if its evidence is. Otherwise it's `credited` just if it has a credit that no reversal of ours could still undo, and proof that every other attempt failed. With proof that every attempt failed, it's `failed` if the last was declined or was its third, and otherwise waits for a retry.
 - An accepted ruling sets the outcome, and was made with the order's current number of events.

@@ -184,3 +184,37 @@ test "strays from another week never hide a conflict" {
   if each(true, false) { dispute_and_rule(edit state, "old", each(Outcome.all)) }
   explore_with_rulings(state, ids, [], [none])
 }
+
+// Tries each statement that has the line T1 once or twice, for any of three days.
+fn explore_repeats(state: State, reference: CarrierWord?, uploads_left: Int) {
+  if uploads_left == 0 { return }
+  contents: List<List<LineStatus>> = [
+    [:credited],
+    [:failed],
+    [:reversed],
+    [:credited, :failed],
+    [:failed, :credited],
+  ]
+  for statuses in contents {
+    entries = statuses.map(status => {
+      id: LineId = "T1"
+      (id, Entry { at: actor.now, reference, phone: purchase.phone, amount: 5, status })
+    })
+
+    for day in 0..3 {
+      statement = Statement { carrier: "mtn", day: time.date(actor.now + 24h * day), entries }
+      var once = copy state
+      _ = matching.take_statement(edit once, statement, actor)
+      var twice = copy once
+      expect matching.take_statement(edit twice, statement, actor)
+        == "OK matched=0 repeated={entries.size} stray=0"
+      expect twice.line(("mtn", "T1")) == once.line(("mtn", "T1"))
+      expect staff.show(twice, "a", 0) == staff.show(once, "a", 0)
+      explore_repeats(once, reference, uploads_left - 1)
+    }
+  }
+}
+
+test "whatever versions a line has had, repeating the latest upload changes nothing" {
+  explore_repeats(sent_at(["a"], [actor.now]), each<CarrierWord?>("a.1", "A.1", none), 3)
+}

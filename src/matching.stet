@@ -149,7 +149,7 @@ fn take_line(
   }
 
   if state.lines.get((carrier, id)) is some(line) {
-    if line.versions().any(earlier => earlier.entry == version.entry) { return :repeated }
+    if line.is_repeated_by(version) { return :repeated }
     correct_line(edit state, carrier, id, line, version, actor)
     return :stray
   }

@@ -91,6 +91,14 @@ pub data Line {
 
 pub fn Line.versions(self) -> List<Version> { [@first] + @corrections }
 
+// An old file may be uploaded again, but old contents on a later day take back a correction.
+pub fn Line.is_repeated_by(self, version: Version) -> Bool {
+  newest = @corrections.last() else @first
+  if version.entry == newest.entry { return true }
+  versions = @versions()
+  versions.any(it => it.entry == version.entry) and versions.any(it => version.day <= it.day)
+}
+
 // Each of its versions, if it's a stray.
 pub fn Line.strays(self, id: LineId) -> List<Stray> {
   problem = @problem else return []

@@ -63,7 +63,7 @@ pub fn assign(edit state: State, key: LineKey, reference: Reference, actor: Acto
   "OK {state.order(reference.order).status()}"
 }
 
-// Takes a stray off the list. It's kept, and comes back if it's uploaded with new contents.
+// Takes a stray off the list. It's kept, and comes back if it gets a new version.
 pub fn dismiss(edit state: State, key: LineKey, note: Note, actor: Actor) -> Text {
   var line = state.line(key)
   if line.problem is none { fail Rejection.not_open }
