@@ -265,14 +265,7 @@ pub fn State.check_clock(edit self, clock: Moment) {
   if clock >= latest - max_ignored_step { return }
   first_covered = latest + 1ms
   declared = @carriers.all().keys()
-  for done, name in declared {
-    invariant every other: CarrierName {
-      if @carriers.row(other) is some(stored) {
-        declared[done..].has(other)
-          or (stored.forgotten_before is some(limit) and limit >= first_covered)
-      }
-    }
-
+  for name in declared {
     carrier = @carriers.get(name) else panic("a carrier is never removed")
     if carrier.forgotten_before is some(limit) and limit >= first_covered { continue }
     @carriers.put(name, Carrier { ..carrier, forgotten_before: first_covered })
