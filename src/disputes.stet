@@ -66,30 +66,35 @@ fn review(
 ) {
   claim is_review(old state, state, purchase.carrier)
 
-  found = objections(state, purchase, concerned)
+  strays = state.unnamed_strays(purchase, max_tally_size + 1)
+  found = objections(state, purchase, strays, concerned)
   if found.is_empty() { return }
 
   // A doubt is only put to staff once, so that their ruling on it stands.
-  var old_doubts = Set.of(objections(before, purchase, concerned).map(((id, _)) => id))
+  old_strays = before.unnamed_strays(purchase, max_tally_size + 1)
+  var old_doubts = Set.of(objections(before, purchase, old_strays, concerned).map(((id, _)) => id))
   if has_new_strays { old_doubts = old_doubts.difference(Set.of(concerned)) }
   for (id, stray) in found {
     order = state.known_order(id)
     if order.purchase != purchase { panic("twins are found by their purchase") }
-    was_raised = order.is_disputed and old_doubts.has(id) and not has_uncounted_stray(state, order)
+    was_raised = order.is_disputed and old_doubts.has(id) and not has_uncounted_stray(order, strays)
     if not was_raised { dispute(edit state, id, stray, actor) }
   }
 }
 
 // Whether a stray that may be for the order didn't yet count when it was last disputed.
-fn has_uncounted_stray(state: State, order: Order) -> Bool {
-  if order.is_disputed_on_all_strays { return false }
-  state.unnamed_strays(order.purchase, max_tally_size + 1)
-    .any(it => it.version.entry.reference is not none and it.version.entry.fits(order))
+fn has_uncounted_stray(order: Order, strays: [Stray]) -> Bool {
+  not order.is_disputed_on_all_strays
+    and strays.any(it => it.version.entry.reference is not none and it.version.entry.fits(order))
 }
 
 // Each order that the strays cast doubt on, with a stray to cite.
-fn objections(state: State, purchase: Purchase, concerned: [OrderId]) -> List<(OrderId, Stray)> {
-  strays = state.unnamed_strays(purchase, max_tally_size + 1)
+fn objections(
+  state: State,
+  purchase: Purchase,
+  strays: [Stray],
+  concerned: [OrderId],
+) -> List<(OrderId, Stray)> {
   if strays.is_empty() { return [] }
   sent = state.orders_sent_for(purchase, strays.map(it => it.version.entry), max_tally_size + 1)
   ids = Set.of(sent).keys()
