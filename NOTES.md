@@ -1,7 +1,7 @@
 # Notes
 
 ## Open questions
-- **Which is a line's newest version, if statements are uploaded out of order?** We say the one that was recorded last, whatever its day. So if Saturday's `failed` is uploaded before Friday's `credited`, that makes a case, but Sunday's `credited` is then only `repeated`.
+None.
 
 ## Rules that must always hold
 1. Nobody is topped up twice: a doubtful order is only sent again on proof of its own failure, or under a guarantee against duplicates that the server has no reason to think has run out.
@@ -12,6 +12,9 @@
 6. A carrier is only asked for what it has declared that it can do, and only its own connectors speak for it.
 7. A line whose reference names no order holds up the same orders as a stray with no reference would, and never settles one by itself.
 8. Repeating the upload that was just made changes nothing.
+9. Every credited order in a closed period has a line for its credit, has been ruled on, or is in `CASES`.
+10. Closing a day never changes an outcome, or lets anything be sent again.
+11. Repeating the close that was just made changes nothing.
 
 ## Other rules
 - There's one shop. All its tokens share the same order ids and outcomes.
@@ -19,7 +22,7 @@
 - A job lasts until it's answered or its deadline passes, even if its connector hangs up. Any of the carrier's connectors may answer it, and may add a different answer later. A repeated answer is ignored, along with its note.
 - Notes are only for staff to read, and count for nothing as evidence. They can't have control characters, and bytes that aren't UTF-8 are replaced.
 - A carrier's "not found" isn't proof of failure, since the top-up may still be on its way.
-- An order's absence from a statement changes nothing, even if it was reported as credited, since a statement may be partial or the carrier late.
+- An order's absence from a statement changes nothing until its period is closed, since a statement may be partial or the carrier late. Even then it's no proof of failure, and only makes a credited order `unlisted`.
 - Once a reversal has been handed out, a credit isn't final until the carrier has refused that reversal. After a refusal, no more reversals are asked for.
 - A guarantee against duplicates means that, for the declared time, the carrier acts on a reference once and gives each repeat the first answer. A carrier that promises less mustn't be declared with one.
 - A guarantee doesn't cover an attempt that was sent before it was declared, and ends when it's withdrawn. Once it has been withdrawn or has run out for an attempt, no later declaration covers that attempt.
@@ -33,6 +36,7 @@
 - A `failed` or `reversed` line isn't proof for a doubtful attempt that was first sent over five minutes after it. `ASSIGN` rejects that, and if the line names the attempt, it's a stray and the order is in conflict.
 - `ASSIGN` rejects a `failed` or `reversed` line that names one of its carrier's orders, if it's given to a different order. Staff may give it to another attempt at the same order, or assign one that's unnamed, and a doubtful order is then retried on their word.
 - A line is known by its carrier and id, on any day. It gets a new version from contents that it has never had, or that differ from its newest version and come under a day later than those of all its versions. Anything else is `repeated`, so an old file can be uploaded again under its own day.
+- A line's newest version is the last recorded, whatever its day. So if Saturday's `failed` is uploaded before Friday's `credited`, that makes a case, but Sunday's `credited` is then only `repeated`.
 - A line that gets a new version is a stray that can only be dismissed, and the order that it settled and those that any of its versions name are in conflict. An upload that would give it an eleventh version is rejected.
 - A line with no reference fits each attempt that has its carrier, phone and amount, has no line yet, and was sent or resent within 24 hours of it. It isn't matched on a sending that came over five minutes after it. It can show a credit, if just one attempt fits it, but can't prove a failure unless staff assign it.
 - A carrier is taken to date each line within 24 hours of a topup or resend, even if its `timeout` is longer, or it reverses the credit days later. A later line with no reference holds up nothing for that attempt, and may be matched with another order for the same phone and amount.
@@ -41,5 +45,11 @@
 - Strays that add up hold up no order, so a reported failure is believed if another attempt, even a doubtful one, may have made the credit. If they don't add up, each order that one of them contradicts is in conflict, even if its attempt has another line. If the strays that can't be for those orders don't add up either, there are more lines than attempts, and each order that they may be for is in conflict.
 - That's checked at each upload, answer, assignment and ruling for the phone and amount, and before any job but an order's first. So a ruling against such a stray puts the order in conflict, and a second ruling stands. A ruling doesn't overrule strays that added up until it was made, or that stop adding up later. Nor does it overrule a stored stray that an older build left out for its reference.
 - Over 200 unnamed strays, or 200 topups and resends in their period, aren't added up. An order that any of them contradicts is then in conflict, at the latest when it next gets evidence or is due a job. Extra lines that contradict nothing are only looked for among 201 of the strays, and not at all past 200 topups and resends. So 202 credits for 201 orders are in `STRAYS`, but make no case.
-- A ruled case is reopened by new evidence against the ruling. If its evidence was already in conflict, any new evidence but `unknown` or `not_found` reopens it.
+- A ruled case is reopened by new evidence against the ruling. If its evidence was already in conflict, with itself or with the ruling, any new evidence but `unknown` or `not_found` reopens it.
 - An outcome that the shop hasn't acknowledged is held back while the order is in conflict. A ruling that confirms an outcome makes no new revision.
+- A line that's `repeated` under another day isn't one of that day's lines, and doesn't open it.
+- `CLOSE` checks its period first, then its carrier, and then the bill. The period needn't have anything to do with the day's date, and may overlap others.
+- Every period that was ever closed stays so, even if its day is opened, or closed again with another period.
+- Pairing in order of time gives each stray the earliest attempt that it can have, after that of the stray before it. Attempts go by their first sending, and strays with the same time by their ids.
+- That order is only given up if it doesn't work, or takes an attempt that another unnamed stray needs in order to add up, such as one from another day.
+- Pairing gives no line to an order that any new evidence would reopen. Unless that order's attempts may be left over, its phone and amount aren't paired.
