@@ -86,8 +86,11 @@ A doubtful attempt gets up to three inquiries, then three reversals, and then tw
 | `LINE carrier line` | A `line` row like that, and its `correction`, `dismissed`, and `settles` or `candidate` rows |
 | `ASSIGN carrier line reference` | Matches a stray with an attempt, and gives the order's status |
 | `DISMISS carrier line note` | Takes a stray off the list |
+| `DAY carrier day` | `open\|closed lines=… billed=… matched=… stray=… dismissed=…` |
 
 A statement has a line for each transaction, which says how it ended: `line time reference phone amount credited|failed|reversed`. `line` is the carrier's id for the transaction, and `reference` is `-` if the carrier doesn't give it. Send a statement of over 10,000 lines in parts. A line that can't be matched for certain is a *stray*, and src/statements.stet explains each problem. A stray with no reference that contradicts an order puts it in conflict, unless another attempt explains it. So does one whose reference names none of its carrier's orders, since carriers garble references. That one is always `unmatched`, and only staff can match it. Somebody else's transaction for the same phone and amount may therefore make a needless case. **Staff have two lists to watch, `CASES` and `STRAYS`.**
+
+A day's lines are those with a version recorded under it, each counted once, by its last such version. `billed` is the exact total of the `credited` ones, which is split into `stray` if the line is one now, else `matched` if it settles an attempt, else `dismissed`.
 
 ## What's proved
 The proofs are about what the server has recorded, so they can't show that carriers and connectors tell the truth, or that its clock is right (NOTES.md). They take the store's word for its tables, its indexes and its saving of a whole change.

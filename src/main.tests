@@ -87,6 +87,7 @@ test "every command is forbidden to the other two roles" {
         "LINE mtn T1",
         "ASSIGN mtn T1 a.1",
         "DISMISS mtn T1 why",
+        "DAY mtn 2027-03-01",
         "STATEMENT mtn 2027-03-01 0",
       ],
     ),

@@ -38,6 +38,7 @@ pub type StaffRequest =
   | show_line(key: LineKey)
   | assign(key: LineKey, reference: Reference)
   | dismiss(key: LineKey, note: Note)
+  | show_day(carrier: CarrierName, day: time.Date)
 
 // A person's decision on a case.
 pub data Ruling { id: OrderId, events_seen: Int, outcome: Outcome, note: Note }
@@ -88,7 +89,7 @@ pub fn parse(line: [u8]) -> Request {
     ["STATEMENT", carrier, day, line_count] => :staff(
       :upload(
         parse_carrier_name(carrier),
-        time.Date.read(day) else fail Rejection.bad,
+        parse_day(day),
         LineCount.of(parse_number(line_count)) else fail Rejection.bad,
       )
     )
@@ -99,6 +100,7 @@ pub fn parse(line: [u8]) -> Request {
       :staff(:assign(parse_line_key(carrier, id), parse_reference(reference)))
     ["DISMISS", carrier, id, _, ..] =>
       :staff(:dismiss(parse_line_key(carrier, id), parse_note(words[3..])))
+    ["DAY", carrier, day] => :staff(:show_day(parse_carrier_name(carrier), parse_day(day)))
     [word, ..] if is_command(word) => fail Rejection.bad
     else => fail Rejection.unknown
   }
@@ -106,7 +108,7 @@ pub fn parse(line: [u8]) -> Request {
 
 fn is_command(word: Str) -> Bool {
   word is "ORDER" | "STATUS" | "OUTCOMES" | "ACK" | "TAKE" | "ANSWER" | "CARRIER" | "SHOW" | "CASES"
-    | "RESOLVE" | "STATEMENT" | "STRAYS" | "LINE" | "ASSIGN" | "DISMISS"
+    | "RESOLVE" | "STATEMENT" | "STRAYS" | "LINE" | "ASSIGN" | "DISMISS" | "DAY"
 }
 
 // Whether more lines follow this one, as part of its request.
@@ -161,6 +163,8 @@ fn parse_seconds(word: Str) -> Seconds { Seconds.of(parse_number(word)) else fai
 fn parse_wait(word: Str) -> Duration {
   Duration.from_seconds(WaitSeconds.of(parse_number(word)) else fail Rejection.bad)
 }
+
+fn parse_day(word: Str) -> time.Date { time.Date.read(word) else fail Rejection.bad }
 
 fn parse_carrier_name(word: Str) -> CarrierName { CarrierName.of(word) else fail Rejection.bad }
 

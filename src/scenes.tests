@@ -1,6 +1,6 @@
 // Helpers for tests that run the real main on a simulated network, disk and clock.
 import time
-import server/scenarios { close, power_loss, start, write_bytes }
+import server/scenarios { close, power_loss, start, wait, write_bytes }
 import ./main
 
 // Each client has one connection, which has its name.
@@ -116,3 +116,16 @@ pub fn without_times(reply: Str) -> Text {
     .map(row => row.words().filter(word => time.parse(word) is none).join(" "))
     .join("\n")
 }
+
+// Places and sends an order for each of these reports, such as "a.1 failed", and answers with it.
+pub fn send_attempts(reports: [Str]) {
+  for report in reports {
+    [reference, said] = report.words().list() else panic("not a report")
+    if reference.strip_suffix(".1") is some(id) { place(id) }
+    expect send("mtn/a", "TAKE 3").starts_with("OK topup {reference} 1 ")
+    answer("{reference} 1 {said}")
+    wait(2s)
+  }
+}
+
+pub fn show_day(day: Str = "2027-03-01") -> Text { send("ann", "DAY mtn {day}") }

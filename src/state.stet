@@ -1,4 +1,5 @@
 // The stored data, and the rules that every change to it has to follow.
+import time
 import server/saved_state
 import server/store
 import ./attempts { Attempt, LineStatus }
@@ -53,8 +54,10 @@ pub OrderIndexes is store.Indexes<OrderId, Order> {
 }
 
 pub type LineKey = (CarrierName, LineId)
+pub type DayKey = (CarrierName, time.Date)
 
 pub data LineIndexes {
+  days: store.Index<DayKey>,  // Each day that a version was recorded under.
   strays: store.Index<LineKey>,
   strays_by_purchase: store.Index<(CarrierName, Phone, Amount)>,
   strays_by_order: store.Index<(CarrierName, OrderId)>,  // The order may not have been placed.
@@ -72,6 +75,9 @@ pub LineIndexes is store.Indexes<LineKey, Line> {
         @strays_by_purchase.has((key.0, version.entry.phone, version.entry.amount))
       }
     }
+
+    @days.add((key.0, line.first.day))
+    for version in line.corrections { @days.add((key.0, version.day)) }
 
     if line.problem is none { return }
     @strays.add(key)

@@ -8,6 +8,7 @@ import server/rules
 import server/store
 import ./callers { Caller, Callers }
 import ./connectors
+import ./days
 import ./matching
 import ./names { CarrierName, LineId }
 import ./protocol { ConnectorRequest, ShopRequest, StaffRequest }
@@ -152,6 +153,8 @@ fn serve_staff(
       change(caller, (state, actor) => strays.assign(edit state, key, reference, actor))
     :dismiss(key, note) =>
       change(caller, (state, actor) => strays.dismiss(edit state, key, note, actor))
+    :show_day(carrier, day) =>
+      store.read_state(database.state(), state => days.show(state, carrier, day))
   }
 }
 

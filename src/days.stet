@@ -1,0 +1,45 @@
+// The commands with which staff check a day against the carrier's bill. Each returns its reply.
+import time
+import ./names { CarrierName }
+import ./state { State }
+import ./statements { Line }
+
+// What a day's lines come to. The last three split `billed`.
+data Totals {
+  lines: Int = 0,
+  billed: i128 = 0,
+  matched: i128 = 0,
+  stray: i128 = 0,
+  dismissed: i128 = 0,
+}
+
+fn Totals.add(edit self, line: Line, day: time.Date) {
+  version = line.versions().last_where(it => it.day == day) else panic("a day finds its own lines")
+  @lines += 1
+  if version.entry.status is not :credited { return }
+
+  amount = version.entry.amount
+  @billed += amount
+  if line.problem is not none {
+    @stray += amount
+  } else if line.settles is not none {
+    @matched += amount
+  } else {
+    @dismissed += amount
+  }
+}
+
+fn totals_of(state: State, carrier: CarrierName, day: time.Date) -> Totals {
+  _ = state.carrier(carrier)
+  var totals = Totals {}
+  for row in state.lines.all_with_key(it => it.days, (carrier, day)) {
+    totals.add(row.value(), day)
+  }
+
+  totals
+}
+
+pub fn show(state: State, carrier: CarrierName, day: time.Date) -> Text {
+  Totals { lines, billed, matched, stray, dismissed } = totals_of(state, carrier, day)
+  "OK open lines={lines} billed={billed} matched={matched} stray={stray} dismissed={dismissed}"
+}
