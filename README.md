@@ -87,10 +87,13 @@ A doubtful attempt gets up to three inquiries, then three reversals, and then tw
 | `ASSIGN carrier line reference` | Matches a stray with an attempt, and gives the order's status |
 | `DISMISS carrier line note` | Takes a stray off the list |
 | `DAY carrier day` | `open\|closed lines=… billed=… matched=… stray=… dismissed=…` |
+| `CLOSE carrier day from to count total` | `paired=… unlisted=… sold=…` |
 
 A statement has a line for each transaction, which says how it ended: `line time reference phone amount credited|failed|reversed`. `line` is the carrier's id for the transaction, and `reference` is `-` if the carrier doesn't give it. Send a statement of over 10,000 lines in parts. A line that can't be matched for certain is a *stray*, and src/statements.stet explains each problem. A stray with no reference that contradicts an order puts it in conflict, unless another attempt explains it. So does one whose reference names none of its carrier's orders, since carriers garble references. That one is always `unmatched`, and only staff can match it. Somebody else's transaction for the same phone and amount may therefore make a needless case. **Staff have two lists to watch, `CASES` and `STRAYS`.**
 
 A day's lines are those with a version recorded under it, each counted once, by its last such version. `billed` is the exact total of the `credited` ones, which is split into `stray` if the line is one now, else `matched` if it settles an attempt, else `dismissed`.
+
+`CLOSE` says that the day's statement is complete, and covers the period from the time `from` up to, but not including, `to`. It's `ERR bad` if that's empty, backwards, over 48 hours or not over yet, and `ERR mismatch` unless `count` and `total`, from the carrier's bill, equal `lines` and `billed`. An order is in a period if its last attempt was first sent in it, and `sold` is the total of the period's orders whose outcome is `credited`. A day may be closed again, and an upload that records a version under it makes it `open`.
 
 ## What's proved
 The proofs are about what the server has recorded, so they can't show that carriers and connectors tell the truth, or that its clock is right (NOTES.md). They take the store's word for its tables, its indexes and its saving of a whole change.

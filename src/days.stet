@@ -1,8 +1,12 @@
 // The commands with which staff check a day against the carrier's bill. Each returns its reply.
 import time
 import ./names { CarrierName }
-import ./state { State }
+import ./protocol { Closing }
+import ./rejection { Rejection }
+import ./state { Actor, State }
 import ./statements { Line }
+
+const max_period = 48h
 
 // What a day's lines come to. The last three split `billed`.
 data Totals {
@@ -41,5 +45,20 @@ fn totals_of(state: State, carrier: CarrierName, day: time.Date) -> Totals {
 
 pub fn show(state: State, carrier: CarrierName, day: time.Date) -> Text {
   Totals { lines, billed, matched, stray, dismissed } = totals_of(state, carrier, day)
-  "OK open lines={lines} billed={billed} matched={matched} stray={stray} dismissed={dismissed}"
+  status: Str = if state.closed_days.has((carrier, day)) { "closed" } else { "open" }
+  "OK {status} lines={lines} billed={billed} matched={matched} stray={stray} dismissed={dismissed}"
+}
+
+// Repeating a close changes nothing.
+pub fn close(edit state: State, closing: Closing, actor: Actor) -> Text {
+  Closing { carrier, day, from, to, count, total } = closing
+  if not (from < to <= actor.now) or to - from > max_period { fail Rejection.bad }
+  totals = totals_of(state, carrier, day)
+  if count.to_int() != totals.lines or total.to_i128() != totals.billed { fail Rejection.mismatch }
+
+  state.close_day((carrier, day), actor.now)
+  var sold: i128 = 0
+  for id in state.credits_in(carrier, from, to) { sold += state.known_order(id).purchase.amount }
+
+  "OK paired=0 unlisted=0 sold={sold}"
 }

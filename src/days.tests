@@ -1,7 +1,13 @@
-import server/scenarios
-import ./scenes { line, send, send_attempts, show_day, upload, with_carrier }
+import time
+import server/scenarios { move_clock }
+import ./scenes {
+  close_day, line, restart_after_power_loss, send, send_attempts, show_day, upload, with_carrier,
+}
 
 with scenarios
+
+// Closes a day that has no lines.
+fn close_period(from: Str, to: Str) -> Text { send("ann", "CLOSE mtn 2027-01-01 {from} {to} 0 0") }
 
 test "a day's total is split by what has become of its credited lines" {
   with_carrier("pause=1", () => {
@@ -39,9 +45,24 @@ test "a line that's only repeated under a day isn't one of its lines" {
 
 test "totals are exact, however large" {
   with_carrier("", () => {
+    expect close_day("0 0") == "OK paired=0 unlisted=0 sold=0"
     _ = upload(["T1", "T2"].map(id => line(id, "-").replace(" 500 ", " 9223372036854775807 ")))
     total = "18446744073709551614"
     expect show_day() == "OK open lines=2 billed={total} matched=0 stray={total} dismissed=0"
+    for wrong in ["18446744073709551615", "9".repeat(50)] {
+      expect close_day("2 {wrong}") == "ERR mismatch"
+    }
+
+    expect close_day("2 {total}") == "OK paired=0 unlisted=0 sold=0"
+
+    for id in ["a", "b"] {
+      _ = send("shop", "ORDER {id} mtn 254700000002 9223372036854775807")
+      _ = send("mtn/a", "TAKE")
+      _ = send("mtn/a", "ANSWER {id}.1 1 credited")
+    }
+
+    move_clock(1h)
+    expect close_period("2027-03-02T00:00:00Z", "2027-03-02T01:00:00Z").ends_with(" sold={total}")
   })
 }
 
@@ -50,6 +71,53 @@ test "DAY needs a declared carrier and a date" {
     expect send("ann", "DAY x 2027-03-01") == "ERR missing"
     for arguments in ["", "mtn", "mtn 2027-02-30", "mtn 2027-03-01 1"] {
       expect send("ann", "DAY {arguments}") == "ERR bad"
+    }
+  })
+}
+
+test "a day is closed by a bill that agrees with it, until it gets a new version" {
+  with_carrier("pause=1", () => {
+    send_attempts(["a.1 credited"])
+    _ = upload([line("T1", "a.1")])
+    for bill in ["2 1000", "1 499", "2 500"] { expect close_day(bill) == "ERR mismatch" }
+    expect show_day().starts_with("OK open ")
+    expect close_day("1 500") == "OK paired=0 unlisted=0 sold=500"
+
+    restart_after_power_loss()
+    _ = upload([line("T1", "a.1")])
+    _ = upload([line("T2", "x")], carrier: "glo")
+    _ = upload([line("T1", "a.1", "failed")], day: "2027-03-02")
+    expect show_day() == "OK closed lines=1 billed=500 matched=0 stray=500 dismissed=0"
+    expect show_day("2027-03-02").starts_with("OK open ")
+
+    _ = upload([each(line("T2", "x"), line("T1", "a.1", "reversed"))])
+    expect show_day().starts_with("OK open ")
+  })
+}
+
+test "an order that's in conflict stays so, and its credit counts as sold" {
+  with_carrier("pause=1", () => {
+    send_attempts(["a.1 credited"])
+    _ = upload([line("T1", "a.1")])
+    _ = upload([line("T1", "a.1", "failed")], day: "2027-03-02")
+    expect close_day("1 500") == "OK paired=0 unlisted=0 sold=500"
+    expect send("shop", "STATUS a") == "OK conflict"
+  })
+}
+
+test "a period has to be over, and to last for more than nothing and at most 48 hours" {
+  with_carrier("", () => {
+    now = Clock.now()
+    for (from, to) in [(1h, 1h), (1h, 2h), (1h, -1h), (49h + 1us, 1h)] {
+      expect close_period(time.format(now - from), time.format(now - to)) == "ERR bad"
+    }
+
+    expect close_period("2027-02-01", "2027-02-02") == "ERR bad"
+    for bill in ["0", "0 0 0", "0 -0", "+0 0", "0 0.0"] { expect close_day(bill) == "ERR bad" }
+    expect send("ann", "CLOSE x 2027-03-01 {now - 1h} {now} 0 0") == "ERR missing"
+    expect send("ann", "DAY mtn 2027-01-01").starts_with("OK open ")
+    for length in [1us, 48h] {
+      expect close_period(time.format(now - length), time.format(now)).starts_with("OK ")
     }
   })
 }

@@ -88,6 +88,7 @@ test "every command is forbidden to the other two roles" {
         "ASSIGN mtn T1 a.1",
         "DISMISS mtn T1 why",
         "DAY mtn 2027-03-01",
+        "CLOSE mtn 2027-03-01 2027-03-01T00:00:00Z 2027-03-02T00:00:00Z 0 0",
         "STATEMENT mtn 2027-03-01 0",
       ],
     ),

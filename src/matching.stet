@@ -89,6 +89,8 @@ pub fn take_statement(edit state: State, statement: Statement, actor: Actor) -> 
     disputes.review_upload(edit state, before, purchase, added, actor)
   }
 
+  if effects.any(effect => effect is not :repeated) { state.reopen_day((carrier, day)) }
+
   counts = Effect.all.map(effect => "{effect.name}={effects.count(each => each == effect)}")
   "OK {counts.join(" ")}"
 }

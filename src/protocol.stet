@@ -1,4 +1,5 @@
 // Parses a line into a request, and lays out a listing. README.md lists the commands.
+import big
 import time
 import ./attempts { Answer, LineStatus }
 import ./carriers { Carrier, Seconds }
@@ -39,9 +40,21 @@ pub type StaffRequest =
   | assign(key: LineKey, reference: Reference)
   | dismiss(key: LineKey, note: Note)
   | show_day(carrier: CarrierName, day: time.Date)
+  | close_day(Closing)
 
 // A person's decision on a case.
 pub data Ruling { id: OrderId, events_seen: Int, outcome: Outcome, note: Note }
+
+// Says that a day's statement is complete, and covers the time from `from` up to, but not
+// including, `to`. `count` and `total` are from the carrier's bill.
+pub data Closing {
+  carrier: CarrierName,
+  day: time.Date,
+  from: Moment,
+  to: Moment,
+  count: big.Integer,
+  total: big.Integer,
+}
 
 pub fn listing(rows: [Text]) -> Text {
   var reply = "OK {rows.size}"
@@ -101,6 +114,14 @@ pub fn parse(line: [u8]) -> Request {
     ["DISMISS", carrier, id, _, ..] =>
       :staff(:dismiss(parse_line_key(carrier, id), parse_note(words[3..])))
     ["DAY", carrier, day] => :staff(:show_day(parse_carrier_name(carrier), parse_day(day)))
+    ["CLOSE", carrier, day, from, to, count, total] => :staff(:close_day(Closing {
+      carrier: parse_carrier_name(carrier),
+      day: parse_day(day),
+      from: time.parse(from) else fail Rejection.bad,
+      to: time.parse(to) else fail Rejection.bad,
+      count: parse_big_number(count),
+      total: parse_big_number(total),
+    }))
     [word, ..] if is_command(word) => fail Rejection.bad
     else => fail Rejection.unknown
   }
@@ -108,7 +129,7 @@ pub fn parse(line: [u8]) -> Request {
 
 fn is_command(word: Str) -> Bool {
   word is "ORDER" | "STATUS" | "OUTCOMES" | "ACK" | "TAKE" | "ANSWER" | "CARRIER" | "SHOW" | "CASES"
-    | "RESOLVE" | "STATEMENT" | "STRAYS" | "LINE" | "ASSIGN" | "DISMISS" | "DAY"
+    | "RESOLVE" | "STATEMENT" | "STRAYS" | "LINE" | "ASSIGN" | "DISMISS" | "DAY" | "CLOSE"
 }
 
 // Whether more lines follow this one, as part of its request.
@@ -157,6 +178,10 @@ fn parse_line_key(carrier: Str, id: Str) -> LineKey {
 }
 
 fn parse_number(word: Str) -> Int { word.parse_digits(10) else fail Rejection.bad }
+
+fn parse_big_number(word: Str) -> big.Integer {
+  (big.Nat.parse_decimal(word) else fail Rejection.bad).to_integer()
+}
 
 fn parse_seconds(word: Str) -> Seconds { Seconds.of(parse_number(word)) else fail Rejection.bad }
 

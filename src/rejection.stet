@@ -10,4 +10,4 @@ pub type Rejection =
   | not_open   // It isn't waiting for a person.
   | stale      // The order has had more events than the caller has seen.
   | full       // A statement line already has as many versions as it may.
-  | mismatch   // The statement line can't be for that attempt.
+  | mismatch   // The statement line can't be for that attempt, or the bill isn't the day's.

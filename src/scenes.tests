@@ -1,6 +1,6 @@
 // Helpers for tests that run the real main on a simulated network, disk and clock.
 import time
-import server/scenarios { close, power_loss, start, wait, write_bytes }
+import server/scenarios { close, move_clock, power_loss, start, wait, write_bytes }
 import ./main
 
 // Each client has one connection, which has its name.
@@ -129,3 +129,10 @@ pub fn send_attempts(reports: [Str]) {
 }
 
 pub fn show_day(day: Str = "2027-03-01") -> Text { send("ann", "DAY mtn {day}") }
+
+// Closes the day in which a scene begins, with this count and total, having moved on to its end.
+pub fn close_day(bill: Str, by: Str = "ann") -> Text {
+  end = time.parse("2027-03-02T00:00:00Z") else panic("not a time")
+  if Clock.now() < end { move_clock(end - Clock.now() + 1m) }
+  send(by, "CLOSE mtn 2027-03-01 2027-03-01T00:00:00Z {end} {bill}")
+}

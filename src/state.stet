@@ -26,6 +26,9 @@ pub data OrderIndexes {
   cases: store.Index<OrderId>,
   sent: store.Index<(CarrierName, Phone, Amount, Moment)>,      // Every topup and resend.
   unlisted: store.Index<(CarrierName, Phone, Amount, Moment)>,  // Those with no statement line.
+
+  // The orders whose outcome is a credit, by when their last attempt was first sent.
+  credits: store.Index<(CarrierName, Moment)>,
 }
 
 pub OrderIndexes is store.Indexes<OrderId, Order> {
@@ -44,6 +47,10 @@ pub OrderIndexes is store.Indexes<OrderId, Order> {
     if order.is_case() { @cases.add(id) }
 
     Purchase { carrier, phone, amount } = order.purchase
+    if order.outcome == :credited and order.attempts.last() is some(latest) {
+      @credits.add((carrier, latest.sent_at))
+    }
+
     for attempt in order.attempts {
       for sent_at in attempt.sendings() {
         @sent.add((carrier, phone, amount, sent_at))
@@ -100,6 +107,9 @@ pub type State {
   pub readonly history: store.Table<(OrderId, Int), Event, store.OnDisk> = store.Table(),
   pub readonly lines: store.Table<LineKey, Line, store.OnDisk, LineIndexes> = store.Table(),
   pub readonly latest_save: Moment? = none,  // The latest time at which a change was saved.
+
+  // The days that have had no new version since they were closed, and when that was.
+  pub readonly closed_days: store.Table<DayKey, Moment> = store.Table(),
 }
 
 pub State is store.Tables
@@ -115,6 +125,7 @@ pub State is saved_state.Stored {
       and after.orders.all_changes(before.orders, (_, _, _) => false)
       and after.lines.all_changes(before.lines, (_, _, _) => false)
       and after.carriers.all_changes(before.carriers, (_, _, _) => false)
+      and after.closed_days.all_changes(before.closed_days, (_, _, _) => false)
     if not is_unedited {
       after.latest_save = max(tx.now, after.latest_save else tx.now)
     }
@@ -389,6 +400,11 @@ pub fn State.orders_sent_for(
   if limit is some(count) { walk.limit(count).keys() } else { walk.keys() }
 }
 
+// The credited orders whose last attempt was first sent from `from` up to, but not including, `to`.
+pub fn State.credits_in(self, carrier: CarrierName, from: Moment, to: Moment) -> List<OrderId> {
+  @orders.all_by(it => it.credits).from((carrier, from)).before((carrier, to)).keys()
+}
+
 // ## History
 
 pub fn State.event_count(self, id: OrderId) -> Int { @history.count_under(id) }
@@ -494,4 +510,14 @@ fn State.unnamed_versions(self, id: LineId, line: Line, purchase: Purchase) -> L
     entry = stray.version.entry
     entry.purchase(purchase.carrier) == purchase and @named_attempt(purchase.carrier, entry) is none
   })
+}
+
+// ## Days
+
+pub fn State.close_day(edit self, key: DayKey, now: Moment) {
+  if not @closed_days.has(key) { @closed_days.put(key, now) }
+}
+
+pub fn State.reopen_day(edit self, key: DayKey) {
+  if @closed_days.has(key) { @closed_days.remove(key) }
 }

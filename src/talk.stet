@@ -155,6 +155,7 @@ fn serve_staff(
       change(caller, (state, actor) => strays.dismiss(edit state, key, note, actor))
     :show_day(carrier, day) =>
       store.read_state(database.state(), state => days.show(state, carrier, day))
+    :close_day(closing) => change(caller, (state, actor) => days.close(edit state, closing, actor))
   }
 }
 
