@@ -48,7 +48,7 @@ An order's id and a carrier's name have 1 to 64 letters, digits, `-` or `_`. A p
 | Request | Reply |
 |-|-|
 | `ORDER id carrier phone amount` | The order's status. Repeating it doesn't make a second order |
-| `STATUS id` | `queued`, `sent`, `doubtful`, `credited` or `failed`, or for a case, `overdue`, `unresolved` or `conflict` |
+| `STATUS id` | `queued`, `sent`, `doubtful`, `credited` or `failed`, or for a case, `overdue`, `unresolved`, `conflict` or `unlisted` |
 | `OUTCOMES [wait]` | Rows of `id revision credited\|failed`, each listed until it's acknowledged |
 | `ACK id revision` | `OK` |
 
@@ -94,6 +94,8 @@ A statement has a line for each transaction, which says how it ended: `line time
 A day's lines are those with a version recorded under it, each counted once, by its last such version. `billed` is the exact total of the `credited` ones, which is split into `stray` if the line is one now, else `matched` if it settles an attempt, else `dismissed`.
 
 `CLOSE` says that the day's statement is complete, and covers the period from the time `from` up to, but not including, `to`. It's `ERR bad` if that's empty, backwards, over 48 hours or not over yet, and `ERR mismatch` unless `count` and `total`, from the carrier's bill, equal `lines` and `billed`. An order is in a period if its last attempt was first sent in it, and `sold` is the total of the period's orders whose outcome is `credited`. A day may be closed again, and an upload that records a version under it makes it `open`.
+
+A `credited` order in a closed period becomes `unlisted` if its last attempt has no line and staff have never ruled on it, even if it's only credited after the close. It's a case until that attempt gets a line, staff rule or it comes into conflict. Its outcome stands, and the shop still gets it. The reply's `unlisted` counts the period's orders that are now so.
 
 ## What's proved
 The proofs are about what the server has recorded, so they can't show that carriers and connectors tell the truth, or that its clock is right (NOTES.md). They take the store's word for its tables, its indexes and its saving of a whole change.

@@ -106,6 +106,7 @@ pub fn answer(edit state: State, carrier_name: CarrierName, report: Report, acto
     event = "answered {reference} {job} {answer.name} {note}"
     state.save_order(reference.order, order, actor, event.trim_end())
     disputes.review_order(edit state, before, reference.order, actor)
+    state.review_credit(reference.order, actor)
   }
 
   "OK"

@@ -4,9 +4,7 @@ import ./names { CarrierName }
 import ./protocol { Closing }
 import ./rejection { Rejection }
 import ./state { Actor, State }
-import ./statements { Line }
-
-const max_period = 48h
+import ./statements { ClosedPeriod, Line, max_closed_period }
 
 // What a day's lines come to. The last three split `billed`.
 data Totals {
@@ -52,13 +50,18 @@ pub fn show(state: State, carrier: CarrierName, day: time.Date) -> Text {
 // Repeating a close changes nothing.
 pub fn close(edit state: State, closing: Closing, actor: Actor) -> Text {
   Closing { carrier, day, from, to, count, total } = closing
-  if not (from < to <= actor.now) or to - from > max_period { fail Rejection.bad }
+  if not (from < to <= actor.now) or to - from > max_closed_period { fail Rejection.bad }
   totals = totals_of(state, carrier, day)
   if count.to_int() != totals.lines or total.to_i128() != totals.billed { fail Rejection.mismatch }
 
-  state.close_day((carrier, day), actor.now)
-  var sold: i128 = 0
-  for id in state.credits_in(carrier, from, to) { sold += state.known_order(id).purchase.amount }
+  state.close_day(carrier, ClosedPeriod { day, from, to }, actor.now)
+  var unlisted = 0, sold: i128 = 0
+  for id in state.credits_in(carrier, from, to) {
+    state.review_credit(id, actor)
+    order = state.known_order(id)
+    if order.is_unlisted() { unlisted += 1 }
+    sold += order.purchase.amount
+  }
 
-  "OK paired=0 unlisted=0 sold={sold}"
+  "OK paired=0 unlisted={unlisted} sold={sold}"
 }

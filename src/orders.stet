@@ -39,6 +39,9 @@ pub type Order {
 
   // This is false if its only disputes are from when no stray with a reference was added up.
   pub readonly is_disputed_on_all_strays: Bool = false,
+
+  // Whether its credit has ever been found to have no line in a closed period.
+  pub readonly was_left_off: Bool = false,
 }
   claim if @stage is :settled(_) { @outcome is not none }
   claim @acknowledged <= @revision
@@ -116,7 +119,7 @@ pub fn Order.status(self) -> Text {
     :overdue(_) => "overdue"
     :unresolved(_) => "unresolved"
     :conflict(_) => "conflict"
-    :settled(_) => (@outcome else panic("a settled order has an outcome")).name
+    :settled(_) => if @is_unlisted() { "unlisted" } else { @settled_outcome().name }
   }
 }
 
@@ -337,11 +340,27 @@ pub fn Order.contradicts(self, index: Int, status: LineStatus) -> Bool {
 // ## Cases
 
 // Whether the order is waiting for a person.
-pub fn Order.is_case(self) -> Bool { @stage is :overdue(_) | :unresolved(_) | :conflict(_) }
+pub fn Order.is_case(self) -> Bool {
+  @stage is :overdue(_) | :unresolved(_) | :conflict(_) or @is_unlisted()
+}
+
+// Whether it's credited on a connector's word alone.
+pub fn Order.is_unconfirmed(self) -> Bool {
+  @stage is :settled(_)
+    and @outcome == :credited
+    and @rulings == 0
+    and @attempts.last()?.listing is none
+}
+
+// An unlisted order is still settled. The case ends with a line, a ruling or a conflict.
+pub fn Order.is_unlisted(self) -> Bool { @was_left_off and @is_unconfirmed() }
+
+pub fn Order.mark_left_off(edit self) { @was_left_off = true }
 
 // Settles a case as a person has decided.
 pub fn Order.resolve(edit self, outcome: Outcome, now: Moment) {
-  claim succeeds == ((old @stage) is :overdue(_) | :unresolved(_) | :conflict(_))
+  claim succeeds
+    == ((old @stage) is :overdue(_) | :unresolved(_) | :conflict(_) or terms.is_unlisted(old self))
   claim if succeeds {
     @outcome == outcome and @stage is :settled(_) and @rulings == old @rulings + 1
   }
@@ -357,6 +376,10 @@ fn Order.settle(edit self, outcome: Outcome, now: Moment) {
   @stage = :settled(now)
   if @outcome != outcome { @revision += 1 }
   @outcome = outcome
+}
+
+pub fn Order.settled_outcome(self) -> Outcome {
+  @outcome else panic("a settled order has an outcome")
 }
 
 // Since when the shop has been owed the outcome. One that's in conflict is held back.

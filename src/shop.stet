@@ -23,7 +23,8 @@ pub fn status(state: State, id: OrderId) -> Text { "OK {state.order(id).status()
 // Each outcome is listed until the shop acknowledges it.
 pub fn outcomes(state: State) -> Text {
   listing(
-    state.undelivered(page_size).map(((id, order)) => "{id} {order.revision} {order.status()}")
+    state.undelivered(page_size)
+      .map(((id, order)) => "{id} {order.revision} {order.settled_outcome().name}")
   )
 }
 

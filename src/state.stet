@@ -8,7 +8,7 @@ import ./names { Amount, CarrierName, LineId, OrderId, Phone, Reference }
 import ./orders { Order, Purchase }
 import ./progress
 import ./rejection { Rejection }
-import ./statements { Entry, Line, Period, Search, Stray }
+import ./statements { ClosedPeriod, max_closed_period, Entry, Line, Period, Search, Stray }
 import ./terms
 
 const max_ignored_step = 5s  // How far the clock may go back without ending any guarantee.
@@ -35,6 +35,7 @@ pub OrderIndexes is store.Indexes<OrderId, Order> {
   fn add_keys(edit self, id: OrderId, order: Order) {
     // An order in conflict is a case, and is neither queued nor owed to the shop.
     claim if order.stage is :conflict(_) | :unresolved(_) | :overdue(_) { @cases.has(id) }
+    claim if terms.is_unlisted(order) { @cases.has(id) }
     claim if order.stage is not :settled(_) { identical(@undelivered, old @undelivered) }
     claim if terms.is_closed(order) { identical(@queue, old @queue) }
     claim if order.stage is :settled(since) and order.acknowledged < order.revision {
@@ -110,6 +111,10 @@ pub type State {
 
   // The days that have had no new version since they were closed, and when that was.
   pub readonly closed_days: store.Table<DayKey, Moment> = store.Table(),
+
+  // Each period that was ever closed, by its start and end, and the day that first closed it.
+  pub readonly closed_periods: store.Table<(CarrierName, Moment, Moment), time.Date> =
+    store.Table(),
 }
 
 pub State is store.Tables
@@ -125,6 +130,7 @@ pub State is saved_state.Stored {
       and after.orders.all_changes(before.orders, (_, _, _) => false)
       and after.lines.all_changes(before.lines, (_, _, _) => false)
       and after.carriers.all_changes(before.carriers, (_, _, _) => false)
+      and after.closed_periods.all_changes(before.closed_periods, (_, _, _) => false)
       and after.closed_days.all_changes(before.closed_days, (_, _, _) => false)
     if not is_unedited {
       after.latest_save = max(tx.now, after.latest_save else tx.now)
@@ -164,6 +170,16 @@ pub State is saved_state.Stored {
     history_stays = after.history.all_old_rows(before.history, _ => false)
     kept_history_stays = tx.keeps_rule("an event is never changed or removed", history_stays)
     proved require kept_history_stays
+
+    periods_stay = after.closed_periods.all_old_rows(before.closed_periods, _ => false)
+    kept_periods_stay = tx.keeps_rule("a closed period stays closed", periods_stay)
+    proved require kept_periods_stay
+
+    credits_show = after.orders.all_changes(before.orders, (_, _, new_order) => {
+      new_order is some(order) and after.period_that_omits(order) is none
+    })
+
+    tx.guard_rule("an unconfirmed credit in a closed period is a case", credits_show)
 
     if not tx.skips_proof {
       proved require if before.has_sound_matches() { after.has_sound_matches() }
@@ -514,10 +530,38 @@ fn State.unnamed_versions(self, id: LineId, line: Line, purchase: Purchase) -> L
 
 // ## Days
 
-pub fn State.close_day(edit self, key: DayKey, now: Moment) {
-  if not @closed_days.has(key) { @closed_days.put(key, now) }
+pub fn State.close_day(edit self, carrier: CarrierName, period: ClosedPeriod, now: Moment) {
+  require period.to - period.from <= max_closed_period
+
+  ClosedPeriod { day, from, to } = period
+  if not @closed_days.has((carrier, day)) { @closed_days.put((carrier, day), now) }
+  if not @closed_periods.has((carrier, from, to)) { @closed_periods.put((carrier, from, to), day) }
 }
 
 pub fn State.reopen_day(edit self, key: DayKey) {
   if @closed_days.has(key) { @closed_days.remove(key) }
+}
+
+// Makes the order unlisted, if it's an unconfirmed credit in a closed period.
+pub fn State.review_credit(edit self, id: OrderId, actor: Actor) {
+  var order = @known_order(id)
+  ClosedPeriod { day, from, to } = @period_that_omits(order) else return
+  order.mark_left_off()
+  reference = Reference { order: id, attempt: order.attempts.size }
+  event = "found no line for {reference} in statement {day}, closed from {from} to {to}"
+  @save_order(id, order, actor, event)
+}
+
+// A closed period that the order is in, if it's an unconfirmed credit that isn't yet a case.
+fn State.period_that_omits(self, order: Order) -> ClosedPeriod? {
+  if order.is_unlisted() or not order.is_unconfirmed() { return none }
+  (carrier, sent_at) = (order.purchase.carrier, (try order.attempts.last()).sent_at)
+  nearby =
+    @closed_periods.all().from((carrier, sent_at - max_closed_period)).through((carrier, sent_at))
+  for row in nearby {
+    (_, from, to) = row.key()
+    if sent_at < to { return ClosedPeriod { day: row.value(), from, to } }
+  }
+
+  none
 }

@@ -70,6 +70,25 @@ test "history can't be removed" {
   expect not is_allowed(state => state.history.remove(("a", 1)))
 }
 
+test "a closed period can't be removed, or have a credit that nobody has confirmed or can see" {
+  period = ClosedPeriod { day: time.date(actor.now), from: actor.now, to: actor.now + 1h }
+  is_reviewed = each(true, false)
+  expect is_reviewed == is_allowed(state => {
+    state.close_day("mtn", period, actor.now)
+    var order = state.order("b")
+    _ = order.record_answer(1, 1, :credited, Carrier {}, actor.now)
+    state.save_order("b", order, actor, "answered")
+    if is_reviewed { state.review_credit("b", actor) }
+  })
+
+  var before = State {}
+  before.close_day("mtn", period, actor.now)
+  var after = copy before, tx = saved_state.fake_tx("", actor.now)
+  after.closed_periods.remove(("mtn", period.from, period.to))
+  saved_state.run_rules(before, after, edit tx)
+  expect tx.broken_rule is not none
+}
+
 // One order, at each point in its life.
 fn life_of_order() -> List<Order> {
   (carrier, now) = (Carrier { takes_inquiries: true }, actor.now)

@@ -16,6 +16,11 @@ pub fn Period.has_sending_of(self, attempt: Attempt) -> Bool {
   @has(attempt.sent_at) or attempt.resent_at.any(moment => @has(moment))
 }
 
+pub const max_closed_period = 48h
+
+// The time that a complete statement covers, from `from` up to, but not including, `to`.
+pub data ClosedPeriod { day: time.Date, from: Moment, to: Moment }
+
 // What a statement says about one transaction.
 pub data Entry {
   at: Moment,

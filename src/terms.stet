@@ -121,6 +121,16 @@ pub spec fn follows_evidence(order: Order) -> Bool {
 
 pub spec fn is_closed(order: Order) -> Bool { order.stage is :conflict(_) | :settled(_) }
 
+// Whether it's credited and out of conflict, with neither a line for that credit nor a ruling.
+pub spec fn is_unconfirmed(order: Order) -> Bool {
+  order.outcome == :credited
+    and order.stage is :settled(_)
+    and listing_of(order, order.attempts.size) is none
+    and order.rulings == 0
+}
+
+pub spec fn is_unlisted(order: Order) -> Bool { is_unconfirmed(order) and order.was_left_off }
+
 // ## An order before and after a change
 
 pub spec fn have_same_jobs(before: Order, after: Order) -> Bool {
