@@ -95,7 +95,13 @@ A day's lines are those with a version recorded under it, each counted once, by 
 
 `CLOSE` says that the day's statement is complete, and covers the period from the time `from` up to, but not including, `to`. It's `ERR bad` if that's empty, backwards, over 48 hours or not over yet, and `ERR mismatch` unless `count` and `total`, from the carrier's bill, equal `lines` and `billed`. An order is in a period if its last attempt was first sent in it, and `sold` is the total of the period's orders whose outcome is `credited`. A day may be closed again, and an upload that records a version under it makes it `open`.
 
-A `credited` order in a closed period becomes `unlisted` if its last attempt has no line and staff have never ruled on it, even if it's only credited after the close. It's a case until that attempt gets a line, staff rule or it comes into conflict. Its outcome stands, and the shop still gets it. The reply's `unlisted` counts the period's orders that are now so.
+Closing first pairs repeat buyers' lines. For each phone and amount, it takes the day's `ambiguous` strays, and the attempts with no line whose time suits any of them. It matches all those strays if the following hold, and otherwise none. The reply's `paired` counts them.
+- There are at most 200 of the strays, and 200 of the attempts.
+- Each of those attempts' orders is `credited`, `unlisted` or `failed`, and none would come into conflict.
+- Each stray gets an attempt of its own, which suits its time and agrees with it.
+- No credited order's last attempt is left over.
+
+Then a `credited` order in a closed period becomes `unlisted` if its last attempt has no line and staff have never ruled on it, even if it's only credited after the close. It's a case until that attempt gets a line, staff rule or it comes into conflict. Its outcome stands, and the shop still gets it. The reply's `unlisted` counts the period's orders that are now so.
 
 ## What's proved
 The proofs are about what the server has recorded, so they can't show that carriers and connectors tell the truth, or that its clock is right (NOTES.md). They take the store's word for its tables, its indexes and its saving of a whole change.

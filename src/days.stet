@@ -1,6 +1,7 @@
 // The commands with which staff check a day against the carrier's bill. Each returns its reply.
 import time
 import ./names { CarrierName }
+import ./pairing
 import ./protocol { Closing }
 import ./rejection { Rejection }
 import ./state { Actor, State }
@@ -54,6 +55,7 @@ pub fn close(edit state: State, closing: Closing, actor: Actor) -> Text {
   totals = totals_of(state, carrier, day)
   if count.to_int() != totals.lines or total.to_i128() != totals.billed { fail Rejection.mismatch }
 
+  paired = pairing.pair_day(edit state, carrier, day, actor)
   state.close_day(carrier, ClosedPeriod { day, from, to }, actor.now)
   var unlisted = 0, sold: i128 = 0
   for id in state.credits_in(carrier, from, to) {
@@ -63,5 +65,5 @@ pub fn close(edit state: State, closing: Closing, actor: Actor) -> Text {
     sold += order.purchase.amount
   }
 
-  "OK paired=0 unlisted={unlisted} sold={sold}"
+  "OK paired={paired} unlisted={unlisted} sold={sold}"
 }

@@ -54,6 +54,17 @@ pub fn review_upload(
   review(edit state, before, purchase, concerned, has_new_strays: true, actor: actor)
 }
 
+// Weighs a purchase's orders against its strays, after a close has given lines to these ones.
+pub fn review_pairing(
+  edit state: State,
+  before: State,
+  purchase: Purchase,
+  paired: [OrderId],
+  actor: Actor,
+) {
+  review(edit state, before, purchase, paired, has_new_strays: false, actor: actor)
+}
+
 // If the strays don't add up, this disputes the orders that they cast doubt on. The `concerned`
 // orders are weighed however many twins they have.
 fn review(

@@ -337,6 +337,12 @@ pub fn Order.contradicts(self, index: Int, status: LineStatus) -> Bool {
     or (index == @attempts.size - 1 and @outcome is not none and @outcome != shown)
 }
 
+// Whether a ruling on it would be reopened even by a line that agrees with the attempt at this
+// index.
+pub fn Order.is_reopened_by_any_line(self, index: Int) -> Bool {
+  @has_conflict() or (index < @attempts.size - 1 and @contradicts_outcome())
+}
+
 // ## Cases
 
 // Whether the order is waiting for a person.

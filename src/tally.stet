@@ -63,8 +63,13 @@ fn is_explanation(slots: [Slot], entries: [Entry], twins: [Order]) -> Bool {
 
 fn can_take(twins: [Order], slot: Slot, entry: Entry) -> Bool {
   order = twins.get(slot.order) else return false
-  attempt = order.attempts.get(slot.attempt) else return false
+  can_explain(order, slot.attempt, entry)
+}
+
+// Whether the entry could be the line of the order's attempt at this index.
+pub fn can_explain(order: Order, index: Int, entry: Entry) -> Bool {
+  attempt = order.attempts.get(index) else return false
   attempt.listing is none
     and entry.sending_period().has_sending_of(attempt)
-    and not order.contradicts(slot.attempt, entry.status)
+    and not order.contradicts(index, entry.status)
 }

@@ -1,0 +1,158 @@
+import server/scenarios { move_clock }
+import ./scenes {
+  answer, close_day, line, next_job, place, rule, send, send_attempts, show_day, status, upload,
+  with_carrier,
+}
+
+with scenarios
+
+// The attempt that each of these lines settles, or "-".
+fn settled(ids: [Str]) -> Text {
+  ids.map(id => "{send("ann", "LINE mtn {id}").cut_text("\nsettles ").1 else "-"}").join(" ")
+}
+
+// A line with no reference, at this time of the day in which a scene begins at 09:00.
+fn line_at(id: Str, clock: Str, said: Str) -> Text {
+  line(id, "-", said).replace("12:01:00+03:00", "{clock}:00Z")
+}
+
+test "a repeat buyer's lines are paired in order of time" {
+  with_carrier("pause=1", () => {
+    send_attempts(["a.1 failed", "a.2 credited", "b.1 credited"])
+    expect upload([line("T3", "-"), line("T2", "-"), line("T1", "-", "failed")])
+      == "OK matched=0 repeated=0 stray=3"
+    expect close_day("3 1000") == "OK paired=3 unlisted=0 sold=1000"
+    expect (send("ann", "STRAYS"), settled(["T1", "T2", "T3"])) == ("OK 0", "a.1 a.2 b.1")
+    expect show_day() == "OK closed lines=3 billed=1000 matched=1000 stray=0 dismissed=0"
+    expect send("shop", "OUTCOMES") == "OK 2\na 1 credited\nb 1 credited"
+    expect close_day("3 1000") == "OK paired=0 unlisted=0 sold=1000"
+
+    // As with any matched line that has no reference, a change casts doubt on the twin too.
+    _ = upload([line("T2", "-", "failed")])
+    expect (status("a"), status("b")) == ("conflict", "conflict")
+  })
+}
+
+test "a failed attempt may be left over" {
+  with_carrier("pause=1", () => {
+    send_attempts(["a.1 failed", "a.2 credited", "b.1 credited"])
+    _ = upload([line("T2", "-"), line("T3", "-")])
+    expect close_day("2 1000") == "OK paired=2 unlisted=0 sold=1000"
+    expect settled(["T2", "T3"]) == "a.2 b.1"
+  })
+}
+
+test "the order of time isn't that of ids, and runs across credits and failures" {
+  with_carrier("pause=1", () => {
+    send_attempts(["d.1 declined", "c.1 credited", "b.1 credited", "a.1 declined"])
+    _ = upload([
+      line_at("T1", "09:03", "failed"),
+      line_at("T2", "09:02", "credited"),
+      line_at("T3", "09:01", "credited"),
+    ])
+    expect close_day("3 1000") == "OK paired=3 unlisted=0 sold=1000"
+    expect settled(["T1", "T2", "T3"]) == "a.1 b.1 c.1"
+  })
+}
+
+test "closing again pairs unlisted orders, once all their lines have come" {
+  with_carrier("pause=1", () => {
+    send_attempts(["a.1 credited", "b.1 credited"])
+    _ = upload([line("T1", "-")])
+    expect close_day("1 500") == "OK paired=0 unlisted=2 sold=1000"
+    _ = upload([line("T2", "-")])
+    expect close_day("2 1000") == "OK paired=2 unlisted=0 sold=1000"
+    expect send("ann", "CASES") == "OK 0"
+  })
+}
+
+test "nothing is paired while one of the orders is doubtful, or waits for a retry" {
+  said = each("unknown", "failed")
+  with_carrier("pause=1", () => {
+    send_attempts(["a.1 credited", "b.1 {said}"])
+    _ = upload([line("T1", "-"), line("T2", "-", "failed")])
+    expect close_day("2 500") == "OK paired=0 unlisted=1 sold=500"
+    expect next_job() == if said == "failed" { "topup b.2 1" } else { "none" }
+  })
+}
+
+test "only the day's ambiguous strays are paired" {
+  with_carrier("pause=1", () => {
+    send_attempts(["a.1 credited", "b.1 credited"])
+    _ = upload([line("T1", "-")])
+    _ = upload([line("T2", "-")], day: "2027-03-02")
+    expect close_day("1 500") == "OK paired=0 unlisted=2 sold=1000"
+    expect send("ann", "DISMISS mtn T2 not ours") == "OK"
+    _ = upload([line("T3", "B.1")])
+    expect close_day("2 1000") == "OK paired=0 unlisted=2 sold=1000"
+  })
+}
+
+test "an attempt whose time suits none of the strays plays no part" {
+  with_carrier("pause=1", () => {
+    send_attempts(["a.1 credited", "b.1 declined"])
+    move_clock(1h)
+    send_attempts(["c.1 unknown"])
+    move_clock(47h)
+    send_attempts(["d.1 credited", "e.1 declined"])
+    _ = upload([line("T1", "-"), line("T2", "-").replace("03-01", "03-03")])
+    expect close_day("2 1000") == "OK paired=2 unlisted=0 sold=500"
+    expect (settled(["T1", "T2"]), status("c")) == ("a.1 d.1", "unresolved")
+  })
+}
+
+test "a ruling that a line would reopen is left alone" {
+  with_carrier("pause=1", () => {
+    send_attempts(["a.1 credited", "b.1 credited"])
+    _ = upload([line("X1", "b.2").replace(" 500 ", " 5 ")], day: "2027-03-02")
+    rule("b", "credited")
+    _ = upload([line("T1", "-"), line("T2", "-")])
+    expect close_day("2 1000") == "OK paired=0 unlisted=1 sold=1000"
+    expect (settled(["T1", "T2"]), status("b")) == ("- -", "credited")
+  })
+}
+
+test "an order that was ruled on only for doubt is paired" {
+  with_carrier("pause=1", () => {
+    send_attempts(["a.1 unknown", "b.1 unknown"])
+    rule("a", "failed")
+    rule("b", "credited")
+    _ = upload([line("T1", "-", "failed"), line("T2", "-")])
+    expect close_day("2 500") == "OK paired=2 unlisted=0 sold=500"
+    expect (status("a"), status("b")) == ("failed", "credited")
+  })
+}
+
+test "a pairing is dropped if it would leave another stray with no attempt" {
+  with_carrier("pause=1", () => {
+    send_attempts(["a.1 declined"])
+    move_clock(1h)
+    send_attempts(["b.1 declined"])
+    _ = upload([line("X1", "b.2", "failed").replace(" 500 ", " 5 ")], day: "2027-03-02")
+    rule("b", "failed")
+
+    // Only a.1 suits X2, and T1 can't have b.1 without reopening its ruling.
+    _ = upload([line("X2", "A.1", "failed"), line_at("T1", "10:01", "failed")])
+    history = send("ann", "SHOW a")
+    expect close_day("2 0") == "OK paired=0 unlisted=0 sold=0"
+    expect (send("ann", "SHOW a"), send("ann", "CASES")) == (history, "OK 0")
+
+    expect send("ann", "DISMISS mtn X2 not ours") == "OK"
+    expect close_day("2 0") == "OK paired=1 unlisted=0 sold=0"
+  })
+}
+
+test "200 strays are paired with 200 attempts" {
+  set_time_limit(120s)
+  with_carrier("", () => {
+    ids = List.filled_by(200, n => "o{n}")
+    for id in ids {
+      place(id)
+      expect next_job() == "topup {id}.1 1"
+      answer("{id}.1 1 credited")
+    }
+
+    _ = upload(ids.map(id => line_at("T{id}", "12:00", "credited")))
+    expect close_day("200 100000") == "OK paired=200 unlisted=0 sold=100000"
+  })
+}
