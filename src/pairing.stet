@@ -4,6 +4,7 @@ import ./disputes
 import ./matching
 import ./names { CarrierName, LineId, Reference }
 import ./orders { Order, Purchase }
+import ./seating { Seating }
 import ./state { Actor, State }
 import ./statements { Entry, Period }
 import ./tally
@@ -21,8 +22,10 @@ fn Candidate.needs_line(self) -> Bool {
   @order.outcome == :credited and @reference.attempt == @order.attempts.size
 }
 
+fn Candidate.can_explain(self, entry: Entry) -> Bool { tally.can_explain(@order, @index(), entry) }
+
 fn Candidate.can_take(self, entry: Entry) -> Bool {
-  tally.can_explain(@order, @index(), entry) and not @order.is_reopened_by_any_line(@index())
+  @can_explain(entry) and not @order.is_reopened_by_any_line(@index())
 }
 
 // Returns how many lines it paired.
@@ -55,7 +58,12 @@ fn pair_group(
   entries = strays.map(((_, entry)) => entry)
   candidates = find_candidates(state, purchase, entries) else return false
   if candidates.any(it => it.order.stage is not :settled(_)) { return false }
-  chosen = choose(entries, candidates) else return false
+
+  rivals = find_rivals(state, purchase, strays)
+  spares = (find_candidates(state, purchase, rivals) else []).filter(
+    spare => not candidates.any(it => it.reference == spare.reference)
+  )
+  chosen = choose(entries, candidates, rivals, spares) else return false
 
   var after = copy state
   for at, (id, _) in strays {
@@ -117,14 +125,58 @@ fn sending_periods(entries: [Entry]) -> List<Period> {
   periods
 }
 
-// The position of each entry's attempt, if each can have its own with no credit left over.
-fn choose(entries: [Entry], candidates: [Candidate]) -> List<Int>? {
-  chosen = try choose_in_order(entries, candidates)
-  for at, candidate in candidates {
-    if candidate.needs_line() and not chosen.has(at) { return none }
+// The purchase's other unnamed strays, in order of time. Too many to add up count as none.
+fn find_rivals(state: State, purchase: Purchase, strays: [(LineId, Entry)]) -> List<Entry> {
+  ids = Set.of(strays.map(((id, _)) => id))
+  others = state.unnamed_strays(purchase, strays.size + max_group_size + 1)
+    .filter(it => not ids.has(it.line))
+  if others.size > max_group_size { return [] }
+  others.map(it => it.version.entry).sorted_by(entry => entry.at)
+}
+
+// The position of each entry's attempt, if each can have its own with no credit left over. As far
+// as possible, it leaves an attempt for each rival too, among the candidates or the `spares`.
+fn choose(
+  entries: [Entry],
+  candidates: [Candidate],
+  rivals: [Entry],
+  spares: [Candidate],
+) -> List<Int>? {
+  // Here a credit only agrees with an attempt that needs a line, and nothing else does.
+  credit_count = entries.count(entry => entry.status is :credited)
+  if credit_count != candidates.count(it => it.needs_line()) { return none }
+  in_order = choose_in_order(entries, candidates)
+  if in_order is not none and rivals.is_empty() { return in_order }
+
+  attempts = candidates + spares
+  options = entries.map(entry => positions(candidates, it => it.can_take(entry)))
+    + rivals.map(entry => positions(attempts, it => it.can_explain(entry)))
+  var seating = Seating(options, attempts.size)
+  for guest in 0..entries.size {
+    if in_order is some(seats) {
+      seating.put(guest, seats[guest])
+    } else if not seating.add(guest, []) {
+      return none
+    }
   }
 
-  chosen
+  // The entries are only moved for a rival that has no other way.
+  first_choice = seats_of(seating, entries.size)
+  var left_out = List<Int>()
+  for guest in entries.size..options.size {
+    if not seating.add(guest, first_choice) { left_out.push(guest) }
+  }
+
+  for guest in left_out { _ = seating.add(guest, []) }
+  seats_of(seating, entries.size)
+}
+
+fn positions(candidates: [Candidate], test: fn(Candidate) -> Bool) -> List<Int> {
+  List.filled_by(candidates.size, at => at).filter(at => test(candidates[at]))
+}
+
+fn seats_of(seating: Seating, count: Size) -> List<Int> {
+  List.filled_by(count, guest => seating.seat_of(guest) else panic("a guest keeps a seat"))
 }
 
 fn choose_in_order(entries: [Entry], candidates: [Candidate]) -> List<Int>? {

@@ -55,6 +55,28 @@ test "the order of time isn't that of ids, and runs across credits and failures"
   })
 }
 
+test "lines that can't be paired in order of time are paired in another way" {
+  with_carrier("pause=1", () => {
+    send_attempts(["a.1 failed", "a.2 credited", "b.1 credited"])
+    _ = upload([line("T1", "-"), line("T2", "-"), line("T3", "-", "failed")])
+    expect close_day("3 1000") == "OK paired=3 unlisted=0 sold=1000"
+    expect settled(["T1", "T2", "T3"]) == "a.2 b.1 a.1"
+  })
+}
+
+test "an attempt is left for a stray that has no other" {
+  (reference, day, bill) = each(("A.1", "2027-03-01", "2 0"), ("-", "2027-03-02", "1 0"))
+  with_carrier("pause=1", () => {
+    send_attempts(["a.1 declined"])
+    move_clock(1h)
+    send_attempts(["b.1 declined"])
+    _ = upload([line("X1", reference, "failed")], day: day)
+    _ = upload([line_at("T1", "10:01", "failed")])
+    expect close_day(bill) == "OK paired=1 unlisted=0 sold=0"
+    expect (settled(["T1"]), send("ann", "CASES")) == ("b.1", "OK 0")
+  })
+}
+
 test "closing again pairs unlisted orders, once all their lines have come" {
   with_carrier("pause=1", () => {
     send_attempts(["a.1 credited", "b.1 credited"])
