@@ -38,47 +38,66 @@ pub fn pair_day(edit state: State, carrier: CarrierName, day: time.Date, actor: 
     groups.get_or_insert(entry.purchase(carrier), []).push((row.key().1, entry))
   }
 
+  // No purchase's pairing bears on another's, so each is planned on the State as it was. That has
+  // no edits, which makes it cheap to copy.
+  before = copy state
   var paired = 0
   for purchase, strays in groups {
     sorted = strays.sorted_by(((id, entry)) => (entry.at, id[..]))
-    if pair_group(edit state, purchase, sorted, actor) { paired += strays.size }
+    pairs = plan(before, purchase, sorted, actor) else continue
+    match_pairs(edit state, before, purchase, pairs, actor)
+    paired += pairs.size
   }
 
   paired
 }
 
-// Matches all of these strays, which are in order of time, or else changes nothing.
-fn pair_group(
-  edit state: State,
+// An attempt for each of these strays, which are in order of time, if they may all be matched.
+fn plan(
+  state: State,
   purchase: Purchase,
   strays: [(LineId, Entry)],
   actor: Actor,
-) -> Bool {
-  if strays.size > max_group_size { return false }
+) -> List<(LineId, Reference)>? {
+  if strays.size > max_group_size { return none }
   entries = strays.map(((_, entry)) => entry)
-  candidates = find_candidates(state, purchase, entries) else return false
-  if candidates.any(it => it.order.stage is not :settled(_)) { return false }
+  candidates = try find_candidates(state, purchase, entries)
+  if candidates.any(it => it.order.stage is not :settled(_)) { return none }
 
   rivals = find_rivals(state, purchase, strays)
-  spares = (find_candidates(state, purchase, rivals) else []).filter(
-    spare => not candidates.any(it => it.reference == spare.reference)
-  )
-  chosen = choose(entries, candidates, rivals, spares) else return false
+  spares = (find_candidates(state, purchase, rivals) else []).filter(spare => {
+    not candidates.any(it => it.reference == spare.reference)
+  })
 
-  var after = copy state
-  for at, (id, _) in strays {
-    match_stray(edit after, purchase.carrier, id, candidates[chosen[at]].reference, actor)
+  chosen = try choose(entries, candidates, rivals, spares)
+  pairs = List.filled_by(strays.size, at => (strays[at].0, candidates[chosen[at]].reference))
+  if rivals.is_empty() { return pairs }
+
+  // A match may still take the attempt that explained a rival, which makes a conflict.
+  var trial = copy state
+
+  // allow(lost-edit): it's a dry run
+  match_pairs(edit trial, state, purchase, pairs, actor)
+  if candidates.any(it => trial.known_order(it.reference.order).stage is not :settled(_)) {
+    return none
   }
 
-  // A match may take the attempt that explained another stray.
-  ids = chosen.map(at => candidates[at].reference.order)
-  disputes.review_pairing(edit after, state, purchase, ids, actor)
-  if candidates.any(it => after.known_order(it.reference.order).stage is not :settled(_)) {
-    return false
+  pairs
+}
+
+fn match_pairs(
+  edit state: State,
+  before: State,
+  purchase: Purchase,
+  pairs: [(LineId, Reference)],
+  actor: Actor,
+) {
+  for (id, reference) in pairs {
+    match_stray(edit state, purchase.carrier, id, reference, actor)
   }
 
-  state = after
-  true
+  ids = pairs.map(((_, reference)) => reference.order)
+  disputes.review_pairing(edit state, before, purchase, ids, actor)
 }
 
 fn match_stray(
@@ -125,13 +144,12 @@ fn sending_periods(entries: [Entry]) -> List<Period> {
   periods
 }
 
-// The purchase's other unnamed strays, in order of time. Too many to add up count as none.
+// Up to `max_group_size` of the purchase's other unnamed strays, in order of time.
 fn find_rivals(state: State, purchase: Purchase, strays: [(LineId, Entry)]) -> List<Entry> {
   ids = Set.of(strays.map(((id, _)) => id))
-  others = state.unnamed_strays(purchase, strays.size + max_group_size + 1)
-    .filter(it => not ids.has(it.line))
-  if others.size > max_group_size { return [] }
-  others.map(it => it.version.entry).sorted_by(entry => entry.at)
+  others =
+    state.unnamed_strays(purchase, strays.size + max_group_size).filter(it => not ids.has(it.line))
+  others.first_items(max_group_size).map(it => it.version.entry).sorted_by(entry => entry.at)
 }
 
 // The position of each entry's attempt, if each can have its own with no credit left over. As far

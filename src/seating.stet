@@ -21,6 +21,7 @@ pub fn Seating.add(edit self, guest: Int, fixed: [Int]) -> Bool {
 
 pub fn Seating.put(edit self, guest: Int, seat: Int) { @guests[seat] = guest }
 
+// allow(may-not-terminate): each call goes through a seat that hadn't been tried
 fn Seating.find_seat(edit self, guest: Int, edit tried: List<Bool>) -> Bool {
   seats = copy @options[guest]
   if seats.first_where(seat => @guests[seat] is none) is some(free) {
