@@ -103,6 +103,8 @@ Closing first pairs repeat buyers' lines. For each phone and amount, it takes th
 
 Then a `credited` order in a closed period becomes `unlisted` if its last attempt has no line and staff have never ruled on it, even if it's only credited after the close. It's a case until that attempt gets a line, staff rule or it comes into conflict. Its outcome stands, and the shop still gets it. The reply's `unlisted` counts the period's orders that are now so.
 
+So that other requests can go on, a close with over 10,000 strays and omitted credits is saved in steps of that size, and only the last step closes the day and the period. If it gets `ERR down` or no reply, some lines may already be paired and some orders `unlisted`, so send it again.
+
 ## What's proved
 The proofs are about what the server has recorded, so they can't show that carriers and connectors tell the truth, or that its clock is right (NOTES.md). They take the store's word for its tables, its indexes and its saving of a whole change.
 

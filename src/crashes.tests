@@ -2,8 +2,8 @@
 // full disk or a failed sync, at each write in turn.
 import server/scenarios { wait }
 import ./scenes {
-  line, next_job, place, reconnect_all, restart_after_power_loss, send, status, upload,
-  with_carrier, with_doubtful_orders,
+  answer, close_day, send_attempts, show_day, line, next_job, place, reconnect_all,
+  restart_after_power_loss, send, status, upload, with_carrier, with_doubtful_orders,
 }
 
 with scenarios
@@ -51,5 +51,23 @@ test "whatever fails, a statement is matched whole or not at all" {
     was_dropped = again == "OK matched=2 repeated=0 stray=0"
     expect was_saved or (was_dropped and not reply.starts_with("OK"))
     expect (status("a"), status("b")) == ("credited", "credited")
+  })
+}
+
+test "whatever fails, a close of an ordinary size is saved whole or not at all" {
+  with_carrier("pause=1", () => {
+    send_attempts(["a.1 credited", "b.1 credited"])
+    place("c", "254700000002")
+    expect next_job() == "topup c.1 1"
+    answer("c.1 1 credited")
+    _ = upload([line("T1", "-"), line("T2", "-")])
+    expect close_day("0 0") == "ERR mismatch"
+    reply = simulate(() => close_day("2 1000"))
+    restart_after_power_loss()
+
+    was_saved = show_day().starts_with("OK closed ")
+    expect was_saved or not reply.starts_with("OK")
+    expect status("c") == if was_saved { "unlisted" } else { "credited" }
+    expect close_day("2 1000") == "OK paired={if was_saved { 0 } else { 2 }} unlisted=1 sold=1500"
   })
 }

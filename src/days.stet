@@ -1,11 +1,14 @@
-// The commands with which staff check a day against the carrier's bill. Each returns its reply.
+// The commands with which staff check a day against the carrier's bill.
 import time
 import ./names { CarrierName }
-import ./pairing
+import ./pairing { Group }
 import ./protocol { Closing }
 import ./rejection { Rejection }
 import ./state { Actor, State }
 import ./statements { ClosedPeriod, Line, max_closed_period }
+
+// Other writers wait for each change, and the store may end one that takes over ten seconds.
+const usual_batch_size = 10_000
 
 // What a day's lines come to. The last three split `billed`.
 data Totals {
@@ -44,26 +47,59 @@ fn totals_of(state: State, carrier: CarrierName, day: time.Date) -> Totals {
 
 pub fn show(state: State, carrier: CarrierName, day: time.Date) -> Text {
   Totals { lines, billed, matched, stray, dismissed } = totals_of(state, carrier, day)
-  status: Str = if state.closed_days.has((carrier, day)) { "closed" } else { "open" }
+  status: Str = if state.closed_days.get((carrier, day)) == :finished { "closed" } else { "open" }
   "OK {status} lines={lines} billed={billed} matched={matched} stray={stray} dismissed={dismissed}"
 }
 
-// Repeating a close changes nothing.
-pub fn close(edit state: State, closing: Closing, actor: Actor) -> Text {
-  Closing { carrier, day, from, to, count, total } = closing
+// What's left of a close that takes several changes.
+pub data Progress { groups: List<Group>, paired: Int = 0 }
+
+pub type Step = more(Progress) | done(reply: Text)
+
+// Begins a close, or goes on with one, and stops after about `batch_size` strays and omitted
+// credits. The period is only closed by the last step, so it never has a credit that staff can't
+// see. Repeating a close changes nothing.
+pub fn close(
+  edit state: State,
+  closing: Closing,
+  so_far: Progress?,
+  actor: Actor,
+  batch_size: Int = usual_batch_size,
+) -> Step {
+  var progress = so_far else begin_close(edit state, closing, actor)
+  var room = batch_size, batch = List<Group>()
+  while room > 0 and progress.groups.pop() is some(group) {
+    room -= group.lines.size
+    batch.push(group)
+  }
+
+  progress.paired += pairing.pair_groups(edit state, batch, actor)
+  if not progress.groups.is_empty() { return :more(progress) }
+
+  Closing { carrier, period, .. } = closing
+  var unlisted = 0, sold: i128 = 0
+  for id in state.credits_in(carrier, period) {
+    order = state.known_order(id)
+    sold += order.purchase.amount
+    if not order.is_unconfirmed() { continue }
+    unlisted += 1
+    if order.is_unlisted() { continue }
+    if room <= 0 { return :more(progress) }
+    room -= 1
+    state.mark_left_off(id, period, actor)
+  }
+
+  state.finish_close(carrier, period)
+  :done("OK paired={progress.paired} unlisted={unlisted} sold={sold}")
+}
+
+fn begin_close(edit state: State, closing: Closing, actor: Actor) -> Progress {
+  Closing { carrier, period, count, total } = closing
+  ClosedPeriod { day, from, to } = period
   if not (from < to <= actor.now) or to - from > max_closed_period { fail Rejection.bad }
   totals = totals_of(state, carrier, day)
   if count.to_int() != totals.lines or total.to_i128() != totals.billed { fail Rejection.mismatch }
 
-  paired = pairing.pair_day(edit state, carrier, day, actor)
-  state.close_day(carrier, ClosedPeriod { day, from, to }, actor.now)
-  var unlisted = 0, sold: i128 = 0
-  for id in state.credits_in(carrier, from, to) {
-    state.review_credit(id, actor)
-    order = state.known_order(id)
-    if order.is_unlisted() { unlisted += 1 }
-    sold += order.purchase.amount
-  }
-
-  "OK paired={paired} unlisted={unlisted} sold={sold}"
+  state.begin_close((carrier, day))
+  Progress { groups: pairing.find_groups(state, carrier, day) }
 }

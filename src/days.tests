@@ -1,5 +1,14 @@
+import big
 import time
 import server/scenarios { move_clock }
+import ./carriers { Carrier }
+import ./connectors
+import ./matching
+import ./names { Reference }
+import ./protocol { Report }
+import ./shop
+import ./statements { Entry, Statement }
+import ./strays
 import ./scenes {
   close_day, line, restart_after_power_loss, send, send_attempts, show_day, upload, with_carrier,
 }
@@ -120,4 +129,68 @@ test "a period has to be over, and to last for more than nothing and at most 48 
       expect close_period(time.format(now - length), time.format(now)).starts_with("OK ")
     }
   })
+}
+
+test "other requests may come between the steps of a close" {
+  now = Moment.epoch()
+  (actor, day) = (Actor { name: "test", now }, time.date(now))
+  var state = State.new(), statement = Statement { carrier: "mtn", day, entries: [] }
+  state.declare_carrier("mtn", Carrier {}, now)
+  for (id, amount) in [("a", 1), ("b", 1), ("c", 2), ("d", 2), ("e", 3), ("f", 4), ("g", 5)] {
+    entry = Entry { at: now, reference: none, phone: "254700000001", amount, status: :credited }
+    if amount <= 2 { statement.entries.push(("T{id}", entry)) }
+    _ = shop.place_order(edit state, id, entry.purchase("mtn"), actor)
+    _ = connectors.take_job(edit state, "mtn", actor)
+    if id != "e" { report_credit(edit state, id, actor) }
+  }
+
+  _ = matching.take_statement(edit state, statement, actor)
+  closing = Closing {
+    carrier: "mtn",
+    period: ClosedPeriod { day, from: now, to: now + 1h },
+    count: big.Integer.from_int(4),
+    total: big.Integer.from_int(6),
+  }
+
+  (request, after_step, counts, status) = each<(Text, Int, Text, Text)>(
+    ("nothing", 0, "paired=4 unlisted=2 sold=15", "closed"),
+    ("dismissal", 1, "paired=2 unlisted=4 sold=15", "closed"),
+    ("upload", 1, "paired=4 unlisted=2 sold=15", "open"),
+    ("answer", 3, "paired=4 unlisted=3 sold=18", "closed"),
+  )
+  var so_far: Progress? = none, steps = 0
+  loop {
+    match close(edit state, closing, so_far, Actor { ..actor, now: now + 1h }, batch_size: 1) {
+      :more(progress) => so_far = progress
+      :done(reply) => {
+        expect reply == "OK {counts}" and steps >= max(after_step, 3)
+        break
+      }
+    }
+
+    expect show(state, "mtn", day).starts_with("OK open ") and state.closed_periods.size() == 0
+    steps += 1
+    if steps != after_step { continue }
+    match request {
+      "dismissal" => _ = strays.dismiss(edit state, ("mtn", "Ta"), "", actor)
+      "answer" => report_credit(edit state, "e", actor)
+      else => {
+        statement.entries = [("X", Entry { ..statement.entries[0].1, amount: 9 })]
+        _ = matching.take_statement(edit state, statement, actor)
+      }
+    }
+  }
+
+  expect show(state, "mtn", day).starts_with("OK {status} ")
+}
+
+fn report_credit(edit state: State, id: Str, actor: Actor) {
+  report = Report {
+    reference: Reference { order: id, attempt: 1 },
+    job: 1,
+    answer: :credited,
+    note: "",
+  }
+
+  _ = connectors.answer(edit state, "mtn", report, actor)
 }

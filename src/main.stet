@@ -24,7 +24,8 @@ claim never uses Order.record_listing except [matching.settle]
 claim never uses Order.resolve except [talk.serve_staff]
 claim never uses State.declare_carrier except [talk.serve_staff]
 claim never uses State.save_line except [talk.serve_staff]
-claim never uses State.close_day except [talk.serve_staff]
+claim never uses State.begin_close except [talk.serve_staff]
+claim never uses State.finish_close except [talk.serve_staff]
 claim never uses State.add_order except [talk.serve_shop]
 claim never uses Order.acknowledge except [talk.serve_shop]
 

@@ -28,28 +28,47 @@ fn Candidate.can_take(self, entry: Entry) -> Bool {
   @can_explain(entry) and not @order.is_reopened_by_any_line(@index())
 }
 
-// Returns how many lines it paired.
-pub fn pair_day(edit state: State, carrier: CarrierName, day: time.Date, actor: Actor) -> Int {
-  var groups = Map<Purchase, List<(LineId, Entry)>>()
+// A day's ambiguous strays for one phone and amount.
+pub data Group { purchase: Purchase, lines: List<LineId> }
+
+// Those of the day's groups that aren't too large to pair.
+pub fn find_groups(state: State, carrier: CarrierName, day: time.Date) -> List<Group> {
+  var groups = Map<Purchase, List<LineId>>()
   for row in state.lines.all_with_key(it => it.days, (carrier, day)) {
     line = row.value()
     if line.problem != :ambiguous { continue }
-    entry = line.first.entry
-    groups.get_or_insert(entry.purchase(carrier), []).push((row.key().1, entry))
+    groups.get_or_insert(line.first.entry.purchase(carrier), []).push(row.key().1)
   }
 
+  groups
+    .map((purchase, lines) => Group { purchase, lines })
+    .filter(group => group.lines.size <= max_group_size)
+}
+
+// Returns how many lines it paired.
+pub fn pair_groups(edit state: State, groups: [Group], actor: Actor) -> Int {
   // No purchase's pairing bears on another's, so each is planned on the State as it was. That has
-  // no edits, which makes it cheap to copy.
+  // few edits, which makes it cheap to copy.
   before = copy state
   var paired = 0
-  for purchase, strays in groups {
-    sorted = strays.sorted_by(((id, entry)) => (entry.at, id[..]))
-    pairs = plan(before, purchase, sorted, actor) else continue
-    match_pairs(edit state, before, purchase, pairs, actor)
+  for group in groups {
+    pairs = plan(before, group.purchase, strays_left(before, group), actor) else continue
+    match_pairs(edit state, before, group.purchase, pairs, actor)
     paired += pairs.size
   }
 
   paired
+}
+
+// The group's lines that are still ambiguous, in order of time.
+fn strays_left(state: State, group: Group) -> List<(LineId, Entry)> {
+  var strays = List<(LineId, Entry)>()
+  for id in group.lines {
+    line = state.line((group.purchase.carrier, id))
+    if line.problem == :ambiguous { strays.push((id, line.first.entry)) }
+  }
+
+  strays.sorted_by(((id, entry)) => (entry.at, id[..]))
 }
 
 // An attempt for each of these strays, which are in order of time, if they may all be matched.
@@ -59,7 +78,7 @@ fn plan(
   strays: [(LineId, Entry)],
   actor: Actor,
 ) -> List<(LineId, Reference)>? {
-  if strays.size > max_group_size { return none }
+  if strays.is_empty() { return none }
   entries = strays.map(((_, entry)) => entry)
   candidates = try find_candidates(state, purchase, entries)
   if candidates.any(it => it.order.stage is not :settled(_)) { return none }

@@ -7,7 +7,7 @@ import ./names { Amount, CarrierName, CarrierWord, LineId, Note, OrderId, Phone,
 import ./orders { Outcome, Purchase }
 import ./rejection { Rejection }
 import ./state { LineKey }
-import ./statements { Entry }
+import ./statements { ClosedPeriod, Entry }
 
 pub const page_size = 100  // The most rows in one listing.
 
@@ -45,13 +45,10 @@ pub type StaffRequest =
 // A person's decision on a case.
 pub data Ruling { id: OrderId, events_seen: Int, outcome: Outcome, note: Note }
 
-// Says that a day's statement is complete, and covers the time from `from` up to, but not
-// including, `to`. `count` and `total` are from the carrier's bill.
+// Says that a day's statement is complete. `count` and `total` are from the carrier's bill.
 pub data Closing {
   carrier: CarrierName,
-  day: time.Date,
-  from: Moment,
-  to: Moment,
+  period: ClosedPeriod,
   count: big.Integer,
   total: big.Integer,
 }
@@ -116,9 +113,7 @@ pub fn parse(line: [u8]) -> Request {
     ["DAY", carrier, day] => :staff(:show_day(parse_carrier_name(carrier), parse_day(day)))
     ["CLOSE", carrier, day, from, to, count, total] => :staff(:close_day(Closing {
       carrier: parse_carrier_name(carrier),
-      day: parse_day(day),
-      from: time.parse(from) else fail Rejection.bad,
-      to: time.parse(to) else fail Rejection.bad,
+      period: ClosedPeriod { day: parse_day(day), from: parse_time(from), to: parse_time(to) },
       count: parse_big_number(count),
       total: parse_big_number(total),
     }))
@@ -190,6 +185,8 @@ fn parse_wait(word: Str) -> Duration {
 }
 
 fn parse_day(word: Str) -> time.Date { time.Date.read(word) else fail Rejection.bad }
+
+fn parse_time(word: Str) -> Moment { time.parse(word) else fail Rejection.bad }
 
 fn parse_carrier_name(word: Str) -> CarrierName { CarrierName.of(word) else fail Rejection.bad }
 

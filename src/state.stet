@@ -101,6 +101,8 @@ pub LineIndexes is store.Indexes<LineKey, Line> {
   }
 }
 
+pub type Closure = begun | finished
+
 // Orders are kept forever, since evidence can come at any time, so they're on disk.
 pub type State {
   pub readonly carriers: store.Table<CarrierName, Carrier> = store.Table(),
@@ -109,8 +111,8 @@ pub type State {
   pub readonly lines: store.Table<LineKey, Line, store.OnDisk, LineIndexes> = store.Table(),
   pub readonly latest_save: Moment? = none,  // The latest time at which a change was saved.
 
-  // The days that have had no new version since they were closed, and when that was.
-  pub readonly closed_days: store.Table<DayKey, Moment> = store.Table(),
+  // The days that have had no new version since a close began.
+  pub readonly closed_days: store.Table<DayKey, Closure> = store.Table(),
 
   // Each period that was ever closed, by its start and end, and the day that first closed it.
   pub readonly closed_periods: store.Table<(CarrierName, Moment, Moment), time.Date> =
@@ -416,9 +418,9 @@ pub fn State.orders_sent_for(
   if limit is some(count) { walk.limit(count).keys() } else { walk.keys() }
 }
 
-// The credited orders whose last attempt was first sent from `from` up to, but not including, `to`.
-pub fn State.credits_in(self, carrier: CarrierName, from: Moment, to: Moment) -> List<OrderId> {
-  @orders.all_by(it => it.credits).from((carrier, from)).before((carrier, to)).keys()
+// The credited orders whose last attempt was first sent in the period.
+pub fn State.credits_in(self, carrier: CarrierName, period: ClosedPeriod) -> List<OrderId> {
+  @orders.all_by(it => it.credits).from((carrier, period.from)).before((carrier, period.to)).keys()
 }
 
 // ## History
@@ -530,11 +532,16 @@ fn State.unnamed_versions(self, id: LineId, line: Line, purchase: Purchase) -> L
 
 // ## Days
 
-pub fn State.close_day(edit self, carrier: CarrierName, period: ClosedPeriod, now: Moment) {
+pub fn State.begin_close(edit self, key: DayKey) {
+  if not @closed_days.has(key) { @closed_days.put(key, :begun) }
+}
+
+// The day stays open if it has had a new version since its close began.
+pub fn State.finish_close(edit self, carrier: CarrierName, period: ClosedPeriod) {
   require period.to - period.from <= max_closed_period
 
   ClosedPeriod { day, from, to } = period
-  if not @closed_days.has((carrier, day)) { @closed_days.put((carrier, day), now) }
+  if @closed_days.get((carrier, day)) == :begun { @closed_days.put((carrier, day), :finished) }
   if not @closed_periods.has((carrier, from, to)) { @closed_periods.put((carrier, from, to), day) }
 }
 
@@ -544,9 +551,13 @@ pub fn State.reopen_day(edit self, key: DayKey) {
 
 // Makes the order unlisted, if it's an unconfirmed credit in a closed period.
 pub fn State.review_credit(edit self, id: OrderId, actor: Actor) {
+  if @period_that_omits(@known_order(id)) is some(period) { @mark_left_off(id, period, actor) }
+}
+
+pub fn State.mark_left_off(edit self, id: OrderId, period: ClosedPeriod, actor: Actor) {
   var order = @known_order(id)
-  ClosedPeriod { day, from, to } = @period_that_omits(order) else return
   order.mark_left_off()
+  ClosedPeriod { day, from, to } = period
   reference = Reference { order: id, attempt: order.attempts.size }
   event = "found no line for {reference} in statement {day}, closed from {from} to {to}"
   @save_order(id, order, actor, event)

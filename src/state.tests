@@ -74,7 +74,7 @@ test "a closed period can't be removed, or have a credit that nobody has confirm
   period = ClosedPeriod { day: time.date(actor.now), from: actor.now, to: actor.now + 1h }
   is_reviewed = each(true, false)
   expect is_reviewed == is_allowed(state => {
-    state.close_day("mtn", period, actor.now)
+    state.finish_close("mtn", period)
     var order = state.order("b")
     _ = order.record_answer(1, 1, :credited, Carrier {}, actor.now)
     state.save_order("b", order, actor, "answered")
@@ -82,7 +82,7 @@ test "a closed period can't be removed, or have a credit that nobody has confirm
   })
 
   var before = State {}
-  before.close_day("mtn", period, actor.now)
+  before.finish_close("mtn", period)
   var after = copy before, tx = saved_state.fake_tx("", actor.now)
   after.closed_periods.remove(("mtn", period.from, period.to))
   saved_state.run_rules(before, after, edit tx)

@@ -11,7 +11,7 @@ import ./connectors
 import ./days
 import ./matching
 import ./names { CarrierName, LineId }
-import ./protocol { ConnectorRequest, ShopRequest, StaffRequest }
+import ./protocol { Closing, ConnectorRequest, ShopRequest, StaffRequest }
 import ./rejection { Rejection }
 import ./shop
 import ./staff
@@ -155,7 +155,17 @@ fn serve_staff(
       change(caller, (state, actor) => strays.dismiss(edit state, key, note, actor))
     :show_day(carrier, day) =>
       store.read_state(database.state(), state => days.show(state, carrier, day))
-    :close_day(closing) => change(caller, (state, actor) => days.close(edit state, closing, actor))
+    :close_day(closing) => close_day(caller, closing)
+  }
+}
+
+fn close_day(caller: Caller, closing: Closing) -> Text {
+  var so_far: days.Progress? = none
+  loop {
+    match change(caller, (state, actor) => days.close(edit state, closing, so_far, actor)) {
+      :more(progress) => so_far = progress
+      :done(reply) => return reply
+    }
   }
 }
 
