@@ -51,5 +51,5 @@ None.
 - `CLOSE` checks its period first, then its carrier, and then the bill. The period needn't have anything to do with the day's date, and may overlap others.
 - Every period that was ever closed stays so, even if its day is opened, or closed again with another period.
 - Pairing in order of time gives each stray the earliest attempt that it can have, after that of the stray before it. Attempts go by their first sending, and strays with the same time by their ids.
-- That order is only given up if it doesn't work, or takes an attempt that another unnamed stray needs in order to add up, such as one from another day.
+- An attempt is passed over if another unnamed stray, such as one from another day, needs it in order to add up. If the strays already don't add up, so is one whose line another stray would contradict.
 - Pairing gives no line to an order that any new evidence would reopen. Unless that order's attempts may be left over, its phone and amount aren't paired.

@@ -99,6 +99,12 @@ fn has_uncounted_stray(order: Order, strays: [Stray]) -> Bool {
     and strays.any(it => it.version.entry.reference is not none and it.version.entry.fits(order))
 }
 
+// Those of a purchase's unnamed strays that can't be for an order that's already cast in doubt.
+pub fn harmless_strays(state: State, purchase: Purchase, strays: [Stray]) -> List<Stray> {
+  doubted = objections(state, purchase, strays, []).map(((id, _)) => state.known_order(id))
+  strays.filter(it => not doubted.any(order => it.version.entry.fits(order)))
+}
+
 // Each order that the strays cast doubt on, with a stray to cite.
 fn objections(
   state: State,

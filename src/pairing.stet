@@ -1,22 +1,31 @@
 // Pairs a day's ambiguous strays with the attempts of repeat buyers, as the day is closed.
 import time
+import ./attempts { LineStatus }
 import ./disputes
 import ./matching
 import ./names { CarrierName, LineId, Reference }
 import ./orders { Order, Purchase }
 import ./seating { Seating }
 import ./state { Actor, State }
-import ./statements { Entry, Period }
+import ./statements { Entry, Period, Stray }
 import ./tally
 
 const max_group_size = 200  // The most strays, or attempts, for one phone and amount.
 
 // An attempt that has no line.
-data Candidate { reference: Reference, order: Order }
+data Candidate {
+  reference: Reference,
+  order: Order,
+  said: List<LineStatus> = [],  // What other strays say of it, which its line mustn't contradict.
+}
 
 fn Candidate.index(self) -> Int { @reference.attempt - 1 }
 
 fn Candidate.sent_at(self) -> Moment { @order.attempts[@index()].sent_at }
+
+fn Candidate.suits(self, entry: Entry) -> Bool {
+  entry.sending_period().has_sending_of(@order.attempts[@index()])
+}
 
 fn Candidate.needs_line(self) -> Bool {
   @order.outcome == :credited and @reference.attempt == @order.attempts.size
@@ -25,7 +34,9 @@ fn Candidate.needs_line(self) -> Bool {
 fn Candidate.can_explain(self, entry: Entry) -> Bool { tally.can_explain(@order, @index(), entry) }
 
 fn Candidate.can_take(self, entry: Entry) -> Bool {
-  @can_explain(entry) and not @order.is_reopened_by_any_line(@index())
+  @can_explain(entry)
+    and not @order.is_reopened_by_any_line(@index())
+    and @said.all(status => status == entry.status)
 }
 
 // A day's ambiguous strays for one phone and amount.
@@ -79,20 +90,31 @@ fn plan(
   actor: Actor,
 ) -> List<(LineId, Reference)>? {
   if strays.is_empty() { return none }
-  entries = strays.map(((_, entry)) => entry)
-  candidates = try find_candidates(state, purchase, entries)
+  var candidates = try find_candidates(state, purchase, strays.map(((_, entry)) => entry))
   if candidates.any(it => it.order.stage is not :settled(_)) { return none }
 
-  rivals = find_rivals(state, purchase, strays)
+  ids = Set.of(strays.map(((id, _)) => id))
+  unnamed = state.unnamed_strays(purchase, strays.size + max_group_size)
+  if unnamed.all(it => ids.has(it.line)) { return choose(strays, candidates, [], []) }
+
+  // The purchase's other strays have to go on adding up, so they're rivals for the attempts. If
+  // they already don't, any of them that contradicts a paired line makes a conflict too.
+  harmless = disputes.harmless_strays(state, purchase, unnamed)
+  if harmless.size < unnamed.size {
+    others = entries_without(unnamed, ids)
+    for edit candidate in candidates {
+      candidate.said = others.filter(entry => candidate.suits(entry)).map(entry => entry.status)
+    }
+  }
+
+  rivals = entries_without(harmless, ids)
   spares = (find_candidates(state, purchase, rivals) else []).filter(spare => {
     not candidates.any(it => it.reference == spare.reference)
   })
 
-  chosen = try choose(entries, candidates, rivals, spares)
-  pairs = List.filled_by(strays.size, at => (strays[at].0, candidates[chosen[at]].reference))
-  if rivals.is_empty() { return pairs }
+  pairs = try choose(strays, candidates, rivals, spares)
 
-  // A match may still take the attempt that explained a rival, which makes a conflict.
+  // If a rival had to go without an attempt, the review may find a conflict.
   var trial = copy state
 
   // allow(lost-edit): it's a dry run
@@ -102,6 +124,11 @@ fn plan(
   }
 
   pairs
+}
+
+// In order of time.
+fn entries_without(strays: [Stray], ids: Set<LineId>) -> List<Entry> {
+  strays.filter(it => not ids.has(it.line)).map(it => it.version.entry).sorted_by(entry => entry.at)
 }
 
 fn match_pairs(
@@ -163,66 +190,58 @@ fn sending_periods(entries: [Entry]) -> List<Period> {
   periods
 }
 
-// Up to `max_group_size` of the purchase's other unnamed strays, in order of time.
-fn find_rivals(state: State, purchase: Purchase, strays: [(LineId, Entry)]) -> List<Entry> {
-  ids = Set.of(strays.map(((id, _)) => id))
-  others =
-    state.unnamed_strays(purchase, strays.size + max_group_size).filter(it => not ids.has(it.line))
-  others.first_items(max_group_size).map(it => it.version.entry).sorted_by(entry => entry.at)
-}
-
-// The position of each entry's attempt, if each can have its own with no credit left over. As far
-// as possible, it leaves an attempt for each rival too, among the candidates or the `spares`.
+// An attempt for each stray, if each can have its own with no credit left over. As far as
+// possible, it leaves an attempt for each rival too, among the candidates or the `spares`.
 fn choose(
-  entries: [Entry],
+  strays: [(LineId, Entry)],
   candidates: [Candidate],
   rivals: [Entry],
   spares: [Candidate],
-) -> List<Int>? {
+) -> List<(LineId, Reference)>? {
+  entries = strays.map(((_, entry)) => entry)
+
   // Here a credit only agrees with an attempt that needs a line, and nothing else does.
   credit_count = entries.count(entry => entry.status is :credited)
   if credit_count != candidates.count(it => it.needs_line()) { return none }
-  in_order = choose_in_order(entries, candidates)
-  if in_order is not none and rivals.is_empty() { return in_order }
 
   attempts = candidates + spares
-  options = entries.map(entry => positions(candidates, it => it.can_take(entry)))
-    + rivals.map(entry => positions(attempts, it => it.can_explain(entry)))
-  var seating = Seating(options, attempts.size)
-  for guest in 0..entries.size {
-    if in_order is some(seats) {
-      seating.put(guest, seats[guest])
-    } else if not seating.add(guest, []) {
-      return none
-    }
+  rival_seats = rivals.map(entry => positions(attempts, it => it.can_explain(entry)))
+  seating = Seating(attempts.size)
+  chosen = choose_in_order(entries, candidates, rival_seats, seating)
+    else try choose_in_any_way(entries, candidates, rival_seats, seating)
+  List.filled_by(strays.size, at => (strays[at].0, candidates[chosen[at]].reference))
+}
+
+fn choose_in_order(
+  entries: [Entry],
+  candidates: [Candidate],
+  rival_seats: [List<Int>],
+  take seating: Seating,
+) -> List<Int>? {
+  for seats in rival_seats { _ = seating.add(seats) }
+  var chosen = List<Int>()
+  for at, candidate in candidates {
+    entry = entries.get(chosen.size) else break
+    if candidate.can_take(entry) and seating.add([at]) { chosen.push(at) }
   }
 
-  // The entries are only moved for a rival that has no other way.
-  first_choice = seats_of(seating, entries.size)
-  var left_out = List<Int>()
-  for guest in entries.size..options.size {
-    if not seating.add(guest, first_choice) { left_out.push(guest) }
+  if chosen.size == entries.size { chosen } else { none }
+}
+
+fn choose_in_any_way(
+  entries: [Entry],
+  candidates: [Candidate],
+  rival_seats: [List<Int>],
+  take seating: Seating,
+) -> List<Int>? {
+  for entry in entries {
+    if not seating.add(positions(candidates, it => it.can_take(entry))) { return none }
   }
 
-  for guest in left_out { _ = seating.add(guest, []) }
-  seats_of(seating, entries.size)
+  for seats in rival_seats { _ = seating.add(seats) }
+  List.filled_by(entries.size, guest => seating.seat_of(guest))
 }
 
 fn positions(candidates: [Candidate], test: fn(Candidate) -> Bool) -> List<Int> {
   List.filled_by(candidates.size, at => at).filter(at => test(candidates[at]))
-}
-
-fn seats_of(seating: Seating, count: Size) -> List<Int> {
-  List.filled_by(count, guest => seating.seat_of(guest) else panic("a guest keeps a seat"))
-}
-
-fn choose_in_order(entries: [Entry], candidates: [Candidate]) -> List<Int>? {
-  var chosen = List<Int>(), next = 0
-  for entry in entries {
-    at = next + try candidates[next..].find_where(it => it.can_take(entry))
-    chosen.push(at)
-    next = at + 1
-  }
-
-  chosen
 }

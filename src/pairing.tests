@@ -77,6 +77,32 @@ test "an attempt is left for a stray that has no other" {
   })
 }
 
+test "the lines stay in order of time when an attempt is left for another stray" {
+  with_carrier("pause=1", () => {
+    send_attempts(["a.1 declined"])
+    move_clock(1h)
+    send_attempts(["b.1 declined", "c.1 declined"])
+    _ = upload([line("X1", "A.1", "failed")])
+    _ = upload([line_at("T1", "10:01", "failed"), line_at("T2", "10:02", "failed")])
+    expect close_day("3 0") == "OK paired=2 unlisted=0 sold=0"
+    expect settled(["T1", "T2"]) == "b.1 c.1"
+  })
+}
+
+test "where strays already don't add up, a line isn't put where one would contradict it" {
+  with_carrier("pause=1", () => {
+    send_attempts(["a.1 declined", "b.1 credited"])
+    _ = upload([line("T0", "b.1")])
+    move_clock(1h)
+    send_attempts(["c.1 declined"])
+    _ = upload([line("X1", "x", "failed"), line("X2", "y", "failed")])
+    _ = upload([line_at("T1", "10:01", "reversed")])
+    rule("b", "credited")
+    expect close_day("4 500") == "OK paired=1 unlisted=0 sold=500"
+    expect (settled(["T1"]), send("ann", "CASES")) == ("c.1", "OK 0")
+  })
+}
+
 test "closing again pairs unlisted orders, once all their lines have come" {
   with_carrier("pause=1", () => {
     send_attempts(["a.1 credited", "b.1 credited"])
