@@ -66,6 +66,8 @@ pub fn close(
   actor: Actor,
   batch_size: Int = usual_batch_size,
 ) -> Step {
+  claim if succeeds { state.only_reconciles(old state) }
+
   var progress = so_far else begin_close(edit state, closing, actor)
   var room = batch_size, batch = List<Group>()
   while room > 0 and progress.groups.pop() is some(group) {

@@ -62,6 +62,8 @@ pub fn review_pairing(
   paired: [OrderId],
   actor: Actor,
 ) {
+  claim state.only_reconciles(old state)
+
   review(edit state, before, purchase, paired, has_new_strays: false, actor: actor)
 }
 

@@ -256,6 +256,12 @@ pub fn settle(
   }
 
   claim if succeeds and (old state).has_sound_matches() { state.has_sound_matches() }
+  claim if succeeds
+      and (old state).lines.row((carrier, id)) == line
+      and (old state).orders.row(reference.order)?.stage is some(:settled(_)) {
+    state.only_reconciles(old state)
+  }
+
   claim if succeeds {
     state.orders.row(reference.order) is some(order)
       and terms.listing_of(order, reference.attempt)

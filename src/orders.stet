@@ -69,6 +69,7 @@ pub type Order {
     }
   }
   claim every pub method except [dispute] { @is_disputed == old @is_disputed }
+  claim every pub method except [mark_left_off] { @was_left_off == old @was_left_off }
   claim every pub method except [resolve] { @rulings == old @rulings }
 
   // Clear evidence settles an order, or queues its retry, and only a real conflict holds it up.
@@ -276,6 +277,7 @@ pub fn Order.record_listing(
 ) {
   require 1 <= attempt_number <= @attempts.size
   require @attempts[attempt_number - 1].listing is none
+  claim if (old @stage) is :settled(_) { terms.is_unmoved(old self, self) }
   claim every attempt: Int {
     terms.listing_of(self, attempt)
       == if attempt == attempt_number { some(listing) } else { terms.listing_of(old self, attempt) }

@@ -58,6 +58,8 @@ pub fn find_groups(state: State, carrier: CarrierName, day: time.Date) -> List<G
 
 // Returns how many lines it paired.
 pub fn pair_groups(edit state: State, groups: [Group], actor: Actor) -> Int {
+  claim if succeeds { state.only_reconciles(old state) }
+
   // No purchase's pairing bears on another's, so each is planned on the State as it was. That has
   // few edits, which makes it cheap to copy.
   before = copy state
@@ -138,6 +140,8 @@ fn match_pairs(
   pairs: [(LineId, Reference)],
   actor: Actor,
 ) {
+  claim if succeeds { state.only_reconciles(old state) }
+
   for (id, reference) in pairs {
     match_stray(edit state, purchase.carrier, id, reference, actor)
   }
@@ -153,6 +157,8 @@ fn match_stray(
   reference: Reference,
   actor: Actor,
 ) {
+  claim if succeeds { state.only_reconciles(old state) }
+
   line = state.line((carrier, id))
   entry = line.first.entry
   if line.settles is not none or entry.reference is not none { panic("it isn't ambiguous") }

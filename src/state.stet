@@ -260,6 +260,18 @@ pub spec fn State.adds_only_disputes(self, earlier: State, carrier: CarrierName)
     }
 }
 
+// Whether the stored rules have been kept, and no order has a new outcome or is nearer to being
+// sent.
+pub spec fn State.only_reconciles(self, earlier: State) -> Bool {
+  orders_stand = every id: OrderId {
+    if earlier.orders.row(id) is some(was) {
+      @orders.row(id) is some(order) and terms.is_unmoved(was, order)
+    }
+  }
+
+  orders_stand and @builds_on(earlier) and (@has_sound_matches() or not earlier.has_sound_matches())
+}
+
 fn State.owns_its_lines(self, id: OrderId, order: Order) -> Bool {
   for index, attempt in order.attempts {
     listing = attempt.listing else continue
@@ -555,6 +567,8 @@ pub fn State.review_credit(edit self, id: OrderId, actor: Actor) {
 }
 
 pub fn State.mark_left_off(edit self, id: OrderId, period: ClosedPeriod, actor: Actor) {
+  claim @only_reconciles(old self) and identical(@closed_periods, old @closed_periods)
+
   var order = @known_order(id)
   order.mark_left_off()
   ClosedPeriod { day, from, to } = period
@@ -569,10 +583,6 @@ fn State.period_that_omits(self, order: Order) -> ClosedPeriod? {
   (carrier, sent_at) = (order.purchase.carrier, (try order.attempts.last()).sent_at)
   nearby =
     @closed_periods.all().from((carrier, sent_at - max_closed_period)).through((carrier, sent_at))
-  for row in nearby {
-    (_, from, to) = row.key()
-    if sent_at < to { return ClosedPeriod { day: row.value(), from, to } }
-  }
-
-  none
+  ((_, from, to), day) = try nearby.to_list().first_where(((key, _)) => sent_at < key.2)
+  ClosedPeriod { day, from, to }
 }

@@ -204,6 +204,15 @@ pub proof fn steps_combine(first: Order, second: Order, third: Order) {
   claim if may_become(first, second) and may_become(second, third) { may_become(first, third) }
 }
 
+// Whether the order has the same outcome, and is no nearer to being sent. Unless it's now in
+// conflict, it's at the same stage, and has only had evidence if that's settled.
+pub spec fn is_unmoved(before: Order, after: Order) -> Bool {
+  after.outcome == before.outcome
+    and (after.stage is :conflict(_)
+      or (after.stage == before.stage
+        and (after.stage is :settled(_) or after.attempts == before.attempts)))
+}
+
 // Whether this job has this answer. Here and below, attempts and jobs count from 1.
 pub spec fn has_answer(order: Order, attempt: Int, job: Int, answer: Answer) -> Bool {
   order.attempts.get(attempt - 1) is some(made)
