@@ -194,3 +194,16 @@ fn report_credit(edit state: State, id: Str, actor: Actor) {
 
   _ = connectors.answer(edit state, "mtn", report, actor)
 }
+
+test "a repeated close saves nothing, so it doesn't make the clock seem behind" {
+  with_carrier("dedup=3600 timeout=600 pause=1", () => {
+    expect close_day("0 0").starts_with("OK ")
+    _ = send("shop", "ORDER a mtn 254700000001 500")
+    expect send("mtn/a", "TAKE").starts_with("OK topup a.1 ")
+    move_clock(2m)
+    expect close_day("0 0").starts_with("OK ")
+    move_clock(-90s)
+    expect send("mtn/a", "ANSWER a.1 1 unknown") == "OK"
+    expect send("mtn/a", "TAKE 3").starts_with("OK resend a.1 2 ")
+  })
+}

@@ -1,3 +1,4 @@
+import tasks
 import server/scenarios { move_clock }
 import ./scenes {
   answer, close_day, line, next_job, place, rule, send, send_attempts, show_day, status, upload,
@@ -187,6 +188,26 @@ test "a pairing is dropped if it would leave another stray with no attempt" {
 
     expect send("ann", "DISMISS mtn X2 not ours") == "OK"
     expect close_day("2 0") == "OK paired=1 unlisted=0 sold=0"
+  })
+}
+
+test "two closes and an assignment at the same time match each line once" {
+  with_carrier("pause=1", () => {
+    send_attempts(["a.1 credited", "b.1 credited"])
+    _ = upload([line("T1", "-"), line("T2", "-")])
+    expect close_day("0 0") == "ERR mismatch"
+    delay = each(0ms, 1ms, 100ms)
+    replies = tasks.map(["ann", "bo"], name => {
+      if name == "ann" { return ("", close_day("2 1000")) }
+      _ = tasks.sleep(delay)
+      (send(name, "ASSIGN mtn T1 b.1"), close_day("2 1000", by: name))
+    })
+
+    was_assigned = replies[1].0 == "OK credited"
+    expect settled(["T1", "T2"]) == if was_assigned { "b.1 a.1" } else { "a.1 b.1" }
+    closes = replies.map(it => it.1).sorted()
+    paired = [0, if was_assigned { 1 } else { 2 }]
+    expect closes == paired.map(count => "OK paired={count} unlisted=0 sold=1000")
   })
 }
 

@@ -65,14 +65,16 @@ pub fn Witness.check(edit self, state: State, ids: [Text]) {
     order = state.order(id)
     status = order.status()
     expect status == "conflict" or not @conflicts.has(id)
-    expect cases.contains("\n{id} ") == (status is "conflict" | "unresolved" | "overdue")
+    expect cases.contains("\n{id} ")
+      == (status is "conflict" | "unresolved" | "overdue" | "unlisted")
 
     // The shop never acknowledges anything here.
-    expect owed.contains("\n{id} {order.revision} {status}") == (status is "credited" | "failed")
+    told: Text = if status == "unlisted" { "credited" } else { status }
+    expect owed.contains("\n{id} {order.revision} {told}") == (told is "credited" | "failed")
     if @outcomes.get(id) is some(outcome) { expect order.outcome == outcome }
 
     if order.outcome is some(outcome) { @outcomes[id] = outcome }
-    if status is "conflict" | "credited" | "failed" { @closed.add(id) }
+    if told is "conflict" | "credited" | "failed" { @closed.add(id) }
     if status == "conflict" {
       @conflicts.add(id)
       @has_seen_conflict = true

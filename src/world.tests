@@ -1,20 +1,22 @@
 // Plays the commands against a model of a carrier, through connectors that lose, delay and reorder
 // both jobs and answers, while staff rule on cases, assign strays and change the carrier's
 // declaration. The model knows what each phone really got.
+import big
 import clock { FakeRandom }
 import time
 import server/saved_state
 import ./attempts { Answer, JobKind, LineStatus }
 import ./carriers { Carrier, Seconds }
 import ./connectors
+import ./days
 import ./matching
 import ./names { CarrierWord, Phone, Reference }
 import ./orders { Outcome, Purchase }
-import ./protocol { Report, Ruling }
+import ./protocol { Closing, Report, Ruling }
 import ./shop
 import ./staff
 import ./state { Actor, State }
-import ./statements { Entry, Statement }
+import ./statements { ClosedPeriod, Entry, Statement }
 import ./strays
 import ./timers
 import ./witness { Witness }
@@ -37,6 +39,8 @@ type World {
   carrier: Carrier,
   percent_named: Int,  // How many of its lines have a reference.
   is_honest: Bool,     // If not, the carrier contradicts itself, and staff mishandle strays.
+  closes_days: Bool = false,
+  closed_until: Moment = Moment.epoch(),
   witness: Witness = Witness.new(),
   state: State = State.new(),
   now: Moment = Moment.epoch(),
@@ -151,6 +155,17 @@ fn World.upload_statement(edit self) {
   }
 }
 
+// Staff close all the time so far.
+fn World.close_day(edit self) {
+  period = ClosedPeriod { day: time.date(@now), from: Moment.epoch() - 1s, to: @now }
+  lines = @state.lines.all().values()
+  credits = lines.count(line => (line.corrections.last() else line.first).entry.status is :credited)
+  (count, total) = (big.Integer.from_int(lines.size), big.Integer.from_int(credits * 5))
+  closing = Closing { carrier: "mtn", period, count, total }
+  expect days.close(edit @state, closing, none, @actor()) is :done(_)
+  @closed_until = @now
+}
+
 // Staff find out which attempt a stray is for, which its id gives away.
 fn World.handle_stray(edit self) {
   open = @state.strays(none, 99)
@@ -214,6 +229,7 @@ fn World.pass_time(edit self) {
 }
 
 fn World.step(edit self) {
+  if @closes_days and Random.below(20) == 0 { return @close_day() }
   match Random.below(43) {
     0..=9 => @take_job()
     10..=25 => @pass_time()
@@ -261,11 +277,18 @@ fn World.check(edit self) {
       or order.queued_since() is not none
       or order.wakes_at() is not none
       or @state.cases(none, 9).any(((case_id, _)) => case_id == id)
+
+    // A credit in a closed period has a line, has been ruled on or is a case.
+    if order.outcome == :credited and order.attempts.last() is some(latest) {
+      is_hidden = latest.listing?.status != :credited and order.rulings == 0 and not order.is_case()
+      expect not (is_hidden and latest.sent_at < @closed_until)
+    }
   }
 }
 
-fn play_one_world(is_honest: Bool) {
+fn play_one_world(is_honest: Bool, closes_days: Bool = false) {
   var world = World { carrier: draw_carrier(), percent_named: one_of([0, 50, 100, 100]), is_honest }
+  world.closes_days = closes_days
   world.state.declare_carrier("mtn", world.carrier, world.now)
   for id in order_ids {
     purchase = Purchase { carrier: "mtn", phone, amount: 5 }
@@ -292,6 +315,13 @@ test "whatever is lost or late, no phone is credited twice, and each outcome is 
 test "whatever is untrue, a retry follows a failure, and a conflict waits for a person" {
   set_time_limit(120s)
   play_worlds(is_honest: false, seed: u64(each(1..=30)))
+}
+
+test "whatever is untrue, closing hides no credit, changes no outcome and allows no retry" {
+  set_time_limit(120s)
+  with Random = FakeRandom { seed: u64(each(1..=10)) } {
+    for _ in 0..100 { play_one_world(is_honest: false, closes_days: true) }
+  }
 }
 
 // Its seeds change under `stet test --for`.

@@ -1,41 +1,14 @@
 // Runs the built server on real sockets: 20 clients at once, a kill while orders are out, and the
 // largest statement that's allowed, both when it matches and when it's all strays.
 import exec
-import io
-import net
 import settings
 import tasks
 import time
 import server/listener
+import ./client { ask, check, next_line, phone_of, save_tokens, sign_in, start_server }
 
 const order_count = 10_000
 const client_count = 20
-
-fn sign_in(
-  port: net.Port,
-  name: Str,
-  talk: concurrent fn(edit listener.Connection) fails listener.EndReason,
-) {
-  socket = net.connect("127.0.0.1", port)
-  var connection = listener.wrap_outgoing(socket.id(), 1m)
-  check(ask(edit connection, "AUTH the-secret-token-of-{name}"), "OK {name}")
-  talk(edit connection)
-}
-
-fn ask(edit connection: listener.Connection, request: Str) -> Text {
-  connection.send("{request}\n")
-  next_line(edit connection)
-}
-
-fn next_line(edit connection: listener.Connection) -> Text {
-  connection.read_line(2_000).utf8_lossy()
-}
-
-fn check(got: Str, wanted: Str) {
-  if got != wanted { panic("wanted {wanted}, but got {got}") }
-}
-
-fn phone_of(order: Int) -> Int { 254_700_000_000 + order }
 
 fn place_orders(edit shop: listener.Connection, first: Int) {
   for order in first..order_count by client_count {
@@ -94,22 +67,9 @@ fn collect_outcomes(edit shop: listener.Connection) {
   check("{ids.size}", "{order_count}")
 }
 
-fn start_server(port: net.Port) -> exec.Child {
-  program = Env.get("PROGRAM") else panic("PROGRAM isn't set")
-  command = exec.any_program(program, ["--listen", "127.0.0.1:{port}", "--tokens", "tokens"])
-  :started(server) = exec.start(command, exec.Start { output: :pipe, error: :inherit })
-    else panic("the server didn't start")
-  if Exec.stream(server, :output)?.next() is none { panic("the server didn't start") }
-  server
-}
-
 fn main() {
   port = settings.port("PORT") else panic("PORT isn't set")
-  clients = [("shop", 1), ("mtn/a", 2), ("ann", 3)]
-  io.save(
-    "tokens",
-    clients.map(((name, role)) => "{name} {role} the-secret-token-of-{name}\n").join(""),
-  )
+  save_tokens()
 
   first_run = start_server(port)
   sign_in(
