@@ -71,7 +71,7 @@ pub fn close(
   var progress = so_far else begin_close(edit state, closing, actor)
   var room = batch_size, batch = List<Group>()
   while room > 0 and progress.groups.pop() is some(group) {
-    room -= group.lines.size
+    room -= state.count_strays_like(group.purchase)  // Its other strays are weighed too.
     batch.push(group)
   }
 

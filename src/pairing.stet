@@ -95,6 +95,11 @@ fn plan(
   var candidates = try find_candidates(state, purchase, strays.map(((_, entry)) => entry))
   if candidates.any(it => it.order.stage is not :settled(_)) { return none }
 
+  // A credit only agrees with an attempt that needs a line, and nothing else does. So if there are
+  // as many of each, no pairing leaves one over.
+  credit_count = strays.count(((_, entry)) => entry.status is :credited)
+  if credit_count != candidates.count(it => it.needs_line()) { return none }
+
   ids = Set.of(strays.map(((id, _)) => id))
   unnamed = state.unnamed_strays(purchase, strays.size + max_group_size)
   if unnamed.all(it => ids.has(it.line)) { return choose(strays, candidates, [], []) }
@@ -196,8 +201,8 @@ fn sending_periods(entries: [Entry]) -> List<Period> {
   periods
 }
 
-// An attempt for each stray, if each can have its own with no credit left over. As far as
-// possible, it leaves an attempt for each rival too, among the candidates or the `spares`.
+// An attempt for each stray, if each can have its own. As far as possible, it leaves an attempt
+// for each rival too, among the candidates or the `spares`.
 fn choose(
   strays: [(LineId, Entry)],
   candidates: [Candidate],
@@ -205,11 +210,6 @@ fn choose(
   spares: [Candidate],
 ) -> List<(LineId, Reference)>? {
   entries = strays.map(((_, entry)) => entry)
-
-  // Here a credit only agrees with an attempt that needs a line, and nothing else does.
-  credit_count = entries.count(entry => entry.status is :credited)
-  if credit_count != candidates.count(it => it.needs_line()) { return none }
-
   attempts = candidates + spares
   rival_seats = rivals.map(entry => positions(attempts, it => it.can_explain(entry)))
   seating = Seating(attempts.size)

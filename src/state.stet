@@ -461,6 +461,10 @@ pub fn State.strays_like(self, purchase: Purchase, limit: Int) -> List<(LineKey,
   @lines.all_with_key(it => it.strays_by_purchase, key).limit(limit).to_list()
 }
 
+pub fn State.count_strays_like(self, purchase: Purchase) -> Int {
+  @lines.count_by(it => it.strays_by_purchase, (purchase.carrier, purchase.phone, purchase.amount))
+}
+
 pub fn State.stray_naming(self, carrier: CarrierName, id: OrderId) -> Stray? {
   rows = @lines.all_with_key(it => it.strays_by_order, (carrier, id)).limit(1).to_list()
   (key, line) = try rows.first()
