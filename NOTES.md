@@ -1,7 +1,7 @@
 # Notes
 
 ## Open questions
-None.
+- **Does a large close have to be saved all at once?** We say no, since pairing 100,000 lines in one change held up every other writer for 20 seconds. Past 10,000 strays and omitted credits it's saved in steps, so a crash can leave some lines paired and some orders `unlisted` while the day is still `open`. Sending it again finishes it.
 
 ## Rules that must always hold
 1. Nobody is topped up twice: a doubtful order is only sent again on proof of its own failure, or under a guarantee against duplicates that the server has no reason to think has run out.
@@ -49,7 +49,9 @@ None.
 - An outcome that the shop hasn't acknowledged is held back while the order is in conflict. A ruling that confirms an outcome makes no new revision.
 - A line that's `repeated` under another day isn't one of that day's lines, and doesn't open it.
 - `CLOSE` checks its period first, then its carrier, and then the bill. The period needn't have anything to do with the day's date, and may overlap others.
+- A close is checked against the bill as it begins. If a version is recorded under its day between its steps, it goes on and closes the period, but the day stays `open`.
 - Every period that was ever closed stays so, even if its day is opened, or closed again with another period.
 - Pairing in order of time gives each stray the earliest attempt that it can have, after that of the stray before it. Attempts go by their first sending, and strays with the same time by their ids.
 - An attempt is passed over if another unnamed stray, such as one from another day, needs it in order to add up. If the strays already don't add up, so is one whose line another stray would contradict.
+- A close reviews the strays as any match does. If that would put one of the attempts' orders in conflict, nothing is paired for the phone and amount, but a conflict for another order doesn't stop it.
 - Pairing gives no line to an order that any new evidence would reopen. Unless that order's attempts may be left over, its phone and amount aren't paired.

@@ -95,7 +95,7 @@ A day's lines are those with a version recorded under it, each counted once, by 
 
 `CLOSE` says that the day's statement is complete, and covers the period from the time `from` up to, but not including, `to`. It's `ERR bad` if that's empty, backwards, over 48 hours or not over yet, and `ERR mismatch` unless `count` and `total`, from the carrier's bill, equal `lines` and `billed`. An order is in a period if its last attempt was first sent in it, and `sold` is the total of the period's orders whose outcome is `credited`. A day may be closed again, and an upload that records a version under it makes it `open`.
 
-Closing first pairs repeat buyers' lines. For each phone and amount, it takes the day's `ambiguous` strays, and the attempts with no line whose time suits any of them. It matches all those strays if the following hold, and otherwise none. The reply's `paired` counts them.
+Closing first pairs repeat buyers' lines. For each phone and amount, it takes the day's `ambiguous` strays, and the attempts with no line whose time suits any of them. It matches all those strays if the following hold, and otherwise none. It pairs in order of time where that works, and the reply's `paired` counts the lines.
 - There are at most 200 of the strays, and 200 of the attempts.
 - Each of those attempts' orders is `credited`, `unlisted` or `failed`, and none would come into conflict.
 - Each stray gets an attempt of its own, which suits its time and agrees with it.
@@ -122,36 +122,41 @@ The proofs are about what the server has recorded, so they can't show that carri
 - A known line gets a new version just if it has never had those contents, or they differ from its newest and come under a later day than all its versions. Otherwise that line of the upload changes nothing.
 - When a line's new version is recorded, it becomes a stray, and the order that it settled and each of its carrier's orders that a version names are put in conflict.
 - When the evidence comes into conflict, with itself or with the outcome, the order is put in conflict.
-- Until it's ruled on, an order is in conflict just if its evidence is. Otherwise it's `credited` just if it has a credit that no reversal of ours could still undo, and proof that every other attempt failed. With proof that every attempt failed, it's `failed` if the last was declined or was its third, and otherwise waits for a retry.
+- Until it's ruled on, an order is in conflict just if its evidence is. Otherwise it's `credited` or `unlisted` just if it has a credit that no reversal of ours could still undo, and proof that every other attempt failed. With proof that every attempt failed, it's `failed` if the last was declined or was its third, and otherwise waits for a retry.
 - An accepted ruling sets the outcome, and was made with the order's current number of events.
 
-**Lists.** An order that's in conflict, unresolved or overdue is put in the index that `CASES` reads. Only a settled one is put in that of `OUTCOMES`, where it stays until it's acknowledged or comes into conflict. A stray is put in that of `STRAYS`, and in that of `SHOW` for each version's phone and amount.
+**Closing.** No step of a close changes an order's outcome or gives it a job. Each order stays at its stage or is put in conflict, and only a settled one gets a line, which is checked on every call.
 
-**Roles,** given who has signed in and what the request was parsed as. Only the shop places orders and acknowledges outcomes. Only staff rule, declare carriers and change statement lines. A connector's `TAKE` and `ANSWER` change only its own carrier's orders, and `ANSWER` rejects another carrier's order as it does one that doesn't exist.
+**Lists.** An order that's in conflict, unresolved, overdue or unlisted is put in the index that `CASES` reads. Only a settled one is put in that of `OUTCOMES`, where it stays until it's acknowledged or comes into conflict. A stray is put in that of `STRAYS`, and in that of `SHOW` for each version's phone and amount.
+
+**Roles,** given who has signed in and what the request was parsed as. Only the shop places orders and acknowledges outcomes. Only staff rule, declare carriers, close days and change statement lines. A connector's `TAKE` and `ANSWER` change only its own carrier's orders, and `ANSWER` rejects another carrier's order as it does one that doesn't exist.
 
 **Every change to the stored data.** These are checked on each one too:
 - No statement line is matched with two orders. A line that's been matched is never moved, and no line or version of one is rewritten or removed.
 - No order is removed, and none loses an attempt, job, answer, line, dispute, ruling or acknowledgment, so a fresh or older copy can't undo those. Its carrier, phone and amount never change.
 - Only a ruling ends a conflict or changes an outcome.
-- History is only added to.
+- History is only added to, and a period that's been closed stays so.
 
 ## What's checked at run time
 - When strays that name no order are found to add up (NOTES.md), the pairing is checked on every call: each has an attempt of its own, which suits its time, has no line and agrees with it. The check is proved, and the search for a pairing isn't.
 - An order that an index gives to `TAKE` or to a review of strays is checked to be for the right carrier. The proof about connectors relies on that.
+- No change may save an order as `credited` in a closed period, unless it has a line for its credit or a ruling. Finding an order's period is only tested.
 
 ## What's only tested
 - **That a stray holds up the orders that it contradicts.** The exception is a new or changed line that names an existing order, as above. Otherwise, finding the strays and the orders and disputing those is only tested, and so is that strays which add up hold up nothing. The proofs take over once the dispute is recorded.
 - Which attempt a line with no reference is matched with, and which answers suit which job.
+- A day's totals, when it's open, and a close's checks and reply. So are which lines a close pairs, that it finds every credit that was left off, and that repeating it changes nothing.
 - That each change checks the clock first, and keeps the time of the latest save.
 - Sign-in, parsing, the sending of replies, and the reading and wording of the lists.
 - That a doubtful order does get its inquiries, reversals and resends.
 - The order and timing of jobs, and that what's confirmed survives a crash or a power loss.
 
-src/arrivals.tests tries every sequence of up to four `credited` or `failed` answers and statement lines, for one order and for twins, until its first conflict. That has to come just when they can't all be true, whether the lines are from the day of the first send or of a resend, and whether their references are right, missing or garbled. Sequences of three check that no ruling on another dispute, or stray from another week, hides one. src/world.tests plays the commands against a model carrier, through connectors that lose and delay things, with lines that have no reference, rulings, assignments and changing declarations. It checks that no phone is credited twice if the carrier is honest, and that conflicts wait for a person if it isn't. src/clock_steps.tests tries steps of several sizes, seen by each of five commands, around restarts and a new declaration. test/load.stet takes 10,000 orders through a kill and two statements.
+src/arrivals.tests tries every sequence of up to four `credited` or `failed` answers and statement lines, for one order and for twins, until its first conflict. That has to come just when they can't all be true, whether the lines are from the day of the first send or of a resend, and whether their references are right, missing or garbled. Sequences of three check that no ruling on another dispute, or stray from another week, hides one. src/world.tests plays the commands against a model carrier, through connectors that lose and delay things, with lines that have no reference, rulings, assignments and changing declarations. It checks that no phone is credited twice if the carrier is honest, and that conflicts wait for a person if it isn't. Some of the dishonest worlds close their days too, and src/closing_model.tests compares closes with a model that tries every pairing. src/clock_steps.tests tries steps of several sizes, seen by each of five commands, around restarts and a new declaration. test/load.stet takes 10,000 orders through a kill and two statements, and test/close.stet closes a day of 100,000 lines.
 
 ## How it's built
 - **attempts.stet** says what evidence shows, and **orders.stet** what happens to an order. **terms.stet** defines the words in their claims.
-- **shop.stet**, **connectors.stet**, **staff.stet**, **matching.stet** and **strays.stet** carry out the commands, and **timers.stet** ends jobs and pauses.
+- **shop.stet**, **connectors.stet**, **staff.stet**, **matching.stet**, **strays.stet** and **days.stet** carry out the commands, and **timers.stet** ends jobs and pauses.
 - **disputes.stet** puts an order in conflict when a stray casts doubt on it, and **tally.stet** says whether strays add up.
+- **pairing.stet** pairs repeat buyers' lines at a close, with the search in **seating.stet**.
 - **state.stet** has the stored tables and their rules, with **progress.stet**.
 - **talk.stet** handles a connection, with **protocol.stet** and **callers.stet**.
