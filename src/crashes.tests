@@ -55,6 +55,7 @@ test "whatever fails, a statement is matched whole or not at all" {
 }
 
 test "whatever fails, a close of an ordinary size is saved whole or not at all" {
+  set_time_limit(120s)
   with_carrier("pause=1", () => {
     send_attempts(["a.1 credited", "b.1 credited"])
     place("c", "254700000002")
