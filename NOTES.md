@@ -1,7 +1,7 @@
 # Notes
 
 ## Open questions
-- **Does a large close have to be saved all at once?** We say no, since pairing 100,000 lines in one change held up every other writer for 20 seconds. Past 10,000 strays and omitted credits it's saved in steps, so a crash can leave some lines paired and some orders `unlisted` while the day is still `open`. Sending it again finishes it.
+- **May the shop cancel a doubtful order that's waiting for an inquiry, a reversal or a resend?** We say no, although the ticket's "waiting for its next job" includes it. The phone may have its credit, so `failed` would break rule 4 and have the shop refund a customer who got the airtime. It's `ERR too_late`. If its connectors stay down, it's `overdue` after an hour, and staff can rule on it.
 
 ## Rules that must always hold
 1. Nobody is topped up twice: a doubtful order is only sent again on proof of its own failure, or under a guarantee against duplicates that the server has no reason to think has run out.
@@ -15,10 +15,14 @@
 9. Every credited order in a closed period has a line for its credit, has been ruled on, or is in `CASES`.
 10. Closing a day never changes an outcome, or lets anything be sent again.
 11. Repeating the close that was just made changes nothing.
+12. Once a cancel has been confirmed, no connector is given a job for that order, even after a restart.
+13. Repeating a cancel changes nothing.
 
 ## Other rules
 - There's one shop. All its tokens share the same order ids and outcomes.
-- Each carrier's jobs are handed out in the order that they became ready. An order never expires, and can't be canceled, so it waits until a connector takes it.
+- Each carrier's jobs are handed out in the order that they became ready. An order never expires, so it waits until a connector takes it or the shop cancels it.
+- An order can be canceled if it has never been sent, or is waiting for a retry with proof that every attempt failed. That's so even if a connector has yet to answer a job for an attempt that has been proved to have failed.
+- A cancel is `ERR too_late` if strays would put the order in conflict before its next job. The refusal changes nothing, so the order stays `queued` until they're next checked.
 - A job lasts until it's answered or its deadline passes, even if its connector hangs up. Any of the carrier's connectors may answer it, and may add a different answer later. A repeated answer is ignored, along with its note.
 - Notes are only for staff to read, and count for nothing as evidence. They can't have control characters, and bytes that aren't UTF-8 are replaced.
 - A carrier's "not found" isn't proof of failure, since the top-up may still be on its way.
@@ -49,6 +53,7 @@
 - An outcome that the shop hasn't acknowledged is held back while the order is in conflict. A ruling that confirms an outcome makes no new revision.
 - A line that's `repeated` under another day isn't one of that day's lines, and doesn't open it.
 - `CLOSE` checks its period first, then its carrier, and then the bill. The period needn't have anything to do with the day's date, and may overlap others.
+- A large close may be saved in steps, so a crash can leave some lines paired and some orders `unlisted` while the day is still `open`. Sending it again finishes it.
 - A close is checked against the bill as it begins. If a version is recorded under its day between its steps, it goes on and closes the period, but the day stays `open`.
 - Every period that was ever closed stays so, even if its day is opened, or closed again with another period.
 - Pairing in order of time gives each stray the earliest attempt that it can have, after that of the stray before it. Attempts go by their first sending, and strays with the same time by their ids.
