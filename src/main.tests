@@ -71,7 +71,10 @@ test "a shutdown doesn't wait for an idle client" {
 
 test "every command is forbidden to the other two roles" {
   commands: List<(Text, List<Text>)> = [
-    ("shop", ["ORDER a mtn 254700000001 5", "STATUS a", "OUTCOMES", "OUTCOMES 0", "ACK a 1"]),
+    (
+      "shop",
+      ["ORDER a mtn 254700000001 5", "STATUS a", "CANCEL a", "OUTCOMES", "OUTCOMES 0", "ACK a 1"],
+    ),
     ("mtn/a", ["TAKE", "TAKE 0", "ANSWER a.1 1 failed"]),
     (
       "ann",

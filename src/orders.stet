@@ -378,6 +378,25 @@ pub fn Order.resolve(edit self, outcome: Outcome, now: Moment) {
   @settle(outcome, now)
 }
 
+// ## Canceling
+
+// Withdraws an order that's waiting to be sent. Returns false if it has already failed, which
+// changes nothing.
+pub fn Order.cancel(edit self, now: Moment) -> Bool {
+  if @stage is :settled(_) and @outcome == :failed { return false }
+  if not @awaits_topup() { fail Rejection.too_late }
+  @settle(:failed, now)
+  true
+}
+
+// A doubtful order waits for jobs too, but its phone may already have the credit.
+fn Order.awaits_topup(self) -> Bool {
+  @stage is :ready(_) | :pausing(_)
+    and @outcome is none
+    and not @is_disputed
+    and @attempts.all(attempt => attempt.verdict() is :failed)
+}
+
 // ## Outcomes
 
 fn Order.settle(edit self, outcome: Outcome, now: Moment) {

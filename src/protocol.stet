@@ -21,6 +21,7 @@ pub type Request = shop(ShopRequest) | connector(ConnectorRequest) | staff(Staff
 pub type ShopRequest =
   | place_order(id: OrderId, purchase: Purchase)
   | status(id: OrderId)
+  | cancel(id: OrderId)
   | outcomes(wait: Duration)
   | acknowledge(id: OrderId, revision: Int)
 
@@ -73,6 +74,7 @@ pub fn parse(line: [u8]) -> Request {
     ["ORDER", id, carrier, phone, amount] =>
       :shop(:place_order(parse_order_id(id), parse_purchase(carrier, phone, amount)))
     ["STATUS", id] => :shop(:status(parse_order_id(id)))
+    ["CANCEL", id] => :shop(:cancel(parse_order_id(id)))
     ["OUTCOMES"] => :shop(:outcomes(0s))
     ["OUTCOMES", wait] => :shop(:outcomes(parse_wait(wait)))
     ["ACK", id, revision] => :shop(:acknowledge(parse_order_id(id), parse_number(revision)))
@@ -125,6 +127,7 @@ pub fn parse(line: [u8]) -> Request {
 fn is_command(word: Str) -> Bool {
   word is "ORDER" | "STATUS" | "OUTCOMES" | "ACK" | "TAKE" | "ANSWER" | "CARRIER" | "SHOW" | "CASES"
     | "RESOLVE" | "STATEMENT" | "STRAYS" | "LINE" | "ASSIGN" | "DISMISS" | "DAY" | "CLOSE"
+    | "CANCEL"
 }
 
 // Whether more lines follow this one, as part of its request.

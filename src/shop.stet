@@ -20,6 +20,12 @@ pub fn place_order(edit state: State, id: OrderId, purchase: Purchase, actor: Ac
 
 pub fn status(state: State, id: OrderId) -> Text { "OK {state.order(id).status()}" }
 
+pub fn cancel(edit state: State, id: OrderId, actor: Actor) -> Text {
+  var order = state.order(id)
+  if order.cancel(actor.now) { state.save_order(id, order, actor, "canceled") }
+  "OK failed"
+}
+
 // Each outcome is listed until the shop acknowledges it.
 pub fn outcomes(state: State) -> Text {
   listing(

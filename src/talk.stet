@@ -89,6 +89,7 @@ fn serve_shop(edit connection: listener.Connection, caller: Caller, request: Sho
     :place_order(id, purchase) =>
       change(caller, (state, actor) => shop.place_order(edit state, id, purchase, actor))
     :status(id) => store.read_state(database.state(), state => shop.status(state, id))
+    :cancel(id) => change(caller, (state, actor) => shop.cancel(edit state, id, actor))
     :outcomes(wait) => {
       deadline = Clock.monotonic() + wait
       _ = wait_until(edit connection, deadline, state => not state.undelivered(1).is_empty())
