@@ -53,7 +53,7 @@ An order's id and a carrier's name have 1 to 64 letters, digits, `-` or `_`. A p
 | `OUTCOMES [wait]` | Rows of `id revision credited\|failed`, each listed until it's acknowledged |
 | `ACK id revision` | `OK` |
 
-`CANCEL` withdraws a `queued` order, which is waiting to be sent for the first time or for a retry. It's then `failed` like any other, and its id stays taken. An order that's already `failed` doesn't change. Any other is `ERR too_late` and goes on as before. **That includes a `doubtful` order that's waiting for its next job,** since its phone may have the credit.
+`CANCEL` withdraws a `queued` order, which is waiting to be sent for the first time or for a retry. It's then `failed` like any other, and its id stays taken. An order that's already `failed` doesn't change. Any other is `ERR too_late` and goes on as before. **That includes a `doubtful` order that's waiting for its next job,** since its phone may have the credit, and a retry that a stray would stop.
 
 A revision above 1 is a correction by staff, and replaces the earlier outcome.
 

@@ -167,3 +167,37 @@ test "later evidence is weighed as for any failed order, and never brings back t
       == if expected == "failed" { "OK 1\na 1 failed" } else { "OK 0" }
   })
 }
+
+test "a retry can be canceled while a twin explains a stray credit, until it no longer does" {
+  with_carrier("pause=600", () => {
+    send_attempts(["a.1 unknown", "b.1 failed"])
+    _ = upload([line("T1", "-")])
+    expect cancel("b") == "OK failed"
+    answer("a.1 1 failed")
+    expect (status("b"), send("shop", "OUTCOMES")) == ("conflict", "OK 0")
+  })
+}
+
+test "a cancel doesn't hide a stray credit that would have stopped the retry" {
+  with_carrier("pause=600", () => {
+    send_attempts(["a.1 unknown", "b.1 failed"])
+    _ = upload([line("T1", "-")])
+
+    // These make too many twins to add up, and a first job brings no review.
+    for i in 0..200 {
+      place("t{i}")
+      expect next_job() == "topup t{i}.1 1"
+    }
+
+    expect status("b") == "queued"
+    expect_no_change("b", "ERR too_late")
+
+    // The stray can't be for an order that was never sent.
+    place("c")
+    expect cancel("c") == "OK failed"
+
+    wait(10m, jumps: 10)
+    reconnect_all()
+    expect (next_job(), status("b")) == ("none", "conflict")
+  })
+}

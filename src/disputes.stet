@@ -101,6 +101,14 @@ fn has_uncounted_stray(order: Order, strays: [Stray]) -> Bool {
     and strays.any(it => it.version.entry.reference is not none and it.version.entry.fits(order))
 }
 
+// Whether its purchase's strays cast doubt on the order. Unlike a review, this changes nothing.
+pub fn is_cast_in_doubt(state: State, id: OrderId) -> Bool {
+  order = state.known_order(id)
+  if order.attempts.is_empty() { return false }
+  strays = state.unnamed_strays(order.purchase, max_tally_size + 1)
+  objections(state, order.purchase, strays, [id]).any(((doubted, _)) => doubted == id)
+}
+
 // Those of a purchase's unnamed strays that can't be for an order that's already cast in doubt.
 pub fn harmless_strays(state: State, purchase: Purchase, strays: [Stray]) -> List<Stray> {
   doubted = objections(state, purchase, strays, []).map(((id, _)) => state.known_order(id))

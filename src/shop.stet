@@ -22,7 +22,12 @@ pub fn status(state: State, id: OrderId) -> Text { "OK {state.order(id).status()
 
 pub fn cancel(edit state: State, id: OrderId, actor: Actor) -> Text {
   var order = state.order(id)
-  if order.cancel(actor.now) { state.save_order(id, order, actor, "canceled") }
+  if order.cancel(actor.now) {
+    // A review of a twin may not have reached this order, and it will have no next job to get one.
+    if disputes.is_cast_in_doubt(state, id) { fail Rejection.too_late }
+    state.save_order(id, order, actor, "canceled")
+  }
+
   "OK failed"
 }
 
