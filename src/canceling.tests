@@ -1,4 +1,5 @@
 // Tests of CANCEL.
+import tasks
 import server/scenarios { wait }
 import ./scenes {
   answer, line, next_job, place, reconnect_all, restart_after_power_loss, rule, send, send_attempts,
@@ -199,5 +200,28 @@ test "a cancel doesn't hide a stray credit that would have stopped the retry" {
     wait(10m, jumps: 10)
     reconnect_all()
     expect (next_job(), status("b")) == ("none", "conflict")
+  })
+}
+
+test "when two cancels and a connector go for one order at once, it's canceled or sent, not both" {
+  is_retry = each(false, true)
+  with_carrier("pause=1", () => {
+    if is_retry { send_attempts(["a.1 failed"]) } else { place("a") }
+    earlier_events = events("a").size
+    replies = simulate(only: [], () => {
+      tasks.map(["shop", "mtn/a", "shop-2"], name => {
+        if name == "mtn/a" { next_job() } else { send(name, "CANCEL a") }
+      })
+    })
+
+    job = "topup a.{if is_retry { 2 } else { 1 }} 1"
+    expect (replies, status("a"))
+      == if replies[1] == "none" {
+        (["OK failed", "none", "OK failed"], "failed")
+      } else {
+        (["ERR too_late", job, "ERR too_late"], "sent")
+      }
+
+    expect (events("a").size, next_job()) == (earlier_events + 1, "none")
   })
 }

@@ -31,6 +31,18 @@ test "whatever fails, an order that a connector has seen isn't handed out again"
   })
 }
 
+test "whatever fails, a canceled order isn't sent, and one that's sent isn't canceled" {
+  with_carrier("", () => {
+    place("a")
+    reply = simulate(() => send("shop", "CANCEL a"))
+    restart_after_power_loss()
+    after = (next_job(), send("shop", "CANCEL a"), send("shop", "OUTCOMES"))
+    was_saved = after == ("none", "OK failed", "OK 1\na 1 failed")
+    was_dropped = after == ("topup a.1 1", "ERR too_late", "OK 0")
+    expect was_saved or (was_dropped and reply != "OK failed")
+  })
+}
+
 test "whatever fails, a confirmed answer's outcome reaches the shop" {
   with_doubtful_orders(["a"], () => {
     reply = simulate(() => send("mtn/a", "ANSWER a.1 1 credited"))

@@ -59,6 +59,15 @@ pub fn Witness.see_ruling(edit self, id: Str, outcome: Outcome) {
   @outcomes[id] = outcome
 }
 
+// A cancel that was confirmed. Unless staff have decided the order, no credit may be left.
+pub fn Witness.see_cancel(edit self, id: Str) {
+  expect not @conflicts.has(id)
+  expect @outcomes.get(id) == :failed
+    or @reports.all((reference, _) => reference.order != id or @has_failed(reference))
+  @closed.add(id)
+  @outcomes[id] = :failed
+}
+
 pub fn Witness.check(edit self, state: State, ids: [Text]) {
   (cases, owed) = (staff.cases(state, none), shop.outcomes(state))
   for id in ids {

@@ -1,6 +1,6 @@
 // Plays the commands against a model of a carrier, through connectors that lose, delay and reorder
-// both jobs and answers, while staff rule on cases, assign strays and change the carrier's
-// declaration. The model knows what each phone really got.
+// both jobs and answers, while the shop cancels orders, and staff rule on cases, assign strays and
+// change the carrier's declaration. The model knows what each phone really got.
 import big
 import clock { FakeRandom }
 import time
@@ -40,6 +40,7 @@ type World {
   percent_named: Int,  // How many of its lines have a reference.
   is_honest: Bool,     // If not, the carrier contradicts itself, and staff mishandle strays.
   closes_days: Bool = false,
+  cancels_orders: Bool = false,
   closed_until: Moment = Moment.epoch(),
   witness: Witness = Witness.new(),
   state: State = State.new(),
@@ -203,6 +204,21 @@ fn World.rule_on_case(edit self) {
   if pending.any(reference => reference.order == id) { @ruled_too_soon.add(id) }
 }
 
+// Only a queued order changes, and only by one event.
+fn World.cancel_order(edit self) {
+  id = one_of(order_ids)
+  (before, events) = (@state.order(id), @state.event_count(id))
+  reply = shop.cancel(edit @state, id, @actor()) catch rejection { "ERR {rejection.name}" }
+  expect reply == if before.status() is "queued" | "failed" { "OK failed" } else { "ERR too_late" }
+  if before.status() == "queued" {
+    expect (@state.order(id).status(), @state.event_count(id)) == ("failed", events + 1)
+  } else {
+    expect (@state.order(id), @state.event_count(id)) == (before, events)
+  }
+
+  if reply == "OK failed" { @witness.see_cancel(id) }
+}
+
 fn draw_carrier() -> Carrier {
   Carrier {
     takes_inquiries: Random.below(2) == 0,
@@ -230,6 +246,7 @@ fn World.pass_time(edit self) {
 
 fn World.step(edit self) {
   if @closes_days and Random.below(20) == 0 { return @close_day() }
+  if @cancels_orders and Random.below(20) == 0 { return @cancel_order() }
   match Random.below(43) {
     0..=9 => @take_job()
     10..=25 => @pass_time()
@@ -286,9 +303,10 @@ fn World.check(edit self) {
   }
 }
 
-fn play_one_world(is_honest: Bool, closes_days: Bool = false) {
+fn play_one_world(is_honest: Bool, closes_days: Bool = false, cancels_orders: Bool = false) {
   var world = World { carrier: draw_carrier(), percent_named: one_of([0, 50, 100, 100]), is_honest }
   world.closes_days = closes_days
+  world.cancels_orders = cancels_orders
   world.state.declare_carrier("mtn", world.carrier, world.now)
   for id in order_ids {
     purchase = Purchase { carrier: "mtn", phone, amount: 5 }
@@ -321,6 +339,16 @@ test "whatever is untrue, closing hides no credit, changes no outcome and allows
   set_time_limit(120s)
   with Random = FakeRandom { seed: u64(each(1..=10)) } {
     for _ in 0..100 { play_one_world(is_honest: false, closes_days: true) }
+  }
+}
+
+test "whenever the shop cancels, nothing more is sent, and no phone that has a credit is refunded" {
+  set_time_limit(120s)
+  is_honest = each(true, false)
+  with Random = FakeRandom { seed: u64(each(1..=10)) } {
+    for _ in 0..100 {
+      play_one_world(is_honest, closes_days: not is_honest, cancels_orders: true)
+    }
   }
 }
 
