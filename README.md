@@ -125,14 +125,16 @@ The proofs are about what the server has recorded, so they can't show that carri
 - A known line gets a new version just if it has never had those contents, or they differ from its newest and come under a later day than all its versions. Otherwise that line of the upload changes nothing.
 - When a line's new version is recorded, it becomes a stray, and the order that it settled and each of its carrier's orders that a version names are put in conflict.
 - When the evidence comes into conflict, with itself or with the outcome, the order is put in conflict.
-- Until it's ruled on, an order is in conflict just if its evidence is. Otherwise it's `credited` or `unlisted` just if it has a credit that no reversal of ours could still undo, and proof that every other attempt failed. With proof that every attempt failed, it's `failed` if the last was declined or was its third, and otherwise waits for a retry.
+- Until it's ruled on, an order is in conflict just if its evidence is. Otherwise it's `credited` or `unlisted` just if it has a credit that no reversal of ours could still undo, and proof that every other attempt failed. With no attempt, or proof that every one failed, it's `failed` if the last was declined or was its third, and otherwise waits to be sent unless it's canceled.
 - An accepted ruling sets the outcome, and was made with the order's current number of events.
+
+**Canceling.** A confirmed cancel leaves the order settled as `failed`, so it never gets another job. Unless it was `failed` already, that takes proof that each of its attempts failed or was reversed. A waiting order that has never been sent can always be canceled. Canceling one that's `failed` succeeds and changes nothing, and no cancel changes another order.
 
 **Closing.** No step of a close changes an order's outcome or gives it a job. Each order stays at its stage or is put in conflict, and only a settled one gets a line, which is checked on every call.
 
 **Lists.** An order that's in conflict, unresolved, overdue or unlisted is put in the index that `CASES` reads. Only a settled one is put in that of `OUTCOMES`, where it stays until it's acknowledged or comes into conflict. A stray is put in that of `STRAYS`, and in that of `SHOW` for each version's phone and amount.
 
-**Roles,** given who has signed in and what the request was parsed as. Only the shop places orders and acknowledges outcomes. Only staff rule, declare carriers, close days and change statement lines. A connector's `TAKE` and `ANSWER` change only its own carrier's orders, and `ANSWER` rejects another carrier's order as it does one that doesn't exist.
+**Roles,** given who has signed in and what the request was parsed as. Only the shop places orders, cancels them and acknowledges outcomes. Only staff rule, declare carriers, close days and change statement lines. A connector's `TAKE` and `ANSWER` change only its own carrier's orders, and `ANSWER` rejects another carrier's order as it does one that doesn't exist.
 
 **Every change to the stored data.** These are checked on each one too:
 - No statement line is matched with two orders. A line that's been matched is never moved, and no line or version of one is rewritten or removed.
@@ -148,13 +150,14 @@ The proofs are about what the server has recorded, so they can't show that carri
 ## What's only tested
 - **That a stray holds up the orders that it contradicts.** The exception is a new or changed line that names an existing order, as above. Otherwise, finding the strays and the orders and disputing those is only tested, and so is that strays which add up hold up nothing. The proofs take over once the dispute is recorded.
 - Which attempt a line with no reference is matched with, and which answers suit which job.
+- That `CANCEL` accepts a waiting retry unless a stray would stop it, and its event and reply.
 - A day's totals, when it's open, and a close's checks and reply. So are which lines a close pairs, that it finds every credit that was left off, and that repeating it changes nothing.
 - That each change checks the clock first, and keeps the time of the latest save.
 - Sign-in, parsing, the sending of replies, and the reading and wording of the lists.
 - That a doubtful order does get its inquiries, reversals and resends.
 - The order and timing of jobs, and that what's confirmed survives a crash or a power loss.
 
-src/arrivals.tests tries every sequence of up to four `credited` or `failed` answers and statement lines, for one order and for twins, until its first conflict. That has to come just when they can't all be true, whether the lines are from the day of the first send or of a resend, and whether their references are right, missing or garbled. Sequences of three check that no ruling on another dispute, or stray from another week, hides one. src/world.tests plays the commands against a model carrier, through connectors that lose and delay things, with lines that have no reference, rulings, assignments and changing declarations. It checks that no phone is credited twice if the carrier is honest, and that conflicts wait for a person if it isn't. Some of the dishonest worlds close their days too, and src/closing_model.tests compares closes with a model that tries every pairing. src/clock_steps.tests tries steps of several sizes, seen by each of five commands, around restarts and a new declaration. test/load.stet takes 10,000 orders through a kill and two statements, and test/close.stet closes a day of 100,000 lines.
+src/arrivals.tests tries every sequence of up to four `credited` or `failed` answers and statement lines, for one order and for twins, until its first conflict. That has to come just when they can't all be true, whether the lines are from the day of the first send or of a resend, and whether their references are right, missing or garbled. Sequences of three check that no ruling on another dispute, or stray from another week, hides one. src/world.tests plays the commands against a model carrier, through connectors that lose and delay things, with lines that have no reference, rulings, assignments and changing declarations. It checks that no phone is credited twice if the carrier is honest, and that conflicts wait for a person if it isn't. In some worlds the shop cancels orders. Some of the dishonest ones close their days too, and src/closing_model.tests compares closes with a model that tries every pairing. src/clock_steps.tests tries steps of several sizes, seen by each of five commands, around restarts and a new declaration. test/load.stet takes 10,000 orders through a kill and two statements, and test/close.stet closes a day of 100,000 lines.
 
 ## How it's built
 - **attempts.stet** says what evidence shows, and **orders.stet** what happens to an order. **terms.stet** defines the words in their claims.

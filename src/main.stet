@@ -27,6 +27,7 @@ claim never uses State.save_line except [talk.serve_staff]
 claim never uses State.begin_close except [talk.serve_staff]
 claim never uses State.finish_close except [talk.serve_staff]
 claim never uses State.add_order except [talk.serve_shop]
+claim never uses Order.cancel except [talk.serve_shop]
 claim never uses Order.acknowledge except [talk.serve_shop]
 
 // Nor can a command be reached without the check of its caller's role.

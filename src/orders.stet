@@ -97,6 +97,11 @@ pub type Order {
     }
   }
 
+  // Unless it's canceled, it doesn't fail while it could be tried again.
+  claim every pub method except [resolve, cancel] {
+    if terms.has_failed(self) and not terms.has_failed(old self) { terms.is_out_of_tries(self) }
+  }
+
   // An outcome that changes is owed to the shop again.
   claim every pub method {
     if @outcome != old @outcome {
@@ -383,6 +388,15 @@ pub fn Order.resolve(edit self, outcome: Outcome, now: Moment) {
 // Withdraws an order that's waiting to be sent. Returns false if it has already failed, which
 // changes nothing.
 pub fn Order.cancel(edit self, now: Moment) -> Bool {
+  claim succeeds
+    == (terms.has_failed(old self)
+      or (terms.is_waiting(old self) and terms.proves(old self, :failed)))
+  claim if succeeds {
+    terms.has_failed(self) and result == not terms.has_failed(old self)
+  }
+
+  claim if fails or not result { self == old self }
+
   if @stage is :settled(_) and @outcome == :failed { return false }
   if not @awaits_topup() { fail Rejection.too_late }
   @settle(:failed, now)

@@ -5,6 +5,7 @@ import ./orders { Purchase }
 import ./protocol { listing, page_size }
 import ./rejection { Rejection }
 import ./state { Actor, State }
+import ./terms
 
 // The shop chooses the id, so it can safely repeat a request whose reply was lost.
 pub fn place_order(edit state: State, id: OrderId, purchase: Purchase, actor: Actor) -> Text {
@@ -21,6 +22,34 @@ pub fn place_order(edit state: State, id: OrderId, purchase: Purchase, actor: Ac
 pub fn status(state: State, id: OrderId) -> Text { "OK {state.order(id).status()}" }
 
 pub fn cancel(edit state: State, id: OrderId, actor: Actor) -> Text {
+  // A confirmed cancel leaves the order settled, so it never gets another job.
+  claim if succeeds {
+    state.orders.row(id) is some(order) and terms.has_failed(order)
+  }
+
+  claim every other: OrderId {
+    if other != id { state.orders.row(other) == (old state).orders.row(other) }
+  }
+
+  // It can't bring a refund for a phone that has the credit, or may yet get it.
+  claim if succeeds and (old state).orders.row(id) is some(was) and not terms.has_failed(was) {
+    every attempt in was.attempts {
+      terms.has_proof_of_failure(attempt) and not terms.is_contradictory(attempt)
+    }
+  }
+
+  // An order that has never been sent can be canceled, and a repeat changes nothing.
+  claim if (old state).orders.row(id) is some(was)
+      and terms.is_waiting(was)
+      and was.attempts.is_empty()
+      and not was.is_disputed {
+    succeeds
+  }
+
+  claim if (old state).orders.row(id) is some(was) and terms.has_failed(was) {
+    succeeds and identical(state, old state)
+  }
+
   var order = state.order(id)
   if order.cancel(actor.now) {
     // A review of a twin may not have reached this order, and it will have no next job to get one.

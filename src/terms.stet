@@ -80,7 +80,7 @@ pub spec fn has_conflicting_evidence(order: Order) -> Bool {
 
 // Whether the evidence proves this outcome: one credit and no more, or none at all.
 pub spec fn proves(order: Order, outcome: Outcome) -> Bool {
-  latest = order.attempts.last() else return false
+  latest = order.attempts.last() else return outcome is :failed and not order.is_disputed
   earlier_ones_failed = every i in 0..order.attempts.size - 1 {
     has_proof_of_failure(order.attempts[i])
   }
@@ -111,12 +111,21 @@ pub spec fn follows_evidence(order: Order) -> Bool {
 
   if not proves(order, :failed) { return order.outcome is none and not is_closed(order) }
 
-  was_declined = order.attempts.last() is some(latest) and was_answered(latest, :declined)
-  if was_declined or order.attempts.size >= 3 {
-    order.stage is :settled(_) and order.outcome == :failed
-  } else {
-    order.stage is :pausing(_) | :ready(_) and order.outcome is none
-  }
+  // One that could be tried again only fails by a cancel, which is a claim on Order.
+  has_failed(order) or (is_waiting(order) and not is_out_of_tries(order))
+}
+
+pub spec fn is_out_of_tries(order: Order) -> Bool {
+  order.attempts.size >= 3
+    or (order.attempts.last() is some(latest) and was_answered(latest, :declined))
+}
+
+pub spec fn is_waiting(order: Order) -> Bool {
+  order.stage is :pausing(_) | :ready(_) and order.outcome is none
+}
+
+pub spec fn has_failed(order: Order) -> Bool {
+  order.stage is :settled(_) and order.outcome == :failed
 }
 
 pub spec fn is_closed(order: Order) -> Bool { order.stage is :conflict(_) | :settled(_) }
