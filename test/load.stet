@@ -1,5 +1,6 @@
 // Runs the built server on real sockets: 20 clients at once, a kill while orders are out, and the
-// largest statement that's allowed, both when it matches and when it's all strays.
+// largest statement that's allowed, both when it matches and when it's all strays. Then a backlog
+// is canceled, before another kill.
 import exec
 import settings
 import tasks
@@ -67,6 +68,17 @@ fn collect_outcomes(edit shop: listener.Connection) {
   check("{ids.size}", "{order_count}")
 }
 
+// Its orders are all for the phone that has the most strays.
+fn cancel_backlog(edit shop: listener.Connection, first: Int) {
+  for order in first..order_count by client_count {
+    check(ask(edit shop, "ORDER c{order} mtn {phone_of(50)} 500"), "OK queued")
+  }
+
+  for order in first..order_count by client_count {
+    check(ask(edit shop, "CANCEL c{order}"), "OK failed")
+  }
+}
+
 fn main() {
   port = settings.port("PORT") else panic("PORT isn't set")
   save_tokens()
@@ -86,5 +98,13 @@ fn main() {
   sign_in(port, "ann", upload_statement)
   sign_in(port, "shop", collect_outcomes)
   sign_in(port, "ann", upload_strays)
-  if exec.stop(second_run, :term, 10s) is not :exited(0) { panic("the server didn't stop cleanly") }
+  _ = tasks.map_index(
+    client_count,
+    i => sign_in(port, "shop", shop => cancel_backlog(edit shop, i)),
+  )
+  _ = exec.stop(second_run, :kill, 10s)
+
+  third_run = start_server(port)
+  sign_in(port, "mtn/a", connector => check(ask(edit connector, "TAKE"), "OK none"))
+  if exec.stop(third_run, :term, 10s) is not :exited(0) { panic("the server didn't stop cleanly") }
 }
