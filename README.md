@@ -109,32 +109,36 @@ Then a `credited` order in a closed period becomes `unlisted` if its last attemp
 So that other requests can go on, a close with over 10,000 strays and omitted credits is saved in steps of that size, and only the last step closes the day and the period. If it gets `ERR down` or no reply, some lines may already be paired and some orders `unlisted`, so send it again.
 
 ## What's proved
-The proofs are about what the server has recorded, so they can't show that carriers and connectors tell the truth, or that its clock is right (NOTES.md). They take the store's word for its tables, its indexes and its saving of a whole change.
+The proofs are about what the server has recorded, so they can't show that carriers and connectors tell the truth, or that its clock is right (NOTES.md). They take the store's word for its tables, its indexes and its saving of a whole change. They start once a caller has signed in and a request has been parsed. Both of those are only tested, and so is reading which order a line's reference names.
 
 **Sending,** whichever command or timer saves the order:
-- An order gets a new reference only with proof that each earlier one failed or was reversed. A reference is only sent again if the carrier's guarantee, both as it was first and as it's stored now, lasts until the job's deadline. Once a guarantee has stopped covering an attempt, a new declaration doesn't cover it again.
+- An order gets a new reference only with proof that each earlier one failed or was reversed. A reference is only sent again if the carrier's guarantee, both as it was at the first sending and as it's declared now, lasts until the job's deadline. Once a guarantee has stopped covering an attempt, a new declaration doesn't cover it again.
 - When a check finds the clock over five seconds behind the latest save, it leaves no carrier's guarantee covering an attempt that was sent by the time of that save. Otherwise it changes nothing.
 - A carrier is only asked for an inquiry or a reversal if its stored declaration has those.
 - An order that's settled or in conflict never gets another job.
 - Only `TAKE` starts a job. Its reply has a job just when one was saved, with the saved kind, reference, number, phone, amount and deadline.
 
 **An order's own evidence,** which is its answers, the lines matched with it, and its disputes:
-- An answer that suits one of its carrier's jobs is accepted and saved. So is an uploaded line, if its statement is accepted. A new line becomes a stray, or the evidence of an attempt with its carrier, phone and amount.
-- A new line that names one of its carrier's orders becomes that attempt's evidence, or puts the order in conflict. Matching one with no reference is never what allows a retry, unless staff assign it. Nor is a line that's dated over five minutes before the attempt was first sent, whoever matches it.
+- A well-formed answer that suits one of its carrier's jobs is accepted and saved. So is an uploaded line, if its statement is accepted. A new line becomes a stray, or the evidence of an attempt with its carrier, phone and amount.
+- A new line that names one of its carrier's orders becomes that attempt's evidence, or puts the order in conflict.
+- A line whose reference is `-` is never what allows a retry, unless staff assign it. Nor is any line that's dated over five minutes before the attempt was first sent, whoever matches it.
 - A `failed` or `reversed` line that names one of its carrier's orders is never matched with a different order, even by staff.
-- A known line gets a new version just if it has never had those contents, or they differ from its newest and come under a later day than all its versions. Otherwise that line of the upload changes nothing.
+- A known line gets a new version if it has never had the uploaded contents, or they differ from its newest and come under a later day than all its versions. Otherwise that line of the upload changes nothing.
 - When a line's new version is recorded, it becomes a stray, and the order that it settled and each of its carrier's orders that a version names are put in conflict.
 - When the evidence comes into conflict, with itself or with the outcome, the order is put in conflict.
-- Until it's ruled on, an order is in conflict just if its evidence is. Otherwise it's `credited` or `unlisted` just if it has a credit that no reversal of ours could still undo, and proof that every other attempt failed. With no attempt, or proof that every one failed, it's `failed` if the last was declined or was its third, and otherwise waits to be sent unless it's canceled.
+- Until it's ruled on, an order is in conflict exactly when its evidence is. Otherwise:
+  - It's `credited` or `unlisted` exactly when it has a credit that no reversal of ours could still undo, and proof that every other attempt failed.
+  - It's `failed` if every attempt is proved to have failed, and the last was declined or was its third.
+  - If it has never been sent, or every attempt failed and it may have another, it waits to be sent unless it's canceled.
 - An accepted ruling sets the outcome, and was made with the order's current number of events.
 
-**Canceling.** A confirmed cancel leaves the order settled as `failed`, so it never gets another job. Unless it was `failed` already, that takes proof that each of its attempts failed or was reversed. A waiting order that has never been sent can always be canceled. Canceling one that's `failed` succeeds and changes nothing, and no cancel changes another order.
+**Canceling.** A confirmed cancel leaves the order settled as `failed`, so it never gets another job. Unless it was `failed` already, its own evidence has to prove that each attempt failed or was reversed. A connector may still hold a job for such an attempt, and later evidence can still make a conflict. A waiting order that has never been sent can always be canceled. Canceling one that's `failed` succeeds and changes nothing, and no cancel changes another order.
 
-**Closing.** No step of a close changes an order's outcome or gives it a job. Each order stays at its stage or is put in conflict, and only a settled one gets a line, which is checked on every call.
+**Closing.** No step of a close changes an order's outcome or gives it a job. It may make an order `unlisted` or put it in conflict, but brings none nearer to being sent. This rests on a check, made on every call, that a line is only paired with a settled order.
 
-**Lists.** An order that's in conflict, unresolved, overdue or unlisted is put in the index that `CASES` reads. Only a settled one is put in that of `OUTCOMES`, where it stays until it's acknowledged or comes into conflict. A stray is put in that of `STRAYS`, and in that of `SHOW` for each version's phone and amount.
+**Lists.** An order that's in conflict, unresolved, overdue or unlisted is put in the index that `CASES` reads. Only a settled one is put in that of `OUTCOMES`, where it stays until it's marked as acknowledged or comes into conflict. The marking is only tested: it takes an `ACK`, which covers no later revision. A stray is put in that of `STRAYS`, and in that of `SHOW` for each version's phone and amount.
 
-**Roles,** given who has signed in and what the request was parsed as. Only the shop places orders, cancels them and acknowledges outcomes. Only staff rule, declare carriers, close days and change statement lines. A connector's `TAKE` and `ANSWER` change only its own carrier's orders, and `ANSWER` rejects another carrier's order as it does one that doesn't exist.
+**Roles.** Only the shop can use `ORDER`, `CANCEL` and `ACK`. Only staff rule, declare carriers, close days and change statement lines. A connector's `TAKE` and `ANSWER` change only its own carrier's orders, and `ANSWER` rejects another carrier's order as it does one that doesn't exist.
 
 **Every change to the stored data.** These are checked on each one too:
 - No statement line is matched with two orders. A line that's been matched is never moved, and no line or version of one is rewritten or removed.
@@ -149,12 +153,13 @@ The proofs are about what the server has recorded, so they can't show that carri
 
 ## What's only tested
 - **That a stray holds up the orders that it contradicts.** The exception is a new or changed line that names an existing order, as above. Otherwise, finding the strays and the orders and disputing those is only tested, and so is that strays which add up hold up nothing. The proofs take over once the dispute is recorded.
-- Which attempt a line with no reference is matched with, and which answers suit which job.
+- Which attempt a line with no reference is matched with, that only staff can match one with a garbled reference, and which answers suit which job.
+- That new evidence adds an event to the order's history, which is what makes a ruling stale.
 - That `CANCEL` accepts a waiting retry unless a stray would stop it, and its event and reply.
 - A day's totals, when it's open, and a close's checks and reply. So are which lines a close pairs, that it finds every credit that was left off, and that repeating it changes nothing.
 - That each change checks the clock first, and keeps the time of the latest save.
-- Sign-in, parsing, the sending of replies, and the reading and wording of the lists.
-- That a doubtful order does get its inquiries, reversals and resends.
+- The sending of replies, and the reading and wording of the lists.
+- That a doubtful order does get its inquiries, reversals and resends, and becomes `overdue` or `unresolved` when it should.
 - The order and timing of jobs, and that what's confirmed survives a crash or a power loss.
 
 src/arrivals.tests tries every sequence of up to four `credited` or `failed` answers and statement lines, for one order and for twins, until its first conflict. That has to come just when they can't all be true, whether the lines are from the day of the first send or of a resend, and whether their references are right, missing or garbled. Sequences of three check that no ruling on another dispute, or stray from another week, hides one. src/world.tests plays the commands against a model carrier, through connectors that lose and delay things, with lines that have no reference, rulings, assignments and changing declarations. It checks that no phone is credited twice if the carrier is honest, and that conflicts wait for a person if it isn't. In some worlds the shop cancels orders. Some of the dishonest ones close their days too, and src/closing_model.tests compares closes with a model that tries every pairing. src/clock_steps.tests tries steps of several sizes, seen by each of five commands, around restarts and a new declaration. test/load.stet takes 10,000 orders through a kill and two statements, and cancels as many again, and test/close.stet closes a day of 100,000 lines.
