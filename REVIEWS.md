@@ -35,3 +35,37 @@ These follow README.md or NOTES.md, but could hurt a user. Each was seen.
 
 ### What's called proved
 In a scratch copy, `stet prove` still passed with all of these slips: `ACK` acknowledges the newest revision whichever it names, making an order `unlisted` acknowledges its outcome, a doubtful order never becomes `overdue`, a line's reference is misread, and answers and lines add no event. The program has none of them. README.md now says that those jobs are only tested.
+
+## 2027-01-08, at 1e242ed (a second look at the same code)
+There are two more bugs, both small and both in uploads. Neither sent an order again or lost data. The first two gaps for the owner matter more, since they can top up a phone twice.
+
+Tried on the built server, with nothing wrong but what's below:
+- Data from five earlier builds, opened by this one and then shown, canceled and closed.
+- Files cut short, changed or missing, writes that fail, a second server on the folder or a link to it, and odd tokens files.
+- Requests cut short, connectors that hang up in a wait, and paging with the longest names and names that begin alike.
+- 300 connectors that never answer, with 10,000 orders, through four restarts. No job went out twice, and each order ended `unresolved`.
+- Two staff assigning, ruling and closing at once, a kill during their close of 100,000 orders, and a period's ends to the millisecond.
+- Nearly 60 statements in a row for the same 10,000 phones, and 40,000 lines that name one order.
+
+The cases start as in the review above.
+
+### Bugs
+**1. A line's two versions in one statement can be recorded backwards, and the day then won't close with its bill.**
+- Input: Answer `a.1` with `declined`. Upload one statement that has `T1 - credited` and then its correction, `T1 a.1 failed`. `CLOSE` the day with the count 1 and the total 0.
+- Right answer: `DAY` has `billed=0`, and the close is `OK paired=0 unlisted=0 sold=0`. README.md counts a line by its last version, and sending the same statement in two parts gives those replies.
+- What it did: `LINE` shows `credited` as the correction, `DAY` has `billed=500`, and the close is `ERR mismatch`. Uploading the correction again is `repeated`, so that doesn't mend it. `a` is `conflict` either way.
+
+**2. Two lines that can't be for an order reopen its ruling, if they come in one upload.**
+- Input: Answer `a.1` with `declined`, upload `T1 A.1 credited`, and rule that `a` failed. Then upload one statement with `T2 - credited`, dated an hour before `a.1` was sent, and `T3 - credited`, dated 25 hours after it. A weekend's statement could have those for a repeat buyer.
+- Right answer: `a` stays `failed`. NOTES.md says that a stray doesn't count if no attempt was sent in time for it, so there's no new evidence. It does stay `failed` if the lines are uploaded one at a time.
+- What it did: `a` is `conflict` again, and `OUTCOMES` no longer lists it, so the refund waits for a second ruling. The new event cites `T1`, which staff had already ruled on.
+
+### For the owner to decide
+Each was seen, and could hurt a user.
+- **A credit under another order's reference doesn't stop a retry.** Answer `a.1`, for another phone, with `credited`, and `b.1` with `failed`. Upload `T1 a.1 credited` with `b`'s phone, amount and time. Only `a` is `conflict`, and `b.2` goes out. So it does if they're twins and both credits name `a.1`. A reference that names no order would have stopped it.
+- **`DISMISS` covers versions that its caller hasn't seen.** Answer `a.1` with `unknown`. Upload `T1 - credited` for 50, and correct it to 500. `STRAYS` and `SHOW a` call it `changed` but print only the 50, and `DISMISS` has no check like `RESOLVE`'s. After a dismissal and a late `failed`, `a.2` goes out.
+- **A statement that's uploaded under the wrong day can't be moved.** Under the right day its lines are `repeated`, and `DAY` has `lines=0`. Both days are then `ERR mismatch` with their true bills.
+- **Two purchases just either side of a period's end are never paired.** With `a.1` and `b.1` credited, and a line with no reference in each day, both closes give `paired=0 unlisted=1`, even when repeated. The ticket asked for that rule.
+- **Strays that nobody clears slow each upload, and every writer waits for it.** With 10,000 repeat buyers and garbled references, the first upload took 0.6 s. With 570,000 such strays stored, one took 12 s, and another carrier's `ORDER` waited as long.
+- **A log that's cut short after a kill sends topups again.** With the last quarter of its records cut off, as by a bad copy, the server started and handed out a topup that it had already given. At most it logs a torn write. After a clean stop it refuses such a file. README.md doesn't warn that an older or partial copy of the data can do this.
+- **A statement has to arrive within a minute,** or the connection is closed and nothing is saved. README.md doesn't give that limit.
