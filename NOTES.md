@@ -1,7 +1,7 @@
 # Notes
 
 ## Open questions
-- **May the shop cancel a doubtful order that's waiting for an inquiry, a reversal or a resend?** We say no, although the ticket's "waiting for its next job" includes it. The phone may have its credit, so `failed` would break rule 4 and have the shop refund a customer who got the airtime. It's `ERR too_late`. If its connectors stay down, it's `overdue` after an hour, and staff can rule on it.
+None.
 
 ## Rules that must always hold
 1. Nobody is topped up twice: a doubtful order is only sent again on proof of its own failure, or under a guarantee against duplicates that the server has no reason to think has run out.
@@ -22,6 +22,7 @@
 - There's one shop. All its tokens share the same order ids and outcomes.
 - Each carrier's jobs are handed out in the order that they became ready. An order never expires, so it waits until a connector takes it or the shop cancels it.
 - An order can be canceled if it has never been sent, or is waiting for a retry with proof that every attempt failed. That's so even if a connector has yet to answer a job for an attempt that has been proved to have failed.
+- A doubtful order can't be canceled, even while it waits for an inquiry, a reversal or a resend, or once it's `overdue`.
 - A cancel is `ERR too_late` if strays would put the order in conflict before its next job. The refusal changes nothing, so the order stays `queued` until they're next checked.
 - A job lasts until it's answered or its deadline passes, even if its connector hangs up. Any of the carrier's connectors may answer it, and may add a different answer later. A repeated answer is ignored, along with its note.
 - Notes are only for staff to read, and count for nothing as evidence. They can't have control characters, and bytes that aren't UTF-8 are replaced.
