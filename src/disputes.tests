@@ -8,8 +8,8 @@ import ./protocol { Report }
 import ./names { CarrierWord, Reference }
 import ./statements { Line, Version }
 import ./scenes {
-  answer, line, next_job, place, reconnect_all, rule, send, status, upload, with_doubtful_orders,
-  without_times,
+  answer, line, next_job, place, reconnect_all, rule, send, send_attempts, status, upload,
+  with_carrier, with_doubtful_orders, without_times,
 }
 import ./timers
 
@@ -314,5 +314,30 @@ test "strays that name an order aren't added up, and hide none that are, wheneve
     expect status("b") == "queued"
     _ = upload([line("T2", "x")])
     expect status("b") == "conflict"
+  })
+}
+
+test "a credit under the reference of another phone's order stops a retry" {
+  with_carrier("pause=1", () => {
+    place("a", "254700000002")
+    expect next_job() == "topup a.1 1"
+    answer("a.1 1 credited")
+    send_attempts(["b.1 failed"])
+    expect upload([line("T1", "a.1")]) == "OK matched=0 repeated=0 stray=1"
+    expect send("ann", "STRAYS").starts_with("OK 1\nmtn T1 mismatch ")
+    expect (status("a"), status("b")) == ("conflict", "conflict")
+    expect send("mtn/a", "TAKE 2") == "OK none"
+  })
+}
+
+test "a second credit under a twin's reference stops a retry, and settles nothing" {
+  (said, expected) =
+    each(("failed", "conflict"), ("credited", "credited"), ("unknown", "unresolved"))
+  with_carrier("pause=1", () => {
+    send_attempts(["a.1 credited", "b.1 {said}"])
+    expect upload([line("T1", "a.1"), line("T2", "a.1")]) == "OK matched=1 repeated=0 stray=1"
+    expect send("ann", "STRAYS").starts_with("OK 1\nmtn T2 duplicate ")
+    expect (status("a"), status("b")) == ("conflict", expected)
+    expect send("mtn/a", "TAKE 2") == "OK none"
   })
 }
