@@ -21,6 +21,10 @@ const max_pieces_with_rulings = 3
 const actor = Actor { name: "test", now: Moment.epoch() }
 const purchase = Purchase { carrier: "mtn", phone: "254700000001", amount: 5 }
 
+// After `add_other_orders`, these name an attempt that has another phone, another amount or another
+// line, or wasn't made.
+const wrong_references: List<CarrierWord?> = ["p.1", "q.1", "listed.1", "declined.2", "unsent.1"]
+
 // A piece of evidence about an order's first attempt.
 type Piece = answer(OrderId, Answer) | line(OrderId?, LineStatus)
 
@@ -67,7 +71,8 @@ fn upload(
   _ = matching.take_statement(edit state, statement, actor)
 }
 
-// The lines that name no order take turns at the references in `unnamed`.
+// The lines that name no order take turns at the references in `unnamed`. Only a credit is given
+// one that names a wrong order.
 fn deliver(edit state: State, piece: Piece, number: Int, unnamed: [CarrierWord?]) {
   match piece {
     :answer(order, answer) => {
@@ -75,12 +80,9 @@ fn deliver(edit state: State, piece: Piece, number: Int, unnamed: [CarrierWord?]
       _ = connectors.answer(edit state, "mtn", report, actor)
     }
     :line(order, status) => {
-      reference: CarrierWord? = if order is some(id) {
-        "{id}.1"
-      } else {
-        unnamed[number % unnamed.size]
-      }
-
+      var reference = unnamed[number % unnamed.size]
+      if status is not :credited and wrong_references.has(reference) { reference = none }
+      if order is some(id) { reference = "{id}.1" }
       upload(edit state, "T{number}", reference, status)
     }
   }
@@ -163,6 +165,55 @@ test "the same holds whatever references the lines that name no order have" {
   state.declare_carrier("glo", Carrier {}, actor.now)
   _ = shop.place_order(edit state, "g", Purchase { ..purchase, carrier: "glo" }, actor)
   explore(state, ids, [], each<List<CarrierWord?>>(["A.1"], ["a", "g.1"], ["g.1", none, "a"]))
+}
+
+// None of these orders can explain a credit for the purchase.
+fn add_other_orders(edit state: State) {
+  others: List<(OrderId, Purchase)> = [
+    ("p", Purchase { ..purchase, phone: "254700000002" }),
+    ("q", Purchase { ..purchase, amount: 6 }),
+    ("listed", purchase),
+    ("declined", purchase),
+  ]
+  earlier = Actor { ..actor, now: actor.now - 24h * 7 }
+  for (id, bought) in others {
+    _ = shop.place_order(edit state, id, bought, earlier)
+    _ = connectors.take_job(edit state, "mtn", earlier)
+    deliver(edit state, :answer(id, :declined), 0, [])
+  }
+
+  upload(edit state, "L", "listed.1", :failed, earlier.now)
+  _ = shop.place_order(edit state, "unsent", purchase, actor)
+}
+
+test "the same holds if a credit has a reference that can't be right" {
+  set_time_limit(120s)
+  ids = each<List<OrderId>>(["a"], ["a", "b"])
+  var state = sent_at(ids, [actor.now])
+  add_other_orders(edit state)
+  explore(state, ids, [], each(wrong_references, wrong_references.reversed()))
+}
+
+test "any version of a line stops a retry if it's a credit that may be the order's own" {
+  set_time_limit(120s)
+  var start = sent_at(["a"], [actor.now])
+  add_other_orders(edit start)
+  is_answer_first = each(true, false)
+  if is_answer_first { deliver(edit start, :answer("a", :failed), 0, []) }
+
+  references = wrong_references + [none, "A.1", "declined.1"]
+  contents = references.flat_map(reference => LineStatus.all.map(status => (reference, status)))
+  for first in contents {
+    if first.0 is none { continue }  // That line may be matched with a.1, and not be a stray.
+    for second in contents {
+      var state = copy start
+      for (reference, status) in [first, second] { upload(edit state, "T1", reference, status) }
+      deliver(edit state, :answer("a", :failed), 0, [])
+      is_own = [first, second].any(it => it.1 is :credited and it.0 != "declined.1")
+      expect (first, second, state.order("a").status())
+        == (first, second, if is_own { "conflict" } else { "queued" })
+    }
+  }
 }
 
 test "a ruling on another dispute never hides a conflict" {
