@@ -92,7 +92,7 @@ A doubtful attempt gets up to three inquiries, then three reversals, and then tw
 | `DAY carrier day` | `open\|closed lines=… billed=… matched=… stray=… dismissed=…` |
 | `CLOSE carrier day from to count total` | `paired=… unlisted=… sold=…` |
 
-A statement has a line for each transaction, which says how it ended: `line time reference phone amount credited|failed|reversed`. `line` is the carrier's id for the transaction, and `reference` is `-` if the carrier doesn't give it. Send a statement of over 10,000 lines in parts. A line that can't be matched for certain is a *stray*, and src/statements.stet explains each problem. A stray with no reference that contradicts an order puts it in conflict, unless another attempt explains it. So does one whose reference names none of its carrier's orders, since carriers garble references. That one is always `unmatched`, and only staff can match it. Somebody else's transaction for the same phone and amount may therefore make a needless case. **Staff have two lists to watch, `CASES` and `STRAYS`.**
+A statement has a line for each transaction, which says how it ended: `line time reference phone amount credited|failed|reversed`. `line` is the carrier's id for the transaction, and `reference` is `-` if the carrier doesn't give it. Send a statement of over 10,000 lines in parts. A line that can't be matched for certain is a *stray*, and src/statements.stet explains each problem. A stray with no reference that contradicts an order puts it in conflict, unless another attempt explains it. So does one whose reference names none of its carrier's orders, since carriers garble references. That one is always `unmatched`, and only staff can match it. A stray credit counts in the same way, for its own phone and amount, if its reference can't be right: that attempt wasn't made, has another phone or amount, or has another line. It also puts the order that it names in conflict, and only staff can match it. Somebody else's transaction for the same phone and amount may therefore make a needless case. **Staff have two lists to watch, `CASES` and `STRAYS`.**
 
 A day's lines are those with a version recorded under it, each counted once, by its last such version. `billed` is the exact total of the `credited` ones, which is split into `stray` if the line is one now, else `matched` if it settles an attempt, else `dismissed`.
 
@@ -147,7 +147,7 @@ The proofs are about what the server has recorded, so they can't show that carri
 - History is only added to, and a period that's been closed stays so.
 
 ## What's checked at run time
-- When strays that name no order are found to add up (NOTES.md), the pairing is checked on every call: each has an attempt of its own, which suits its time, has no line and agrees with it. The check is proved, and the search for a pairing isn't.
+- When loose strays are found to add up (NOTES.md), the pairing is checked on every call: each has an attempt of its own, which suits its time, has no line and agrees with it. The check is proved, and the search for a pairing isn't.
 - An order that an index gives to `TAKE` or to a review of strays is checked to be for the right carrier. The proof about connectors relies on that.
 - No change may save an order as `credited` in a closed period, unless it has a line for its credit or a ruling. Finding an order's period is only tested.
 

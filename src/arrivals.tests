@@ -210,8 +210,9 @@ test "any version of a line stops a retry if it's a credit that may be the order
       for (reference, status) in [first, second] { upload(edit state, "T1", reference, status) }
       deliver(edit state, :answer("a", :failed), 0, [])
       is_own = [first, second].any(it => it.1 is :credited and it.0 != "declined.1")
+      is_too_many = first != second and [first, second].all(it => it.0 is none | some("A.1"))
       expect (first, second, state.order("a").status())
-        == (first, second, if is_own { "conflict" } else { "queued" })
+        == (first, second, if is_own or is_too_many { "conflict" } else { "queued" })
     }
   }
 }

@@ -1,5 +1,5 @@
 // Puts an order in conflict when a stray casts doubt on it. Orders with the same carrier, phone and
-// amount are called twins, and a stray that names no order may be for any of them.
+// amount are called twins, and a loose stray (State.is_loose) may be for any of them.
 import ./attempts { LineStatus }
 import ./names { CarrierName, OrderId }
 import ./orders { Order, Purchase }
@@ -79,37 +79,56 @@ fn review(
 ) {
   claim is_review(old state, state, purchase.carrier)
 
-  strays = state.unnamed_strays(purchase, max_tally_size + 1)
+  strays = state.loose_strays(purchase, max_tally_size + 1)
   found = objections(state, purchase, strays, concerned)
   if found.is_empty() { return }
 
   // A doubt is only put to staff once, so that their ruling on it stands.
-  old_strays = before.unnamed_strays(purchase, max_tally_size + 1)
+  old_strays = before.loose_strays(purchase, max_tally_size + 1)
   var old_doubts = Set.of(objections(before, purchase, old_strays, concerned).map(((id, _)) => id))
   if has_new_strays { old_doubts = old_doubts.difference(Set.of(concerned)) }
+  named = strays.map(it => (it.version.entry, named_order(state, purchase, it)))
   for (id, stray) in found {
     order = state.known_order(id)
     if order.purchase != purchase { panic("twins are found by their purchase") }
-    was_raised = order.is_disputed and old_doubts.has(id) and not has_uncounted_stray(order, strays)
-    if not was_raised { dispute(edit state, id, stray, actor) }
+    was_raised =
+      order.is_disputed and old_doubts.has(id) and not has_uncounted_stray(id, order, named)
+
+    // A stray has already disputed the order that it names, and one event makes a ruling stale.
+    is_repeat = order.stage is :conflict(_)
+      and named_order(state, purchase, stray) == id
+      and state.event_count(id) > before.event_count(id)
+    if not was_raised and not is_repeat { dispute(edit state, id, stray, actor) }
   }
 }
 
-// Whether a stray that may be for the order didn't yet count when it was last disputed.
-fn has_uncounted_stray(order: Order, strays: [Stray]) -> Bool {
-  not order.is_disputed_on_all_strays
-    and strays.any(it => it.version.entry.reference is not none and it.version.entry.fits(order))
+fn named_order(state: State, purchase: Purchase, stray: Stray) -> OrderId? {
+  state.named_attempt(purchase.carrier, stray.version.entry)?.order
+}
+
+// Whether a stray that may be for the order didn't yet count when it was last disputed. Each comes
+// with the order that it names, against which it has always counted.
+fn has_uncounted_stray(id: OrderId, order: Order, strays: [(Entry, OrderId?)]) -> Bool {
+  strays.any(((entry, named)) => {
+    was_counted = if named is none {
+      order.is_disputed_on_all_strays or entry.reference is none
+    } else {
+      order.is_disputed_on_misnamed or named == id
+    }
+
+    not was_counted and entry.fits(order)
+  })
 }
 
 // Whether its purchase's strays cast doubt on the order. Unlike a review, this changes nothing.
 pub fn is_cast_in_doubt(state: State, id: OrderId) -> Bool {
   order = state.known_order(id)
   if order.attempts.is_empty() { return false }
-  strays = state.unnamed_strays(order.purchase, max_tally_size + 1)
+  strays = state.loose_strays(order.purchase, max_tally_size + 1)
   objections(state, order.purchase, strays, [id]).any(((doubted, _)) => doubted == id)
 }
 
-// Those of a purchase's unnamed strays that can't be for an order that's already cast in doubt.
+// Those of a purchase's loose strays that can't be for an order that's already cast in doubt.
 pub fn harmless_strays(state: State, purchase: Purchase, strays: [Stray]) -> List<Stray> {
   doubted = objections(state, purchase, strays, []).map(((id, _)) => state.known_order(id))
   strays.filter(it => not doubted.any(order => it.version.entry.fits(order)))
@@ -153,10 +172,10 @@ fn add_up(strays: [Stray], twins: [Order]) -> Bool {
   tally.explain(entries, twins) is not none
 }
 
-// Each of these orders that an unnamed stray contradicts, with that stray.
+// Each of these orders that a loose stray contradicts, with that stray.
 fn contradictions(state: State, purchase: Purchase, ids: [OrderId]) -> List<(OrderId, Stray)> {
   searches = ids.map(id => searches_against(state.known_order(id)))
-  strays = state.find_unnamed_strays(purchase, searches.join([]))
+  strays = state.find_loose_strays(purchase, searches.join([]))
 
   var found = List<(OrderId, Stray)>()
   for index, id in ids {

@@ -6,7 +6,7 @@ import ./carriers { Carrier }
 import ./connectors
 import ./protocol { Report }
 import ./names { CarrierWord, Reference }
-import ./statements { Line, Version }
+import ./statements { Line, Problem, Version }
 import ./scenes {
   answer, line, next_job, place, reconnect_all, rule, send, send_attempts, status, upload,
   with_carrier, with_doubtful_orders, without_times,
@@ -225,7 +225,7 @@ test "a retry is stopped by a stray that no review has seen yet" {
   actor = Actor { name: "test", now: Moment.epoch() }
   entry = Entry {
     at: actor.now,
-    reference: each<CarrierWord?>(none, "A.1", "a"),
+    reference: each<CarrierWord?>(none, "A.1", "a", "b.1"),
     phone: "254700000001",
     amount: 5,
     status: :credited,
@@ -241,7 +241,14 @@ test "a retry is stopped by a stray that no review has seen yet" {
   timers.wake(edit state, edit tx, "a")
 
   first = Version { day: time.date(actor.now), entry }
-  state.save_line("mtn", "T1", Line { first, problem: each(:ambiguous, :unmatched) })
+  problems: List<Problem> = if entry.reference == "b.1" {
+    [:mismatch, :duplicate]
+  } else {
+    [:ambiguous, :unmatched]
+  }
+
+  state.add_order("b", entry.purchase("mtn"), actor)
+  state.save_line("mtn", "T1", Line { first, problem: each(problems) })
   expect state.first_in_queue("mtn") == "a"
   expect connectors.take_job(edit state, "mtn", actor) is none
   expect state.order("a").status() == "conflict"
@@ -300,13 +307,13 @@ test "a credited order explains one credit with a garbled reference, and not two
   })
 }
 
-test "strays that name an order aren't added up, and hide none that are, whenever it was placed" {
+test "failures that name an order aren't added up, and hide no other stray, whenever it was placed" {
   is_placed_first = each(true, false)
+  listed = each("failed", "reversed")
   with_doubtful_orders(["a", "b"], () => {
     answer("a.1 1 credited")
     if is_placed_first { place("z") }
-    _ = upload(List.filled_by(max_tally_size + 1, i => line("S{i}", "z.1").replace("2027", "2026")))
-    _ = upload([line("S", "z.1")])
+    _ = upload(List.filled_by(max_tally_size + 1, i => line("S{i}", "z.1", listed)))
     expect send("shop", "ORDER z mtn 254700000001 500") == "OK conflict"
 
     _ = upload([line("T1", "x")])
@@ -339,5 +346,25 @@ test "a second credit under a twin's reference stops a retry, and settles nothin
     expect send("ann", "STRAYS").starts_with("OK 1\nmtn T2 duplicate ")
     expect (status("a"), status("b")) == ("conflict", expected)
     expect send("mtn/a", "TAKE 2") == "OK none"
+  })
+}
+
+test "a second credit for an attempt is one event, and one ruling settles it" {
+  with_carrier("pause=1", () => {
+    send_attempts(["a.1 credited"])
+    _ = upload([line("T1", "a.1"), line("T2", "a.1")])
+    expect send("ann", "RESOLVE a 5 credited by phone") == "OK"
+    expect status("a") == "credited"
+  })
+}
+
+test "a changed credit only counts against a twin once its attempt has another line" {
+  with_carrier("pause=1", () => {
+    send_attempts(["a.1 credited", "b.1 credited", "c.1 failed"])
+    _ = upload([line("T1", "a.1"), line("T1", "a.1").replace(":01:", ":02:")])
+    _ = upload([line("T2", "x", "failed"), line("T2", "b.1")])
+    expect ["a", "b", "c"].map(id => status(id)) == ["conflict", "conflict", "queued"]
+    expect upload([line("T3", "b.1")]) == "OK matched=1 repeated=0 stray=0"
+    expect status("c") == "conflict"
   })
 }

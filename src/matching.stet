@@ -81,8 +81,8 @@ pub fn take_statement(edit state: State, statement: Statement, actor: Actor) -> 
     if effect is :repeated { continue }
 
     // A match calls for a review too, since it may take the attempt that explained a stray.
-    edit unnamed = new_strays.get_or_insert(entry.purchase(carrier), [])
-    if effect is :stray and state.named_attempt(carrier, entry) is none { unnamed.push(entry) }
+    edit loose = new_strays.get_or_insert(entry.purchase(carrier), [])
+    if effect is :stray and state.is_loose(carrier, id, entry) { loose.push(entry) }
   }
 
   for purchase, added in new_strays {

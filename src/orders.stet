@@ -42,6 +42,9 @@ pub type Order {
 
   // Whether its credit has ever been found to have no line in a closed period.
   pub readonly was_left_off: Bool = false,
+
+  // This is false if its only disputes are from when no credit that names an order was added up.
+  pub readonly is_disputed_on_misnamed: Bool = false,
 }
   claim if @stage is :settled(_) { @outcome is not none }
   claim @acknowledged <= @revision
@@ -298,6 +301,7 @@ pub fn Order.dispute(edit self, now: Moment) {
 
   @is_disputed = true
   @is_disputed_on_all_strays = true
+  @is_disputed_on_misnamed = true
   if @stage is not :conflict(_) { @stage = :conflict(now) }
 }
 

@@ -101,14 +101,14 @@ fn plan(
   if credit_count != candidates.count(it => it.needs_line()) { return none }
 
   ids = Set.of(strays.map(((id, _)) => id))
-  unnamed = state.unnamed_strays(purchase, strays.size + max_group_size)
-  if unnamed.all(it => ids.has(it.line)) { return choose(strays, candidates, [], []) }
+  loose = state.loose_strays(purchase, strays.size + max_group_size)
+  if loose.all(it => ids.has(it.line)) { return choose(strays, candidates, [], []) }
 
   // The purchase's other strays have to go on adding up, so they're rivals for the attempts. If
   // they already don't, any of them that contradicts a paired line makes a conflict too.
-  harmless = disputes.harmless_strays(state, purchase, unnamed)
-  if harmless.size < unnamed.size {
-    others = entries_without(unnamed, ids)
+  harmless = disputes.harmless_strays(state, purchase, loose)
+  if harmless.size < loose.size {
+    others = entries_without(loose, ids)
     for edit candidate in candidates {
       candidate.said = others.filter(entry => candidate.suits(entry)).map(entry => entry.status)
     }

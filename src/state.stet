@@ -70,9 +70,8 @@ pub data LineIndexes {
   strays_by_purchase: store.Index<(CarrierName, Phone, Amount)>,
   strays_by_order: store.Index<(CarrierName, OrderId)>,  // The order may not have been placed.
 
-  // The strays' versions that may name none of their carrier's orders, by purchase, status and
-  // time.
-  unnamed: store.Index<(CarrierName, Phone, Amount, Text, Moment)>,
+  // The strays' versions that may be loose, by purchase, status and time.
+  loose: store.Index<(CarrierName, Phone, Amount, Text, Moment)>,
 }
 
 pub LineIndexes is store.Indexes<LineKey, Line> {
@@ -92,10 +91,7 @@ pub LineIndexes is store.Indexes<LineKey, Line> {
     for version in line.versions() {
       Entry { at, phone, amount, status, .. } = version.entry
       @strays_by_purchase.add((key.0, phone, amount))
-      if not line.is_known_to_name_order(version) {
-        @unnamed.add((key.0, phone, amount, status.name, at))
-      }
-
+      if line.may_be_loose(version.entry) { @loose.add((key.0, phone, amount, status.name, at)) }
       if version.entry.named() is some(named) { @strays_by_order.add((key.0, named.order)) }
     }
   }
@@ -478,15 +474,25 @@ pub fn State.named_attempt(self, carrier: CarrierName, entry: Entry) -> Referenc
   if order.purchase.carrier == carrier { reference } else { none }
 }
 
-// The unnamed strays for such a purchase. If some are left out, there are at least `limit`.
-pub fn State.unnamed_strays(self, purchase: Purchase, limit: Size) -> List<Stray> {
+// Whether this version of a stray may be for any order with its phone and amount. That's so if it's
+// unnamed, or is a credit whose reference can't be right.
+pub fn State.is_loose(self, carrier: CarrierName, id: LineId, entry: Entry) -> Bool {
+  reference = @named_attempt(carrier, entry) else return true
+  if entry.status is not :credited { return false }
+  order = @known_order(reference.order)
+  attempt = order.attempts.get(reference.attempt - 1) else return true
+  order.purchase != entry.purchase(carrier) or (attempt.listing is some(own) and own.line != id)
+}
+
+// The loose strays for such a purchase. If some are left out, there are at least `limit`.
+pub fn State.loose_strays(self, purchase: Purchase, limit: Size) -> List<Stray> {
   prefix = (purchase.carrier, purchase.phone, purchase.amount)
 
   // The index finds a line once for each of its versions.
   var found = List<Stray>(), seen = Set<LineId>()
-  for row in @lines.all_by(it => it.unnamed).under(prefix) {
+  for row in @lines.all_by(it => it.loose).under(prefix) {
     (_, id) = row.key()
-    if seen.add(id) { found.append(@unnamed_versions(id, row.value(), purchase)) }
+    if seen.add(id) { found.append(@loose_versions(id, row.value(), purchase)) }
     if found.size >= limit { break }
   }
 
@@ -494,12 +500,8 @@ pub fn State.unnamed_strays(self, purchase: Purchase, limit: Size) -> List<Stray
 }
 
 // One of those for each search that any meets. Going in order of time means that the strays which
-// name an order are passed over once, however many searches there are.
-pub fn State.find_unnamed_strays(
-  self,
-  purchase: Purchase,
-  searches: [Search],
-) -> Map<Search, Stray> {
+// aren't loose are passed over once, however many searches there are.
+pub fn State.find_loose_strays(self, purchase: Purchase, searches: [Search]) -> Map<Search, Stray> {
   var found = Map<Search, Stray>()
   for status in LineStatus.all {
     var stray: Stray? = none, searched_to: Moment? = none
@@ -507,7 +509,7 @@ pub fn State.find_unnamed_strays(
       period = statements.listing_period(search.sent_at)
       if not (stray is some(previous) and period.has(previous.version.entry.at)) {
         first = max(period.first, searched_to else period.first)
-        stray = @first_unnamed_stray(purchase, status, Period { ..period, first })
+        stray = @first_loose_stray(purchase, status, Period { ..period, first })
       }
 
       if stray is some(one) { found[search] = one } else { searched_to = period.last }
@@ -517,19 +519,14 @@ pub fn State.find_unnamed_strays(
   found
 }
 
-fn State.first_unnamed_stray(
-  self,
-  purchase: Purchase,
-  status: LineStatus,
-  period: Period,
-) -> Stray? {
+fn State.first_loose_stray(self, purchase: Purchase, status: LineStatus, period: Period) -> Stray? {
   Purchase { carrier, phone, amount } = purchase
   rows = @lines
-    .all_by(it => it.unnamed)
+    .all_by(it => it.loose)
     .from((carrier, phone, amount, status.name, period.first))
     .through((carrier, phone, amount, status.name, period.last))
   for row in rows {
-    for stray in @unnamed_versions(row.key().1, row.value(), purchase) {
+    for stray in @loose_versions(row.key().1, row.value(), purchase) {
       entry = stray.version.entry
       if entry.status == status and period.has(entry.at) { return stray }
     }
@@ -538,11 +535,11 @@ fn State.first_unnamed_stray(
   none
 }
 
-// An index can't see which orders have been placed, so each line that it gives is sifted here.
-fn State.unnamed_versions(self, id: LineId, line: Line, purchase: Purchase) -> List<Stray> {
+// An index of lines can't see the orders, so each line that it gives is sifted here.
+fn State.loose_versions(self, id: LineId, line: Line, purchase: Purchase) -> List<Stray> {
   line.strays(id).filter(stray => {
     entry = stray.version.entry
-    entry.purchase(purchase.carrier) == purchase and @named_attempt(purchase.carrier, entry) is none
+    entry.purchase(purchase.carrier) == purchase and @is_loose(purchase.carrier, id, entry)
   })
 }
 

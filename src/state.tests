@@ -162,10 +162,12 @@ test "searching for many strays at once finds just what separate searches would"
   }
 
   searches = sent.map(((hour, status)) => Search { status, sent_at: actor.now + 1h * hour })
-  found = state.find_unnamed_strays(purchase, searches)
+  found = state.find_loose_strays(purchase, searches)
   for index, (sent_hour, wanted) in sent {
     expect found.has(searches[index]) == listed.any(((hour, status, is_named)) => {
-      not is_named and status == wanted and sent_hour <= hour <= sent_hour + 24
+      (not is_named or status is :credited)
+        and status == wanted
+        and sent_hour <= hour <= sent_hour + 24
     })
   }
 }

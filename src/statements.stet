@@ -110,8 +110,12 @@ pub fn Line.strays(self, id: LineId) -> List<Stray> {
   @versions().map(version => Stray { line: id, version, problem })
 }
 
-// Whether the line alone shows that this version names one of its carrier's orders.
-pub fn Line.is_known_to_name_order(self, version: Version) -> Bool {
-  named = version.entry.named() else return false
-  @problem is some(:mismatch | :duplicate) or @settles?.order == named.order
+// This is false if the line alone shows that its version with these contents isn't loose.
+pub fn Line.may_be_loose(self, entry: Entry) -> Bool {
+  named = entry.named() else return true
+  if entry.status is :credited {
+    @settles != named or entry.phone != @first.entry.phone or entry.amount != @first.entry.amount
+  } else {
+    @problem is not some(:mismatch | :duplicate) and @settles?.order != named.order
+  }
 }

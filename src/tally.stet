@@ -1,6 +1,6 @@
-// Decides whether strays that name no order add up: whether each could be the line of a different
-// attempt, and agree with it. That can be impossible even though no one stray can be matched, as
-// when there are two credits for two attempts, and one of those is said to have failed.
+// Decides whether loose strays add up: whether each could be the line of a different attempt, and
+// agree with it. That can be impossible even though no one stray can be matched, as when there are
+// two credits for two attempts, and one of those is said to have failed.
 import graph
 import ./orders { Order }
 import ./statements { Entry }
