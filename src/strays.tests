@@ -1,7 +1,8 @@
 import tasks
 import server/scenarios { wait }
 import ./scenes {
-  answer, line, next_job, reconnect_all, send, status, upload, with_doubtful_orders, without_times,
+  answer, line, next_job, place, reconnect_all, send, status, upload, with_doubtful_orders,
+  without_times,
 }
 
 with scenarios
@@ -133,5 +134,36 @@ test "a credit can be assigned to a twin, and a failure to another attempt at it
   with_doubtful_orders(["a", "b"], () => {
     _ = upload([line("T1", "a.7", listed)])
     expect send("ann", "ASSIGN mtn T1 {reference}") == "OK {reply}"
+  })
+}
+
+test "a credit that was corrected to a doubtful order's amount can't be dismissed" {
+  with_doubtful_orders(["a"], () => {
+    _ = upload([line("T1", "-").replace(" 500 ", " 50 ")])
+    _ = upload([line("T1", "-")])
+    expect send("ann", "DISMISS mtn T1 not ours") == "ERR unsettled"
+    answer("a.1 1 failed")
+    expect (status("a"), send("mtn/a", "TAKE 2")) == ("conflict", "OK none")
+    expect send("ann", "DISMISS mtn T1 not ours") == "OK"
+  })
+}
+
+test "a line that never showed a credit can be dismissed beside a doubtful order" {
+  with_doubtful_orders(["a"], () => {
+    _ = upload([line("T1", "-", "failed").replace(" 500 ", " 50 ")])
+    _ = upload([line("T1", "-", "failed")])
+    expect send("ann", "DISMISS mtn T1 not ours") == "OK"
+  })
+}
+
+test "neither of two twins' credits can be dismissed until both orders are settled" {
+  with_doubtful_orders(["a", "b"], () => {
+    answer("a.1 1 credited")
+    _ = upload([line("T1", "-"), line("T2", "-")])
+    expect send("ann", "DISMISS mtn T1 is for a") == "ERR unsettled"
+    expect send("ann", "STRAYS").starts_with("OK 2\n")
+    place("c")
+    expect send("ann", "RESOLVE b 3 credited checked") == "OK"
+    expect send("ann", "DISMISS mtn T1 is for a") == "OK"
   })
 }
