@@ -167,3 +167,14 @@ test "neither of two twins' credits can be dismissed until both orders are settl
     expect send("ann", "DISMISS mtn T1 is for a") == "OK"
   })
 }
+
+test "a dismissal and a late failure at the same time allow no retry" {
+  with_doubtful_orders(["a"], () => {
+    _ = upload([line("T1", "x")])
+    simulate(only: [], () => {
+      _ = tasks.all(() => send("ann", "DISMISS mtn T1 not ours"), () => answer("a.1 1 failed"))
+    })
+
+    expect (status("a"), send("mtn/a", "TAKE 2")) == ("conflict", "OK none")
+  })
+}
