@@ -18,6 +18,7 @@ None.
 12. Once a cancel has been confirmed, no connector is given a job for that order, even after a restart.
 13. Repeating a cancel changes nothing.
 14. No retry goes out while a stray credit may be its order's own and no other attempt explains it, even if the credit names the wrong order.
+15. A credit can't be dismissed while an unsettled order has its carrier, phone and amount.
 
 ## Other rules
 - There's one shop. All its tokens share the same order ids and outcomes.

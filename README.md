@@ -88,11 +88,13 @@ A doubtful attempt gets up to three inquiries, then three reversals, and then tw
 | `STRAYS [carrier after]` | Rows of `carrier line problem day time reference phone amount status` |
 | `LINE carrier line` | A `line` row like that, and its `correction`, `dismissed`, and `settles` or `candidate` rows |
 | `ASSIGN carrier line reference` | Matches a stray with an attempt, and gives the order's status |
-| `DISMISS carrier line note` | Takes a stray off the list |
+| `DISMISS carrier line note` | Takes a stray off the list, or is `ERR unsettled` |
 | `DAY carrier day` | `open\|closed lines=… billed=… matched=… stray=… dismissed=…` |
 | `CLOSE carrier day from to count total` | `paired=… unlisted=… sold=…` |
 
 A statement has a line for each transaction, which says how it ended: `line time reference phone amount credited|failed|reversed`. `line` is the carrier's id for the transaction, and `reference` is `-` if the carrier doesn't give it. Send a statement of over 10,000 lines in parts. A line that can't be matched for certain is a *stray*, and src/statements.stet explains each problem. A stray with no reference that contradicts an order puts it in conflict, unless another attempt explains it. So does one whose reference names none of its carrier's orders, since carriers garble references. That one is always `unmatched`, and only staff can match it. A stray credit counts in the same way, for its own phone and amount, if its reference can't be right: that attempt wasn't made, has another phone or amount, or has another line. It also puts the order that it names in conflict, and only staff can match it. Somebody else's transaction for the same phone and amount may therefore make a needless case. **Staff have two lists to watch, `CASES` and `STRAYS`.**
+
+`DISMISS` is `ERR unsettled` while any `credited` version of the stray has the carrier, phone and amount of an *unsettled* order, whatever their times. That's one that has been sent at least once, and is `queued`, `sent`, `doubtful`, `overdue` or `unresolved`. Assign the line, rule on the order, or wait.
 
 A day's lines are those with a version recorded under it, each counted once, by its last such version. `billed` is the exact total of the `credited` ones, which is split into `stray` if the line is one now, else `matched` if it settles an attempt, else `dismissed`.
 

@@ -116,7 +116,7 @@ test "a ruling on strays is reopened by a new stray, and not by news of a twin" 
 
 // Puts the order in conflict with a line that has nothing to do with its other strays.
 fn dispute_by_misfit(id: Str) {
-  _ = upload([line("X", "{id}.7")])
+  _ = upload([line("X", "{id}.7", "failed")])
   expect send("ann", "DISMISS mtn X a typo") == "OK"
 }
 

@@ -134,6 +134,11 @@ pub fn Order.status(self) -> Text {
 
 fn Order.is_doubtful(self) -> Bool { @attempts.any(attempt => attempt.verdict() is :doubtful) }
 
+// Whether it has been sent, and may yet be sent again.
+pub fn Order.is_unsettled(self) -> Bool {
+  not @attempts.is_empty() and @stage is not :conflict(_) | :settled(_)
+}
+
 // ## Jobs
 
 pub fn Order.queued_since(self) -> Moment? {

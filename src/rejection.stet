@@ -9,6 +9,7 @@ pub type Rejection =
   | exists     // A different order already has that id.
   | not_open   // It isn't waiting for a person.
   | too_late   // The order can't be canceled, since the phone has or may get its credit.
+  | unsettled  // The stray shows a credit with the phone and amount of an unsettled order.
   | stale      // The order has had more events than the caller has seen.
   | full       // A statement line already has as many versions as it may.
   | mismatch   // The statement line can't be for that attempt, or the bill isn't the day's.

@@ -24,6 +24,7 @@ pub data OrderIndexes {
   wakes: store.Due,
   undelivered: store.Index<Moment>,
   cases: store.Index<OrderId>,
+  unsettled: store.Index<(CarrierName, Phone, Amount)>,
   sent: store.Index<(CarrierName, Phone, Amount, Moment)>,      // Every topup and resend.
   unlisted: store.Index<(CarrierName, Phone, Amount, Moment)>,  // Those with no statement line.
 
@@ -42,12 +43,17 @@ pub OrderIndexes is store.Indexes<OrderId, Order> {
       @undelivered.has(since)
     }
 
+    claim if not order.attempts.is_empty() and not terms.is_closed(order) {
+      @unsettled.has((order.purchase.carrier, order.purchase.phone, order.purchase.amount))
+    }
+
     if order.queued_since() is some(since) { @queue.add((order.purchase.carrier, since)) }
     @wakes.add(order.wakes_at())
     if order.undelivered_since() is some(since) { @undelivered.add(since) }
     if order.is_case() { @cases.add(id) }
 
     Purchase { carrier, phone, amount } = order.purchase
+    if order.is_unsettled() { @unsettled.add((carrier, phone, amount)) }
     if order.outcome == :credited and order.attempts.last() is some(latest) {
       @credits.add((carrier, latest.sent_at))
     }
@@ -378,6 +384,10 @@ pub fn State.undelivered(self, limit: Int) -> List<(OrderId, Order)> {
 
 pub fn State.cases(self, after: OrderId?, limit: Int) -> List<(OrderId, Order)> {
   @orders.all_by(it => it.cases).after(after).limit(limit).to_list()
+}
+
+pub fn State.has_unsettled_order(self, purchase: Purchase) -> Bool {
+  @orders.count_by(it => it.unsettled, (purchase.carrier, purchase.phone, purchase.amount)) > 0
 }
 
 // Up to `limit` attempts at such a purchase that were sent in this period, and have no line yet.

@@ -68,6 +68,14 @@ pub fn dismiss(edit state: State, key: LineKey, note: Note, actor: Actor) -> Tex
   var line = state.line(key)
   if line.problem is none { fail Rejection.not_open }
 
+  // A credit may be all that would stop such an order from being sent again.
+  for version in line.versions() {
+    entry = version.entry
+    if entry.status is :credited and state.has_unsettled_order(entry.purchase(key.0)) {
+      fail Rejection.unsettled
+    }
+  }
+
   line.problem = none
   line.dismissals.push(Dismissal { at: actor.now, by: actor.name, note })
   state.save_line(key.0, key.1, line)

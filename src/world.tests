@@ -173,8 +173,16 @@ fn World.handle_stray(edit self) {
   if open.is_empty() { return }
   (key, line) = one_of(open)
   if @slips() {
-    expect strays.dismiss(edit @state, key, "", @actor()) == "OK"
-    return @witness.see_dismissal(key.1)
+    is_refused = line.versions().any(it => it.entry.status is :credited) and order_ids.any(id => {
+      order = @state.order(id)
+      not order.attempts.is_empty()
+        and order.status() is "queued" | "sent" | "doubtful" | "overdue" | "unresolved"
+    })
+
+    reply = strays.dismiss(edit @state, key, "", @actor()) catch why { "ERR {why.name}" }
+    expect reply == if is_refused { "ERR unsettled" } else { "OK" }
+    if not is_refused { @witness.see_dismissal(key.1) }
+    return
   }
 
   truth = Reference.read(key.1[2..]) else panic("not a line of ours")
