@@ -368,3 +368,26 @@ test "a changed credit only counts against a twin once its attempt has another l
     expect status("c") == "conflict"
   })
 }
+
+test "correcting a line's phone or amount weighs its first version at once" {
+  (was, now) = each((" 500 ", " 600 "), ("254700000001", "254700000002"))
+  with_carrier("pause=1", () => {
+    send_attempts(["a.1 credited", "b.1 failed"])
+    expect upload([line("T1", "-"), line("T2", "b.1", "failed")])
+      == "OK matched=2 repeated=0 stray=0"
+    _ = upload([line("T1", "-").replace(was, now)])
+    expect send("ann", "CASES").count(" 500 conflict ") == 2
+  })
+}
+
+test "a correction to another amount reopens a ruling just if it brings a dismissed credit back" {
+  is_dismissed = each(true, false)
+  with_carrier("pause=1", () => {
+    send_attempts(["a.1 declined"])
+    _ = upload([line("T1", "A.1"), line("T2", "A.1")])
+    rule("a", "failed")
+    if is_dismissed { expect send("ann", "DISMISS mtn T1 not ours") == "OK" }
+    _ = upload([line("T1", "A.1").replace(" 500 ", " 600 ")])
+    expect status("a") == if is_dismissed { "conflict" } else { "failed" }
+  })
+}
