@@ -5,6 +5,7 @@ import server/saved_state
 import ./attempts { Answer, LineStatus }
 import ./carriers { Carrier }
 import ./connectors
+import ./disputes
 import ./matching
 import ./names { CarrierWord, LineId, OrderId, Reference }
 import ./orders { Outcome, Purchase }
@@ -66,7 +67,10 @@ fn upload(
   status: LineStatus,
   at: Moment = actor.now,
 ) {
-  entry = Entry { at, reference, phone: purchase.phone, amount: 5, status }
+  upload_entry(edit state, id, Entry { at, reference, phone: purchase.phone, amount: 5, status })
+}
+
+fn upload_entry(edit state: State, id: LineId, entry: Entry) {
   statement = Statement { carrier: "mtn", day: time.date(actor.now), entries: [(id, entry)] }
   _ = matching.take_statement(edit state, statement, actor)
 }
@@ -269,4 +273,48 @@ fn explore_repeats(state: State, reference: CarrierWord?, uploads_left: Int) {
 
 test "whatever versions a line has had, repeating the latest upload changes nothing" {
   explore_repeats(sent_at(["a"], [actor.now]), each<CarrierWord?>("a.1", "A.1", none), 3)
+}
+
+fn possible_versions() -> List<Entry> {
+  references: List<CarrierWord?> = [none, "A.1", "a.1"]
+  var entries = List<Entry>()
+  for reference in references {
+    for status in [LineStatus.credited, LineStatus.failed] {
+      entry = Entry { at: actor.now, reference, phone: purchase.phone, amount: 5, status }
+      entries.append([
+        entry,
+        Entry { ..entry, at: actor.now + 24h * 7 },
+        Entry { ..entry, phone: "254700000002" },
+        Entry { ..entry, amount: 6 },
+      ])
+    }
+  }
+
+  entries
+}
+
+test "whatever a correction changes, its upload leaves no conflict for a later check to find" {
+  set_time_limit(120s)
+  var start = sent_at(["a", "b"], [actor.now])
+  deliver(edit start, :answer("a", each(:credited, :failed, :unknown)), 0, [])
+  deliver(edit start, :answer("b", each(:credited, :failed, :declined)), 0, [])
+  if each(true, false) { upload(edit start, "T2", "b.1", :failed) }
+
+  is_dismissed = each(false, true)
+  for first in possible_versions() {
+    var listed = copy start
+    upload_entry(edit listed, "T1", first)
+    if is_dismissed {
+      _ = strays.dismiss(edit listed, ("mtn", "T1"), "", actor) catch _ { continue }
+    }
+
+    for second in possible_versions() {
+      var state = copy listed
+      upload_entry(edit state, "T1", second)
+      for id in ["a", "b"] {
+        is_missed = disputes.is_cast_in_doubt(state, id) and state.order(id).status() != "conflict"
+        expect (first, second, is_missed) == (first, second, false)
+      }
+    }
+  }
 }
