@@ -51,9 +51,10 @@ None.
 - A stray is *loose* if it's unnamed, or is a credit whose reference can't be right. That goes by how the named attempt stands at each check, and the line that settles it isn't "another line" to its own versions.
 - The loose strays for one carrier, phone and amount have to *add up*: each needs an attempt of its own that it could be matched with if it had no reference, and whose evidence and outcome it agrees with. Each version of a changed line counts. One that no attempt was sent in time for doesn't, and nor does one that's dismissed.
 - Strays that add up hold up no order, so a reported failure is believed if another attempt, even a doubtful one, may have made the credit. If they don't add up, each order that one of them contradicts is in conflict, even if its attempt has another line. If the strays that can't be for those orders don't add up either, there are more lines than attempts, and each order that they may be for is in conflict.
-- That's checked at each upload, answer, assignment and ruling for the phone and amount, and before any job but an order's first. So a ruling against such a stray puts the order in conflict, and a second ruling stands. A ruling doesn't overrule strays that added up until it was made, or that stop adding up later. Nor does it overrule a stored stray that an older build left out for its reference, unless the stray names that order.
+- That's checked at each upload, answer, assignment and ruling for the phone and amount, and before any job but an order's first. A correction is checked for the phone and amount of each version of its line. So a ruling against such a stray puts the order in conflict, and a second ruling stands. A ruling doesn't overrule strays that added up until it was made, or that stop adding up later. Nor does it overrule a stored stray that an older build left out for its reference, unless the stray names that order.
 - Over 200 loose strays, or 200 topups and resends in their period, aren't added up. An order that any of them contradicts is then in conflict, at the latest when it next gets evidence or is due a job. Extra lines that contradict nothing are only looked for among 201 of the strays, and not at all past 200 topups and resends. So 202 credits for 201 orders are in `STRAYS`, but make no case.
 - A ruled case is reopened by new evidence against the ruling. If its evidence was already in conflict, with itself or with the ruling, any new evidence but `unknown` or `not_found` reopens it.
+- A correction makes its line's earlier versions new evidence if the line was matched or dismissed. If it was a stray already, they reopen no ruling, except on an order that the line settled or names.
 - An outcome that the shop hasn't acknowledged is held back while the order is in conflict. A ruling that confirms an outcome makes no new revision.
 - A line that's `repeated` under another day isn't one of that day's lines, and doesn't open it.
 - `CLOSE` checks its period first, then its carrier, and then the bill. The period needn't have anything to do with the day's date, and may overlap others.

@@ -74,25 +74,44 @@ pub fn take_statement(edit state: State, statement: Statement, actor: Actor) -> 
   before = copy state
 
   // Lines with references go first, which leaves fewer candidates for the others.
-  var effects = List<Effect>(), new_strays = Map<Purchase, List<Entry>>()
+  var effects = List<Effect>(), recorded = Set<LineId>()
   for (id, entry) in entries.sorted_by(((_, each)) => each.reference is none) {
     effect = take_line(edit state, carrier, id, Version { day, entry }, actor)
     effects.push(effect)
-    if effect is :repeated { continue }
-
-    // A match calls for a review too, since it may take the attempt that explained a stray.
-    edit loose = new_strays.get_or_insert(entry.purchase(carrier), [])
-    if effect is :stray and state.is_loose(carrier, id, entry) { loose.push(entry) }
+    if effect is not :repeated { recorded.add(id) }
   }
 
-  for purchase, added in new_strays {
+  for purchase, added in new_strays(before, state, carrier, recorded.keys()) {
     disputes.review_upload(edit state, before, purchase, added, actor)
   }
 
-  if effects.any(effect => effect is not :repeated) { state.reopen_day((carrier, day)) }
+  if not recorded.is_empty() { state.reopen_day((carrier, day)) }
 
   counts = Effect.all.map(effect => "{effect.name}={effects.count(each => each == effect)}")
   "OK {counts.join(" ")}"
+}
+
+// Each purchase that a version of these lines has, with the loose strays that it has gained. Even
+// one that has gained none needs a review, since a match may take the attempt that explained a
+// stray.
+fn new_strays(
+  before: State,
+  after: State,
+  carrier: CarrierName,
+  ids: [LineId],
+) -> Map<Purchase, List<Entry>> {
+  var found = Map<Purchase, List<Entry>>()
+  for id in ids {
+    line = after.lines.get((carrier, id)) else panic("a line is never removed")
+    old_strays = before.lines.get((carrier, id))?.strays(id) else []
+    for version in line.versions() {
+      edit added = found.get_or_insert(version.entry.purchase(carrier), [])
+      is_new = line.problem is not none and not old_strays.any(it => it.version == version)
+      if is_new and after.is_loose(carrier, id, version.entry) { added.push(version.entry) }
+    }
+  }
+
+  found
 }
 
 // A line is known by its carrier and id, whichever day's statement it's in.
