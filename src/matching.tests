@@ -1,8 +1,8 @@
 import tasks
 import server/scenarios { wait, write_bytes }
 import ./scenes {
-  answer, line, next_job, place, reconnect_all, rule, send, status, upload, with_carrier,
-  with_doubtful_orders,
+  answer, close_day, line, next_job, place, reconnect_all, rule, send, show_day, status, upload,
+  with_carrier, with_doubtful_orders, without_times,
 }
 
 with scenarios
@@ -272,5 +272,21 @@ test "an attempt that has been sent three times is one candidate, and doesn't hi
     place("b")
     if has_twin { expect next_job() == "topup b.1 1" }
     expect upload([line("T1", "-")]) == if has_twin { one_stray } else { one_matched }
+  })
+}
+
+test "a line and its correction in one statement are recorded in that order" {
+  with_doubtful_orders(["a"], () => {
+    answer("a.1 1 declined")
+    _ = upload([line("T1", "-"), line("T1", "a.1", "failed")])
+    expect without_times(send("ann", "LINE mtn T1")) == """
+      OK 3
+      line mtn T1 changed 2027-03-01 - 254700000001 500 credited
+      correction 2027-03-01 a.1 254700000001 500 failed
+      settles a.1
+      """
+    expect status("a") == "conflict"
+    expect show_day() == "OK open lines=1 billed=0 matched=0 stray=0 dismissed=0"
+    expect close_day("1 0") == "OK paired=0 unlisted=0 sold=0"
   })
 }
