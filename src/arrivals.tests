@@ -318,3 +318,33 @@ test "whatever a correction changes, its upload leaves no conflict for a later c
     }
   }
 }
+
+// Tries each statement that begins with these rows. `in_parts` has had them one at a time.
+fn explore_statements(start: State, in_parts: State, rows: [(LineId, Entry)]) {
+  statement = Statement { carrier: "mtn", day: time.date(actor.now), entries: copy rows }
+  var whole = copy start
+  _ = matching.take_statement(edit whole, statement, actor)
+  for (id, _) in rows {
+    expect (rows, whole.line(("mtn", id)).versions())
+      == (rows, in_parts.line(("mtn", id)).versions())
+  }
+
+  expect matching.take_statement(edit whole, statement, actor)
+    == "OK matched=0 repeated={rows.size} stray=0"
+  if rows.size == max_pieces { return }
+  for entry in possible_versions() {
+    if entry.at != actor.now or entry.purchase("mtn") != purchase { continue }
+    for id in ["T1", "T2"] {
+      var next = copy in_parts, longer = copy rows
+      upload_entry(edit next, id, entry)
+      longer.push((id, entry))
+      explore_statements(start, next, longer)
+    }
+  }
+}
+
+test "a statement gives each line the versions that it would if it were sent a row at a time" {
+  set_time_limit(120s)
+  start = sent_at(["a"], [actor.now])
+  explore_statements(start, start, [])
+}
