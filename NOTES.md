@@ -43,7 +43,7 @@ None.
 - A `failed` or `reversed` line isn't proof for a doubtful attempt that was first sent over five minutes after it. `ASSIGN` rejects that, and if the line names the attempt, it's a stray and the order is in conflict.
 - `ASSIGN` rejects a `failed` or `reversed` line that names one of its carrier's orders, if it's given to a different order. Staff may give it to another attempt at the same order, or assign one that's unnamed, and a doubtful order is then retried on their word.
 - A line is known by its carrier and id, on any day. It gets a new version from contents that it has never had, or that differ from its newest version and come under a day later than those of all its versions. Anything else is `repeated`, so an old file can be uploaded again under its own day.
-- A line's newest version is the last recorded, whatever its day. So if Saturday's `failed` is uploaded before Friday's `credited`, that makes a case, but Sunday's `credited` is then only `repeated`.
+- A line's versions in one statement are recorded in the order that it gives them. Its newest version is the last recorded, whatever its day. So if Saturday's `failed` is uploaded before Friday's `credited`, that makes a case, but Sunday's `credited` is then only `repeated`.
 - A line that gets a new version is a stray that can only be dismissed, and the order that it settled and those that any of its versions name are in conflict. An upload that would give it an eleventh version is rejected.
 - A line with no reference fits each attempt that has its carrier, phone and amount, has no line yet, and was sent or resent within 24 hours of it. It isn't matched on a sending that came over five minutes after it. It can show a credit, if just one attempt fits it, but can't prove a failure unless staff assign it.
 - A carrier is taken to date each line within 24 hours of a topup or resend, even if its `timeout` is longer, or it reverses the credit days later. A later line with no reference holds up nothing for that attempt, and may be matched with another order for the same phone and amount.

@@ -73,9 +73,8 @@ pub fn take_statement(edit state: State, statement: Statement, actor: Actor) -> 
   _ = state.carrier(carrier)
   before = copy state
 
-  // Lines with references go first, which leaves fewer candidates for the others.
   var effects = List<Effect>(), recorded = Set<LineId>()
-  for (id, entry) in entries.sorted_by(((_, each)) => each.reference is none) {
+  for (id, entry) in in_matching_order(entries) {
     effect = take_line(edit state, carrier, id, Version { day, entry }, actor)
     effects.push(effect)
     if effect is not :repeated { recorded.add(id) }
@@ -89,6 +88,18 @@ pub fn take_statement(edit state: State, statement: Statement, actor: Actor) -> 
 
   counts = Effect.all.map(effect => "{effect.name}={effects.count(each => each == effect)}")
   "OK {counts.join(" ")}"
+}
+
+// Rows with references go first, which leaves fewer candidates for the others. But none goes ahead
+// of an earlier version of its own line.
+fn in_matching_order(rows: [(LineId, Entry)]) -> List<(LineId, Entry)> {
+  var early = List<(LineId, Entry)>(), late = List<(LineId, Entry)>(), late_ids = Set<LineId>()
+  for (id, entry) in rows {
+    if entry.reference is none { late_ids.add(id) }
+    if late_ids.has(id) { late.push((id, entry)) } else { early.push((id, entry)) }
+  }
+
+  early + late
 }
 
 // Each purchase that a version of these lines has, with the loose strays that it has gained. Even
