@@ -31,11 +31,25 @@ test "staff see all that happened to an order, and who did it" {
   })
 }
 
-test "a note can't hold characters that would disguise it on a terminal" {
+test "an answer is kept, without the characters that would disguise its note on a terminal" {
+  mark = each("\u{200f}", "\u{1b}", "\u{2028}", "\u{0}")
   with_carrier("", () => {
     place("a")
     expect next_job() == "topup a.1 1"
-    expect send("mtn/a", "ANSWER a.1 1 failed \u{1b}[2K") == "ERR bad"
+    expect send("mtn/a", "ANSWER a.1 1 credited receipt{mark}81") == "OK"
+    expect status("a") == "credited"
+    expect send("ann", "SHOW a").ends_with(" answered a.1 1 credited receipt\u{fffd}81")
+  })
+}
+
+test "a request's limit is on the bytes that were sent, however much its note grows" {
+  with_carrier("", () => {
+    place("a")
+    expect next_job() == "topup a.1 1"
+    request = "ANSWER a.1 1 credited ".pad_end(1_024, '\u{1b}')
+    expect send("mtn/b", "{request}x") == "ERR bad"
+    expect send("mtn/a", request) == "OK"
+    expect send("ann", "SHOW a").ends_with(" credited " + "\u{fffd}".repeat(1_002))
   })
 }
 
