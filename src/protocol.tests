@@ -1,11 +1,29 @@
-test "a note never changes an answer, and is at worst rejected as bad" (note: List<u8>) {
-  request = parse(concat(["ANSWER a.2 3 credited ", note])) catch rejection {
-    expect rejection is :bad and note.utf8_lossy().char_list().any(c => c.is_unsafe_to_print())
-    return
-  }
-
-  :connector(:answer(report)) = request else panic("not an answer")
+// Returns the note as it's kept, which has to be the same for each command that takes one.
+fn check_note(note: [u8]) -> Text {
+  :connector(:answer(report)) =
+    parse(concat(["ANSWER a.2 3 credited <", note, ">"])) else panic("not an answer")
   expect "{report.reference} {report.job} {report.answer.name}" == "a.2 3 credited"
+  ruling = Ruling { id: "a", events_seen: 3, outcome: :failed, note: report.note }
+  expect parse(concat(["RESOLVE a 3 failed <", note, ">"])) == :staff(:resolve(ruling))
+  expect parse(concat(["DISMISS m T1 <", note, ">"])) == :staff(:dismiss(("m", "T1"), report.note))
+  report.note
+}
+
+test "a note never changes a request, or has it rejected" (note: List<u8>) {
+  _ = check_note(note)
+  :connector(:answer(report)) =
+    parse(concat(["ANSWER a.2 3 credited ", note])) else panic("not an answer")
+  expect "{report.reference} {report.job} {report.answer.name}" == "a.2 3 credited"
+}
+
+test "a note keeps each character that's safe to print, and has a mark for each other" {
+  set_time_limit(120s)
+  for code in 0..=0x10ffff {
+    char = Char.of(u32(code)) else continue
+    is_space = char is ' ' | '\t' | '\n' | '\r' | '\u{c}'
+    kept: Char = if is_space { ' ' } else if char.is_unsafe_to_print() { '\u{fffd}' } else { char }
+    expect check_note("{char}") == "<{kept}>"
+  }
 }
 
 // Returns whether it's a statement line.
