@@ -19,6 +19,7 @@ None.
 13. Repeating a cancel changes nothing.
 14. No retry goes out while a stray credit may be its order's own and no other attempt explains it, even if the credit names the wrong order.
 15. A credit can't be dismissed while an unsettled order has its carrier, phone and amount.
+16. What a note says never decides whether an answer counts.
 
 ## Other rules
 - There's one shop. All its tokens share the same order ids and outcomes.
@@ -27,7 +28,7 @@ None.
 - A doubtful order can't be canceled, even while it waits for an inquiry, a reversal or a resend, or once it's `overdue`.
 - A cancel is `ERR too_late` if strays would put the order in conflict before its next job. The refusal changes nothing, so the order stays `queued` until they're next checked.
 - A job lasts until it's answered or its deadline passes, even if its connector hangs up. Any of the carrier's connectors may answer it, and may add a different answer later. A repeated answer is ignored, along with its note.
-- Notes are only for staff to read, and count for nothing as evidence. They can't have control characters, and bytes that aren't UTF-8 are replaced.
+- Notes are only for staff to read, and count for nothing as evidence. Control characters, line and paragraph separators, marks that change the direction of text and bytes that aren't UTF-8 are each replaced with U+FFFD. A run of ASCII white space becomes one space.
 - A carrier's "not found" isn't proof of failure, since the top-up may still be on its way.
 - An order's absence from a statement changes nothing until its period is closed, since a statement may be partial or the carrier late. Even then it's no proof of failure, and only makes a credited order `unlisted`.
 - Once a reversal has been handed out, a credit isn't final until the carrier has refused that reversal. After a refusal, no more reversals are asked for.

@@ -197,4 +197,12 @@ fn parse_order_id(word: Str) -> OrderId { OrderId.of(word) else fail Rejection.b
 
 fn parse_reference(word: Str) -> Reference { Reference.read(word) else fail Rejection.bad }
 
-fn parse_note(words: [Str]) -> Note { Note.of(words.join(" ")) else fail Rejection.bad }
+// This can't fail, so that what a note says never decides whether its request counts.
+fn parse_note(words: [Str]) -> Note {
+  var note = ""
+  for char in words.join(" ").chars {
+    note.push_char(if char.is_unsafe_to_print() { '\u{fffd}' } else { char })
+  }
+
+  note
+}
