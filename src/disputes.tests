@@ -391,3 +391,17 @@ test "a correction to another amount reopens a ruling just if it brings a dismis
     expect status("a") == if is_dismissed { "conflict" } else { "failed" }
   })
 }
+
+test "an upload reopens a ruling just if one of its strays is in time for the order" {
+  times = ["03-01T08:00", "03-01T08:56", "03-02T08:59", "03-02T10:00"]
+  chosen = [each(0..4), each(0..4)]
+  with_carrier("pause=1", () => {
+    send_attempts(["a.1 declined"])
+    _ = upload([line("T1", "A.1")])
+    rule("a", "failed")
+    _ = upload(
+      List.filled_by(2, i => "U{i} 2027-{times[chosen[i]]}:00Z x 254700000001 500 credited")
+    )
+    expect status("a") == if chosen.any(it => it is 1 | 2) { "conflict" } else { "failed" }
+  })
+}
