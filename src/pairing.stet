@@ -7,7 +7,7 @@ import ./names { CarrierName, LineId, Reference }
 import ./orders { Order, Purchase }
 import ./seating { Seating }
 import ./state { Actor, State }
-import ./statements { Entry, Period, Stray }
+import ./statements { Entry, join_periods, Stray }
 import ./tally
 
 const max_group_size = 200  // The most strays, or attempts, for one phone and amount.
@@ -173,10 +173,10 @@ fn match_stray(
 }
 
 // The attempts with no line whose time suits any of the entries, or none if there are too many.
-// Both are in order of time.
+// They're in order of time.
 fn find_candidates(state: State, purchase: Purchase, entries: [Entry]) -> List<Candidate>? {
   var references = Set<Reference>()
-  for period in sending_periods(entries) {
+  for period in join_periods(entries.map(entry => entry.sending_period())) {
     references.extend(state.unlisted_attempts(purchase, period, max_group_size + 1))
     if references.size > max_group_size { return none }
   }
@@ -184,21 +184,6 @@ fn find_candidates(state: State, purchase: Purchase, entries: [Entry]) -> List<C
   references
     .map(reference => Candidate { reference, order: state.known_order(reference.order) })
     .sorted_by(it => it.sent_at())
-}
-
-// Those that overlap are joined. The entries are in order of time.
-fn sending_periods(entries: [Entry]) -> List<Period> {
-  var periods = List<Period>()
-  for entry in entries {
-    period = entry.sending_period()
-    if periods.last() is some(latest) and period.first <= latest.last {
-      periods[periods.size - 1].last = period.last
-    } else {
-      periods.push(period)
-    }
-  }
-
-  periods
 }
 
 // An attempt for each stray, if each can have its own. As far as possible, it leaves an attempt

@@ -8,7 +8,9 @@ import ./names { Amount, CarrierName, LineId, OrderId, Phone, Reference }
 import ./orders { Order, Purchase }
 import ./progress
 import ./rejection { Rejection }
-import ./statements { ClosedPeriod, max_closed_period, Entry, Line, Period, Search, Stray }
+import ./statements {
+  ClosedPeriod, max_closed_period, Entry, join_periods, Line, Period, Search, Stray,
+}
 import ./terms
 
 const max_ignored_step = 5s  // How far the clock may go back without ending any guarantee.
@@ -418,8 +420,8 @@ pub fn State.unlisted_attempts(
   found
 }
 
-// The orders for such a purchase that were sent in the period that the entries span. There's an id
-// for each sending.
+// The orders for such a purchase that were sent in time for any of the entries. There's an id for
+// each such sending.
 pub fn State.orders_sent_for(
   self,
   purchase: Purchase,
@@ -427,13 +429,16 @@ pub fn State.orders_sent_for(
   limit: Size?,
 ) -> List<OrderId> {
   Purchase { carrier, phone, amount } = purchase
-  earliest = entries.min_by(entry => entry.at) else return []
-  latest = entries.max_by(entry => entry.at) else return []
-  walk = @orders
-    .all_by(it => it.sent)
-    .from((carrier, phone, amount, earliest.sending_period().first))
-    .through((carrier, phone, amount, latest.sending_period().last))
-  if limit is some(count) { walk.limit(count).keys() } else { walk.keys() }
+  var ids = List<OrderId>()
+  for period in join_periods(entries.map(entry => entry.sending_period())) {
+    walk = @orders
+      .all_by(it => it.sent)
+      .from((carrier, phone, amount, period.first))
+      .through((carrier, phone, amount, period.last))
+    ids.append(if limit is some(count) { walk.limit(count - ids.size).keys() } else { walk.keys() })
+  }
+
+  ids
 }
 
 // The credited orders whose last attempt was first sent in the period.

@@ -16,6 +16,20 @@ pub fn Period.has_sending_of(self, attempt: Attempt) -> Bool {
   @has(attempt.sent_at) or attempt.resent_at.any(moment => @has(moment))
 }
 
+// The same times, as periods that are in order and don't overlap.
+pub fn join_periods(periods: [Period]) -> List<Period> {
+  var joined = List<Period>()
+  for period in periods.sorted_by(it => it.first) {
+    if joined.last() is some(latest) and period.first <= latest.last {
+      joined[joined.size - 1].last = max(latest.last, period.last)
+    } else {
+      joined.push(period)
+    }
+  }
+
+  joined
+}
+
 pub const max_closed_period = 48h
 
 // The time that a complete statement covers, from `from` up to, but not including, `to`.
