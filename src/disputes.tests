@@ -405,3 +405,14 @@ test "an upload reopens a ruling just if one of its strays is in time for the or
     expect status("a") == if chosen.any(it => it is 1 | 2) { "conflict" } else { "failed" }
   })
 }
+
+test "old strays don't count toward an order's limits" {
+  with_carrier("pause=1", () => {
+    _ = upload(List.filled_by(201, i => line("O{i}", "-").replace("03-01", "02-26")))
+    send_attempts(["a.1 failed", "a.2 credited"])
+    expect upload([line("T1", "-", "failed"), line("T2", "-")]) == "OK matched=0 repeated=0 stray=2"
+    expect (status("a"), send("ann", "CASES")) == ("credited", "OK 0")
+    _ = upload([line("T3", "-")])
+    expect status("a") == "conflict"
+  })
+}
