@@ -50,10 +50,10 @@ None.
 - A carrier is taken to date each line within 24 hours of a topup or resend, even if its `timeout` is longer, or it reverses the credit days later. A later line with no reference holds up nothing for that attempt, and may be matched with another order for the same phone and amount.
 - A line is *unnamed* if it has no reference, or one that names none of its carrier's orders, such as `A.1` or a bare `a` for the order `a`. It stops being so when the order that it names is placed.
 - A stray is *loose* if it's unnamed, or is a credit whose reference can't be right. That goes by how the named attempt stands at each check, and the line that settles it isn't "another line" to its own versions.
-- The loose strays for one carrier, phone and amount have to *add up*: each needs an attempt of its own that it could be matched with if it had no reference, and whose evidence and outcome it agrees with. Each version of a changed line counts. One that no attempt was sent in time for doesn't, and nor does one that's dismissed.
+- The loose strays that are linked to an order have to *add up*, whether or not any others do: each needs an attempt of its own that it could be matched with if it had no reference, and whose evidence and outcome it agrees with. Each version of a changed line counts. One that no attempt was sent in time for doesn't, and nor does one that's dismissed.
 - Strays that add up hold up no order, so a reported failure is believed if another attempt, even a doubtful one, may have made the credit. If they don't add up, each order that one of them contradicts is in conflict, even if its attempt has another line. If the strays that can't be for those orders don't add up either, there are more lines than attempts, and each order that they may be for is in conflict.
 - That's checked at each upload, answer, assignment and ruling for the phone and amount, and before any job but an order's first. A correction is checked for the phone and amount of each version of its line. So a ruling against such a stray puts the order in conflict, and a second ruling stands. A ruling doesn't overrule strays that added up until it was made, or that stop adding up later. Nor does it overrule a stored stray that an older build left out for its reference, unless the stray names that order.
-- Over 200 loose strays, or 200 topups and resends in their period, aren't added up. An order that any of them contradicts is then in conflict, at the latest when it next gets evidence or is due a job. Extra lines that contradict nothing are only looked for among 201 of the strays, and not at all past 200 topups and resends. So 202 credits for 201 orders are in `STRAYS`, but make no case.
+- A check covers all that's linked to the request's own orders and lines, or to the first 201 loose strays for the phone and amount. Any other order is checked when it next gets evidence or is due a job.
 - A ruled case is reopened by new evidence against the ruling. If its evidence was already in conflict, with itself or with the ruling, any new evidence but `unknown` or `not_found` reopens it.
 - A correction makes its line's earlier versions new evidence if the line was matched or dismissed. If it was a stray already, they reopen no ruling, except on an order that the line settled or names.
 - An outcome that the shop hasn't acknowledged is held back while the order is in conflict. A ruling that confirms an outcome makes no new revision.
@@ -63,6 +63,6 @@ None.
 - A close is checked against the bill as it begins. If a version is recorded under its day between its steps, it goes on and closes the period, but the day stays `open`.
 - Every period that was ever closed stays so, even if its day is opened, or closed again with another period.
 - Pairing in order of time gives each stray the earliest attempt that it can have, after that of the stray before it. Attempts go by their first sending, and strays with the same time by their ids.
-- An attempt is passed over if another unnamed stray, such as one from another day, needs it in order to add up. If the strays already don't add up, so is one whose line another stray would contradict.
+- An attempt is passed over if another loose stray, such as one from another day, needs it in order to add up. If the linked strays already don't add up, so is one whose line another stray would contradict, unless that leaves no pairing.
 - A close reviews the strays as any match does. If that would put one of the attempts' orders in conflict, nothing is paired for the phone and amount, but a conflict for another order doesn't stop it.
 - Pairing gives no line to an order that any new evidence would reopen. Unless that order's attempts may be left over, its phone and amount aren't paired.

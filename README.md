@@ -94,6 +94,8 @@ A doubtful attempt gets up to three inquiries, then three reversals, and then tw
 
 A statement has a line for each transaction, which says how it ended: `line time reference phone amount credited|failed|reversed`. `line` is the carrier's id for the transaction, and `reference` is `-` if the carrier doesn't give it. Send a statement of over 10,000 lines in parts. A line that can't be matched for certain is a *stray*, and src/statements.stet explains each problem. A stray with no reference that contradicts an order puts it in conflict, unless another attempt explains it. So does one whose reference names none of its carrier's orders, since carriers garble references. That one is always `unmatched`, and only staff can match it. A stray credit counts in the same way, for its own phone and amount, if its reference can't be right: that attempt wasn't made, has another phone or amount, or has another line. It also puts the order that it names in conflict, and only staff can match it. Somebody else's transaction for the same phone and amount may therefore make a needless case. **Staff have two lists to watch, `CASES` and `STRAYS`.**
 
+A stray is *linked* to each order with its carrier, phone and amount that was sent in time for it, which is from 24 hours before it to five minutes after, and so to whatever those are linked to. Only the strays that are linked to an order are added up for it (NOTES.md). **The limits are 200 linked strays, and 200 topups and resends in time for them,** with each version of a line counted. Past either, an order that any of the strays contradicts is in conflict, even if another attempt could explain it, at the latest when it next gets evidence or is due a job. Extra lines that contradict nothing are then only looked for among 201 strays at a time, and not at all if those have over 200 topups and resends. So 202 credits for 201 orders are in `STRAYS`, but make no case.
+
 `DISMISS` is `ERR unsettled` while any `credited` version of the stray has the carrier, phone and amount of an *unsettled* order, whatever their times. That's one that has been sent at least once, and is `queued`, `sent`, `doubtful`, `overdue` or `unresolved`. Assign the line, rule on the order, or wait.
 
 A day's lines are those with a version recorded under it, each counted once, by its last such version. `billed` is the exact total of the `credited` ones, which is split into `stray` if the line is one now, else `matched` if it settles an attempt, else `dismissed`.

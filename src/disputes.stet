@@ -1,14 +1,14 @@
 // Puts an order in conflict when a stray casts doubt on it. Orders with the same carrier, phone and
 // amount are called twins, and a loose stray (State.is_loose) may be for any of them.
-import ./attempts { LineStatus }
+import ./links { Cluster }
 import ./names { CarrierName, OrderId }
 import ./orders { Order, Purchase }
 import ./state { Actor, State }
-import ./statements { Entry, Search, Stray }
+import ./statements { Entry, Stray }
 import ./tally
 
 // Each answer may have its order's strays added up, and other writers wait for that. So it isn't
-// tried for more than this many strays, or sendings.
+// tried for more than this many linked strays, or sendings.
 const max_tally_size = 200
 
 spec fn is_review(before: State, after: State, carrier: CarrierName?) -> Bool {
@@ -39,19 +39,23 @@ pub fn review_order(edit state: State, before: State, id: OrderId, actor: Actor)
   claim is_review(old state, state, (old state).orders.row(id)?.purchase.carrier)
 
   purchase = state.known_order(id).purchase
-  review(edit state, before, purchase, [id], has_new_strays: false, actor: actor)
+  review(edit state, before, purchase, [id], [], actor)
 }
 
-// Weighs a purchase's orders against its strays, after an upload that added these ones.
+// What an upload has done for one purchase.
+pub data News { matched: List<OrderId> = [], loose: List<Entry> = [] }
+
+// Weighs a purchase's orders against its strays, after an upload. A match calls for that too, since
+// it may take the attempt that explained a stray.
 pub fn review_upload(
   edit state: State,
   before: State,
   purchase: Purchase,
-  added: [Entry],
+  news: News,
   actor: Actor,
 ) {
-  concerned = state.orders_sent_for(purchase, added, none)
-  review(edit state, before, purchase, concerned, has_new_strays: true, actor: actor)
+  with_new_strays = state.orders_sent_for(purchase, news.loose, none)
+  review(edit state, before, purchase, with_new_strays + news.matched, with_new_strays, actor)
 }
 
 // Weighs a purchase's orders against its strays, after a close has given lines to these ones.
@@ -64,7 +68,7 @@ pub fn review_pairing(
 ) {
   claim state.only_reconciles(old state)
 
-  review(edit state, before, purchase, paired, has_new_strays: false, actor: actor)
+  review(edit state, before, purchase, paired, [], actor)
 }
 
 // If the strays don't add up, this disputes the orders that they cast doubt on. The `concerned`
@@ -74,21 +78,21 @@ fn review(
   before: State,
   purchase: Purchase,
   concerned: [OrderId],
-  has_new_strays: Bool,
+  with_new_strays: [OrderId],
   actor: Actor,
 ) {
   claim is_review(old state, state, purchase.carrier)
 
-  strays = state.loose_strays(purchase, max_tally_size + 1)
-  found = objections(state, purchase, strays, concerned)
+  clusters = links.find_clusters(state, purchase, concerned, max_tally_size)
+  found = objections(state, purchase, clusters)
   if found.is_empty() { return }
 
   // A doubt is only put to staff once, so that their ruling on it stands.
-  old_strays = before.loose_strays(purchase, max_tally_size + 1)
-  var old_doubts = Set.of(objections(before, purchase, old_strays, concerned).map(((id, _)) => id))
-  if has_new_strays { old_doubts = old_doubts.difference(Set.of(concerned)) }
-  named = strays.map(it => (it.version.entry, named_order(state, purchase, it)))
-  for (id, stray) in found {
+  old_doubts = doubted(before, purchase, found.keys()).difference(Set.of(with_new_strays))
+  named = clusters
+    .flat_map(it => it.strays)
+    .map(it => (it.version.entry, named_order(state, purchase, it)))
+  for id, stray in found {
     order = state.known_order(id)
     if order.purchase != purchase { panic("twins are found by their purchase") }
     was_raised =
@@ -124,77 +128,54 @@ fn has_uncounted_stray(id: OrderId, order: Order, strays: [(Entry, OrderId?)]) -
 pub fn is_cast_in_doubt(state: State, id: OrderId) -> Bool {
   order = state.known_order(id)
   if order.attempts.is_empty() { return false }
-  strays = state.loose_strays(order.purchase, max_tally_size + 1)
-  objections(state, order.purchase, strays, [id]).any(((doubted, _)) => doubted == id)
+  doubted(state, order.purchase, [id]).has(id)
 }
 
-// Those of a purchase's loose strays that can't be for an order that's already cast in doubt.
-pub fn harmless_strays(state: State, purchase: Purchase, strays: [Stray]) -> List<Stray> {
-  doubted = objections(state, purchase, strays, []).map(((id, _)) => state.known_order(id))
-  strays.filter(it => not doubted.any(order => it.version.entry.fits(order)))
+// Those of a cluster's strays that can't be for an order that's already cast in doubt.
+pub fn harmless_strays(state: State, purchase: Purchase, cluster: Cluster) -> List<Stray> {
+  in_doubt = doubted(state, purchase, cluster.twins.keys()).map(id => state.known_order(id))
+  strays_apart_from(cluster.strays, in_doubt)
 }
 
-// Each order that the strays cast doubt on, with a stray to cite.
-fn objections(
-  state: State,
-  purchase: Purchase,
-  strays: [Stray],
-  concerned: [OrderId],
-) -> List<(OrderId, Stray)> {
-  if strays.is_empty() { return [] }
-  sent = state.orders_sent_for(purchase, strays.map(it => it.version.entry), max_tally_size + 1)
-  ids = Set.of(sent).keys()
-  twins = ids.map(id => state.known_order(id))
+fn strays_apart_from(strays: [Stray], twins: [Order]) -> List<Stray> {
+  strays.filter(it => not twins.any(twin => it.version.entry.fits(twin)))
+}
 
-  has_all_twins = sent.size <= max_tally_size
-  if has_all_twins and strays.size <= max_tally_size and add_up(strays, twins) { return [] }
+fn doubted(state: State, purchase: Purchase, concerned: [OrderId]) -> Set<OrderId> {
+  clusters = links.find_clusters(state, purchase, concerned, max_tally_size)
+  Set.of(objections(state, purchase, clusters).keys())
+}
 
-  var found = contradictions(state, purchase, Set.of(ids + concerned).keys())
+// Each order that its cluster's strays cast doubt on, with a stray to cite.
+fn objections(state: State, purchase: Purchase, clusters: [Cluster]) -> Map<OrderId, Stray> {
+  unexplained = clusters.filter(it => {
+    not (it.has_all_twins and it.strays.size <= max_tally_size and add_up(it.strays, it))
+  })
+
+  ids = unexplained.flat_map(it => it.twins.keys() + it.other_twins)
+  contradictions = links.find_strays(
+    state,
+    purchase,
+    ids,
+    (order, index, status) => order.contradicts(index, status),
+  )
+  contradicted = contradictions.map(((id, _)) => state.known_order(id))
+  var found = Map.of_pairs(contradictions)
 
   // If the strays that can't be for those orders don't add up either, there are more lines than
   // attempts, and any of their orders may have been done twice. Some of them are enough to show it.
-  if not has_all_twins { return found }
-  contradicted = found.map(((id, _)) => state.known_order(id))
-  others = strays.filter(it => not contradicted.any(order => it.version.entry.fits(order)))
-  if not add_up(others.first_items(max_tally_size + 1), twins) {
-    for index, twin in twins {
-      stray = others.first_where(it => it.version.entry.fits(twin)) else continue
-      found.push((ids[index], stray))
+  for cluster in unexplained {
+    if not cluster.has_all_twins { continue }
+    others = strays_apart_from(cluster.strays, contradicted)
+    if add_up(others.first_items(max_tally_size + 1), cluster) { continue }
+    for id, twin in cluster.twins {
+      found[id] = others.first_where(it => it.version.entry.fits(twin)) else continue
     }
   }
 
   found
 }
 
-// A stray that fits no attempt says nothing about any order.
-fn add_up(strays: [Stray], twins: [Order]) -> Bool {
-  entries = strays.map(it => it.version.entry).filter(entry => twins.any(twin => entry.fits(twin)))
-  tally.explain(entries, twins) is not none
-}
-
-// Each of these orders that a loose stray contradicts, with that stray.
-fn contradictions(state: State, purchase: Purchase, ids: [OrderId]) -> List<(OrderId, Stray)> {
-  searches = ids.map(id => searches_against(state.known_order(id)))
-  strays = state.find_loose_strays(purchase, searches.join([]))
-
-  var found = List<(OrderId, Stray)>()
-  for index, id in ids {
-    search = searches[index].first_where(it => strays.has(it)) else continue
-    found.push((id, strays[search]))
-  }
-
-  found
-}
-
-// The searches for a stray that may be for one of the order's attempts, and contradicts it.
-fn searches_against(order: Order) -> List<Search> {
-  var searches = List<Search>()
-  for index, attempt in order.attempts {
-    for status in LineStatus.all {
-      if not order.contradicts(index, status) { continue }
-      for sent_at in attempt.sendings() { searches.push(Search { status, sent_at }) }
-    }
-  }
-
-  searches
+fn add_up(strays: [Stray], cluster: Cluster) -> Bool {
+  tally.explain(strays.map(it => it.version.entry), cluster.twins.values()) is not none
 }

@@ -210,14 +210,16 @@ test "a stray that's dismissed, or is for another purchase or day, holds up no o
   })
 }
 
-test "with too many strays to add up, one that a twin may explain still holds up an order" {
+test "a stray that a twin may explain only holds up an order if too many are linked to it" {
   reference = each("-", "A.1")
+  (year, expected) = each(("2026", ["credited", "queued"]), ("2027", ["conflict", "conflict"]))
   with_doubtful_orders(["a", "b"], () => {
-    old_lines = List.filled_by(max_tally_size, i => line("T{i}", reference).replace("2027", "2026"))
-    _ = upload(old_lines + [line("U", reference)])
     answer("a.1 1 credited")
+    others =
+      List.filled_by(max_tally_size, i => line("T{i}", reference, "failed").replace("2027", year))
+    _ = upload(others + [line("U", reference)])
     answer("b.1 1 failed")
-    expect (status("a"), status("b")) == ("credited", "conflict")
+    expect (status("a"), status("b")) == (expected[0], expected[1])
   })
 }
 

@@ -1,7 +1,7 @@
 // Matches a statement's lines with orders. A line that can't be matched for certain is left for a
 // person.
 import ./attempts { Attempt, Listing }
-import ./disputes { dispute }
+import ./disputes { dispute, News }
 import ./names { CarrierName, LineId, OrderId, Reference }
 import ./orders { Purchase }
 import ./rejection { Rejection }
@@ -80,8 +80,8 @@ pub fn take_statement(edit state: State, statement: Statement, actor: Actor) -> 
     if effect is not :repeated { recorded.add(id) }
   }
 
-  for purchase, added in new_strays(before, state, carrier, recorded.keys()) {
-    disputes.review_upload(edit state, before, purchase, added, actor)
+  for purchase, news in gather_news(before, state, carrier, recorded.keys()) {
+    disputes.review_upload(edit state, before, purchase, news, actor)
   }
 
   if not recorded.is_empty() { state.reopen_day((carrier, day)) }
@@ -102,23 +102,25 @@ fn in_matching_order(rows: [(LineId, Entry)]) -> List<(LineId, Entry)> {
   early + late
 }
 
-// Each purchase that a version of these lines has, with the loose strays that it has gained. Even
-// one that has gained none needs a review, since a match may take the attempt that explained a
-// stray.
-fn new_strays(
+// The news for each purchase that any version of these lines has.
+fn gather_news(
   before: State,
   after: State,
   carrier: CarrierName,
   ids: [LineId],
-) -> Map<Purchase, List<Entry>> {
-  var found = Map<Purchase, List<Entry>>()
+) -> Map<Purchase, News> {
+  var found = Map<Purchase, News>()
   for id in ids {
     line = after.lines.get((carrier, id)) else panic("a line is never removed")
     old_strays = before.lines.get((carrier, id))?.strays(id) else []
     for version in line.versions() {
-      edit added = found.get_or_insert(version.entry.purchase(carrier), [])
+      edit news = found.get_or_insert(version.entry.purchase(carrier), News {})
+      if version == line.first and line.settles is some(reference) {
+        news.matched.push(reference.order)
+      }
+
       is_new = line.problem is not none and not old_strays.any(it => it.version == version)
-      if is_new and after.is_loose(carrier, id, version.entry) { added.push(version.entry) }
+      if is_new and after.is_loose(carrier, id, version.entry) { news.loose.push(version.entry) }
     }
   }
 

@@ -141,6 +141,8 @@ pub fn Order.is_unsettled(self) -> Bool {
 
 // ## Jobs
 
+pub fn Order.sendings(self) -> List<Moment> { @attempts.flat_map(attempt => attempt.sendings()) }
+
 pub fn Order.queued_since(self) -> Moment? {
   if @stage is :ready(since) | :overdue(since) { since } else { none }
 }

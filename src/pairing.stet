@@ -2,6 +2,7 @@
 import time
 import ./attempts { LineStatus }
 import ./disputes
+import ./links
 import ./matching
 import ./names { CarrierName, LineId, Reference }
 import ./orders { Order, Purchase }
@@ -92,7 +93,7 @@ fn plan(
   actor: Actor,
 ) -> List<(LineId, Reference)>? {
   if strays.is_empty() { return none }
-  var candidates = try find_candidates(state, purchase, strays.map(((_, entry)) => entry))
+  candidates = try find_candidates(state, purchase, strays.map(((_, entry)) => entry))
   if candidates.any(it => it.order.stage is not :settled(_)) { return none }
 
   // A credit only agrees with an attempt that needs a line, and nothing else does. So if there are
@@ -101,36 +102,50 @@ fn plan(
   if credit_count != candidates.count(it => it.needs_line()) { return none }
 
   ids = Set.of(strays.map(((id, _)) => id))
-  loose = state.loose_strays(purchase, strays.size + max_group_size)
-  if loose.all(it => ids.has(it.line)) { return choose(strays, candidates, [], []) }
+  limit = strays.size + max_group_size
+  nearby = state.loose_strays_for(purchase, candidates.map(it => it.order), limit)
+  if nearby.all(it => ids.has(it.line)) { return choose(strays, candidates, [], []) }
 
-  // The purchase's other strays have to go on adding up, so they're rivals for the attempts. If
-  // they already don't, any of them that contradicts a paired line makes a conflict too.
-  harmless = disputes.harmless_strays(state, purchase, loose)
-  if harmless.size < loose.size {
-    others = entries_without(loose, ids)
-    for edit candidate in candidates {
-      candidate.said = others.filter(entry => candidate.suits(entry)).map(entry => entry.status)
-    }
-  }
-
+  // The other linked strays have to go on adding up, so they're rivals for the attempts.
+  cluster = links.follow(state, purchase, nearby, limit)
+  harmless = disputes.harmless_strays(state, purchase, cluster)
   rivals = entries_without(harmless, ids)
   spares = (find_candidates(state, purchase, rivals) else []).filter(spare => {
     not candidates.any(it => it.reference == spare.reference)
   })
 
-  pairs = try choose(strays, candidates, rivals, spares)
+  // If they already don't add up, any of them that contradicts a paired line makes a conflict too,
+  // unless the paired lines were its only link to the trouble.
+  if harmless.size < cluster.strays.size {
+    others = entries_without(cluster.strays, ids)
+    wary = candidates.map(it => {
+      Candidate { ..it, said: others.filter(entry => it.suits(entry)).map(entry => entry.status) }
+    })
 
-  // If a rival had to go without an attempt, the review may find a conflict.
+    if choose(strays, wary, rivals, spares) is some(pairs)
+        and stays_settled(state, purchase, candidates, pairs, actor) {
+      return pairs
+    }
+  }
+
+  pairs = try choose(strays, candidates, rivals, spares)
+  if stays_settled(state, purchase, candidates, pairs, actor) { pairs } else { none }
+}
+
+// Whether the candidates' orders would all stay settled. If a rival had to go without an attempt,
+// the review may find a conflict.
+fn stays_settled(
+  state: State,
+  purchase: Purchase,
+  candidates: [Candidate],
+  pairs: [(LineId, Reference)],
+  actor: Actor,
+) -> Bool {
   var trial = copy state
 
   // allow(lost-edit): it's a dry run
   match_pairs(edit trial, state, purchase, pairs, actor)
-  if candidates.any(it => trial.known_order(it.reference.order).stage is not :settled(_)) {
-    return none
-  }
-
-  pairs
+  candidates.all(it => trial.known_order(it.reference.order).stage is :settled(_))
 }
 
 // In order of time.

@@ -514,7 +514,26 @@ pub fn State.loose_strays(self, purchase: Purchase, limit: Size) -> List<Stray> 
   found
 }
 
-// One of those for each search that any meets. Going in order of time means that the strays which
+// The same, for just those that any of these orders was sent in time for.
+pub fn State.loose_strays_for(
+  self,
+  purchase: Purchase,
+  twins: [Order],
+  limit: Size,
+) -> List<Stray> {
+  periods = join_periods(twins.flat_map(it => it.sendings()).map(statements.listing_period))
+  var found = List<Stray>()
+  for status in LineStatus.all {
+    for period in periods {
+      if found.size >= limit { return found }
+      found.append(@loose_strays_in(purchase, status, period, limit - found.size))
+    }
+  }
+
+  found
+}
+
+// A loose stray for each search that any meets. Going in order of time means that the strays which
 // aren't loose are passed over once, however many searches there are.
 pub fn State.find_loose_strays(self, purchase: Purchase, searches: [Search]) -> Map<Search, Stray> {
   var found = Map<Search, Stray>()
@@ -524,7 +543,7 @@ pub fn State.find_loose_strays(self, purchase: Purchase, searches: [Search]) -> 
       period = statements.listing_period(search.sent_at)
       if not (stray is some(previous) and period.has(previous.version.entry.at)) {
         first = max(period.first, searched_to else period.first)
-        stray = @first_loose_stray(purchase, status, Period { ..period, first })
+        stray = @loose_strays_in(purchase, status, Period { ..period, first }, 1).first()
       }
 
       if stray is some(one) { found[search] = one } else { searched_to = period.last }
@@ -534,20 +553,31 @@ pub fn State.find_loose_strays(self, purchase: Purchase, searches: [Search]) -> 
   found
 }
 
-fn State.first_loose_stray(self, purchase: Purchase, status: LineStatus, period: Period) -> Stray? {
+fn State.loose_strays_in(
+  self,
+  purchase: Purchase,
+  status: LineStatus,
+  period: Period,
+  limit: Int,
+) -> List<Stray> {
   Purchase { carrier, phone, amount } = purchase
   rows = @lines
     .all_by(it => it.loose)
     .from((carrier, phone, amount, status.name, period.first))
     .through((carrier, phone, amount, status.name, period.last))
+  var found = List<Stray>(), seen = Set<LineId>()
   for row in rows {
-    for stray in @loose_versions(row.key().1, row.value(), purchase) {
+    (_, id) = row.key()
+    if not seen.add(id) { continue }
+    for stray in @loose_versions(id, row.value(), purchase) {
       entry = stray.version.entry
-      if entry.status == status and period.has(entry.at) { return stray }
+      if entry.status == status and period.has(entry.at) { found.push(stray) }
     }
+
+    if found.size >= limit { break }
   }
 
-  none
+  found
 }
 
 // An index of lines can't see the orders, so each line that it gives is sifted here.
