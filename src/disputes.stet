@@ -95,14 +95,14 @@ fn review(
   for id, stray in found {
     order = state.known_order(id)
     if order.purchase != purchase { panic("twins are found by their purchase") }
-    was_raised =
-      order.is_disputed and old_doubts.has(id) and not has_uncounted_stray(id, order, named)
+    was_raised = order.is_disputed and old_doubts.has(id)
+    if was_raised and not has_uncounted_stray(id, order, named) { continue }
 
     // A stray has already disputed the order that it names, and one event makes a ruling stale.
     is_repeat = order.stage is :conflict(_)
       and named_order(state, purchase, stray) == id
       and state.event_count(id) > before.event_count(id)
-    if not was_raised and not is_repeat { dispute(edit state, id, stray, actor) }
+    if not is_repeat { dispute(edit state, id, stray, actor) }
   }
 }
 

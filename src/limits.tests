@@ -4,6 +4,7 @@ import time
 import ./attempts { Answer, LineStatus }
 import ./carriers { Carrier }
 import ./connectors
+import ./links
 import ./matching
 import ./names { CarrierWord, LineId, Reference }
 import ./orders { Purchase }
@@ -120,4 +121,65 @@ test "200 linked strays and sendings are added up, and 201 aren't, however long 
 
   answer(edit state, "o{failed}", :failed)
   expect state.order("o{failed}").status() == expected
+}
+
+// The orders and strays that are linked to the first order, by their positions.
+fn linked_to_first(sendings: [List<Moment>], entries: [Entry]) -> (Set<Int>, Set<Int>) {
+  var orders = Set.of<Int>([0]), strays = Set<Int>()
+  for _ in 0..sendings.size + entries.size {
+    for i, times in sendings {
+      for j, each in entries {
+        if (orders.has(i) or strays.has(j)) and times.any(at => is_in_time(at, each)) {
+          orders.add(i)
+          strays.add(j)
+        }
+      }
+    }
+  }
+
+  (orders, strays)
+}
+
+fn is_in_time(sent_at: Moment, stray: Entry) -> Bool { stray.at - 24h <= sent_at <= stray.at + 5m }
+
+fn check_drawn_links() {
+  var state = new_state(), sendings = List<List<Moment>>()
+  for number in 0..=Random.below(6) {
+    times = List.filled_by(one_of([1, 1, 2, 3]), _ => start + 12h * Random.below(16))
+    for at in times {
+      send(edit state, "o{number}", at)
+      answer(edit state, "o{number}", :failed)
+    }
+
+    sendings.push(Set.of(times).keys())
+  }
+
+  entries = List.filled_by(Random.below(10), _ => {
+    offset = one_of([0s, 1us, 1ms, 0s - 5m, 0s - 5m - 1us, 0s - 5m - 1ms, 1h])
+    entry(start + 12h * Random.below(16) + offset, one_of(LineStatus.all))
+  })
+
+  upload(edit state, "T", entries)
+  (orders, strays) = linked_to_first(sendings, entries)
+  count =
+    orders.map(i => sendings[i].count(at => strays.any(j => is_in_time(at, entries[j])))).sum()
+  for limit in [1, 2, 3, 5, 20] {
+    clusters = links.find_clusters(state, purchase, ["o0"], limit)
+      .filter(it => it.twins.has("o0") or it.other_twins.has("o0"))
+    expect clusters.is_empty() == strays.is_empty()
+    for cluster in clusters {
+      is_within = cluster.has_all_twins and cluster.strays.size <= limit
+      expect is_within == (strays.size <= limit and count <= limit)
+      found = Set.of(cluster.twins.map((id, _) => "{id}") + cluster.strays.map(it => "{it.line}"))
+      wanted = Set.of(orders.map(i => "o{i}") + strays.map(j => "T{j}"))
+      expect wanted.has_all(found) and (found == wanted or not is_within)
+    }
+  }
+}
+
+test "an order's cluster has just what's linked to it, or that's over the limit" {
+  set_time_limit(120s)
+  with Random = FakeRandom { seed: u64(each(1..=10)) } {
+    for _ in 0..300 { check_drawn_links() }
+  }
 }

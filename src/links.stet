@@ -1,5 +1,6 @@
 // Finds which of a purchase's loose strays and orders bear on each other. A stray is linked to each
 // order that was sent in time for it, and so to whatever those are linked to.
+import graph
 import ./attempts { LineStatus }
 import ./names { OrderId }
 import ./orders { Order, Purchase }
@@ -8,9 +9,10 @@ import ./statements { join_periods, Search, Stray }
 
 // Strays and orders that are linked. Past the limit, it only has some of them.
 pub data Cluster {
-  strays: List<Stray>,
-  twins: Map<OrderId, Order>,
-  has_all_twins: Bool,  // Whether the sendings in time for those strays are within the limit.
+  strays: List<Stray> = [],
+  twins: Map<OrderId, Order> = Map(),
+  // Whether the sendings in time for those strays are within the limit.
+  has_all_twins: Bool = true,
   other_twins: List<OrderId> = [],  // Those past the limit that are known to be linked too.
 }
 
@@ -21,36 +23,45 @@ pub fn find_clusters(
   concerned: [OrderId],
   limit: Size,
 ) -> List<Cluster> {
-  var clusters = List<Cluster>()
-  first_strays = state.loose_strays(purchase, limit + 1)
-  for stray in first_strays {
-    _ = find_or_add(edit clusters, state, purchase, stray, limit)
+  strays = state.loose_strays(purchase, limit + 1)
+  sent = state.orders_sent_for(purchase, strays.map(it => it.version.entry), limit + 1)
+  if strays.size <= limit and sent.size <= limit {
+    return split(strays, Set.of(sent).map(id => (copy id, state.known_order(id))))
   }
 
-  if first_strays.size <= limit { return clusters }
-
-  for (id, stray) in find_strays(state, purchase, concerned, (_, _, _) => true) {
-    at = find_or_add(edit clusters, state, purchase, stray, limit) else panic("it fits an order")
-    if not clusters[at].twins.has(id) { clusters[at].other_twins.push(id) }
+  // There's too much to read it all, so each cluster is found from one of its strays.
+  var clusters = List<Cluster>()
+  for (id, stray) in find_strays(state, purchase, sent + concerned, (_, _, _) => true) {
+    known =
+      clusters.find_last_where(it => it.twins.any((_, twin) => stray.version.entry.fits(twin)))
+    if known is none { clusters.push(follow(state, purchase, [stray], limit)) }
+    edit cluster = clusters[known else (clusters.size - 1)]
+    if not cluster.twins.has(id) { cluster.other_twins.push(id) }
   }
 
   clusters
 }
 
-// Returns the position of the stray's cluster, or none if it fits no order.
-fn find_or_add(
-  edit clusters: List<Cluster>,
-  state: State,
-  purchase: Purchase,
-  stray: Stray,
-  limit: Size,
-) -> Int? {
-  known = clusters.find_last_where(it => it.twins.any((_, twin) => stray.version.entry.fits(twin)))
-  if known is some(at) { return at }
-  cluster = follow(state, purchase, [stray], limit)
-  if cluster.twins.is_empty() { return none }
-  clusters.push(cluster)
-  clusters.size - 1
+// A stray that fits none of the orders is in no cluster.
+fn split(take strays: List<Stray>, take twins: List<(OrderId, Order)>) -> List<Cluster> {
+  var sets = graph.UnionFind.new(), linked = List<(Size, Stray)>()
+  for stray in take strays {
+    entry = stray.version.entry
+    first = twins.find_where(((_, twin)) => entry.fits(twin)) else continue
+    for at in first + 1..twins.size {
+      if entry.fits(twins[at].1) { _ = sets.union(first, at) }
+    }
+
+    linked.push((first, stray))
+  }
+
+  var clusters = Map<Size, Cluster>()
+  for at, (id, twin) in take twins {
+    clusters.get_or_insert(sets.find(at), Cluster {}).twins[id] = twin
+  }
+
+  for (at, stray) in take linked { clusters[sets.find(at)].strays.push(stray) }
+  clusters.values()
 }
 
 // Follows the links from these strays, until it has over `limit` strays or sendings.

@@ -141,7 +141,10 @@ pub fn Order.is_unsettled(self) -> Bool {
 
 // ## Jobs
 
-pub fn Order.sendings(self) -> List<Moment> { @attempts.flat_map(attempt => attempt.sendings()) }
+// Each time at which it had a topup or a resend.
+pub fn Order.sendings(self) -> List<Moment> {
+  Set.of(@attempts.flat_map(attempt => attempt.sendings())).keys()
+}
 
 pub fn Order.queued_since(self) -> Moment? {
   if @stage is :ready(since) | :overdue(since) { since } else { none }
