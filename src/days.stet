@@ -67,6 +67,9 @@ pub fn close(
   batch_size: Int = usual_batch_size,
 ) -> Step {
   claim if succeeds { state.only_reconciles(old state) }
+  claim every key: (CarrierName, Moment, Moment) {
+    if (old state).closed_periods.row(key) is some(day) { state.closed_periods.row(key) == day }
+  }
 
   var progress = so_far else begin_close(edit state, closing, actor)
   var room = batch_size, batch = List<Group>()

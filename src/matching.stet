@@ -74,13 +74,18 @@ pub fn take_statement(edit state: State, statement: Statement, actor: Actor) -> 
   before = copy state
 
   var effects = List<Effect>(), recorded = Set<LineId>()
-  for (id, entry) in in_matching_order(entries) {
+  rows = in_matching_order(entries)
+  for at, (id, entry) in rows {
+    invariant every row in rows[..at] { is_stored(state, carrier, row.0, row.1) }
+
     effect = take_line(edit state, carrier, id, Version { day, entry }, actor)
     effects.push(effect)
     if effect is not :repeated { recorded.add(id) }
   }
 
   for purchase, news in gather_news(before, state, carrier, recorded.keys()) {
+    invariant every row in entries { is_stored(state, carrier, row.0, row.1) }
+
     disputes.review_upload(edit state, before, purchase, news, actor)
   }
 
@@ -93,6 +98,8 @@ pub fn take_statement(edit state: State, statement: Statement, actor: Actor) -> 
 // Rows with references go first, which leaves fewer candidates for the others. But none goes ahead
 // of an earlier version of its own line.
 fn in_matching_order(rows: [(LineId, Entry)]) -> List<(LineId, Entry)> {
+  claim every row in rows { result.has(row) }
+
   var early = List<(LineId, Entry)>(), late = List<(LineId, Entry)>(), late_ids = Set<LineId>()
   for (id, entry) in rows {
     if entry.reference is none { late_ids.add(id) }
