@@ -1,6 +1,6 @@
 // Runs the built server on real sockets: 20 clients at once, a kill while orders are out, and the
-// largest statement that's allowed, both when it matches and when it's all strays. Then a backlog
-// is canceled, before another kill.
+// largest statement that's allowed, when it matches and when it's all strays or corrections. Then a
+// backlog is canceled, before another kill.
 import exec
 import settings
 import tasks
@@ -53,6 +53,22 @@ fn upload_strays(edit staff: listener.Connection) {
   check(ask(edit staff, "CASES"), "OK 51")
 }
 
+// Each order gets a second credit, under the first order's reference. Then each of those is
+// corrected to another amount.
+fn upload_wrong_references(edit staff: listener.Connection) {
+  now = Clock.now()
+  for amount in [500, 600] {
+    var request = "STATEMENT mtn {time.date(now)} {order_count}"
+    for order in 0..order_count {
+      request.add("\nW{order} {now} o0.1 {phone_of(order)} {amount} credited")
+    }
+
+    check(ask(edit staff, request), "OK matched=0 repeated=0 stray={order_count}")
+  }
+
+  check(ask(edit staff, "CASES o9990"), "OK 9")
+}
+
 fn collect_outcomes(edit shop: listener.Connection) {
   var ids = Set<Text>()
   while ask(edit shop, "OUTCOMES").trim_prefix("OK ").to_int() is some(count) and count > 0 {
@@ -98,6 +114,7 @@ fn main() {
   sign_in(port, "ann", upload_statement)
   sign_in(port, "shop", collect_outcomes)
   sign_in(port, "ann", upload_strays)
+  sign_in(port, "ann", upload_wrong_references)
   _ = tasks.map_index(
     client_count,
     i => sign_in(port, "shop", shop => cancel_backlog(edit shop, i)),
