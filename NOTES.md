@@ -1,7 +1,7 @@
 # Notes
 
 ## Open questions
-None.
+- **Should strays that don't add up hold up an order that they aren't linked to?** We say no, although the ticket only speaks of the limits. Otherwise two old strays could put a sound order in conflict where 201 don't.
 
 ## Rules that must always hold
 1. Nobody is topped up twice: a doubtful order is only sent again on proof of its own failure, or under a guarantee against duplicates that the server has no reason to think has run out.

@@ -140,7 +140,7 @@ The proofs are about what the server has recorded, so they can't show that carri
 
 **Closing.** No step of a close changes an order's outcome or gives it a job. It may make an order `unlisted` or put it in conflict, but brings none nearer to being sent. This rests on a check, made on every call, that a line is only paired with a settled order.
 
-**Lists.** An order that's in conflict, unresolved, overdue or unlisted is put in the index that `CASES` reads. Only a settled one is put in that of `OUTCOMES`, where it stays until it's marked as acknowledged or comes into conflict. The marking is only tested: it takes an `ACK`, which covers no later revision. A stray is put in that of `STRAYS`, and in that of `SHOW` for each version's phone and amount.
+**Lists.** An order that's in conflict, unresolved, overdue or unlisted is put in the index that `CASES` reads. Only a settled one is put in that of `OUTCOMES`, where it stays until it's marked as acknowledged or comes into conflict. The marking is only tested: it takes an `ACK`, which covers no later revision. A stray is put in that of `STRAYS`, and in that of `SHOW` for each version's phone and amount. An unsettled order is put in the index that `DISMISS` checks.
 
 **Roles.** Only the shop can use `ORDER`, `CANCEL` and `ACK`. Only staff rule, declare carriers, close days and change statement lines. A connector's `TAKE` and `ANSWER` change only its own carrier's orders, and `ANSWER` rejects another carrier's order as it does one that doesn't exist.
 
@@ -157,6 +157,10 @@ The proofs are about what the server has recorded, so they can't show that carri
 
 ## What's only tested
 - **That a stray holds up the orders that it contradicts.** The exception is a new or changed line that names an existing order, as above. Otherwise, finding the strays and the orders and disputing those is only tested, and so is that strays which add up hold up nothing. The proofs take over once the dispute is recorded.
+- Which references can't be right, which strays and orders are linked, and the limits of 200.
+- That `DISMISS` refuses a credit just when an unsettled order has its carrier, phone and amount.
+- That a statement's versions of a line are recorded in its order, and that a correction is weighed at once for every version.
+- That a request is accepted whatever its note says.
 - Which attempt a line with no reference is matched with, that only staff can match one with a garbled reference, and which answers suit which job.
 - That new evidence adds an event to the order's history, which is what makes a ruling stale.
 - That `CANCEL` accepts a waiting retry unless a stray would stop it, and its event and reply.
@@ -166,12 +170,12 @@ The proofs are about what the server has recorded, so they can't show that carri
 - That a doubtful order does get its inquiries, reversals and resends, and becomes `overdue` or `unresolved` when it should.
 - The order and timing of jobs, and that what's confirmed survives a crash or a power loss.
 
-src/arrivals.tests tries every sequence of up to four `credited` or `failed` answers and statement lines, for one order and for twins, until its first conflict. That has to come just when they can't all be true, whether the lines are from the day of the first send or of a resend, and whether their references are right, missing or garbled. Sequences of three check that no ruling on another dispute, or stray from another week, hides one. src/world.tests plays the commands against a model carrier, through connectors that lose and delay things, with lines that have no reference, rulings, assignments and changing declarations. It checks that no phone is credited twice if the carrier is honest, and that conflicts wait for a person if it isn't. In some worlds the shop cancels orders. Some of the dishonest ones close their days too, and src/closing_model.tests compares closes with a model that tries every pairing. src/clock_steps.tests tries steps of several sizes, seen by each of five commands, around restarts and a new declaration. test/load.stet takes 10,000 orders through a kill and two statements, and cancels as many again, and test/close.stet closes a day of 100,000 lines.
+src/arrivals.tests tries every sequence of up to four `credited` or `failed` answers and statement lines, for one order and for twins, until its first conflict. That has to come just when they can't all be true, whether the lines are from the day of the first send or of a resend, and whether their references are right, missing, garbled or, for a credit, another order's. Sequences of three check that no ruling on another dispute, or stray from another week, hides one. It also tries pairs of a line's versions, and statements of up to four rows. src/dismissing.tests tries strays beside an order with each status. src/limits.tests compares links with a slow model, and checks that other weeks' strays and sendings make no difference. src/world.tests plays the commands against a model carrier, through connectors that lose and delay things, with lines that have no reference, rulings, assignments and changing declarations. It checks that no phone is credited twice if the carrier is honest, and that conflicts wait for a person if it isn't. In some worlds the shop cancels orders. Some of the dishonest ones close their days too, and src/closing_model.tests compares closes with a model that tries every pairing. src/clock_steps.tests tries steps of several sizes, seen by each of five commands, around restarts and a new declaration. test/load.stet takes 10,000 orders through a kill and two statements, and cancels as many again, and test/close.stet closes a day of 100,000 lines.
 
 ## How it's built
 - **attempts.stet** says what evidence shows, and **orders.stet** what happens to an order. **terms.stet** defines the words in their claims.
 - **shop.stet**, **connectors.stet**, **staff.stet**, **matching.stet**, **strays.stet** and **days.stet** carry out the commands, and **timers.stet** ends jobs and pauses.
-- **disputes.stet** puts an order in conflict when a stray casts doubt on it, and **tally.stet** says whether strays add up.
+- **disputes.stet** puts an order in conflict when a stray casts doubt on it. **links.stet** finds the strays that are linked to an order, and **tally.stet** says whether they add up.
 - **pairing.stet** pairs repeat buyers' lines at a close, with the search in **seating.stet**.
 - **state.stet** has the stored tables and their rules, with **progress.stet**.
 - **talk.stet** handles a connection, with **protocol.stet** and **callers.stet**.
