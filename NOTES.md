@@ -1,8 +1,5 @@
 # Notes
 
-## Open questions
-- **Should strays that don't add up hold up an order that they aren't linked to?** We say no, although the ticket only speaks of the limits. Otherwise two old strays could put a sound order in conflict where 201 don't.
-
 ## Rules that must always hold
 1. Nobody is topped up twice: a doubtful order is only sent again on proof of its own failure, or under a guarantee against duplicates that the server has no reason to think has run out.
 2. Each statement line settles at most one order.
@@ -10,23 +7,18 @@
 4. The shop is only told an outcome that the evidence shows or a person decided, and only a person can change it.
 5. Nothing that the server has confirmed is lost in a crash: no order, job, answer or undelivered outcome.
 6. A carrier is only asked for what it has declared that it can do, and only its own connectors speak for it.
-7. A line whose reference names no order holds up the same orders as a stray with no reference would, and never settles one by itself.
-8. Repeating the upload that was just made changes nothing.
+7. No retry goes out while a stray credit may be its order's own and no other attempt explains it, even if the credit names the wrong order. A line whose reference names no order holds up the same orders as a stray with no reference would, and never settles one by itself.
+8. A credit can't be dismissed while an unsettled order has its carrier, phone and amount.
 9. Every credited order in a closed period has a line for its credit, has been ruled on, or is in `CASES`.
 10. Closing a day never changes an outcome, or lets anything be sent again.
-11. Repeating the close that was just made changes nothing.
-12. Once a cancel has been confirmed, no connector is given a job for that order, even after a restart.
-13. Repeating a cancel changes nothing.
-14. No retry goes out while a stray credit may be its order's own and no other attempt explains it, even if the credit names the wrong order.
-15. A credit can't be dismissed while an unsettled order has its carrier, phone and amount.
-16. What a note says never decides whether an answer counts.
+11. Once a cancel has been confirmed, no connector is given a job for that order, even after a restart.
+12. Repeating a cancel, or the upload or close that was just made, changes nothing.
+13. What a note says never decides whether an answer counts.
 
 ## Other rules
 - There's one shop. All its tokens share the same order ids and outcomes.
-- Each carrier's jobs are handed out in the order that they became ready. An order never expires, so it waits until a connector takes it or the shop cancels it.
-- An order can be canceled if it has never been sent, or is waiting for a retry with proof that every attempt failed. That's so even if a connector has yet to answer a job for an attempt that has been proved to have failed.
-- A doubtful order can't be canceled, even while it waits for an inquiry, a reversal or a resend, or once it's `overdue`.
-- A cancel is `ERR too_late` if strays would put the order in conflict before its next job. The refusal changes nothing, so the order stays `queued` until they're next checked.
+- Each carrier's jobs are handed out in the order that they became ready, but those that become ready in the same millisecond may go out in either order. An order never expires, so it waits until a connector takes it or the shop cancels it.
+- A waiting retry can be canceled even if a connector has yet to answer a job for one of its failed attempts. It can't if strays would put it in conflict before its next job, and it then stays `queued` until they're next checked.
 - A job lasts until it's answered or its deadline passes, even if its connector hangs up. Any of the carrier's connectors may answer it, and may add a different answer later. A repeated answer is ignored, along with its note.
 - Notes are only for staff to read, and count for nothing as evidence. Control characters, line and paragraph separators, marks that change the direction of text and bytes that aren't UTF-8 are each replaced with U+FFFD. A run of ASCII white space becomes one space.
 - A carrier's "not found" isn't proof of failure, since the top-up may still be on its way.
