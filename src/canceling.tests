@@ -139,6 +139,18 @@ test "a doubtful retry can only be canceled once it's proved to have failed too"
   })
 }
 
+test "an order can be canceled while a resend of its failed attempt is still out" {
+  with_carrier("dedup=600 pause=1", () => {
+    send_attempts(["a.1 unknown"])
+    expect send("mtn/a", "TAKE 2").starts_with("OK resend a.1 2 ")
+    expect cancel("a") == "ERR too_late"
+    answer("a.1 1 failed")
+    expect cancel("a") == "OK failed"
+    answer("a.1 2 credited")
+    expect (status("a"), send("shop", "OUTCOMES")) == ("conflict", "OK 0")
+  })
+}
+
 test "a case is left to staff, and a cancel then follows their ruling" {
   (outcome, reply) = each(("failed", "OK failed"), ("credited", "ERR too_late"))
   with_doubtful_orders(["a"], () => {

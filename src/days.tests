@@ -131,6 +131,15 @@ test "a period has to be over, and to last for more than nothing and at most 48 
   })
 }
 
+test "a close checks its period, then its carrier, and then the bill" {
+  with_carrier("pause=1", () => {
+    (from, to) = (Clock.now() - 1h, Clock.now())
+    expect send("ann", "CLOSE x 2027-03-01 {to} {from} 1 500") == "ERR bad"
+    expect send("ann", "CLOSE x 2027-03-01 {from} {to} 1 500") == "ERR missing"
+    expect send("ann", "CLOSE mtn 2027-03-01 {from} {to} 1 500") == "ERR mismatch"
+  })
+}
+
 test "other requests may come between the steps of a close" {
   now = Moment.epoch()
   (actor, day) = (Actor { name: "test", now }, time.date(now))

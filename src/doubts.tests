@@ -1,6 +1,6 @@
 // Tests of what follows a lost acknowledgment.
 import server/scenarios { move_clock, wait }
-import ./scenes { answer, next_job, place, send, status, with_carrier }
+import ./scenes { answer, next_job, place, send, send_attempts, status, with_carrier }
 
 with scenarios
 
@@ -102,6 +102,16 @@ test "a carrier isn't asked for what it has stopped doing" {
     expect send("ann", "CARRIER mtn").starts_with("OK")
     expect next_job() == "topup b.1 1"
     expect status("a") == "unresolved"
+  })
+}
+
+test "an unresolved order isn't queued for a new ability, but a late failure allows its retry" {
+  with_carrier("pause=1", () => {
+    send_attempts(["a.1 unknown"])
+    expect send("ann", "CARRIER mtn inquiry pause=1").starts_with("OK")
+    expect (send("mtn/a", "TAKE 2"), status("a")) == ("OK none", "unresolved")
+    answer("a.1 1 failed")
+    expect send("mtn/a", "TAKE 2").starts_with("OK topup a.2 1 ")
   })
 }
 

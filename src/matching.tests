@@ -1,8 +1,8 @@
 import tasks
 import server/scenarios { wait, write_bytes }
 import ./scenes {
-  answer, close_day, line, next_job, place, reconnect_all, rule, send, show_day, status, upload,
-  with_carrier, with_doubtful_orders, without_times,
+  answer, close_day, line, next_job, place, reconnect_all, rule, send, send_attempts, show_day,
+  status, upload, with_carrier, with_doubtful_orders, without_times,
 }
 
 with scenarios
@@ -129,6 +129,16 @@ test "old contents under an old day, or the newest under any, are only repeats" 
   })
 }
 
+test "a line's newest version is the last that was recorded, whatever its day" {
+  with_carrier("pause=1", () => {
+    send_attempts(["a.1 credited"])
+    expect upload([line("T1", "a.1", "failed")], day: "2027-01-02") == one_matched
+    expect upload([line("T1", "a.1")], day: "2027-01-01") == one_stray
+    expect upload([line("T1", "a.1")], day: "2027-01-03") == one_repeated
+    expect status("a") == "conflict"
+  })
+}
+
 test "a line that goes back and forth has ten versions at most" {
   with_doubtful_orders([], () => {
     for day in 11..=21 {
@@ -163,6 +173,20 @@ test "a rejected statement changes nothing, and closes the connection" {
     reply = write_bytes(client, "{request}\n", 5s)
     expect reply.bytes() == "ERR {rejection}\n" and reply.is_closed()
     expect status("a") == "unresolved"
+  })
+}
+
+test "a statement that hasn't all arrived in a minute gets no reply, and isn't saved" {
+  with_carrier("pause=1", () => {
+    began = Clock.monotonic()
+    silence = write_bytes("bo", "STATEMENT mtn 2027-03-01 2\n", 40s)
+    expect silence.bytes() == "" and not silence.is_closed()
+    ending = write_bytes("bo", "{line("T1", "-")}\n", 2m)
+    expect ending.bytes() == "" and ending.is_closed()
+    expect 60s <= Clock.monotonic() - began < 61s
+
+    reconnect_all()
+    expect send("bo", "STRAYS") == "OK 0"
   })
 }
 

@@ -211,17 +211,34 @@ test "two closes and an assignment at the same time match each line once" {
   })
 }
 
+// Places this many orders, which are each sent and credited. Returns their ids.
+fn credit_orders(count: Size) -> List<Text> {
+  ids = List.filled_by(count, n => "o{n}")
+  for id in ids {
+    place(id)
+    expect next_job() == "topup {id}.1 1"
+    answer("{id}.1 1 credited")
+  }
+
+  ids
+}
+
 test "200 strays are paired with 200 attempts" {
   set_time_limit(120s)
   with_carrier("", () => {
-    ids = List.filled_by(200, n => "o{n}")
-    for id in ids {
-      place(id)
-      expect next_job() == "topup {id}.1 1"
-      answer("{id}.1 1 credited")
-    }
-
+    ids = credit_orders(200)
     _ = upload(ids.map(id => line_at("T{id}", "12:00", "credited")))
     expect close_day("200 100000") == "OK paired=200 unlisted=0 sold=100000"
+  })
+}
+
+test "201 strays for 201 attempts make no case, and aren't paired" {
+  set_time_limit(120s)
+  with_carrier("pause=1", () => {
+    ids = credit_orders(201)
+    expect upload(ids.map(id => line_at("T{id}", "12:00", "credited")))
+      == "OK matched=0 repeated=0 stray=201"
+    expect send("ann", "CASES") == "OK 0"
+    expect close_day("201 100500") == "OK paired=0 unlisted=201 sold=100500"
   })
 }

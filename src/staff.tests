@@ -31,6 +31,18 @@ test "staff see all that happened to an order, and who did it" {
   })
 }
 
+test "a note's white space becomes one space, and a repeated answer's note is ignored" {
+  with_carrier("pause=1", () => {
+    place("a")
+    expect next_job() == "topup a.1 1"
+    answer("a.1 1 credited receipt  \t 81")
+    answer("a.1 1 credited receipt 82")
+    history = send("ann", "SHOW a")
+    expect history.count("\nevent ") == 3
+    expect history.ends_with(" answered a.1 1 credited receipt 81")
+  })
+}
+
 test "an answer is kept, without the characters that would disguise its note on a terminal" {
   mark = each("\u{200f}", "\u{1b}", "\u{2028}", "\u{0}")
   with_carrier("", () => {

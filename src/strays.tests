@@ -178,3 +178,14 @@ test "a dismissal and a late failure at the same time allow no retry" {
     expect (status("a"), send("mtn/a", "TAKE 2")) == ("conflict", "OK none")
   })
 }
+
+test "STRAYS comes 100 at a time, and SHOW has an order's first 100 strays" {
+  with_doubtful_orders(["a"], () => {
+    ids = List.filled_by(101, i => "T{100 + i}")
+    _ = upload(ids.map(id => line(id, "x", "failed")))
+    rows = ids.map(id => "mtn {id} unmatched 2027-03-01 x 254700000001 500 failed")
+    expect without_times(send("ann", "STRAYS")) == "OK 100\n{rows[..100].join("\n")}"
+    expect without_times(send("ann", "STRAYS mtn T199")) == "OK 1\n{rows[100]}"
+    expect send("ann", "SHOW a").count("\nstray ") == 100
+  })
+}
