@@ -59,7 +59,8 @@ pub fn take_job(edit state: State, carrier_name: CarrierName, actor: Actor) -> T
 
   // A review of a twin may not have reached this order, and sending it again can't be undone.
   if not order.attempts.is_empty() {
-    disputes.review_order(edit state, copy state, id, actor)
+    before = copy state  // TAKE brings no evidence, so it only finds what was there all along.
+    disputes.review_order(edit state, before, id, actor)
     order = state.order(id)
     if order.stage is :conflict(_) { return none }
   }

@@ -33,77 +33,85 @@ pub fn review_new_order(edit state: State, carrier: CarrierName, id: OrderId, ac
   if state.stray_naming(carrier, id) is some(stray) { dispute(edit state, id, stray, actor) }
 }
 
-// Weighs an order and its twins against their strays. Here and below, `before` is the State as the
-// command found it.
+// What a command has done for one purchase.
+pub data News {
+  // Those that got evidence or a ruling, or are due a job. Even a line that agrees with one may
+  // take the attempt that explained a stray.
+  orders: List<OrderId> = [],
+  strays: List<Entry> = [],  // The loose ones that are new.
+}
+
+// Disputes each of a purchase's orders that its strays object to, unless staff have been told.
+// `before` is the State as the command found it.
+pub fn review(edit state: State, before: State, purchase: Purchase, news: News, actor: Actor) {
+  claim is_review(old state, state, purchase.carrier)
+  claim state.only_reconciles(old state)
+
+  for id, stray in new_objections(state, before, purchase, news) {
+    if state.known_order(id).purchase != purchase { panic("twins are found by their purchase") }
+    dispute(edit state, id, stray, actor)
+  }
+}
+
+// The same, for a command about one order.
 pub fn review_order(edit state: State, before: State, id: OrderId, actor: Actor) {
   claim is_review(old state, state, (old state).orders.row(id)?.purchase.carrier)
 
   purchase = state.known_order(id).purchase
-  review(edit state, before, purchase, [id], [], actor)
+  review(edit state, before, purchase, News { orders: [id] }, actor)
 }
 
-// What an upload has done for one purchase.
-pub data News { matched: List<OrderId> = [], loose: List<Entry> = [] }
-
-// Weighs a purchase's orders against its strays, after an upload. A match calls for that too, since
-// it may take the attempt that explained a stray.
-pub fn review_upload(
-  edit state: State,
+// An objection is only put to staff once, so that their ruling on it stands.
+fn new_objections(
+  state: State,
   before: State,
   purchase: Purchase,
   news: News,
-  actor: Actor,
-) {
-  with_new_strays = state.orders_sent_for(purchase, news.loose, none)
-  review(edit state, before, purchase, with_new_strays + news.matched, with_new_strays, actor)
-}
+) -> Map<OrderId, Stray> {
+  with_new_strays = state.orders_sent_for(purchase, news.strays, none)
+  clusters = links.find_clusters(state, purchase, with_new_strays + news.orders, max_tally_size)
+  var found = objections(state, purchase, clusters)
+  if found.is_empty() { return found }
 
-// Weighs a purchase's orders against its strays, after a close has given lines to these ones.
-pub fn review_pairing(
-  edit state: State,
-  before: State,
-  purchase: Purchase,
-  paired: [OrderId],
-  actor: Actor,
-) {
-  claim state.only_reconciles(old state)
-
-  review(edit state, before, purchase, paired, [], actor)
-}
-
-// If the strays don't add up, this disputes the orders that they cast doubt on. The `concerned`
-// orders are weighed however many twins they have.
-fn review(
-  edit state: State,
-  before: State,
-  purchase: Purchase,
-  concerned: [OrderId],
-  with_new_strays: [OrderId],
-  actor: Actor,
-) {
-  claim is_review(old state, state, purchase.carrier)
-
-  clusters = links.find_clusters(state, purchase, concerned, max_tally_size)
-  found = objections(state, purchase, clusters)
-  if found.is_empty() { return }
-
-  // A doubt is only put to staff once, so that their ruling on it stands.
-  old_doubts = doubted(before, purchase, found.keys()).difference(Set.of(with_new_strays))
-  named = clusters
-    .flat_map(it => it.strays)
-    .map(it => (it.version.entry, named_order(state, purchase, it)))
-  for id, stray in found {
-    order = state.known_order(id)
-    if order.purchase != purchase { panic("twins are found by their purchase") }
-    was_raised = order.is_disputed and old_doubts.has(id)
-    if was_raised and not has_uncounted_stray(id, order, named) { continue }
-
-    // A stray has already disputed the order that it names, and one event makes a ruling stale.
-    is_repeat = order.stage is :conflict(_)
-      and named_order(state, purchase, stray) == id
-      and state.event_count(id) > before.event_count(id)
-    if not is_repeat { dispute(edit state, id, stray, actor) }
+  background = Background {
+    objected_before: doubted(before, purchase, found.keys()),
+    with_new_strays: Set.of(with_new_strays),
+    strays: clusters
+      .flat_map(it => it.strays)
+      .map(it => (it.version.entry, named_order(state, purchase, it))),
   }
+
+  found.retain((id, stray) => {
+    order = state.known_order(id)
+    not background.was_put_to_staff(id, order)
+      and not has_just_disputed(state, before, id, order, stray)
+  })
+
+  found
+}
+
+// What it takes to tell an old objection from a new one.
+data Background {
+  objected_before: Set<OrderId>,    // The strays objected to these before the command.
+  with_new_strays: Set<OrderId>,    // These were sent in time for a stray that it brought.
+  strays: List<(Entry, OrderId?)>,  // Those that were weighed, each with the order that it names.
+}
+
+// A ruling stands if the order has been disputed, the objection is older than this command, and
+// no stray that may be for the order has come, or begun to count, since.
+fn Background.was_put_to_staff(self, id: OrderId, order: Order) -> Bool {
+  order.is_disputed
+    and @objected_before.has(id)
+    and not @with_new_strays.has(id)
+    and not has_uncounted_stray(id, order, @strays)
+}
+
+// Whether this command has already disputed the order, as one that the stray names. One event is
+// enough to make a ruling stale.
+fn has_just_disputed(state: State, before: State, id: OrderId, order: Order, stray: Stray) -> Bool {
+  order.stage is :conflict(_)
+    and named_order(state, order.purchase, stray) == id
+    and state.event_count(id) > before.event_count(id)
 }
 
 fn named_order(state: State, purchase: Purchase, stray: Stray) -> OrderId? {

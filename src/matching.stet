@@ -86,7 +86,7 @@ pub fn take_statement(edit state: State, statement: Statement, actor: Actor) -> 
   for purchase, news in gather_news(before, state, carrier, recorded.keys()) {
     invariant every row in entries { is_stored(state, carrier, row.0, row.1) }
 
-    disputes.review_upload(edit state, before, purchase, news, actor)
+    disputes.review(edit state, before, purchase, news, actor)
   }
 
   if not recorded.is_empty() { state.reopen_day((carrier, day)) }
@@ -123,11 +123,11 @@ fn gather_news(
     for version in line.versions() {
       edit news = found.get_or_insert(version.entry.purchase(carrier), News {})
       if version == line.first and line.settles is some(reference) {
-        news.matched.push(reference.order)
+        news.orders.push(reference.order)
       }
 
       is_new = line.problem is not none and not old_strays.any(it => it.version == version)
-      if is_new and after.is_loose(carrier, id, version.entry) { news.loose.push(version.entry) }
+      if is_new and after.is_loose(carrier, id, version.entry) { news.strays.push(version.entry) }
     }
   }
 

@@ -1,7 +1,7 @@
 // Pairs a day's ambiguous strays with the attempts of repeat buyers, as the day is closed.
 import time
 import ./attempts { LineStatus }
-import ./disputes
+import ./disputes { News }
 import ./links
 import ./matching
 import ./names { CarrierName, LineId, Reference }
@@ -166,8 +166,8 @@ fn match_pairs(
     match_stray(edit state, purchase.carrier, id, reference, actor)
   }
 
-  ids = pairs.map(((_, reference)) => reference.order)
-  disputes.review_pairing(edit state, before, purchase, ids, actor)
+  news = News { orders: pairs.map(((_, reference)) => reference.order) }
+  disputes.review(edit state, before, purchase, news, actor)
 }
 
 fn match_stray(
