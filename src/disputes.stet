@@ -2,7 +2,7 @@
 // amount are called twins, and a loose stray (State.is_loose) may be for any of them.
 import ./links { Cluster }
 import ./names { CarrierName, OrderId }
-import ./orders { Order, Purchase }
+import ./orders { Order, Purchase, StrayReference }
 import ./state { Actor, State }
 import ./statements { Entry, Stray }
 import ./tally
@@ -103,7 +103,9 @@ fn Background.was_put_to_staff(self, id: OrderId, order: Order) -> Bool {
   order.is_disputed
     and @objected_before.has(id)
     and not @with_new_strays.has(id)
-    and not has_uncounted_stray(id, order, @strays)
+    and not @strays.any(((entry, named)) => {
+      order.was_disputed_without(reference_to(id, entry, named)) and entry.fits(order)
+    })
 }
 
 // Whether this command has already disputed the order, as one that the stray names. One event is
@@ -118,18 +120,9 @@ fn named_order(state: State, purchase: Purchase, stray: Stray) -> OrderId? {
   state.named_attempt(purchase.carrier, stray.version.entry)?.order
 }
 
-// Whether a stray that may be for the order didn't yet count when it was last disputed. Each comes
-// with the order that it names, against which it has always counted.
-fn has_uncounted_stray(id: OrderId, order: Order, strays: [(Entry, OrderId?)]) -> Bool {
-  strays.any(((entry, named)) => {
-    was_counted = if named is none {
-      order.is_disputed_on_all_strays or entry.reference is none
-    } else {
-      order.is_disputed_on_misnamed or named == id
-    }
-
-    not was_counted and entry.fits(order)
-  })
+fn reference_to(id: OrderId, entry: Entry, named: OrderId?) -> StrayReference {
+  if entry.reference is none { return :missing }
+  if named is none { :garbled } else if named == id { :own } else { :misnamed }
 }
 
 // Whether its purchase's strays cast doubt on the order. Unlike a review, this changes nothing.

@@ -24,6 +24,13 @@ pub type Stage =
 
 pub type Outcome = credited | failed
 
+// What a stray's reference is, to an order that it may be for.
+pub type StrayReference =
+  | missing
+  | own       // It names this order.
+  | garbled   // It names none of the carrier's orders.
+  | misnamed  // It names another of them.
+
 // A job that a connector has taken. Attempts count from 1, and so do each attempt's jobs.
 pub data Assignment { kind: JobKind, attempt: Int, job: Int, deadline: Moment }
 
@@ -37,14 +44,13 @@ pub type Order {
   pub readonly acknowledged: Size = 0,  // The latest revision that the shop has confirmed.
   pub readonly rulings: Size = 0,       // How many times a person has ruled on it.
 
-  // This is false if its only disputes are from when no stray with a reference was added up.
-  pub readonly is_disputed_on_all_strays: Bool = false,
-
   // Whether its credit has ever been found to have no line in a closed period.
   pub readonly was_left_off: Bool = false,
 
-  // This is false if its only disputes are from when no credit that names an order was added up.
-  pub readonly is_disputed_on_misnamed: Bool = false,
+  // These are only here for older data, and `was_disputed_without` is how to read them. Joining
+  // them would take a new version of Order, and so a backup to go back to an earlier build.
+  counted_garbled: Bool = false,
+  counted_misnamed: Bool = false,
 }
   claim if @stage is :settled(_) { @outcome is not none }
   claim @acknowledged <= @revision
@@ -112,7 +118,10 @@ pub type Order {
     }
   }
 
-pub Order is store.Row
+pub Order is store.Row {
+  counted_garbled as "is_disputed_on_all_strays"
+  counted_misnamed as "is_disputed_on_misnamed"
+}
 
 pub fn Order.new(purchase: Purchase, now: Moment) -> Order {
   claim terms.follows_evidence(result)
@@ -310,9 +319,18 @@ pub fn Order.dispute(edit self, now: Moment) {
   claim @is_disputed and @stage is :conflict(_)
 
   @is_disputed = true
-  @is_disputed_on_all_strays = true
-  @is_disputed_on_misnamed = true
+  @counted_garbled = true
+  @counted_misnamed = true
   if @stage is not :conflict(_) { @stage = :conflict(now) }
+}
+
+// Whether its last dispute is from an older build, which didn't yet count such strays.
+pub fn Order.was_disputed_without(self, reference: StrayReference) -> Bool {
+  @is_disputed and match reference {
+    :missing | :own => false
+    :garbled => not @counted_garbled
+    :misnamed => not @counted_misnamed
+  }
 }
 
 fn Order.has_conflict(self) -> Bool {
