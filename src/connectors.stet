@@ -8,6 +8,7 @@ import ./protocol { Report }
 import ./rejection { Rejection }
 import ./state { Actor, State }
 import ./terms
+import ./unlisted
 
 spec fn changes_only_orders_of(carrier: CarrierName, before: State, after: State) -> Bool {
   identical(after.lines, before.lines)
@@ -107,7 +108,7 @@ pub fn answer(edit state: State, carrier_name: CarrierName, report: Report, acto
     event = "answered {reference} {job} {answer.name} {note}"
     state.save_order(reference.order, order, actor, event.trim_end())
     disputes.review_order(edit state, before, reference.order, actor)
-    state.review_credit(reference.order, actor)
+    unlisted.review_credit(edit state, reference.order, actor)
   }
 
   "OK"

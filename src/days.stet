@@ -6,6 +6,7 @@ import ./protocol { Closing }
 import ./rejection { Rejection }
 import ./state { Actor, State }
 import ./statements { ClosedPeriod, Line, max_closed_period }
+import ./unlisted
 
 // Other writers wait for each change, and the store may end one that takes over ten seconds.
 const usual_batch_size = 10_000
@@ -82,20 +83,20 @@ pub fn close(
   if not progress.groups.is_empty() { return :more(progress) }
 
   Closing { carrier, period, .. } = closing
-  var unlisted = 0, sold: i128 = 0
-  for id in state.credits_in(carrier, period) {
+  var unlisted_count = 0, sold: i128 = 0
+  for id in unlisted.credits_in(state, carrier, period) {
     order = state.known_order(id)
     sold += order.purchase.amount
     if not order.is_unconfirmed() { continue }
-    unlisted += 1
+    unlisted_count += 1
     if order.is_unlisted() { continue }
     if room <= 0 { return :more(progress) }
     room -= 1
-    state.mark_left_off(id, period, actor)
+    unlisted.mark_left_off(edit state, id, period, actor)
   }
 
   state.finish_close(carrier, period)
-  :done("OK paired={progress.paired} unlisted={unlisted} sold={sold}")
+  :done("OK paired={progress.paired} unlisted={unlisted_count} sold={sold}")
 }
 
 fn begin_close(edit state: State, closing: Closing, actor: Actor) -> Progress {

@@ -1,4 +1,6 @@
 // The stored data, and the rules that every change to it has to follow.
+part clock_steps
+
 import time
 import server/saved_state
 import server/store
@@ -12,8 +14,7 @@ import ./statements {
   ClosedPeriod, max_closed_period, Entry, join_periods, Line, Period, Search, Stray,
 }
 import ./terms
-
-const max_ignored_step = 5s  // How far the clock may go back without ending any guarantee.
+import ./unlisted
 
 // Who is making a change, and when.
 pub data Actor { name: Text, now: Moment }
@@ -182,7 +183,7 @@ pub State is saved_state.Stored {
     proved require kept_periods_stay
 
     credits_show = after.orders.all_changes(before.orders, (_, _, new_order) => {
-      new_order is some(order) and after.period_that_omits(order) is none
+      new_order is some(order) and unlisted.period_that_omits(after, order) is none
     })
 
     tx.guard_rule("an unconfirmed credit in a closed period is a case", credits_show)
@@ -284,43 +285,6 @@ fn State.owns_its_lines(self, id: OrderId, order: Order) -> Bool {
   }
 
   true
-}
-
-// ## The clock
-
-// An older build didn't keep `latest_save`, but its history has the time of every sending.
-pub fn State.recall_latest_save(edit self) {
-  for row in @history.all() {
-    at = row.read(event => event.at)
-    @latest_save = max(at, @latest_save else at)
-  }
-}
-
-// Each change begins with this. `clock` has to be the machine's own, since `tx.now` stands still
-// through a step back of up to a minute.
-pub fn State.check_clock(edit self, clock: Moment) {
-  // Once the clock has gone back, no attempt's age is known, so none so far is covered.
-  claim every name: CarrierName, attempt: Attempt, until: Moment {
-    if @latest_save is some(latest)
-        and clock < latest - 5s
-        and attempt.sent_at <= latest
-        and attempt.sent_at < until
-        and @carriers.row(name) is some(carrier) {
-      not terms.is_guaranteed(attempt, carrier, until)
-    }
-  }
-
-  claim if not (@latest_save is some(latest) and clock < latest - 5s) { identical(self, old self) }
-
-  latest = @latest_save else return
-  if clock >= latest - max_ignored_step { return }
-  first_covered = latest + 1ms
-  declared = @carriers.all().keys()
-  for name in declared {
-    carrier = @carriers.get(name) else panic("a carrier is never removed")
-    if carrier.forgotten_before is some(limit) and limit >= first_covered { continue }
-    @carriers.put(name, Carrier { ..carrier, forgotten_before: first_covered })
-  }
 }
 
 // ## Carriers
@@ -439,11 +403,6 @@ pub fn State.orders_sent_for(
   }
 
   ids
-}
-
-// The credited orders whose last attempt was first sent in the period.
-pub fn State.credits_in(self, carrier: CarrierName, period: ClosedPeriod) -> List<OrderId> {
-  @orders.all_by(it => it.credits).from((carrier, period.from)).before((carrier, period.to)).keys()
 }
 
 // ## History
@@ -605,30 +564,4 @@ pub fn State.finish_close(edit self, carrier: CarrierName, period: ClosedPeriod)
 
 pub fn State.reopen_day(edit self, key: DayKey) {
   if @closed_days.has(key) { @closed_days.remove(key) }
-}
-
-// Makes the order unlisted, if it's an unconfirmed credit in a closed period.
-pub fn State.review_credit(edit self, id: OrderId, actor: Actor) {
-  if @period_that_omits(@known_order(id)) is some(period) { @mark_left_off(id, period, actor) }
-}
-
-pub fn State.mark_left_off(edit self, id: OrderId, period: ClosedPeriod, actor: Actor) {
-  claim @only_reconciles(old self) and identical(@closed_periods, old @closed_periods)
-
-  var order = @known_order(id)
-  order.mark_left_off()
-  ClosedPeriod { day, from, to } = period
-  reference = Reference { order: id, attempt: order.attempts.size }
-  event = "found no line for {reference} in statement {day}, closed from {from} to {to}"
-  @save_order(id, order, actor, event)
-}
-
-// A closed period that the order is in, if it's an unconfirmed credit that isn't yet a case.
-fn State.period_that_omits(self, order: Order) -> ClosedPeriod? {
-  if order.is_unlisted() or not order.is_unconfirmed() { return none }
-  (carrier, sent_at) = (order.purchase.carrier, (try order.attempts.last()).sent_at)
-  nearby =
-    @closed_periods.all().from((carrier, sent_at - max_closed_period)).through((carrier, sent_at))
-  ((_, from, to), day) = try nearby.to_list().first_where(((key, _)) => sent_at < key.2)
-  ClosedPeriod { day, from, to }
 }

@@ -78,7 +78,7 @@ test "a closed period can't be removed, or have a credit that nobody has confirm
     var order = state.order("b")
     _ = order.record_answer(1, 1, :credited, Carrier {}, actor.now)
     state.save_order("b", order, actor, "answered")
-    if is_reviewed { state.review_credit("b", actor) }
+    if is_reviewed { unlisted.review_credit(edit state, "b", actor) }
   })
 
   var before = State {}
