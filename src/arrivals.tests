@@ -6,6 +6,7 @@ import ./attempts { Answer, LineStatus }
 import ./carriers { Carrier }
 import ./connectors
 import ./disputes
+import ./loose
 import ./matching
 import ./names { CarrierWord, LineId, OrderId, Reference }
 import ./orders { Outcome, Purchase }
@@ -212,6 +213,7 @@ test "any version of a line stops a retry if it's a credit that may be the order
     for second in contents {
       var state = copy start
       for (reference, status) in [first, second] { upload(edit state, "T1", reference, status) }
+      expect_loose_versions_indexed(state, "T1")
       deliver(edit state, :answer("a", :failed), 0, [])
       is_own = [first, second].any(it => it.1 is :credited and it.0 != "declined.1")
       is_too_many = first != second and [first, second].all(it => it.0 is none | some("A.1"))
@@ -293,6 +295,14 @@ fn possible_versions() -> List<Entry> {
   entries
 }
 
+fn expect_loose_versions_indexed(state: State, id: LineId) {
+  line = state.line(("mtn", id))
+  for stray in line.strays(id) {
+    entry = stray.version.entry
+    if loose.is_loose(state, "mtn", id, entry) { expect loose.is_worth_indexing(line, entry) }
+  }
+}
+
 test "whatever a correction changes, its upload leaves no conflict for a later check to find" {
   set_time_limit(120s)
   var start = sent_at(["a", "b"], [actor.now])
@@ -315,6 +325,8 @@ test "whatever a correction changes, its upload leaves no conflict for a later c
         is_missed = disputes.is_cast_in_doubt(state, id) and state.order(id).status() != "conflict"
         expect (first, second, is_missed) == (first, second, false)
       }
+
+      expect_loose_versions_indexed(state, "T1")
     }
   }
 }

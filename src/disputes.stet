@@ -1,6 +1,7 @@
 // Puts an order in conflict when a stray casts doubt on it. Orders with the same carrier, phone and
-// amount are called twins, and a loose stray (State.is_loose) may be for any of them.
+// amount are called twins, and a loose stray (loose.stet) may be for any of them.
 import ./links { Cluster }
+import ./loose
 import ./names { CarrierName, OrderId }
 import ./orders { Order, Purchase, StrayReference }
 import ./state { Actor, State }
@@ -154,7 +155,7 @@ fn objections(state: State, purchase: Purchase, clusters: [Cluster]) -> Map<Orde
   })
 
   ids = unexplained.flat_map(it => it.twins.keys() + it.other_twins)
-  contradictions = links.find_strays(
+  contradictions = loose.one_per_order(
     state,
     purchase,
     ids,

@@ -1,11 +1,11 @@
 // Finds which of a purchase's loose strays and orders bear on each other. A stray is linked to each
 // order that was sent in time for it, and so to whatever those are linked to.
 import graph
-import ./attempts { LineStatus }
+import ./loose
 import ./names { OrderId }
 import ./orders { Order, Purchase }
 import ./state { State }
-import ./statements { join_periods, Search, Stray }
+import ./statements { join_periods, Stray }
 
 // Strays and orders that are linked. Past the limit, it only has some of them.
 pub data Cluster {
@@ -23,7 +23,7 @@ pub fn find_clusters(
   concerned: [OrderId],
   limit: Size,
 ) -> List<Cluster> {
-  strays = state.loose_strays(purchase, limit + 1)
+  strays = loose.of_purchase(state, purchase, limit + 1)
   sent = state.orders_sent_for(purchase, strays.map(it => it.version.entry), limit + 1)
   if strays.size <= limit and sent.size <= limit {
     return split(strays, Set.of(sent).map(id => (copy id, state.known_order(id))))
@@ -31,7 +31,7 @@ pub fn find_clusters(
 
   // There's too much to read it all, so each cluster is found from one of its strays.
   var clusters = List<Cluster>()
-  for (id, stray) in find_strays(state, purchase, sent + concerned, (_, _, _) => true) {
+  for (id, stray) in loose.one_per_order(state, purchase, sent + concerned, (_, _, _) => true) {
     known =
       clusters.find_last_where(it => it.twins.any((_, twin) => stray.version.entry.fits(twin)))
     if known is none { clusters.push(follow(state, purchase, [stray], limit)) }
@@ -77,41 +77,11 @@ pub fn follow(state: State, purchase: Purchase, start: [Stray], limit: Size) -> 
 
     if strays.size > limit or twins.size > limit { break }
     new_strays =
-      state.loose_strays_for(purchase, new_twins, limit + 1).filter(it => not strays.has(it))
+      loose.near_orders(state, purchase, new_twins, limit + 1).filter(it => not strays.has(it))
     strays.extend(new_strays)
   }
 
   periods = join_periods(strays.map(it => it.version.entry.sending_period()))
   sendings = twins.map((_, twin) => twin.sendings().count(at => periods.any(it => it.has(at))))
   Cluster { strays: strays.keys(), twins, has_all_twins: sendings.sum() <= limit }
-}
-
-// Each of these orders that a loose stray may be for, with that stray. `is_wanted` says which
-// statuses to look for, given an order and the index of one of its attempts.
-pub fn find_strays(
-  state: State,
-  purchase: Purchase,
-  ids: [OrderId],
-  is_wanted: fn(Order, Int, LineStatus) -> Bool,
-) -> List<(OrderId, Stray)> {
-  var searches = Map<OrderId, List<Search>>()
-  for id in Set.of(ids) {
-    order = state.known_order(id)
-    edit own = searches.get_or_insert(id, [])
-    for index, attempt in order.attempts {
-      for status in LineStatus.all {
-        if not is_wanted(order, index, status) { continue }
-        for sent_at in attempt.sendings() { own.push(Search { status, sent_at }) }
-      }
-    }
-  }
-
-  strays = state.find_loose_strays(purchase, searches.values().join([]))
-  var found = List<(OrderId, Stray)>()
-  for id, own in searches {
-    search = own.first_where(it => strays.has(it)) else continue
-    found.push((id, strays[search]))
-  }
-
-  found
 }

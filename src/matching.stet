@@ -2,6 +2,7 @@
 // person.
 import ./attempts { Attempt, Listing }
 import ./disputes { dispute, News }
+import ./loose
 import ./names { CarrierName, LineId, OrderId, Reference }
 import ./orders { Purchase }
 import ./rejection { Rejection }
@@ -127,7 +128,9 @@ fn gather_news(
       }
 
       is_new = line.problem is not none and not old_strays.any(it => it.version == version)
-      if is_new and after.is_loose(carrier, id, version.entry) { news.strays.push(version.entry) }
+      if is_new and loose.is_loose(after, carrier, id, version.entry) {
+        news.strays.push(version.entry)
+      }
     }
   }
 

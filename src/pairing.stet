@@ -3,6 +3,7 @@ import time
 import ./attempts { LineStatus }
 import ./disputes { News }
 import ./links
+import ./loose
 import ./matching
 import ./names { CarrierName, LineId, Reference }
 import ./orders { Order, Purchase }
@@ -103,7 +104,7 @@ fn plan(
 
   ids = Set.of(strays.map(((id, _)) => id))
   limit = strays.size + max_group_size
-  nearby = state.loose_strays_for(purchase, candidates.map(it => it.order), limit)
+  nearby = loose.near_orders(state, purchase, candidates.map(it => it.order), limit)
   if nearby.all(it => ids.has(it.line)) { return choose(strays, candidates, [], []) }
 
   // The other linked strays have to go on adding up, so they're rivals for the attempts.

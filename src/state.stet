@@ -4,15 +4,14 @@ part clock_steps
 import time
 import server/saved_state
 import server/store
-import ./attempts { Attempt, LineStatus }
+import ./attempts { Attempt }
 import ./carriers { Carrier }
+import ./loose
 import ./names { Amount, CarrierName, LineId, OrderId, Phone, Reference }
 import ./orders { Order, Purchase }
 import ./progress
 import ./rejection { Rejection }
-import ./statements {
-  ClosedPeriod, max_closed_period, Entry, join_periods, Line, Period, Search, Stray,
-}
+import ./statements { ClosedPeriod, max_closed_period, Entry, join_periods, Line, Period, Stray }
 import ./terms
 import ./unlisted
 
@@ -100,7 +99,10 @@ pub LineIndexes is store.Indexes<LineKey, Line> {
     for version in line.versions() {
       Entry { at, phone, amount, status, .. } = version.entry
       @strays_by_purchase.add((key.0, phone, amount))
-      if line.may_be_loose(version.entry) { @loose.add((key.0, phone, amount, status.name, at)) }
+      if loose.is_worth_indexing(line, version.entry) {
+        @loose.add((key.0, phone, amount, status.name, at))
+      }
+
       if version.entry.named() is some(named) { @strays_by_order.add((key.0, named.order)) }
     }
   }
@@ -446,105 +448,6 @@ pub fn State.named_attempt(self, carrier: CarrierName, entry: Entry) -> Referenc
   reference = try entry.named()
   order = try @orders.get(reference.order)
   if order.purchase.carrier == carrier { reference } else { none }
-}
-
-// Whether this version of a stray may be for any order with its phone and amount. That's so if it's
-// unnamed, or is a credit whose reference can't be right.
-pub fn State.is_loose(self, carrier: CarrierName, id: LineId, entry: Entry) -> Bool {
-  reference = @named_attempt(carrier, entry) else return true
-  if entry.status is not :credited { return false }
-  order = @known_order(reference.order)
-  attempt = order.attempts.get(reference.attempt - 1) else return true
-  order.purchase != entry.purchase(carrier) or (attempt.listing is some(own) and own.line != id)
-}
-
-// The loose strays for such a purchase. If some are left out, there are at least `limit`.
-pub fn State.loose_strays(self, purchase: Purchase, limit: Size) -> List<Stray> {
-  prefix = (purchase.carrier, purchase.phone, purchase.amount)
-
-  // The index finds a line once for each of its versions.
-  var found = List<Stray>(), seen = Set<LineId>()
-  for row in @lines.all_by(it => it.loose).under(prefix) {
-    (_, id) = row.key()
-    if seen.add(id) { found.append(@loose_versions(id, row.value(), purchase)) }
-    if found.size >= limit { break }
-  }
-
-  found
-}
-
-// The same, for just those that any of these orders was sent in time for.
-pub fn State.loose_strays_for(
-  self,
-  purchase: Purchase,
-  twins: [Order],
-  limit: Size,
-) -> List<Stray> {
-  periods = join_periods(twins.flat_map(it => it.sendings()).map(statements.listing_period))
-  var found = List<Stray>()
-  for status in LineStatus.all {
-    for period in periods {
-      if found.size >= limit { return found }
-      found.append(@loose_strays_in(purchase, status, period, limit - found.size))
-    }
-  }
-
-  found
-}
-
-// A loose stray for each search that any meets. Going in order of time means that the strays which
-// aren't loose are passed over once, however many searches there are.
-pub fn State.find_loose_strays(self, purchase: Purchase, searches: [Search]) -> Map<Search, Stray> {
-  var found = Map<Search, Stray>()
-  for status in LineStatus.all {
-    var stray: Stray? = none, searched_to: Moment? = none
-    for search in searches.filter(it => it.status == status).sorted_by(it => it.sent_at) {
-      period = statements.listing_period(search.sent_at)
-      if not (stray is some(previous) and period.has(previous.version.entry.at)) {
-        first = max(period.first, searched_to else period.first)
-        stray = @loose_strays_in(purchase, status, Period { ..period, first }, 1).first()
-      }
-
-      if stray is some(one) { found[search] = one } else { searched_to = period.last }
-    }
-  }
-
-  found
-}
-
-fn State.loose_strays_in(
-  self,
-  purchase: Purchase,
-  status: LineStatus,
-  period: Period,
-  limit: Int,
-) -> List<Stray> {
-  Purchase { carrier, phone, amount } = purchase
-  rows = @lines
-    .all_by(it => it.loose)
-    .from((carrier, phone, amount, status.name, period.first))
-    .through((carrier, phone, amount, status.name, period.last))
-  var found = List<Stray>(), seen = Set<LineId>()
-  for row in rows {
-    (_, id) = row.key()
-    if not seen.add(id) { continue }
-    for stray in @loose_versions(id, row.value(), purchase) {
-      entry = stray.version.entry
-      if entry.status == status and period.has(entry.at) { found.push(stray) }
-    }
-
-    if found.size >= limit { break }
-  }
-
-  found
-}
-
-// An index of lines can't see the orders, so each line that it gives is sifted here.
-fn State.loose_versions(self, id: LineId, line: Line, purchase: Purchase) -> List<Stray> {
-  line.strays(id).filter(stray => {
-    entry = stray.version.entry
-    entry.purchase(purchase.carrier) == purchase and @is_loose(purchase.carrier, id, entry)
-  })
 }
 
 // ## Days

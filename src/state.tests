@@ -138,40 +138,6 @@ test "an order can't lose its statement line" {
   })
 }
 
-type Hour = Int where 0 <= it <= 72
-
-test "searching for many strays at once finds just what separate searches would" (
-  listed: List<(Hour, LineStatus, Bool)>,
-  sent: List<(Hour, LineStatus)>,
-) {
-  var state = State {}
-  state.declare_carrier("mtn", Carrier {}, actor.now)
-  state.add_order("a", purchase, actor)
-  for number, (hour, status, is_named) in listed {
-    reference: Text = if is_named { "a.1" } else { "A.1" }
-    entry = Entry {
-      at: actor.now + 1h * hour,
-      reference,
-      phone: purchase.phone,
-      amount: 500,
-      status,
-    }
-
-    first = Version { day: time.date(actor.now), entry }
-    state.save_line("mtn", "T{number}", Line { first, problem: :unmatched })
-  }
-
-  searches = sent.map(((hour, status)) => Search { status, sent_at: actor.now + 1h * hour })
-  found = state.find_loose_strays(purchase, searches)
-  for index, (sent_hour, wanted) in sent {
-    expect found.has(searches[index]) == listed.any(((hour, status, is_named)) => {
-      (not is_named or status is :credited)
-        and status == wanted
-        and sent_hour <= hour <= sent_hour + 24
-    })
-  }
-}
-
 test "an older build's latest save is taken from its history, in whatever order that is" {
   var state = State {}
   state.declare_carrier("mtn", Carrier {}, actor.now)

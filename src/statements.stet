@@ -94,9 +94,6 @@ pub fn Version.cite(self, id: LineId) -> Text { "statement {@day} line {id} {@en
 // One version of a line that's a stray.
 pub data Stray { line: LineId, version: Version, problem: Problem }
 
-// Asks for a stray that has this status, and may be for an attempt that was sent at this time.
-pub data Search { status: LineStatus, sent_at: Moment }
-
 pub data Dismissal { at: Moment, by: Text, note: Note }
 
 // A line as it's stored. Only its first version can settle an order.
@@ -122,14 +119,4 @@ pub fn Line.is_repeated_by(self, version: Version) -> Bool {
 pub fn Line.strays(self, id: LineId) -> List<Stray> {
   problem = @problem else return []
   @versions().map(version => Stray { line: id, version, problem })
-}
-
-// This is false if the line alone shows that its version with these contents isn't loose.
-pub fn Line.may_be_loose(self, entry: Entry) -> Bool {
-  named = entry.named() else return true
-  if entry.status is :credited {
-    @settles != named or entry.phone != @first.entry.phone or entry.amount != @first.entry.amount
-  } else {
-    @problem is not some(:mismatch | :duplicate) and @settles?.order != named.order
-  }
 }
