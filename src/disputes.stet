@@ -1,16 +1,12 @@
 // Puts an order in conflict when a stray casts doubt on it. Orders with the same carrier, phone and
 // amount are called twins, and a loose stray (loose.stet) may be for any of them.
-import ./links { Cluster }
+import ./links { Cluster, Survey }
 import ./loose
 import ./names { CarrierName, OrderId }
 import ./orders { Order, Purchase, StrayReference }
 import ./state { Actor, State }
 import ./statements { Entry, Stray }
 import ./tally
-
-// Each answer may have its order's strays added up, and other writers wait for that. So it isn't
-// tried for more than this many linked strays, or sendings.
-const max_tally_size = 200
 
 spec fn is_review(before: State, after: State, carrier: CarrierName?) -> Bool {
   after.builds_on(before)
@@ -70,14 +66,14 @@ fn new_objections(
   news: News,
 ) -> Map<OrderId, Stray> {
   with_new_strays = state.orders_sent_for(purchase, news.strays, none)
-  clusters = links.find_clusters(state, purchase, with_new_strays + news.orders, max_tally_size)
-  var found = objections(state, purchase, clusters)
+  survey = links.survey(state, purchase, with_new_strays + news.orders)
+  var found = objections(state, purchase, survey)
   if found.is_empty() { return found }
 
   background = Background {
     objected_before: doubted(before, purchase, found.keys()),
     with_new_strays: Set.of(with_new_strays),
-    strays: clusters
+    strays: survey.clusters
       .flat_map(it => it.strays)
       .map(it => (it.version.entry, named_order(state, purchase, it))),
   }
@@ -144,17 +140,13 @@ fn strays_apart_from(strays: [Stray], twins: [Order]) -> List<Stray> {
 }
 
 fn doubted(state: State, purchase: Purchase, concerned: [OrderId]) -> Set<OrderId> {
-  clusters = links.find_clusters(state, purchase, concerned, max_tally_size)
-  Set.of(objections(state, purchase, clusters).keys())
+  Set.of(objections(state, purchase, links.survey(state, purchase, concerned)).keys())
 }
 
 // Each order that its cluster's strays cast doubt on, with a stray to cite.
-fn objections(state: State, purchase: Purchase, clusters: [Cluster]) -> Map<OrderId, Stray> {
-  unexplained = clusters.filter(it => {
-    not (it.has_all_twins and it.strays.size <= max_tally_size and add_up(it.strays, it))
-  })
-
-  ids = unexplained.flat_map(it => it.twins.keys() + it.other_twins)
+fn objections(state: State, purchase: Purchase, survey: Survey) -> Map<OrderId, Stray> {
+  unexplained = survey.clusters.filter(it => not (it.extent is :whole and add_up(it.strays, it)))
+  ids = unexplained.flat_map(it => it.twins.keys()) + survey.left_out
   contradictions = loose.one_per_order(
     state,
     purchase,
@@ -167,9 +159,9 @@ fn objections(state: State, purchase: Purchase, clusters: [Cluster]) -> Map<Orde
   // If the strays that can't be for those orders don't add up either, there are more lines than
   // attempts, and any of their orders may have been done twice. Some of them are enough to show it.
   for cluster in unexplained {
-    if not cluster.has_all_twins { continue }
+    if cluster.extent is :too_many_sendings { continue }
     others = strays_apart_from(cluster.strays, contradicted)
-    if add_up(others.first_items(max_tally_size + 1), cluster) { continue }
+    if add_up(others.first_items(links.max_linked + 1), cluster) { continue }
     for id, twin in cluster.twins {
       found[id] = others.first_where(it => it.version.entry.fits(twin)) else continue
     }

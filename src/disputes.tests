@@ -184,7 +184,7 @@ test "an old contradiction doesn't hide that a later order was credited twice" {
 
 test "more lines than can be added up are still too many for two attempts" {
   with_doubtful_orders(["a", "b"], () => {
-    _ = upload(List.filled_by(max_tally_size + 1, i => line("T{i}", "-")))
+    _ = upload(List.filled_by(links.max_linked + 1, i => line("T{i}", "-")))
     answer("a.1 1 credited")
     answer("b.1 1 failed")
     expect (status("a"), status("b")) == ("conflict", "conflict")
@@ -216,7 +216,7 @@ test "a stray that a twin may explain only holds up an order if too many are lin
   with_doubtful_orders(["a", "b"], () => {
     answer("a.1 1 credited")
     others =
-      List.filled_by(max_tally_size, i => line("T{i}", reference, "failed").replace("2027", year))
+      List.filled_by(links.max_linked, i => line("T{i}", reference, "failed").replace("2027", year))
     _ = upload(others + [line("U", reference)])
     answer("b.1 1 failed")
     expect (status("a"), status("b")) == (expected[0], expected[1])
@@ -315,7 +315,7 @@ test "failures that name an order aren't added up, and hide no other stray, when
   with_doubtful_orders(["a", "b"], () => {
     answer("a.1 1 credited")
     if is_placed_first { place("z") }
-    _ = upload(List.filled_by(max_tally_size + 1, i => line("S{i}", "z.1", listed)))
+    _ = upload(List.filled_by(links.max_linked + 1, i => line("S{i}", "z.1", listed)))
     expect send("shop", "ORDER z mtn 254700000001 500") == "OK conflict"
 
     _ = upload([line("T1", "x")])

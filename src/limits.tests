@@ -164,12 +164,14 @@ fn check_drawn_links() {
   count =
     orders.map(i => sendings[i].count(at => strays.any(j => is_in_time(at, entries[j])))).sum()
   for limit in [1, 2, 3, 5, 20] {
-    clusters = links.find_clusters(state, purchase, ["o0"], limit)
-      .filter(it => it.twins.has("o0") or it.other_twins.has("o0"))
+    survey = links.survey(state, purchase, ["o0"], limit)
+    is_within = strays.size <= limit and count <= limit
+    clusters = survey.clusters.filter(it => orders.any(i => it.twins.has("o{i}")))
     expect clusters.is_empty() == strays.is_empty()
+    expect survey.left_out.has("o0")
+      == (not strays.is_empty() and not clusters.any(it => it.twins.has("o0")))
     for cluster in clusters {
-      is_within = cluster.has_all_twins and cluster.strays.size <= limit
-      expect is_within == (strays.size <= limit and count <= limit)
+      expect (cluster.extent is :whole) == is_within
       found = Set.of(cluster.twins.map((id, _) => "{id}") + cluster.strays.map(it => "{it.line}"))
       wanted = Set.of(orders.map(i => "o{i}") + strays.map(j => "T{j}"))
       expect wanted.has_all(found) and (found == wanted or not is_within)

@@ -7,39 +7,58 @@ import ./orders { Order, Purchase }
 import ./state { State }
 import ./statements { join_periods, Stray }
 
-// Strays and orders that are linked. Past the limit, it only has some of them.
+// Each answer may have its order's strays added up, and other writers wait for that. So a cluster
+// is only followed to this many strays, and this many sendings in time for them.
+pub const max_linked = 200
+
+// How much of what's linked a cluster has.
+pub type Extent =
+  | whole
+  | too_many_strays    // It has some of the strays, and each order that was sent in time for those.
+  | too_many_sendings  // It may lack some of those orders too.
+
+// Strays and orders that are linked.
 pub data Cluster {
   strays: List<Stray> = [],
   twins: Map<OrderId, Order> = Map(),
-  // Whether the sendings in time for those strays are within the limit.
-  has_all_twins: Bool = true,
-  other_twins: List<OrderId> = [],  // Those past the limit that are known to be linked too.
+  extent: Extent = :whole,
+}
+
+pub data Survey {
+  clusters: List<Cluster>,
+  left_out: List<OrderId> = [],  // These are linked to a cluster that had no room for them.
 }
 
 // The clusters of the `concerned` orders, and of the purchase's first strays.
-pub fn find_clusters(
+pub fn survey(
   state: State,
   purchase: Purchase,
   concerned: [OrderId],
-  limit: Size,
-) -> List<Cluster> {
+  limit: Size = max_linked,
+) -> Survey {
   strays = loose.of_purchase(state, purchase, limit + 1)
   sent = state.orders_sent_for(purchase, strays.map(it => it.version.entry), limit + 1)
   if strays.size <= limit and sent.size <= limit {
-    return split(strays, Set.of(sent).map(id => (copy id, state.known_order(id))))
+    twins = Set.of(sent).map(id => (copy id, state.known_order(id)))
+    return Survey { clusters: split(strays, twins) }
   }
 
   // There's too much to read it all, so each cluster is found from one of its strays.
-  var clusters = List<Cluster>()
-  for (id, stray) in loose.one_per_order(state, purchase, sent + concerned, (_, _, _) => true) {
-    known =
-      clusters.find_last_where(it => it.twins.any((_, twin) => stray.version.entry.fits(twin)))
-    if known is none { clusters.push(follow(state, purchase, [stray], limit)) }
-    edit cluster = clusters[known else (clusters.size - 1)]
-    if not cluster.twins.has(id) { cluster.other_twins.push(id) }
+  linked = loose.one_per_order(state, purchase, sent + concerned, (_, _, _) => true)
+  var clusters = List<Cluster>(), held = Set<OrderId>()
+  for (_, stray) in linked {
+    // The orders mostly come in order of time, so the latest cluster is the likeliest.
+    if clusters.find_last_where(it => it.is_linked_to(stray)) is not none { continue }
+    cluster = follow(state, purchase, [stray], limit)
+    held.extend(cluster.twins.keys())
+    clusters.push(cluster)
   }
 
-  clusters
+  Survey { clusters, left_out: linked.map(((id, _)) => id).filter(id => not held.has(id)) }
+}
+
+fn Cluster.is_linked_to(self, stray: Stray) -> Bool {
+  @twins.any((_, twin) => stray.version.entry.fits(twin))
 }
 
 // A stray that fits none of the orders is in no cluster.
@@ -83,5 +102,10 @@ pub fn follow(state: State, purchase: Purchase, start: [Stray], limit: Size) -> 
 
   periods = join_periods(strays.map(it => it.version.entry.sending_period()))
   sendings = twins.map((_, twin) => twin.sendings().count(at => periods.any(it => it.has(at))))
-  Cluster { strays: strays.keys(), twins, has_all_twins: sendings.sum() <= limit }
+  Cluster { strays: strays.keys(), twins, extent: extent_of(strays.size, sendings.sum(), limit) }
+}
+
+fn extent_of(stray_count: Int, sending_count: Int, limit: Size) -> Extent {
+  if sending_count > limit { return :too_many_sendings }
+  if stray_count > limit { :too_many_strays } else { :whole }
 }
