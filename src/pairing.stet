@@ -41,6 +41,11 @@ fn Candidate.can_take(self, entry: Entry) -> Bool {
     and @said.all(status => status == entry.status)
 }
 
+// The same attempt, but only for a line that none of these strays would contradict.
+fn Candidate.wary_of(self, others: [Entry]) -> Candidate {
+  Candidate { ..self, said: others.filter(entry => @suits(entry)).map(entry => entry.status) }
+}
+
 // A day's ambiguous strays for one phone and amount.
 pub data Group { purchase: Purchase, lines: List<LineId> }
 
@@ -93,60 +98,79 @@ fn plan(
   strays: [(LineId, Entry)],
   actor: Actor,
 ) -> List<(LineId, Reference)>? {
-  if strays.is_empty() { return none }
-  candidates = try find_candidates(state, purchase, strays.map(((_, entry)) => entry))
-  if candidates.any(it => it.order.stage is not :settled(_)) { return none }
+  entries = strays.map(((_, entry)) => entry)
+  candidates = try find_candidates(state, purchase, entries)
+  if not may_pair(entries, candidates) { return none }
+  rivals = find_rivals(state, purchase, strays, candidates)
+    else return choose(strays, candidates, Rivals {})
 
+  // Where the strays already don't add up, a line that another contradicts makes a conflict too,
+  // unless the paired lines were its only link to the trouble. So that's avoided if it can be.
+  if rivals.troubled is some(others) {
+    wary = candidates.map(it => it.wary_of(others))
+    if try_pairing(state, purchase, strays, wary, rivals, actor) is some(pairs) { return pairs }
+  }
+
+  try_pairing(state, purchase, strays, candidates, rivals, actor)
+}
+
+fn may_pair(entries: [Entry], candidates: [Candidate]) -> Bool {
   // A credit only agrees with an attempt that needs a line, and nothing else does. So if there are
   // as many of each, no pairing leaves one over.
-  credit_count = strays.count(((_, entry)) => entry.status is :credited)
-  if credit_count != candidates.count(it => it.needs_line()) { return none }
+  not entries.is_empty()
+    and candidates.all(it => it.order.stage is :settled(_))
+    and entries.count(it => it.status is :credited) == candidates.count(it => it.needs_line())
+}
 
+// The other strays that are linked to a group. They have to go on adding up, so they're rivals for
+// its attempts.
+data Rivals {
+  entries: List<Entry> = [],      // Those that hold up no order yet, and so need an attempt.
+  spares: List<Candidate> = [],   // The attempts that suit those, and none of the group.
+  troubled: List<Entry>? = none,  // All of them, if the linked strays already don't add up.
+}
+
+// Returns none if the group's strays are the only ones.
+fn find_rivals(
+  state: State,
+  purchase: Purchase,
+  strays: [(LineId, Entry)],
+  candidates: [Candidate],
+) -> Rivals? {
+  // The group's own strays don't count toward the limit, since pairing takes them away.
+  limit = strays.size + links.max_linked
   ids = Set.of(strays.map(((id, _)) => id))
-  limit = strays.size + max_group_size
   nearby = loose.near_orders(state, purchase, candidates.map(it => it.order), limit)
-  if nearby.all(it => ids.has(it.line)) { return choose(strays, candidates, [], []) }
+  if nearby.all(it => ids.has(it.line)) { return none }
 
-  // The other linked strays have to go on adding up, so they're rivals for the attempts.
   cluster = links.follow(state, purchase, nearby, limit)
   harmless = disputes.harmless_strays(state, purchase, cluster)
-  rivals = entries_without(harmless, ids)
-  spares = (find_candidates(state, purchase, rivals) else []).filter(spare => {
+  entries = entries_without(harmless, ids)
+  spares = (find_candidates(state, purchase, entries) else []).filter(spare => {
     not candidates.any(it => it.reference == spare.reference)
   })
 
-  // If they already don't add up, any of them that contradicts a paired line makes a conflict too,
-  // unless the paired lines were its only link to the trouble.
-  if harmless.size < cluster.strays.size {
-    others = entries_without(cluster.strays, ids)
-    wary = candidates.map(it => {
-      Candidate { ..it, said: others.filter(entry => it.suits(entry)).map(entry => entry.status) }
-    })
-
-    if choose(strays, wary, rivals, spares) is some(pairs)
-        and stays_settled(state, purchase, candidates, pairs, actor) {
-      return pairs
-    }
-  }
-
-  pairs = try choose(strays, candidates, rivals, spares)
-  if stays_settled(state, purchase, candidates, pairs, actor) { pairs } else { none }
+  if harmless.size == cluster.strays.size { return Rivals { entries, spares } }
+  Rivals { entries, spares, troubled: entries_without(cluster.strays, ids) }
 }
 
-// Whether the candidates' orders would all stay settled. If a rival had to go without an attempt,
-// the review may find a conflict.
-fn stays_settled(
+// Chooses a pairing, and returns it if the candidates' orders would all stay settled. If a rival
+// had to go without an attempt, the review may find a conflict.
+fn try_pairing(
   state: State,
   purchase: Purchase,
+  strays: [(LineId, Entry)],
   candidates: [Candidate],
-  pairs: [(LineId, Reference)],
+  rivals: Rivals,
   actor: Actor,
-) -> Bool {
+) -> List<(LineId, Reference)>? {
+  pairs = try choose(strays, candidates, rivals)
   var trial = copy state
 
   // allow(lost-edit): it's a dry run
   match_pairs(edit trial, state, purchase, pairs, actor)
-  candidates.all(it => trial.known_order(it.reference.order).stage is :settled(_))
+  stays_settled = candidates.all(it => trial.known_order(it.reference.order).stage is :settled(_))
+  if stays_settled { pairs } else { none }
 }
 
 // In order of time.
@@ -203,16 +227,15 @@ fn find_candidates(state: State, purchase: Purchase, entries: [Entry]) -> List<C
 }
 
 // An attempt for each stray, if each can have its own. As far as possible, it leaves an attempt
-// for each rival too, among the candidates or the `spares`.
+// for each rival too, among the candidates or the spares.
 fn choose(
   strays: [(LineId, Entry)],
   candidates: [Candidate],
-  rivals: [Entry],
-  spares: [Candidate],
+  rivals: Rivals,
 ) -> List<(LineId, Reference)>? {
   entries = strays.map(((_, entry)) => entry)
-  attempts = candidates + spares
-  rival_seats = rivals.map(entry => positions(attempts, it => it.can_explain(entry)))
+  attempts = candidates + rivals.spares
+  rival_seats = rivals.entries.map(entry => positions(attempts, it => it.can_explain(entry)))
   seating = Seating(attempts.size)
   chosen = choose_in_order(entries, candidates, rival_seats, seating)
     else try choose_in_any_way(entries, candidates, rival_seats, seating)
