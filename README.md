@@ -177,5 +177,5 @@ src/arrivals.tests tries every sequence of up to four `credited` or `failed` ans
 - **shop.stet**, **connectors.stet**, **staff.stet**, **matching.stet**, **strays.stet** and **days.stet** carry out the commands, and **timers.stet** ends jobs and pauses.
 - **disputes.stet** puts an order in conflict when a stray casts doubt on it. **links.stet** finds the strays that are linked to an order, and **tally.stet** says whether they add up.
 - **pairing.stet** pairs repeat buyers' lines at a close, with the search in **seating.stet**.
-- **state.stet** has the stored tables and their rules, with **progress.stet**.
+- **state.stet** has the stored tables and their rules, with **transitions.stet**.
 - **talk.stet** handles a connection, with **protocol.stet** and **callers.stet**.

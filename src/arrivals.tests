@@ -76,16 +76,16 @@ fn upload_entry(edit state: State, id: LineId, entry: Entry) {
   _ = matching.take_statement(edit state, statement, actor)
 }
 
-// The lines that name no order take turns at the references in `unnamed`. Only a credit is given
-// one that names a wrong order.
-fn deliver(edit state: State, piece: Piece, number: Int, unnamed: [CarrierWord?]) {
+// The lines that aren't tied to an order take turns at the `loose_references`. Only a credit is
+// given one that names a wrong order.
+fn deliver(edit state: State, piece: Piece, number: Int, loose_references: [CarrierWord?]) {
   match piece {
     :answer(order, answer) => {
       report = Report { reference: Reference { order, attempt: 1 }, job: 1, answer, note: "" }
       _ = connectors.answer(edit state, "mtn", report, actor)
     }
     :line(order, status) => {
-      var reference = unnamed[number % unnamed.size]
+      var reference = loose_references[number % loose_references.size]
       if status is not :credited and wrong_references.has(reference) { reference = none }
       if order is some(id) { reference = "{id}.1" }
       upload(edit state, "T{number}", reference, status)
@@ -93,14 +93,14 @@ fn deliver(edit state: State, piece: Piece, number: Int, unnamed: [CarrierWord?]
   }
 }
 
-fn explore(state: State, ids: [OrderId], delivered: [Piece], unnamed: [CarrierWord?]) {
+fn explore(state: State, ids: [OrderId], delivered: [Piece], loose_references: [CarrierWord?]) {
   has_conflict = ids.any(id => state.order(id).status() == "conflict")
   expect (delivered, has_conflict) == (delivered, not could_all_be_true(delivered, ids))
   if has_conflict or delivered.size == max_pieces { return }
   for piece in pieces_about(ids) {
     var next = copy state
-    deliver(edit next, piece, delivered.size, unnamed)
-    explore(next, ids, delivered + [piece], unnamed)
+    deliver(edit next, piece, delivered.size, loose_references)
+    explore(next, ids, delivered + [piece], loose_references)
   }
 }
 
@@ -115,19 +115,24 @@ fn dispute_and_rule(edit state: State, id: OrderId, outcome: Outcome) {
 // Like `explore`, but staff may rule on an order that has no evidence, which counts as an answer.
 // An old case may be reopened by evidence that agrees with it, so this only looks for missed
 // conflicts.
-fn explore_with_rulings(state: State, ids: [OrderId], delivered: [Piece], unnamed: [CarrierWord?]) {
+fn explore_with_rulings(
+  state: State,
+  ids: [OrderId],
+  delivered: [Piece],
+  loose_references: [CarrierWord?],
+) {
   if ids.any(id => state.order(id).status() == "conflict") { return }
   expect (delivered, could_all_be_true(delivered, ids)) == (delivered, true)
   if delivered.size == max_pieces_with_rulings { return }
   for piece in pieces_about(ids) {
     var next = copy state
-    deliver(edit next, piece, delivered.size, unnamed)
-    explore_with_rulings(next, ids, delivered + [piece], unnamed)
+    deliver(edit next, piece, delivered.size, loose_references)
+    explore_with_rulings(next, ids, delivered + [piece], loose_references)
 
     if piece is :answer(id, answer) and state.order(id).status() == "sent" {
       var ruled = copy state
       dispute_and_rule(edit ruled, id, if answer is :credited { :credited } else { :failed })
-      explore_with_rulings(ruled, ids, delivered + [piece], unnamed)
+      explore_with_rulings(ruled, ids, delivered + [piece], loose_references)
     }
   }
 }
@@ -322,7 +327,7 @@ test "whatever a correction changes, its upload leaves no conflict for a later c
       var state = copy listed
       upload_entry(edit state, "T1", second)
       for id in ["a", "b"] {
-        is_missed = disputes.is_cast_in_doubt(state, id) and state.order(id).status() != "conflict"
+        is_missed = disputes.has_objection(state, id) and state.order(id).status() != "conflict"
         expect (first, second, is_missed) == (first, second, false)
       }
 

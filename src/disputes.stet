@@ -1,4 +1,4 @@
-// Puts an order in conflict when a stray casts doubt on it. Orders with the same carrier, phone and
+// Puts an order in conflict when a stray objects to it. Orders with the same carrier, phone and
 // amount are called twins, and a loose stray (loose.stet) may be for any of them.
 import ./links { Cluster, Survey }
 import ./loose
@@ -71,7 +71,7 @@ fn new_objections(
   if found.is_empty() { return found }
 
   background = Background {
-    objected_before: doubted(before, purchase, found.keys()),
+    objected_before: objected_to(before, purchase, found.keys()),
     with_new_strays: Set.of(with_new_strays),
     strays: survey.clusters
       .flat_map(it => it.strays)
@@ -122,28 +122,28 @@ fn reference_to(id: OrderId, entry: Entry, named: OrderId?) -> StrayReference {
   if named is none { :garbled } else if named == id { :own } else { :misnamed }
 }
 
-// Whether its purchase's strays cast doubt on the order. Unlike a review, this changes nothing.
-pub fn is_cast_in_doubt(state: State, id: OrderId) -> Bool {
+// Whether its purchase's strays object to the order. Unlike a review, this changes nothing.
+pub fn has_objection(state: State, id: OrderId) -> Bool {
   order = state.known_order(id)
   if order.attempts.is_empty() { return false }
-  doubted(state, order.purchase, [id]).has(id)
+  objected_to(state, order.purchase, [id]).has(id)
 }
 
-// Those of a cluster's strays that can't be for an order that's already cast in doubt.
+// Those of a cluster's strays that can't be for an order that's already objected to.
 pub fn harmless_strays(state: State, purchase: Purchase, cluster: Cluster) -> List<Stray> {
-  in_doubt = doubted(state, purchase, cluster.twins.keys()).map(id => state.known_order(id))
-  strays_apart_from(cluster.strays, in_doubt)
+  opposed = objected_to(state, purchase, cluster.twins.keys()).map(id => state.known_order(id))
+  strays_apart_from(cluster.strays, opposed)
 }
 
 fn strays_apart_from(strays: [Stray], twins: [Order]) -> List<Stray> {
   strays.filter(it => not twins.any(twin => it.version.entry.fits(twin)))
 }
 
-fn doubted(state: State, purchase: Purchase, concerned: [OrderId]) -> Set<OrderId> {
+fn objected_to(state: State, purchase: Purchase, concerned: [OrderId]) -> Set<OrderId> {
   Set.of(objections(state, purchase, links.survey(state, purchase, concerned)).keys())
 }
 
-// Each order that its cluster's strays cast doubt on, with a stray to cite.
+// Each order that its cluster's strays object to, with a stray to cite.
 fn objections(state: State, purchase: Purchase, survey: Survey) -> Map<OrderId, Stray> {
   unexplained = survey.clusters.filter(it => not (it.extent is :whole and add_up(it.strays, it)))
   ids = unexplained.flat_map(it => it.twins.keys()) + survey.left_out

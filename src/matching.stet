@@ -253,7 +253,7 @@ pub fn candidates(
   limit: Size,
 ) -> List<Reference> {
   period = Period { first: entry.at - match_window, last: entry.at + match_window }
-  state.unlisted_attempts(entry.purchase(carrier), period, limit)
+  state.attempts_without_line(entry.purchase(carrier), period, limit)
 }
 
 // Why the entry can't be the line for this attempt.
@@ -325,7 +325,7 @@ pub fn settle(
   state.save_line(carrier, id, Line { ..line, settles: reference, problem: none })
 }
 
-// Two versions of a line conflict, which casts doubt on each order that they concern.
+// Two versions of a line conflict, which disputes each order that they concern.
 fn correct_line(
   edit state: State,
   carrier: CarrierName,

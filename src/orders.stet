@@ -38,7 +38,7 @@ pub type Order {
   pub readonly purchase: Purchase,
   pub readonly stage: Stage,
   pub readonly attempts: List<Attempt> = [],
-  pub readonly is_disputed: Bool = false,  // Whether a stray has cast doubt on it.
+  pub readonly is_disputed: Bool = false,  // Whether a stray has put it in conflict.
   pub readonly outcome: Outcome? = none,
   pub readonly revision: Size = 0,      // How many outcomes it has had.
   pub readonly acknowledged: Size = 0,  // The latest revision that the shop has confirmed.

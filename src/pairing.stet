@@ -217,7 +217,7 @@ fn match_stray(
 fn find_candidates(state: State, purchase: Purchase, entries: [Entry]) -> List<Candidate>? {
   var references = Set<Reference>()
   for period in join_periods(entries.map(entry => entry.sending_period())) {
-    references.extend(state.unlisted_attempts(purchase, period, max_group_size + 1))
+    references.extend(state.attempts_without_line(purchase, period, max_group_size + 1))
     if references.size > max_group_size { return none }
   }
 

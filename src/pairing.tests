@@ -28,7 +28,7 @@ test "a repeat buyer's lines are paired in order of time" {
     expect send("shop", "OUTCOMES") == "OK 2\na 1 credited\nb 1 credited"
     expect close_day("3 1000") == "OK paired=0 unlisted=0 sold=1000"
 
-    // As with any matched line that has no reference, a change casts doubt on the twin too.
+    // As with any matched line that has no reference, a change disputes the twin too.
     _ = upload([line("T2", "-", "failed")])
     expect (status("a"), status("b")) == ("conflict", "conflict")
   })

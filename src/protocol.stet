@@ -1,4 +1,4 @@
-// Parses a line into a request, and lays out a listing. README.md lists the commands.
+// Parses a line into a request, and lays out a reply's rows. README.md lists the commands.
 import big
 import time
 import ./attempts { Answer, LineStatus }
@@ -9,7 +9,7 @@ import ./rejection { Rejection }
 import ./state { LineKey }
 import ./statements { ClosedPeriod, Entry }
 
-pub const page_size = 100  // The most rows in one listing.
+pub const page_size = 100  // The most rows in one reply.
 
 type WaitSeconds = Int where 0 <= it <= 60
 
@@ -54,7 +54,7 @@ pub data Closing {
   total: big.Integer,
 }
 
-pub fn listing(rows: [Text]) -> Text {
+pub fn reply_with_rows(rows: [Text]) -> Text {
   var reply = "OK {rows.size}"
   for row in rows { reply.add("\n{row}") }
   reply

@@ -2,7 +2,7 @@
 import ./disputes
 import ./names { OrderId }
 import ./orders { Purchase }
-import ./protocol { listing, page_size }
+import ./protocol { reply_with_rows, page_size }
 import ./rejection { Rejection }
 import ./state { Actor, State }
 import ./terms
@@ -53,7 +53,7 @@ pub fn cancel(edit state: State, id: OrderId, actor: Actor) -> Text {
   var order = state.order(id)
   if order.cancel(actor.now) {
     // A review of a twin may not have reached this order, and it will have no next job to get one.
-    if disputes.is_cast_in_doubt(state, id) { fail Rejection.too_late }
+    if disputes.has_objection(state, id) { fail Rejection.too_late }
     state.save_order(id, order, actor, "canceled")
   }
 
@@ -62,7 +62,7 @@ pub fn cancel(edit state: State, id: OrderId, actor: Actor) -> Text {
 
 // Each outcome is listed until the shop acknowledges it.
 pub fn outcomes(state: State) -> Text {
-  listing(
+  reply_with_rows(
     state.undelivered(page_size)
       .map(((id, order)) => "{id} {order.revision} {order.settled_outcome().name}")
   )

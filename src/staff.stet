@@ -3,13 +3,13 @@ import time
 import ./disputes
 import ./names { OrderId }
 import ./orders { Order }
-import ./protocol { listing, page_size, Ruling }
+import ./protocol { reply_with_rows, page_size, Ruling }
 import ./rejection { Rejection }
 import ./state { Actor, State }
 import ./strays
 
 pub fn cases(state: State, after: OrderId?) -> Text {
-  listing(state.cases(after, page_size).map(((id, order)) => summary(state, id, order)))
+  reply_with_rows(state.cases(after, page_size).map(((id, order)) => summary(state, id, order)))
 }
 
 // An order, its history after the event with this number, and any strays that may be for it.
@@ -24,7 +24,7 @@ pub fn show(state: State, id: OrderId, after: Int) -> Text {
     rows.push("stray {strays.summary(key, line)}")
   }
 
-  listing(rows)
+  reply_with_rows(rows)
 }
 
 fn summary(state: State, id: OrderId, order: Order) -> Text {

@@ -9,10 +9,10 @@ import ./carriers { Carrier }
 import ./loose
 import ./names { Amount, CarrierName, LineId, OrderId, Phone, Reference }
 import ./orders { Order, Purchase }
-import ./progress
 import ./rejection { Rejection }
 import ./statements { ClosedPeriod, max_closed_period, Entry, join_periods, Line, Period, Stray }
 import ./terms
+import ./transitions
 import ./unlisted
 
 // Who is making a change, and when.
@@ -27,8 +27,10 @@ pub data OrderIndexes {
   undelivered: store.Index<Moment>,
   cases: store.Index<OrderId>,
   unsettled: store.Index<(CarrierName, Phone, Amount)>,
-  sent: store.Index<(CarrierName, Phone, Amount, Moment)>,      // Every topup and resend.
-  unlisted: store.Index<(CarrierName, Phone, Amount, Moment)>,  // Those with no statement line.
+
+  // Every topup and resend, and those whose attempt has no statement line.
+  sent: store.Index<(CarrierName, Phone, Amount, Moment)>,
+  sent_without_line: store.Index<(CarrierName, Phone, Amount, Moment)>,
 
   // The orders whose outcome is a credit, by when their last attempt was first sent.
   credits: store.Index<(CarrierName, Moment)>,
@@ -40,12 +42,12 @@ pub OrderIndexes is store.Indexes<OrderId, Order> {
     claim if order.stage is :conflict(_) | :unresolved(_) | :overdue(_) { @cases.has(id) }
     claim if terms.is_unlisted(order) { @cases.has(id) }
     claim if order.stage is not :settled(_) { identical(@undelivered, old @undelivered) }
-    claim if terms.is_closed(order) { identical(@queue, old @queue) }
+    claim if terms.is_settled_or_in_conflict(order) { identical(@queue, old @queue) }
     claim if order.stage is :settled(since) and order.acknowledged < order.revision {
       @undelivered.has(since)
     }
 
-    claim if not order.attempts.is_empty() and not terms.is_closed(order) {
+    claim if not order.attempts.is_empty() and not terms.is_settled_or_in_conflict(order) {
       @unsettled.has((order.purchase.carrier, order.purchase.phone, order.purchase.amount))
     }
 
@@ -63,7 +65,7 @@ pub OrderIndexes is store.Indexes<OrderId, Order> {
     for attempt in order.attempts {
       for sent_at in attempt.sendings() {
         @sent.add((carrier, phone, amount, sent_at))
-        if attempt.listing is none { @unlisted.add((carrier, phone, amount, sent_at)) }
+        if attempt.listing is none { @sent_without_line.add((carrier, phone, amount, sent_at)) }
       }
     }
   }
@@ -169,7 +171,7 @@ pub State is saved_state.Stored {
 
     orders_stay = after.orders.all_changes(before.orders, (_, old_order, new_order) => {
       earlier = old_order else return true
-      new_order is some(order) and progress.may_become(earlier, order)
+      new_order is some(order) and transitions.may_become(earlier, order)
     })
 
     kept_orders_stay =
@@ -359,7 +361,7 @@ pub fn State.has_unsettled_order(self, purchase: Purchase) -> Bool {
 }
 
 // Up to `limit` attempts at such a purchase that were sent in this period, and have no line yet.
-pub fn State.unlisted_attempts(
+pub fn State.attempts_without_line(
   self,
   purchase: Purchase,
   period: Period,
@@ -367,7 +369,7 @@ pub fn State.unlisted_attempts(
 ) -> List<Reference> {
   Purchase { carrier, phone, amount } = purchase
   rows = @orders
-    .all_by(it => it.unlisted)
+    .all_by(it => it.sent_without_line)
     .from((carrier, phone, amount, period.first))
     .through((carrier, phone, amount, period.last))
     .limit(limit * attempts.max_sendings)

@@ -4,13 +4,13 @@ import time
 import ./disputes
 import ./matching
 import ./names { Note, Reference }
-import ./protocol { listing, page_size }
+import ./protocol { reply_with_rows, page_size }
 import ./rejection { Rejection }
 import ./state { Actor, LineKey, State }
 import ./statements { Dismissal, Line }
 
 pub fn list(state: State, after: LineKey?) -> Text {
-  listing(state.strays(after, page_size).map(((key, line)) => summary(key, line)))
+  reply_with_rows(state.strays(after, page_size).map(((key, line)) => summary(key, line)))
 }
 
 // All that's known of a line, which needn't be a stray.
@@ -30,7 +30,7 @@ pub fn show(state: State, key: LineKey) -> Text {
     }
   }
 
-  listing(rows)
+  reply_with_rows(rows)
 }
 
 pub fn summary(key: LineKey, line: Line) -> Text {

@@ -103,13 +103,18 @@ pub spec fn belies_outcome(order: Order) -> Bool {
 
 // Whether an order that nobody has ruled on stands just where its evidence puts it.
 pub spec fn follows_evidence(order: Order) -> Bool {
-  if order.rulings > 0 { return order.outcome is not none and is_closed(order) }
+  if order.rulings > 0 {
+    return order.outcome is not none and is_settled_or_in_conflict(order)
+  }
+
   if has_conflicting_evidence(order) { return order.stage is :conflict(_) }
   if proves(order, :credited) {
     return order.stage is :settled(_) and order.outcome == :credited
   }
 
-  if not proves(order, :failed) { return order.outcome is none and not is_closed(order) }
+  if not proves(order, :failed) {
+    return order.outcome is none and not is_settled_or_in_conflict(order)
+  }
 
   // One that could be tried again only fails by a cancel, which is a claim on Order.
   has_failed(order) or (is_waiting(order) and not is_out_of_tries(order))
@@ -128,7 +133,9 @@ pub spec fn has_failed(order: Order) -> Bool {
   order.stage is :settled(_) and order.outcome == :failed
 }
 
-pub spec fn is_closed(order: Order) -> Bool { order.stage is :conflict(_) | :settled(_) }
+pub spec fn is_settled_or_in_conflict(order: Order) -> Bool {
+  order.stage is :conflict(_) | :settled(_)
+}
 
 // Whether it's credited and out of conflict, with neither a line for that credit nor a ruling.
 pub spec fn is_unconfirmed(order: Order) -> Bool {
@@ -197,7 +204,8 @@ pub spec fn may_become(before: Order, after: Order) -> Bool {
     and (before.stage is not :conflict(_) or after.stage is :conflict(_))
 
   keeps_record(before, after)
-    and (not is_closed(before) or (is_closed(after) and have_same_jobs(before, after)))
+    and (not is_settled_or_in_conflict(before)
+      or (is_settled_or_in_conflict(after) and have_same_jobs(before, after)))
     and (before.rulings < after.rulings or (before.rulings == after.rulings and keeps_standing))
     and before.revision <= after.revision
     and before.acknowledged <= after.acknowledged

@@ -12,7 +12,7 @@ pub type Witness {
   reports: Map<Reference, Set<Text>> = Map(),
   credit_lines: Set<Text> = Set(),  // Those that haven't been dismissed.
   conflicts: Set<Text> = Set(),     // The orders that are in conflict, and await a ruling.
-  closed: Set<Text> = Set(),        // Those that mustn't have another job.
+  stopped: Set<Text> = Set(),       // Those that mustn't have another job.
   outcomes: Map<Text, Outcome> = Map(),
   has_seen_conflict: Bool = false,
 }
@@ -28,7 +28,7 @@ fn Witness.has_failed(self, reference: Reference) -> Bool {
 }
 
 pub fn Witness.see_job(edit self, kind: Str, reference: Reference) {
-  expect not @closed.has(reference.order)
+  expect not @stopped.has(reference.order)
   expect @reports.has(reference) == (kind != "topup")
   if kind != "topup" { return }
   expect @reports.all((earlier, _) => earlier.order != reference.order or @has_failed(earlier))
@@ -64,7 +64,7 @@ pub fn Witness.see_cancel(edit self, id: Str) {
   expect not @conflicts.has(id)
   expect @outcomes.get(id) == :failed
     or @reports.all((reference, _) => reference.order != id or @has_failed(reference))
-  @closed.add(id)
+  @stopped.add(id)
   @outcomes[id] = :failed
 }
 
@@ -83,7 +83,7 @@ pub fn Witness.check(edit self, state: State, ids: [Text]) {
     if @outcomes.get(id) is some(outcome) { expect order.outcome == outcome }
 
     if order.outcome is some(outcome) { @outcomes[id] = outcome }
-    if told is "conflict" | "credited" | "failed" { @closed.add(id) }
+    if told is "conflict" | "credited" | "failed" { @stopped.add(id) }
     if status == "conflict" {
       @conflicts.add(id)
       @has_seen_conflict = true

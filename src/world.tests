@@ -54,7 +54,7 @@ type World {
   // The ways that a conflict comes about when everyone is honest.
   has_reversed_a_listing: Bool = false,
   ruled_too_soon: Set<Text> = Set(),
-  has_outdated_ruling: Bool = false,  // A line with no reference then casts doubt on its twin too.
+  has_outdated_ruling: Bool = false,  // A line with no reference then disputes its twin too.
 }
 
 fn one_of<T: Copy>(items: [T]) -> T { items[Random.below(items.size)] }

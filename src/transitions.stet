@@ -6,7 +6,7 @@ import ./terms
 pub fn may_become(before: Order, after: Order) -> Bool {
   claim result == terms.may_become(before, after)
 
-  is_closed = before.stage is :conflict(_) | :settled(_)
+  gets_no_jobs = before.stage is :conflict(_) | :settled(_)
   needs_ruling = (before.outcome is not none and after.outcome != before.outcome)
     or (before.stage is :conflict(_) and after.stage is not :conflict(_))
 
@@ -15,7 +15,7 @@ pub fn may_become(before: Order, after: Order) -> Bool {
     and before.acknowledged <= after.acknowledged
     and before.rulings <= after.rulings
     and (not needs_ruling or before.rulings < after.rulings)
-    and (not is_closed
+    and (not gets_no_jobs
       or (after.stage is :conflict(_) | :settled(_) and has_same_jobs(before, after)))
 }
 
