@@ -15,6 +15,17 @@ pub fn credits_in(state: State, carrier: CarrierName, period: ClosedPeriod) -> L
 
 // Makes the order unlisted, if it's an unconfirmed credit in a closed period.
 pub fn review_credit(edit state: State, id: OrderId, actor: Actor) {
+  claim identical(state.lines, (old state).lines)
+    and identical(state.carriers, (old state).carriers)
+  claim every other: OrderId {
+    if other != id { state.orders.row(other) == (old state).orders.row(other) }
+  }
+
+  claim (old state).orders.row(id) is some(was)
+    and state.orders.row(id) is some(order)
+    and order.purchase == was.purchase
+    and order.attempts == was.attempts
+
   period = period_that_omits(state, state.known_order(id)) else return
   mark_left_off(edit state, id, period, actor)
 }
