@@ -96,7 +96,7 @@ test "neither a line from the future nor a repeated upload makes the clock seem 
   with_carrier("dedup=3600 timeout=600 pause=1", () => {
     place("a")
     expect next_job() == "topup a.1 1"
-    lines = [line("T1", "-").replace("2027", "2030")]
+    lines = [line("T1", "-", at: "2030-03-01T09:01:00Z")]
     _ = upload(lines, day: "2030-03-01")
     wait(2m)
     expect upload(lines, day: "2030-03-01") == "OK matched=0 repeated=1 stray=0"

@@ -2,8 +2,8 @@
 // full disk or a failed sync, at each write in turn.
 import server/scenarios { wait }
 import ./scenes {
-  answer, close_day, send_attempts, show_day, line, next_job, place, reconnect_all,
-  restart_after_power_loss, send, status, upload, with_carrier, with_doubtful_orders,
+  answer, close_day, line, next_job, other_phone, place, reconnect_all, restart_after_power_loss,
+  send, send_attempts, show_day, status, upload, with_carrier, with_doubtful_orders,
 }
 
 with scenarios
@@ -70,7 +70,7 @@ test "whatever fails, a close of an ordinary size is saved whole or not at all" 
   set_time_limit(120s)
   with_carrier("pause=1", () => {
     send_attempts(["a.1 credited", "b.1 credited"])
-    place("c", "254700000002")
+    place("c", other_phone)
     expect next_job() == "topup c.1 1"
     answer("c.1 1 credited")
     _ = upload([line("T1", "-"), line("T2", "-")])

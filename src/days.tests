@@ -23,8 +23,8 @@ test "a day's total is split by what has become of its credited lines" {
     expect show_day() == "OK open lines=0 billed=0 matched=0 stray=0 dismissed=0"
     send_attempts(["a.1 failed", "a.2 credited"])
     _ = upload([line("T1", "a.1", "failed"), line("T2", "a.2")])
-    _ = upload([line("T3", "x").replace(" 500 ", " 30 "), line("T4", "x").replace(" 500 ", " 4 ")])
-    _ = upload([line("T5", "x", "reversed").replace(" 500 ", " 4 ")])
+    _ = upload([line("T3", "x", amount: 30), line("T4", "x", amount: 4)])
+    _ = upload([line("T5", "x", "reversed", amount: 4)])
     _ = upload([line("T6", "x")], carrier: "glo")
     expect send("ann", "DISMISS mtn T4 a test") == "OK"
     expect show_day() == "OK open lines=5 billed=534 matched=500 stray=30 dismissed=4"
@@ -39,7 +39,7 @@ test "a line counts once under each of its days, by its last version there" {
     expect show_day() == "OK open lines=1 billed=500 matched=0 stray=500 dismissed=0"
     expect show_day("2027-03-02") == "OK open lines=1 billed=0 matched=0 stray=0 dismissed=0"
 
-    _ = upload([line("T1", "a.1").replace(" 500 ", " 70 ")])
+    _ = upload([line("T1", "a.1", amount: 70)])
     expect send("ann", "DISMISS mtn T1 checked") == "OK"
     expect show_day() == "OK open lines=1 billed=70 matched=70 stray=0 dismissed=0"
   })
@@ -55,7 +55,7 @@ test "a line that's only repeated under a day isn't one of its lines" {
 test "totals are exact, however large" {
   with_carrier("", () => {
     expect close_day("0 0") == "OK paired=0 unlisted=0 sold=0"
-    _ = upload(["T1", "T2"].map(id => line(id, "-").replace(" 500 ", " 9223372036854775807 ")))
+    _ = upload(["T1", "T2"].map(id => line(id, "-", amount: Int.max_value())))
     total = "18446744073709551614"
     expect show_day() == "OK open lines=2 billed={total} matched=0 stray={total} dismissed=0"
     for wrong in ["18446744073709551615", "9".repeat(50)] {

@@ -8,8 +8,8 @@ import ./protocol { Report }
 import ./names { CarrierWord, Reference }
 import ./statements { Line, Problem, Version }
 import ./scenes {
-  answer, line, next_job, place, reconnect_all, rule, send, send_attempts, status, upload,
-  with_carrier, with_doubtful_orders, without_times,
+  answer, hours_before, line, next_job, other_phone, place, reconnect_all, rule, send,
+  send_attempts, status, two_days_later, upload, with_carrier, with_doubtful_orders, without_times,
 }
 import ./timers
 
@@ -53,7 +53,7 @@ test "a credit that a twin explains doesn't hold up a retry" {
   twin_answer = each("credited", "unknown")
   with_doubtful_orders(["a", "b"], () => {
     answer("a.1 1 {twin_answer}")
-    _ = upload([line("T1", "-"), "T0 2026-01-01T00:00:00Z - 254700000001 500 credited"])
+    _ = upload([line("T1", "-"), line("T0", "-", at: "2026-01-01T00:00:00Z")])
     answer("b.1 1 failed")
     wait(2s)
     expect next_job() == "topup b.2 1"
@@ -65,11 +65,11 @@ test "a retry is stopped once its twin no longer explains the credit" {
     ("mtn/a", "ANSWER a.1 1 declined"),
     ("ann", "RESOLVE a 3 failed by phone"),
     ("ann", "ASSIGN mtn T2 a.1"),
-    ("ann", "STATEMENT mtn 2027-03-01 1\nT3 2027-03-01T09:01:00Z a.1 254700000001 500 credited"),
+    ("ann", "STATEMENT mtn 2027-03-01 1\n{line("T3", "a.1")}"),
   )
   with_doubtful_orders(["a", "b"], () => {
     // T2 is too early to be added up, but staff can still assign it.
-    _ = upload([line("T1", "-"), line("T2", "x").replace("T12:", "T00:")])
+    _ = upload([line("T1", "-"), line("T2", "x", at: hours_before)])
     answer("b.1 1 failed")
     expect status("b") == "queued"
     expect send(client, request).starts_with("OK")
@@ -177,7 +177,7 @@ test "an old contradiction doesn't hide that a later order was credited twice" {
 
     place("b")
     expect next_job() == "topup b.1 1"
-    _ = upload(two_credits().map(it => it.replace("03-01", "03-03")))
+    _ = upload(["T1", "T2"].map(id => line(id, "-", at: two_days_later)))
     expect (status("a"), status("b")) == ("credited", "conflict")
   })
 }
@@ -196,9 +196,9 @@ test "a stray that's dismissed, or is for another purchase or day, holds up no o
   with_doubtful_orders([], () => {
     _ = upload([
       line("T1", reference),
-      line("T2", reference).replace(" 500 ", " 50 "),
-      line("T3", reference).replace("254700000001", "254700000002"),
-      line("T4", reference).replace("03-01", "03-03"),
+      line("T2", reference, amount: 50),
+      line("T3", reference, phone: other_phone),
+      line("T4", reference, at: two_days_later),
     ])
     _ = upload([line("T1", reference)], carrier: "glo")
     expect send("ann", "DISMISS mtn T1 not ours") == "OK"
@@ -212,11 +212,11 @@ test "a stray that's dismissed, or is for another purchase or day, holds up no o
 
 test "a stray that a twin may explain only holds up an order if too many are linked to it" {
   reference = each("-", "A.1")
-  (year, expected) = each(("2026", ["credited", "queued"]), ("2027", ["conflict", "conflict"]))
+  (year, expected) = each((2026, ["credited", "queued"]), (2027, ["conflict", "conflict"]))
+  at = "{year}-03-01T09:01:00Z"
   with_doubtful_orders(["a", "b"], () => {
     answer("a.1 1 credited")
-    others =
-      List.filled_by(links.max_linked, i => line("T{i}", reference, "failed").replace("2027", year))
+    others = List.filled_by(links.max_linked, i => line("T{i}", reference, "failed", at))
     _ = upload(others + [line("U", reference)])
     answer("b.1 1 failed")
     expect (status("a"), status("b")) == (expected[0], expected[1])
@@ -328,7 +328,7 @@ test "failures that name an order aren't added up, and hide no other stray, when
 
 test "a credit under the reference of another phone's order stops a retry" {
   with_carrier("pause=1", () => {
-    place("a", "254700000002")
+    place("a", other_phone)
     expect next_job() == "topup a.1 1"
     answer("a.1 1 credited")
     send_attempts(["b.1 failed"])
@@ -363,7 +363,7 @@ test "a second credit for an attempt is one event, and one ruling settles it" {
 test "a changed credit only counts against a twin once its attempt has another line" {
   with_carrier("pause=1", () => {
     send_attempts(["a.1 credited", "b.1 credited", "c.1 failed"])
-    _ = upload([line("T1", "a.1"), line("T1", "a.1").replace(":01:", ":02:")])
+    _ = upload([line("T1", "a.1"), line("T1", "a.1", at: "2027-03-01T09:02:00Z")])
     _ = upload([line("T2", "x", "failed"), line("T2", "b.1")])
     expect ["a", "b", "c"].map(id => status(id)) == ["conflict", "conflict", "queued"]
     expect upload([line("T3", "b.1")]) == "OK matched=1 repeated=0 stray=0"
@@ -372,12 +372,12 @@ test "a changed credit only counts against a twin once its attempt has another l
 }
 
 test "correcting a line's phone or amount weighs its first version at once" {
-  (was, now) = each((" 500 ", " 600 "), ("254700000001", "254700000002"))
+  correction = each(line("T1", "-", amount: 600), line("T1", "-", phone: other_phone))
   with_carrier("pause=1", () => {
     send_attempts(["a.1 credited", "b.1 failed"])
     expect upload([line("T1", "-"), line("T2", "b.1", "failed")])
       == "OK matched=2 repeated=0 stray=0"
-    _ = upload([line("T1", "-").replace(was, now)])
+    _ = upload([correction])
     expect send("ann", "CASES").count(" 500 conflict ") == 2
   })
 }
@@ -389,7 +389,7 @@ test "a correction to another amount reopens a ruling just if it brings a dismis
     _ = upload([line("T1", "A.1"), line("T2", "A.1")])
     rule("a", "failed")
     if is_dismissed { expect send("ann", "DISMISS mtn T1 not ours") == "OK" }
-    _ = upload([line("T1", "A.1").replace(" 500 ", " 600 ")])
+    _ = upload([line("T1", "A.1", amount: 600)])
     expect status("a") == if is_dismissed { "conflict" } else { "failed" }
   })
 }
@@ -401,16 +401,14 @@ test "an upload reopens a ruling just if one of its strays is in time for the or
     send_attempts(["a.1 declined"])
     _ = upload([line("T1", "A.1")])
     rule("a", "failed")
-    _ = upload(
-      List.filled_by(2, i => "U{i} 2027-{times[chosen[i]]}:00Z x 254700000001 500 credited")
-    )
+    _ = upload(List.filled_by(2, i => line("U{i}", "x", at: "2027-{times[chosen[i]]}:00Z")))
     expect status("a") == if chosen.any(it => it is 1 | 2) { "conflict" } else { "failed" }
   })
 }
 
 test "old strays don't count toward an order's limits" {
   with_carrier("pause=1", () => {
-    _ = upload(List.filled_by(201, i => line("O{i}", "-").replace("03-01", "02-26")))
+    _ = upload(List.filled_by(201, i => line("O{i}", "-", at: "2027-02-26T09:01:00Z")))
     send_attempts(["a.1 failed", "a.2 credited"])
     expect upload([line("T1", "-", "failed"), line("T2", "-")]) == "OK matched=0 repeated=0 stray=2"
     expect (status("a"), send("ann", "CASES")) == ("credited", "OK 0")

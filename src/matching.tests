@@ -1,8 +1,8 @@
 import tasks
 import server/scenarios { wait, write_bytes }
 import ./scenes {
-  answer, close_day, line, next_job, place, reconnect_all, rule, send, send_attempts, show_day,
-  status, upload, with_carrier, with_doubtful_orders, without_times,
+  answer, close_day, line, next_job, other_phone, place, reconnect_all, rule, send, send_attempts,
+  show_day, status, two_days_later, upload, with_carrier, with_doubtful_orders, without_times,
 }
 
 with scenarios
@@ -54,8 +54,8 @@ test "a line that shows a credit conflicts with a confirmed reversal" {
 
 test "a line that names an order but doesn't fit it puts the order in conflict" {
   misfit = each(
-    line("T1", "a.1").replace(" 500 ", " 50 "),
-    line("T1", "a.1").replace("254700000001", "254700000002"),
+    line("T1", "a.1", amount: 50),
+    line("T1", "a.1", phone: other_phone),
     line("T1", "a.2"),
     line("T1", "a.0"),
   )
@@ -250,9 +250,7 @@ test "a line with no reference has to be from the day after the order was sent" 
     ("2027-03-02T09:02:00Z", one_stray),
     ("9999-12-31T23:59:59Z", one_stray),
   )
-  with_doubtful_orders(["a"], () => {
-    expect upload(["T1 {at} - 254700000001 500 credited"]) == reply
-  })
+  with_doubtful_orders(["a"], () => { expect upload([line("T1", "-", at: at)]) == reply })
 }
 
 // Runs a scene in which the order "a" has just been resent, two days after it was first sent.
@@ -271,7 +269,7 @@ test "a line with no reference that may be for a late resend doesn't settle a tw
   with_late_resend(() => {
     place("b")
     expect next_job() == "topup b.1 1"
-    _ = upload([line("T1", "-").replace("03-01", "03-03")])
+    _ = upload([line("T1", "-", at: two_days_later)])
     expect (status("a"), status("b")) == ("doubtful", "sent")
   })
 }
@@ -279,7 +277,7 @@ test "a line with no reference that may be for a late resend doesn't settle a tw
 test "a line with no reference contradicts the answer to a late resend" {
   with_late_resend(() => {
     answer("a.1 2 failed")
-    _ = upload([line("T1", "-").replace("03-01", "03-03")])
+    _ = upload([line("T1", "-", at: two_days_later)])
     expect status("a") == "conflict"
   })
 }

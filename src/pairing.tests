@@ -1,8 +1,8 @@
 import tasks
 import server/scenarios { move_clock }
 import ./scenes {
-  answer, close_day, line, next_job, place, rule, send, send_attempts, show_day, status, upload,
-  with_carrier,
+  answer, close_day, line, next_job, place, rule, send, send_attempts, show_day, status,
+  two_days_later, upload, with_carrier,
 }
 
 with scenarios
@@ -14,7 +14,7 @@ fn settled(ids: [Str]) -> Text {
 
 // A line with no reference, at this time of the day in which a scene begins at 09:00.
 fn line_at(id: Str, clock: Str, said: Str) -> Text {
-  line(id, "-", said).replace("12:01:00+03:00", "{clock}:00Z")
+  line(id, "-", said, at: "2027-03-01T{clock}:00Z")
 }
 
 test "a repeat buyer's lines are paired in order of time" {
@@ -144,7 +144,7 @@ test "an attempt whose time suits none of the strays plays no part" {
     send_attempts(["c.1 unknown"])
     move_clock(47h)
     send_attempts(["d.1 credited", "e.1 declined"])
-    _ = upload([line("T1", "-"), line("T2", "-").replace("03-01", "03-03")])
+    _ = upload([line("T1", "-"), line("T2", "-", at: two_days_later)])
     expect close_day("2 1000") == "OK paired=2 unlisted=0 sold=500"
     expect (settled(["T1", "T2"]), status("c")) == ("a.1 d.1", "unresolved")
   })
@@ -153,7 +153,7 @@ test "an attempt whose time suits none of the strays plays no part" {
 test "a ruling that a line would reopen is left alone" {
   with_carrier("pause=1", () => {
     send_attempts(["a.1 credited", "b.1 credited"])
-    _ = upload([line("X1", "b.2").replace(" 500 ", " 5 ")], day: "2027-03-02")
+    _ = upload([line("X1", "b.2", amount: 5)], day: "2027-03-02")
     rule("b", "credited")
     _ = upload([line("T1", "-"), line("T2", "-")])
     expect close_day("2 1000") == "OK paired=0 unlisted=1 sold=1000"
@@ -177,7 +177,7 @@ test "a pairing is dropped if it would leave another stray with no attempt" {
     send_attempts(["a.1 declined"])
     move_clock(1h)
     send_attempts(["b.1 declined"])
-    _ = upload([line("X1", "b.2", "failed").replace(" 500 ", " 5 ")], day: "2027-03-02")
+    _ = upload([line("X1", "b.2", "failed", amount: 5)], day: "2027-03-02")
     rule("b", "failed")
 
     // Only a.1 suits X2, and T1 can't have b.1 without reopening its ruling.

@@ -15,6 +15,9 @@ const clients: List<(Text, Int)> = [
   ("bo", 3),
 ]
 
+pub const usual_phone = "254700000001"
+pub const other_phone = "254700000002"
+
 pub fn token_of(name: Str) -> Text { "the-secret-token-of-{name}" }
 
 // Runs a scene in which every client has signed in.
@@ -78,7 +81,7 @@ pub fn listen(client: Str, time: Duration) -> Text {
   write_bytes(client, "", time).bytes().utf8_lossy().trim_end()
 }
 
-pub fn place(id: Str, phone: Str = "254700000001") {
+pub fn place(id: Str, phone: Str = usual_phone) {
   expect send("shop", "ORDER {id} mtn {phone} 500") == "OK queued"
 }
 
@@ -97,9 +100,20 @@ pub fn rule(id: Str, outcome: Str) {
   expect send("ann", "RESOLVE {id} {events} {outcome} by phone") == "OK"
 }
 
-// A statement line with the phone and amount that `place` uses, soon after a scene begins.
-pub fn line(id: Str, reference: Str, line_status: Str = "credited") -> Text {
-  "{id} 2027-03-01T12:01:00+03:00 {reference} 254700000001 500 {line_status}"
+// Times for a line, other than the usual one. A scene begins at 2027-03-01T09:00:00Z.
+pub const hours_before = "2027-03-01T00:01:00+03:00"
+pub const two_days_later = "2027-03-03T12:01:00+03:00"
+
+// A statement line. It's usually for what `place` orders, a minute after a scene begins.
+pub fn line(
+  id: Str,
+  reference: Str,
+  line_status: Str = "credited",
+  at: Str = "2027-03-01T12:01:00+03:00",
+  phone: Str = usual_phone,
+  amount: Int = 500,
+) -> Text {
+  "{id} {at} {reference} {phone} {amount} {line_status}"
 }
 
 pub fn upload(

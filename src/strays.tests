@@ -1,8 +1,8 @@
 import tasks
 import server/scenarios { wait }
 import ./scenes {
-  answer, line, next_job, place, reconnect_all, send, status, upload, with_doubtful_orders,
-  without_times,
+  answer, hours_before, line, next_job, place, reconnect_all, send, status, upload,
+  with_doubtful_orders, without_times,
 }
 
 with scenarios
@@ -27,7 +27,7 @@ test "staff see a stray with its candidates, and can give it to just one" {
 
 test "a stray can only be given to an attempt that it fits" {
   with_doubtful_orders(["a"], () => {
-    _ = upload([line("T1", "x"), line("T2", "x"), line("T3", "x").replace(" 500 ", " 5 ")])
+    _ = upload([line("T1", "x"), line("T2", "x"), line("T3", "x", amount: 5)])
     _ = upload([line("T4", "x"), line("T4", "y")])
     _ = upload([line("T1", "x")], carrier: "glo")
     for arguments in ["mtn T1 a.2", "mtn T1 b.1", "mtn T3 a.1", "mtn T4 a.1", "glo T1 a.1"] {
@@ -94,15 +94,19 @@ test "a failure from before an attempt was sent doesn't allow its retry" {
 test "a line with too early a time is still matched if it allows no retry" {
   with_doubtful_orders(["a", "b", "c"], () => {
     answer("b.1 1 declined")
-    lines = [line("T1", "a.1"), line("T2", "b.1", "failed"), line("T3", "-")]
-    expect upload(lines.map(it => it.replace("T12:", "T00:"))) == "OK matched=2 repeated=0 stray=1"
+    lines = [
+      line("T1", "a.1", at: hours_before),
+      line("T2", "b.1", "failed", at: hours_before),
+      line("T3", "-", at: hours_before),
+    ]
+    expect upload(lines) == "OK matched=2 repeated=0 stray=1"
     expect send("ann", "ASSIGN mtn T3 c.1") == "OK credited"
   })
 }
 
 test "an order is shown with a stray if any version has its phone and amount, and only once" {
   with_doubtful_orders(["a"], () => {
-    _ = upload([line("T1", "x").replace(" 500 ", " 50 "), line("T1", "x"), line("T1", "-")])
+    _ = upload([line("T1", "x", amount: 50), line("T1", "x"), line("T1", "-")])
     expect send("ann", "SHOW a").count("\nstray mtn T1 changed ") == 1
   })
 }
@@ -139,7 +143,7 @@ test "a credit can be assigned to a twin, and a failure to another attempt at it
 
 test "a credit that was corrected to a doubtful order's amount can't be dismissed" {
   with_doubtful_orders(["a"], () => {
-    _ = upload([line("T1", "-").replace(" 500 ", " 50 ")])
+    _ = upload([line("T1", "-", amount: 50)])
     _ = upload([line("T1", "-")])
     expect send("ann", "DISMISS mtn T1 not ours") == "ERR unsettled"
     answer("a.1 1 failed")
@@ -150,7 +154,7 @@ test "a credit that was corrected to a doubtful order's amount can't be dismisse
 
 test "a line that never showed a credit can be dismissed beside a doubtful order" {
   with_doubtful_orders(["a"], () => {
-    _ = upload([line("T1", "-", "failed").replace(" 500 ", " 50 ")])
+    _ = upload([line("T1", "-", "failed", amount: 50)])
     _ = upload([line("T1", "-", "failed")])
     expect send("ann", "DISMISS mtn T1 not ours") == "OK"
   })

@@ -2,8 +2,8 @@
 import time
 import server/scenarios { move_clock, wait }
 import ./scenes {
-  answer, close_day, line, next_job, place, restart_after_power_loss, rule, send, send_attempts,
-  show_day, status, upload, with_carrier, without_times,
+  answer, close_day, line, next_job, restart_after_power_loss, rule, send, send_attempts, show_day,
+  status, upload, with_carrier, without_times,
 }
 
 with scenarios
@@ -105,7 +105,7 @@ test "a doubtful order stays so, and is unlisted if it's credited later" {
 
     // The period stays closed, though its day is opened, and closed with another.
     if each(false, true) {
-      _ = upload([line("T2", "x", "failed").replace(" 500 ", " 5 ")])
+      _ = upload([line("T2", "x", "failed", amount: 5)])
       expect send("ann", "CLOSE mtn 2027-03-01 2027-03-01T00:00:00Z 2027-03-01T01:00:00Z 2 500")
         == "OK paired=0 unlisted=0 sold=0"
       restart_after_power_loss()
