@@ -3,7 +3,7 @@ import tasks
 import server/scenarios { wait }
 import ./scenes {
   answer, line, next_job, place, reconnect_all, restart_after_power_loss, rule, send, send_attempts,
-  status, upload, with_carrier, with_doubtful_orders, without_times,
+  status, upload, with_carrier, with_unresolved_orders, without_times,
 }
 
 with scenarios
@@ -153,7 +153,7 @@ test "an order can be canceled while a resend of its failed attempt is still out
 
 test "a case is left to staff, and a cancel then follows their ruling" {
   (outcome, reply) = each(("failed", "OK failed"), ("credited", "ERR too_late"))
-  with_doubtful_orders(["a"], () => {
+  with_unresolved_orders(["a"], () => {
     expect status("a") == "unresolved"
     expect_no_change("a", "ERR too_late")
     rule("a", outcome)

@@ -3,7 +3,7 @@
 import server/scenarios { wait }
 import ./scenes {
   answer, close_day, line, next_job, other_phone, place, reconnect_all, restart_after_power_loss,
-  send, send_attempts, show_day, status, upload, with_carrier, with_doubtful_orders,
+  send, send_attempts, show_day, status, upload, with_carrier, with_unresolved_orders,
 }
 
 with scenarios
@@ -44,7 +44,7 @@ test "whatever fails, a canceled order isn't sent, and one that's sent isn't can
 }
 
 test "whatever fails, a confirmed answer's outcome reaches the shop" {
-  with_doubtful_orders(["a"], () => {
+  with_unresolved_orders(["a"], () => {
     reply = simulate(() => send("mtn/a", "ANSWER a.1 1 credited"))
     restart_after_power_loss()
     if reply != "OK" { expect send("mtn/a", "ANSWER a.1 1 credited") == "OK" }
@@ -53,7 +53,7 @@ test "whatever fails, a confirmed answer's outcome reaches the shop" {
 }
 
 test "whatever fails, a statement is matched whole or not at all" {
-  with_doubtful_orders(["a", "b"], () => {
+  with_unresolved_orders(["a", "b"], () => {
     lines = [line("T1", "a.1"), line("T2", "b.1")]
     reply = simulate(() => upload(lines))
     restart_after_power_loss()

@@ -9,7 +9,8 @@ import ./names { CarrierWord, Reference }
 import ./statements { Line, Problem, Version }
 import ./scenes {
   answer, hours_before, line, next_job, other_phone, place, reconnect_all, rule, send,
-  send_attempts, status, two_days_later, upload, with_carrier, with_doubtful_orders, without_times,
+  send_attempts, status, two_days_later, upload, with_carrier, with_unresolved_orders,
+  without_times,
 }
 import ./timers
 
@@ -20,7 +21,7 @@ fn two_credits() -> List<Text> { [line("T1", "-"), line("T2", "-")] }
 test "two credits for two attempts conflict with a failure of either, whichever comes first" {
   failure = each("failed", "declined")
   is_upload_first = each(true, false)
-  with_doubtful_orders(["a", "b"], () => {
+  with_unresolved_orders(["a", "b"], () => {
     answer("a.1 1 credited")
     if not is_upload_first { answer("b.1 1 {failure}") }
     expect upload(two_credits()) == "OK matched=0 repeated=0 stray=2"
@@ -39,7 +40,7 @@ test "two credits for two attempts conflict with a failure of either, whichever 
 }
 
 test "a failure and the statement that contradicts it may come at once" {
-  with_doubtful_orders(["a", "b"], () => {
+  with_unresolved_orders(["a", "b"], () => {
     simulate(only: [], () => {
       _ = tasks.all(() => upload(two_credits()), () => answer("b.1 1 failed"))
     })
@@ -51,7 +52,7 @@ test "a failure and the statement that contradicts it may come at once" {
 
 test "a credit that a twin explains doesn't hold up a retry" {
   twin_answer = each("credited", "unknown")
-  with_doubtful_orders(["a", "b"], () => {
+  with_unresolved_orders(["a", "b"], () => {
     answer("a.1 1 {twin_answer}")
     _ = upload([line("T1", "-"), line("T0", "-", at: "2026-01-01T00:00:00Z")])
     answer("b.1 1 failed")
@@ -67,7 +68,7 @@ test "a retry is stopped once its twin no longer explains the credit" {
     ("ann", "ASSIGN mtn T2 a.1"),
     ("ann", "STATEMENT mtn 2027-03-01 1\n{line("T3", "a.1")}"),
   )
-  with_doubtful_orders(["a", "b"], () => {
+  with_unresolved_orders(["a", "b"], () => {
     // T2 is too early to be added up, but staff can still assign it.
     _ = upload([line("T1", "-"), line("T2", "x", at: hours_before)])
     answer("b.1 1 failed")
@@ -81,7 +82,7 @@ test "a line with no reference conflicts with an answer, whichever comes first" 
   (answered, listed) =
     each(("credited", "failed"), ("credited", "reversed"), ("failed", "credited"))
   is_line_first = each(true, false)
-  with_doubtful_orders(["a"], () => {
+  with_unresolved_orders(["a"], () => {
     if not is_line_first { answer("a.1 1 {answered}") }
     _ = upload([line("T1", "-", listed)])
     if is_line_first { answer("a.1 1 {answered}") }
@@ -91,7 +92,7 @@ test "a line with no reference conflicts with an answer, whichever comes first" 
 
 test "a line with no reference conflicts with a ruling, and a second ruling stands" {
   is_line_first = each(true, false)
-  with_doubtful_orders(["a"], () => {
+  with_unresolved_orders(["a"], () => {
     if not is_line_first { rule("a", "credited") }
     _ = upload([line("T1", "-", "failed")])
     if is_line_first { rule("a", "credited") }
@@ -102,7 +103,7 @@ test "a line with no reference conflicts with a ruling, and a second ruling stan
 }
 
 test "a ruling on strays is reopened by a new stray, and not by news of a twin" {
-  with_doubtful_orders(["a", "b"], () => {
+  with_unresolved_orders(["a", "b"], () => {
     answer("b.1 1 failed")
     _ = upload(two_credits())
     rule("b", "failed")
@@ -122,7 +123,7 @@ fn dispute_by_misfit(id: Str) {
 
 test "a ruling on a dispute is reopened once a twin no longer explains a stray" {
   is_line_first = each(true, false)
-  with_doubtful_orders(["a", "b"], () => {
+  with_unresolved_orders(["a", "b"], () => {
     dispute_by_misfit("a")
     if not is_line_first { rule("a", "failed") }
     _ = upload([line("T1", "-")])
@@ -138,7 +139,7 @@ test "a ruling on a dispute is reopened once a twin no longer explains a stray" 
 }
 
 test "a ruling on a dispute doesn't overrule a stray that came while the person was deciding" {
-  with_doubtful_orders(["a", "b"], () => {
+  with_unresolved_orders(["a", "b"], () => {
     answer("b.1 1 declined")
     dispute_by_misfit("a")
     expect send("ann", "CASES") == "OK 1\na mtn 254700000001 500 conflict - 4"
@@ -151,7 +152,7 @@ test "a ruling on a dispute doesn't overrule a stray that came while the person 
 test "a credit stops a retry, even if the attempt has another line or the credit is a correction" {
   id = each("T1", "T2")
   is_answer_first = each(true, false)
-  with_doubtful_orders(["a"], () => {
+  with_unresolved_orders(["a"], () => {
     if is_answer_first { answer("a.1 1 failed") }
     _ = upload([line("T1", "-", "failed"), line(id, "-")])
     if not is_answer_first { answer("a.1 1 failed") }
@@ -161,14 +162,14 @@ test "a credit stops a retry, even if the attempt has another line or the credit
 }
 
 test "more lines than attempts put the orders in conflict, even if they all agree" {
-  with_doubtful_orders(["a", "b"], () => {
+  with_unresolved_orders(["a", "b"], () => {
     _ = upload(two_credits() + [line("T3", "-")])
     expect (status("a"), status("b")) == ("conflict", "conflict")
   })
 }
 
 test "an old contradiction doesn't hide that a later order was credited twice" {
-  with_doubtful_orders(["a"], () => {
+  with_unresolved_orders(["a"], () => {
     _ = upload([line("T0", "-", "failed")])
     answer("a.1 1 credited")
     rule("a", "credited")
@@ -183,7 +184,7 @@ test "an old contradiction doesn't hide that a later order was credited twice" {
 }
 
 test "more lines than can be added up are still too many for two attempts" {
-  with_doubtful_orders(["a", "b"], () => {
+  with_unresolved_orders(["a", "b"], () => {
     _ = upload(List.filled_by(links.max_linked + 1, i => line("T{i}", "-")))
     answer("a.1 1 credited")
     answer("b.1 1 failed")
@@ -193,7 +194,7 @@ test "more lines than can be added up are still too many for two attempts" {
 
 test "a stray that's dismissed, or is for another purchase or day, holds up no order" {
   reference = each("-", "A.1")
-  with_doubtful_orders([], () => {
+  with_carrier("pause=1", () => {
     _ = upload([
       line("T1", reference),
       line("T2", reference, amount: 50),
@@ -214,7 +215,7 @@ test "a stray that a twin may explain only holds up an order if too many are lin
   reference = each("-", "A.1")
   (year, expected) = each((2026, ["credited", "queued"]), (2027, ["conflict", "conflict"]))
   at = "{year}-03-01T09:01:00Z"
-  with_doubtful_orders(["a", "b"], () => {
+  with_unresolved_orders(["a", "b"], () => {
     answer("a.1 1 credited")
     others = List.filled_by(links.max_linked, i => line("T{i}", reference, "failed", at))
     _ = upload(others + [line("U", reference)])
@@ -257,7 +258,7 @@ test "a retry is stopped by a stray that no review has seen yet" {
 }
 
 test "an order that was listed before it was placed isn't sent" {
-  with_doubtful_orders([], () => {
+  with_carrier("pause=1", () => {
     _ = upload([line("T1", "a.1"), line("T2", "x"), line("T2", "b.2"), line("T3", "c.1")])
     _ = upload([line("T1", "c.1")], carrier: "glo")
     expect send("ann", "DISMISS mtn T3 not ours") == "OK"
@@ -271,7 +272,7 @@ test "an order that was listed before it was placed isn't sent" {
 }
 
 test "a ruling is stale if another stray has contradicted the order meanwhile" {
-  with_doubtful_orders(["a", "b"], () => {
+  with_unresolved_orders(["a", "b"], () => {
     answer("b.1 1 failed")
     _ = upload(two_credits())
     expect send("ann", "CASES a") == "OK 1\nb mtn 254700000001 500 conflict - 5"
@@ -282,7 +283,7 @@ test "a ruling is stale if another stray has contradicted the order meanwhile" {
 
 test "a credit with a garbled reference stops a retry" {
   reference = each("A.1", "a")
-  with_doubtful_orders(["a"], () => {
+  with_unresolved_orders(["a"], () => {
     answer("a.1 1 failed")
     expect upload([line("T1", reference)]) == "OK matched=0 repeated=0 stray=1"
     expect (status("a"), send("mtn/a", "TAKE 2")) == ("conflict", "OK none")
@@ -291,7 +292,7 @@ test "a credit with a garbled reference stops a retry" {
 }
 
 test "a credit with a garbled reference settles nothing, but contradicts a late failure" {
-  with_doubtful_orders(["a"], () => {
+  with_unresolved_orders(["a"], () => {
     _ = upload([line("T1", "A.1")])
     expect status("a") == "unresolved"
     answer("a.1 1 failed")
@@ -300,7 +301,7 @@ test "a credit with a garbled reference settles nothing, but contradicts a late 
 }
 
 test "a credited order explains one credit with a garbled reference, and not two" {
-  with_doubtful_orders(["a"], () => {
+  with_unresolved_orders(["a"], () => {
     answer("a.1 1 credited")
     _ = upload([line("T1", "A.1")])
     expect status("a") == "credited"
@@ -312,7 +313,7 @@ test "a credited order explains one credit with a garbled reference, and not two
 test "failures that name an order aren't added up, and hide no other stray, whenever it was placed" {
   is_placed_first = each(true, false)
   listed = each("failed", "reversed")
-  with_doubtful_orders(["a", "b"], () => {
+  with_unresolved_orders(["a", "b"], () => {
     answer("a.1 1 credited")
     if is_placed_first { place("z") }
     _ = upload(List.filled_by(links.max_linked + 1, i => line("S{i}", "z.1", listed)))

@@ -5,7 +5,7 @@ import ./scenes { answer, next_job, place, send, send_attempts, status, with_car
 with scenarios
 
 // Runs a scene in which a connector has taken the order "a", and then vanished.
-fn with_doubtful_order(abilities: Str, scene: fn()) {
+fn with_vanished_connector(abilities: Str, scene: fn()) {
   with_carrier("{abilities} timeout=5 pause=1", () => {
     place("a")
     expect next_job("mtn/b") == "topup a.1 1"
@@ -20,7 +20,7 @@ fn later_job() -> Text {
 }
 
 test "an inquiry that finds the credit settles the order" {
-  with_doubtful_order("inquiry reversal", () => {
+  with_vanished_connector("inquiry reversal", () => {
     expect later_job() == "inquiry a.1 2"
     expect status("a") == "doubtful"
     expect send("mtn/a", "ANSWER a.1 2 refused") == "ERR bad"
@@ -31,7 +31,7 @@ test "an inquiry that finds the credit settles the order" {
 }
 
 test "an inquiry that finds a failure allows a retry" {
-  with_doubtful_order("inquiry", () => {
+  with_vanished_connector("inquiry", () => {
     expect later_job() == "inquiry a.1 2"
     answer("a.1 2 failed")
     expect status("a") == "queued"
@@ -40,7 +40,7 @@ test "an inquiry that finds a failure allows a retry" {
 }
 
 test "not being found isn't proof of failure" {
-  with_doubtful_order("inquiry", () => {
+  with_vanished_connector("inquiry", () => {
     for job in 2..=4 {
       expect later_job() == "inquiry a.1 {job}"
       answer("a.1 {job} not_found")
@@ -52,7 +52,7 @@ test "not being found isn't proof of failure" {
 }
 
 test "reversals follow inquiries, and a confirmed one allows a retry" {
-  with_doubtful_order("inquiry reversal", () => {
+  with_vanished_connector("inquiry reversal", () => {
     for job in 2..=4 { expect later_job() == "inquiry a.1 {job}" }
     expect later_job() == "reversal a.1 5"
     answer("a.1 5 reversed")
@@ -67,7 +67,7 @@ test "reversals follow inquiries, and a confirmed one allows a retry" {
 }
 
 test "a credit isn't final until every reversal that was handed out has been refused" {
-  with_doubtful_order("reversal", () => {
+  with_vanished_connector("reversal", () => {
     for job in 2..=3 { expect later_job() == "reversal a.1 {job}" }
     answer("a.1 1 credited")
     answer("a.1 3 refused")
@@ -78,7 +78,7 @@ test "a credit isn't final until every reversal that was handed out has been ref
 }
 
 test "a reversal that nobody asked for conflicts with a credit" {
-  with_doubtful_order("inquiry", () => {
+  with_vanished_connector("inquiry", () => {
     expect later_job() == "inquiry a.1 2"
     answer("a.1 1 credited")
     answer("a.1 2 reversed")
@@ -87,7 +87,7 @@ test "a reversal that nobody asked for conflicts with a credit" {
 }
 
 test "a late answer to an earlier job doesn't end the one that's out" {
-  with_doubtful_order("inquiry", () => {
+  with_vanished_connector("inquiry", () => {
     expect later_job() == "inquiry a.1 2"
     answer("a.1 1 unknown")
     wait(2s)
@@ -96,7 +96,7 @@ test "a late answer to an earlier job doesn't end the one that's out" {
 }
 
 test "a carrier isn't asked for what it has stopped doing" {
-  with_doubtful_order("inquiry", () => {
+  with_vanished_connector("inquiry", () => {
     wait(7s)
     place("b")
     expect send("ann", "CARRIER mtn").starts_with("OK")
@@ -116,7 +116,7 @@ test "an unresolved order isn't queued for a new ability, but a late failure all
 }
 
 test "with a guarantee against duplicates, the same reference is sent again, last of all" {
-  with_doubtful_order("inquiry reversal dedup=3600", () => {
+  with_vanished_connector("inquiry reversal dedup=3600", () => {
     for job in 2..=4 { expect later_job() == "inquiry a.1 {job}" }
     for job in 5..=7 { expect later_job() == "reversal a.1 {job}" }
     for job in 8..=9 { expect later_job() == "resend a.1 {job}" }
@@ -126,7 +126,7 @@ test "with a guarantee against duplicates, the same reference is sent again, las
 }
 
 test "the answer to a resend settles the order" {
-  with_doubtful_order("dedup=3600", () => {
+  with_vanished_connector("dedup=3600", () => {
     expect later_job() == "resend a.1 2"
     answer("a.1 2 credited")
     expect status("a") == "credited"
@@ -135,12 +135,12 @@ test "the answer to a resend settles the order" {
 
 test "nothing is sent again if the guarantee could run out before the job's deadline" {
   (seconds, job) = each((11, "none"), (13, "resend a.1 2"))
-  with_doubtful_order("dedup={seconds}", () => { expect later_job() == job })
+  with_vanished_connector("dedup={seconds}", () => { expect later_job() == job })
 }
 
 test "a guarantee has to hold both when the order is first sent and when it's sent again" {
   (first, later) = each(("", "dedup=3600"), ("dedup=3600", ""), ("dedup=8", "dedup=3600"))
-  with_doubtful_order(first, () => {
+  with_vanished_connector(first, () => {
     expect send("ann", "CARRIER mtn {later} timeout=5 pause=1").starts_with("OK")
     expect later_job() == "none"
     expect status("a") == "unresolved"
@@ -149,7 +149,7 @@ test "a guarantee has to hold both when the order is first sent and when it's se
 
 test "a guarantee that has lapsed for an attempt isn't brought back by a new declaration" {
   (meanwhile, job) = each(("", "none"), ("dedup=1", "none"), ("dedup=60", "resend a.1 2"))
-  with_doubtful_order("dedup=3600", () => {
+  with_vanished_connector("dedup=3600", () => {
     expect send("ann", "CARRIER mtn {meanwhile}").starts_with("OK")
     wait(2s)
     expect send("ann", "CARRIER mtn dedup=3600 timeout=5 pause=1").starts_with("OK")
@@ -166,7 +166,7 @@ test "a new guarantee covers what's sent after it's declared" {
 }
 
 test "nothing is sent again once the clock has gone back past the first send" {
-  with_doubtful_order("dedup=3600", () => {
+  with_vanished_connector("dedup=3600", () => {
     wait(7s)
     move_clock(-2h)
     expect next_job() == "none"

@@ -2,7 +2,7 @@ import tasks
 import server/scenarios { wait, write_bytes }
 import ./scenes {
   answer, close_day, line, next_job, other_phone, place, reconnect_all, rule, send, send_attempts,
-  show_day, status, two_days_later, upload, with_carrier, with_doubtful_orders, without_times,
+  show_day, status, two_days_later, upload, with_carrier, with_unresolved_orders, without_times,
 }
 
 with scenarios
@@ -12,7 +12,7 @@ const one_repeated = "OK matched=0 repeated=1 stray=0"
 const one_stray = "OK matched=0 repeated=0 stray=1"
 
 test "a statement settles the doubtful orders that it names, and says nothing of the rest" {
-  with_doubtful_orders(["a", "b", "c", "d"], () => {
+  with_unresolved_orders(["a", "b", "c", "d"], () => {
     lines = [line("T1", "a.1"), line("T2", "b.1", "failed"), line("T3", "c.1", "reversed")]
     expect upload(lines) == "OK matched=3 repeated=0 stray=0"
     expect ["a", "b", "c", "d"].map(id => status(id))
@@ -29,7 +29,7 @@ test "a line that contradicts a connector goes to a person, whichever comes firs
   (answered, listed) =
     each(("credited", "failed"), ("credited", "reversed"), ("failed", "credited"))
   is_line_first = each(true, false)
-  with_doubtful_orders(["a"], () => {
+  with_unresolved_orders(["a"], () => {
     if not is_line_first { answer("a.1 1 {answered}") }
     expect upload([line("T1", "a.1", listed)]) == one_matched
     if is_line_first { answer("a.1 1 {answered}") }
@@ -39,8 +39,7 @@ test "a line that contradicts a connector goes to a person, whichever comes firs
 }
 
 test "a line that shows a credit conflicts with a confirmed reversal" {
-  with_doubtful_orders([], () => {
-    expect send("ann", "CARRIER mtn reversal pause=1").starts_with("OK")
+  with_carrier("reversal pause=1", () => {
     place("a")
     expect next_job() == "topup a.1 1"
     answer("a.1 1 unknown")
@@ -59,14 +58,14 @@ test "a line that names an order but doesn't fit it puts the order in conflict" 
     line("T1", "a.2"),
     line("T1", "a.0"),
   )
-  with_doubtful_orders(["a"], () => {
+  with_unresolved_orders(["a"], () => {
     expect upload([misfit]) == one_stray
     expect status("a") == "conflict"
   })
 }
 
 test "an order that's listed before it was sent isn't sent" {
-  with_doubtful_orders([], () => {
+  with_carrier("pause=1", () => {
     place("a")
     expect upload([line("T1", "a.1")]) == one_stray
     expect (status("a"), next_job()) == ("conflict", "none")
@@ -74,14 +73,14 @@ test "an order that's listed before it was sent isn't sent" {
 }
 
 test "a second line for one attempt puts the order in conflict" {
-  with_doubtful_orders(["a"], () => {
+  with_unresolved_orders(["a"], () => {
     expect upload([line("T1", "a.1"), line("T2", "a.1")]) == "OK matched=1 repeated=0 stray=1"
     expect status("a") == "conflict"
   })
 }
 
 test "a line that comes again with another reference doesn't settle a second order" {
-  with_doubtful_orders(["a", "b"], () => {
+  with_unresolved_orders(["a", "b"], () => {
     expect upload([line("T1", "a.1")]) == one_matched
     expect upload([line("T1", "b.1")]) == one_stray
     expect (status("a"), status("b")) == ("conflict", "conflict")
@@ -90,7 +89,7 @@ test "a line that comes again with another reference doesn't settle a second ord
 }
 
 test "a line that changes reopens a ruling on an order that an earlier version named" {
-  with_doubtful_orders(["a", "b", "c"], () => {
+  with_unresolved_orders(["a", "b", "c"], () => {
     _ = upload([line("T1", "a.1"), line("T1", "b.1")])
     rule("a", "failed")
     rule("b", "credited")
@@ -101,7 +100,7 @@ test "a line that changes reopens a ruling on an order that an earlier version n
 
 // Runs a scene in which a credit was corrected to a failure the next day, and staff have agreed.
 fn with_accepted_correction(scene: fn()) {
-  with_doubtful_orders(["a"], () => {
+  with_unresolved_orders(["a"], () => {
     answer("a.1 1 credited")
     expect upload([line("T1", "a.1")], day: "2027-01-08") == one_matched
     expect upload([line("T1", "a.1", "failed")], day: "2027-01-09") == one_stray
@@ -140,7 +139,7 @@ test "a line's newest version is the last that was recorded, whatever its day" {
 }
 
 test "a line that goes back and forth has ten versions at most" {
-  with_doubtful_orders([], () => {
+  with_carrier("pause=1", () => {
     for day in 11..=21 {
       listed = if day % 2 == 0 { "failed" } else { "credited" }
       expect upload([line("T1", "x", listed)], day: "2027-01-{day}")
@@ -151,7 +150,7 @@ test "a line that goes back and forth has ten versions at most" {
 
 test "another carrier's line, or an unknown reference, doesn't settle an order" {
   reference = each("b.1", "a")
-  with_doubtful_orders(["a"], () => {
+  with_unresolved_orders(["a"], () => {
     expect upload([line("T1", "a.1")], carrier: "glo") == one_stray
     expect upload([line("T1", reference)]) == one_stray
     expect status("a") == "unresolved"
@@ -169,7 +168,7 @@ test "a rejected statement changes nothing, and closes the connection" {
     ("bo", "STATEMENT mtn 2027-03-01 11\n{good}\n{versions}", "full"),
     ("mtn/a", "STATEMENT mtn 2027-03-01 1\n{good}", "forbidden"),
   )
-  with_doubtful_orders(["a"], () => {
+  with_unresolved_orders(["a"], () => {
     reply = write_bytes(client, "{request}\n", 5s)
     expect reply.bytes() == "ERR {rejection}\n" and reply.is_closed()
     expect status("a") == "unresolved"
@@ -191,7 +190,7 @@ test "a statement that hasn't all arrived in a minute gets no reply, and isn't s
 }
 
 test "when two people upload one statement at once, it's matched once" {
-  with_doubtful_orders(["a"], () => {
+  with_unresolved_orders(["a"], () => {
     replies = simulate(only: [], () => {
       tasks.map(["ann", "bo"], name => upload([line("T1", "a.1")], by: name))
     })
@@ -202,7 +201,7 @@ test "when two people upload one statement at once, it's matched once" {
 }
 
 test "a line with no reference settles the one order that it fits, and never a second" {
-  with_doubtful_orders(["a"], () => {
+  with_unresolved_orders(["a"], () => {
     expect upload([line("T1", "-")]) == one_matched
     expect status("a") == "credited"
 
@@ -215,7 +214,7 @@ test "a line with no reference settles the one order that it fits, and never a s
 
 test "a line with no reference that fits two orders settles neither, even if one is settled" {
   is_twin_settled = each(true, false)
-  with_doubtful_orders(["a", "b"], () => {
+  with_unresolved_orders(["a", "b"], () => {
     if is_twin_settled { answer("a.1 1 credited") }
     expect upload([line("T1", "-")]) == one_stray
     expect status("b") == "unresolved"
@@ -223,7 +222,7 @@ test "a line with no reference that fits two orders settles neither, even if one
 }
 
 test "an order that has its own line isn't a candidate for another" {
-  with_doubtful_orders(["a", "b"], () => {
+  with_unresolved_orders(["a", "b"], () => {
     expect upload([line("T1", "-"), line("T2", "a.1")]) == "OK matched=2 repeated=0 stray=0"
     expect status("b") == "credited"
   })
@@ -231,7 +230,7 @@ test "an order that has its own line isn't a candidate for another" {
 
 test "a line with no reference doesn't prove a failure, but can contradict a credit" {
   listed = each("failed", "reversed")
-  with_doubtful_orders(["a"], () => {
+  with_unresolved_orders(["a"], () => {
     expect upload([line("T1", "-", listed)]) == one_stray
     expect status("a") == "unresolved"
 
@@ -250,7 +249,7 @@ test "a line with no reference has to be from the day after the order was sent" 
     ("2027-03-02T09:02:00Z", one_stray),
     ("9999-12-31T23:59:59Z", one_stray),
   )
-  with_doubtful_orders(["a"], () => { expect upload([line("T1", "-", at: at)]) == reply })
+  with_unresolved_orders(["a"], () => { expect upload([line("T1", "-", at: at)]) == reply })
 }
 
 // Runs a scene in which the order "a" has just been resent, two days after it was first sent.
@@ -298,7 +297,7 @@ test "an attempt that has been sent three times is one candidate, and doesn't hi
 }
 
 test "a line and its correction in one statement are recorded in that order" {
-  with_doubtful_orders(["a"], () => {
+  with_unresolved_orders(["a"], () => {
     answer("a.1 1 declined")
     _ = upload([line("T1", "-"), line("T1", "a.1", "failed")])
     expect without_times(send("ann", "LINE mtn T1")) == """

@@ -44,7 +44,7 @@ pub fn with_carrier(settings: Str, scene: fn()) {
 }
 
 // The same, with these orders unresolved after their first job. They have one phone and amount.
-pub fn with_doubtful_orders(ids: [Str], scene: fn()) {
+pub fn with_unresolved_orders(ids: [Str], scene: fn()) {
   with_carrier("pause=1", () => {
     for id in ids {
       place(id)

@@ -1,14 +1,14 @@
 import tasks
 import server/scenarios { wait }
 import ./scenes {
-  answer, hours_before, line, next_job, place, reconnect_all, send, status, upload,
-  with_doubtful_orders, without_times,
+  answer, hours_before, line, next_job, place, reconnect_all, send, status, upload, with_carrier,
+  with_unresolved_orders, without_times,
 }
 
 with scenarios
 
 test "staff see a stray with its candidates, and can give it to just one" {
-  with_doubtful_orders(["a", "b"], () => {
+  with_unresolved_orders(["a", "b"], () => {
     _ = upload([line("T1", "-")])
     stray = "mtn T1 ambiguous 2027-03-01 2027-03-01T09:01:00.000Z - 254700000001 500 credited"
     expect send("ann", "STRAYS") == "OK 1\n{stray}"
@@ -26,7 +26,7 @@ test "staff see a stray with its candidates, and can give it to just one" {
 }
 
 test "a stray can only be given to an attempt that it fits" {
-  with_doubtful_orders(["a"], () => {
+  with_unresolved_orders(["a"], () => {
     _ = upload([line("T1", "x"), line("T2", "x"), line("T3", "x", amount: 5)])
     _ = upload([line("T4", "x"), line("T4", "y")])
     _ = upload([line("T1", "x")], carrier: "glo")
@@ -42,7 +42,7 @@ test "a stray can only be given to an attempt that it fits" {
 }
 
 test "a dismissed line stays off the list until its contents change" {
-  with_doubtful_orders([], () => {
+  with_carrier("pause=1", () => {
     _ = upload([line("T1", "x")])
     expect send("bo", "DISMISS mtn T1 a test by the carrier") == "OK"
     expect send("bo", "DISMISS mtn T1 again") == "ERR not_open"
@@ -61,7 +61,7 @@ test "a dismissed line stays off the list until its contents change" {
 }
 
 test "when two people give one line to different orders at once, it settles only one" {
-  with_doubtful_orders(["a", "b"], () => {
+  with_unresolved_orders(["a", "b"], () => {
     _ = upload([line("T1", "-")])
     (first, second) = simulate(
       only: [],
@@ -78,7 +78,7 @@ test "when two people give one line to different orders at once, it settles only
 test "a failure from before an attempt was sent doesn't allow its retry" {
   (reference, expected) = each(("-", "unresolved"), ("x", "unresolved"), ("a.2", "conflict"))
   listed = each("failed", "reversed")
-  with_doubtful_orders(["a"], () => {
+  with_unresolved_orders(["a"], () => {
     answer("a.1 1 failed")
     wait(7m)
     reconnect_all()
@@ -92,7 +92,7 @@ test "a failure from before an attempt was sent doesn't allow its retry" {
 }
 
 test "a line with too early a time is still matched if it allows no retry" {
-  with_doubtful_orders(["a", "b", "c"], () => {
+  with_unresolved_orders(["a", "b", "c"], () => {
     answer("b.1 1 declined")
     lines = [
       line("T1", "a.1", at: hours_before),
@@ -105,7 +105,7 @@ test "a line with too early a time is still matched if it allows no retry" {
 }
 
 test "an order is shown with a stray if any version has its phone and amount, and only once" {
-  with_doubtful_orders(["a"], () => {
+  with_unresolved_orders(["a"], () => {
     _ = upload([line("T1", "x", amount: 50), line("T1", "x"), line("T1", "-")])
     expect send("ann", "SHOW a").count("\nstray mtn T1 changed ") == 1
   })
@@ -113,7 +113,7 @@ test "an order is shown with a stray if any version has its phone and amount, an
 
 test "one order's failure can't be assigned to its twin" {
   listed = each("failed", "reversed")
-  with_doubtful_orders(["a", "b"], () => {
+  with_unresolved_orders(["a", "b"], () => {
     answer("a.1 1 declined")
     lines = [line("T1", "a.1", "failed"), line("T2", "a.1", listed)]
     expect upload(lines) == "OK matched=1 repeated=0 stray=1"
@@ -124,7 +124,7 @@ test "one order's failure can't be assigned to its twin" {
 
 test "a failure that names none of its carrier's orders allows a retry once it's assigned" {
   reference = each("B.1", "b", "g.1")
-  with_doubtful_orders(["b"], () => {
+  with_unresolved_orders(["b"], () => {
     expect send("shop", "ORDER g glo 254700000001 500") == "OK queued"
     expect upload([line("T1", reference, "failed")]) == "OK matched=0 repeated=0 stray=1"
     expect send("mtn/a", "TAKE 2") == "OK none"
@@ -135,14 +135,14 @@ test "a failure that names none of its carrier's orders allows a retry once it's
 
 test "a credit can be assigned to a twin, and a failure to another attempt at its own order" {
   (listed, reference, reply) = each(("credited", "b.1", "credited"), ("failed", "a.1", "conflict"))
-  with_doubtful_orders(["a", "b"], () => {
+  with_unresolved_orders(["a", "b"], () => {
     _ = upload([line("T1", "a.7", listed)])
     expect send("ann", "ASSIGN mtn T1 {reference}") == "OK {reply}"
   })
 }
 
 test "a credit that was corrected to a doubtful order's amount can't be dismissed" {
-  with_doubtful_orders(["a"], () => {
+  with_unresolved_orders(["a"], () => {
     _ = upload([line("T1", "-", amount: 50)])
     _ = upload([line("T1", "-")])
     expect send("ann", "DISMISS mtn T1 not ours") == "ERR unsettled"
@@ -153,7 +153,7 @@ test "a credit that was corrected to a doubtful order's amount can't be dismisse
 }
 
 test "a line that never showed a credit can be dismissed beside a doubtful order" {
-  with_doubtful_orders(["a"], () => {
+  with_unresolved_orders(["a"], () => {
     _ = upload([line("T1", "-", "failed", amount: 50)])
     _ = upload([line("T1", "-", "failed")])
     expect send("ann", "DISMISS mtn T1 not ours") == "OK"
@@ -161,7 +161,7 @@ test "a line that never showed a credit can be dismissed beside a doubtful order
 }
 
 test "neither of two twins' credits can be dismissed until both orders are settled" {
-  with_doubtful_orders(["a", "b"], () => {
+  with_unresolved_orders(["a", "b"], () => {
     answer("a.1 1 credited")
     _ = upload([line("T1", "-"), line("T2", "-")])
     expect send("ann", "DISMISS mtn T1 is for a") == "ERR unsettled"
@@ -173,7 +173,7 @@ test "neither of two twins' credits can be dismissed until both orders are settl
 }
 
 test "a dismissal and a late failure at the same time allow no retry" {
-  with_doubtful_orders(["a"], () => {
+  with_unresolved_orders(["a"], () => {
     _ = upload([line("T1", "x")])
     simulate(only: [], () => {
       _ = tasks.all(() => send("ann", "DISMISS mtn T1 not ours"), () => answer("a.1 1 failed"))
@@ -184,7 +184,7 @@ test "a dismissal and a late failure at the same time allow no retry" {
 }
 
 test "STRAYS comes 100 at a time, and SHOW has an order's first 100 strays" {
-  with_doubtful_orders(["a"], () => {
+  with_unresolved_orders(["a"], () => {
     ids = List.filled_by(101, i => "T{100 + i}")
     _ = upload(ids.map(id => line(id, "x", "failed")))
     rows = ids.map(id => "mtn {id} unmatched 2027-03-01 x 254700000001 500 failed")
