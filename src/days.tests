@@ -1,13 +1,12 @@
-import big
 import time
 import server/scenarios { move_clock }
-import ./carriers { Carrier }
-import ./connectors
-import ./matching
-import ./names { Reference }
-import ./protocol { Report }
-import ./shop
-import ./statements { Entry, Statement }
+import ./fixtures {
+  actor, actor_at, answer_topup, new_closing, new_entry, new_state, purchase, send_topup, start,
+  upload_line, upload_rows,
+}
+import ./names { LineId }
+import ./orders { Purchase }
+import ./statements { Entry }
 import ./strays
 import ./scenes {
   close_day, line, restart_after_power_loss, send, send_attempts, show_day, upload, with_carrier,
@@ -141,25 +140,16 @@ test "a close checks its period, then its carrier, and then the bill" {
 }
 
 test "other requests may come between the steps of a close" {
-  now = Moment.epoch()
-  (actor, day) = (Actor { name: "test", now }, time.date(now))
-  var state = State.new(), statement = Statement { carrier: "mtn", day, entries: [] }
-  state.declare_carrier("mtn", Carrier {}, now)
+  var state = new_state(), rows = List<(LineId, Entry)>()
   for (id, amount) in [("a", 1), ("b", 1), ("c", 2), ("d", 2), ("e", 3), ("f", 4), ("g", 5)] {
-    entry = Entry { at: now, reference: none, phone: "254700000001", amount, status: :credited }
-    if amount <= 2 { statement.entries.push(("T{id}", entry)) }
-    _ = shop.place_order(edit state, id, entry.purchase("mtn"), actor)
-    _ = connectors.take_job(edit state, "mtn", actor)
-    if id != "e" { report_credit(edit state, id, actor) }
+    send_topup(edit state, id, bought: Purchase { ..purchase, amount })
+    if id != "e" { answer_topup(edit state, id, :credited) }
+    if amount <= 2 { rows.push(("T{id}", Entry { ..new_entry(none), amount })) }
   }
 
-  _ = matching.take_statement(edit state, statement, actor)
-  closing = Closing {
-    carrier: "mtn",
-    period: ClosedPeriod { day, from: now, to: now + 1h },
-    count: big.Integer.from_int(4),
-    total: big.Integer.from_int(6),
-  }
+  _ = upload_rows(edit state, rows)
+  day = time.date(start)
+  closing = new_closing(ClosedPeriod { day, from: start, to: start + 1h }, 4, 6)
 
   (request, after_step, counts, status) = each<(Text, Int, Text, Text)>(
     ("nothing", 0, "paired=4 unlisted=2 sold=15", "closed"),
@@ -169,7 +159,7 @@ test "other requests may come between the steps of a close" {
   )
   var so_far: Progress? = none, steps = 0
   loop {
-    match close(edit state, closing, so_far, Actor { ..actor, now: now + 1h }, batch_size: 1) {
+    match close(edit state, closing, so_far, actor_at(start + 1h), batch_size: 1) {
       :more(progress) => so_far = progress
       :done(reply) => {
         expect reply == "OK {counts}" and steps >= max(after_step, 3)
@@ -182,26 +172,12 @@ test "other requests may come between the steps of a close" {
     if steps != after_step { continue }
     match request {
       "dismissal" => _ = strays.dismiss(edit state, ("mtn", "Ta"), "", actor)
-      "answer" => report_credit(edit state, "e", actor)
-      else => {
-        statement.entries = [("X", Entry { ..statement.entries[0].1, amount: 9 })]
-        _ = matching.take_statement(edit state, statement, actor)
-      }
+      "answer" => answer_topup(edit state, "e", :credited)
+      else => upload_line(edit state, "X", Entry { ..new_entry(none), amount: 9 })
     }
   }
 
   expect show(state, "mtn", day).starts_with("OK {status} ")
-}
-
-fn report_credit(edit state: State, id: Str, actor: Actor) {
-  report = Report {
-    reference: Reference { order: id, attempt: 1 },
-    job: 1,
-    answer: :credited,
-    note: "",
-  }
-
-  _ = connectors.answer(edit state, "mtn", report, actor)
 }
 
 test "a repeated close saves nothing, so it doesn't make the clock seem behind" {

@@ -2,14 +2,12 @@
 import time
 import ./attempts { Answer, LineStatus }
 import ./carriers { Carrier }
+import ./fixtures { actor, new_entry, purchase, start, variations }
 import ./names { CarrierName, CarrierWord }
-import ./orders { Order, Purchase }
-import ./state { Actor, State }
+import ./orders { Order }
+import ./state { State }
 import ./statements { Entry, Line, Version }
 import ./strays
-
-const actor = Actor { name: "test", now: Moment.epoch() }
-const purchase = Purchase { carrier: "mtn", phone: "254700000001", amount: 5 }
 
 type Step = send | wake | answer(Answer) | dispute | leave_off
 
@@ -30,12 +28,12 @@ fn find_orders(order: Order, steps_left: Int, edit found: Map<Text, Order>) {
     for step in steps {
       var next = copy order
       match step {
-        :send => _ = next.start_job(carrier, actor.now)
-        :wake => next.wake(carrier, actor.now)
+        :send => _ = next.start_job(carrier, start)
+        :wake => next.wake(carrier, start)
         :answer(said) => if not next.attempts.is_empty() {
-          _ = next.record_answer(next.attempts.size, 1, said, carrier, actor.now)
+          _ = next.record_answer(next.attempts.size, 1, said, carrier, start)
         }
-        :dispute => next.dispute(actor.now)
+        :dispute => next.dispute(start)
         :leave_off => next.mark_left_off()
       }
 
@@ -45,29 +43,22 @@ fn find_orders(order: Order, steps_left: Int, edit found: Map<Text, Order>) {
 }
 
 fn entries(reference: CarrierWord?) -> List<Entry> {
-  LineStatus.all.flat_map(status => {
-    entry = Entry { at: actor.now, reference, phone: purchase.phone, amount: 5, status }
-    variants: List<Entry> = [
-      entry,
-      Entry { ..entry, at: actor.now - 24h * 400 },
-      Entry { ..entry, phone: "254700000002" },
-      Entry { ..entry, amount: 6 },
-    ]
-    variants
-  })
+  LineStatus.all.flat_map(status => variations(new_entry(reference, status), start - 24h * 400))
 }
 
 fn check_dismissal(order: Order, carrier: CarrierName, contents: [Entry]) {
   var state = State.new()
   state.save_order("a", order, actor, none)
-  versions = contents.map(entry => Version { day: time.date(actor.now), entry })
+  versions = contents.map(entry => Version { day: time.date(start), entry })
   line = Line { first: versions[0], corrections: copy versions[1..], problem: :changed }
   state.save_line(carrier, "T1", line)
 
   is_refused = carrier == "mtn"
     and not order.attempts.is_empty()
     and order.status() is "queued" | "sent" | "doubtful" | "overdue" | "unresolved"
-    and contents.any(it => it.status is :credited and it.phone == purchase.phone and it.amount == 5)
+    and contents.any(
+      it => it.status is :credited and it.phone == purchase.phone and it.amount == purchase.amount
+    )
   reply = strays.dismiss(edit state, (carrier, "T1"), "", actor) catch why { "ERR {why.name}" }
   expect (order.status(), contents, reply)
     == (order.status(), contents, if is_refused { "ERR unsettled" } else { "OK" })
@@ -76,7 +67,7 @@ fn check_dismissal(order: Order, carrier: CarrierName, contents: [Entry]) {
 
 test "a stray can be dismissed just if no version is a credit like an unsettled order" {
   var found = Map<Text, Order>()
-  find_orders(Order(purchase, actor.now), 4, edit found)
+  find_orders(Order(purchase, start), 4, edit found)
   expect Set.of(found.map((_, order) => order.status())).size == 9
 
   (carrier, reference) = each<(Text, CarrierWord?)>(("mtn", none), ("mtn", "a.1"), ("glo", none))

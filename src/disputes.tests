@@ -1,12 +1,13 @@
 import tasks
-import time
 import server/saved_state
 import server/scenarios { wait }
 import ./carriers { Carrier }
 import ./connectors
-import ./protocol { Report }
-import ./names { CarrierWord, Reference }
-import ./statements { Line, Problem, Version }
+import ./fixtures {
+  actor, answer_topup, new_entry, new_state, plant_stray, purchase, send_topup, start,
+}
+import ./names { CarrierWord }
+import ./statements { Problem }
 import ./scenes {
   answer, hours_before, line, next_job, other_phone, place, reconnect_all, rule, send,
   send_attempts, status, two_days_later, upload, with_carrier, with_unresolved_orders,
@@ -225,33 +226,20 @@ test "a stray that a twin may explain only holds up an order if too many are lin
 }
 
 test "a retry is stopped by a stray that no review has seen yet" {
-  actor = Actor { name: "test", now: Moment.epoch() }
-  entry = Entry {
-    at: actor.now,
-    reference: each<CarrierWord?>(none, "A.1", "a", "b.1"),
-    phone: "254700000001",
-    amount: 5,
-    status: :credited,
-  }
-
-  var state = State.new(), tx = saved_state.fake_tx("", actor.now)
-  state.declare_carrier("mtn", Carrier {}, actor.now)
-  state.add_order("a", entry.purchase("mtn"), actor)
-  _ = connectors.take_job(edit state, "mtn", actor)
-  reference = Reference { order: "a", attempt: 1 }
-  report = Report { reference, job: 1, answer: :failed, note: "" }
-  _ = connectors.answer(edit state, "mtn", report, actor)
-  timers.wake(edit state, edit tx, "a")
-
-  first = Version { day: time.date(actor.now), entry }
-  problems: List<Problem> = if entry.reference == "b.1" {
+  reference = each<CarrierWord?>(none, "A.1", "a", "b.1")
+  problems: List<Problem> = if reference == "b.1" {
     [:mismatch, :duplicate]
   } else {
     [:ambiguous, :unmatched]
   }
 
-  state.add_order("b", entry.purchase("mtn"), actor)
-  state.save_line("mtn", "T1", Line { first, problem: each(problems) })
+  var state = new_state(), tx = saved_state.fake_tx("", start)
+  send_topup(edit state, "a")
+  answer_topup(edit state, "a", :failed)
+  timers.wake(edit state, edit tx, "a")
+
+  state.add_order("b", purchase, actor)
+  plant_stray(edit state, "T1", new_entry(reference), each(problems))
   expect state.first_in_queue("mtn") == "a"
   expect connectors.take_job(edit state, "mtn", actor) is none
   expect state.order("a").status() == "conflict"
@@ -426,24 +414,19 @@ test "an older build's ruling is reopened once by a stored stray that it didn't 
     ("b.1", true, "conflict"),
     ("a.2", false, "failed"),
   )
-  now = Moment.epoch()
-  actor = Actor { name: "test", now }
-  entry = Entry { at: now, reference, phone: "254700000001", amount: 5, status: :credited }
-
-  var state = State.new(), order = Order(entry.purchase("mtn"), now)
-  _ = order.start_job(Carrier {}, now)
-  orders.dispute_as_older_build(edit order, now, counted_garbled)
-  order.resolve(:failed, now)
+  var state = new_state(), order = Order(purchase, start)
+  _ = order.start_job(Carrier {}, start)
+  orders.dispute_as_older_build(edit order, start, counted_garbled)
+  order.resolve(:failed, start)
   state.save_order("a", order, actor, none)
-  state.save_order("b", Order(entry.purchase("mtn"), now), actor, none)
-  first = Version { day: time.date(now), entry }
-  state.save_line("mtn", "T1", Line { first, problem: :unmatched })
+  state.add_order("b", purchase, actor)
+  plant_stray(edit state, "T1", new_entry(reference))
 
   for status in [expected, "failed"] {
     review_order(edit state, copy state, "a", actor)
     order = state.order("a")
     expect order.status() == status
-    if order.is_case() { order.resolve(:failed, now) }
+    if order.is_case() { order.resolve(:failed, start) }
     state.save_order("a", order, actor, none)
   }
 }

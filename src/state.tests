@@ -1,43 +1,28 @@
 // These tests break each rule in `State.rules` on purpose, which the commands never do.
 import time
 import ./attempts { Listing }
-import ./matching
-import ./statements { Entry, Statement, Version }
-
-const actor = Actor { name: "ann", now: Moment.epoch() }
-const purchase = Purchase { carrier: "mtn", phone: "254700000001", amount: 500 }
+import ./fixtures {
+  actor, actor_at, new_entry, new_state, purchase, send_topup, start, upload_line,
+}
 
 // Returns whether the rules allow this edit, starting from a State in which the orders "a" and "b"
 // have been sent, and the line T1 has settled "a".
 fn is_allowed(make_edit: fn(edit State) fails Rejection) -> Bool {
-  var before = State {}
-  before.declare_carrier("mtn", Carrier {}, actor.now)
-  for id in ["a", "b"] {
-    before.add_order(id, purchase, actor)
-    var order = before.order(id)
-    _ = order.start_job(Carrier {}, actor.now)
-    before.save_order(id, order, actor, "sent")
-  }
+  var before = new_state()
+  for id in ["a", "b"] { send_topup(edit before, id) }
+  upload_line(edit before, "T1", new_entry("a.1"))
 
-  upload(edit before, "T1", "a.1")
-
-  var after = copy before, tx = saved_state.fake_tx("", actor.now)
+  var after = copy before, tx = saved_state.fake_tx("", start)
   make_edit(edit after)
   saved_state.run_rules(before, after, edit tx)
   tx.broken_rule is none
 }
 
-fn upload(edit state: State, id: LineId, reference: Str) {
-  entry = Entry { at: actor.now, reference, phone: purchase.phone, amount: 500, status: :credited }
-  statement = Statement { carrier: "mtn", day: time.date(actor.now), entries: [(id, entry)] }
-  _ = matching.take_statement(edit state, statement, actor)
-}
-
 test "a line can't be given to a second order, moved or removed" {
-  expect is_allowed(state => upload(edit state, "T2", "b.1"))
+  expect is_allowed(state => upload_line(edit state, "T2", new_entry("b.1")))
   expect not is_allowed(state => {
     var order = state.order("b")
-    order.record_listing(1, Listing { line: "T1", status: :credited }, Carrier {}, actor.now)
+    order.record_listing(1, Listing { line: "T1", status: :credited }, Carrier {}, start)
     state.save_order("b", order, actor, "matched")
   })
 
@@ -60,8 +45,8 @@ test "a line can't be rewritten" {
 test "an order can't be removed, or made to buy something else" {
   expect not is_allowed(state => state.orders.remove("b"))
   expect not is_allowed(state => {
-    var order = Order(Purchase { ..purchase, amount: 5 }, actor.now)
-    _ = order.start_job(Carrier {}, actor.now)
+    var order = Order(Purchase { ..purchase, amount: 5 }, start)
+    _ = order.start_job(Carrier {}, start)
     state.orders.put("b", order)
   })
 }
@@ -71,19 +56,19 @@ test "history can't be removed" {
 }
 
 test "a closed period can't be removed, or have a credit that nobody has confirmed or can see" {
-  period = ClosedPeriod { day: time.date(actor.now), from: actor.now, to: actor.now + 1h }
+  period = ClosedPeriod { day: time.date(start), from: start, to: start + 1h }
   is_reviewed = each(true, false)
   expect is_reviewed == is_allowed(state => {
     state.finish_close("mtn", period)
     var order = state.order("b")
-    _ = order.record_answer(1, 1, :credited, Carrier {}, actor.now)
+    _ = order.record_answer(1, 1, :credited, Carrier {}, start)
     state.save_order("b", order, actor, "answered")
     if is_reviewed { unlisted.review_credit(edit state, "b", actor) }
   })
 
   var before = State {}
   before.finish_close("mtn", period)
-  var after = copy before, tx = saved_state.fake_tx("", actor.now)
+  var after = copy before, tx = saved_state.fake_tx("", start)
   after.closed_periods.remove(("mtn", period.from, period.to))
   saved_state.run_rules(before, after, edit tx)
   expect tx.broken_rule is not none
@@ -91,7 +76,7 @@ test "a closed period can't be removed, or have a credit that nobody has confirm
 
 // One order, at each point in its life.
 fn life_of_order() -> List<Order> {
-  (carrier, now) = (Carrier { takes_inquiries: true }, actor.now)
+  (carrier, now) = (Carrier { takes_inquiries: true }, start)
   var order = Order(purchase, now)
   var life: List<Order> = [order]
   for step in 0..12 {
@@ -122,7 +107,7 @@ test "an order can be replaced by a later copy, and never by a fresh or older on
     for j, replacement in life {
       var before = State {}
       before.orders.put("a", stored)
-      var after = copy before, tx = saved_state.fake_tx("", actor.now)
+      var after = copy before, tx = saved_state.fake_tx("", start)
       after.orders.put("a", replacement)
       saved_state.run_rules(before, after, edit tx)
       expect (i, j, tx.broken_rule is none) == (i, j, i <= j)
@@ -133,18 +118,17 @@ test "an order can be replaced by a later copy, and never by a fresh or older on
 test "an order can't lose its statement line" {
   expect not is_allowed(state => {
     var order = state.order("b")
-    _ = order.record_answer(1, 1, :credited, Carrier {}, actor.now)
+    _ = order.record_answer(1, 1, :credited, Carrier {}, start)
     state.orders.put("a", order)
   })
 }
 
 test "an older build's latest save is taken from its history, in whatever order that is" {
-  var state = State {}
-  state.declare_carrier("mtn", Carrier {}, actor.now)
+  var state = new_state()
   for (id, delay) in [("a", 1h), ("b", 3h), ("c", 2h)] {
-    state.add_order(id, purchase, Actor { ..actor, now: actor.now + delay })
+    state.add_order(id, purchase, actor_at(start + delay))
   }
 
   state.recall_latest_save()
-  expect state.latest_save == actor.now + 3h
+  expect state.latest_save == start + 3h
 }

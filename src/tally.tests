@@ -1,22 +1,17 @@
 import ./attempts { Answer, LineStatus }
 import ./carriers { Carrier }
-import ./orders { Purchase }
-
-const purchase = Purchase { carrier: "mtn", phone: "254700000001", amount: 500 }
+import ./fixtures { new_entry, purchase, start }
 
 // An order that was sent at this hour, and got this answer.
 fn sent(hour: Int, answer: Answer) -> Order {
-  now = Moment.epoch() + 1h * hour
+  now = start + 1h * hour
   var order = Order(purchase, now)
   _ = order.start_job(Carrier {}, now)
   _ = order.record_answer(1, 1, answer, Carrier {}, now)
   order
 }
 
-fn listed(hour: Int, status: LineStatus) -> Entry {
-  at = Moment.epoch() + 1h * hour
-  Entry { at, reference: none, phone: purchase.phone, amount: purchase.amount, status }
-}
+fn listed(hour: Int, status: LineStatus) -> Entry { new_entry(none, status, start + 1h * hour) }
 
 // Which of the orders each entry is paired with.
 fn pair(entries: [Entry], twins: [Order]) -> List<Int>? {
@@ -46,7 +41,7 @@ test "an attempt doesn't explain a line from before it was sent, or from over a 
 
 test "an attempt doesn't explain a line that goes against a ruling" {
   var order = sent(0, :unknown)
-  order.resolve(:failed, Moment.epoch())
+  order.resolve(:failed, start)
   expect pair([listed(0, :reversed)], [order]) is some([0])
   expect pair([listed(0, :credited)], [order]) is none
 }
