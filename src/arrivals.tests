@@ -6,22 +6,23 @@ import ./attempts { Answer, LineStatus }
 import ./carriers { Carrier }
 import ./connectors
 import ./disputes
+import ./fixtures {
+  actor, actor_at, answer_topup, new_entry, purchase, rule_on, send_topup, start, upload_line,
+  upload_rows, variations,
+}
 import ./loose
-import ./matching
-import ./names { CarrierWord, LineId, OrderId, Reference }
+import ./names { CarrierWord, LineId, OrderId }
 import ./orders { Outcome, Purchase }
-import ./protocol { Report, Ruling }
 import ./shop
 import ./staff
-import ./state { Actor, State }
-import ./statements { Entry, Statement }
+import ./state { State }
+import ./statements { Entry }
 import ./strays
 import ./timers
 
 const max_pieces = 4
 const max_pieces_with_rulings = 3
-const actor = Actor { name: "test", now: Moment.epoch() }
-const purchase = Purchase { carrier: "mtn", phone: "254700000001", amount: 5 }
+const last_week = start - 24h * 7
 
 // After `add_other_orders`, these name an attempt that has another phone, another amount or another
 // line, or wasn't made.
@@ -61,34 +62,16 @@ fn clash(one: Piece, other: Piece) -> Bool {
   }
 }
 
-fn upload(
-  edit state: State,
-  id: LineId,
-  reference: CarrierWord?,
-  status: LineStatus,
-  at: Moment = actor.now,
-) {
-  upload_entry(edit state, id, Entry { at, reference, phone: purchase.phone, amount: 5, status })
-}
-
-fn upload_entry(edit state: State, id: LineId, entry: Entry) {
-  statement = Statement { carrier: "mtn", day: time.date(actor.now), entries: [(id, entry)] }
-  _ = matching.take_statement(edit state, statement, actor)
-}
-
 // The lines that aren't tied to an order take turns at the `loose_references`. Only a credit is
 // given one that names a wrong order.
 fn deliver(edit state: State, piece: Piece, number: Int, loose_references: [CarrierWord?]) {
   match piece {
-    :answer(order, answer) => {
-      report = Report { reference: Reference { order, attempt: 1 }, job: 1, answer, note: "" }
-      _ = connectors.answer(edit state, "mtn", report, actor)
-    }
+    :answer(order, answer) => answer_topup(edit state, order, answer)
     :line(order, status) => {
       var reference = loose_references[number % loose_references.size]
       if status is not :credited and wrong_references.has(reference) { reference = none }
       if order is some(id) { reference = "{id}.1" }
-      upload(edit state, "T{number}", reference, status)
+      upload_line(edit state, "T{number}", new_entry(reference, status))
     }
   }
 }
@@ -106,10 +89,9 @@ fn explore(state: State, ids: [OrderId], delivered: [Piece], loose_references: [
 
 // Puts the order in conflict by a line that's then dismissed, and rules on it.
 fn dispute_and_rule(edit state: State, id: OrderId, outcome: Outcome) {
-  upload(edit state, "X{id}", "{id}.7", :failed)
+  upload_line(edit state, "X{id}", new_entry("{id}.7", :failed))
   _ = strays.dismiss(edit state, ("mtn", "X{id}"), "", actor)
-  ruling = Ruling { id, events_seen: state.event_count(id), outcome, note: "" }
-  _ = staff.resolve(edit state, ruling, actor)
+  rule_on(edit state, id, outcome)
 }
 
 // Like `explore`, but staff may rule on an order that has no evidence, which counts as an answer.
@@ -142,7 +124,7 @@ fn sent_at(ids: [OrderId], times: [Moment]) -> State {
   var state = State.new()
   state.declare_carrier("mtn", Carrier { dedup_seconds: 7 * 86_400 }, times[0])
   for id in ids {
-    _ = shop.place_order(edit state, id, purchase, Actor { ..actor, now: times[0] })
+    _ = shop.place_order(edit state, id, purchase, actor_at(times[0]))
   }
 
   for now in times {
@@ -152,7 +134,7 @@ fn sent_at(ids: [OrderId], times: [Moment]) -> State {
     }
 
     for _ in ids {
-      expect connectors.take_job(edit state, "mtn", Actor { ..actor, now }) is not none
+      expect connectors.take_job(edit state, "mtn", actor_at(now)) is not none
     }
   }
 
@@ -165,14 +147,14 @@ test "in whatever order evidence comes, there's a conflict just if it can't all 
 
   // The lines are dated on day 0, which may be that of the first send or of either resend.
   days = each<List<Int>>([0], [0, 2], [-2, 0, 2], [-4, -2, 0])
-  explore(sent_at(ids, days.map(day => actor.now + 24h * day)), ids, [], [none])
+  explore(sent_at(ids, days.map(day => start + 24h * day)), ids, [], [none])
 }
 
 test "the same holds whatever references the lines that name no order have" {
   set_time_limit(120s)
   ids = each<List<OrderId>>(["a"], ["a", "b"])
-  var state = sent_at(ids, [actor.now])
-  state.declare_carrier("glo", Carrier {}, actor.now)
+  var state = sent_at(ids, [start])
+  state.declare_carrier("glo", Carrier {}, start)
   _ = shop.place_order(edit state, "g", Purchase { ..purchase, carrier: "glo" }, actor)
   explore(state, ids, [], each<List<CarrierWord?>>(["A.1"], ["a", "g.1"], ["g.1", none, "a"]))
 }
@@ -181,45 +163,46 @@ test "the same holds whatever references the lines that name no order have" {
 fn add_other_orders(edit state: State) {
   others: List<(OrderId, Purchase)> = [
     ("p", Purchase { ..purchase, phone: "254700000002" }),
-    ("q", Purchase { ..purchase, amount: 6 }),
+    ("q", Purchase { ..purchase, amount: 600 }),
     ("listed", purchase),
     ("declined", purchase),
   ]
-  earlier = Actor { ..actor, now: actor.now - 24h * 7 }
   for (id, bought) in others {
-    _ = shop.place_order(edit state, id, bought, earlier)
-    _ = connectors.take_job(edit state, "mtn", earlier)
-    deliver(edit state, :answer(id, :declined), 0, [])
+    send_topup(edit state, id, last_week, bought)
+    answer_topup(edit state, id, :declined)
   }
 
-  upload(edit state, "L", "listed.1", :failed, earlier.now)
+  upload_line(edit state, "L", new_entry("listed.1", :failed, last_week))
   _ = shop.place_order(edit state, "unsent", purchase, actor)
 }
 
 test "the same holds if a credit has a reference that can't be right" {
   set_time_limit(120s)
   ids = each<List<OrderId>>(["a"], ["a", "b"])
-  var state = sent_at(ids, [actor.now])
+  var state = sent_at(ids, [start])
   add_other_orders(edit state)
   explore(state, ids, [], each(wrong_references, wrong_references.reversed()))
 }
 
 test "any version of a line stops a retry if it's a credit that may be the order's own" {
   set_time_limit(120s)
-  var start = sent_at(["a"], [actor.now])
-  add_other_orders(edit start)
+  var initial = sent_at(["a"], [start])
+  add_other_orders(edit initial)
   is_answer_first = each(true, false)
-  if is_answer_first { deliver(edit start, :answer("a", :failed), 0, []) }
+  if is_answer_first { answer_topup(edit initial, "a", :failed) }
 
   references = wrong_references + [none, "A.1", "declined.1"]
   contents = references.flat_map(reference => LineStatus.all.map(status => (reference, status)))
   for first in contents {
     if first.0 is none { continue }  // That line may be matched with a.1, and not be a stray.
     for second in contents {
-      var state = copy start
-      for (reference, status) in [first, second] { upload(edit state, "T1", reference, status) }
+      var state = copy initial
+      for (reference, status) in [first, second] {
+        upload_line(edit state, "T1", new_entry(reference, status))
+      }
+
       expect_loose_versions_indexed(state, "T1")
-      deliver(edit state, :answer("a", :failed), 0, [])
+      answer_topup(edit state, "a", :failed)
       is_own = [first, second].any(it => it.1 is :credited and it.0 != "declined.1")
       is_too_many = first != second and [first, second].all(it => it.0 is none | some("A.1"))
       expect (first, second, state.order("a").status())
@@ -230,18 +213,16 @@ test "any version of a line stops a retry if it's a credit that may be the order
 
 test "a ruling on another dispute never hides a conflict" {
   ids = each<List<OrderId>>(["a"], ["a", "b"])
-  explore_with_rulings(sent_at(ids, [actor.now]), ids, [], [each<CarrierWord?>(none, "A.1")])
+  explore_with_rulings(sent_at(ids, [start]), ids, [], [each<CarrierWord?>(none, "A.1")])
 }
 
 test "strays from another week never hide a conflict" {
   set_time_limit(120s)
   ids = each<List<OrderId>>(["a"], ["a", "b"])
-  var state = sent_at(ids, [actor.now])
-  earlier = Actor { ..actor, now: actor.now - 24h * 7 }
-  _ = shop.place_order(edit state, "old", purchase, earlier)
-  _ = connectors.take_job(edit state, "mtn", earlier)
+  var state = sent_at(ids, [start])
+  send_topup(edit state, "old", last_week)
   for id in ["O1", "O2"] {
-    upload(edit state, id, none, each(LineStatus.all), earlier.now)
+    upload_line(edit state, id, new_entry(none, each(LineStatus.all), last_week))
   }
 
   if each(true, false) { dispute_and_rule(edit state, "old", each(Outcome.all)) }
@@ -259,18 +240,17 @@ fn explore_repeats(state: State, reference: CarrierWord?, uploads_left: Int) {
     [:failed, :credited],
   ]
   for statuses in contents {
-    entries = statuses.map(status => {
+    rows = statuses.map(status => {
       id: LineId = "T1"
-      (id, Entry { at: actor.now, reference, phone: purchase.phone, amount: 5, status })
+      (id, new_entry(reference, status))
     })
 
-    for day in 0..3 {
-      statement = Statement { carrier: "mtn", day: time.date(actor.now + 24h * day), entries }
+    for days_later in 0..3 {
+      day = time.date(start + 24h * days_later)
       var once = copy state
-      _ = matching.take_statement(edit once, statement, actor)
+      _ = upload_rows(edit once, rows, day)
       var twice = copy once
-      expect matching.take_statement(edit twice, statement, actor)
-        == "OK matched=0 repeated={entries.size} stray=0"
+      expect upload_rows(edit twice, rows, day) == "OK matched=0 repeated={rows.size} stray=0"
       expect twice.line(("mtn", "T1")) == once.line(("mtn", "T1"))
       expect staff.show(twice, "a", 0) == staff.show(once, "a", 0)
       explore_repeats(once, reference, uploads_left - 1)
@@ -279,7 +259,7 @@ fn explore_repeats(state: State, reference: CarrierWord?, uploads_left: Int) {
 }
 
 test "whatever versions a line has had, repeating the latest upload changes nothing" {
-  explore_repeats(sent_at(["a"], [actor.now]), each<CarrierWord?>("a.1", "A.1", none), 3)
+  explore_repeats(sent_at(["a"], [start]), each<CarrierWord?>("a.1", "A.1", none), 3)
 }
 
 fn possible_versions() -> List<Entry> {
@@ -287,13 +267,7 @@ fn possible_versions() -> List<Entry> {
   var entries = List<Entry>()
   for reference in references {
     for status in [LineStatus.credited, LineStatus.failed] {
-      entry = Entry { at: actor.now, reference, phone: purchase.phone, amount: 5, status }
-      entries.append([
-        entry,
-        Entry { ..entry, at: actor.now + 24h * 7 },
-        Entry { ..entry, phone: "254700000002" },
-        Entry { ..entry, amount: 6 },
-      ])
+      entries.append(variations(new_entry(reference, status), start + 24h * 7))
     }
   }
 
@@ -310,22 +284,22 @@ fn expect_loose_versions_indexed(state: State, id: LineId) {
 
 test "whatever a correction changes, its upload leaves no conflict for a later check to find" {
   set_time_limit(120s)
-  var start = sent_at(["a", "b"], [actor.now])
-  deliver(edit start, :answer("a", each(:credited, :failed, :unknown)), 0, [])
-  deliver(edit start, :answer("b", each(:credited, :failed, :declined)), 0, [])
-  if each(true, false) { upload(edit start, "T2", "b.1", :failed) }
+  var initial = sent_at(["a", "b"], [start])
+  answer_topup(edit initial, "a", each(:credited, :failed, :unknown))
+  answer_topup(edit initial, "b", each(:credited, :failed, :declined))
+  if each(true, false) { upload_line(edit initial, "T2", new_entry("b.1", :failed)) }
 
   is_dismissed = each(false, true)
   for first in possible_versions() {
-    var listed = copy start
-    upload_entry(edit listed, "T1", first)
+    var listed = copy initial
+    upload_line(edit listed, "T1", first)
     if is_dismissed {
       _ = strays.dismiss(edit listed, ("mtn", "T1"), "", actor) catch _ { continue }
     }
 
     for second in possible_versions() {
       var state = copy listed
-      upload_entry(edit state, "T1", second)
+      upload_line(edit state, "T1", second)
       for id in ["a", "b"] {
         is_missed = disputes.has_objection(state, id) and state.order(id).status() != "conflict"
         expect (first, second, is_missed) == (first, second, false)
@@ -337,31 +311,29 @@ test "whatever a correction changes, its upload leaves no conflict for a later c
 }
 
 // Tries each statement that begins with these rows. `in_parts` has had them one at a time.
-fn explore_statements(start: State, in_parts: State, rows: [(LineId, Entry)]) {
-  statement = Statement { carrier: "mtn", day: time.date(actor.now), entries: copy rows }
-  var whole = copy start
-  _ = matching.take_statement(edit whole, statement, actor)
+fn explore_statements(initial: State, in_parts: State, rows: [(LineId, Entry)]) {
+  var whole = copy initial
+  _ = upload_rows(edit whole, rows)
   for (id, _) in rows {
     expect (rows, whole.line(("mtn", id)).versions())
       == (rows, in_parts.line(("mtn", id)).versions())
   }
 
-  expect matching.take_statement(edit whole, statement, actor)
-    == "OK matched=0 repeated={rows.size} stray=0"
+  expect upload_rows(edit whole, rows) == "OK matched=0 repeated={rows.size} stray=0"
   if rows.size == max_pieces { return }
   for entry in possible_versions() {
-    if entry.at != actor.now or entry.purchase("mtn") != purchase { continue }
+    if entry.at != start or entry.purchase("mtn") != purchase { continue }
     for id in ["T1", "T2"] {
       var next = copy in_parts, longer = copy rows
-      upload_entry(edit next, id, entry)
+      upload_line(edit next, id, entry)
       longer.push((id, entry))
-      explore_statements(start, next, longer)
+      explore_statements(initial, next, longer)
     }
   }
 }
 
 test "a statement gives each line the versions that it would if it were sent a row at a time" {
   set_time_limit(120s)
-  start = sent_at(["a"], [actor.now])
-  explore_statements(start, start, [])
+  initial = sent_at(["a"], [start])
+  explore_statements(initial, initial, [])
 }

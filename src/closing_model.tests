@@ -1,45 +1,33 @@
 // Compares CLOSE with a slow model that tries every pairing, on small days of one repeat buyer.
-import big
 import clock { FakeRandom }
 import time
 import ./attempts { Answer, LineStatus }
-import ./carriers { Carrier }
-import ./connectors
 import ./days
 import ./disputes
+import ./fixtures {
+  answer_topup, new_closing, new_entry, new_state, one_of, purchase, rule_on, send_topup, start,
+  upload_rows,
+}
 import ./matching
 import ./names { CarrierWord, LineId, Reference }
-import ./orders { Outcome, Purchase }
-import ./protocol { Closing, Report, Ruling }
-import ./shop
+import ./orders { Outcome }
 import ./staff
 import ./state { Actor, State }
-import ./statements { ClosedPeriod, Entry, Statement }
+import ./statements { ClosedPeriod, Entry }
 
-const purchase = Purchase { carrier: "mtn", phone: "254700000001", amount: 5 }
 const ids: List<Text> = ["a", "b", "c", "d"]
-const start = Moment.epoch()
 const period = ClosedPeriod { day: time.date(start), from: start + 1h, to: start + 40h }
 const closer = Actor { name: "ann", now: start + 100h }
-
-fn one_of<T: Copy>(items: [T]) -> T { items[Random.below(items.size)] }
 
 // ## A day
 
 // Sends the order until it's credited, declined, doubtful or left waiting, and lists its attempts.
 fn send_order(edit state: State, id: Str, edit now: Moment, edit entries: List<Entry>) {
-  _ = shop.place_order(edit state, id, purchase, Actor { name: "shop", now })
   for attempt in 1..=3 {
     now += one_of([1s, 1s, 1h, 12h])
-    actor = Actor { name: "mtn/a", now }
-    var order = state.order(id)
-    order.wake(Carrier {}, now)
-    _ = order.start_job(Carrier {}, now)
-    state.save_order(id, order, actor, none)
-
+    send_topup(edit state, id, now)
     answer = one_of<Answer>([:credited, :credited, :declined, :declined, :failed, :unknown])
-    report = Report { reference: Reference { order: id, attempt }, job: 1, answer, note: "" }
-    _ = connectors.answer(edit state, "mtn", report, actor)
+    answer_topup(edit state, id, answer, now)
     status: LineStatus = match answer {
       :credited => :credited
       :unknown => one_of(LineStatus.all)
@@ -48,37 +36,27 @@ fn send_order(edit state: State, id: Str, edit now: Moment, edit entries: List<E
 
     reference: CarrierWord? = match Random.below(12) {
       0 => "garbled"
-      1 => "{report.reference}"
+      1 => "{id}.{attempt}"
       else => none
     }
 
-    at = now + one_of([0s, 0s, 2h, 23h])
-    entry = Entry { at, reference, phone: purchase.phone, amount: 5, status }
+    entry = new_entry(reference, status, now + one_of([0s, 0s, 2h, 23h]))
     entries.extend(List.filled(one_of([0, 0, 1, 1, 1, 1, 1, 1, 1, 1, 1, 1, 1, 2]), entry))
     if answer is not :failed { return }
   }
 }
 
 fn draw_day() -> State {
-  var state = State.new(), now = start, entries = List<Entry>()
-  state.declare_carrier("mtn", Carrier {}, now)
+  var state = new_state(), now = start, entries = List<Entry>()
   for id in ids { send_order(edit state, id, edit now, edit entries) }
   for number, entry in entries {
     day = if Random.below(8) == 0 { time.date(start + 24h) } else { period.day }
-    statement = Statement { carrier: "mtn", day, entries: [("T{number}", entry)] }
-    _ = matching.take_statement(edit state, statement, closer)
+    _ = upload_rows(edit state, [("T{number}", entry)], day, closer.now)
   }
 
   for id in ids + ids {
     if not state.order(id).is_case() or Random.below(4) == 0 { continue }
-    ruling = Ruling {
-      id,
-      events_seen: state.event_count(id),
-      outcome: one_of(Outcome.all),
-      note: "",
-    }
-
-    _ = staff.resolve(edit state, ruling, closer)
+    rule_on(edit state, id, one_of(Outcome.all), closer.now)
   }
 
   state
@@ -88,8 +66,7 @@ fn draw_day() -> State {
 fn close(edit state: State) -> Text {
   lines = state.lines.all().values().filter(line => line.first.day == period.day)
   credits = lines.count(line => line.first.entry.status is :credited)
-  (count, total) = (big.Integer.from_int(lines.size), big.Integer.from_int(credits * 5))
-  closing = Closing { carrier: "mtn", period, count, total }
+  closing = new_closing(period, lines.size, credits * purchase.amount)
   :done(reply) = days.close(edit state, closing, none, closer) else panic("it's a small day")
   reply
 }
@@ -203,7 +180,7 @@ fn check_one_day() -> Int {
       is_sold and latest.listing is none and order.rulings == 0 and order.status() != "conflict"
     expect (order.status() == "unlisted") == is_unlisted
     expect not is_unlisted or staff.cases(after, none).contains("\n{id} ")
-    if is_sold { sold += 5 }
+    if is_sold { sold += purchase.amount }
     if is_unlisted { unlisted += 1 }
   }
 

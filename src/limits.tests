@@ -2,59 +2,23 @@
 import clock { FakeRandom }
 import time
 import ./attempts { Answer, LineStatus }
-import ./carriers { Carrier }
-import ./connectors
+import ./fixtures {
+  actor, answer_topup, new_entry, new_state, one_of, purchase, rule_on, send_topup, start,
+  upload_rows,
+}
 import ./links
-import ./matching
-import ./names { CarrierWord, LineId, Reference }
-import ./orders { Purchase }
+import ./names { CarrierWord, LineId }
 import ./pairing
-import ./protocol { Report, Ruling }
-import ./staff
-import ./state { Actor, State }
-import ./statements { Entry, Statement }
+import ./state { State }
+import ./statements { Entry }
 
-const purchase = Purchase { carrier: "mtn", phone: "254700000001", amount: 5 }
-const start = Moment.epoch()
-const actor = Actor { name: "test", now: start }
 const ids: List<Text> = ["a", "b", "c"]
 
-fn one_of<T: Copy>(items: [T]) -> T { items[Random.below(items.size)] }
-
-fn new_state() -> State {
-  var state = State.new()
-  state.declare_carrier("mtn", Carrier {}, start)
-  state
-}
-
-// Sends the order's next attempt, with no review.
-fn send(edit state: State, id: Str, at: Moment) {
-  if not state.orders.has(id) { state.add_order(id, purchase, actor) }
-  var order = state.order(id)
-  order.wake(Carrier {}, at)
-  expect order.start_job(Carrier {}, at)?.kind == :topup
-  state.save_order(id, order, actor, none)
-}
-
-fn answer(edit state: State, id: Str, said: Answer) {
-  reference = Reference { order: id, attempt: state.order(id).attempts.size }
-  _ = connectors.answer(
-    edit state,
-    "mtn",
-    Report { reference, job: 1, answer: said, note: "" },
-    actor,
-  )
-}
-
-fn entry(at: Moment, status: LineStatus, reference: CarrierWord? = "x") -> Entry {
-  Entry { at, reference, phone: purchase.phone, amount: 5, status }
-}
-
-fn upload(edit state: State, prefix: Str, entries: [Entry]) {
+// Uploads the entries as one statement, with ids that count up from "{prefix}0".
+fn upload_numbered(edit state: State, prefix: Str, entries: [Entry]) {
   var rows = List<(LineId, Entry)>()
-  for number, each in entries { rows.push(("{prefix}{number}", each)) }
-  statement = Statement { carrier: "mtn", day: time.date(start), entries: rows }
-  _ = matching.take_statement(edit state, statement, actor)
+  for number, entry in entries { rows.push(("{prefix}{number}", entry)) }
+  _ = upload_rows(edit state, rows)
 }
 
 // Plays a drawn story over three days, and returns how its orders stood after each step.
@@ -63,18 +27,21 @@ fn play(take state: State, seed: u64) -> List<Text> {
   with Random = FakeRandom { seed } {
     times = [start, start, start + 20h, start + 40h]
     for id in ids {
-      send(edit state, id, one_of(times))
-      answer(edit state, id, one_of<Answer>([:credited, :credited, :declined, :failed, :unknown]))
+      send_topup(edit state, id, one_of(times))
+      answer_topup(edit state, id, one_of<Answer>([
+        :credited,
+        :credited,
+        :declined,
+        :failed,
+        :unknown,
+      ]))
     }
 
     for step in 0..8 {
       id = one_of(ids)
       match Random.below(8) {
-        0 => answer(edit state, id, one_of<Answer>([:credited, :failed]))
-        1 => if state.order(id).is_case() {
-          ruling = Ruling { id, events_seen: state.event_count(id), outcome: :failed, note: "" }
-          _ = staff.resolve(edit state, ruling, actor)
-        }
+        0 => answer_topup(edit state, id, one_of<Answer>([:credited, :failed]))
+        1 => if state.order(id).is_case() { rule_on(edit state, id, :failed) }
         2 | 3 => {
           groups = pairing.find_groups(state, "mtn", time.date(start))
           seen.push("paired {pairing.pair_groups(edit state, groups, actor)}")
@@ -82,7 +49,7 @@ fn play(take state: State, seed: u64) -> List<Text> {
         else => {
           reference = one_of<CarrierWord?>([none, none, "x", "{id}.1"])
           status = one_of<LineStatus>([:credited, :failed])
-          upload(edit state, "T{step}-", [entry(one_of(times), status, reference)])
+          upload_numbered(edit state, "T{step}-", [new_entry(reference, status, one_of(times))])
         }
       }
 
@@ -99,8 +66,12 @@ test "strays and sendings from other weeks make no difference to an order" {
   var cluttered = new_state()
   for week in [-1, 1] {
     at = start + 24h * 7 * week
-    for number in 0..order_count { send(edit cluttered, "o{week}-{number}", at) }
-    upload(edit cluttered, "O{week}-", List.filled(stray_count, entry(at, :credited)))
+    for number in 0..order_count { send_topup(edit cluttered, "o{week}-{number}", at) }
+    upload_numbered(
+      edit cluttered,
+      "O{week}-",
+      List.filled(stray_count, new_entry("x", :credited, at)),
+    )
   }
 
   for seed in 0..100 {
@@ -114,12 +85,12 @@ test "200 linked strays and sendings are added up, and 201 aren't, however long 
   gap = each(0s, 20h)
   failed = each(0, 100, count - 2)
   var state = new_state()
-  for number in 0..count { send(edit state, "o{number}", start + gap * number) }
-  upload(edit state, "T", List.filled_by(count, number => {
-    entry(start + gap * number, if number == failed { :failed } else { :credited })
+  for number in 0..count { send_topup(edit state, "o{number}", start + gap * number) }
+  upload_numbered(edit state, "T", List.filled_by(count, number => {
+    new_entry("x", if number == failed { :failed } else { :credited }, start + gap * number)
   }))
 
-  answer(edit state, "o{failed}", :failed)
+  answer_topup(edit state, "o{failed}", :failed)
   expect state.order("o{failed}").status() == expected
 }
 
@@ -147,8 +118,8 @@ fn check_drawn_links() {
   for number in 0..=Random.below(6) {
     times = List.filled_by(one_of([1, 1, 2, 3]), _ => start + 12h * Random.below(16))
     for at in times {
-      send(edit state, "o{number}", at)
-      answer(edit state, "o{number}", :failed)
+      send_topup(edit state, "o{number}", at)
+      answer_topup(edit state, "o{number}", :failed)
     }
 
     sendings.push(Set.of(times).keys())
@@ -156,10 +127,11 @@ fn check_drawn_links() {
 
   entries = List.filled_by(Random.below(10), _ => {
     offset = one_of([0s, 1us, 1ms, 0s - 5m, 0s - 5m - 1us, 0s - 5m - 1ms, 1h])
-    entry(start + 12h * Random.below(16) + offset, one_of(LineStatus.all))
+    at = start + 12h * Random.below(16) + offset
+    new_entry("x", one_of(LineStatus.all), at)
   })
 
-  upload(edit state, "T", entries)
+  upload_numbered(edit state, "T", entries)
   (orders, strays) = linked_to_first(sendings, entries)
   count =
     orders.map(i => sendings[i].count(at => strays.any(j => is_in_time(at, entries[j])))).sum()

@@ -1,7 +1,6 @@
 // Plays the commands against a model of a carrier, through connectors that lose, delay and reorder
 // both jobs and answers, while the shop cancels orders, and staff rule on cases, assign strays and
 // change the carrier's declaration. The model knows what each phone really got.
-import big
 import clock { FakeRandom }
 import time
 import server/saved_state
@@ -9,20 +8,18 @@ import ./attempts { Answer, JobKind, LineStatus }
 import ./carriers { Carrier, Seconds }
 import ./connectors
 import ./days
-import ./matching
-import ./names { CarrierWord, Phone, Reference }
-import ./orders { Outcome, Purchase }
-import ./protocol { Closing, Report, Ruling }
+import ./fixtures { actor_at, new_closing, new_entry, one_of, purchase, rule_on, upload_rows }
+import ./names { CarrierWord, LineId, Reference }
+import ./orders { Outcome }
+import ./protocol { Report }
 import ./shop
-import ./staff
 import ./state { Actor, State }
-import ./statements { ClosedPeriod, Entry, Statement }
+import ./statements { ClosedPeriod, Entry }
 import ./strays
 import ./timers
 import ./witness { Witness }
 
 const order_ids: List<Text> = ["a", "b"]
-const phone: Phone = "254700000001"
 
 data HeldJob {
   kind: Text,
@@ -57,9 +54,7 @@ type World {
   has_outdated_ruling: Bool = false,  // A line with no reference then disputes its twin too.
 }
 
-fn one_of<T: Copy>(items: [T]) -> T { items[Random.below(items.size)] }
-
-fn World.actor(self) -> Actor { Actor { name: "test", now: @now } }
+fn World.actor(self) -> Actor { actor_at(@now) }
 
 fn World.slips(self) -> Bool { not @is_honest and Random.below(4) == 0 }
 
@@ -139,19 +134,19 @@ fn World.reverse(edit self, reference: Reference) -> Answer {
 }
 
 fn World.upload_statement(edit self) {
-  var statement = Statement { carrier: "mtn", day: time.date(@now), entries: [] }
+  var rows = List<(LineId, Entry)>()
   for reference, known in @books {
     if not @listed.add(reference) and not @slips() { continue }
     id: Text = if @slips() { "X-{reference}" } else { "T-{reference}" }
     status = if @slips() { one_of(LineStatus.all) } else { known.status }
     named: Reference? = if Random.below(100) < @percent_named { reference } else { none }
     shown: CarrierWord? = if named is none { none } else { "{reference}" }
-    statement.entries.push((id, Entry { at: known.at, reference: shown, phone, amount: 5, status }))
+    rows.push((id, new_entry(shown, status, known.at)))
     if not @state.lines.has(("mtn", id)) { @witness.see_line(id, named, status) }
   }
 
-  reply = matching.take_statement(edit @state, statement, @actor())
-  if @is_honest and statement.entries.all(((_, it)) => it.reference is not none) {
+  reply = upload_rows(edit @state, rows, time.date(@now), @now)
+  if @is_honest and rows.all(((_, it)) => it.reference is not none) {
     expect reply.ends_with("stray=0")
   }
 }
@@ -161,8 +156,7 @@ fn World.close_day(edit self) {
   period = ClosedPeriod { day: time.date(@now), from: Moment.epoch() - 1s, to: @now }
   lines = @state.lines.all().values()
   credits = lines.count(line => (line.corrections.last() else line.first).entry.status is :credited)
-  (count, total) = (big.Integer.from_int(lines.size), big.Integer.from_int(credits * 5))
-  closing = Closing { carrier: "mtn", period, count, total }
+  closing = new_closing(period, lines.size, credits * purchase.amount)
   expect days.close(edit @state, closing, none, @actor()) is :done(_)
   @closed_until = @now
 }
@@ -205,8 +199,7 @@ fn World.rule_on_case(edit self) {
   if cases.is_empty() { return }
   (id, _) = one_of(cases)
   outcome: Outcome = if (@credits(id) > 0) != @slips() { :credited } else { :failed }
-  ruling = Ruling { id, events_seen: @state.event_count(id), outcome, note: "" }
-  expect staff.resolve(edit @state, ruling, @actor()) == "OK"
+  rule_on(edit @state, id, outcome, @now)
   @witness.see_ruling(id, outcome)
   pending = @held_jobs.map(it => it.reference) + @held_reports.map(it => it.reference)
   if pending.any(reference => reference.order == id) { @ruled_too_soon.add(id) }
@@ -317,7 +310,6 @@ fn play_one_world(is_honest: Bool, closes_days: Bool = false, cancels_orders: Bo
   world.cancels_orders = cancels_orders
   world.state.declare_carrier("mtn", world.carrier, world.now)
   for id in order_ids {
-    purchase = Purchase { carrier: "mtn", phone, amount: 5 }
     _ = shop.place_order(edit world.state, id, purchase, world.actor())
   }
 
