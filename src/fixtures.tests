@@ -2,6 +2,7 @@
 // tests that run the server.
 import big
 import time
+import server/saved_state
 import ./attempts { Answer, LineStatus }
 import ./carriers { Carrier }
 import ./connectors
@@ -13,9 +14,11 @@ import ./shop
 import ./staff
 import ./state { Actor, State }
 import ./statements { ClosedPeriod, Entry, Line, Problem, Statement, Version }
+import ./timers
 
 // Unless a test says otherwise, everything happens at this time, and is for this purchase.
 pub const start = Moment.epoch()
+pub const last_week = start - 24h * 7
 pub const purchase = Purchase { carrier: "mtn", phone: "254700000001", amount: 500 }
 pub const actor = Actor { name: "test", now: start }
 
@@ -27,6 +30,28 @@ pub fn one_of<T: Copy>(items: [T]) -> T { items[Random.below(items.size)] }
 pub fn new_state(carrier: Carrier = Carrier {}) -> State {
   var state = State.new()
   state.declare_carrier("mtn", carrier, start)
+  state
+}
+
+// A State in which each order has been sent at each of these times, under one reference.
+pub fn state_sent_at(ids: [OrderId], times: [Moment]) -> State {
+  var state = State.new()
+  state.declare_carrier("mtn", Carrier { dedup_seconds: 7 * 86_400 }, times[0])
+  for id in ids {
+    _ = shop.place_order(edit state, id, purchase, actor_at(times[0]))
+  }
+
+  for now in times {
+    var tx = saved_state.fake_tx("", now)
+    for id in ids {
+      while state.order(id).queued_since() is none { timers.wake(edit state, edit tx, id) }
+    }
+
+    for _ in ids {
+      expect connectors.take_job(edit state, "mtn", actor_at(now)) is not none
+    }
+  }
+
   state
 }
 
@@ -59,6 +84,29 @@ pub fn rule_on(edit state: State, id: OrderId, outcome: Outcome, now: Moment = s
   ruling = Ruling { id, events_seen: state.event_count(id), outcome, note: "" }
   expect staff.resolve(edit state, ruling, actor_at(now)) == "OK"
 }
+
+// Adds orders for `wrong_references` to name. None of them can explain a credit for the purchase.
+pub fn add_other_orders(edit state: State) {
+  others: List<(OrderId, Purchase)> = [
+    ("p", Purchase { ..purchase, phone: "254700000002" }),
+    ("q", Purchase { ..purchase, amount: 600 }),
+    ("listed", purchase),
+    ("declined", purchase),
+  ]
+  for (id, bought) in others {
+    send_topup(edit state, id, last_week, bought)
+    answer_topup(edit state, id, :declined)
+  }
+
+  upload_line(edit state, "L", new_entry("listed.1", :failed, last_week))
+  _ = shop.place_order(edit state, "unsent", purchase, actor)
+}
+
+// After `add_other_orders`, these name an attempt that has another phone, another amount or another
+// line, or wasn't made.
+pub const wrong_references: List<CarrierWord?> = [
+  "p.1", "q.1", "listed.1", "declined.2", "unsent.1",
+]
 
 // ## Statements
 
