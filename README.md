@@ -1,8 +1,17 @@
 # Uncertain Top Up Queue
-A TCP queue for phone credit orders that are unsafe to repeat. The shop places orders, and connectors take them to the carriers. An order that gets no clear answer is *doubtful*. The server then queues the inquiries and reversals that its carrier takes, and matches it against the carrier's daily statements. The shop gets each final outcome, and staff get the cases that are left, with their evidence.
+This is a TCP server that queues orders for phone credit, which are unsafe to send twice. A *shop* places the orders, and programs called *connectors* take them to the phone *carriers*. When a connector vanishes in the middle of an order, nobody knows whether the phone got its credit, so the server doesn't just send it again. It asks the carrier, and checks the carrier's daily statement. The shop is told how each order ended, and *staff* decide those that the evidence can't.
+
+## Terms
+- An *attempt* is one try at crediting the phone. The carrier knows it by a *reference*, such as `A17.2` for the second attempt at the order A17.
+- A *job* is one thing that a connector does for an attempt. A *topup* begins the attempt, an *inquiry* asks how it ended, and a *reversal* asks the carrier to take back any credit. A *resend* repeats the topup under the same reference, which is only safe while the carrier *guarantees* to ignore duplicates. Staff *declare* which of these each carrier can do.
+- An order is *doubtful* if its attempt has had no clear answer. A *retry* is a new attempt, after proof that the last one failed.
+- A *statement* is a carrier's list of a day's transactions, with a *line* for each. A line that can't be matched with an attempt for certain is a *stray*. Staff *close* a day once its statement is complete.
+- An order's *evidence* is its connectors' answers, the lines that are matched with it, and its *disputes*, which are the strays that have been held against it. It's in *conflict* if it's disputed, or its evidence can't all be true.
+- An order's *outcome* is `credited` or `failed`. It's *settled* while it has an outcome and isn't in conflict.
+- A *case* is an order that's waiting for staff, and a *ruling* is their decision on it.
 
 ## Running it
-Build it with `stet build`. Each line of the tokens file has a name, a role and a token. Role 1 is the shop, 2 is a connector, and 3 is staff. A connector is named `CARRIER/NAME`. Use random tokens in place of these, and restart the server to change them.
+Build the server with `stet build`, and start it with a file of tokens. Each line of that file has a name, a role and a token. Role 1 is the shop, 2 is a connector, and 3 is staff. A connector is named `CARRIER/NAME`. Use random tokens in place of these, and restart the server to change them.
 
 ```sh
 cat > tmp/tokens <<END
@@ -13,7 +22,7 @@ END
 tmp/main --listen 127.0.0.1:7000 --tokens tmp/tokens --data tmp/data
 ```
 
-In bash, in another terminal, this follows an order whose acknowledgment is lost:
+In bash, in another terminal, this follows an order whose first job is never answered:
 
 ```bash
 exec 3<>/dev/tcp/127.0.0.1/7000 4<>/dev/tcp/127.0.0.1/7000 5<>/dev/tcp/127.0.0.1/7000
@@ -33,29 +42,49 @@ say $shop "OUTCOMES"; hear $shop                    # OK 1, and then A17 1 credi
 say $shop "ACK A17 1"                               # OK
 ```
 
-The protocol isn't encrypted, so keep it on a private network or in a TLS tunnel. Orders, their histories and statement lines are kept forever in the data folder.
+The carrier's statement then confirms that order, and has a line that fits none. In the same terminal, staff upload it, dismiss the stray, and close the day against the carrier's bill for two lines and a total of 800:
 
-Guarantees against duplicates are measured by the server's clock. If it goes to save a change and finds its clock more than five seconds behind the latest time at which it saved one, no attempt that was sent before then is ever resent, for any carrier. Attempts that are first sent before the clock has caught up may go without resends too, however long that takes. Inquiries, reversals, new orders and retries go on. **The server can't allow for a step that it never sees,** as when the clock goes back and catches up while it's stopped or has nothing to save. So declare a carrier again just after you set the clock back.
+```bash
+now=$(date -u +%FT%TZ); day=${now%T*}
+say $staff "STATEMENT mtn $day 2
+T1 $now A17.1 254700000001 500 credited
+T2 $now - 254700000002 300 credited"                     # OK matched=1 repeated=0 stray=1
+say $staff "STRAYS"; hear $staff                         # OK 1, and then mtn T2 unmatched …
+say $staff "DISMISS mtn T2 not our customer"             # OK
+say $staff "CLOSE mtn $day ${day}T00:00:00Z $now 2 800"  # OK paired=0 unlisted=0 sold=500
+say $staff "DAY mtn $day"                                # OK closed lines=2 billed=800 matched=500 stray=0 dismissed=300
+```
+
+The protocol isn't encrypted, so keep it on a private network or in a TLS tunnel. Orders, their histories and statement lines are kept forever in the data folder. Read [Limits](#limits) before you rely on the server.
 
 ## The protocol
-A request is a line of words, of up to 1,024 bytes, and the first one is `AUTH token`. The reply is `OK …` or `ERR word`, and src/rejection.stet explains the words. A listing is `OK n` followed by n rows. Lists come 100 at a time, and `after` is where the last page ended. `wait` is up to 60 seconds.
+A request is a line of words, of up to 1,024 bytes, and the first one is `AUTH token`. The reply is `OK …` or `ERR word`. A reply with rows is `OK n`, followed by n rows. Lists come 100 at a time, and `after` is where the last page ended. `wait` is how long to wait for something to arrive, up to 60 seconds.
 
-A rejected request changes nothing. After `ERR down` or no reply, it may or may not have been saved, and it's safe to send it again. The server closes the connection after `ERR down`, a failed sign-in, an unknown command, a line that's too long, a rejected statement, or five idle minutes, and if a client closes its sending side during a wait.
-
-An order's id and a carrier's name have 1 to 64 letters, digits, `-` or `_`. A phone is an international number with no `+`, an amount is a whole number of the currency's smallest unit, and a time is RFC 3339.
+An order's id and a carrier's name have 1 to 64 letters, digits, `-` or `_`. A phone is an international number with no `+`, an amount is a whole number of the currency's smallest unit, a day is written as `2027-03-01`, and a time is RFC 3339.
 
 ### The shop
 | Request | Reply |
 |-|-|
 | `ORDER id carrier phone amount` | The order's status. Repeating it doesn't make a second order |
-| `STATUS id` | `queued`, `sent`, `doubtful`, `credited` or `failed`, or for a case, `overdue`, `unresolved`, `conflict` or `unlisted` |
+| `STATUS id` | The order's status |
 | `CANCEL id` | `failed`, or `ERR too_late` |
 | `OUTCOMES [wait]` | Rows of `id revision credited\|failed`, each listed until it's acknowledged |
-| `ACK id revision` | `OK` |
+| `ACK id revision` | `OK`, having acknowledged that outcome |
 
-`CANCEL` withdraws a `queued` order, which is waiting to be sent for the first time or for a retry. It's then `failed` like any other, and its id stays taken. An order that's already `failed` doesn't change. Any other is `ERR too_late` and goes on as before. **That includes a `doubtful` order that's waiting for its next job,** since its phone may have the credit, and a retry that a stray would stop.
+An order's first outcome is revision 1. A higher revision is a correction by staff, and replaces the earlier outcome.
 
-A revision above 1 is a correction by staff, and replaces the earlier outcome.
+| Status | Means |
+|-|-|
+| `queued` | It's waiting to be sent for the first time, or for a retry |
+| `sent` | A connector has its topup |
+| `doubtful` | It had no clear answer, and the server is following it up |
+| `credited`, `failed` | It's settled with that outcome |
+| `overdue` | It's a case, since it's doubtful and has been in the queue for an hour. That ends if a connector takes it |
+| `unresolved` | It's a case, since it's doubtful and there's nothing left to ask the carrier |
+| `conflict` | It's a case, since its evidence conflicts. It's never sent again, and the shop isn't given its outcome until staff rule |
+| `unlisted` | It's a case, since it's settled as credited but a closed statement has no line for it |
+
+`CANCEL` withdraws a `queued` order. It's then `failed` like any other, and its id stays taken. An order that's already `failed` doesn't change. Any other is `ERR too_late` and goes on as before. **That includes a `doubtful` order that's waiting for its next job,** since its phone may have the credit, and a retry that a stray would stop.
 
 ### Connectors
 | Request | Reply |
@@ -63,7 +92,7 @@ A revision above 1 is a correction by staff, and replaces the earlier outcome.
 | `TAKE [wait]` | `kind reference job phone amount deadline`, or `none` |
 | `ANSWER reference job answer [note]` | `OK`, however late it is |
 
-Give the carrier the reference, such as `A17.2` for the second attempt at A17. **Do each job at most once, and don't send it to the carrier after its deadline.** Report only what the carrier said:
+`kind` is `topup`, `inquiry`, `reversal` or `resend`, and `job` is its number within the attempt. Give the carrier the reference. **Do each job at most once, and don't send it to the carrier after its deadline.** Report only what the carrier said:
 
 | Answer | To | Means |
 |-|-|-|
@@ -75,54 +104,108 @@ Give the carrier the reference, such as `A17.2` for the second attempt at A17. *
 | `not_found` | `inquiry` | The carrier hasn't seen the reference |
 | `unknown` | Any | Anything else, including a timeout or a bare "duplicate" |
 
-A doubtful attempt gets up to three inquiries, then three reversals, and then two resends, as far as its carrier has declared them. If it's still doubtful, it's `unresolved`. An attempt that failed or was reversed is followed by one with a new reference, up to three in all.
+A doubtful attempt gets up to three inquiries, then three reversals, and then two resends, as far as its carrier has declared them. If it's still doubtful, it's `unresolved`. An attempt that failed or was reversed is followed by a retry, up to three attempts in all.
 
 ### Staff
+Staff declare the carriers, upload their statements and close their days. **They have two lists to watch, `CASES` and `STRAYS`.**
+
+#### Declaring a carrier
+`CARRIER name [inquiry] [reversal] [dedup=S] [timeout=S] [pause=S]` declares a carrier, or replaces its declaration. `inquiry` and `reversal` say that it takes those jobs. In seconds, `dedup` is how long it guarantees against duplicates, `timeout` is the time for a job (60 by default), and `pause` is the time between an order's jobs (30 by default).
+
+#### Deciding a case
 | Request | Reply |
 |-|-|
-| `CARRIER name [inquiry] [reversal] [dedup=S] [timeout=S] [pause=S]` | Declares a carrier, or replaces its declaration. In seconds, `dedup` is how long it guarantees against duplicates, `timeout` (60) is the time for a job, and `pause` (30) is the time between an order's jobs |
-| `CASES [after]` | Rows of `id carrier phone amount status outcome events` |
-| `SHOW id [after]` | An `order` row like that, `event number time who status text` rows, and `stray` rows for the first 100 strays that have its phone and amount in any version |
-| `RESOLVE id events credited\|failed note` | Rules on a case. It's `ERR stale` unless the order has had just that many events |
-| `STATEMENT carrier day n`, and then n lines | `matched=… repeated=… stray=…`, or `ERR bad number` for a malformed line |
+| `CASES [after]` | Rows of `id carrier phone amount status outcome events`, where `events` counts the events in the order's history |
+| `SHOW id [after]` | An `order` row like that, `event number time who status text` rows, and `stray` rows for the first 100 strays that have had its phone and amount |
+| `RESOLVE id events credited\|failed note` | `OK`, having ruled on the case. It's `ERR stale` unless the order has had just that many events |
+
+Staff can't send a doubtful order again. If they rule that it failed, the shop can place a new one.
+
+#### Uploading a statement
+Send `STATEMENT carrier day n`, and then n lines of `line time reference phone amount credited|failed|reversed`. Each says how one transaction ended. `line` is the carrier's id for the transaction, and `reference` is `-` if the carrier doesn't give it. Send a statement of over 10,000 lines in parts.
+
+The reply is `matched=… repeated=… stray=…`. A line is matched with the attempt that it names, or if it has no reference, with the only one that fits its phone, amount and time. A line that the server already has is `repeated`, so it's safe to upload a file again under its own day. A known line gets a new *version*, and becomes a stray, if it has new contents or goes back to earlier ones on a later day.
+
+#### Clearing strays
+| Request | Reply |
+|-|-|
 | `STRAYS [carrier after]` | Rows of `carrier line problem day time reference phone amount status` |
-| `LINE carrier line` | A `line` row like that, and its `correction`, `dismissed`, and `settles` or `candidate` rows |
-| `ASSIGN carrier line reference` | Matches a stray with an attempt, and gives the order's status |
-| `DISMISS carrier line note` | Takes a stray off the list, or is `ERR unsettled` |
+| `LINE carrier line` | A `line` row like that, a `correction` row for each later version, and a `dismissed` row for each dismissal. Then a `settles` row names its attempt, or `candidate` rows name those that it may be for |
+| `ASSIGN carrier line reference` | The order's status, having matched the stray with that attempt |
+| `DISMISS carrier line note` | `OK`, having taken the stray off the list |
+
+| Problem | Means |
+|-|-|
+| `unmatched` | It has no reference and fits no attempt, or its reference names none of its carrier's orders |
+| `ambiguous` | It has no reference, and fits several attempts |
+| `unproven` | It has no reference, so it can't prove that the doubtful attempt which it fits has failed |
+| `mismatch` | It names an order, but has another phone or amount, or names an attempt that wasn't made. Or it says that a doubtful attempt failed, and is dated over five minutes before that was sent |
+| `duplicate` | The attempt that it names already has another line |
+| `changed` | It has more than one version. It can be dismissed, but not assigned |
+
+A stray that names an order puts that order in conflict. Carriers also leave out and garble references, so some strays are *loose*, which means that they may be for any order with their carrier, phone and amount. Loose strays *add up* if each could be the line of a different attempt, and agree with it. When they don't, the orders that they contradict are put in conflict. Somebody else's transaction for the same phone and amount may therefore make a needless case. NOTES.md has the exact rules.
+
+An order is *unsettled* if it has been sent at least once, and is `queued`, `sent`, `doubtful`, `overdue` or `unresolved`. A stray can't be dismissed while any `credited` version of it has such an order's carrier, phone and amount, whatever their times. Assign the line, rule on the order, or wait.
+
+#### Closing a day
+| Request | Reply |
+|-|-|
 | `DAY carrier day` | `open\|closed lines=… billed=… matched=… stray=… dismissed=…` |
 | `CLOSE carrier day from to count total` | `paired=… unlisted=… sold=…` |
 
-A statement has a line for each transaction, which says how it ended: `line time reference phone amount credited|failed|reversed`. `line` is the carrier's id for the transaction, and `reference` is `-` if the carrier doesn't give it. Send a statement of over 10,000 lines in parts. A line that can't be matched for certain is a *stray*, and src/statements.stet explains each problem. A stray with no reference that contradicts an order puts it in conflict, unless another attempt explains it. So does one whose reference names none of its carrier's orders, since carriers garble references. That one is always `unmatched`, and only staff can match it. A stray credit counts in the same way, for its own phone and amount, if its reference can't be right: that attempt wasn't made, has another phone or amount, or has another line. It also puts the order that it names in conflict, and only staff can match it. Somebody else's transaction for the same phone and amount may therefore make a needless case. **Staff have two lists to watch, `CASES` and `STRAYS`.**
+A day's lines are those with a version recorded under it, each counted once, by its last such version. `billed` is the exact total of the `credited` ones. Each of those also counts toward `stray` if it's one now, or else `matched` if it settles an attempt, or else `dismissed`.
 
-A stray is *linked* to each order with its carrier, phone and amount that was sent in time for it, which is from 24 hours before it to five minutes after, and so to whatever those are linked to. Only the strays that are linked to an order are added up for it (NOTES.md). **The limits are 200 linked strays, and 200 topups and resends in time for them,** with each version of a line counted. Past either, an order that any of the strays contradicts is in conflict, even if another attempt could explain it, at the latest when it next gets evidence or is due a job. Extra lines that contradict nothing are then only looked for among 201 strays at a time, and not at all if those have over 200 topups and resends. So 202 credits for 201 orders are in `STRAYS`, but make no case.
+`CLOSE` says that the day's statement is complete, and covers the *period* from the time `from` up to, but not including, `to`. An order is in a period if its last attempt was first sent in it. A close does three things:
+1. It checks that `count` and `total`, from the carrier's bill, equal the day's `lines` and `billed`.
+2. It pairs the day's `ambiguous` strays with the attempts of people who bought the same amount more than once. For each phone and amount, it matches all of those strays or none, and only with settled orders. `paired` counts the lines.
+3. It makes each `credited` order in the period `unlisted`, if its last attempt has no line and staff have never ruled on it. `unlisted` counts the period's orders that are now so, and `sold` is the total of those whose outcome is `credited`, with or without a line.
 
-`DISMISS` is `ERR unsettled` while any `credited` version of the stray has the carrier, phone and amount of an *unsettled* order, whatever their times. That's one that has been sent at least once, and is `queued`, `sent`, `doubtful`, `overdue` or `unresolved`. Assign the line, rule on the order, or wait.
+An order also becomes `unlisted` if it's only credited after the close. It's a case until its attempt gets a line, staff rule or it comes into conflict. Its outcome stands, and the shop still gets it.
 
-A day's lines are those with a version recorded under it, each counted once, by its last such version. `billed` is the exact total of the `credited` ones, which is split into `stray` if the line is one now, else `matched` if it settles an attempt, else `dismissed`.
+A day may be closed again, and an upload that records a version under it makes it `open`. A large close is saved in steps, so if one gets `ERR down` or no reply, send it again.
 
-`CLOSE` says that the day's statement is complete, and covers the period from the time `from` up to, but not including, `to`. It's `ERR bad` if that's empty, backwards, over 48 hours or not over yet, and `ERR mismatch` unless `count` and `total`, from the carrier's bill, equal `lines` and `billed`. An order is in a period if its last attempt was first sent in it, and `sold` is the total of the period's orders whose outcome is `credited`. A day may be closed again, and an upload that records a version under it makes it `open`.
+### Errors
+| Word | Means |
+|-|-|
+| `unknown` | There's no such command |
+| `bad` | An argument is missing, extra, malformed or out of range, or an answer doesn't suit its job. A close's period is `bad` if it's empty, backwards, over 48 hours long or not over yet. `ERR bad 7` means that a statement's seventh line is malformed |
+| `denied` | The first request wasn't `AUTH` with a valid token |
+| `throttled` | This address has tried too many wrong tokens |
+| `forbidden` | The command is for another role |
+| `missing` | The request names something that doesn't exist |
+| `exists` | A different order already has that id |
+| `too_late` | The order can't be canceled |
+| `not_open` | The order isn't a case, or the line isn't a stray, or it's being assigned and already settles an attempt |
+| `stale` | The order hasn't had the number of events that the ruling gives, so look at it again |
+| `mismatch` | The stray can't be for that attempt, or the bill isn't the day's |
+| `unsettled` | The stray shows a credit that may be an unsettled order's |
+| `full` | The statement would give a line an eleventh version |
+| `down` | The server couldn't save the change, or has no room for the connection |
 
-Closing first pairs repeat buyers' lines. For each phone and amount, it takes the day's `ambiguous` strays, and the attempts with no line whose time suits any of them. It matches all those strays if the following hold, and otherwise none. It pairs in order of time where that works, and the reply's `paired` counts the lines.
-- There are at most 200 of the strays, and 200 of the attempts.
-- Each of those attempts' orders is `credited`, `unlisted` or `failed`, and none would come into conflict.
-- Each stray gets an attempt of its own, which suits its time and agrees with it.
-- No credited order's last attempt is left over.
+A rejected request changes nothing. After `ERR down` or no reply, it may or may not have been saved, and it's safe to send it again. The server closes the connection after `ERR down`, a failed sign-in, an unknown command, a line that's too long, a rejected statement, or five idle minutes, and if a client closes its sending side during a wait.
 
-Then a `credited` order in a closed period becomes `unlisted` if its last attempt has no line and staff have never ruled on it, even if it's only credited after the close. It's a case until that attempt gets a line, staff rule or it comes into conflict. Its outcome stands, and the shop still gets it. The reply's `unlisted` counts the period's orders that are now so.
-
-So that other requests can go on, a close with over 10,000 strays and omitted credits is saved in steps of that size, and only the last step closes the day and the period. If it gets `ERR down` or no reply, some lines may already be paired and some orders `unlisted`, so send it again.
+## Limits
+- **An older or partial copy of the data can send topups again.** The server only knows of the jobs that its data records, so after a backup is restored or a file is cut short, an order that went out may be `queued` again.
+- **A step of the clock can end the guarantees against duplicates,** since they're measured by it. If the server goes to save a change and finds its clock more than five seconds behind the latest time at which it saved one, no attempt that was sent before then is ever resent, for any carrier. Attempts that are first sent before the clock has caught up may go without resends too, however long that takes. Inquiries, reversals, new orders and retries go on.
+- **The server can't allow for a step that it never sees,** as when the clock goes back and catches up while it's stopped or has nothing to save. So declare a carrier again just after you set the clock back.
+- **A statement has to arrive within a minute** of the start of its request. Otherwise the connection is closed with no reply, and none of it is saved.
+- **A statement that's uploaded under the wrong day can't be moved.** Under the right day its lines are only `repeated`, so neither day then closes with its true bill.
+- **Two purchases just either side of a period's end can go unpaired.** If they have the same phone and amount, and each day has one line with no reference, neither close pairs its line. Staff have to assign them.
+- **Strays that nobody clears slow each upload, and other writers wait for it.** A few hundred thousand can add seconds.
+- **Very many strays for one phone and amount aren't added up.** Past 200 that bear on each other, or 200 topups and resends that they may be for, any order that one contradicts is put in conflict, even if another attempt could explain it. A close doesn't pair over 200 either.
+- **Jobs that become ready in the same millisecond may go out in either order.** Otherwise each carrier's jobs go out in the order that they became ready.
 
 ## What's proved
-The proofs are about what the server has recorded, so they can't show that carriers and connectors tell the truth, or that its clock is right (NOTES.md). They take the store's word for its tables, its indexes and its saving of a whole change. They start once a caller has signed in and a request has been parsed. Both of those are only tested, and so is reading which order a line's reference names.
+The proofs are about what the server has recorded, so they can't show that carriers and connectors tell the truth, or that its clock is right. They take the store's word for its tables, its indexes and its saving of a whole change. They start once a caller has signed in and a request has been parsed. Both of those are only tested, and so is reading which order a line's reference names.
 
-**Sending,** whichever command or timer saves the order:
+**Sending.** These hold whichever command or timer saves the order:
 - An order gets a new reference only with proof that each earlier one failed or was reversed. A reference is only sent again if the carrier's guarantee, both as it was at the first sending and as it's declared now, lasts until the job's deadline. Once a guarantee has stopped covering an attempt, a new declaration doesn't cover it again.
 - When a check finds the clock over five seconds behind the latest save, it leaves no carrier's guarantee covering an attempt that was sent by the time of that save. Otherwise it changes nothing.
 - A carrier is only asked for an inquiry or a reversal if its stored declaration has those.
 - An order that's settled or in conflict never gets another job.
 - Only `TAKE` starts a job. Its reply has a job just when one was saved, with the saved kind, reference, number, phone, amount and deadline.
 
-**An order's own evidence,** which is its answers, the lines matched with it, and its disputes:
+**Evidence.** These are about an order's own evidence, and not about strays that have yet to be held against it:
 - A well-formed answer that suits one of its carrier's jobs is accepted and saved. So is an uploaded line, if its statement is accepted. A new line becomes a stray, or the evidence of an attempt with its carrier, phone and amount.
 - A new line that names one of its carrier's orders becomes that attempt's evidence, or puts the order in conflict.
 - A line whose reference is `-` is never what allows a retry, unless staff assign it. Nor is any line that's dated over five minutes before the attempt was first sent, whoever matches it.
@@ -151,31 +234,42 @@ The proofs are about what the server has recorded, so they can't show that carri
 - History is only added to, and a period that's been closed stays so.
 
 ## What's checked at run time
-- When loose strays are found to add up (NOTES.md), the pairing is checked on every call: each has an attempt of its own, which suits its time, has no line and agrees with it. The check is proved, and the search for a pairing isn't.
+- When loose strays are found to add up, the pairing is checked on every call: each has an attempt of its own, which suits its time, has no line and agrees with it. The check is proved, and the search for a pairing isn't.
 - An order that an index gives to `TAKE` or to a review of strays is checked to be for the right carrier. The proof about connectors relies on that.
 - No change may save an order as `credited` in a closed period, unless it has a line for its credit or a ruling. Finding an order's period is only tested.
 
 ## What's only tested
-- **That a stray holds up the orders that it contradicts.** The exception is a new or changed line that names an existing order, as above. Otherwise, finding the strays and the orders and disputing those is only tested, and so is that strays which add up hold up nothing. The proofs take over once the dispute is recorded.
-- Which references can't be right, which strays and orders are linked, and the limits of 200.
-- That `DISMISS` refuses a credit just when an unsettled order has its carrier, phone and amount.
-- That a statement's versions of a line are recorded in its order, and that a correction is weighed at once for every version.
-- That a request is accepted whatever its note says.
-- Which attempt a line with no reference is matched with, that only staff can match one with a garbled reference, and which answers suit which job.
-- That new evidence adds an event to the order's history, which is what makes a ruling stale.
-- That `CANCEL` accepts a waiting retry unless a stray would stop it, and its event and reply.
-- A day's totals, when it's open, and a close's checks and reply. So are which lines a close pairs, that it finds every credit that was left off, and that repeating it changes nothing.
-- That each change checks the clock first, and keeps the time of the latest save.
-- The sending of replies, and the reading and wording of the lists.
-- That a doubtful order does get its inquiries, reversals and resends, and becomes `overdue` or `unresolved` when it should.
-- The order and timing of jobs, and that what's confirmed survives a crash or a power loss.
+- **It's only tested that a stray holds up the orders that it contradicts.** The exception is a new or changed line that names an existing order, as above. Otherwise, tests cover which strays are loose, finding them and their orders, the limits of 200, and that strays which add up hold up nothing. The proofs take over once a dispute is recorded.
+- **Matching.** Tests cover which attempt a line with no reference is matched with, and that only staff can match one with a garbled reference. They also check that a statement's versions of a line are recorded in its order, and that a correction is weighed at once for every version.
+- **Dismissing.** Tests check that `DISMISS` refuses a credit just when an unsettled order has its carrier, phone and amount.
+- **Answers.** Tests cover which answers suit which job, and that a request is accepted whatever its note says. They also check that new evidence adds an event to the order's history, which is what makes a ruling stale.
+- **Canceling.** Tests check that `CANCEL` accepts a waiting retry unless a stray would stop it, and check its event and reply.
+- **Closing.** Tests cover a day's totals, when it's open, and a close's checks and reply. They also cover which lines a close pairs, that it finds every credit that was left off, and that repeating it changes nothing.
+- **Following up.** Tests check the order and timing of jobs. They check that a doubtful order does get its inquiries, reversals and resends, and becomes `overdue` or `unresolved` when it should.
+- **The server.** Tests check that each change looks at the clock first and keeps the time of the latest save, and that what's confirmed survives a crash or a power loss. They also cover the sending of replies, and the reading and wording of the lists.
 
-src/arrivals.tests tries every sequence of up to four `credited` or `failed` answers and statement lines, for one order and for twins, until its first conflict. That has to come just when they can't all be true, whether the lines are from the day of the first send or of a resend, and whether their references are right, missing, garbled or, for a credit, another order's. Sequences of three check that no ruling on another dispute, or stray from another week, hides one. It also tries pairs of a line's versions, and statements of up to four rows. src/dismissing.tests tries strays beside an order with each status. src/limits.tests compares links with a slow model, and checks that other weeks' strays and sendings make no difference. src/world.tests plays the commands against a model carrier, through connectors that lose and delay things, with lines that have no reference, rulings, assignments and changing declarations. It checks that no phone is credited twice if the carrier is honest, and that conflicts wait for a person if it isn't. In some worlds the shop cancels orders. Some of the dishonest ones close their days too, and src/closing_model.tests compares closes with a model that tries every pairing. src/clock_steps.tests tries steps of several sizes, seen by each of five commands, around restarts and a new declaration. test/load.stet takes 10,000 orders through a kill and two statements, and cancels as many again, and test/close.stet closes a day of 100,000 lines.
+## Working on it
+`stet prove --thorough` proves the claims, and `stet test --thorough --scripts` runs every test. NOTES.md has the rules that must always hold, and the finer ones that this page leaves out.
 
-## How it's built
-- **attempts.stet** says what evidence shows, and **orders.stet** what happens to an order. **terms.stet** defines the words in their claims.
+The code is in src/:
+- **attempts.stet** says what evidence shows, and **orders.stet** what happens to an order. **terms.stet** defines the words in their claims, and repeats the code on purpose.
 - **shop.stet**, **connectors.stet**, **staff.stet**, **matching.stet**, **strays.stet** and **days.stet** carry out the commands, and **timers.stet** ends jobs and pauses.
-- **disputes.stet** puts an order in conflict when a stray casts doubt on it. **links.stet** finds the strays that are linked to an order, and **tally.stet** says whether they add up.
-- **pairing.stet** pairs repeat buyers' lines at a close, with the search in **seating.stet**.
-- **state.stet** has the stored tables and their rules, with **transitions.stet**.
+- **disputes.stet** puts an order in conflict when a stray objects to it. **loose.stet** finds the loose strays, **links.stet** groups them with their orders, and **tally.stet** says whether they add up.
+- At a close, **pairing.stet** pairs lines, with the search in **seating.stet**, and **unlisted.stet** finds the credits that were left off.
+- **state.stet** has the stored tables and their rules, with **transitions.stet**. **clock_steps.stet** deals with a clock that has gone back.
 - **talk.stet** handles a connection, with **protocol.stet** and **callers.stet**.
+
+Most tests run the real server on a simulated network, disk and clock, with the helpers in src/scenes.tests. Others call the commands directly, with those in src/fixtures.tests. These go furthest:
+
+| Test | What it tries |
+|-|-|
+| src/world.tests | It plays the commands against a model carrier, through connectors that lose and delay things. No phone may be credited twice if the carrier is honest, and conflicts have to wait for a person if it isn't |
+| src/arrivals.tests | It tries every sequence of up to four answers and lines for one or two orders, with right, missing and wrong references. A conflict has to come just when they can't all be true |
+| src/versions.tests | It tries pairs of a line's versions, repeated uploads, and statements of up to four rows |
+| src/limits.tests | It compares the grouping of strays with a slow model, and checks that other weeks make no difference |
+| src/dismissing.tests | It tries each kind of stray beside an order with each status |
+| src/closing_model.tests | It compares closes with a model that tries every pairing |
+| src/clock_steps.tests | It sets the clock back by several amounts, before each of five commands and around restarts |
+| src/crashes.tests | It crashes the server, or fails its disk, at each write in turn |
+| test/load.stet | It takes 10,000 orders through the built server, with kills, the largest statements and as many cancels |
+| test/close.stet | It has the built server close a day of 100,000 lines |
